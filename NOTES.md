@@ -1,0 +1,40 @@
+# Notes
+
+## Open questions
+1. **What does "one member's reports alone" cover?** Asking only for failures from two members would let one person kill any tip that had ever failed for someone else, by adding failures around that one. So we ask for more: see rule 3. A tip that has a turning point but doesn't meet it is shown as "In doubt", and nobody is warned.
+2. **One member can keep a tip alive.** Every report counts toward the turning point, as the brief says, so many false successes can outweigh a few true failures until a moderator strikes them. Should there be a limit on that too?
+3. **A tip that comes back is slow to recover.** There's only one turning point, so a dead tip stays dead until its later successes match its failures. The page shows its recent successes meanwhile.
+4. **A member is an account with a confirmed email address.** Someone with two addresses counts as two members.
+
+## Rules that must always hold
+
+### Who may do what
+| | May see | May do |
+|-|-|-|
+| A visitor | Nothing but the welcome screen, since reports say where people were, and when | Join, or sign in |
+| A member | Tips, reports, strikes and their own saved list | Post tips, report trips, withdraw their own reports, save tips, flag other people's reports |
+| A moderator | Also flags, tips that were taken down, and the list of accounts | Also strike and restore other people's reports, take tips down, invite and disable members |
+| An admin | The same | Also give out roles |
+
+### The verdict
+1. Reports count in order of travel date. When they were filed makes no difference.
+2. The turning point is the date that leaves the fewest reports on the wrong side: failures before it, and successes on or after it. A tie goes to the later date. "It hasn't stopped" counts as the latest date of all.
+3. One member's reports alone never make a tip dead. It's dead only if at least two members have failed since its turning point, and there would still be a turning point with any one member's reports left out.
+4. A report that's struck or withdrawn counts for nothing.
+5. Old praise doesn't lift a tip on the front page, and a dead tip never ranks above a living one.
+
+### Reports and tips
+6. Nobody posts a tip or files a report in someone else's name.
+7. Only I can withdraw my report, and nobody can change what it says.
+8. Nobody reports a trip that hasn't happened yet, or reports on a tip twice for one travel date.
+9. Only a moderator strikes or restores a report, and never their own. A strike shows who made it, and why.
+10. A struck report can't be withdrawn, so it can't be filed again to get round the strike.
+11. Only its author can reword a tip, and only while nobody else has reported on it.
+12. Only a moderator can take down someone else's tip, or one that others have reported on.
+
+### Saved tips and flags
+13. Only I can see or change my saved list. Moderators and admins can't.
+14. A tip on my saved list is flagged for as long as it's dead.
+15. Only moderators can tell who has flagged a report.
+
+## Other rules

@@ -1,0 +1,66 @@
+// What goes around the screens.
+import avatar { Avatar }
+import icons { Icon }
+import router
+import widgets/dialog
+import widgets/menus
+import widgets/toasts
+import widgets/tooltips
+import ../../src/account
+import ./sign_in { SignInAgain }
+
+// Goes around every screen, including those for visitors.
+pub view Layout(children: view()) {
+  <title>"Does This Tip Still Work?"</title>
+  if Server.session_ended { <SignInAgain/> }
+
+  // An invisible screen keeps its typing and its scroll position.
+  <div class.signed-out={Server.session_ended}>children()</div>
+  <dialog.ConfirmDialog/>
+  <toasts.ToastList/>
+  <tooltips.Tooltips/>
+
+  // The last title wins, and the screen's may be private.
+  if Server.session_ended { <title>"Sign in again"</title> }
+}
+
+// Goes around a form that needs no account.
+pub view Plain(children: view()) in Layout { <main class="flow narrow">children()</main> }
+
+// Goes around the screens for members.
+pub view Shell(children: view()) in Layout {
+  live name = await Server.account.my_name()
+  live is_staff = await Server.account.is_staff()
+
+  // This shows what other members do while a screen is open.
+  task live { await Server.follow_changes() }
+
+  <div class="shell">
+    <header class="dark masthead">
+      <a class="brand" href="/"><Icon name={icons.plane_takeoff}/>"Does This Tip Still Work?"</a>
+      <nav>
+        <NavLink section="" href="/"><Icon name={icons.list_ordered}/>"Board"</NavLink>
+      </nav>
+      <menus.Menu aria-label="Your account" class="ghost">
+        view label() {
+          <Avatar name={@name}/> <span class="wide-only">{@name}</span>
+        }
+        <menus.MenuLink href="/account">"Settings"</menus.MenuLink>
+        if @is_staff { <menus.MenuLink href="/people">"People"</menus.MenuLink> }
+        <menus.MenuItem on.click={Server.sign_out("/")}>"Sign out"</menus.MenuItem>
+      </menus.Menu>
+    </header>
+    <main class="flow">children()</main>
+  </div>
+}
+
+// `section` is how the addresses begin at which this link is the current one.
+view NavLink(section: Str, children: view(), ...a) {
+  <a aria-current={if (router.segments().first() else "") == section { "page" }} ...>
+    children()
+  </a>
+}
+
+// An input and its label. If what's typed is refused, Stet puts the reason after the label, inside
+// the div.
+pub view Field(label: Str, ...input) {<div><label>{label} <input .../></label></div>}

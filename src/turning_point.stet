@@ -62,7 +62,7 @@ pub spec fn lead_since(trips: [Trip], day: Int) -> Int {
 
 // Moving the date back past a failure puts that on the right side, and past a success puts that on
 // the wrong one. So the best date is the one since which failures lead by the most.
-proof fn lead_is_what_a_date_gains(trips: [Trip], day: Int) {
+pub proof fn lead_is_what_a_date_gains(trips: [Trip], day: Int) {
   claim on_wrong_side(trips, day) == trips.count(trip => not trip.worked) - lead_since(trips, day)
 }
 

@@ -4,8 +4,8 @@
 pub const recent_days = 90
 
 pub table Status | label: Str {
-  working | "Working"
-  unconfirmed | "Unconfirmed"  // It hasn't turned, but nobody has reported a recent success.
-  in_doubt | "In doubt"
-  dead | "Dead"
+  working        | "Working"
+  unconfirmed    | "Unconfirmed"  // It hasn't turned, but nobody has reported a recent success.
+  in_doubt       | "In doubt"
+  dead           | "Dead"
 }

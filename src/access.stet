@@ -1,7 +1,8 @@
 // Who may see and do what. Queries and mutations get their rows from these functions, and don't
 // test the user themselves.
+import calls
 import server/backend { User }
-import ./rows { Tip }
+import ./rows { Report, Tip }
 import ./state { State }
 
 // ## Tips
@@ -9,4 +10,36 @@ import ./state { State }
 // The tips that every member may read, with their ids, newest first.
 pub fn tips_on_board(db: State, _user: User) -> List<(Text, Tip)> {
   db.tips.all().reversed().to_list()
+}
+
+pub fn tip(db: State, _user: User, id: Str) -> Tip {
+  db.tips.get(id) else fail calls.not_found("There's no such tip.")
+}
+
+// ## Reports
+
+pub fn reports_on(db: State, user: User, tip_id: Str) -> List<(Text, Report)> {
+  _ = tip(db, user, tip_id)
+  db.reports.all_with_key(it => it.tip, tip_id).to_list()
+}
+
+pub type ReportAction = withdraw
+
+// Returns why `user` may not do `action` to this report, or none if they may. The page is sent
+// these answers, so that it offers only what the server would allow.
+pub fn report_refusal(user: User, saved: Report, action: ReportAction) -> Str? {
+  report_rules(action, is_own: saved.member_id == user.id)
+}
+
+// The first row that matches wins.
+table report_rules(action: ReportAction, is_own: Bool) -> Str? {
+  :withdraw | false => "You can only withdraw your own reports."
+  :withdraw | true  => none
+}
+
+// Returns the report if `user` may do `action` to it. Otherwise the page shows why they may not.
+pub fn report(db: State, user: User, id: Str, action: ReportAction) -> Report {
+  saved = db.reports.get(id) else fail calls.not_found("That report has been withdrawn.")
+  if report_refusal(user, saved, action) is some(reason) { fail calls.forbidden(reason) }
+  saved
 }

@@ -1,4 +1,6 @@
 // The rows that the server saves. A form shows the message that follows each `where`.
+import time
+import server/store
 import ../share/topics { Topic }
 
 // ## Tips
@@ -25,3 +27,33 @@ pub data Wording {
 }
 
 pub data Tip { author_id: Text, wording: Wording, posted_at: Moment }
+
+// ## Reports
+
+pub type Outcome = worked | failed
+
+pub type TravelDate = time.Date where it.year >= 2000, "Choose a date from the year 2000 on."
+pub type Note = Text where it.char_count() <= 500, "Keep the note to 500 characters."
+
+// What a member says happened on a trip.
+pub data Story { traveled_on: TravelDate, outcome: Outcome, note: Note }
+
+pub data Report { tip_id: Text, member_id: Text, story: Story, filed_at: Moment }
+
+// `trip` is the tip, the member and the travel date, which no two reports share.
+pub data ReportIndexes {
+  tip: store.Index<Text>,
+  member: store.Index<Text>,
+  trip: store.Index<(Text, Text, time.Date)>,
+}
+
+pub ReportIndexes is store.Indexes<Text, Report> {
+  fn add_keys(edit self, _id: Text, report: Report) {
+    @tip.add(report.tip_id)
+    @member.add(report.member_id)
+    @trip.add_unique((report.tip_id, report.member_id, report.story.traveled_on))
+  }
+}
+
+// A day first begins 14 hours ahead of UTC, and someone may have just landed there.
+pub fn has_begun_somewhere(date: time.Date, now: Moment) -> Bool { date <= time.date(now + 14h) }

@@ -1,10 +1,13 @@
-// What the server saves, and the rules that it follows. Rows are held in memory, and each change is
-// synced to a log on disk before the reply is sent.
+// What the server saves. Rows are held in memory, and each change is synced to a log on disk before
+// the reply is sent.
+part rules
+
 import server/members
 import server/saved_state
 import server/store
 import ./roles { Role }
-import ./rows { Tip }
+import ./rows { Report, ReportIndexes, Tip }
+import ./turning_point { Trip }
 
 // A form shows the message that follows each `where`.
 pub type UserName = Text
@@ -13,10 +16,20 @@ pub type UserName = Text
 pub type State {
   // By user id. Show these to others, and not email addresses.
   pub names: store.Table<Text, UserName> = store.Table(),
-  pub tips: store.Table<Text, Tip> = store.Table(),  // by id
+  pub tips: store.Table<Text, Tip> = store.Table(),                                       // by id
+  pub reports: store.Table<Text, Report, store.InMemory, ReportIndexes> = store.Table(),  // by id
 }
 
 pub State is store.Tables
+
+// The reports that count toward a tip's verdict.
+pub fn State.trips(self, tip_id: Str) -> List<Trip> {
+  @reports.all_with_key(it => it.tip, tip_id).values().map(report => Trip {
+    member_id: report.member_id,
+    day: report.story.traveled_on.day_number(),
+    worked: report.story.outcome is :worked,
+  })
+}
 
 pub const database = saved_state.Database<State>.new()
 
@@ -28,26 +41,4 @@ pub const store_options: saved_state.Options = saved_state.Options {
     // This lets an admin who leaves be removed by another.
     top_role: Role.admin.rank(),
   },
-}
-
-pub State is saved_state.Stored {
-  keeps_members = true
-  keeps_jobs = true
-  staff_role = Role.moderator.rank()  // The lowest rank for an export that takes `Staff`.
-
-  // This runs after every change, whichever mutation, job or sign-up made it. If a rule is broken,
-  // nothing is saved. state.tests breaks each one on purpose.
-  fn rules(before: State, after: State, edit tx: saved_state.Tx) {
-    State { names, tips } = after
-
-    only_own_name = names.all_changes(before.names, (member_id, _, _) => member_id == tx.user_id)
-    tx.guard_rule(
-      "only staff can set someone else's name",
-      only_own_name or tx.role >= Role.moderator.rank(),
-    )
-
-    is_author = tips.all_new_values(before.tips, tip => tip.author_id, id => id == tx.user_id)
-    kept_authors = tx.keeps_rule("nobody posts a tip in someone else's name", is_author)
-    proved require kept_authors
-  }
 }

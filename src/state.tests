@@ -1,18 +1,33 @@
 // These tests break each rule in `State.rules` on purpose. The mutations never do, so nothing else
 // would notice if a rule were weakened or removed.
-import ./rows { Wording }
+import time
+import ./rows { Story, Wording }
 
 fn tip_by(author_id: Str) -> Tip {
   wording = Wording { title: "A tip", details: "", topic: :lounges, airline: none, airport: none }
   Tip { author_id, wording, posted_at: Moment.epoch() }
 }
 
+// The tests run at noon on March 1, 2027, in UTC.
+const now = time.parse("2027-03-01T12:00:00Z") else panic("that's a time")
+
+fn report_by(member_id: Str, date: Str = "2027-02-01") -> Report {
+  traveled_on = time.Date.parse(date) else panic("that's a date")
+  Report {
+    tip_id: "lounge",
+    member_id,
+    story: Story { traveled_on, outcome: :worked, note: "" },
+    filed_at: now,
+  }
+}
+
 // Returns whether the rules let `user_id` make this edit, starting from a State in which Ann has
-// one tip.
+// posted a tip, and Bo has reported on it.
 fn is_allowed(user_id: Str, role: Int = 0, make_edit: fn(edit State)) -> Bool {
   var before = State {}
   before.tips.insert("lounge", tip_by("ann"))
-  var after = copy before, tx = saved_state.fake_tx(user_id, Moment.epoch(), role)
+  before.reports.insert("trip", report_by("bo"))
+  var after = copy before, tx = saved_state.fake_tx(user_id, now, role)
   make_edit(edit after)
   saved_state.run_rules(before, after, edit tx)
   tx.broken_rule is none  // It's an Error, whose text() is the rule's message, or else its name.
@@ -24,7 +39,28 @@ test "only staff can set someone else's name" {
   expect is_allowed("bo", Role.moderator.rank(), current => current.names.put("ann", "Ann"))
 }
 
-test "nobody posts a tip in someone else's name" {
+test "nobody posts or reports in someone else's name" {
   expect is_allowed("ann", current => current.tips.put("new", tip_by("ann")))
   expect not is_allowed("bo", current => current.tips.put(each("new", "lounge"), tip_by("cy")))
+  expect is_allowed("cy", current => current.reports.put("new", report_by("cy")))
+  expect not is_allowed("ann", current => current.reports.put("new", report_by("cy")))
+}
+
+test "members withdraw only their own reports" {
+  expect is_allowed("bo", current => current.reports.remove("trip"))
+  expect not is_allowed(
+    "ann",
+    each(0, Role.admin.rank()),
+    current => current.reports.remove("trip"),
+  )
+}
+
+test "nobody changes what a report says" {
+  expect not is_allowed("bo", current => current.reports.put("trip", report_by("bo", "2027-02-02")))
+  expect not is_allowed("cy", current => current.reports.put("trip", report_by("cy")))
+}
+
+test "nobody reports a trip that hasn't happened" {
+  expect is_allowed("cy", current => current.reports.put("new", report_by("cy", "2027-03-02")))
+  expect not is_allowed("cy", current => current.reports.put("new", report_by("cy", "2027-03-03")))
 }

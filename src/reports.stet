@@ -1,0 +1,49 @@
+// Reporting how a tip went on a trip, and taking a report back.
+import calls
+import server/backend { Tx, User }
+import ./access { ReportAction }
+import ./account
+import ./rows { Report, Story }
+import ./state { State }
+
+pub data ShownReport { key id: Text, member: Text, story: Story, actions: List<ReportAction> }
+
+fn shown(db: State, user: User, id: Str, report: Report) -> ShownReport {
+  ShownReport {
+    id,
+    member: account.name_of(db, report.member_id),
+    story: report.story,
+    actions: ReportAction.all.filter(action => access.report_refusal(user, report, action) is none),
+  }
+}
+
+// Gives the latest trips first.
+export query on_tip(user: User, db: State, tip_id: Text) -> List<ShownReport> {
+  listed = access.reports_on(db, user, tip_id).map(((id, report)) => shown(db, user, id, report))
+  listed.sorted_by(report => report.story.traveled_on).reversed()
+}
+
+// Returns the new report's id.
+export mutation file(user: User, edit db: State, edit tx: Tx, tip_id: Text, story: Story) -> Text {
+  _ = access.tip(db, user, tip_id)
+  if not rows.has_begun_somewhere(story.traveled_on, tx.now) {
+    fail calls.invalid(
+      "That day hasn't come yet. Report back once you've flown.",
+      field: "traveled_on",
+    )
+  }
+
+  if db.reports.find(it => it.trip, (tip_id, user.id, story.traveled_on)) is not none {
+    fail calls.invalid("You've already reported on this tip for that day.", field: "traveled_on")
+  }
+
+  id = tx.new_id()
+  db.reports.insert(id, Report { tip_id, member_id: user.id, story, filed_at: tx.now })
+  id
+}
+
+// What a report says never changes, so its id is enough to tell what the member saw.
+export mutation withdraw(user: User, edit db: State, id: Text) {
+  _ = access.report(db, user, id, :withdraw)
+  db.reports.remove(id)
+}

@@ -1,0 +1,53 @@
+// The rules that every change has to follow, whichever mutation, job or sign-up made it. If one is
+// broken, nothing is saved. `stet prove` shows that nothing can break those that say `keeps_rule`,
+// and state.tests breaks each one on purpose.
+part of state
+
+pub State is saved_state.Stored {
+  keeps_members = true
+  keeps_jobs = true
+  staff_role = Role.moderator.rank()  // The lowest rank for an export that takes `Staff`.
+
+  fn rules(before: State, after: State, edit tx: saved_state.Tx) {
+    State { names, tips, reports } = after
+
+    only_own_name = names.all_changes(before.names, (member_id, _, _) => member_id == tx.user_id)
+    tx.guard_rule("only staff can set someone else's name", only_own_name or is_by_moderator(tx))
+
+    in_own_name = tips.all_new_values(before.tips, tip => tip.author_id, id => id == tx.user_id)
+      and reports.all_new_values(before.reports, report => report.member_id, id => id == tx.user_id)
+    kept_names = tx.keeps_rule("nobody posts or reports in someone else's name", in_own_name)
+    proved require kept_names
+
+    kept_withdrawals =
+      tx.keeps_rule("members withdraw only their own reports", withdraws_own(before, after, tx))
+    proved require kept_withdrawals
+
+    kept_stories = tx.keeps_rule("nobody changes what a report says", keeps_stories(before, after))
+    proved require kept_stories
+
+    has_happened = reports.all_new_values(
+      before.reports,
+      report => report.story.traveled_on,
+      date => rows.has_begun_somewhere(date, tx.now),
+    )
+    kept_dates = tx.keeps_rule("nobody reports a trip that hasn't happened", has_happened)
+    proved require kept_dates
+  }
+}
+
+fn is_by_moderator(tx: saved_state.Tx) -> Bool { tx.role >= Role.moderator.rank() }
+
+fn withdraws_own(before: State, after: State, tx: saved_state.Tx) -> Bool {
+  after.reports.all_changes(before.reports, (_, old_report, new_report) => {
+    (some(removed), none) = (old_report, new_report) else return true
+    removed.member_id == tx.user_id
+  })
+}
+
+fn keeps_stories(before: State, after: State) -> Bool {
+  after.reports.all_changes(before.reports, (_, old_report, new_report) => {
+    (some(was), some(now)) = (old_report, new_report) else return true
+    was == now
+  })
+}

@@ -7,6 +7,9 @@
   --radius: 8px;
   --navy: #0f1b36;
   --signal: #ffc93c;
+  --worked: light-dark(#0b7a55, #4fd6a3);
+  --failed: light-dark(#c5303b, #ff8a8f);
+  --doubt: light-dark(#9a5b00, #ffc93c);
   --font-board: ui-monospace, "SF Mono", Menlo, Consolas, "DejaVu Sans Mono", monospace;
 }
 
@@ -14,11 +17,24 @@
 .masthead { background: var(--navy); color: var(--foreground) }
 .masthead .brand svg { color: var(--signal) }
 .slim { max-width: 44rem }
+.with-aside { display: grid; grid-template-columns: minmax(0, 1fr) 20rem; gap: 2rem; align-items: start }
+@media (width < 60rem) { .with-aside { grid-template-columns: minmax(0, 1fr) } }
 .field-row { --column-width: 10rem; --gap: 1rem }
 
 /* A tip's airport, airline and topic */
 .tags { display: flex; flex-wrap: wrap; align-items: center; gap: 0.25rem 0.625rem; color: var(--muted-foreground); font-size: 0.875rem }
 .airport { padding: 0 0.375rem; border-radius: 4px; background: var(--signal); color: var(--navy); font: 700 0.8125rem/1.5 var(--font-board) }
+
+/* A status, as a departures board would show it */
+.is-working { --tone: var(--worked); --lamp: #5fe3b0 }
+.is-unconfirmed { --tone: var(--muted-foreground); --lamp: #c2cbe0 }
+.is-in_doubt { --tone: var(--doubt); --lamp: var(--signal) }
+.is-dead { --tone: var(--failed); --lamp: #ff9a9e }
+.sign { display: inline-block; padding: 0.125rem 0.5rem; border-radius: 4px; background: linear-gradient(#1d2c50 50%, var(--navy) 50%); color: var(--lamp); font: 700 0.75rem/1.6 var(--font-board); letter-spacing: 0.08em; text-transform: uppercase; white-space: nowrap }
+
+.outcome { display: inline-flex; align-items: center; gap: 0.25rem; font-weight: 600 }
+.outcome.worked { color: var(--worked) }
+.outcome.failed { color: var(--failed) }
 
 /* Signing in */
 .sign-in { width: 100%; max-width: 24rem; margin-inline: auto }

@@ -4,6 +4,8 @@ import server/two_worlds
 import ./account { joined, signed_in }
 import ./main { play }
 import ./people { invited }
+import ./rows { Wording }
+import ./tips { worded }
 
 // This fails if a user can see or change what's another's, or use what's only for staff. It finds
 // each export by itself. What members are meant to share is listed here.
@@ -13,7 +15,7 @@ test "each route keeps users apart" with scenarios {
     :shared("/_calls/account/join"),
     :shared("/_calls/reset/*"),
     :shared("/_calls/tips/list"),
-    :shared("/_calls/reports/on_tip"),
+    :shared("/_calls/tips/get"),
     :shared("/_calls/reports/file"),
   ])
 }
@@ -46,6 +48,7 @@ fn set_up_users(name: Str) -> Customer {
   expect signed_out.post("/_calls/sign_out", "").status() == 204
   ((clerk, _), (leaver, leaver_id)) =
     (invited("clerk-{name}", :moderator), invited("left-{name}", :moderator))
+  _ = user.send(Server.tips.post(Wording { ..worded("A tip"), airport: "LHR" }))
   Customer {
     people: [user],
     staff: [copy admin, copy clerk],  // They may see every user's data.

@@ -18,7 +18,7 @@ fn shown(db: State, user: User, id: Str, report: Report) -> ShownReport {
 }
 
 // Gives the latest trips first.
-export query on_tip(user: User, db: State, tip_id: Text) -> List<ShownReport> {
+pub fn on_tip(db: State, user: User, tip_id: Str) -> List<ShownReport> {
   listed = access.reports_on(db, user, tip_id).map(((id, report)) => shown(db, user, id, report))
   listed.sorted_by(report => report.story.traveled_on).reversed()
 }

@@ -21,13 +21,17 @@ pub fn reported(
   member.send(Server.reports.file(tip_id, story(date, outcome, note)))
 }
 
+pub fn reports_on(member: TestClient, tip_id: Str) -> List<ShownReport> {
+  member.send(Server.tips.get(tip_id)).reports
+}
+
 test "reports are listed by travel date, and not by when they were filed" with scenarios {
   play(() => {
     ann = joined("ann")
     (tip, other) = (posted(ann, "Ask at the gate"), posted(ann, "Ask at the desk"))
     for date in ["2027-01-10", "2027-02-10", "2026-12-10"] { reported(ann, tip, date, :worked) }
     reported(ann, other, "2027-01-10", :failed)
-    expect ann.send(Server.reports.on_tip(tip)).map(it => "{it.story.traveled_on}")
+    expect reports_on(ann, tip).map(it => "{it.story.traveled_on}")
       == ["2027-02-10", "2027-01-10", "2026-12-10"]
   })
 }
@@ -53,7 +57,7 @@ test "a member who files one trip from several devices at once is counted once" 
       filing = Server.reports.file(tip, story("2027-02-01", :failed))
       replies = tasks.map_index(members.size, i => members[i].post_call(filing))
       expect replies.count(reply => reply.contains("already reported")) == 2
-      expect ann.send(Server.reports.on_tip(tip)).map(it => it.member).sorted() == ["ann", "bo"]
+      expect reports_on(ann, tip).map(it => it.member).sorted() == ["ann", "bo"]
     })
   })
 }
@@ -64,13 +68,13 @@ test "nobody but its member can withdraw a report, not even an admin" with scena
     tip = posted(ann, "Ask at the gate")
     withdrawing = Server.reports.withdraw(reported(bo, tip, "2027-02-01", :failed))
     for other in [ann, signed_in("admin")] {
-      expect not other.send(Server.reports.on_tip(tip))[0].actions.has(:withdraw)
+      expect not reports_on(other, tip)[0].actions.has(:withdraw)
       expect other.send(withdrawing) fails e
         and e.message == "You can only withdraw your own reports."
     }
 
     bo.send(withdrawing)
-    expect bo.send(Server.reports.on_tip(tip)).is_empty()
+    expect reports_on(bo, tip).is_empty()
     expect bo.send(withdrawing) fails e and e.message == "That report has been withdrawn."
     reported(bo, tip, "2027-02-01", :worked)
   })

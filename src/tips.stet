@@ -1,13 +1,42 @@
 // Posting and reading tips.
-import server/backend { Tx, User }
+import time
+import server/backend { Now, Tx, User }
 import ./access
+import ./account
+import ./ranking { Standing }
+import ./reports { ShownReport }
 import ./rows { Tip, Wording }
 import ./state { State }
+import ./summary { Summary }
 
 pub data ListedTip { key id: Text, wording: Wording }
 
 export query list(user: User, db: State) -> List<ListedTip> {
   access.tips_on_board(db, user).map(((id, tip)) => ListedTip { id, wording: tip.wording })
+}
+
+pub data TipPage {
+  id: Text,
+  wording: Wording,
+  author: Text,
+  posted_at: Moment,
+  summary: Summary,
+  reports: List<ShownReport>,
+  today: time.Date,
+}
+
+export query get(user: User, db: State, now: Now, id: Text) -> TipPage {
+  tip = access.tip(db, user, id)
+  today = time.date(now)
+  TipPage {
+    id,
+    wording: tip.wording,
+    author: account.name_of(db, tip.author_id),
+    posted_at: tip.posted_at,
+    summary: Summary(Standing(db.trips(id), today.day_number())),
+    reports: reports.on_tip(db, user, id),
+    today,
+  }
 }
 
 // Returns the new tip's id.

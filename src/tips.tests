@@ -37,7 +37,7 @@ test "a member posts a tip, after being told what's wrong with it" with scenario
     expect tab.is_visible("Use the airport's three letters, such as LHR.")
     tab.type("Airport", "lhr")
     tab.click("Post it")
-    expect tab.texts(css(".tip-title")) == ["Ask at the gate"]
+    expect tab.texts(css("h1")) == ["Ask at the gate"]
     expect tab.texts(css(".tags > *")) == ["LHR", "Upgrades"]
   })
 }

@@ -9,6 +9,7 @@ import ./people_screen
 import ./post_screen
 import ./reset_screens
 import ./sign_in { SignInForm }
+import ./tip_screen
 
 // The page's settings.
 const config = site.Config {}

@@ -14,7 +14,10 @@ view Board() at "/" in Shell {
   <ul class="list">
     for tip in @listed {
       <li>
-        <div><span class="tip-title">{tip.wording.title}</span><Tags wording={tip.wording}/></div>
+        <div>
+          <a class="tip-title" href="/tips/{tip.id}">{tip.wording.title}</a>
+          <Tags wording={tip.wording}/>
+        </div>
       </li>
     }
   </ul>

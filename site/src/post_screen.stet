@@ -19,8 +19,8 @@ view PostTip() at "/post" in Shell {
     edits={edit @draft}
     key={1}
     on.submit={
-      _ = await Server.tips.post(form)
-      router.push("/")
+      id = await Server.tips.post(form)
+      router.replace("/tips/{id}")
     }
   >
     <WordingFields wording={edit @draft}/>

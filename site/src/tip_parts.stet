@@ -1,5 +1,7 @@
 // The pieces of a tip that several screens draw.
-import ../../src/rows { Wording }
+import icons { Icon }
+import ../../share/statuses { Status }
+import ../../src/rows { Outcome, Wording }
 
 pub view Tags(wording: Wording) {
   <p class="tags">
@@ -7,4 +9,13 @@ pub view Tags(wording: Wording) {
     if wording.airline is some(airline) { <span>{airline}</span> }
     <span>{wording.topic.label}</span>
   </p>
+}
+
+pub view StatusSign(status: Status) { <span class="sign is-{status.name}">{status.label}</span> }
+
+pub view OutcomeLabel(outcome: Outcome) {
+  match outcome {
+    :worked => <span class="outcome worked"><Icon name={icons.check}/>"Worked"</span>
+    :failed => <span class="outcome failed"><Icon name={icons.x}/>"Failed"</span>
+  }
 }

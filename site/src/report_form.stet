@@ -1,0 +1,39 @@
+// The form on which a member says how a tip went.
+import widgets/toasts
+import ../../src/reports
+import ./layout { Field }
+
+pub view ReportForm(tip_id: Str) {
+  // The date has no default, since a report that's filed days after landing would be misplaced.
+  <form
+    class="card"
+    aria-label="Report a trip"
+    on.submit={
+      _ = await Server.reports.file(tip_id, form)
+      form.reset()
+      toasts.show("Thanks. Your report has been counted.", kind: :success)
+    }
+  >
+    <h2>"Did you try it?"</h2>
+    <fieldset class="outcomes" aria-label="How it went">
+      <label class="worked">
+        <input type="radio" name="outcome" value="worked" required/>"It worked"
+      </label>
+      <label class="failed">
+        <input type="radio" name="outcome" value="failed" required/>"It failed"
+      </label>
+    </fieldset>
+    <Field label="Travel date" name="traveled_on" type="date" required/>
+    <div>
+      <label>
+        "What happened?"
+        <textarea
+          name="note"
+          rows="3"
+          placeholder="Optional: the route, your status, what you were told"
+        ></textarea>
+      </label>
+    </div>
+    <button class="primary">"Add my report"</button>
+  </form>
+}

@@ -1,0 +1,15 @@
+.reports { margin: 0; padding: 0; list-style: none }
+.report { display: grid; grid-template-columns: 7.5rem minmax(0, 1fr) auto; gap: 0.25rem 1rem; align-items: baseline; margin: 0; padding-block: 0.75rem; border-top: 1px solid var(--border) }
+.date { font: 0.8125rem var(--font-board); color: var(--muted-foreground) }
+.story { display: grid; gap: 0.125rem; overflow-wrap: anywhere }
+.note { white-space: pre-line }
+.report > .row { --gap: 0.25rem }
+
+.turn { display: flex; align-items: center; gap: 0.75rem; color: var(--tone); font: 700 0.75rem var(--font-board); letter-spacing: 0.08em; text-transform: uppercase }
+.turn::before, .turn::after { content: ""; flex: 1; border-top: 2px dashed }
+.turn + .report { border-top: 0 }
+
+@media (width < 40rem) {
+  .report { grid-template-columns: minmax(0, 1fr) auto }
+  .story { grid-area: 2 / 1 / auto / -1 }
+}

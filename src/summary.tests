@@ -1,0 +1,91 @@
+// These read a tip's screen back, and compare it with answers that were worked out by hand.
+import test_tabs { BrowserTab, css }
+import server/scenarios { becomes_true, wait }
+import ./account { joined }
+import ./main { play }
+import ./reports { reported, reports_on }
+import ./tips { posted }
+
+pub fn report_by_form(tab: BrowserTab, date: Str, outcome: Str) {
+  tab.click(outcome)
+  tab.type("Travel date", date)
+  tab.click("Add my report")
+}
+
+fn answer(tab: BrowserTab) -> Text { tab.texts(css(".answer h2")).join("") }
+
+test "a tip goes from untried to working, in doubt and dead, and back" with scenarios, test_tabs {
+  play(() => {
+    (ann, bo) = (joined("ann"), joined("bo"))
+    address = "/tips/{posted(ann, "Ask at the gate")}"
+    (anns, bos) = (ann.open_tab(address), bo.open_tab(address))
+    expect answer(anns) == "Nobody has tried it yet."
+    report_by_form(anns, "2026-06-01", "It worked")
+    expect answer(anns) == "Nobody has tried it lately."
+    report_by_form(anns, "2027-01-05", "It worked")
+    expect answer(anns) == "Yes, it still works."
+    report_by_form(anns, "2027-02-20", "It failed")
+    expect answer(anns) == "It may have stopped working on February 20, 2027."
+
+    report_by_form(bos, "2027-02-10", "It failed")
+    expect becomes_true(15s, () => answer(anns) == "No. It stopped working on February 10, 2027.")
+    expect not anns.is_visible("Withdraw your report for Feb 10, 2027")
+    bos.click("Withdraw your report for Feb 10, 2027")
+    bos.click(css("dialog button", text: "Withdraw"))
+    expect answer(bos) == "It may have stopped working on February 20, 2027."
+  })
+}
+
+test "the figures and the list are split at the turning point" with scenarios, test_tabs {
+  play(() => {
+    (ann, bo, cy) = (joined("ann"), joined("bo"), joined("cy"))
+    tip = posted(ann, "Ask at the gate")
+    reported(cy, tip, "2027-01-10", :failed)
+    reported(bo, tip, "2027-01-10", :failed)
+    reported(ann, tip, "2027-01-20", :worked)
+    reported(bo, tip, "2026-03-01", :failed)
+    for date in ["2026-05-01", "2026-08-01"] { reported(ann, tip, date, :worked) }
+    for member in [bo, cy] { reported(member, tip, "2027-02-02", :failed) }
+
+    tab = ann.open_tab("/tips/{tip}")
+    expect tab.texts(css(".figures dt"))
+      == ["Before Jan 10, 2027", "From then on", "Last 90 days", "Last worked"]
+    expect tab.texts(css(".figures dd")) == [
+      "Worked on 2 of 3 trips",
+      "Worked on 1 of 5 trips",
+      "Worked for 1 of 3 flyers",
+      "Jan 20, 2027",
+    ]
+    expect tab.texts(css(".report .date, .turn"))[3..7]
+      == ["Jan 10, 2027", "Jan 10, 2027", "Turning point", "Aug 1, 2026"]
+    expect tab.texts(css(".who"))[2] == "Worked for ann"
+  })
+}
+
+test "a report for tomorrow, or for the same day again, is explained" with scenarios, test_tabs {
+  play(() => {
+    ann = joined("ann")
+    tab = ann.open_tab("/tips/{posted(ann, "Ask at the gate")}")
+    report_by_form(tab, "2027-03-02", "It worked")
+    expect tab.is_visible("That day hasn't come yet. Report back once you've flown.")
+    report_by_form(tab, "0027-03-01", "It worked")
+    expect tab.is_visible("Enter the year in full.")
+    report_by_form(tab, "1999-12-31", "It worked")
+    expect tab.is_visible("Choose a date from the year 2000 on.")
+    report_by_form(tab, "2027-03-01", "It worked")
+    report_by_form(tab, "2027-03-01", "It failed")
+    expect tab.is_visible("You've already reported on this tip for that day.")
+  })
+}
+
+test "a report is filed once, whatever the network does" with scenarios, test_tabs {
+  play(() => {
+    ann = joined("ann")
+    tip = posted(ann, "Ask at the gate")
+    tab = ann.open_tab("/tips/{tip}")
+    tab.set_network(each(:lost_request(1), :lost_reply(1), :repeat(5s)))
+    report_by_form(tab, "2027-02-01", "It failed")
+    wait(45s)
+    expect reports_on(ann, tip).size == 1 and tab.value("Travel date") == ""
+  })
+}

@@ -62,6 +62,40 @@ test "the figures and the list are split at the turning point" with scenarios, t
   })
 }
 
+// The first trip is 300 days before today, so with its margins the axis is 320 days long.
+test "the timeline puts each trip at its date, and shows how every date fits"
+    with scenarios, test_tabs {
+  play(() => {
+    (ann, bo) = (joined("ann"), joined("bo"))
+    tip = posted(ann, "Ask at the gate")
+    for date in ["2026-05-05", "2026-07-14", "2027-01-10"] { reported(ann, tip, date, :worked) }
+    for date in ["2026-06-04", "2026-10-02"] { reported(bo, tip, date, :failed) }
+    reported(ann, tip, "2026-10-02", :failed)
+
+    tab = ann.open_tab("/tips/{tip}")
+    expect tab.count(css(".dot.worked")) == 3 and tab.count(css(".dot.failed")) == 3
+    expect tab.attribute(css(".turn-line"), "x1") == "50.00%"
+    expect tab.attribute(css(".since"), "width") == "50.00%"
+    expect tab.texts(css(".turn-label")) == ["Oct 2, 2026"]
+
+    (late_success, early_failure) = (css(".dot.worked.wrong"), css(".dot.failed.wrong"))
+    expect tab.attribute(late_success, "cx") == "81.25%"
+      and tab.attribute(early_failure, "cx") == "12.50%"
+    expect tab.attribute(early_failure, "data-tip") == "Jun 4, 2026: failed for bo"
+    expect tab.attribute(css(".axis"), "y1") == "71"
+    expect tab.attribute(late_success, "cy") == "56" and tab.attribute(early_failure, "cy") == "86"
+
+    tab.click("Why this date?")
+    expect tab.is_visible("Stopping on Oct 2, 2026 leaves 2 reports on the wrong side.")
+    expect tab.count(css(".step")) == 6
+    for at, wrong in [3, 2, 3, 2, 4, 3] {
+      expect (tab.attribute(css(".step:nth-child({at + 1})"), "data-tip") else "").contains(
+        "leaves {wrong} "
+      )
+    }
+  })
+}
+
 test "a report for tomorrow, or for the same day again, is explained" with scenarios, test_tabs {
   play(() => {
     ann = joined("ann")

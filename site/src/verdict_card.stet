@@ -4,6 +4,7 @@ import ../../share/statuses { Status, recent_days }
 import ../../src/reports { ShownReport }
 import ../../src/summary { Summary }
 import ../../src/tips { TipPage }
+import ./timeline { Timeline }
 import ./tip_parts { StatusSign }
 
 pub view VerdictCard(tip: TipPage) {
@@ -16,6 +17,7 @@ pub view VerdictCard(tip: TipPage) {
       <h2>{answer(@summary)}</h2>
       <p class="muted">{reason_for(@summary.status)}</p>
     </div>
+    if not tip.reports.is_empty() { <Timeline tip={tip}/> }
     <dl class="figures">
       if @summary.turning_point is some(turn) {
         <Figure label="Before {locale.date(turn)}">

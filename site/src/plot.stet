@@ -1,0 +1,77 @@
+// Works out where things go on a timeline. Positions are percentages of its width.
+import time { Date }
+import ../../src/rows { Story }
+
+pub data Axis { first_day: Int, last_day: Int } where @first_day < @last_day
+
+// Covers all of the dates and today, with a margin at each end.
+pub fn Axis.covering(dates: [Date], today: Date) -> Axis {
+  days = dates.map(date => Int(date.day_number()))
+  last = max(days.max() else 0, today.day_number())
+  first = min(days.min() else last, last - 60)
+  margin = (last - first) / 30
+  Axis { first_day: first - margin, last_day: last + margin }
+}
+
+pub fn Axis.x(self, date: Date) -> F64 {
+  100.0 * F64(date.day_number() - @first_day) / F64(@last_day - @first_day)
+}
+
+const most_ticks = 6
+
+// The starts of some evenly spaced months, leaving out any whose label would be cut off.
+pub fn Axis.ticks(self) -> List<Date> {
+  first_year = Date.from_day_number(@first_day).year
+  last_year = Date.from_day_number(@last_day).year
+  var months = List<Date>()
+  for year in first_year..=last_year {
+    for month in 1..=12 {
+      if Date.of(year, month, 1) is some(date) and 5.0 < @x(date) < 95.0 { months.push(date) }
+    }
+  }
+
+  step = [1, 2, 3, 6, 12, 24].first_where(it => months.size <= it * most_ticks) else 60
+  months.filter(date => (Int(date.year) * 12 + date.month - 1) % step == 0)
+}
+
+pub const most_lanes = 8
+const dot_width = 2.2
+
+// Stacks dots that would overlap, and returns each one's lane, counting from the axis. The
+// positions have to be in order. Dots do overlap once a stack is full.
+pub fn lanes(positions: [F64]) -> List<Int> {
+  var free_from = List.filled(most_lanes, 0.0), chosen = List<Int>()
+  for at, x in positions {
+    lane = free_from.find_where(edge => edge <= x) else at % most_lanes
+    free_from[lane] = x + dot_width
+    chosen.push(lane)
+  }
+
+  chosen
+}
+
+// How many reports a turning point would leave on the wrong side, on any day after the previous
+// step's and up to `through`. That's none for the last step, where the tip hasn't stopped.
+pub data Step { through: Date?, left: F64, right: F64, wrong: Int }
+
+// The stories have to be in order of travel date.
+pub fn steps(axis: Axis, stories: [Story]) -> List<Step> {
+  var found = List<Step>(), left = 0.0, wrong = stories.count(story => story.outcome is :worked)
+  for story in stories {
+    if found.last()?.through != story.traveled_on {
+      right = axis.x(story.traveled_on)
+      found.push(Step { through: story.traveled_on, left, right, wrong })
+      left = right
+    }
+
+    wrong += if story.outcome is :worked { -1 } else { 1 }
+  }
+
+  found.push(Step { through: none, left, right: 100.0, wrong })
+  found
+}
+
+pub fn is_on_wrong_side(story: Story, turning_point: Date?) -> Bool {
+  has_stopped = turning_point is some(turn) and story.traveled_on >= turn
+  has_stopped == (story.outcome is :worked)
+}

@@ -1,0 +1,148 @@
+// Draws a tip's reports over time, with successes above the line and failures below it. Underneath
+// is how well every other turning point would have fitted.
+import locale
+import time { Date }
+import ../../src/reports { ShownReport }
+import ../../src/rows { Outcome }
+import ../../src/tips { TipPage }
+import ./plot { Axis, Step }
+
+// Heights are in pixels, so that dots and labels keep their size at any width.
+const lane_height = 15
+const label_height = 26
+const fit_height = 44
+
+data Dot { report: ShownReport, x: F64, lane: Int }
+
+fn dots(axis: Axis, reports: [ShownReport], outcome: Outcome) -> List<Dot> {
+  row = reports.filter(report => report.story.outcome == outcome)
+  positions = row.map(report => axis.x(report.story.traveled_on))
+  lanes = plot.lanes(positions)
+  List.filled_by(row.size, i => Dot { report: row[i], x: positions[i], lane: lanes[i] })
+}
+
+fn stack_height(row: [Dot]) -> Int {
+  (max(row.map(dot => dot.lane).max() else 0, 1) + 2) * lane_height
+}
+
+fn percent(x: F64) -> Text { "{x.to_fixed(2)}%" }
+
+pub view Timeline(tip: TipPage) {
+  live earliest_first = tip.reports.reversed()
+  live axis = Axis.covering(tip.reports.map(report => report.story.traveled_on), tip.today)
+  live steps = plot.steps(@axis, @earliest_first.map(report => report.story))
+
+  <figure>
+    <Trips axis={@axis} reports={@earliest_first} turn={tip.summary.turning_point}/>
+    <Fit steps={@steps} turn={tip.summary.turning_point}/>
+  </figure>
+}
+
+view Trips(axis: Axis, reports: [ShownReport], turn: Date?) {
+  live successes = dots(axis, reports, :worked)
+  live failures = dots(axis, reports, :failed)
+  live middle = label_height + stack_height(@successes)
+  live bottom = @middle + stack_height(@failures)
+
+  <svg
+    class="trips"
+    width="100%"
+    height={@bottom + label_height}
+    role="img"
+    aria-label="A timeline of the reports that are listed below, of which {@successes.size} worked and {@failures.size} failed"
+  >
+    for tick in axis.ticks() key tick.day_number() {
+      x = percent(axis.x(tick))
+      <line class="grid" x1={x} x2={x} y1={label_height} y2={@bottom}/>
+      <text class="tick" x={x} y={@bottom + 16}>
+        "{locale.month_name(tick.month, short: true)} {tick.year}"
+      </text>
+    }
+    if turn is some(date) { <Turn date={date} x={axis.x(date)} bottom={@bottom}/> }
+    <line class="axis" x1="0" x2="100%" y1={@middle} y2={@middle}/>
+    for dot in @successes key dot.report.id {
+      <Mark dot={dot} y={@middle - (dot.lane + 1) * lane_height} turn={turn}/>
+    }
+    for dot in @failures key dot.report.id {
+      <Mark dot={dot} y={@middle + (dot.lane + 1) * lane_height} turn={turn}/>
+    }
+  </svg>
+  <ul class="legend">
+    <li><i class="worked"></i>"Worked, above the line"</li>
+    <li><i class="failed"></i>"Failed, below it"</li>
+    <li><i></i>"On the wrong side"</li>
+  </ul>
+}
+
+view Turn(date: Date, x: F64, bottom: Int) {
+  <rect
+    class="since"
+    x={percent(x)}
+    y={label_height}
+    width={percent(100.0 - x)}
+    height={bottom - label_height}
+  />
+  <line class="turn-line" x1={percent(x)} x2={percent(x)} y1="4" y2={bottom}/>
+  <text
+    class="turn-label"
+    x={percent(x)}
+    y="16"
+    dx={if x > 50.0 { -8 } else { 8 }}
+    text-anchor={if x > 50.0 { "end" } else { "start" }}
+  >
+    {locale.date(date)}
+  </text>
+}
+
+view Mark(dot: Dot, y: Int, turn: Date?) {
+  live story = dot.report.story
+
+  <circle
+    class="dot {@story.outcome.name}"
+    class.wrong={plot.is_on_wrong_side(@story, turn)}
+    cx={percent(dot.x)}
+    cy={y}
+    r="5.5"
+    data-tip="{locale.date(@story.traveled_on)}: {@story.outcome.name} for {dot.report.member}"
+  />
+}
+
+view Fit(steps: [Step], turn: Date?) {
+  live most = max(steps.map(step => step.wrong).max() else 0, 1)
+
+  <details class="fit">
+    <summary>
+      if turn is none { "Why is there no turning point?" } else { "Why this date?" }
+    </summary>
+    <p>
+      "We try every date. Failures before it and successes from it on are on the wrong side, and the date with the fewest wins. A tie goes to the later one. "
+      if steps.first_where(step => step.through == turn) is some(best) {
+        <strong>{describe(best)}</strong>
+      }
+    </p>
+    <svg
+      width="100%"
+      height={fit_height}
+      role="img"
+      aria-label="How many reports each date would leave on the wrong side"
+    >
+      for i, step in steps key i {
+        height = 3 + step.wrong * (fit_height - 3) / @most
+        <rect
+          class="step"
+          class.best={step.through == turn}
+          x={percent(step.left)}
+          width={percent(step.right - step.left)}
+          y={fit_height - height}
+          height={height}
+          data-tip={describe(step)}
+        />
+      }
+    </svg>
+  </details>
+}
+
+fn describe(step: Step) -> Text {
+  choice = step.through.map(date => "Stopping on {locale.date(date)}") else "Not stopping at all"
+  "{choice} leaves {step.wrong.with_noun("report", "reports")} on the wrong side."
+}

@@ -21,6 +21,10 @@
 @media (width < 60rem) { .with-aside { grid-template-columns: minmax(0, 1fr) } }
 .field-row { --column-width: 10rem; --gap: 1rem }
 
+/* A list of tips */
+.tips { margin: 0; padding: 0; overflow: hidden; list-style: none }
+.tips > * + * { border-top: 1px solid var(--border) }
+
 /* A tip's airport, airline and topic */
 .tags { display: flex; flex-wrap: wrap; align-items: center; gap: 0.25rem 0.625rem; color: var(--muted-foreground); font-size: 0.875rem }
 .airport { padding: 0 0.375rem; border-radius: 4px; background: var(--signal); color: var(--navy); font: 700 0.8125rem/1.5 var(--font-board) }

@@ -9,12 +9,6 @@ import ./rows { Tip, Wording }
 import ./state { State }
 import ./summary { Summary }
 
-pub data ListedTip { key id: Text, wording: Wording }
-
-export query list(user: User, db: State) -> List<ListedTip> {
-  access.tips_on_board(db, user).map(((id, tip)) => ListedTip { id, wording: tip.wording })
-}
-
 pub data TipPage {
   id: Text,
   wording: Wording,

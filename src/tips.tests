@@ -1,6 +1,7 @@
 import test_tabs { css }
 import server/scenarios { TestClient, anonymous, kill, start }
 import ./account { joined }
+import ./board { board_titles }
 import ./main { play }
 import ./rows { Title }
 
@@ -21,8 +22,8 @@ test "a tip is posted once, even if it's sent again after the server is killed" 
     kill()
     start([])
     expect posted(same_call, "Ask at the gate") == id
-    expect ann.send(Server.tips.list()).size == 1
-    expect anonymous().send(Server.tips.list()) fails e and e.kind is :signed_out
+    expect board_titles(ann) == ["Ask at the gate"]
+    expect board_titles(anonymous()) fails e and e.kind is :signed_out
   })
 }
 

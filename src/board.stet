@@ -1,0 +1,79 @@
+// The front page, which ranks tips by their recent success.
+import text_search
+import time
+import server/backend { Now, User }
+import ../share/statuses { Status }
+import ../share/topics { Topic }
+import ./access
+import ./cards { Card }
+import ./ranking { Entry, Standing }
+import ./rows { Wording }
+import ./state { State }
+
+pub type Search = Text where it.char_count() <= 200, "Search for up to 200 characters."
+
+pub data Filter { search: Search = "", topic: Topic? = none, status: Status? = none }
+
+// How many tips would be listed if this status were chosen.
+pub data StatusCount { key status: Status, count: Int }
+
+pub data BoardPage {
+  cards: List<Card>,
+  first_rank: Int,
+  page: Size,
+  page_count: Size,
+  counts: List<StatusCount>,
+  latest_deaths: List<Card>,
+}
+
+const page_size = 20
+const deaths_shown = 4
+
+export query page(user: User, db: State, now: Now, filter: Filter, number: Int) -> BoardPage {
+  today = time.date(now)
+  found = access.tips_on_board(db, user)
+    .filter(((_, tip)) => filter.finds(tip.wording))
+    .map(((tip_id, _)) => Entry {
+      tip_id,
+      standing: Standing(db.trips(tip_id), today.day_number()),
+    })
+
+  ranked = ranking.in_order(
+    found.filter(entry => filter.status is none or filter.status == entry.standing.status())
+  )
+
+  page_count = max(ranked.size.ceil_div(page_size), 1)
+  shown_page = number.clamp(1, page_count)
+  skipped = (shown_page - 1) * page_size
+  BoardPage {
+    cards: cards_for(db, user, ranked[skipped..min(skipped + page_size, ranked.size)], today),
+    first_rank: skipped + 1,
+    page: shown_page,
+    page_count,
+    counts: Status.all.map(status => StatusCount {
+      status,
+      count: found.count(entry => entry.standing.status() == status),
+    }),
+    latest_deaths: cards_for(db, user, latest_deaths(found), today),
+  }
+}
+
+// Each word may be found in a different part of the tip.
+fn Filter.finds(self, wording: Wording) -> Bool {
+  if @topic is some(topic) and topic != wording.topic { return false }
+  if @search.is_blank() { return true }
+  Wording { title, details, topic, airline, airport } = wording
+  text = text_search.fold("{title} {details} {topic.label} {airline else ""} {airport else ""}")
+  text_search.fold(@search).words().all(word => text.contains(word))
+}
+
+fn latest_deaths(entries: [Entry]) -> List<Entry> {
+  var dead = entries.filter(entry => entry.standing.status() is :dead)
+  dead.sort_by(entry => -Int(entry.standing.verdict.turning_point() else 0))
+  dead.truncate(deaths_shown)
+  dead
+}
+
+fn cards_for(db: State, user: User, entries: [Entry], today: time.Date) -> List<Card> {
+  entries.map(entry => Card(db, entry.tip_id, access.tip(db, user, entry.tip_id), today))
+}

@@ -5,6 +5,7 @@
 
 :root {
   --radius: 8px;
+  --font-size: 15px;
   --navy: #0f1b36;
   --signal: #ffc93c;
   --worked: light-dark(#0b7a55, #4fd6a3);
@@ -15,7 +16,11 @@
 
 /* The frame */
 .masthead { background: var(--navy); color: var(--foreground) }
-.masthead .brand svg { color: var(--signal) }
+.masthead .brand svg { background: var(--signal); color: var(--navy) }
+.masthead nav { background: var(--navy) }
+.masthead nav a { color: #c2cbe0 }
+.masthead nav a:is(:hover, [aria-current]) { background: #ffffff17; color: white }
+.masthead nav a[aria-current] svg { color: var(--signal) }
 .slim { max-width: 44rem }
 .with-aside { display: grid; grid-template-columns: minmax(0, 1fr) 20rem; gap: 2rem; align-items: start }
 @media (width < 60rem) { .with-aside { grid-template-columns: minmax(0, 1fr) } }
@@ -26,7 +31,8 @@
 .tips > * + * { border-top: 1px solid var(--border) }
 
 /* A tip's airport, airline and topic */
-.tags { display: flex; flex-wrap: wrap; align-items: center; gap: 0.25rem 0.625rem; color: var(--muted-foreground); font-size: 0.875rem }
+.tags { display: flex; flex-wrap: wrap; align-items: center; gap: 0.25rem 0.5rem; color: var(--muted-foreground); font-size: 0.875rem }
+.tags > :not(.airport) + *::before { content: "·"; margin-inline-end: 0.5rem }
 .airport { padding: 0 0.375rem; border-radius: 4px; background: var(--signal); color: var(--navy); font: 700 0.8125rem/1.5 var(--font-board) }
 
 /* A status, as a departures board would show it */
@@ -36,7 +42,8 @@
 .is-dead { --tone: var(--failed); --lamp: #ff9a9e }
 .sign { display: inline-block; padding: 0.125rem 0.5rem; border-radius: 4px; background: linear-gradient(#1d2c50 50%, var(--navy) 50%); color: var(--lamp); font: 700 0.75rem/1.6 var(--font-board); letter-spacing: 0.08em; text-transform: uppercase; white-space: nowrap }
 
-.outcome { display: inline-flex; align-items: center; gap: 0.25rem; font-weight: 600 }
+.outcome { font-weight: 600; white-space: nowrap }
+.outcome svg { margin-inline-end: 0.25rem; vertical-align: -0.15em }
 .outcome.worked { color: var(--worked) }
 .outcome.failed { color: var(--failed) }
 

@@ -3,6 +3,8 @@
 .statuses { overflow-x: auto }
 .statuses .segmented { width: max-content }
 .statuses small { color: var(--muted-foreground) }
+@media (width < 40rem) { .statuses button { padding-inline: 0.375rem; font-size: 0.75rem } }
+
 aside h2 { display: flex; align-items: center; gap: 0.5rem; font-size: 1rem }
 
 .departed { padding: 1.25rem 1.25rem 0.5rem; border-radius: var(--radius); background: var(--navy); color: var(--foreground) }
@@ -14,4 +16,4 @@ aside h2 { display: flex; align-items: center; gap: 0.5rem; font-size: 1rem }
 .departed a:hover { text-decoration: underline }
 
 .explainer { display: grid; gap: 0.625rem }
-.explainer p { color: var(--muted-foreground); font-size: 0.875rem }
+.explainer p { margin: 0; color: var(--muted-foreground); font-size: 0.875rem }

@@ -21,7 +21,7 @@ view Board(
   <header>
     <hgroup>
       <h1>"What's working now"</h1>
-      <p>"Ranked by how the last {recent_days} days' flyers fared. Old praise doesn't count."</p>
+      <p>"Ranked by how the last {recent_days} days' flyers fared. Old praise can't keep a tip on top."</p>
     </hgroup>
     <a class="button primary" href="/post"><Icon name={icons.plus}/>"Post a tip"</a>
   </header>
@@ -31,7 +31,7 @@ view Board(
         <input
           type="search"
           aria-label="Search"
-          placeholder="Airline, airport or any word"
+          placeholder="Airline, airport, word"
           value={edit @search}
         />
         <select aria-label="Topic" value={edit @topic}>

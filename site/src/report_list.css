@@ -2,7 +2,7 @@
 .report { display: grid; grid-template-columns: 7.5rem minmax(0, 1fr) auto; gap: 0.25rem 1rem; align-items: baseline; margin: 0; padding-block: 0.75rem; border-top: 1px solid var(--border) }
 .date { font: 0.8125rem var(--font-board); color: var(--muted-foreground) }
 .story { display: grid; gap: 0.125rem; overflow-wrap: anywhere }
-.note { white-space: pre-line }
+.note { margin: 0; white-space: pre-line }
 .report > .row { --gap: 0.25rem }
 
 .turn { display: flex; align-items: center; gap: 0.75rem; color: var(--tone); font: 700 0.75rem var(--font-board); letter-spacing: 0.08em; text-transform: uppercase }

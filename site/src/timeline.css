@@ -20,9 +20,9 @@ svg { display: block }
 .fit { padding: 0; border: 0; font-size: 0.875rem }
 .fit p { max-width: 46rem; margin-block: 0.25rem 0.75rem; color: var(--muted-foreground) }
 .fit strong { color: var(--foreground) }
-.step { fill: var(--muted-foreground); opacity: 0.3; shape-rendering: crispEdges }
-.step:hover { opacity: 0.6 }
-.step.best { fill: var(--tone); opacity: 1 }
+.step { color: color-mix(in srgb, var(--muted-foreground) 30%, var(--card)); fill: currentColor; stroke: currentColor }
+.step:hover { color: var(--muted-foreground) }
+.step.best { color: var(--tone) }
 
 @media (width < 40rem) {
   .dot { r: 4px }

@@ -47,6 +47,8 @@
 .outcome.worked { color: var(--worked) }
 .outcome.failed { color: var(--failed) }
 
+.save[aria-pressed=true] svg { fill: var(--signal) }
+
 /* Signing in */
 .sign-in { width: 100%; max-width: 24rem; margin-inline: auto }
 .signed-out { visibility: hidden }

@@ -2,7 +2,8 @@
 // test the user themselves.
 import calls
 import server/backend { User }
-import ./rows { Report, Tip }
+import server/private_rows
+import ./rows { Report, SavedList, Tip }
 import ./state { State }
 
 // ## Tips
@@ -42,4 +43,14 @@ pub fn report(db: State, user: User, id: Str, action: ReportAction) -> Report {
   saved = db.reports.get(id) else fail calls.not_found("That report has been withdrawn.")
   if report_refusal(user, saved, action) is some(reason) { fail calls.forbidden(reason) }
   saved
+}
+
+// ## Saved lists
+
+// Nobody else may read this, whatever their role.
+pub fn saved_list(db: State, user: User) -> SavedList {
+  claim before private_rows.read_as(owner) { owner == user.id }
+
+  stored = db.saved_lists.get(user.id) else return SavedList {}
+  stored.read(private_rows.read_as(user.id)) else panic("a list is kept under its owner's id")
 }

@@ -5,7 +5,8 @@ import ./account { joined, signed_in }
 import ./main { play }
 import ./people { invited }
 import ./rows { Wording }
-import ./tips { worded }
+import ./saved
+import ./tips { posted, worded }
 
 // This fails if a user can see or change what's another's, or use what's only for staff. It finds
 // each export by itself. What members are meant to share is listed here.
@@ -17,6 +18,8 @@ test "each route keeps users apart" with scenarios {
     :shared("/_calls/board/page"),
     :shared("/_calls/tips/get"),
     :shared("/_calls/reports/file"),
+    :shared_input("/_calls/saved/set", "tip_id"),
+    :shared_reply("/_calls/saved/list"),
   ])
 }
 
@@ -31,6 +34,19 @@ test "only staff can tell what a member's email address is" with scenarios {
       outsiders: [bo, anonymous()],
       () => admin.post_call(Server.people.invite("Ann", "ann@example.com", :member)),
       () => admin.post_call(Server.people.invite("Ann", "amy@example.com", :member)),
+    )
+  })
+}
+
+test "nobody can tell what a member has saved, not even an admin" with scenarios {
+  set_time_limit(5m)
+  two_worlds.run(play, worlds => {
+    (ann, bo) = (joined("ann"), joined("bo"))
+    tip = posted(bo, "Gate")
+    _ = worlds.secretly(
+      owner: ann,
+      outsiders: [bo, signed_in("admin"), anonymous()],
+      () => ann.post_call(Server.saved.set(tip, true)),
     )
   })
 }

@@ -75,5 +75,9 @@ fn latest_deaths(entries: [Entry]) -> List<Entry> {
 }
 
 fn cards_for(db: State, user: User, entries: [Entry], today: time.Date) -> List<Card> {
-  entries.map(entry => Card(db, entry.tip_id, access.tip(db, user, entry.tip_id), today))
+  saved = access.saved_list(db, user).tips
+  entries.map(entry => {
+    id = entry.tip_id
+    Card(db, id, access.tip(db, user, id), today, is_saved: saved.has(id))
+  })
 }

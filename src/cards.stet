@@ -7,17 +7,24 @@ import ./summary { Summary }
 import ./turning_point { Trip }
 
 // `months` counts the trips in each of the last twelve months, and ends with this one.
-pub data Card { key id: Text, wording: Wording, summary: Summary, months: List<Tally> }
+pub data Card {
+  key id: Text,
+  wording: Wording,
+  summary: Summary,
+  months: List<Tally>,
+  is_saved: Bool,
+}
 
 const months_shown = 12
 
-pub fn Card.new(db: State, id: Str, tip: Tip, today: Date) -> Card {
+pub fn Card.new(db: State, id: Str, tip: Tip, today: Date, is_saved: Bool) -> Card {
   trips = db.trips(id)
   Card {
     id,
     wording: tip.wording,
     summary: Summary(Standing(trips, today.day_number())),
     months: by_month(trips, today),
+    is_saved,
   }
 }
 

@@ -7,6 +7,7 @@ import ./board
 import ./people
 import ./reports
 import ./reset
+import ./saved
 import ./state { database }
 import ./tips
 
@@ -24,6 +25,7 @@ pub fn add(edit router: backend.Router) {
   people.add_routes(edit router)
   reports.add_routes(edit router)
   reset.add_routes(edit router)
+  saved.add_routes(edit router)
   tips.add_routes(edit router)
   backend.add_sign_out(edit router, database)
   router.background(() => account_mail.send_codes(database))

@@ -57,3 +57,11 @@ pub ReportIndexes is store.Indexes<Text, Report> {
 
 // A day first begins 14 hours ahead of UTC, and someone may have just landed there.
 pub fn has_begun_somewhere(date: time.Date, now: Moment) -> Bool { date <= time.date(now + 14h) }
+
+// ## Saved tips
+
+pub data Save {}
+
+// The tips are by id, in the order that they were saved. A member's whole list is one row, since a
+// row for each tip would have a key that says what they had saved.
+pub data SavedList { tips: Map<Text, Save> = Map() }

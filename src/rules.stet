@@ -9,7 +9,7 @@ pub State is saved_state.Stored {
   staff_role = Role.moderator.rank()  // The lowest rank for an export that takes `Staff`.
 
   fn rules(before: State, after: State, edit tx: saved_state.Tx) {
-    State { names, tips, reports } = after
+    State { names, tips, reports, saved_lists } = after
 
     only_own_name = names.all_changes(before.names, (member_id, _, _) => member_id == tx.user_id)
     tx.guard_rule("only staff can set someone else's name", only_own_name or is_by_moderator(tx))
@@ -33,6 +33,13 @@ pub State is saved_state.Stored {
     )
     kept_dates = tx.keeps_rule("nobody reports a trip that hasn't happened", has_happened)
     proved require kept_dates
+
+    only_own_list = saved_lists.all_changes(before.saved_lists, (member_id, _, list) => {
+      member_id == tx.user_id and (list is none or list?.owner == tx.user_id)
+    })
+
+    kept_lists = tx.keeps_rule("only its owner changes a saved list", only_own_list)
+    proved require kept_lists
   }
 }
 

@@ -3,10 +3,11 @@
 part rules
 
 import server/members
+import server/private_rows { Private }
 import server/saved_state
 import server/store
 import ./roles { Role }
-import ./rows { Report, ReportIndexes, Tip }
+import ./rows { Report, ReportIndexes, SavedList, Tip }
 import ./turning_point { Trip }
 
 // A form shows the message that follows each `where`.
@@ -16,8 +17,9 @@ pub type UserName = Text
 pub type State {
   // By user id. Show these to others, and not email addresses.
   pub names: store.Table<Text, UserName> = store.Table(),
-  pub tips: store.Table<Text, Tip> = store.Table(),                                       // by id
+  pub tips: store.Table<Text, Tip> = store.Table(),  // by id
   pub reports: store.Table<Text, Report, store.InMemory, ReportIndexes> = store.Table(),  // by id
+  pub saved_lists: store.Table<Text, Private<SavedList>> = store.Table(),  // by user id
 }
 
 pub State is store.Tables

@@ -64,3 +64,14 @@ test "nobody reports a trip that hasn't happened" {
   expect is_allowed("cy", current => current.reports.put("new", report_by("cy", "2027-03-02")))
   expect not is_allowed("cy", current => current.reports.put("new", report_by("cy", "2027-03-03")))
 }
+
+test "only its owner changes a saved list" {
+  (anns, bos) = (Private("ann", SavedList {}), Private("bo", SavedList {}))
+  expect is_allowed("ann", current => current.saved_lists.put("ann", anns))
+  expect not is_allowed("ann", current => current.saved_lists.put("ann", bos))
+  expect not is_allowed(
+    "bo",
+    Role.admin.rank(),
+    current => current.saved_lists.put("ann", each(anns, bos)),
+  )
+}

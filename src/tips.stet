@@ -16,6 +16,7 @@ pub data TipPage {
   posted_at: Moment,
   summary: Summary,
   reports: List<ShownReport>,
+  is_saved: Bool,
   today: time.Date,
 }
 
@@ -29,6 +30,7 @@ export query get(user: User, db: State, now: Now, id: Text) -> TipPage {
     posted_at: tip.posted_at,
     summary: Summary(Standing(db.trips(id), today.day_number())),
     reports: reports.on_tip(db, user, id),
+    is_saved: access.saved_list(db, user).tips.has(id),
     today,
   }
 }

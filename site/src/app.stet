@@ -8,6 +8,7 @@ import ./board_screen
 import ./people_screen
 import ./post_screen
 import ./reset_screens
+import ./saved_screen
 import ./sign_in { SignInForm }
 import ./tip_screen
 

@@ -21,7 +21,9 @@ view Board(
   <header>
     <hgroup>
       <h1>"What's working now"</h1>
-      <p>"Ranked by how the last {recent_days} days' flyers fared. Old praise can't keep a tip on top."</p>
+      <p>
+        "Ranked by how the last {recent_days} days' flyers fared. Old praise can't keep a tip on top."
+      </p>
     </hgroup>
     <a class="button primary" href="/post"><Icon name={icons.plus}/>"Post a tip"</a>
   </header>

@@ -40,6 +40,7 @@ pub view Shell(children: view()) in Layout {
       <a class="brand" href="/"><Icon name={icons.plane_takeoff}/>"Does This Tip Still Work?"</a>
       <nav>
         <NavLink section="" href="/"><Icon name={icons.list_ordered}/>"Board"</NavLink>
+        <NavLink section="saved" href="/saved"><Icon name={icons.bookmark}/>"Saved"</NavLink>
       </nav>
       <menus.Menu aria-label="Your account" class="ghost">
         view label() {

@@ -5,9 +5,10 @@
 .tip-title { color: inherit; font-weight: 600; line-height: 1.35; text-decoration: none }
 .tip-title::after { content: ""; position: absolute; inset: 0 }
 .is-dead .tip-title { color: var(--muted-foreground) }
-.health { display: grid; flex: none; gap: 0.25rem; justify-items: start; width: 9.5rem }
+.health { display: grid; flex: none; gap: 0.25rem; justify-items: start; width: 8.75rem }
 .health small { color: var(--muted-foreground); font-size: 0.8125rem; line-height: 1.25 }
 
+.keep { position: relative }
 .months { position: relative; flex: none; width: 6rem }
 .months line { stroke: var(--border) }
 .worked { fill: var(--worked) }
@@ -18,5 +19,5 @@
   .rank { display: none }
   .words { flex-basis: 100% }
   .health { flex: 1; order: 1 }
-  .months { order: 2 }
+  .months, .keep { order: 2 }
 }

@@ -3,7 +3,7 @@ import locale
 import ../../src/cards { Card }
 import ../../src/ranking { Tally }
 import ../../src/summary { Summary }
-import ./tip_parts { StatusSign, Tags }
+import ./tip_parts { SaveButton, StatusSign, Tags }
 
 pub view TipCard(card: Card, rank: Int? = none) {
   <li class="tip is-{card.summary.status.name}">
@@ -16,6 +16,9 @@ pub view TipCard(card: Card, rank: Int? = none) {
     <div class="health">
       <StatusSign status={card.summary.status}/>
       <small>{caption(card.summary)}</small>
+    </div>
+    <div class="keep">
+      <SaveButton tip_id={card.id} title={card.wording.title} is_saved={card.is_saved}/>
     </div>
   </li>
 }

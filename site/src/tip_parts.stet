@@ -2,6 +2,7 @@
 import icons { Icon }
 import ../../share/statuses { Status }
 import ../../src/rows { Outcome, Wording }
+import ../../src/saved
 
 pub view Tags(wording: Wording) {
   <p class="tags">
@@ -18,4 +19,23 @@ pub view OutcomeLabel(outcome: Outcome) {
     :worked => <span class="outcome worked"><Icon name={icons.check}/>"Worked"</span>
     :failed => <span class="outcome failed"><Icon name={icons.x}/>"Failed"</span>
   }
+}
+
+// This shows the change at once, and goes back if the server doesn't take it.
+pub view SaveButton(tip_id: Text, title: Str, is_saved: Bool, has_label: Bool = false) {
+  live is_pressed = Server.saved.set.pending_for(tip_id)?.is_saved else is_saved
+
+  <button
+    class="save"
+    class.ghost={not has_label}
+    class.icon={not has_label}
+    aria-label="Save {title}"
+    aria-pressed={@is_pressed}
+    on.click={Server.saved.set(tip_id, not @is_pressed)}
+  >
+    <Icon name={icons.bookmark}/>
+    if has_label {
+      if @is_pressed { "Saved" } else { "Save" }
+    }
+  </button>
 }

@@ -4,7 +4,7 @@ import ../../src/tips { TipPage }
 import ./layout { Shell }
 import ./report_form { ReportForm }
 import ./report_list { ReportList }
-import ./tip_parts { Tags }
+import ./tip_parts { SaveButton, Tags }
 import ./verdict_card { VerdictCard }
 
 view TipScreen(id: Text) at "/tips/{id}" in Shell {
@@ -26,6 +26,14 @@ view Heading(tip: TipPage) {
       <h1>{tip.wording.title}</h1>
       if not tip.wording.details.is_blank() { <p class="details">{tip.wording.details}</p> }
       <small class="muted">"Posted by {tip.author} on {locale.moment_date(tip.posted_at)}"</small>
+    </div>
+    <div class="row">
+      <SaveButton
+        tip_id={tip.id}
+        title={tip.wording.title}
+        is_saved={tip.is_saved}
+        has_label={true}
+      />
     </div>
   </header>
 }

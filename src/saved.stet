@@ -1,0 +1,32 @@
+// A member's saved tips.
+import time
+import server/backend { Now, User }
+import server/private_rows { Private }
+import ./access
+import ./cards { Card }
+import ./rows { SavedList }
+import ./state { State }
+
+// Gives the dead tips first, then those in doubt, and otherwise the most recently saved.
+export query list(user: User, db: State, now: Now) -> List<Card> {
+  newest_first = access.saved_list(db, user).tips.keys().reversed()
+  listed =
+    newest_first.map(id => Card(db, id, access.tip(db, user, id), time.date(now), is_saved: true))
+  listed.sorted_by(card => (card.summary.status is not :dead, card.summary.status is not :in_doubt))
+}
+
+export mutation set(user: User, edit db: State, tip_id: Text, is_saved: Bool) {
+  var mine = access.saved_list(db, user)
+  if not is_saved {
+    mine.tips.retain((id, _) => id != tip_id)
+  } else if not mine.tips.has(tip_id) {
+    _ = access.tip(db, user, tip_id)
+    mine.tips[tip_id] = rows.Save {}
+  }
+
+  keep(edit db, user, mine)
+}
+
+pub fn keep(edit db: State, user: User, take list: SavedList) {
+  db.saved_lists.put(user.id, Private(user.id, list))
+}

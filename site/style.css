@@ -47,6 +47,8 @@
 .outcome.worked { color: var(--worked) }
 .outcome.failed { color: var(--failed) }
 
+.actions { --gap: 0.125rem }
+.actions > .ghost { color: var(--muted-foreground) }
 .save[aria-pressed=true] svg { fill: var(--signal) }
 
 /* Signing in */

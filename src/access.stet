@@ -3,8 +3,11 @@
 import calls
 import server/backend { User }
 import server/private_rows
+import ./roles { Role }
 import ./rows { Report, SavedList, Tip }
 import ./state { State }
+
+fn is_moderator(user: User) -> Bool { user.role >= Role.moderator.rank() }
 
 // ## Tips
 
@@ -24,18 +27,38 @@ pub fn reports_on(db: State, user: User, tip_id: Str) -> List<(Text, Report)> {
   db.reports.all_with_key(it => it.tip, tip_id).to_list()
 }
 
-pub type ReportAction = withdraw
+pub type ReportAction = withdraw | strike | restore
 
 // Returns why `user` may not do `action` to this report, or none if they may. The page is sent
 // these answers, so that it offers only what the server would allow.
 pub fn report_refusal(user: User, saved: Report, action: ReportAction) -> Str? {
-  report_rules(action, is_own: saved.member_id == user.id)
+  report_rules(
+    action,
+    is_own: saved.member_id == user.id,
+    is_moderator: is_moderator(user),
+    is_struck: saved.strike is not none,
+  )
 }
 
 // The first row that matches wins.
-table report_rules(action: ReportAction, is_own: Bool) -> Str? {
-  :withdraw | false => "You can only withdraw your own reports."
-  :withdraw | true  => none
+table report_rules(
+  action: ReportAction,
+  is_own: Bool,
+  is_moderator: Bool,
+  is_struck: Bool,
+) -> Str? {
+  :withdraw           | false | _     | _     => "You can only withdraw your own reports."
+  :withdraw           | true  | _     | true  => "A moderator has struck this report, so it stays."
+  :strike or :restore | _     | false | _     => "Only a moderator can do that."
+  :strike or :restore | true  | true  | _     => "Ask another moderator, since it's your report."
+  :strike             | _     | _     | true  => "That report has already been struck."
+  :restore            | _     | _     | false => "That report has already been restored."
+  _                   | _     | _     | _     => none
+}
+
+// A struck report may have been abusive, so its note isn't shown to other members.
+pub fn may_read_note(user: User, saved: Report) -> Bool {
+  saved.strike is none or saved.member_id == user.id or is_moderator(user)
 }
 
 // Returns the report if `user` may do `action` to it. Otherwise the page shows why they may not.

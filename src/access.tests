@@ -1,11 +1,14 @@
+import calls { Seen }
 import server/access_test { Customer }
 import server/scenarios { anonymous }
 import server/two_worlds
 import ./account { joined, signed_in }
 import ./main { play }
 import ./people { invited }
+import ./reports { ShownRuling, reported }
 import ./rows { Wording }
 import ./saved
+import ./strikes
 import ./tips { posted, worded }
 
 // This fails if a user can see or change what's another's, or use what's only for staff. It finds
@@ -64,11 +67,19 @@ fn set_up_users(name: Str) -> Customer {
   expect signed_out.post("/_calls/sign_out", "").status() == 204
   ((clerk, _), (leaver, leaver_id)) =
     (invited("clerk-{name}", :moderator), invited("left-{name}", :moderator))
-  _ = user.send(Server.tips.post(Wording { ..worded("A tip"), airport: "LHR" }))
+  tip = user.send(Server.tips.post(Wording { ..worded("A tip"), airport: "LHR" }))
+  struck = reported(user, tip, "2027-01-01", :failed)
+  admin.send(Server.strikes.strike(struck, "False"))
+  admin.send(Server.strikes.restore(struck, Seen.of(some(ShownRuling {
+    by: "Admin",
+    reason: "False",
+  }))))
+
+  admin.send(Server.strikes.strike(struck, "False"))
   Customer {
     people: [user],
     staff: [copy admin, copy clerk],  // They may see every user's data.
-    staff_only: ["/_calls/people/*"],
+    staff_only: ["/_calls/people/*", "/_calls/strikes/*"],
     refused: [(signed_out, "/_calls/account/my_name"), (clerk, only_for_admins)],
     leavers: [(leaver, admin.new_call(Server.people.set_disabled(leaver_id, true)))],
   }

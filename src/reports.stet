@@ -3,16 +3,33 @@ import calls
 import server/backend { Tx, User }
 import ./access { ReportAction }
 import ./account
-import ./rows { Report, Story }
+import ./rows { Report, Ruling, Story }
 import ./state { State }
 
-pub data ShownReport { key id: Text, member: Text, story: Story, actions: List<ReportAction> }
+pub data ShownRuling { by: Text, reason: Text }
+
+pub fn ShownRuling.new(db: State, ruling: Ruling) -> ShownRuling {
+  ShownRuling { by: account.name_of(db, ruling.by), reason: ruling.reason }
+}
+
+pub data ShownReport {
+  key id: Text,
+  member: Text,
+  story: Story,
+  strike: ShownRuling?,
+  actions: List<ReportAction>,
+}
 
 fn shown(db: State, user: User, id: Str, report: Report) -> ShownReport {
   ShownReport {
     id,
     member: account.name_of(db, report.member_id),
-    story: report.story,
+    story: if access.may_read_note(user, report) {
+      report.story
+    } else {
+      Story { ..report.story, note: "" }
+    },
+    strike: report.strike.map(ruling => ShownRuling(db, ruling)),
     actions: ReportAction.all.filter(action => access.report_refusal(user, report, action) is none),
   }
 }

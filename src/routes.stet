@@ -9,6 +9,7 @@ import ./reports
 import ./reset
 import ./saved
 import ./state { database }
+import ./strikes
 import ./tips
 
 // To keep one user from filling the server, add `calls_per_tenant` (`stet doc OVERLOAD`).
@@ -26,6 +27,7 @@ pub fn add(edit router: backend.Router) {
   reports.add_routes(edit router)
   reset.add_routes(edit router)
   saved.add_routes(edit router)
+  strikes.add_routes(edit router)
   tips.add_routes(edit router)
   backend.add_sign_out(edit router, database)
   router.background(() => account_mail.send_codes(database))

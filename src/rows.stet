@@ -3,6 +3,12 @@ import time
 import server/store
 import ../share/topics { Topic }
 
+pub type Reason = Text
+  where not it.is_blank() and it.char_count() <= 300, "Give a reason, in up to 300 characters."
+
+// Who struck something out, and why.
+pub data Ruling { by: Text, reason: Reason, at: Moment }
+
 // ## Tips
 
 pub type Title = Text
@@ -38,7 +44,13 @@ pub type Note = Text where it.char_count() <= 500, "Keep the note to 500 charact
 // What a member says happened on a trip.
 pub data Story { traveled_on: TravelDate, outcome: Outcome, note: Note }
 
-pub data Report { tip_id: Text, member_id: Text, story: Story, filed_at: Moment }
+pub data Report {
+  tip_id: Text,
+  member_id: Text,
+  story: Story,
+  filed_at: Moment,
+  strike: Ruling? = none,
+}
 
 // `trip` is the tip, the member and the travel date, which no two reports share.
 pub data ReportIndexes {

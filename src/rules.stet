@@ -26,6 +26,19 @@ pub State is saved_state.Stored {
     kept_stories = tx.keeps_rule("nobody changes what a report says", keeps_stories(before, after))
     proved require kept_stories
 
+    kept_strikes = tx.keeps_rule(
+      "only a moderator strikes or restores a report, and never their own",
+      strikes_fairly(before, after, tx),
+    )
+    proved require kept_strikes
+
+    struck_stay = reports.all_changes(
+      before.reports,
+      (_, old_report, new_report) => old_report?.strike is none or new_report is not none,
+    )
+    kept_struck = tx.keeps_rule("a struck report can't be withdrawn", struck_stay)
+    proved require kept_struck
+
     has_happened = reports.all_new_values(
       before.reports,
       report => report.story.traveled_on,
@@ -55,6 +68,15 @@ fn withdraws_own(before: State, after: State, tx: saved_state.Tx) -> Bool {
 fn keeps_stories(before: State, after: State) -> Bool {
   after.reports.all_changes(before.reports, (_, old_report, new_report) => {
     (some(was), some(now)) = (old_report, new_report) else return true
-    was == now
+    was.tip_id == now.tip_id and was.member_id == now.member_id and was.story == now.story
+  })
+}
+
+fn strikes_fairly(before: State, after: State, tx: saved_state.Tx) -> Bool {
+  after.reports.all_changes(before.reports, (_, old_report, new_report) => {
+    report = new_report else return true
+    if report.strike == old_report?.strike { return true }
+    is_signed = report.strike is none or report.strike?.by == tx.user_id
+    is_by_moderator(tx) and report.member_id != tx.user_id and is_signed
   })
 }

@@ -26,7 +26,8 @@ pub State is store.Tables
 
 // The reports that count toward a tip's verdict.
 pub fn State.trips(self, tip_id: Str) -> List<Trip> {
-  @reports.all_with_key(it => it.tip, tip_id).values().map(report => Trip {
+  filed = @reports.all_with_key(it => it.tip, tip_id).values()
+  filed.filter(report => report.strike is none).map(report => Trip {
     member_id: report.member_id,
     day: report.story.traveled_on.day_number(),
     worked: report.story.outcome is :worked,

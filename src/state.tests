@@ -1,7 +1,7 @@
 // These tests break each rule in `State.rules` on purpose. The mutations never do, so nothing else
 // would notice if a rule were weakened or removed.
 import time
-import ./rows { Story, Wording }
+import ./rows { Ruling, Story, Wording }
 
 fn tip_by(author_id: Str) -> Tip {
   wording = Wording { title: "A tip", details: "", topic: :lounges, airline: none, airport: none }
@@ -21,12 +21,19 @@ fn report_by(member_id: Str, date: Str = "2027-02-01") -> Report {
   }
 }
 
+fn struck_by(by: Str, report: Report) -> Report {
+  Report { ..report, strike: Ruling { by, reason: "False", at: now } }
+}
+
+const moderator = Role.moderator.rank()
+
 // Returns whether the rules let `user_id` make this edit, starting from a State in which Ann has
-// posted a tip, and Bo has reported on it.
+// posted a tip, Bo has reported on it, and Mo has struck another report of Bo's.
 fn is_allowed(user_id: Str, role: Int = 0, make_edit: fn(edit State)) -> Bool {
   var before = State {}
   before.tips.insert("lounge", tip_by("ann"))
   before.reports.insert("trip", report_by("bo"))
+  before.reports.insert("struck", struck_by("mo", report_by("bo", "2027-01-01")))
   var after = copy before, tx = saved_state.fake_tx(user_id, now, role)
   make_edit(edit after)
   saved_state.run_rules(before, after, edit tx)
@@ -74,4 +81,18 @@ test "only its owner changes a saved list" {
     Role.admin.rank(),
     current => current.saved_lists.put("ann", each(anns, bos)),
   )
+}
+
+test "only a moderator strikes or restores a report, and never their own" {
+  (user_id, role, is_fair) =
+    each(("mo", moderator, true), ("mo", 0, false), ("bo", moderator, false))
+  struck = struck_by(user_id, report_by("bo"))
+  expect is_allowed(user_id, role, current => current.reports.put("trip", struck)) == is_fair
+  restored = report_by("bo", "2027-01-01")
+  expect is_allowed(user_id, role, current => current.reports.put("struck", restored)) == is_fair
+  expect not is_allowed("cy", moderator, current => current.reports.put("trip", struck))
+}
+
+test "a struck report can't be withdrawn" {
+  expect not is_allowed("bo", current => current.reports.remove("struck"))
 }

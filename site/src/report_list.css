@@ -3,7 +3,8 @@
 .date { font: 0.8125rem var(--font-board); color: var(--muted-foreground) }
 .story { display: grid; gap: 0.125rem; overflow-wrap: anywhere }
 .note { margin: 0; white-space: pre-line }
-.report > .row { --gap: 0.25rem }
+.struck :is(.date, .who, .note) { filter: grayscale(1); color: var(--muted-foreground); text-decoration: line-through }
+.ruling { margin: 0; color: var(--doubt); font-size: 0.875rem }
 
 .turn { display: flex; align-items: center; gap: 0.75rem; color: var(--tone); font: 700 0.75rem var(--font-board); letter-spacing: 0.08em; text-transform: uppercase }
 .turn::before, .turn::after { content: ""; flex: 1; border-top: 2px dashed }

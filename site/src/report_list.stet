@@ -1,8 +1,8 @@
 // A tip's reports, latest trip first, with a line where the turning point falls.
 import locale
-import widgets/dialog
 import ../../src/reports { ShownReport }
 import ../../src/tips { TipPage }
+import ./report_actions { ReportActions }
 import ./tip_parts { OutcomeLabel }
 
 const reports_at_first = 30
@@ -33,40 +33,18 @@ pub view ReportList(tip: TipPage) {
 }
 
 view ReportRow(report: ShownReport) {
-  live date = locale.date(report.story.traveled_on)
-
-  <li class="report">
-    <span class="date">{@date}</span>
+  <li class="report" class.struck={report.strike is not none}>
+    <span class="date">{locale.date(report.story.traveled_on)}</span>
     <div class="story">
       <p class="who">
-        <OutcomeLabel outcome={report.story.outcome}/> <span class="muted">
-          " for {report.member}"
-        </span>
+        <OutcomeLabel outcome={report.story.outcome}/>
+        <span class="muted">" for {report.member}"</span>
       </p>
       if not report.story.note.is_blank() { <p class="note">{report.story.note}</p> }
-    </div>
-    <div class="row">
-      if report.actions.has(:withdraw) {
-        <button
-          class="ghost small"
-          aria-label="Withdraw your report for {@date}"
-          on.click={await withdraw(report.id, @date)}
-        >
-          "Withdraw"
-        </button>
+      if report.strike is some(strike) {
+        <p class="ruling">"Struck by {strike.by}: {strike.reason}"</p>
       }
     </div>
+    <ReportActions report={report}/>
   </li>
-}
-
-fn withdraw(id: Text, date: Text) {
-  question = "Withdraw your report for {date}?"
-  if await dialog.confirm(
-    question,
-    detail: "It will no longer count.",
-    accept: "Withdraw",
-    is_destructive: true,
-  ) {
-    await Server.reports.withdraw(id)
-  }
 }

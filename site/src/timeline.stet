@@ -4,7 +4,6 @@ import locale
 import time { Date }
 import ../../src/reports { ShownReport }
 import ../../src/rows { Outcome }
-import ../../src/tips { TipPage }
 import ./plot { Axis, Step }
 
 // Heights are in pixels, so that dots and labels keep their size at any width.
@@ -27,14 +26,15 @@ fn stack_height(row: [Dot]) -> Int {
 
 fn percent(x: F64) -> Text { "{x.to_fixed(2)}%" }
 
-pub view Timeline(tip: TipPage) {
-  live earliest_first = tip.reports.reversed()
-  live axis = Axis.covering(tip.reports.map(report => report.story.traveled_on), tip.today)
+// The reports are those that count, with the latest trip first.
+pub view Timeline(reports: [ShownReport], turn: Date?, today: Date) {
+  live earliest_first = reports.reversed()
+  live axis = Axis.covering(reports.map(report => report.story.traveled_on), today)
   live steps = plot.steps(@axis, @earliest_first.map(report => report.story))
 
   <figure>
-    <Trips axis={@axis} reports={@earliest_first} turn={tip.summary.turning_point}/>
-    <Fit steps={@steps} turn={tip.summary.turning_point}/>
+    <Trips axis={@axis} reports={@earliest_first} turn={turn}/>
+    <Fit steps={@steps} turn={turn}/>
   </figure>
 }
 

@@ -9,6 +9,7 @@ import ./tip_parts { StatusSign }
 
 pub view VerdictCard(tip: TipPage) {
   live summary = tip.summary
+  live counted = tip.reports.filter(report => report.strike is none)
   live recent_flyers = @summary.recent.worked + @summary.recent.failed
 
   <div class="card verdict is-{@summary.status.name}">
@@ -17,17 +18,19 @@ pub view VerdictCard(tip: TipPage) {
       <h2>{answer(@summary)}</h2>
       <p class="muted">{reason_for(@summary.status)}</p>
     </div>
-    if not tip.reports.is_empty() { <Timeline tip={tip}/> }
+    if not @counted.is_empty() {
+      <Timeline reports={@counted} turn={@summary.turning_point} today={tip.today}/>
+    }
     <dl class="figures">
       if @summary.turning_point is some(turn) {
         <Figure label="Before {locale.date(turn)}">
-          {worked_out_of(tip.reports.filter(it => it.story.traveled_on < turn))}
+          {worked_out_of(@counted.filter(it => it.story.traveled_on < turn))}
         </Figure>
         <Figure label="From then on">
-          {worked_out_of(tip.reports.filter(it => it.story.traveled_on >= turn))}
+          {worked_out_of(@counted.filter(it => it.story.traveled_on >= turn))}
         </Figure>
       } else {
-        <Figure label="All time">{worked_out_of(tip.reports)}</Figure>
+        <Figure label="All time">{worked_out_of(@counted)}</Figure>
       }
       <Figure label="Last {recent_days} days">
         if @recent_flyers == 0 {

@@ -4,10 +4,14 @@ import calls
 import server/backend { User }
 import server/private_rows
 import ./roles { Role }
-import ./rows { Report, SavedList, Tip }
+import ./rows { Reason, Report, SavedList, Tip }
 import ./state { State }
 
-fn is_moderator(user: User) -> Bool { user.role >= Role.moderator.rank() }
+pub fn is_moderator(user: User) -> Bool { user.role >= Role.moderator.rank() }
+
+fn check_is_moderator(user: User) {
+  if not is_moderator(user) { fail calls.forbidden("Only a moderator can see that.") }
+}
 
 // ## Tips
 
@@ -27,7 +31,7 @@ pub fn reports_on(db: State, user: User, tip_id: Str) -> List<(Text, Report)> {
   db.reports.all_with_key(it => it.tip, tip_id).to_list()
 }
 
-pub type ReportAction = withdraw | strike | restore
+pub type ReportAction = withdraw | flag | dismiss_flags | strike | restore
 
 // Returns why `user` may not do `action` to this report, or none if they may. The page is sent
 // these answers, so that it offers only what the server would allow.
@@ -47,13 +51,16 @@ table report_rules(
   is_moderator: Bool,
   is_struck: Bool,
 ) -> Str? {
-  :withdraw           | false | _     | _     => "You can only withdraw your own reports."
-  :withdraw           | true  | _     | true  => "A moderator has struck this report, so it stays."
-  :strike or :restore | _     | false | _     => "Only a moderator can do that."
-  :strike or :restore | true  | true  | _     => "Ask another moderator, since it's your report."
-  :strike             | _     | _     | true  => "That report has already been struck."
-  :restore            | _     | _     | false => "That report has already been restored."
-  _                   | _     | _     | _     => none
+  :withdraw        | false | _     | _     => "You can only withdraw your own reports."
+  :withdraw        | true  | _     | true  => "A moderator has struck this report, so it stays."
+  :withdraw        | true  | _     | false => none
+  :flag            | true  | _     | _     => "You can't flag your own report."
+  :flag or :strike | _     | _     | true  => "That report has already been struck."
+  :flag            | false | _     | false => none
+  _                | _     | false | _     => "Only a moderator can do that."
+  _                | true  | true  | _     => "Ask another moderator, since it's your report."
+  :restore         | _     | _     | false => "That report has already been restored."
+  _                | false | true  | _     => none
 }
 
 // A struck report may have been abusive, so its note isn't shown to other members.
@@ -66,6 +73,32 @@ pub fn report(db: State, user: User, id: Str, action: ReportAction) -> Report {
   saved = db.reports.get(id) else fail calls.not_found("That report has been withdrawn.")
   if report_refusal(user, saved, action) is some(reason) { fail calls.forbidden(reason) }
   saved
+}
+
+pub fn struck_reports(db: State, user: User) -> List<(Text, Report)> {
+  check_is_moderator(user)
+  db.reports.all_by(it => it.struck_at).to_list()
+}
+
+// ## Flags
+
+pub fn has_flagged(db: State, user: User, report_id: Str) -> Bool {
+  db.flags.has((report_id, user.id))
+}
+
+// A moderator isn't shown the flags on their own reports.
+pub fn flagged_reports(db: State, user: User) -> List<(Text, Report)> {
+  check_is_moderator(user)
+  var ids = Set<Text>()
+  for (report_id, _) in db.flags.all().keys() { ids.add(report_id) }
+  db.reports.get_all(ids.keys())
+    .filter(((_, saved)) => report_refusal(user, saved, :dismiss_flags) is none)
+}
+
+// Returns each flag's member id and reason.
+pub fn flags_on(db: State, user: User, report_id: Str) -> List<(Text, Reason)> {
+  _ = report(db, user, report_id, :dismiss_flags)
+  db.flags.all().under(report_id).map(row => (row.key().1, row.value()))
 }
 
 // ## Saved lists

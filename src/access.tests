@@ -3,6 +3,7 @@ import server/access_test { Customer }
 import server/scenarios { anonymous }
 import server/two_worlds
 import ./account { joined, signed_in }
+import ./flags
 import ./main { play }
 import ./people { invited }
 import ./reports { ShownRuling, reported }
@@ -21,6 +22,7 @@ test "each route keeps users apart" with scenarios {
     :shared("/_calls/board/page"),
     :shared("/_calls/tips/get"),
     :shared("/_calls/reports/file"),
+    :shared_input("/_calls/flags/raise", "report_id"),
     :shared_input("/_calls/saved/set", "tip_id"),
     :shared_reply("/_calls/saved/list"),
   ])
@@ -54,6 +56,19 @@ test "nobody can tell what a member has saved, not even an admin" with scenarios
   })
 }
 
+test "only other moderators can tell that a report has been flagged" with scenarios {
+  set_time_limit(5m)
+  two_worlds.run(play, worlds => {
+    (ann, bo, (mo, _)) = (joined("ann"), joined("bo"), invited("mo", :moderator))
+    report = reported(mo, posted(bo, "Gate"), "2027-02-01", :failed)
+    _ = worlds.secretly(
+      owner: ann,
+      outsiders: [bo, mo, anonymous()],
+      () => ann.post_call(Server.flags.raise(report, "False")),
+    )
+  })
+}
+
 // List what a lower role may use after `except`, so that a route that's added later is refused too.
 const only_for_admins = """
   /_calls/people/* except /_calls/people/list /_calls/people/invite /_calls/people/withdraw
@@ -76,11 +91,19 @@ fn set_up_users(name: Str) -> Customer {
   }))))
 
   admin.send(Server.strikes.strike(struck, "False"))
+  flagged = reported(leaver, tip, "2027-01-01", :worked)
+  user.send(Server.flags.raise(flagged, "False"))
+  admin.send(Server.flags.dismiss(flagged, Seen.of([
+    flags.ShownFlag { by: name, reason: "False" },
+  ])))
+  user.send(Server.flags.raise(flagged, "False"))
   Customer {
     people: [user],
     staff: [copy admin, copy clerk],  // They may see every user's data.
-    staff_only: ["/_calls/people/*", "/_calls/strikes/*"],
-    refused: [(signed_out, "/_calls/account/my_name"), (clerk, only_for_admins)],
+    staff_only: [
+      "/_calls/people/*", "/_calls/strikes/*", "/_calls/flags/queue", "/_calls/flags/dismiss",
+    ],
+    refused: [(signed_out, "/_calls/masthead/get"), (clerk, only_for_admins)],
     leavers: [(leaver, admin.new_call(Server.people.set_disabled(leaver_id, true)))],
   }
 }

@@ -17,10 +17,11 @@ pub data ShownReport {
   member: Text,
   story: Story,
   strike: ShownRuling?,
+  is_flagged_by_me: Bool,
   actions: List<ReportAction>,
 }
 
-fn shown(db: State, user: User, id: Str, report: Report) -> ShownReport {
+pub fn shown(db: State, user: User, id: Str, report: Report) -> ShownReport {
   ShownReport {
     id,
     member: account.name_of(db, report.member_id),
@@ -30,6 +31,7 @@ fn shown(db: State, user: User, id: Str, report: Report) -> ShownReport {
       Story { ..report.story, note: "" }
     },
     strike: report.strike.map(ruling => ShownRuling(db, ruling)),
+    is_flagged_by_me: access.has_flagged(db, user, id),
     actions: ReportAction.all.filter(action => access.report_refusal(user, report, action) is none),
   }
 }
@@ -63,4 +65,5 @@ export mutation file(user: User, edit db: State, edit tx: Tx, tip_id: Text, stor
 export mutation withdraw(user: User, edit db: State, id: Text) {
   _ = access.report(db, user, id, :withdraw)
   db.reports.remove(id)
+  db.clear_flags(id)
 }

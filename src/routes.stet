@@ -4,6 +4,8 @@ import server/http
 import ./account
 import ./account_mail
 import ./board
+import ./flags
+import ./masthead
 import ./people
 import ./reports
 import ./reset
@@ -23,6 +25,8 @@ pub fn config() -> http.Config {
 pub fn add(edit router: backend.Router) {
   account.add_routes(edit router)
   board.add_routes(edit router)
+  flags.add_routes(edit router)
+  masthead.add_routes(edit router)
   people.add_routes(edit router)
   reports.add_routes(edit router)
   reset.add_routes(edit router)

@@ -57,6 +57,7 @@ pub data ReportIndexes {
   tip: store.Index<Text>,
   member: store.Index<Text>,
   trip: store.Index<(Text, Text, time.Date)>,
+  struck_at: store.Index<Moment>,
 }
 
 pub ReportIndexes is store.Indexes<Text, Report> {
@@ -64,6 +65,7 @@ pub ReportIndexes is store.Indexes<Text, Report> {
     @tip.add(report.tip_id)
     @member.add(report.member_id)
     @trip.add_unique((report.tip_id, report.member_id, report.story.traveled_on))
+    if report.strike is some(strike) { @struck_at.add(strike.at) }
   }
 }
 

@@ -9,7 +9,7 @@ pub State is saved_state.Stored {
   staff_role = Role.moderator.rank()  // The lowest rank for an export that takes `Staff`.
 
   fn rules(before: State, after: State, edit tx: saved_state.Tx) {
-    State { names, tips, reports, saved_lists } = after
+    State { names, tips, reports, flags: _, saved_lists } = after
 
     only_own_name = names.all_changes(before.names, (member_id, _, _) => member_id == tx.user_id)
     tx.guard_rule("only staff can set someone else's name", only_own_name or is_by_moderator(tx))
@@ -47,6 +47,11 @@ pub State is saved_state.Stored {
     kept_dates = tx.keeps_rule("nobody reports a trip that hasn't happened", has_happened)
     proved require kept_dates
 
+    tx.guard_rule(
+      "members raise their own flags, and only another moderator dismisses them",
+      flags_fairly(before, after, tx),
+    )
+
     only_own_list = saved_lists.all_changes(before.saved_lists, (member_id, _, list) => {
       member_id == tx.user_id and (list is none or list?.owner == tx.user_id)
     })
@@ -78,5 +83,13 @@ fn strikes_fairly(before: State, after: State, tx: saved_state.Tx) -> Bool {
     if report.strike == old_report?.strike { return true }
     is_signed = report.strike is none or report.strike?.by == tx.user_id
     is_by_moderator(tx) and report.member_id != tx.user_id and is_signed
+  })
+}
+
+fn flags_fairly(before: State, after: State, tx: saved_state.Tx) -> Bool {
+  after.flags.all_changes(before.flags, ((report_id, member_id), _, reason) => {
+    if reason is not none { return member_id == tx.user_id }
+    report = after.reports.get(report_id) else return true
+    is_by_moderator(tx) and report.member_id != tx.user_id
   })
 }

@@ -7,7 +7,7 @@ import server/private_rows { Private }
 import server/saved_state
 import server/store
 import ./roles { Role }
-import ./rows { Report, ReportIndexes, SavedList, Tip }
+import ./rows { Reason, Report, ReportIndexes, SavedList, Tip }
 import ./turning_point { Trip }
 
 // A form shows the message that follows each `where`.
@@ -17,8 +17,11 @@ pub type UserName = Text
 pub type State {
   // By user id. Show these to others, and not email addresses.
   pub names: store.Table<Text, UserName> = store.Table(),
-  pub tips: store.Table<Text, Tip> = store.Table(),  // by id
+  pub tips: store.Table<Text, Tip> = store.Table(),                                       // by id
   pub reports: store.Table<Text, Report, store.InMemory, ReportIndexes> = store.Table(),  // by id
+
+  // By the ids of the report and of the member who flagged it.
+  pub flags: store.Table<(Text, Text), Reason> = store.Table(),
   pub saved_lists: store.Table<Text, Private<SavedList>> = store.Table(),  // by user id
 }
 
@@ -32,6 +35,10 @@ pub fn State.trips(self, tip_id: Str) -> List<Trip> {
     day: report.story.traveled_on.day_number(),
     worked: report.story.outcome is :worked,
   })
+}
+
+pub fn State.clear_flags(edit self, report_id: Str) {
+  for key in @flags.all().under(report_id).keys() { @flags.remove(key) }
 }
 
 pub const database = saved_state.Database<State>.new()

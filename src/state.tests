@@ -28,12 +28,14 @@ fn struck_by(by: Str, report: Report) -> Report {
 const moderator = Role.moderator.rank()
 
 // Returns whether the rules let `user_id` make this edit, starting from a State in which Ann has
-// posted a tip, Bo has reported on it, and Mo has struck another report of Bo's.
+// posted a tip, Bo has reported on it, and Mo has struck another report of Bo's. Ann has flagged
+// the first.
 fn is_allowed(user_id: Str, role: Int = 0, make_edit: fn(edit State)) -> Bool {
   var before = State {}
   before.tips.insert("lounge", tip_by("ann"))
   before.reports.insert("trip", report_by("bo"))
   before.reports.insert("struck", struck_by("mo", report_by("bo", "2027-01-01")))
+  before.flags.insert(("trip", "ann"), "False")
   var after = copy before, tx = saved_state.fake_tx(user_id, now, role)
   make_edit(edit after)
   saved_state.run_rules(before, after, edit tx)
@@ -95,4 +97,12 @@ test "only a moderator strikes or restores a report, and never their own" {
 
 test "a struck report can't be withdrawn" {
   expect not is_allowed("bo", current => current.reports.remove("struck"))
+}
+
+test "members raise their own flags, and only another moderator dismisses them" {
+  expect is_allowed("cy", current => current.flags.put(("trip", "cy"), "False"))
+  expect not is_allowed("cy", current => current.flags.put(("trip", each("ann", "di")), "Made up"))
+  expect is_allowed("mo", moderator, current => current.clear_flags("trip"))
+  expect not is_allowed("cy", current => current.clear_flags("trip"))
+  expect not is_allowed("bo", moderator, current => current.clear_flags("trip"))
 }

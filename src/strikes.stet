@@ -1,7 +1,10 @@
 // Moderators strike false reports, and restore those that were struck by mistake.
 import calls { Seen }
+import fields
+import time
 import server/backend { Tx, User }
 import ./access
+import ./account
 import ./reports { ShownRuling }
 import ./rows { Reason, Report, Ruling }
 import ./state { State }
@@ -9,6 +12,7 @@ import ./state { State }
 export mutation strike(user: User, edit db: State, edit tx: Tx, id: Text, reason: Reason) {
   saved = access.report(db, user, id, :strike)
   db.reports.put(id, Report { ..saved, strike: Ruling { by: user.id, reason, at: tx.now } })
+  db.clear_flags(id)
 }
 
 // The report may have been restored and struck for another reason since the moderator looked.
@@ -16,4 +20,33 @@ export mutation restore(user: User, edit db: State, id: Text, seen: Seen<ShownRu
   saved = access.report(db, user, id, :restore)
   seen.check_unchanged(saved.strike.map(ruling => ShownRuling(db, ruling)))
   db.reports.put(id, Report { ..saved, strike: none })
+}
+
+pub data Struck {
+  key id: Text,
+  tip_id: Text,
+  title: Text,
+  member: Text,
+  traveled_on: time.Date,
+  reason: Text,
+  moderator: Text,
+  struck_at: Moment,
+}
+
+pub Struck is fields.Fields
+
+export query list(user: User, db: State) -> List<Struck> {
+  access.struck_reports(db, user).map(((id, report)) => {
+    ruling = report.strike else panic("only struck reports are listed")
+    Struck {
+      id,
+      tip_id: report.tip_id,
+      title: access.tip(db, user, report.tip_id).wording.title,
+      member: account.name_of(db, report.member_id),
+      traveled_on: report.story.traveled_on,
+      reason: ruling.reason,
+      moderator: account.name_of(db, ruling.by),
+      struck_at: ruling.at,
+    }
+  })
 }

@@ -6,7 +6,7 @@ import widgets/dialog
 import widgets/menus
 import widgets/toasts
 import widgets/tooltips
-import ../../src/account
+import ../../src/masthead
 import ./sign_in { SignInAgain }
 
 // Goes around every screen, including those for visitors.
@@ -29,8 +29,7 @@ pub view Plain(children: view()) in Layout { <main class="flow narrow">children(
 
 // Goes around the screens for members.
 pub view Shell(children: view()) in Layout {
-  live name = await Server.account.my_name()
-  live is_staff = await Server.account.is_staff()
+  live me = await Server.masthead.get()
 
   // This shows what other members do while a screen is open.
   task live { await Server.follow_changes() }
@@ -41,13 +40,18 @@ pub view Shell(children: view()) in Layout {
       <nav>
         <NavLink section="" href="/"><Icon name={icons.list_ordered}/>"Board"</NavLink>
         <NavLink section="saved" href="/saved"><Icon name={icons.bookmark}/>"Saved"</NavLink>
+        if @me.flagged is some(count) {
+          <NavLink section="moderation" href="/moderation">
+            <Icon name={icons.gavel}/>"Moderation" <Count count={count}/>
+          </NavLink>
+        }
       </nav>
       <menus.Menu aria-label="Your account" class="ghost">
         view label() {
-          <Avatar name={@name}/> <span class="wide-only">{@name}</span>
+          <Avatar name={@me.name}/> <span class="wide-only">{@me.name}</span>
         }
         <menus.MenuLink href="/account">"Settings"</menus.MenuLink>
-        if @is_staff { <menus.MenuLink href="/people">"People"</menus.MenuLink> }
+        if @me.flagged is not none { <menus.MenuLink href="/people">"People"</menus.MenuLink> }
         <menus.MenuItem on.click={Server.sign_out("/")}>"Sign out"</menus.MenuItem>
       </menus.Menu>
     </header>
@@ -60,6 +64,10 @@ view NavLink(section: Str, children: view(), ...a) {
   <a aria-current={if (router.segments().first() else "") == section { "page" }} ...>
     children()
   </a>
+}
+
+view Count(count: Int) {
+  if count > 0 { " " <span class="count">"{count}"</span> }
 }
 
 // An input and its label. If what's typed is refused, Stet puts the reason after the label, inside

@@ -2,15 +2,17 @@
 import calls
 import locale
 import widgets/dialog
+import ../../src/flags
 import ../../src/reports { ShownReport }
 import ../../src/strikes
 import ./reason_dialog { ReasonDialog }
 
 pub view ReportActions(report: ShownReport) {
   live date = locale.date(report.story.traveled_on)
-  live name = "{report.member}'s report for {@date}"
+  live name = name_of(report)
   live decision = calls.deciding_on(report.strike)
   var is_striking = false
+  var is_flagging = false
 
   fn withdraw() {
     is_sure = await dialog.confirm(
@@ -32,6 +34,13 @@ pub view ReportActions(report: ShownReport) {
         "Withdraw"
       </button>
     }
+    if report.is_flagged_by_me {
+      <small class="muted flag-sent">"Flagged"</small>
+    } else if report.actions.has(:flag) {
+      <button class="ghost small" aria-label="Flag {@name}" on.click={@is_flagging = true}>
+        "Flag"
+      </button>
+    }
     if report.actions.has(:strike) {
       <button class="ghost small" aria-label="Strike {@name}" on.click={@is_striking = true}>
         "Strike"
@@ -47,14 +56,32 @@ pub view ReportActions(report: ShownReport) {
       </button>
     }
     if @is_striking {
+      <StrikeDialog report={report} on.close={@is_striking = false}/>
+    }
+    if @is_flagging {
       <ReasonDialog
-        title="Strike {@name}?"
-        accept="Strike it"
-        on.send={await Server.strikes.strike(report.id, value)}
-        on.close={@is_striking = false}
+        title="Flag {@name}?"
+        accept="Flag it"
+        on.send={await Server.flags.raise(report.id, value)}
+        on.close={@is_flagging = false}
       >
-        "It will stop counting. Every member will see your name and your reason."
+        "Tell the moderators why it looks false. {report.member} won't see this."
       </ReasonDialog>
     }
   </div>
+}
+
+pub view StrikeDialog(report: ShownReport, on.close) {
+  <ReasonDialog
+    title="Strike {name_of(report)}?"
+    accept="Strike it"
+    on.send={await Server.strikes.strike(report.id, value)}
+    on.close={on.close()}
+  >
+    "It will stop counting. Every member will see your name and your reason."
+  </ReasonDialog>
+}
+
+pub fn name_of(report: ShownReport) -> Text {
+  "{report.member}'s report for {locale.date(report.story.traveled_on)}"
 }

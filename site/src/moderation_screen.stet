@@ -1,0 +1,67 @@
+// The moderators' desk. For anyone else its queries are refused, and they get the error page.
+import locale
+import extra/data_table { DataTable }
+import widgets/tabs
+import ../../src/flags
+import ../../src/strikes { Struck }
+import ./flag_queue { FlagQueue }
+import ./layout { Shell }
+
+table Desk | label: Str {
+  flagged  | "Flagged reports"
+  struck   | "Struck reports"
+}
+
+view ModerationScreen(edit show: Desk = :flagged) at "/moderation" in Shell {
+  live queue = await Server.flags.queue()
+  live struck = await Server.strikes.list()
+
+  <title>"Moderation"</title>
+  <hgroup>
+    <h1>"Moderation"</h1>
+    <p>
+      "Strike reports that are false, and not those that you disagree with. Your own are left to other moderators."
+    </p>
+  </hgroup>
+  <tabs.Tabs
+    id="desk"
+    aria-label="Moderation"
+    items={Desk.all}
+    selected={@show}
+    on.select={@show = value}
+  >
+    view label(desk) { {desk.label} }
+  </tabs.Tabs>
+  <tabs.Panel id="desk">
+    match @show {
+      :flagged => <FlagQueue queue={@queue}/>
+      :struck => <StruckTable rows={@struck}/>
+    }
+  </tabs.Panel>
+}
+
+view StruckTable(rows: List<Struck>) {
+  live columns = [
+    data_table.column("title", "Tip", cell_class: "wrap"),
+    data_table.column("member", "Member", filter: true),
+    data_table.column("traveled_on", "Travel date"),
+    data_table.column("reason", "Reason", cell_class: "wrap"),
+    data_table.column("moderator", "Struck by"),
+    data_table.column("struck_at", "When"),
+  ]
+  live table = data_table.table(rows, row => row.id, @columns, default_sort: "-struck_at")
+
+  if rows.is_empty() {
+    <p class="empty">"No report has been struck."</p>
+  } else {
+    <DataTable table={@table} label="Struck reports">
+      view cell(row, field) {
+        match field {
+          "title" => <a href="/tips/{row.tip_id}">{row.title}</a>
+          "traveled_on" => "{locale.date(row.traveled_on)}"
+          else => "{@table.cell_text(row, field)}"
+        }
+      }
+    </DataTable>
+  }
+}

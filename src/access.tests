@@ -97,6 +97,9 @@ fn set_up_users(name: Str) -> Customer {
     flags.ShownFlag { by: name, reason: "False" },
   ])))
   user.send(Server.flags.raise(flagged, "False"))
+  saved_tip = posted(user, "The tip of {name}")
+  user.send(Server.saved.set(saved_tip, true))
+  for member in [copy user, copy clerk] { reported(member, saved_tip, "2027-02-01", :failed) }
   Customer {
     people: [user],
     staff: [copy admin, copy clerk],  // They may see every user's data.

@@ -5,6 +5,7 @@ import ./access { ReportAction }
 import ./account
 import ./rows { Report, Ruling, Story }
 import ./state { State }
+import ./warnings
 
 pub data ShownRuling { by: Text, reason: Text }
 
@@ -58,12 +59,14 @@ export mutation file(user: User, edit db: State, edit tx: Tx, tip_id: Text, stor
 
   id = tx.new_id()
   db.reports.insert(id, Report { tip_id, member_id: user.id, story, filed_at: tx.now })
+  warnings.review(edit db, edit tx, tip_id)
   id
 }
 
 // What a report says never changes, so its id is enough to tell what the member saw.
-export mutation withdraw(user: User, edit db: State, id: Text) {
-  _ = access.report(db, user, id, :withdraw)
+export mutation withdraw(user: User, edit db: State, edit tx: Tx, id: Text) {
+  saved = access.report(db, user, id, :withdraw)
   db.reports.remove(id)
   db.clear_flags(id)
+  warnings.review(edit db, edit tx, saved.tip_id)
 }

@@ -13,6 +13,7 @@ import ./saved
 import ./state { database }
 import ./strikes
 import ./tips
+import ./warnings
 
 // To keep one user from filling the server, add `calls_per_tenant` (`stet doc OVERLOAD`).
 pub fn config() -> http.Config {
@@ -33,6 +34,7 @@ pub fn add(edit router: backend.Router) {
   saved.add_routes(edit router)
   strikes.add_routes(edit router)
   tips.add_routes(edit router)
+  warnings.add_routes(edit router)
   backend.add_sign_out(edit router, database)
   router.background(() => account_mail.send_codes(database))
   router.background(() => account_mail.send_links(database))

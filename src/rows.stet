@@ -74,7 +74,12 @@ pub fn has_begun_somewhere(date: time.Date, now: Moment) -> Bool { date <= time.
 
 // ## Saved tips
 
-pub data Save {}
+// How often a tip has died, and when that last came to light. The verdict that's shown is always
+// worked out from the reports, and this is only for noticing that it has changed.
+pub data Deaths { is_dead: Bool = false, count: Int = 0, latest_at: Moment? = none }
+
+// `deaths_seen` is the tip's count of deaths when it was saved, or when its warning was dismissed.
+pub data Save { deaths_seen: Int }
 
 // The tips are by id, in the order that they were saved. A member's whole list is one row, since a
 // row for each tip would have a key that says what they had saved.

@@ -9,7 +9,7 @@ pub State is saved_state.Stored {
   staff_role = Role.moderator.rank()  // The lowest rank for an export that takes `Staff`.
 
   fn rules(before: State, after: State, edit tx: saved_state.Tx) {
-    State { names, tips, reports, flags: _, saved_lists } = after
+    State { names, tips, reports, flags: _, deaths: _, saved_lists } = after
 
     only_own_name = names.all_changes(before.names, (member_id, _, _) => member_id == tx.user_id)
     tx.guard_rule("only staff can set someone else's name", only_own_name or is_by_moderator(tx))
@@ -52,6 +52,8 @@ pub State is saved_state.Stored {
       flags_fairly(before, after, tx),
     )
 
+    tx.guard_rule("no tip dies or comes back unnoticed", notices_deaths(before, after))
+
     only_own_list = saved_lists.all_changes(before.saved_lists, (member_id, _, list) => {
       member_id == tx.user_id and (list is none or list?.owner == tx.user_id)
     })
@@ -92,4 +94,14 @@ fn flags_fairly(before: State, after: State, tx: saved_state.Tx) -> Bool {
     report = after.reports.get(report_id) else return true
     is_by_moderator(tx) and report.member_id != tx.user_id
   })
+}
+
+fn notices_deaths(before: State, after: State) -> Bool {
+  after.reports.all_changes(before.reports, (_, old_report, new_report) => {
+    has_right_record(after, new_report?.tip_id else old_report?.tip_id else "")
+  }) and after.deaths.all_changes(before.deaths, (tip_id, _, _) => has_right_record(after, tip_id))
+}
+
+fn has_right_record(current: State, tip_id: Str) -> Bool {
+  current.deaths_of(tip_id).is_dead == (current.verdict_on(tip_id) is :dead(_))
 }

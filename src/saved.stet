@@ -21,7 +21,7 @@ export mutation set(user: User, edit db: State, tip_id: Text, is_saved: Bool) {
     mine.tips.retain((id, _) => id != tip_id)
   } else if not mine.tips.has(tip_id) {
     _ = access.tip(db, user, tip_id)
-    mine.tips[tip_id] = rows.Save {}
+    mine.tips[tip_id] = rows.Save { deaths_seen: db.deaths_of(tip_id).count }
   }
 
   keep(edit db, user, mine)

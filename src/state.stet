@@ -7,8 +7,9 @@ import server/private_rows { Private }
 import server/saved_state
 import server/store
 import ./roles { Role }
-import ./rows { Reason, Report, ReportIndexes, SavedList, Tip }
+import ./rows { Deaths, Reason, Report, ReportIndexes, SavedList, Tip }
 import ./turning_point { Trip }
+import ./verdict { Verdict }
 
 // A form shows the message that follows each `where`.
 pub type UserName = Text
@@ -22,6 +23,7 @@ pub type State {
 
   // By the ids of the report and of the member who flagged it.
   pub flags: store.Table<(Text, Text), Reason> = store.Table(),
+  pub deaths: store.Table<Text, Deaths> = store.Table(),                   // by tip id
   pub saved_lists: store.Table<Text, Private<SavedList>> = store.Table(),  // by user id
 }
 
@@ -36,6 +38,10 @@ pub fn State.trips(self, tip_id: Str) -> List<Trip> {
     worked: report.story.outcome is :worked,
   })
 }
+
+pub fn State.verdict_on(self, tip_id: Str) -> Verdict { verdict.judge(@trips(tip_id)) }
+
+pub fn State.deaths_of(self, tip_id: Str) -> Deaths { @deaths.get(tip_id) else Deaths {} }
 
 pub fn State.clear_flags(edit self, report_id: Str) {
   for key in @flags.all().under(report_id).keys() { @flags.remove(key) }

@@ -21,6 +21,12 @@ fn report_by(member_id: Str, date: Str = "2027-02-01") -> Report {
   }
 }
 
+fn failure_by(member_id: Str) -> Report {
+  var report = report_by(member_id, "2027-02-15")
+  report.story.outcome = :failed
+  report
+}
+
 fn struck_by(by: Str, report: Report) -> Report {
   Report { ..report, strike: Ruling { by, reason: "False", at: now } }
 }
@@ -29,13 +35,14 @@ const moderator = Role.moderator.rank()
 
 // Returns whether the rules let `user_id` make this edit, starting from a State in which Ann has
 // posted a tip, Bo has reported on it, and Mo has struck another report of Bo's. Ann has flagged
-// the first.
+// the first. The tip has since failed for Ed.
 fn is_allowed(user_id: Str, role: Int = 0, make_edit: fn(edit State)) -> Bool {
   var before = State {}
   before.tips.insert("lounge", tip_by("ann"))
   before.reports.insert("trip", report_by("bo"))
   before.reports.insert("struck", struck_by("mo", report_by("bo", "2027-01-01")))
   before.flags.insert(("trip", "ann"), "False")
+  before.reports.insert("failure", failure_by("ed"))
   var after = copy before, tx = saved_state.fake_tx(user_id, now, role)
   make_edit(edit after)
   saved_state.run_rules(before, after, edit tx)
@@ -105,4 +112,16 @@ test "members raise their own flags, and only another moderator dismisses them" 
   expect is_allowed("mo", moderator, current => current.clear_flags("trip"))
   expect not is_allowed("cy", current => current.clear_flags("trip"))
   expect not is_allowed("bo", moderator, current => current.clear_flags("trip"))
+}
+
+test "no tip dies or comes back unnoticed" {
+  (is_killed, is_recorded) = (each(false, true), each(false, true))
+  is_accepted = is_allowed("cy", current => {
+    if is_killed { current.reports.put("new", failure_by("cy")) }
+    if is_recorded {
+      current.deaths.put("lounge", Deaths { is_dead: true, count: 1 })
+    }
+  })
+
+  expect is_accepted == (is_killed == is_recorded)
 }

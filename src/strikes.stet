@@ -8,18 +8,27 @@ import ./account
 import ./reports { ShownRuling }
 import ./rows { Reason, Report, Ruling }
 import ./state { State }
+import ./warnings
 
 export mutation strike(user: User, edit db: State, edit tx: Tx, id: Text, reason: Reason) {
   saved = access.report(db, user, id, :strike)
   db.reports.put(id, Report { ..saved, strike: Ruling { by: user.id, reason, at: tx.now } })
   db.clear_flags(id)
+  warnings.review(edit db, edit tx, saved.tip_id)
 }
 
 // The report may have been restored and struck for another reason since the moderator looked.
-export mutation restore(user: User, edit db: State, id: Text, seen: Seen<ShownRuling?>) {
+export mutation restore(
+  user: User,
+  edit db: State,
+  edit tx: Tx,
+  id: Text,
+  seen: Seen<ShownRuling?>,
+) {
   saved = access.report(db, user, id, :restore)
   seen.check_unchanged(saved.strike.map(ruling => ShownRuling(db, ruling)))
   db.reports.put(id, Report { ..saved, strike: none })
+  warnings.review(edit db, edit tx, saved.tip_id)
 }
 
 pub data Struck {

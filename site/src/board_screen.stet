@@ -5,8 +5,10 @@ import ../../share/statuses { Status, recent_days }
 import ../../share/topics { Topic }
 import ../../src/board { Filter, StatusCount }
 import ../../src/cards { Card }
+import ../../src/warnings
 import ./layout { Shell }
 import ./tip_card { TipCard }
+import ./warning_list { WarningList }
 
 view Board(
   edit search: Text = "",
@@ -16,8 +18,10 @@ view Board(
 ) at "/" in Shell {
   live found =
     await Server.board.page(Filter { search: @search, topic: @topic, status: @status }, @page)
+  live warnings = await Server.warnings.list()
   live is_filtered = not @search.is_blank() or @topic is not none or @status is not none
 
+  <WarningList warnings={@warnings}/>
   <header>
     <hgroup>
       <h1>"What's working now"</h1>

@@ -7,6 +7,7 @@ import widgets/menus
 import widgets/toasts
 import widgets/tooltips
 import ../../src/masthead
+import ../../src/warnings
 import ./sign_in { SignInAgain }
 
 // Goes around every screen, including those for visitors.
@@ -30,6 +31,7 @@ pub view Plain(children: view()) in Layout { <main class="flow narrow">children(
 // Goes around the screens for members.
 pub view Shell(children: view()) in Layout {
   live me = await Server.masthead.get()
+  live warnings = await Server.warnings.list()
 
   // This shows what other members do while a screen is open.
   task live { await Server.follow_changes() }
@@ -39,7 +41,9 @@ pub view Shell(children: view()) in Layout {
       <a class="brand" href="/"><Icon name={icons.plane_takeoff}/>"Does This Tip Still Work?"</a>
       <nav>
         <NavLink section="" href="/"><Icon name={icons.list_ordered}/>"Board"</NavLink>
-        <NavLink section="saved" href="/saved"><Icon name={icons.bookmark}/>"Saved"</NavLink>
+        <NavLink section="saved" href="/saved">
+          <Icon name={icons.bookmark}/>"Saved" <Count count={@warnings.size}/>
+        </NavLink>
         if @me.flagged is some(count) {
           <NavLink section="moderation" href="/moderation">
             <Icon name={icons.gavel}/>"Moderation" <Count count={count}/>

@@ -2,15 +2,19 @@
 import icons { Icon }
 import ../../src/cards { Card }
 import ../../src/saved
+import ../../src/warnings
 import ./layout { Shell }
 import ./tip_card { TipCard }
+import ./warning_list { WarningList }
 
 view SavedScreen() at "/saved" in Shell {
   live cards = await Server.saved.list()
+  live warnings = await Server.warnings.list()
   live dead = @cards.filter(card => card.summary.status is :dead)
   live living = @cards.filter(card => card.summary.status is not :dead)
 
   <title>"Saved tips"</title>
+  <WarningList warnings={@warnings}/>
   <hgroup>
     <h1>"Saved tips"</h1>
     <p>"Check here before you fly. Nobody else can see this list."</p>

@@ -1,0 +1,23 @@
+// Tells a member which of their saved tips have died since they last looked.
+import icons { Icon }
+import locale
+import ../../src/warnings { Warning }
+
+pub view WarningList(warnings: [Warning]) {
+  for warning in warnings {
+    <div class="death-notice" role="status">
+      <Icon name={icons.triangle_alert}/>
+      <p>
+        <strong>"A tip that you saved stopped working on {locale.date(warning.since)}: "</strong>
+        <a href="/tips/{warning.tip_id}">{warning.title}</a>
+      </p>
+      <button
+        class="small"
+        aria-label="Dismiss the warning about {warning.title}"
+        on.click={await Server.warnings.dismiss(warning.tip_id, warning.death)}
+      >
+        "Got it"
+      </button>
+    </div>
+  }
+}

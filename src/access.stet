@@ -4,7 +4,7 @@ import calls
 import server/backend { User }
 import server/private_rows
 import ./roles { Role }
-import ./rows { Reason, Report, SavedList, Tip }
+import ./rows { Reason, Report, Save, SavedList, Tip }
 import ./state { State }
 
 pub fn is_moderator(user: User) -> Bool { user.role >= Role.moderator.rank() }
@@ -109,4 +109,12 @@ pub fn saved_list(db: State, user: User) -> SavedList {
 
   stored = db.saved_lists.get(user.id) else return SavedList {}
   stored.read(private_rows.read_as(user.id)) else panic("a list is kept under its owner's id")
+}
+
+// Returns a member's save of this tip, if they want mail about it. This asks for no user, so
+// main.stet limits it to the code that sends that mail.
+pub fn save_to_mail_about(db: State, member_id: Str, tip_id: Str) -> Save? {
+  stored = try db.saved_lists.get(member_id)
+  list = try stored.read(private_rows.read_as(member_id))
+  if list.wants_mail { list.tips.get(tip_id) } else { none }
 }

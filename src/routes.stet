@@ -13,6 +13,7 @@ import ./saved
 import ./state { database }
 import ./strikes
 import ./tips
+import ./warning_mail
 import ./warnings
 
 // To keep one user from filling the server, add `calls_per_tenant` (`stet doc OVERLOAD`).
@@ -38,6 +39,7 @@ pub fn add(edit router: backend.Router) {
   backend.add_sign_out(edit router, database)
   router.background(() => account_mail.send_codes(database))
   router.background(() => account_mail.send_links(database))
+  router.background(() => warning_mail.send_queued())
 }
 
 // Says who sent each request.

@@ -83,4 +83,4 @@ pub data Save { deaths_seen: Int }
 
 // The tips are by id, in the order that they were saved. A member's whole list is one row, since a
 // row for each tip would have a key that says what they had saved.
-pub data SavedList { tips: Map<Text, Save> = Map() }
+pub data SavedList { tips: Map<Text, Save> = Map(), wants_mail: Bool = true }

@@ -27,6 +27,12 @@ export mutation set(user: User, edit db: State, tip_id: Text, is_saved: Bool) {
   keep(edit db, user, mine)
 }
 
+export query wants_mail(user: User, db: State) -> Bool { access.saved_list(db, user).wants_mail }
+
+export mutation set_wants_mail(user: User, edit db: State, is_wanted: Bool) {
+  keep(edit db, user, SavedList { ..access.saved_list(db, user), wants_mail: is_wanted })
+}
+
 pub fn keep(edit db: State, user: User, take list: SavedList) {
   db.saved_lists.put(user.id, Private(user.id, list))
 }

@@ -5,16 +5,17 @@ import ./access
 import ./rows { Deaths }
 import ./saved
 import ./state { State }
+import ./warning_mail
 
 // Call this after any change to a tip's reports. The rules refuse the change if it's forgotten.
 pub fn review(edit db: State, edit tx: Tx, tip_id: Str) {
   known = db.deaths_of(tip_id)
-  is_dead = db.verdict_on(tip_id) is :dead(_)
-  if is_dead == known.is_dead { return }
-  if is_dead {
-    db.deaths.put(tip_id, Deaths { is_dead, count: known.count + 1, latest_at: tx.now })
-  } else {
-    db.deaths.put(tip_id, Deaths { ..known, is_dead })
+  match db.verdict_on(tip_id) {
+    :dead(since) => if not known.is_dead {
+      db.deaths.put(tip_id, Deaths { is_dead: true, count: known.count + 1, latest_at: tx.now })
+      warning_mail.queue(db, edit tx, tip_id, time.Date.from_day_number(since), known)
+    }
+    else => if known.is_dead { db.deaths.put(tip_id, Deaths { ..known, is_dead: false }) }
   }
 }
 

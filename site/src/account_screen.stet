@@ -1,12 +1,26 @@
 // A user's own account.
 import ../../src/account
+import ../../src/saved
 import ./layout { Field, Shell }
 
 view AccountScreen() at "/account" in Shell {
+  live wants_mail = await Server.saved.wants_mail()
   var is_changed = false
 
-  <title>"Your account"</title>
-  <h1>"Your account"</h1>
+  <title>"Settings"</title>
+  <h1>"Settings"</h1>
+  <div class="card slim stack">
+    <h2>"Warnings"</h2>
+    <label>
+      <input
+        type="checkbox"
+        role="switch"
+        checked={Server.saved.set_wants_mail.pending.last()?.args.is_wanted else @wants_mail}
+        on.change={Server.saved.set_wants_mail(checked)}
+      />
+      "Email me when a saved tip stops working"
+    </label>
+  </div>
   <form
     class="card slim"
     on.submit={
@@ -16,6 +30,7 @@ view AccountScreen() at "/account" in Shell {
       @is_changed = true
     }
   >
+    <h2>"Password"</h2>
     <Field
       label="Current password"
       name="old_password"

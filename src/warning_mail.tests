@@ -1,0 +1,79 @@
+import test_tabs
+import server/scenarios { Checkpoint, checkpoint, last_as_reply, wait }
+import ./account { signed_in }
+import ./main { play }
+import ./people { id_of }
+import ./reports
+import ./saved
+import ./warnings { Brink, on_the_brink }
+
+fn mails_since(since: Checkpoint, prefix: Str = "MAIL ann@example.com") -> Int {
+  wait(1m)
+  since.outgoing_calls(prefix).size
+}
+
+fn kill_and_revive(brink: Brink) { brink.cy.send(Server.reports.withdraw(brink.kill_tip())) }
+
+test "only those who saved a tip are mailed when it dies, with its date and a link" with scenarios {
+  play(() => {
+    brink = on_the_brink()
+    brink.bo.send(Server.saved.set_wants_mail(true))
+    since = checkpoint()
+    brink.kill_tip()
+    expect mails_since(since) == 1 and mails_since(since, "MAIL") == 1
+    mail = last_as_reply(since.outgoing_calls("MAIL"))
+    expect mail.contains("Gate") and mail.contains("stopped working on 2027-02-01")
+    expect mail.contains("https://app.example/tips/{brink.tip}")
+  })
+}
+
+test "the mail goes out even if the server crashes or its relay fails" with scenarios {
+  play(() => {
+    brink = on_the_brink()
+    (filing, since) =
+      (Server.reports.file(brink.tip, reports.story("2027-02-05", :failed)), checkpoint())
+    same_call = brink.cy.with_header("idempotency-key", "k1")
+    _ = simulate(() => {
+      _ = same_call.post_call(filing)
+      wait(2s)
+    })
+
+    _ = same_call.send(filing)
+    wait(15m)
+    expect mails_since(since) >= 1
+  })
+}
+
+test "a tip that dies again within 30 days is only mailed to those who dismissed it"
+    with scenarios {
+  play(() => {
+    (brink, since) = (on_the_brink(), checkpoint())
+    for _ in 0..3 { kill_and_revive(brink) }
+    expect mails_since(since) == 1
+    brink.ann.send(Server.warnings.dismiss(brink.tip, 3))
+    kill_and_revive(brink)
+    expect mails_since(since) == 2
+
+    wait(24h * 30)
+    Brink { ..brink, cy: signed_in("cy") }.kill_tip()
+    expect mails_since(since) == 3
+  })
+}
+
+test "no mail goes to a member who has turned it off, or been disabled" with scenarios, test_tabs {
+  play(() => {
+    (brink, admin) = (on_the_brink(), signed_in("admin"))
+    if each(true, false) {
+      tab = brink.ann.open_tab("/account")
+      tab.click("Email me when a saved tip stops working")
+      tab.reload()
+      expect not tab.is_checked("Email me when a saved tip stops working")
+    } else {
+      admin.send(Server.people.set_disabled(id_of(admin, "ann"), true))
+    }
+
+    since = checkpoint()
+    brink.kill_tip()
+    expect mails_since(since) == 0
+  })
+}

@@ -20,8 +20,27 @@ pub fn tips_on_board(db: State, _user: User) -> List<(Text, Tip)> {
   db.tips.all().reversed().to_list()
 }
 
-pub fn tip(db: State, _user: User, id: Str) -> Tip {
-  db.tips.get(id) else fail calls.not_found("There's no such tip.")
+pub type TipAction = read | reword
+
+// Returns why `user` may not do `action` to this tip, or none if they may.
+pub fn tip_refusal(db: State, user: User, id: Str, saved: Tip, action: TipAction) -> Str? {
+  match action {
+    :read => none
+    :reword => {
+      if saved.author_id != user.id { return "Only its author can edit a tip." }
+      if db.others_have_reported(id, user.id) { return locked }
+      none
+    }
+  }
+}
+
+const locked =
+  "Others have reported on this tip as it's worded, so it can't be changed. Post a new one instead."
+
+pub fn tip(db: State, user: User, id: Str, action: TipAction = :read) -> Tip {
+  saved = db.tips.get(id) else fail calls.not_found("There's no such tip.")
+  if tip_refusal(db, user, id, saved, action) is some(reason) { fail calls.forbidden(reason) }
+  saved
 }
 
 // ## Reports

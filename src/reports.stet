@@ -1,5 +1,5 @@
 // Reporting how a tip went on a trip, and taking a report back.
-import calls
+import calls { Seen }
 import server/backend { Tx, User }
 import ./access { ReportAction }
 import ./account
@@ -43,9 +43,20 @@ pub fn on_tip(db: State, user: User, tip_id: Str) -> List<ShownReport> {
   listed.sorted_by(report => report.story.traveled_on).reversed()
 }
 
-// Returns the new report's id.
-export mutation file(user: User, edit db: State, edit tx: Tx, tip_id: Text, story: Story) -> Text {
-  _ = access.tip(db, user, tip_id)
+// Returns the new report's id. `revision` is the wording that the member was reading.
+export mutation file(
+  user: User,
+  edit db: State,
+  edit tx: Tx,
+  tip_id: Text,
+  revision: Seen<Int>,
+  story: Story,
+) -> Text {
+  tip = access.tip(db, user, tip_id)
+  revision.check_unchanged(
+    tip.revision,
+    message: "This tip has just been reworded. Read it again before you report.",
+  )
   if not rows.has_begun_somewhere(story.traveled_on, tx.now) {
     fail calls.invalid(
       "That day hasn't come yet. Report back once you've flown.",

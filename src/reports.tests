@@ -1,3 +1,4 @@
+import calls { ExportCall }
 import tasks
 import time
 import server/scenarios { TestClient, wait }
@@ -6,8 +7,9 @@ import ./main { play }
 import ./rows { Outcome }
 import ./tips { posted }
 
-pub fn story(date: Str, outcome: Outcome, note: Str = "") -> Story {
-  Story { traveled_on: time.Date.parse(date) else panic("that's a date"), outcome, note }
+pub fn filing(tip_id: Str, date: Str, outcome: Outcome, note: Str = "") -> ExportCall<Text> {
+  traveled_on = time.Date.parse(date) else panic("that's a date")
+  Server.reports.file(tip_id, Seen.of(1), Story { traveled_on, outcome, note })
 }
 
 // Files a report, and returns its id. A scene starts on 2027-03-01.
@@ -18,7 +20,7 @@ pub fn reported(
   outcome: Outcome,
   note: Str = "",
 ) -> ignorable Text {
-  member.send(Server.reports.file(tip_id, story(date, outcome, note)))
+  member.send(filing(tip_id, date, outcome, note))
 }
 
 pub fn reports_on(member: TestClient, tip_id: Str) -> List<ShownReport> {
@@ -54,8 +56,8 @@ test "a member who files one trip from several devices at once is counted once" 
       (ann, bo) = (joined("ann"), joined("bo"))
       tip = posted(ann, "Ask at the gate")
       members = [copy ann, copy ann, copy ann, bo]
-      filing = Server.reports.file(tip, story("2027-02-01", :failed))
-      replies = tasks.map_index(members.size, i => members[i].post_call(filing))
+      call = filing(tip, "2027-02-01", :failed)
+      replies = tasks.map_index(members.size, i => members[i].post_call(call))
       expect replies.count(reply => reply.contains("already reported")) == 2
       expect reports_on(ann, tip).map(it => it.member).sorted() == ["ann", "bo"]
     })

@@ -32,7 +32,8 @@ pub data Wording {
   airport: Airport?,
 }
 
-pub data Tip { author_id: Text, wording: Wording, posted_at: Moment }
+// `revision` goes up each time that the tip is reworded.
+pub data Tip { author_id: Text, wording: Wording, posted_at: Moment, revision: Int = 1 }
 
 // ## Reports
 

@@ -19,6 +19,12 @@ pub State is saved_state.Stored {
     kept_names = tx.keeps_rule("nobody posts or reports in someone else's name", in_own_name)
     proved require kept_names
 
+    kept_wording = tx.keeps_rule(
+      "only its author rewords a tip, and only until others have reported on it",
+      rewords_fairly(before, after, tx),
+    )
+    proved require kept_wording
+
     kept_withdrawals =
       tx.keeps_rule("members withdraw only their own reports", withdraws_own(before, after, tx))
     proved require kept_withdrawals
@@ -64,6 +70,17 @@ pub State is saved_state.Stored {
 }
 
 fn is_by_moderator(tx: saved_state.Tx) -> Bool { tx.role >= Role.moderator.rank() }
+
+// Removing a tip would be a way round this, so that's refused too.
+fn rewords_fairly(before: State, after: State, tx: saved_state.Tx) -> Bool {
+  after.tips.all_changes(before.tips, (id, old_tip, new_tip) => {
+    was = old_tip else return true
+    now = new_tip else return false
+    now.author_id == was.author_id
+      and (now.wording == was.wording
+        or (was.author_id == tx.user_id and not before.others_have_reported(id, tx.user_id)))
+  })
+}
 
 fn withdraws_own(before: State, after: State, tx: saved_state.Tx) -> Bool {
   after.reports.all_changes(before.reports, (_, old_report, new_report) => {

@@ -39,6 +39,12 @@ pub fn State.trips(self, tip_id: Str) -> List<Trip> {
   })
 }
 
+// Whether anyone but this member has reported on the tip. A struck report counts, since it may be
+// restored.
+pub fn State.others_have_reported(self, tip_id: Str, member_id: Str) -> Bool {
+  @reports.all_with_key(it => it.tip, tip_id).values().any(report => report.member_id != member_id)
+}
+
 pub fn State.verdict_on(self, tip_id: Str) -> Verdict { verdict.judge(@trips(tip_id)) }
 
 pub fn State.deaths_of(self, tip_id: Str) -> Deaths { @deaths.get(tip_id) else Deaths {} }

@@ -34,11 +34,12 @@ fn struck_by(by: Str, report: Report) -> Report {
 const moderator = Role.moderator.rank()
 
 // Returns whether the rules let `user_id` make this edit, starting from a State in which Ann has
-// posted a tip, Bo has reported on it, and Mo has struck another report of Bo's. Ann has flagged
-// the first. The tip has since failed for Ed.
+// posted two tips. Bo has reported on one, and Mo has struck another report of Bo's. Ann has
+// flagged the first. The tip has since failed for Ed.
 fn is_allowed(user_id: Str, role: Int = 0, make_edit: fn(edit State)) -> Bool {
   var before = State {}
   before.tips.insert("lounge", tip_by("ann"))
+  before.tips.insert("untried", tip_by("ann"))
   before.reports.insert("trip", report_by("bo"))
   before.reports.insert("struck", struck_by("mo", report_by("bo", "2027-01-01")))
   before.flags.insert(("trip", "ann"), "False")
@@ -60,6 +61,19 @@ test "nobody posts or reports in someone else's name" {
   expect not is_allowed("bo", current => current.tips.put(each("new", "lounge"), tip_by("cy")))
   expect is_allowed("cy", current => current.reports.put("new", report_by("cy")))
   expect not is_allowed("ann", current => current.reports.put("new", report_by("cy")))
+}
+
+test "only its author rewords a tip, and only until others have reported on it" {
+  var reworded = tip_by("ann")
+  reworded.wording.title = "Another tip"
+  expect is_allowed("ann", current => current.tips.put("untried", reworded))
+  expect not is_allowed("ann", current => current.tips.put("lounge", reworded))
+  expect not is_allowed(
+    "mo",
+    moderator,
+    current => current.tips.put("untried", each(reworded, tip_by("mo"))),
+  )
+  expect not is_allowed("ann", current => current.tips.remove("lounge"))
 }
 
 test "members withdraw only their own reports" {

@@ -1,7 +1,8 @@
-// Posting and reading tips.
+// Posting, reading and changing tips.
+import calls { Edit }
 import time
 import server/backend { Now, Tx, User }
-import ./access
+import ./access { TipAction }
 import ./account
 import ./ranking { Standing }
 import ./reports { ShownReport }
@@ -12,10 +13,12 @@ import ./summary { Summary }
 pub data TipPage {
   id: Text,
   wording: Wording,
+  revision: Int,
   author: Text,
   posted_at: Moment,
   summary: Summary,
   reports: List<ShownReport>,
+  actions: List<TipAction>,
   is_saved: Bool,
   today: time.Date,
 }
@@ -26,10 +29,12 @@ export query get(user: User, db: State, now: Now, id: Text) -> TipPage {
   TipPage {
     id,
     wording: tip.wording,
+    revision: tip.revision,
     author: account.name_of(db, tip.author_id),
     posted_at: tip.posted_at,
     summary: Summary(Standing(db.trips(id), today.day_number())),
     reports: reports.on_tip(db, user, id),
+    actions: TipAction.all.filter(action => access.tip_refusal(db, user, id, tip, action) is none),
     is_saved: access.saved_list(db, user).tips.has(id),
     today,
   }
@@ -40,4 +45,14 @@ export mutation post(user: User, edit db: State, edit tx: Tx, wording: Wording) 
   id = tx.new_id()
   db.tips.insert(id, Tip { author_id: user.id, wording, posted_at: tx.now })
   id
+}
+
+export mutation reword(user: User, edit db: State, id: Text, change: Edit<Wording>) -> Wording {
+  saved = access.tip(db, user, id, action: :reword)
+  wording = change.over(saved.wording)
+  if wording != saved.wording {
+    db.tips.put(id, Tip { ..saved, wording, revision: saved.revision + 1 })
+  }
+
+  wording
 }

@@ -1,8 +1,9 @@
 import test_tabs { css }
 import server/scenarios { TestClient, anonymous, kill, start }
-import ./account { joined }
+import ./account { joined, signed_in }
 import ./board { board_titles }
 import ./main { play }
+import ./reports { reported }
 import ./rows { Title }
 
 pub fn worded(title: Title) -> Wording {
@@ -40,5 +41,42 @@ test "a member posts a tip, after being told what's wrong with it" with scenario
     tab.click("Post it")
     expect tab.texts(css("h1")) == ["Ask at the gate"]
     expect tab.texts(css(".tags > *")) == ["LHR", "Upgrades"]
+  })
+}
+
+test "an author rewords a tip, until someone else reports on it" with scenarios, test_tabs {
+  play(() => {
+    (ann, bo) = (joined("ann"), joined("bo"))
+    tip = posted(ann, "Gate")
+    reported(ann, tip, "2027-02-01", :worked)
+    tab = ann.open_tab("/tips/{tip}")
+    tab.click("Edit")
+    tab.type("The tip", "Desk")
+    tab.click("Save")
+    expect tab.texts(css("h1")) == ["Desk"]
+
+    tab.click("Edit")
+    tab.type("The tip", "App")
+    summary.report_by_form(bo.open_tab("/tips/{tip}"), "2027-02-02", "It worked")
+    tab.click("Save")
+    expect tab.has_text(css("form"), "Others have reported on this tip as it's worded")
+    tab.click("Cancel")
+    expect tab.texts(css("h1")) == ["Desk"] and not tab.is_visible("Edit")
+  })
+}
+
+test "nobody else rewords a tip, or reports on words that they haven't read" with scenarios {
+  play(() => {
+    (ann, bo) = (joined("ann"), joined("bo"))
+    tip = posted(ann, "Gate")
+    rewording = Server.tips.reword(tip, Edit.of(worded("Gate"), worded("Desk")))
+    for other in [copy bo, signed_in("admin")] {
+      expect other.send(rewording) fails e and e.message == "Only its author can edit a tip."
+    }
+
+    _ = ann.send(rewording)
+    expect ann.send(rewording) fails e and e.code == "changed_elsewhere"
+    expect reported(bo, tip, "2027-02-01", :worked) fails e
+      and e.message.contains("just been reworded")
   })
 }

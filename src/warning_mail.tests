@@ -30,8 +30,7 @@ test "only those who saved a tip are mailed when it dies, with its date and a li
 test "the mail goes out even if the server crashes or its relay fails" with scenarios {
   play(() => {
     brink = on_the_brink()
-    (filing, since) =
-      (Server.reports.file(brink.tip, reports.story("2027-02-05", :failed)), checkpoint())
+    (filing, since) = (reports.filing(brink.tip, "2027-02-05", :failed), checkpoint())
     same_call = brink.cy.with_header("idempotency-key", "k1")
     _ = simulate(() => {
       _ = same_call.post_call(filing)

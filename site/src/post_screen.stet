@@ -1,4 +1,4 @@
-// Writing a tip.
+// Writing a tip, and rewording it.
 import editing { Draft }
 import router
 import ../../share/topics { Topic }
@@ -27,6 +27,32 @@ view PostTip() at "/post" in Shell {
     <footer>
       <button class="primary">"Post it"</button>
       <button type="button" on.click={router.push("/")}>"Cancel"</button>
+    </footer>
+  </form>
+}
+
+view EditTip(id: Text) at "/tips/{id}/edit" in Shell {
+  live tip = await Server.tips.get(id)
+  var draft = Draft.of(@tip.wording)
+
+  <title>"Edit your tip"</title>
+  <hgroup>
+    <h1>"Edit your tip"</h1>
+    <p>"A tip can be changed by its author, until someone else reports on it."</p>
+  </hgroup>
+  <form
+    class="card slim"
+    edits={edit @draft}
+    key={id}
+    on.submit={
+      await Server.tips.reword(id, form)
+      router.return_to("/tips/{id}")
+    }
+  >
+    <WordingFields wording={edit @draft}/>
+    <footer>
+      <button class="primary">"Save"</button>
+      <button type="button" on.click={router.return_to("/tips/{id}")}>"Cancel"</button>
     </footer>
   </form>
 }

@@ -1,15 +1,18 @@
 // The form on which a member says how a tip went.
+import calls
 import widgets/toasts
 import ../../src/reports
 import ./layout { Field }
 
-pub view ReportForm(tip_id: Str) {
+pub view ReportForm(tip_id: Str, revision: Int) {
+  live decision = calls.deciding_on(revision)
+
   // The date has no default, since a report that's filed days after landing would be misplaced.
   <form
     class="card"
     aria-label="Report a trip"
     on.submit={
-      _ = await Server.reports.file(tip_id, form)
+      _ = await Server.reports.file(tip_id, @decision.seen, form)
       form.reset()
       toasts.show("Thanks. Your report has been counted.", kind: :success)
     }

@@ -15,7 +15,7 @@ view TipScreen(id: Text) at "/tips/{id}" in Shell {
   <VerdictCard tip={@tip}/>
   <div class="with-aside">
     <ReportList tip={@tip}/>
-    <aside><ReportForm tip_id={id}/></aside>
+    <aside><ReportForm tip_id={id} revision={@tip.revision}/></aside>
   </div>
 }
 
@@ -28,6 +28,9 @@ view Heading(tip: TipPage) {
       <small class="muted">"Posted by {tip.author} on {locale.moment_date(tip.posted_at)}"</small>
     </div>
     <div class="row">
+      if tip.actions.has(:reword) {
+        <a class="button ghost" href="/tips/{tip.id}/edit">"Edit"</a>
+      }
       <SaveButton
         tip_id={tip.id}
         title={tip.wording.title}

@@ -17,30 +17,80 @@ fn check_is_moderator(user: User) {
 
 // The tips that every member may read, with their ids, newest first.
 pub fn tips_on_board(db: State, _user: User) -> List<(Text, Tip)> {
-  db.tips.all().reversed().to_list()
+  db.tips.all().reversed().to_list().filter(((_, saved)) => saved.takedown is none)
 }
 
-pub type TipAction = read | reword
+pub fn tips_taken_down(db: State, user: User) -> List<(Text, Tip)> {
+  check_is_moderator(user)
+  db.tips.all().reversed().to_list().filter(((_, saved)) => saved.takedown is not none)
+}
+
+// To `use` a tip is to save it or report on it.
+pub type TipAction = read | use | reword | take_down | put_back
 
 // Returns why `user` may not do `action` to this tip, or none if they may.
 pub fn tip_refusal(db: State, user: User, id: Str, saved: Tip, action: TipAction) -> Str? {
-  match action {
-    :read => none
-    :reword => {
-      if saved.author_id != user.id { return "Only its author can edit a tip." }
-      if db.others_have_reported(id, user.id) { return locked }
-      none
-    }
+  is_author = saved.author_id == user.id
+  if saved.takedown is some(ruling) {
+    return taken_down_rules(
+      action,
+      is_author,
+      is_moderator(user),
+      is_by_author: ruling.by == saved.author_id,
+    )
   }
+
+  tip_rules(
+    action,
+    is_author,
+    is_moderator(user),
+    is_locked: is_author and db.others_have_reported(id, user.id),
+  )
 }
 
-const locked =
-  "Others have reported on this tip as it's worded, so it can't be changed. Post a new one instead."
+// In each table, the first row that matches wins.
+table tip_rules(action: TipAction, is_author: Bool, is_moderator: Bool, is_locked: Bool) -> Str? {
+  :read or :use | _     | _    | _     => none
+  :put_back     | _     | _    | _     => "This tip is already on the board."
+  :take_down    | _     | true | _     => none
+  :take_down    | false | _    | _     => "Only its author or a moderator can take a tip down."
+  :take_down    | true  | _    | true  => "Others have reported on this tip, so ask a moderator."
+  :reword       | false | _    | _     => "Only its author can edit a tip."
+  :reword       | true  | _    | true  => "Others have reported on this tip as it's worded. Post a new one."
+  _             | true  | _    | false => none
+}
+
+table taken_down_rules(
+  action: TipAction,
+  is_author: Bool,
+  is_moderator: Bool,
+  is_by_author: Bool,
+) -> Str? {
+  :read     | true  | _    | _     => none
+  :read     | _     | true | _     => none
+  :put_back | true  | _    | true  => none
+  :put_back | false | true | false => none
+  :put_back | true  | _    | false => "A moderator took this tip down, so you can't put it back."
+  :put_back | false | true | true  => "Its author took this tip down, so only they can put it back."
+  _         | _     | _    | _     => "This tip has been taken down."
+}
 
 pub fn tip(db: State, user: User, id: Str, action: TipAction = :read) -> Tip {
   saved = db.tips.get(id) else fail calls.not_found("There's no such tip.")
   if tip_refusal(db, user, id, saved, action) is some(reason) { fail calls.forbidden(reason) }
   saved
+}
+
+// Returns none if the tip has been taken down.
+pub fn tip_on_board(db: State, id: Str) -> Tip? {
+  saved = try db.tips.get(id)
+  if saved.takedown is none { saved } else { none }
+}
+
+// This is for a tip that the member has saved or reported on. They keep its title if it's taken
+// down, so that they can tell which has gone.
+pub fn known_title(db: State, id: Str) -> Text {
+  db.tips.get(id)?.wording.title else panic("tips are never removed")
 }
 
 // ## Reports
@@ -63,7 +113,6 @@ pub fn report_refusal(user: User, saved: Report, action: ReportAction) -> Str? {
   )
 }
 
-// The first row that matches wins.
 table report_rules(
   action: ReportAction,
   is_own: Bool,

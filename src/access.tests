@@ -10,6 +10,7 @@ import ./reports { ShownRuling, reported }
 import ./rows { Wording }
 import ./saved
 import ./strikes
+import ./takedowns
 import ./tips { posted, worded }
 
 // This fails if a user can see or change what's another's, or use what's only for staff. It finds
@@ -100,11 +101,20 @@ fn set_up_users(name: Str) -> Customer {
   saved_tip = posted(user, "The tip of {name}")
   user.send(Server.saved.set(saved_tip, true))
   for member in [copy user, copy clerk] { reported(member, saved_tip, "2027-02-01", :failed) }
+  retracted = posted(user, "A mistake")
+  user.send(Server.takedowns.take_down(retracted, Seen.of(1), "Wrong"))
+  user.send(Server.takedowns.put_back(retracted, Seen.of(some(ShownRuling {
+    by: name,
+    reason: "Wrong",
+  }))))
+
+  user.send(Server.takedowns.take_down(retracted, Seen.of(1), "Wrong"))
   Customer {
     people: [user],
     staff: [copy admin, copy clerk],  // They may see every user's data.
     staff_only: [
       "/_calls/people/*", "/_calls/strikes/*", "/_calls/flags/queue", "/_calls/flags/dismiss",
+      "/_calls/takedowns/list",
     ],
     refused: [(signed_out, "/_calls/masthead/get"), (clerk, only_for_admins)],
     leavers: [(leaver, admin.new_call(Server.people.set_disabled(leaver_id, true)))],

@@ -52,7 +52,7 @@ export mutation file(
   revision: Seen<Int>,
   story: Story,
 ) -> Text {
-  tip = access.tip(db, user, tip_id)
+  tip = access.tip(db, user, tip_id, action: :use)
   revision.check_unchanged(
     tip.revision,
     message: "This tip has just been reworded. Read it again before you report.",

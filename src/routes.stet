@@ -12,6 +12,7 @@ import ./reset
 import ./saved
 import ./state { database }
 import ./strikes
+import ./takedowns
 import ./tips
 import ./warning_mail
 import ./warnings
@@ -34,6 +35,7 @@ pub fn add(edit router: backend.Router) {
   reset.add_routes(edit router)
   saved.add_routes(edit router)
   strikes.add_routes(edit router)
+  takedowns.add_routes(edit router)
   tips.add_routes(edit router)
   warnings.add_routes(edit router)
   backend.add_sign_out(edit router, database)

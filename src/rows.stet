@@ -33,7 +33,13 @@ pub data Wording {
 }
 
 // `revision` goes up each time that the tip is reworded.
-pub data Tip { author_id: Text, wording: Wording, posted_at: Moment, revision: Int = 1 }
+pub data Tip {
+  author_id: Text,
+  wording: Wording,
+  posted_at: Moment,
+  revision: Int = 1,
+  takedown: Ruling? = none,
+}
 
 // ## Reports
 

@@ -25,6 +25,12 @@ pub State is saved_state.Stored {
     )
     proved require kept_wording
 
+    kept_takedowns = tx.keeps_rule(
+      "only a moderator takes down a tip that others have a part in",
+      takes_down_fairly(before, after, tx),
+    )
+    proved require kept_takedowns
+
     kept_withdrawals =
       tx.keeps_rule("members withdraw only their own reports", withdraws_own(before, after, tx))
     proved require kept_withdrawals
@@ -79,6 +85,21 @@ fn rewords_fairly(before: State, after: State, tx: saved_state.Tx) -> Bool {
     now.author_id == was.author_id
       and (now.wording == was.wording
         or (was.author_id == tx.user_id and not before.others_have_reported(id, tx.user_id)))
+  })
+}
+
+// This covers putting a tip back too, which an author may do if they took it down themselves.
+fn takes_down_fairly(before: State, after: State, tx: saved_state.Tx) -> Bool {
+  after.tips.all_changes(before.tips, (id, old_tip, new_tip) => {
+    now = new_tip else return true
+    if now.takedown == old_tip?.takedown { return true }
+    if now.takedown is some(ruling) and ruling.by != tx.user_id { return false }
+    if is_by_moderator(tx) { return true }
+    if old_tip?.takedown is some(earlier) {
+      return earlier.by == tx.user_id and now.author_id == tx.user_id
+    }
+
+    now.author_id == tx.user_id and not before.others_have_reported(id, tx.user_id)
   })
 }
 

@@ -6,7 +6,7 @@ import ./reports { reported }
 import ./tips { posted }
 
 pub fn saved_titles(member: TestClient) -> List<Text> {
-  member.send(Server.saved.list()).map(card => Text(card.wording.title))
+  member.send(Server.saved.list()).cards.map(card => Text(card.wording.title))
 }
 
 test "a saved list flags a tip once it's dead, and not while it's in doubt"

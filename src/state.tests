@@ -33,17 +33,22 @@ fn struck_by(by: Str, report: Report) -> Report {
 
 const moderator = Role.moderator.rank()
 
-// Returns whether the rules let `user_id` make this edit, starting from a State in which Ann has
-// posted two tips. Bo has reported on one, and Mo has struck another report of Bo's. Ann has
-// flagged the first. The tip has since failed for Ed.
+// Ann has posted three tips. One has reports from Bo and Ed, and Mo has taken another down.
+fn sample_state() -> State {
+  var sample = State {}
+  sample.tips.insert("lounge", tip_by("ann"))
+  sample.tips.insert("untried", tip_by("ann"))
+  sample.tips.insert("spam", taken_down_by("mo"))
+  sample.reports.insert("trip", report_by("bo"))
+  sample.reports.insert("struck", struck_by("mo", report_by("bo", "2027-01-01")))
+  sample.flags.insert(("trip", "ann"), "False")
+  sample.reports.insert("failure", failure_by("ed"))
+  sample
+}
+
+// Returns whether the rules let `user_id` make this edit to the sample.
 fn is_allowed(user_id: Str, role: Int = 0, make_edit: fn(edit State)) -> Bool {
-  var before = State {}
-  before.tips.insert("lounge", tip_by("ann"))
-  before.tips.insert("untried", tip_by("ann"))
-  before.reports.insert("trip", report_by("bo"))
-  before.reports.insert("struck", struck_by("mo", report_by("bo", "2027-01-01")))
-  before.flags.insert(("trip", "ann"), "False")
-  before.reports.insert("failure", failure_by("ed"))
+  before = sample_state()
   var after = copy before, tx = saved_state.fake_tx(user_id, now, role)
   make_edit(edit after)
   saved_state.run_rules(before, after, edit tx)
@@ -74,6 +79,19 @@ test "only its author rewords a tip, and only until others have reported on it" 
     current => current.tips.put("untried", each(reworded, tip_by("mo"))),
   )
   expect not is_allowed("ann", current => current.tips.remove("lounge"))
+}
+
+fn taken_down_by(by: Str) -> Tip {
+  Tip { ..tip_by("ann"), takedown: Ruling { by, reason: "Spam", at: now } }
+}
+
+test "only a moderator takes down a tip that others have a part in" {
+  expect is_allowed("mo", moderator, current => current.tips.put("lounge", taken_down_by("mo")))
+  expect not is_allowed("mo", moderator, current => current.tips.put("lounge", taken_down_by("cy")))
+  expect is_allowed("ann", current => current.tips.put("untried", taken_down_by("ann")))
+  expect not is_allowed("ann", current => current.tips.put("lounge", taken_down_by("ann")))
+  expect not is_allowed("bo", current => current.tips.put("untried", taken_down_by("bo")))
+  expect not is_allowed("ann", current => current.tips.put("spam", tip_by("ann")))
 }
 
 test "members withdraw only their own reports" {

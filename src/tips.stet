@@ -5,7 +5,7 @@ import server/backend { Now, Tx, User }
 import ./access { TipAction }
 import ./account
 import ./ranking { Standing }
-import ./reports { ShownReport }
+import ./reports { ShownReport, ShownRuling }
 import ./rows { Tip, Wording }
 import ./state { State }
 import ./summary { Summary }
@@ -16,6 +16,7 @@ pub data TipPage {
   revision: Int,
   author: Text,
   posted_at: Moment,
+  takedown: ShownRuling?,
   summary: Summary,
   reports: List<ShownReport>,
   actions: List<TipAction>,
@@ -32,6 +33,7 @@ export query get(user: User, db: State, now: Now, id: Text) -> TipPage {
     revision: tip.revision,
     author: account.name_of(db, tip.author_id),
     posted_at: tip.posted_at,
+    takedown: tip.takedown.map(ruling => ShownRuling(db, ruling)),
     summary: Summary(Standing(db.trips(id), today.day_number())),
     reports: reports.on_tip(db, user, id),
     actions: TipAction.all.filter(action => access.tip_refusal(db, user, id, tip, action) is none),

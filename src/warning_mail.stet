@@ -47,7 +47,7 @@ fn send(mailer: Mailer, site_url: Href, notice: Notice) {
   member = database.members().get(notice.member_id) else return
   if member.disabled { return }
   address = smtp.Address.parse_international(member.name) else return
-  tip = db.tips.get(notice.tip_id) else return
+  tip = access.tip_on_board(db, notice.tip_id) else return
   message = smtp.Mail {
     sender: smtp.Mailbox { name: "Does This Tip Still Work?", address: mailer.sender },
     to: [smtp.Mailbox { name: "", address }],

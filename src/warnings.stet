@@ -29,7 +29,7 @@ export query list(user: User, db: State) -> List<Warning> {
     death = db.deaths_of(tip_id).count
     if death == save.deaths_seen { continue }
     :dead(since) = db.verdict_on(tip_id) else continue
-    title = access.tip(db, user, tip_id).wording.title
+    title = access.tip_on_board(db, tip_id)?.wording.title else continue
     warnings.push(Warning { tip_id, title, since: time.Date.from_day_number(since), death })
   }
 

@@ -4,17 +4,20 @@ import extra/data_table { DataTable }
 import widgets/tabs
 import ../../src/flags
 import ../../src/strikes { Struck }
+import ../../src/takedowns { TakenDown }
 import ./flag_queue { FlagQueue }
 import ./layout { Shell }
 
-table Desk | label: Str {
-  flagged  | "Flagged reports"
-  struck   | "Struck reports"
+table Desk   | label: Str {
+  flagged    | "Flagged reports"
+  struck     | "Struck reports"
+  taken_down | "Tips taken down"
 }
 
 view ModerationScreen(edit show: Desk = :flagged) at "/moderation" in Shell {
   live queue = await Server.flags.queue()
   live struck = await Server.strikes.list()
+  live taken_down = await Server.takedowns.list()
 
   <title>"Moderation"</title>
   <hgroup>
@@ -36,6 +39,7 @@ view ModerationScreen(edit show: Desk = :flagged) at "/moderation" in Shell {
     match @show {
       :flagged => <FlagQueue queue={@queue}/>
       :struck => <StruckTable rows={@struck}/>
+      :taken_down => <TakenDownList tips={@taken_down}/>
     }
   </tabs.Panel>
 }
@@ -64,4 +68,18 @@ view StruckTable(rows: List<Struck>) {
       }
     </DataTable>
   }
+}
+
+view TakenDownList(tips: [TakenDown]) {
+  if tips.is_empty() { <p class="empty">"No tip has been taken down."</p> }
+  <ul class="list">
+    for tip in tips {
+      <li>
+        <div>
+          <a href="/tips/{tip.id}">{tip.title}</a>
+          <small>"{tip.ruling.by}: {tip.ruling.reason}"</small>
+        </div>
+      </li>
+    }
+  </ul>
 }

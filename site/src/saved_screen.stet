@@ -8,10 +8,10 @@ import ./tip_card { TipCard }
 import ./warning_list { WarningList }
 
 view SavedScreen() at "/saved" in Shell {
-  live cards = await Server.saved.list()
+  live listed = await Server.saved.list()
   live warnings = await Server.warnings.list()
-  live dead = @cards.filter(card => card.summary.status is :dead)
-  live living = @cards.filter(card => card.summary.status is not :dead)
+  live dead = @listed.cards.filter(card => card.summary.status is :dead)
+  live living = @listed.cards.filter(card => card.summary.status is not :dead)
 
   <title>"Saved tips"</title>
   <WarningList warnings={@warnings}/>
@@ -19,7 +19,7 @@ view SavedScreen() at "/saved" in Shell {
     <h1>"Saved tips"</h1>
     <p>"Check here before you fly. Nobody else can see this list."</p>
   </hgroup>
-  if @cards.is_empty() {
+  if @listed.cards.is_empty() and @listed.taken_down.is_empty() {
     <p class="empty">
       "Save the tips that you're counting on, and we'll warn you if one stops working."
     </p>
@@ -34,6 +34,23 @@ view SavedScreen() at "/saved" in Shell {
   if not @living.is_empty() {
     <h2>"Still standing"</h2>
     <Cards cards={@living} class="living"/>
+  }
+  if not @listed.taken_down.is_empty() {
+    <h2>"Taken off the board"</h2>
+    <ul class="list gone">
+      for tip in @listed.taken_down {
+        <li>
+          <p>{tip.title}</p>
+          <button
+            class="ghost small"
+            aria-label="Forget {tip.title}"
+            on.click={await Server.saved.set(tip.id, false)}
+          >
+            "Forget it"
+          </button>
+        </li>
+      }
+    </ul>
   }
 }
 

@@ -4,18 +4,24 @@ import ../../src/tips { TipPage }
 import ./layout { Shell }
 import ./report_form { ReportForm }
 import ./report_list { ReportList }
-import ./tip_parts { SaveButton, Tags }
+import ./tip_actions { TipActions }
+import ./tip_parts { Tags }
 import ./verdict_card { VerdictCard }
 
 view TipScreen(id: Text) at "/tips/{id}" in Shell {
   live tip = await Server.tips.get(id)
 
   <title>{@tip.wording.title}</title>
+  if @tip.takedown is some(ruling) {
+    <p class="alert warning">"Taken down by {ruling.by}: {ruling.reason}"</p>
+  }
   <Heading tip={@tip}/>
   <VerdictCard tip={@tip}/>
   <div class="with-aside">
     <ReportList tip={@tip}/>
-    <aside><ReportForm tip_id={id} revision={@tip.revision}/></aside>
+    if @tip.actions.has(:use) {
+      <aside><ReportForm tip_id={id} revision={@tip.revision}/></aside>
+    }
   </div>
 }
 
@@ -27,16 +33,6 @@ view Heading(tip: TipPage) {
       if not tip.wording.details.is_blank() { <p class="details">{tip.wording.details}</p> }
       <small class="muted">"Posted by {tip.author} on {locale.moment_date(tip.posted_at)}"</small>
     </div>
-    <div class="row">
-      if tip.actions.has(:reword) {
-        <a class="button ghost" href="/tips/{tip.id}/edit">"Edit"</a>
-      }
-      <SaveButton
-        tip_id={tip.id}
-        title={tip.wording.title}
-        is_saved={tip.is_saved}
-        has_label={true}
-      />
-    </div>
+    <TipActions tip={tip}/>
   </header>
 }

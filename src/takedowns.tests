@@ -1,0 +1,81 @@
+import test_tabs { css }
+import server/scenarios { checkpoint, wait }
+import ./account { joined, signed_in }
+import ./board { board_titles }
+import ./main { play }
+import ./reports { reported }
+import ./saved
+import ./tips { posted }
+import ./warnings { on_the_brink }
+
+test "a moderator takes a tip down, its savers are told, and it's put back"
+    with scenarios, test_tabs {
+  play(() => {
+    brink = on_the_brink()
+    brink.kill_tip()
+    desk = signed_in("admin").open_tab("/tips/{brink.tip}")
+    desk.click("Take down")
+    desk.type("Reason", "This is fraud")
+    desk.click("Take it down")
+    expect board_titles(brink.ann).is_empty()
+    expect brink.bo.open_tab("/tips/{brink.tip}").is_visible("Taken down by Admin: This is fraud")
+
+    anns = brink.ann.open_tab("/tips/{brink.tip}")
+    expect anns.is_visible("This tip has been taken down.")
+    anns.visit("/saved")
+    expect anns.texts(css(".gone p")) == ["Gate"] and anns.count(css(".tip, .death-notice")) == 0
+
+    desk.visit("/moderation")
+    desk.click("Tips taken down")
+    desk.click("Gate")
+    desk.click("Put it back")
+    anns.reload()
+    expect anns.texts(css(".died .tip-title")) == ["Gate"] and anns.count(css(".death-notice")) == 1
+  })
+}
+
+test "an author can take a tip down only until others report, and can't undo a moderator"
+    with scenarios {
+  play(() => {
+    (ann, bo, admin) = (joined("ann"), joined("bo"), signed_in("admin"))
+    tip = posted(ann, "Gate")
+    taking_down = Server.takedowns.take_down(tip, Seen.of(1), "Wrong")
+    by_ann = Seen.of(some(ShownRuling { by: "ann", reason: "Wrong" }))
+    expect bo.send(taking_down) fails e and e.kind is :forbidden
+    ann.send(taking_down)
+    expect admin.send(Server.takedowns.put_back(tip, by_ann)) fails e and e.kind is :forbidden
+    ann.send(Server.takedowns.put_back(tip, by_ann))
+
+    reported(bo, tip, "2027-02-01", :failed)
+    expect ann.send(taking_down) fails e and e.message.contains("Others have reported")
+    admin.send(taking_down)
+    by_admin = Seen.of(ann.send(Server.tips.get(tip)).takedown)
+    for other in [ann, bo] {
+      expect other.send(Server.takedowns.put_back(tip, by_admin)) fails _
+    }
+
+    expect board_titles(admin).is_empty()
+  })
+}
+
+test "a tip that's down can't be reported on or saved, and nobody is mailed about it"
+    with scenarios {
+  play(() => {
+    brink = on_the_brink()
+    success = reported(brink.ann, brink.tip, "2027-02-20", :worked)
+    brink.kill_tip()
+    signed_in("admin").send(Server.takedowns.take_down(brink.tip, Seen.of(1), "Spam"))
+    for member in [copy brink.bo, copy brink.cy] {
+      expect reported(member, brink.tip, "2027-01-01", :worked) fails e
+        and e.message == "This tip has been taken down."
+      expect member.send(Server.saved.set(brink.tip, true)) fails _
+    }
+
+    since = checkpoint()
+    brink.ann.send(Server.reports.withdraw(success))
+    wait(1m)
+    expect since.outgoing_calls("MAIL").is_empty()
+    brink.ann.send(Server.saved.set(brink.tip, false))
+    expect brink.ann.send(Server.saved.list()).taken_down.is_empty()
+  })
+}

@@ -20,6 +20,10 @@ pub fn tips_on_board(db: State, _user: User) -> List<(Text, Tip)> {
   db.tips.all().reversed().to_list().filter(((_, saved)) => saved.takedown is none)
 }
 
+pub fn own_tips(db: State, user: User) -> List<(Text, Tip)> {
+  db.tips.all().reversed().to_list().filter(((_, saved)) => saved.author_id == user.id)
+}
+
 pub fn tips_taken_down(db: State, user: User) -> List<(Text, Tip)> {
   check_is_moderator(user)
   db.tips.all().reversed().to_list().filter(((_, saved)) => saved.takedown is not none)
@@ -98,6 +102,10 @@ pub fn known_title(db: State, id: Str) -> Text {
 pub fn reports_on(db: State, user: User, tip_id: Str) -> List<(Text, Report)> {
   _ = tip(db, user, tip_id)
   db.reports.all_with_key(it => it.tip, tip_id).to_list()
+}
+
+pub fn own_reports(db: State, user: User) -> List<(Text, Report)> {
+  db.reports.all_with_key(it => it.member, user.id).to_list()
 }
 
 pub type ReportAction = withdraw | flag | dismiss_flags | strike | restore

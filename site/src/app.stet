@@ -4,6 +4,7 @@ import calls { CallError }
 import site
 import ./layout { Layout }
 import ./account_screen
+import ./activity_screen
 import ./board_screen
 import ./moderation_screen
 import ./people_screen

@@ -44,6 +44,9 @@ pub view Shell(children: view()) in Layout {
         <NavLink section="saved" href="/saved">
           <Icon name={icons.bookmark}/>"Saved" <Count count={@warnings.size}/>
         </NavLink>
+        <NavLink section="logbook" href="/logbook">
+          <Icon name={icons.notebook_pen}/>"Logbook"
+        </NavLink>
         if @me.flagged is some(count) {
           <NavLink section="moderation" href="/moderation">
             <Icon name={icons.gavel}/>"Moderation" <Count count={count}/>

@@ -1,6 +1,7 @@
 // The buttons on a report. The server says which of them this member gets.
 import calls
 import locale
+import time
 import widgets/dialog
 import ../../src/flags
 import ../../src/reports { ShownReport }
@@ -8,31 +9,14 @@ import ../../src/strikes
 import ./reason_dialog { ReasonDialog }
 
 pub view ReportActions(report: ShownReport) {
-  live date = locale.date(report.story.traveled_on)
   live name = name_of(report)
   live decision = calls.deciding_on(report.strike)
   var is_striking = false
   var is_flagging = false
 
-  fn withdraw() {
-    is_sure = await dialog.confirm(
-      "Withdraw your report for {@date}?",
-      detail: "It will no longer count.",
-      accept: "Withdraw",
-      is_destructive: true,
-    )
-    if is_sure { await Server.reports.withdraw(report.id) }
-  }
-
   <div class="row actions">
     if report.actions.has(:withdraw) {
-      <button
-        class="ghost small"
-        aria-label="Withdraw your report for {@date}"
-        on.click={await withdraw()}
-      >
-        "Withdraw"
-      </button>
+      <WithdrawButton id={report.id} traveled_on={report.story.traveled_on}/>
     }
     if report.is_flagged_by_me {
       <small class="muted flag-sent">"Flagged"</small>
@@ -69,6 +53,22 @@ pub view ReportActions(report: ShownReport) {
       </ReasonDialog>
     }
   </div>
+}
+
+pub view WithdrawButton(id: Text, traveled_on: time.Date) {
+  live label = "Withdraw your report for {locale.date(traveled_on)}"
+
+  fn withdraw() {
+    is_sure = await dialog.confirm(
+      "{@label}?",
+      detail: "It will no longer count.",
+      accept: "Withdraw",
+      is_destructive: true,
+    )
+    if is_sure { await Server.reports.withdraw(id) }
+  }
+
+  <button class="ghost small" aria-label={@label} on.click={await withdraw()}>"Withdraw"</button>
 }
 
 pub view StrikeDialog(report: ShownReport, on.close) {

@@ -1,0 +1,67 @@
+// A member's own reports and tips.
+import locale
+import extra/data_table { DataTable }
+import ../../src/activity { OwnReport }
+import ./layout { Shell }
+import ./report_actions { WithdrawButton }
+import ./tip_card { TipCard }
+import ./tip_parts { OutcomeLabel }
+
+view ActivityScreen() at "/logbook" in Shell {
+  live mine = await Server.activity.mine()
+
+  <title>"Logbook"</title>
+  <hgroup>
+    <h1>"Logbook"</h1>
+    <p>"Everything that you've reported and posted."</p>
+  </hgroup>
+  <h2>"Your reports"</h2>
+  if @mine.reports.is_empty() {
+    <p class="empty">"After a trip, open a tip that you tried and say how it went."</p>
+  } else {
+    <ReportTable rows={@mine.reports}/>
+  }
+  <h2>"Your tips"</h2>
+  if @mine.tips.is_empty() {
+    <p class="empty">"You have no tips on the board. " <a href="/post">"Post one"</a></p>
+  } else {
+    <ul class="card tips">
+      for card in @mine.tips { <TipCard card={card}/> }
+    </ul>
+  }
+  if not @mine.taken_down.is_empty() {
+    <h2>"Taken off the board"</h2>
+    <ul class="list gone">
+      for tip in @mine.taken_down { <li><a href="/tips/{tip.id}">{tip.title}</a></li> }
+    </ul>
+  }
+}
+
+view ReportTable(rows: List<OwnReport>) {
+  live columns = [
+    data_table.column("title", "Tip", cell_class: "wrap"),
+    data_table.column("traveled_on", "Travel date"),
+    data_table.column("outcome", "Outcome", filter: true),
+    data_table.column("struck_for", "Status", cell_class: "wrap"),
+    data_table.actions_column("Actions", width: 120),
+  ]
+  live table = data_table.table(rows, row => row.id, @columns, default_sort: "-traveled_on")
+
+  <DataTable table={@table} label="Your reports">
+    view cell(row, field) {
+      match field {
+        "title" => <a href="/tips/{row.tip_id}">{row.title}</a>
+        "traveled_on" => "{locale.date(row.traveled_on)}"
+        "outcome" => <OutcomeLabel outcome={row.outcome}/>
+        "struck_for" => if row.struck_for is some(reason) {
+          <span class="warning">"Struck: {reason}"</span>
+        } else {
+          "Counted"
+        }
+        else => if row.may_withdraw {
+          <WithdrawButton id={row.id} traveled_on={row.traveled_on}/>
+        }
+      }
+    }
+  </DataTable>
+}

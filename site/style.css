@@ -22,6 +22,10 @@
 .masthead nav a:is(:hover, [aria-current]) { background: #ffffff17; color: white }
 .masthead nav a[aria-current] svg { color: var(--signal) }
 .masthead .count { min-width: 1.25rem; padding-inline: 0.3rem; border-radius: 1rem; background: var(--signal); color: var(--navy); font-size: 0.75rem; font-weight: 700; line-height: 1.25rem; text-align: center }
+@media (width < 48rem) {
+  .masthead nav a { position: relative }
+  .masthead .count { position: absolute; inset: 0.125rem auto auto calc(50% + 0.5rem) }
+}
 .slim { max-width: 44rem }
 .with-aside { display: grid; grid-template-columns: minmax(0, 1fr) 20rem; gap: 2rem; align-items: start }
 @media (width < 60rem) { .with-aside { grid-template-columns: minmax(0, 1fr) } }

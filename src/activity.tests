@@ -13,7 +13,9 @@ test "a logbook has only its member's reports and tips, even those taken down"
   play(() => {
     (ann, bo, admin) = (joined("ann"), joined("bo"), signed_in("admin"))
     tab = ann.open_tab("/logbook")
-    expect tab.count(css(".empty")) == 2
+    expect tab.has_text(css(".empty"), "After a trip")
+    tab.click("Your tips")
+    expect tab.has_text(css(".empty"), "You have no tips")
 
     (gate, spam, desk) = (posted(ann, "Gate"), posted(ann, "Spam"), posted(bo, "Desk"))
     reported(bo, gate, "2027-02-15", :worked)
@@ -22,6 +24,7 @@ test "a logbook has only its member's reports and tips, even those taken down"
     admin.send(Server.takedowns.take_down(spam, Seen.of(1), "Spam"))
     tab.reload()
     expect tab.texts(css(".tip-title")) == ["Gate"] and tab.texts(css(".gone a")) == ["Spam"]
+    tab.click("Your reports")
     expect tab.texts(css("tbody td")) == [
       "Spam", "Feb 1, 2027", "Worked", "Counted", "Withdraw", "Desk", "Jan 1, 2027", "Failed",
       "Struck: No flight", "",

@@ -1,13 +1,19 @@
 // A member's own reports and tips.
 import locale
+import widgets/tabs
 import extra/data_table { DataTable }
-import ../../src/activity { OwnReport }
+import ../../src/activity { Activity, OwnReport }
 import ./layout { Shell }
 import ./report_actions { WithdrawButton }
 import ./tip_card { TipCard }
 import ./tip_parts { OutcomeLabel }
 
-view ActivityScreen() at "/logbook" in Shell {
+table Part | label: Str {
+  reports | "Your reports"
+  tips | "Your tips"
+}
+
+view ActivityScreen(edit show: Part = :reports) at "/logbook" in Shell {
   live mine = await Server.activity.mine()
 
   <title>"Logbook"</title>
@@ -15,25 +21,29 @@ view ActivityScreen() at "/logbook" in Shell {
     <h1>"Logbook"</h1>
     <p>"Everything that you've reported and posted."</p>
   </hgroup>
-  <h2>"Your reports"</h2>
-  if @mine.reports.is_empty() {
-    <p class="empty">"After a trip, open a tip that you tried and say how it went."</p>
-  } else {
-    <ReportTable rows={@mine.reports}/>
-  }
-  <h2>"Your tips"</h2>
-  if @mine.tips.is_empty() {
+  <tabs.Tabs id="logbook" aria-label="Logbook" items={Part.all} selected={@show} on.select={@show = value}>
+    view label(part) { {part.label} }
+  </tabs.Tabs>
+  <tabs.Panel id="logbook">
+    if @show is :tips {
+      <OwnTips mine={@mine}/>
+    } else if @mine.reports.is_empty() {
+      <p class="empty">"After a trip, open a tip that you tried and say how it went."</p>
+    } else {
+      <ReportTable rows={@mine.reports}/>
+    }
+  </tabs.Panel>
+}
+
+view OwnTips(mine: Activity) {
+  if mine.tips.is_empty() {
     <p class="empty">"You have no tips on the board. " <a href="/post">"Post one"</a></p>
   } else {
-    <ul class="card tips">
-      for card in @mine.tips { <TipCard card={card}/> }
-    </ul>
+    <ul class="card tips">for card in mine.tips { <TipCard card={card}/> }</ul>
   }
-  if not @mine.taken_down.is_empty() {
+  if not mine.taken_down.is_empty() {
     <h2>"Taken off the board"</h2>
-    <ul class="list gone">
-      for tip in @mine.taken_down { <li><a href="/tips/{tip.id}">{tip.title}</a></li> }
-    </ul>
+    <ul class="list gone">for tip in mine.taken_down { <li><a href="/tips/{tip.id}">{tip.title}</a></li> }</ul>
   }
 }
 

@@ -16,4 +16,5 @@ aside h2 { display: flex; align-items: center; gap: 0.5rem; font-size: 1rem }
 .departed a:hover { text-decoration: underline }
 
 .explainer { display: grid; gap: 0.625rem }
+.explainer h2 { margin: 0 }
 .explainer p { margin: 0; color: var(--muted-foreground); font-size: 0.875rem }

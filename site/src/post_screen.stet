@@ -86,6 +86,6 @@ view WordingFields(edit wording: Draft<Wording>) {
       </label>
     </div>
     <Field label="Airline" value={edit @wording.airline} placeholder="Any"/>
-    <Field label="Airport" value={edit @wording.airport} placeholder="Any, or such as LHR"/>
+    <Field label="Airport" value={edit @wording.airport} placeholder="Any, or a code such as LHR"/>
   </div>
 }

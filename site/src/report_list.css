@@ -2,6 +2,7 @@
 .report { display: grid; grid-template-columns: 7.5rem minmax(0, 1fr) auto; gap: 0.25rem 1rem; align-items: baseline; margin: 0; padding-block: 0.75rem; border-top: 1px solid var(--border) }
 .date { font: 0.8125rem var(--font-board); color: var(--muted-foreground) }
 .story { display: grid; gap: 0.125rem; overflow-wrap: anywhere }
+.who { margin: 0 }
 .note { margin: 0; white-space: pre-line }
 .struck :is(.date, .who, .note) { filter: grayscale(1); color: var(--muted-foreground); text-decoration: line-through }
 .ruling { margin: 0; color: var(--doubt); font-size: 0.875rem }

@@ -10,7 +10,7 @@ import ./ranking { Entry, Standing }
 import ./rows { Wording }
 import ./state { State }
 
-pub type Search = Text where it.char_count() <= 200, "Search for up to 200 characters."
+pub type Search = Text where it.size <= 200, "That's too long to search for."
 
 pub data Filter { search: Search = "", topic: Topic? = none, status: Status? = none }
 

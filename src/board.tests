@@ -111,3 +111,12 @@ test "the second page goes on from the first, and a search starts over" with sce
     expect tab.count(css(".tip")) == 20
   })
 }
+
+test "a whole page of text that's pasted into the search just finds nothing"
+    with scenarios, test_tabs {
+  play(() => {
+    tab = joined("ann").open_tab("/")
+    tab.type("Search", "é".repeat(1_000))
+    expect tab.has_text(css(".empty"), "No tip matches that.")
+  })
+}

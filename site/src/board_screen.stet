@@ -17,7 +17,7 @@ view Board(
   edit page: Int = 1,
 ) at "/" in Shell {
   live found =
-    await Server.board.page(Filter { search: @search, topic: @topic, status: @status }, @page)
+    await Server.board.page(Filter { search: @search.first_bytes(200), topic: @topic, status: @status }, @page)
   live warnings = await Server.warnings.list()
   live is_filtered = not @search.is_blank() or @topic is not none or @status is not none
 

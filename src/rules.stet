@@ -9,14 +9,11 @@ pub State is saved_state.Stored {
   staff_role = Role.moderator.rank()  // The lowest rank for an export that takes `Staff`.
 
   fn rules(before: State, after: State, edit tx: saved_state.Tx) {
-    State { names, tips, reports, flags: _, deaths: _, saved_lists } = after
+    // A new table won't compile until it's listed here, as a reminder to give it a rule.
+    State { names: _, tips: _, reports: _, flags: _, deaths: _, saved_lists: _ } = after
 
-    only_own_name = names.all_changes(before.names, (member_id, _, _) => member_id == tx.user_id)
-    tx.guard_rule("only staff can set someone else's name", only_own_name or is_by_moderator(tx))
-
-    in_own_name = tips.all_new_values(before.tips, tip => tip.author_id, id => id == tx.user_id)
-      and reports.all_new_values(before.reports, report => report.member_id, id => id == tx.user_id)
-    kept_names = tx.keeps_rule("nobody posts or reports in someone else's name", in_own_name)
+    kept_names =
+      tx.keeps_rule("nobody posts or reports in someone else's name", signs_own(before, after, tx))
     proved require kept_names
 
     kept_wording = tx.keeps_rule(
@@ -38,26 +35,21 @@ pub State is saved_state.Stored {
     kept_stories = tx.keeps_rule("nobody changes what a report says", keeps_stories(before, after))
     proved require kept_stories
 
+    kept_dates =
+      tx.keeps_rule("nobody reports a trip that hasn't happened", has_flown(before, after, tx))
+    proved require kept_dates
+
     kept_strikes = tx.keeps_rule(
       "only a moderator strikes or restores a report, and never their own",
       strikes_fairly(before, after, tx),
     )
     proved require kept_strikes
 
-    struck_stay = reports.all_changes(
-      before.reports,
-      (_, old_report, new_report) => old_report?.strike is none or new_report is not none,
-    )
-    kept_struck = tx.keeps_rule("a struck report can't be withdrawn", struck_stay)
+    kept_struck = tx.keeps_rule("a struck report can't be withdrawn", keeps_struck(before, after))
     proved require kept_struck
 
-    has_happened = reports.all_new_values(
-      before.reports,
-      report => report.story.traveled_on,
-      date => rows.has_begun_somewhere(date, tx.now),
-    )
-    kept_dates = tx.keeps_rule("nobody reports a trip that hasn't happened", has_happened)
-    proved require kept_dates
+    kept_lists = tx.keeps_rule("only its owner changes a saved list", saves_own(before, after, tx))
+    proved require kept_lists
 
     tx.guard_rule(
       "members raise their own flags, and only another moderator dismisses them",
@@ -65,17 +57,27 @@ pub State is saved_state.Stored {
     )
 
     tx.guard_rule("no tip dies or comes back unnoticed", notices_deaths(before, after))
-
-    only_own_list = saved_lists.all_changes(before.saved_lists, (member_id, _, list) => {
-      member_id == tx.user_id and (list is none or list?.owner == tx.user_id)
-    })
-
-    kept_lists = tx.keeps_rule("only its owner changes a saved list", only_own_list)
-    proved require kept_lists
+    tx.guard_rule("only staff can set someone else's name", names_own(before, after, tx))
   }
 }
 
 fn is_by_moderator(tx: saved_state.Tx) -> Bool { tx.role >= Role.moderator.rank() }
+
+fn names_own(before: State, after: State, tx: saved_state.Tx) -> Bool {
+  is_by_moderator(tx)
+    or after.names.all_changes(before.names, (member_id, _, _) => member_id == tx.user_id)
+}
+
+fn signs_own(before: State, after: State, tx: saved_state.Tx) -> Bool {
+  after.tips.all_new_values(before.tips, tip => tip.author_id, id => id == tx.user_id)
+    and after.reports.all_new_values(
+      before.reports,
+      report => report.member_id,
+      id => id == tx.user_id,
+    )
+}
+
+// ## Tips
 
 // Removing a tip would be a way round this, so that's refused too.
 fn rewords_fairly(before: State, after: State, tx: saved_state.Tx) -> Bool {
@@ -103,6 +105,8 @@ fn takes_down_fairly(before: State, after: State, tx: saved_state.Tx) -> Bool {
   })
 }
 
+// ## Reports
+
 fn withdraws_own(before: State, after: State, tx: saved_state.Tx) -> Bool {
   after.reports.all_changes(before.reports, (_, old_report, new_report) => {
     (some(removed), none) = (old_report, new_report) else return true
@@ -117,6 +121,14 @@ fn keeps_stories(before: State, after: State) -> Bool {
   })
 }
 
+fn has_flown(before: State, after: State, tx: saved_state.Tx) -> Bool {
+  after.reports.all_new_values(
+    before.reports,
+    report => report.story.traveled_on,
+    date => rows.has_begun_somewhere(date, tx.now),
+  )
+}
+
 fn strikes_fairly(before: State, after: State, tx: saved_state.Tx) -> Bool {
   after.reports.all_changes(before.reports, (_, old_report, new_report) => {
     report = new_report else return true
@@ -126,11 +138,26 @@ fn strikes_fairly(before: State, after: State, tx: saved_state.Tx) -> Bool {
   })
 }
 
+fn keeps_struck(before: State, after: State) -> Bool {
+  after.reports.all_changes(before.reports, (_, old_report, new_report) => {
+    old_report?.strike is none or new_report is not none
+  })
+}
+
+// A withdrawn report's flags go with it, whoever raised them.
 fn flags_fairly(before: State, after: State, tx: saved_state.Tx) -> Bool {
   after.flags.all_changes(before.flags, ((report_id, member_id), _, reason) => {
     if reason is not none { return member_id == tx.user_id }
     report = after.reports.get(report_id) else return true
     is_by_moderator(tx) and report.member_id != tx.user_id
+  })
+}
+
+// ## Saved lists and warnings
+
+fn saves_own(before: State, after: State, tx: saved_state.Tx) -> Bool {
+  after.saved_lists.all_changes(before.saved_lists, (member_id, _, list) => {
+    member_id == tx.user_id and (list is none or list?.owner == tx.user_id)
   })
 }
 

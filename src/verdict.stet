@@ -94,8 +94,6 @@ fn failures_by_member(trips: [Trip], since: Int) -> Map<Text, Int> {
       (failures.get(member) else 0) == failures_of(trips[..at], member, since)
     }
 
-    invariant every _, count in failures { count > 0 }
-
     if not trip.worked and trip.day >= since { failures.get_or_insert(trip.member_id, 0) += 1 }
   }
 

@@ -1,7 +1,7 @@
 // A member's own reports and tips.
 import locale
-import widgets/tabs
 import extra/data_table { DataTable }
+import widgets/tabs
 import ../../src/activity { Activity, OwnReport }
 import ./layout { Shell }
 import ./report_actions { WithdrawButton }
@@ -9,8 +9,8 @@ import ./tip_card { TipCard }
 import ./tip_parts { OutcomeLabel }
 
 table Part | label: Str {
-  reports | "Your reports"
-  tips | "Your tips"
+  reports  | "Your reports"
+  tips     | "Your tips"
 }
 
 view ActivityScreen(edit show: Part = :reports) at "/logbook" in Shell {
@@ -21,7 +21,13 @@ view ActivityScreen(edit show: Part = :reports) at "/logbook" in Shell {
     <h1>"Logbook"</h1>
     <p>"Everything that you've reported and posted."</p>
   </hgroup>
-  <tabs.Tabs id="logbook" aria-label="Logbook" items={Part.all} selected={@show} on.select={@show = value}>
+  <tabs.Tabs
+    id="logbook"
+    aria-label="Logbook"
+    items={Part.all}
+    selected={@show}
+    on.select={@show = value}
+  >
     view label(part) { {part.label} }
   </tabs.Tabs>
   <tabs.Panel id="logbook">
@@ -39,11 +45,15 @@ view OwnTips(mine: Activity) {
   if mine.tips.is_empty() {
     <p class="empty">"You have no tips on the board. " <a href="/post">"Post one"</a></p>
   } else {
-    <ul class="card tips">for card in mine.tips { <TipCard card={card}/> }</ul>
+    <ul class="card tips">
+      for card in mine.tips { <TipCard card={card}/> }
+    </ul>
   }
   if not mine.taken_down.is_empty() {
     <h2>"Taken off the board"</h2>
-    <ul class="list gone">for tip in mine.taken_down { <li><a href="/tips/{tip.id}">{tip.title}</a></li> }</ul>
+    <ul class="list gone">
+      for tip in mine.taken_down { <li><a href="/tips/{tip.id}">{tip.title}</a></li> }
+    </ul>
   }
 }
 

@@ -16,8 +16,10 @@ view Board(
   edit status: Status? = none,
   edit page: Int = 1,
 ) at "/" in Shell {
-  live found =
-    await Server.board.page(Filter { search: @search.first_bytes(200), topic: @topic, status: @status }, @page)
+  live found = await Server.board.page(
+    Filter { search: @search.first_bytes(200), topic: @topic, status: @status },
+    @page,
+  )
   live warnings = await Server.warnings.list()
   live is_filtered = not @search.is_blank() or @topic is not none or @status is not none
 

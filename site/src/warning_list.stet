@@ -5,7 +5,9 @@ import ../../src/warnings { Warning }
 
 pub view WarningList(warnings: [Warning]) {
   if not warnings.is_empty() {
-    <div class="band">for warning in warnings { <Notice warning={warning}/> }</div>
+    <div class="band">
+      for warning in warnings { <Notice warning={warning}/> }
+    </div>
   }
 }
 

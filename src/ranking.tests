@@ -20,6 +20,11 @@ test "many successes and a failure rank above a single success" {
   expect ranked(["a+", "a- b+ c+ d+ e+"]) == ["a- b+ c+ d+ e+", "a+"]
 }
 
+test "a score is the share that worked, with two more failures added" {
+  expect score(Tally { worked: 3, failed: 1 }) == 500_000
+  expect score(Tally { worked: 2, failed: 6 }) == 200_000
+}
+
 test "a recent failure lowers a tip" {
   expect ranked(["a- b+ c+", "b+ c+"]) == ["b+ c+", "a- b+ c+"]
 }

@@ -56,6 +56,7 @@ pub State is saved_state.Stored {
       flags_fairly(before, after, tx),
     )
 
+    tx.guard_rule("a report's flags go with it", leaves_no_flags(before, after))
     tx.guard_rule("no tip dies or comes back unnoticed", notices_deaths(before, after))
     tx.guard_rule("only staff can set someone else's name", names_own(before, after, tx))
   }
@@ -151,6 +152,13 @@ fn flags_fairly(before: State, after: State, tx: saved_state.Tx) -> Bool {
     report = after.reports.get(report_id) else return true
     is_by_moderator(tx) and report.member_id != tx.user_id
   })
+}
+
+fn leaves_no_flags(before: State, after: State) -> Bool {
+  after.reports.all_changes(
+    before.reports,
+    (id, _, report) => report is not none or after.flags.count_under(id) == 0,
+  )
 }
 
 // ## Saved lists and warnings

@@ -17,6 +17,9 @@ test "a saved list flags a tip once it's dead, and not while it's in doubt"
       (posted(bo, "Gate"), posted(bo, "Desk"), posted(bo, "App"), posted(bo, "Other"))
     tab = ann.open_tab("/")
     for title in ["Gate", "Desk", "App"] { tab.click("Save {title}") }
+    tab.reload()
+    expect tab.count(css(".save[aria-pressed=true]")) == 3
+    expect tab.attribute("Save Other", "aria-pressed") == "false"
     tab.click("Saved")
     expect tab.texts(css(".living .tip-title")) == ["App", "Desk", "Gate"]
 

@@ -94,12 +94,17 @@ test "only a moderator takes down a tip that others have a part in" {
   expect not is_allowed("ann", current => current.tips.put("spam", tip_by("ann")))
 }
 
+fn withdraw(edit current: State, id: Str) {
+  current.reports.remove(id)
+  current.clear_flags(id)
+}
+
 test "members withdraw only their own reports" {
-  expect is_allowed("bo", current => current.reports.remove("trip"))
+  expect is_allowed("bo", current => withdraw(edit current, "trip"))
   expect not is_allowed(
     "ann",
     each(0, Role.admin.rank()),
-    current => current.reports.remove("trip"),
+    current => withdraw(edit current, "trip"),
   )
 }
 
@@ -156,4 +161,8 @@ test "no tip dies or comes back unnoticed" {
   })
 
   expect is_accepted == (is_killed == is_recorded)
+}
+
+test "a report's flags go with it" {
+  expect not is_allowed("bo", current => current.reports.remove("trip"))
 }

@@ -123,3 +123,16 @@ test "a report is filed once, whatever the network does" with scenarios, test_ta
     expect reports_on(ann, tip).size == 1 and tab.value("Travel date") == ""
   })
 }
+
+test "a long list of reports starts with the latest, and the rest are a press away"
+    with scenarios, test_tabs {
+  play(() => {
+    ann = joined("ann")
+    tip = posted(ann, "Ask at the gate")
+    for day in 1..=31 { reported(ann, tip, "2027-01-{day.zero_pad(2)}", :worked) }
+    tab = ann.open_tab("/tips/{tip}")
+    expect tab.count(css(".dot")) == 31 and tab.texts(css(".report .date")).last() == "Jan 2, 2027"
+    tab.click("Show earlier trips (1)")
+    expect tab.texts(css(".report .date")).last() == "Jan 1, 2027"
+  })
+}

@@ -76,3 +76,17 @@ test "no mail goes to a member who has turned it off, or been disabled" with sce
     expect mails_since(since) == 0
   })
 }
+
+test "a mail that was held up is dropped if the tip is no longer saved" with scenarios {
+  play(() => {
+    (brink, is_still_saved) = (on_the_brink(), each(true, false))
+    scenarios.set_peer("smtp", :down)
+    brink.kill_tip()
+    wait(1m)
+    brink.ann.send(Server.saved.set(brink.tip, is_still_saved))
+    since = checkpoint()
+    scenarios.set_peer("smtp", :ok)
+    wait(15m)
+    expect mails_since(since) == Int(is_still_saved)
+  })
+}

@@ -21,6 +21,7 @@
 .masthead nav a { color: #c2cbe0 }
 .masthead nav a:is(:hover, [aria-current]) { background: #ffffff17; color: white }
 .masthead nav a[aria-current] svg { color: var(--signal) }
+.own-name { max-width: 9rem; overflow: hidden; text-overflow: ellipsis }
 .masthead .count { min-width: 1.25rem; padding-inline: 0.3rem; border-radius: 1rem; background: var(--signal); color: var(--navy); font-size: 0.75rem; font-weight: 700; line-height: 1.25rem; text-align: center }
 @media (width < 48rem) {
   .masthead nav a { position: relative }

@@ -53,17 +53,21 @@ pub view Shell(children: view()) in Layout {
           </NavLink>
         }
       </nav>
-      <menus.Menu aria-label="Your account" class="ghost">
-        view label() {
-          <Avatar name={@me.name}/> <span class="wide-only">{@me.name}</span>
-        }
-        <menus.MenuLink href="/account">"Settings"</menus.MenuLink>
-        if @me.flagged is not none { <menus.MenuLink href="/people">"People"</menus.MenuLink> }
-        <menus.MenuItem on.click={Server.sign_out("/")}>"Sign out"</menus.MenuItem>
-      </menus.Menu>
+      <div class="row"><AccountMenu name={@me.name} is_moderator={@me.flagged is not none}/></div>
     </header>
     <main class="flow">children()</main>
   </div>
+}
+
+view AccountMenu(name: Str, is_moderator: Bool) {
+  <menus.Menu aria-label="Your account" class="ghost">
+    view label() {
+      <Avatar name={name}/> <span class="wide-only own-name">{name}</span>
+    }
+    <menus.MenuLink href="/account">"Settings"</menus.MenuLink>
+    if is_moderator { <menus.MenuLink href="/people">"People"</menus.MenuLink> }
+    <menus.MenuItem on.click={Server.sign_out("/")}>"Sign out"</menus.MenuItem>
+  </menus.Menu>
 }
 
 // `section` is how the addresses begin at which this link is the current one.

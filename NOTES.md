@@ -1,7 +1,7 @@
 # Notes
 
 ## Open questions
-1. **What does "one member's reports alone" cover?** Asking only for failures from two members would let one person kill any tip that had ever failed for someone else, by adding failures around that one. So we ask for more: see rule 3. A tip that has a turning point but doesn't meet it is shown as "In doubt", and nobody is warned.
+1. **What does "one member's reports alone" cover?** Asking only for failures from two members would let one person kill any tip that had ever failed for someone else, by adding failures around that one. So we ask for more: see rule 3. A tip that has a turning point but doesn't meet it is shown as "In doubt", and nobody is warned of it.
 2. **One member can keep a tip alive.** Every report counts toward the turning point, as the brief says, so many false successes can outweigh a few true failures until a moderator strikes them. Should there be a limit on that too?
 3. **A tip that comes back is slow to recover.** There's only one turning point, so a dead tip stays dead until its later successes match its failures. The page shows its recent successes meanwhile.
 4. **A member is an account with a confirmed email address.** Someone with two addresses counts as two members.
@@ -21,7 +21,7 @@
 2. The turning point is the date that leaves the fewest reports on the wrong side: failures before it, and successes on or after it. A tie goes to the later date. "It hasn't stopped" counts as the latest date of all.
 3. One member's reports alone never make a tip dead. It's dead only if at least two members have failed since its turning point, and there would still be a turning point with any one member's reports left out.
 4. A report that's struck or withdrawn counts for nothing.
-5. Old praise doesn't lift a tip on the front page, and a dead tip never ranks above a living one.
+5. On the front page, old praise only breaks a tie, and a dead tip never ranks above a living one.
 
 ### Reports and tips
 6. Nobody posts a tip or files a report in someone else's name.
@@ -35,6 +35,16 @@
 ### Saved tips and flags
 13. Only I can see or change my saved list. Moderators and admins can't.
 14. A tip on my saved list is flagged for as long as it's dead.
-15. Only moderators can tell who has flagged a report.
+15. Only moderators can tell who has flagged a report, and not if it's their own.
 
 ## Other rules
+- **Ranking.** Each member counts once for a tip, by their latest trip in the last 90 days, going by UTC. A tip's score is `worked / (worked + failed + 2)`. Ties go to fewer recent failures, then the latest success, then the newest tip.
+- **Statuses.** A tip with no turning point is "Working" if it has a recent success, and otherwise "Unconfirmed".
+- **Travel dates** run from the year 2000 to the latest day that has begun anywhere on earth. They may be from before the tip was posted, and an author may report on their own tip.
+- **A report is refused once** if the tip was reworded while the member was reading it.
+- **A struck report** stays in the list, crossed out, and is left off the timeline. Only its member and the moderators see its note.
+- **Flags** have no effect on a verdict. They're cleared when the report is struck, withdrawn or allowed to stand.
+- **A warning** shows on the board and the saved list until it's dismissed or the tip comes back, and shows again if the tip dies again. Saving a tip that's already dead brings no warning.
+- **Mail** goes to each saver when a tip dies, unless they've turned it off in Settings or been disabled. If the tip also died in the 30 days before, it only goes to those who dismissed that warning or saved it since.
+- **A tip that's taken down** keeps its reports, but takes no new ones and causes no warnings. Its author and the moderators can still open it, and those who saved it or reported on it see its title. An author puts back what they took down, and otherwise a moderator who isn't the author does.
+- **A disabled member's** tips stay, and their reports count until they're struck.

@@ -18,6 +18,9 @@ pub data Card {
 const months_shown = 12
 
 pub fn Card.new(db: State, id: Str, tip: Tip, today: Date, is_saved: Bool) -> Card {
+  claim result.id == id and result.summary.tells(db.verdict_on(id))
+  claim result.summary == Summary(Standing(db.trips(id), today.day_number()))
+
   trips = db.trips(id)
   Card {
     id,

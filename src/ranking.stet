@@ -10,6 +10,8 @@ pub data Tally { worked: Size, failed: Size }
 pub data Standing { verdict: Verdict, recent: Tally, last_worked: DayNumber? }
 
 pub fn Standing.new(trips: [Trip], today: DayNumber) -> Standing {
+  claim result.verdict == verdict.judge(trips)
+
   Standing {
     verdict: verdict.judge(trips),
     recent: recent_tally(trips, today),
@@ -18,6 +20,10 @@ pub fn Standing.new(trips: [Trip], today: DayNumber) -> Standing {
 }
 
 pub fn Standing.status(self) -> Status {
+  claim (result is :dead) == (@verdict is :dead(_))
+  claim (result is :in_doubt) == (@verdict is :in_doubt(_))
+  claim (result is :working) == (@verdict is :not_stopped and @recent.worked > 0)
+
   match @verdict {
     :dead(_) => :dead
     :in_doubt(_) => :in_doubt

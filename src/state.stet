@@ -1,6 +1,7 @@
 // What the server saves. Rows are held in memory, and each change is synced to a log on disk before
 // the reply is sent.
 part rules
+part lemmas
 
 import server/members
 import server/private_rows { Private }
@@ -31,21 +32,51 @@ pub State is store.Tables
 
 // The reports that count toward a tip's verdict.
 pub fn State.trips(self, tip_id: Str) -> List<Trip> {
-  filed = @reports.all_with_key(it => it.tip, tip_id).values()
-  filed.filter(report => report.strike is none).map(report => Trip {
-    member_id: report.member_id,
-    day: report.story.traveled_on.day_number(),
-    worked: report.story.outcome is :worked,
-  })
+  claim identical(result, @counted_trips(tip_id))
+
+  filed = @reports.all_with_key(it => it.tip, tip_id).to_list()
+  proof index_finds_all(self, tip_id, filed)
+  var counted = List<Trip>()
+  for (_, report) in filed {
+    if report.strike is not none { continue }
+    counted.push(Trip {
+      member_id: report.member_id,
+      day: report.story.traveled_on.day_number(),
+      worked: report.story.outcome is :worked,
+    })
+  }
+
+  counted
+}
+
+// What `trips` has to give, said with no index: one for each report on this tip that's still there
+// and isn't struck.
+pub spec fn State.counted_trips(self, tip_id: Str) -> [Trip] {
+  @reports.entries()
+    .filter(((_, report)) => report.tip_id == tip_id)
+    .filter(((_, report)) => report.strike is none)
+    .map(((_, report)) => Trip {
+      member_id: report.member_id,
+      day: report.story.traveled_on.day_number(),
+      worked: report.story.outcome == :worked,
+    })
 }
 
 // Whether anyone but this member has reported on the tip. A struck report counts, since it may be
 // restored.
 pub fn State.others_have_reported(self, tip_id: Str, member_id: Str) -> Bool {
+  claim result == any id: Text {
+    @reports.row(id) is some(report) and report.tip_id == tip_id and report.member_id != member_id
+  }
+
   @reports.all_with_key(it => it.tip, tip_id).values().any(report => report.member_id != member_id)
 }
 
-pub fn State.verdict_on(self, tip_id: Str) -> Verdict { verdict.judge(@trips(tip_id)) }
+pub fn State.verdict_on(self, tip_id: Str) -> Verdict {
+  claim result == verdict.judge(@counted_trips(tip_id))
+
+  verdict.judge(@trips(tip_id))
+}
 
 pub fn State.deaths_of(self, tip_id: Str) -> Deaths { @deaths.get(tip_id) else Deaths {} }
 

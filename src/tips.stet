@@ -25,6 +25,11 @@ pub data TipPage {
 }
 
 export query get(user: User, db: State, now: Now, id: Text) -> TipPage {
+  claim if succeeds { result.summary.tells(db.verdict_on(id)) }
+  claim if succeeds {
+    result.summary == Summary(Standing(db.trips(id), time.date(now).day_number()))
+  }
+
   tip = access.tip(db, user, id)
   today = time.date(now)
   TipPage {

@@ -52,6 +52,12 @@ export mutation file(
   revision: Seen<Int>,
   story: Story,
 ) -> Text {
+  // Nobody reports on words that they haven't read, and what's saved is what they said.
+  claim if succeeds { (old db).tips.row(tip_id)?.revision == revision.value }
+  claim if succeeds {
+    db.reports.row(result) == Report { tip_id, member_id: user.id, story, filed_at: old tx.now }
+  }
+
   tip = access.tip(db, user, tip_id, action: :use)
   revision.check_unchanged(
     tip.revision,
@@ -76,6 +82,12 @@ export mutation file(
 
 // What a report says never changes, so its id is enough to tell what the member saw.
 export mutation withdraw(user: User, edit db: State, edit tx: Tx, id: Text) {
+  claim succeeds
+    == ((old db).reports.row(id) is some(report)
+      and report.member_id == user.id
+      and report.strike is none)
+  claim if succeeds { db.reports.row(id) is none }
+
   saved = access.report(db, user, id, :withdraw)
   db.reports.remove(id)
   db.clear_flags(id)

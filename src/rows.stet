@@ -77,7 +77,14 @@ pub ReportIndexes is store.Indexes<Text, Report> {
 }
 
 // A day first begins 14 hours ahead of UTC, and someone may have just landed there.
-pub fn has_begun_somewhere(date: time.Date, now: Moment) -> Bool { date <= time.date(now + 14h) }
+pub fn has_begun_somewhere(date: time.Date, now: Moment) -> Bool {
+  // This leaves out a clock that's before 1970, or after about the year 8000.
+  claim if 0 <= time.epoch_ms(now) < 200_000_000_000_000 {
+    result == (time.epoch_ms(now) >= (time.epoch_day(date) * 24 - 14) * 3_600_000)
+  }
+
+  date <= time.date(now + 14h)
+}
 
 // ## Saved tips
 

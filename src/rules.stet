@@ -22,11 +22,27 @@ pub State is saved_state.Stored {
     )
     proved require kept_wording
 
+    kept_revisions = tx.keeps_rule(
+      "a tip's revision goes up just when it's reworded",
+      counts_rewordings(before, after),
+    )
+    proved require kept_revisions
+
     kept_takedowns = tx.keeps_rule(
       "only a moderator takes down a tip that others have a part in",
       takes_down_fairly(before, after, tx),
     )
     proved require kept_takedowns
+
+    kept_returns = tx.keeps_rule(
+      "an author puts back what they took down, and otherwise another moderator does",
+      puts_back_fairly(before, after, tx),
+    )
+    proved require kept_returns
+
+    kept_board =
+      tx.keeps_rule("only a tip that's on the board takes reports", reports_on_board(before, after))
+    proved require kept_board
 
     kept_withdrawals =
       tx.keeps_rule("members withdraw only their own reports", withdraws_own(before, after, tx))
@@ -91,6 +107,18 @@ fn rewords_fairly(before: State, after: State, tx: saved_state.Tx) -> Bool {
   })
 }
 
+// The revision is how a report is refused if its member was reading other words.
+fn counts_rewordings(before: State, after: State) -> Bool {
+  after.tips.all_changes(before.tips, (_, old_tip, new_tip) => {
+    (some(was), some(now)) = (old_tip, new_tip) else return true
+    if now.wording == was.wording {
+      now.revision == was.revision
+    } else {
+      now.revision > was.revision
+    }
+  })
+}
+
 // This covers putting a tip back too, which an author may do if they took it down themselves.
 fn takes_down_fairly(before: State, after: State, tx: saved_state.Tx) -> Bool {
   after.tips.all_changes(before.tips, (id, old_tip, new_tip) => {
@@ -106,7 +134,26 @@ fn takes_down_fairly(before: State, after: State, tx: saved_state.Tx) -> Bool {
   })
 }
 
+// Replacing a ruling would be a way round this, so that counts as putting the tip back.
+fn puts_back_fairly(before: State, after: State, tx: saved_state.Tx) -> Bool {
+  after.tips.all_changes(before.tips, (_, old_tip, new_tip) => {
+    was = old_tip else return true
+    ruling = was.takedown else return true
+    if new_tip?.takedown == was.takedown { return true }
+    is_author = was.author_id == tx.user_id
+    if ruling.by == was.author_id { is_author } else { is_by_moderator(tx) and not is_author }
+  })
+}
+
 // ## Reports
+
+fn reports_on_board(before: State, after: State) -> Bool {
+  after.reports.all_new_values(
+    before.reports,
+    report => report.tip_id,
+    id => after.tips.get(id) is some(tip) and tip.takedown is none,
+  )
+}
 
 fn withdraws_own(before: State, after: State, tx: saved_state.Tx) -> Bool {
   after.reports.all_changes(before.reports, (_, old_report, new_report) => {

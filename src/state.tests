@@ -33,12 +33,14 @@ fn struck_by(by: Str, report: Report) -> Report {
 
 const moderator = Role.moderator.rank()
 
-// Ann has posted three tips. One has reports from Bo and Ed, and Mo has taken another down.
+// Ann has posted four tips. One has reports from Bo and Ed, and she and Mo have each taken one
+// down.
 fn sample_state() -> State {
   var sample = State {}
   sample.tips.insert("lounge", tip_by("ann"))
   sample.tips.insert("untried", tip_by("ann"))
   sample.tips.insert("spam", taken_down_by("mo"))
+  sample.tips.insert("retracted", taken_down_by("ann"))
   sample.reports.insert("trip", report_by("bo"))
   sample.reports.insert("struck", struck_by("mo", report_by("bo", "2027-01-01")))
   sample.flags.insert(("trip", "ann"), "False")
@@ -68,9 +70,14 @@ test "nobody posts or reports in someone else's name" {
   expect not is_allowed("ann", current => current.reports.put("new", report_by("cy")))
 }
 
-test "only its author rewords a tip, and only until others have reported on it" {
-  var reworded = tip_by("ann")
+fn reworded_tip(revision: Int = 2) -> Tip {
+  var reworded = Tip { ..tip_by("ann"), revision }
   reworded.wording.title = "Another tip"
+  reworded
+}
+
+test "only its author rewords a tip, and only until others have reported on it" {
+  reworded = reworded_tip()
   expect is_allowed("ann", current => current.tips.put("untried", reworded))
   expect not is_allowed("ann", current => current.tips.put("lounge", reworded))
   expect not is_allowed(
@@ -79,6 +86,17 @@ test "only its author rewords a tip, and only until others have reported on it" 
     current => current.tips.put("untried", each(reworded, tip_by("mo"))),
   )
   expect not is_allowed("ann", current => current.tips.remove("lounge"))
+}
+
+test "a tip's revision goes up just when it's reworded" {
+  expect not is_allowed(
+    "ann",
+    current => current.tips.put("untried", reworded_tip(revision: each(0, 1))),
+  )
+  expect not is_allowed("ann", current => current.tips.put("untried", Tip {
+    ..tip_by("ann"),
+    revision: 2,
+  }))
 }
 
 fn taken_down_by(by: Str) -> Tip {
@@ -92,6 +110,27 @@ test "only a moderator takes down a tip that others have a part in" {
   expect not is_allowed("ann", current => current.tips.put("lounge", taken_down_by("ann")))
   expect not is_allowed("bo", current => current.tips.put("untried", taken_down_by("bo")))
   expect not is_allowed("ann", current => current.tips.put("spam", tip_by("ann")))
+}
+
+test "an author puts back what they took down, and otherwise another moderator does" {
+  expect is_allowed("ann", current => current.tips.put("retracted", tip_by("ann")))
+  expect is_allowed("cy", moderator, current => current.tips.put("spam", tip_by("ann")))
+  expect not is_allowed(
+    "ann",
+    moderator,
+    current => current.tips.put("spam", each(tip_by("ann"), taken_down_by("ann"))),
+  )
+  expect not is_allowed(
+    "mo",
+    moderator,
+    current => current.tips.put("retracted", each(tip_by("ann"), taken_down_by("mo"))),
+  )
+}
+
+test "only a tip that's on the board takes reports" {
+  (tip_id, is_on_board) = each(("untried", true), ("spam", false), ("no-such-tip", false))
+  report = Report { ..report_by("cy"), tip_id }
+  expect is_allowed("cy", current => current.reports.put("new", report)) == is_on_board
 }
 
 fn withdraw(edit current: State, id: Str) {

@@ -6,11 +6,19 @@ import server/backend { Tx, User }
 import ./access
 import ./account
 import ./reports { ShownRuling }
+import ./roles { Role }
 import ./rows { Reason, Report, Ruling }
 import ./state { State }
 import ./warnings
 
 export mutation strike(user: User, edit db: State, edit tx: Tx, id: Text, reason: Reason) {
+  claim succeeds
+    == (user.role >= Role.moderator.rank()
+      and (old db).reports.row(id) is some(report)
+      and report.member_id != user.id
+      and report.strike is none)
+  claim if succeeds { db.reports.row(id)?.strike?.reason == reason }
+
   saved = access.report(db, user, id, :strike)
   db.reports.put(id, Report { ..saved, strike: Ruling { by: user.id, reason, at: tx.now } })
   db.clear_flags(id)

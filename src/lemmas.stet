@@ -33,3 +33,39 @@ pub proof fn index_finds_all(db: State, tip_id: Str, found: [(Text, Report)]) {
 
   same_members_sorted(found, searched, (a, b) => a.0 < b.0)
 }
+
+// A tip's trips depend on nothing but its own reports.
+proof fn same_reports_same_trips(before: State, after: State, tip_id: Str) {
+  require every id: Text {
+    if before.reports.row(id)?.tip_id == tip_id or after.reports.row(id)?.tip_id == tip_id {
+      identical(before.reports.row(id), after.reports.row(id))
+    }
+  }
+
+  claim identical(counted_trips(before.reports, tip_id), counted_trips(after.reports, tip_id))
+
+  earlier = before.reports.entries().filter(((_, report)) => report.tip_id == tip_id)
+  prove is_in_id_order(before.reports.entries())
+  prove is_in_id_order(earlier)
+  index_finds_all(after, tip_id, earlier)
+}
+
+// Changing one of a tip's reports can't kill another tip, or bring one back.
+pub proof fn others_are_left_alone(before: State, after: State, id: Str) {
+  require after.reports.differs_only_at(before.reports, id)
+  claim every other: Text {
+    if before.reports.row(id)?.tip_id != other and after.reports.row(id)?.tip_id != other {
+      before.is_dead(other) == after.is_dead(other)
+    }
+  } by {
+    same_reports_same_trips(before, after, other)
+  }
+}
+
+// `State.rules` proves that every change then keeps this true.
+pub proof fn new_state_knows_every_death() {
+  claim State {}.knows_every_death()
+
+  prove State {}.reports.entries().size == 0
+  prove every tip_id: Text { counted_trips(State {}.reports, tip_id).size == 0 }
+}

@@ -76,6 +76,7 @@ export mutation file(
 
   id = tx.new_id()
   db.reports.insert(id, Report { tip_id, member_id: user.id, story, filed_at: tx.now })
+  proof state.others_are_left_alone(old db, db, id)
   warnings.review(edit db, edit tx, tip_id)
   id
 }
@@ -91,5 +92,6 @@ export mutation withdraw(user: User, edit db: State, edit tx: Tx, id: Text) {
   saved = access.report(db, user, id, :withdraw)
   db.reports.remove(id)
   db.clear_flags(id)
+  proof state.others_are_left_alone(old db, db, id)
   warnings.review(edit db, edit tx, saved.tip_id)
 }

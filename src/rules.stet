@@ -67,14 +67,36 @@ pub State is saved_state.Stored {
     kept_lists = tx.keeps_rule("only its owner changes a saved list", saves_own(before, after, tx))
     proved require kept_lists
 
-    tx.guard_rule(
+    kept_flags = tx.keeps_rule(
       "members raise their own flags, and only another moderator dismisses them",
       flags_fairly(before, after, tx),
     )
+    proved require kept_flags
 
-    tx.guard_rule("a report's flags go with it", leaves_no_flags(before, after))
-    tx.guard_rule("no tip dies or comes back unnoticed", notices_deaths(before, after))
+    kept_cleared = tx.keeps_rule(
+      "a report that's withdrawn or struck leaves no flags",
+      leaves_no_flags(before, after),
+    )
+    proved require kept_cleared
+
+    kept_deaths =
+      tx.keeps_rule("no tip dies or comes back unnoticed", notices_deaths(before, after))
+    proved require kept_deaths
+
+    kept_counts = tx.keeps_rule(
+      "each death adds one to a tip's count, and nothing else changes that",
+      counts_deaths(before, after, tx),
+    )
+    proved require kept_counts
+
     tx.guard_rule("only staff can set someone else's name", names_own(before, after, tx))
+
+    // The rules above only look at the rows that changed, and these are about every tip. To keep
+    // the first, a change to a report cites `others_are_left_alone`.
+    if not tx.skips_proof {
+      proved require if before.knows_every_death() { after.knows_every_death() }
+      proved require if before.knows_every_death() { counts_every_death(before, after) }
+    }
   }
 }
 
@@ -202,10 +224,9 @@ fn flags_fairly(before: State, after: State, tx: saved_state.Tx) -> Bool {
 }
 
 fn leaves_no_flags(before: State, after: State) -> Bool {
-  after.reports.all_changes(
-    before.reports,
-    (id, _, report) => report is not none or after.flags.count_under(id) == 0,
-  )
+  after.reports.all_changes(before.reports, (id, _, report) => {
+    (report is some(kept) and kept.strike is none) or after.flags.count_under(id) == 0
+  })
 }
 
 // ## Saved lists and warnings
@@ -224,4 +245,26 @@ fn notices_deaths(before: State, after: State) -> Bool {
 
 fn has_right_record(current: State, tip_id: Str) -> Bool {
   current.deaths_of(tip_id).is_dead == (current.verdict_on(tip_id) is :dead(_))
+}
+
+// A member is warned when the count is past the one that they've seen, so a death that didn't add
+// to it would warn nobody.
+fn counts_deaths(before: State, after: State, tx: saved_state.Tx) -> Bool {
+  after.deaths.all_changes(before.deaths, (_, old_record, new_record) => {
+    was = old_record else Deaths {}
+    now = new_record else return false
+    if now.is_dead and not was.is_dead {
+      now.count > was.count and now.count - 1 == was.count and now.latest_at == tx.now
+    } else {
+      now.count == was.count and now.latest_at == was.latest_at
+    }
+  })
+}
+
+spec fn counts_every_death(before: State, after: State) -> Bool {
+  every tip_id: Text {
+    (after.deaths.row(tip_id)?.count else 0)
+      == (before.deaths.row(tip_id)?.count else 0)
+        + Int(after.is_dead(tip_id) and not before.is_dead(tip_id))
+  }
 }

@@ -16,6 +16,8 @@ import ./verdict { Verdict }
 pub type UserName = Text
   where not it.is_blank() and it.char_count() <= 100, "Enter a name of up to 100 characters."
 
+pub type Reports = store.Table<Text, Report, store.InMemory, ReportIndexes>
+
 pub type State {
   // By user id. Show these to others, and not email addresses.
   pub names: store.Table<Text, UserName> = store.Table(),
@@ -32,7 +34,7 @@ pub State is store.Tables
 
 // The reports that count toward a tip's verdict.
 pub fn State.trips(self, tip_id: Str) -> List<Trip> {
-  claim identical(result, @counted_trips(tip_id))
+  claim identical(result, counted_trips(@reports, tip_id))
 
   filed = @reports.all_with_key(it => it.tip, tip_id).to_list()
   proof index_finds_all(self, tip_id, filed)
@@ -51,8 +53,8 @@ pub fn State.trips(self, tip_id: Str) -> List<Trip> {
 
 // What `trips` has to give, said with no index: one for each report on this tip that's still there
 // and isn't struck.
-pub spec fn State.counted_trips(self, tip_id: Str) -> [Trip] {
-  @reports.entries()
+pub spec fn counted_trips(reports: Reports, tip_id: Str) -> [Trip] {
+  reports.entries()
     .filter(((_, report)) => report.tip_id == tip_id)
     .filter(((_, report)) => report.strike is none)
     .map(((_, report)) => Trip {
@@ -60,6 +62,19 @@ pub spec fn State.counted_trips(self, tip_id: Str) -> [Trip] {
       day: report.story.traveled_on.day_number(),
       worked: report.story.outcome == :worked,
     })
+}
+
+pub spec fn State.is_dead(self, tip_id: Str) -> Bool {
+  verdict.is_dead(counted_trips(@reports, tip_id))
+}
+
+// Whether each tip's record says that it's dead just if it is.
+pub spec fn State.knows_every_death(self) -> Bool {
+  every tip_id: Text { @knows_of(tip_id) }
+}
+
+pub spec fn State.knows_of(self, tip_id: Str) -> Bool {
+  (@deaths.row(tip_id)?.is_dead else false) == @is_dead(tip_id)
 }
 
 // Whether anyone but this member has reported on the tip. A struck report counts, since it may be
@@ -73,15 +88,36 @@ pub fn State.others_have_reported(self, tip_id: Str, member_id: Str) -> Bool {
 }
 
 pub fn State.verdict_on(self, tip_id: Str) -> Verdict {
-  claim result == verdict.judge(@counted_trips(tip_id))
+  claim result == verdict.judge(counted_trips(@reports, tip_id))
+  claim (result is :dead(_)) == @is_dead(tip_id)
 
   verdict.judge(@trips(tip_id))
 }
 
-pub fn State.deaths_of(self, tip_id: Str) -> Deaths { @deaths.get(tip_id) else Deaths {} }
+pub fn State.deaths_of(self, tip_id: Str) -> Deaths {
+  claim result == (@deaths.row(tip_id) else Deaths { is_dead: false, count: 0, latest_at: none })
+
+  @deaths.get(tip_id) else Deaths {}
+}
 
 pub fn State.clear_flags(edit self, report_id: Str) {
-  for key in @flags.all().under(report_id).keys() { @flags.remove(key) }
+  claim identical(self, State { ..old self, flags: @flags })
+  claim @flags.has_same_origin((old self).flags)
+  claim every key: (Text, Text) {
+    identical(@flags.row(key), if key.0 == report_id { none } else { (old self).flags.row(key) })
+  }
+
+  keys = @flags.keys_in(:under(report_id))
+  for done, key in keys {
+    invariant every other: (Text, Text) {
+      identical(
+        @flags.row(other),
+        if keys[..done].has(other) { none } else { (old self).flags.row(other) },
+      )
+    }
+
+    @flags.remove(key)
+  }
 }
 
 pub const database = saved_state.Database<State>.new()

@@ -33,6 +33,9 @@ fn struck_by(by: Str, report: Report) -> Report {
 
 const moderator = Role.moderator.rank()
 
+// The record of a tip that has died, and come back.
+const one_death = Deaths { is_dead: false, count: 1, latest_at: Moment.epoch() }
+
 // Ann has posted four tips. One has reports from Bo and Ed, and she and Mo have each taken one
 // down.
 fn sample_state() -> State {
@@ -45,6 +48,7 @@ fn sample_state() -> State {
   sample.reports.insert("struck", struck_by("mo", report_by("bo", "2027-01-01")))
   sample.flags.insert(("trip", "ann"), "False")
   sample.reports.insert("failure", failure_by("ed"))
+  sample.deaths.insert("untried", one_death)
   sample
 }
 
@@ -168,14 +172,19 @@ test "only its owner changes a saved list" {
   )
 }
 
+fn strike(edit current: State, id: Str, struck: Report) {
+  current.reports.put(id, struck)
+  current.clear_flags(id)
+}
+
 test "only a moderator strikes or restores a report, and never their own" {
   (user_id, role, is_fair) =
     each(("mo", moderator, true), ("mo", 0, false), ("bo", moderator, false))
   struck = struck_by(user_id, report_by("bo"))
-  expect is_allowed(user_id, role, current => current.reports.put("trip", struck)) == is_fair
+  expect is_allowed(user_id, role, current => strike(edit current, "trip", struck)) == is_fair
   restored = report_by("bo", "2027-01-01")
   expect is_allowed(user_id, role, current => current.reports.put("struck", restored)) == is_fair
-  expect not is_allowed("cy", moderator, current => current.reports.put("trip", struck))
+  expect not is_allowed("cy", moderator, current => strike(edit current, "trip", struck))
 }
 
 test "a struck report can't be withdrawn" {
@@ -195,13 +204,31 @@ test "no tip dies or comes back unnoticed" {
   is_accepted = is_allowed("cy", current => {
     if is_killed { current.reports.put("new", failure_by("cy")) }
     if is_recorded {
-      current.deaths.put("lounge", Deaths { is_dead: true, count: 1 })
+      current.deaths.put("lounge", Deaths { is_dead: true, count: 1, latest_at: now })
     }
   })
 
   expect is_accepted == (is_killed == is_recorded)
 }
 
-test "a report's flags go with it" {
+test "each death adds one to a tip's count, and nothing else changes that" {
+  (count, latest_at) = (each(0, 1, 2), each(none, some(now - 1h), some(now)))
+  is_accepted = is_allowed("cy", current => {
+    current.reports.put("new", failure_by("cy"))
+    current.deaths.put("lounge", Deaths { is_dead: true, count, latest_at })
+  })
+
+  expect is_accepted == (count == 1 and latest_at == now)
+}
+
+test "a tip that has come back keeps its count of deaths" {
+  changed = each(Deaths { ..one_death, count: each(0, 2) }, Deaths { ..one_death, latest_at: none })
+  expect not is_allowed("ann", current => current.deaths.put("untried", changed))
+  expect not is_allowed("ann", current => current.deaths.remove("untried"))
+}
+
+test "a report that's withdrawn or struck leaves no flags" {
   expect not is_allowed("bo", current => current.reports.remove("trip"))
+  struck = struck_by("mo", report_by("bo"))
+  expect not is_allowed("mo", moderator, current => current.reports.put("trip", struck))
 }

@@ -22,6 +22,7 @@ export mutation strike(user: User, edit db: State, edit tx: Tx, id: Text, reason
   saved = access.report(db, user, id, :strike)
   db.reports.put(id, Report { ..saved, strike: Ruling { by: user.id, reason, at: tx.now } })
   db.clear_flags(id)
+  proof state.others_are_left_alone(old db, db, id)
   warnings.review(edit db, edit tx, saved.tip_id)
 }
 
@@ -36,6 +37,7 @@ export mutation restore(
   saved = access.report(db, user, id, :restore)
   seen.check_unchanged(saved.strike.map(ruling => ShownRuling(db, ruling)))
   db.reports.put(id, Report { ..saved, strike: none })
+  proof state.others_are_left_alone(old db, db, id)
   warnings.review(edit db, edit tx, saved.tip_id)
 }
 

@@ -18,6 +18,16 @@ pub spec fn has_turned(trips: [Trip]) -> Bool {
   }
 }
 
+// Whether the tip has turned, no date leaves fewer on the wrong side, and every later one leaves
+// more.
+pub spec fn is_turning_point(trips: [Trip], turn: Int) -> Bool {
+  has_turned(trips)
+    and every day: Int { on_wrong_side(trips, turn) <= on_wrong_side(trips, day) }
+    and every day: Int {
+      day <= turn or on_wrong_side(trips, turn) < on_wrong_side(trips, day)
+    }
+}
+
 // Returns the first day on which the tip no longer worked, or none if it hasn't stopped. The trips
 // may be in any order.
 pub fn find(trips: [Trip]) -> time.DayNumber? {

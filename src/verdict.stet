@@ -11,7 +11,16 @@ pub fn Verdict.turning_point(self) -> DayNumber? {
   }
 }
 
+// Rule 3, in terms that rest on none of the code.
+pub spec fn is_dead(trips: [Trip]) -> Bool {
+  opaque
+  rests_on_nobody(trips) and any turn: Int {
+    turning_point.is_turning_point(trips, turn) and two_have_failed(trips, turn)
+  }
+}
+
 pub fn judge(trips: [Trip]) -> Verdict {
+  claim (result is :dead(_)) == is_dead(trips)
   claim result.turning_point() == turning_point.find(trips)
   claim (result is :dead(_))
     == (turning_point.find(trips) is some(turn)
@@ -24,6 +33,11 @@ pub fn judge(trips: [Trip]) -> Verdict {
   }
 
   turn = turning_point.find(trips) else return :not_stopped
+  prove turning_point.is_turning_point(trips, turn)
+  prove every day: Int {
+    if turning_point.is_turning_point(trips, day) { day == turn }
+  }
+
   if is_confirmed(trips, turn) { :dead(turn) } else { :in_doubt(turn) }
 }
 

@@ -9,6 +9,11 @@ import ./warning_mail
 
 // Call this after any change to a tip's reports. The rules refuse the change if it's forgotten.
 pub fn review(edit db: State, edit tx: Tx, tip_id: Str) {
+  claim db.knows_of(tip_id)
+  claim db.deaths_of(tip_id).count
+    == (old db).deaths_of(tip_id).count
+      + Int(db.is_dead(tip_id) and not (old db).deaths_of(tip_id).is_dead)
+
   known = db.deaths_of(tip_id)
   match db.verdict_on(tip_id) {
     :dead(since) => if not known.is_dead {

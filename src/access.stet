@@ -182,6 +182,8 @@ pub fn flags_on(db: State, user: User, report_id: Str) -> List<(Text, Reason)> {
 // Nobody else may read this, whatever their role.
 pub fn saved_list(db: State, user: User) -> SavedList {
   claim before private_rows.read_as(owner) { owner == user.id }
+  claim every tip_id: Text { result.tips.get(tip_id) == db.save_of(user.id, tip_id) }
+  claim result.wants_mail == (db.list_of(user.id)?.wants_mail else true)
 
   stored = db.saved_lists.get(user.id) else return SavedList {}
   stored.read(private_rows.read_as(user.id)) else panic("a list is kept under its owner's id")

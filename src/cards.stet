@@ -19,6 +19,7 @@ const months_shown = 12
 
 pub fn Card.new(db: State, id: Str, tip: Tip, today: Date, is_saved: Bool) -> Card {
   claim result.id == id and result.summary.tells(db.verdict_on(id))
+  claim (result.summary.status is :dead) == db.is_dead(id)
   claim result.summary == Summary(Standing(db.trips(id), today.day_number()))
 
   trips = db.trips(id)

@@ -62,9 +62,9 @@ pub proof fn others_are_left_alone(before: State, after: State, id: Str) {
   }
 }
 
-// `State.rules` proves that every change then keeps this true.
-pub proof fn new_state_knows_every_death() {
-  claim State {}.knows_every_death()
+// `State.rules` proves that every change then keeps these true.
+pub proof fn new_state_is_valid() {
+  claim State {}.knows_every_death() and State {}.has_no_early_dismissals()
 
   prove State {}.reports.entries().size == 0
   prove every tip_id: Text { counted_trips(State {}.reports, tip_id).size == 0 }

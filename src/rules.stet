@@ -96,6 +96,10 @@ pub State is saved_state.Stored {
     if not tx.skips_proof {
       proved require if before.knows_every_death() { after.knows_every_death() }
       proved require if before.knows_every_death() { counts_every_death(before, after) }
+      proved require if before.has_no_early_dismissals() { after.has_no_early_dismissals() }
+      proved require if before.knows_every_death() and before.has_no_early_dismissals() {
+        tells_every_saver(before, after)
+      }
     }
   }
 }
@@ -263,8 +267,20 @@ fn counts_deaths(before: State, after: State, tx: saved_state.Tx) -> Bool {
 
 spec fn counts_every_death(before: State, after: State) -> Bool {
   every tip_id: Text {
-    (after.deaths.row(tip_id)?.count else 0)
-      == (before.deaths.row(tip_id)?.count else 0)
-        + Int(after.is_dead(tip_id) and not before.is_dead(tip_id))
+    after.death_count(tip_id)
+      == before.death_count(tip_id) + Int(after.is_dead(tip_id) and not before.is_dead(tip_id))
+  }
+}
+
+// No tip dies without that being news to each member who had saved it.
+spec fn tells_every_saver(before: State, after: State) -> Bool {
+  every member_id: Text {
+    every tip_id: Text {
+      if before.save_of(member_id, tip_id) is not none
+          and after.is_dead(tip_id)
+          and not before.is_dead(tip_id) {
+        after.has_news_for(member_id, tip_id)
+      }
+    }
   }
 }

@@ -8,7 +8,7 @@ import server/private_rows { Private }
 import server/saved_state
 import server/store
 import ./roles { Role }
-import ./rows { Deaths, Reason, Report, ReportIndexes, SavedList, Tip }
+import ./rows { Deaths, Reason, Report, ReportIndexes, Save, SavedList, Tip }
 import ./turning_point { Trip }
 import ./verdict { Verdict }
 
@@ -98,6 +98,37 @@ pub fn State.deaths_of(self, tip_id: Str) -> Deaths {
   claim result == (@deaths.row(tip_id) else Deaths { is_dead: false, count: 0, latest_at: none })
 
   @deaths.get(tip_id) else Deaths {}
+}
+
+// What's in a member's saved list. Only proofs can call this, so it gives nothing away.
+pub spec fn State.list_of(self, member_id: Str) -> SavedList? {
+  stored = try @saved_lists.row(member_id)
+  try stored.read(private_rows.read_as(member_id))
+}
+
+pub spec fn State.save_of(self, member_id: Str, tip_id: Str) -> Save? {
+  list = try @list_of(member_id)
+  try list.tips.get(tip_id)
+}
+
+pub spec fn State.death_count(self, tip_id: Str) -> Int { @deaths.row(tip_id)?.count else 0 }
+
+// Whether the member has saved the tip, and it has died since they did or last dismissed a warning.
+pub spec fn State.has_news_for(self, member_id: Str, tip_id: Str) -> Bool {
+  @save_of(member_id, tip_id) is some(save) and save.deaths_seen != @death_count(tip_id)
+}
+
+// Nobody has seen a death that's still to come, so each one is news to every saver.
+pub spec fn State.has_no_early_dismissals(self) -> Bool {
+  every member_id: Text {
+    every tip_id: Text {
+      if @save_of(member_id, tip_id) is some(save) { save.deaths_seen <= @death_count(tip_id) }
+    }
+  }
+}
+
+pub spec fn State.is_on_board(self, tip_id: Str) -> Bool {
+  @tips.row(tip_id) is some(tip) and tip.takedown is none
 }
 
 pub fn State.clear_flags(edit self, report_id: Str) {

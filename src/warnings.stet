@@ -29,20 +29,52 @@ pub data Warning { key tip_id: Text, title: Text, since: time.Date, death: Int }
 
 // The warnings that this member hasn't dismissed.
 export query list(user: User, db: State) -> List<Warning> {
+  claim succeeds and every tip_id: Text {
+    if is_due(db, user.id, tip_id) { result.any(warning => warning.tip_id == tip_id) }
+  }
+
+  claim succeeds and every warning in result { warning.is_true_of(db, user.id) }
+
   var warnings = List<Warning>()
-  for tip_id, save in access.saved_list(db, user).tips {
+  saves = access.saved_list(db, user).tips
+  for tip_id, save in saves {
+    invariant every warning in warnings { warning.is_true_of(db, user.id) }
+    invariant every id: Text {
+      if is_due(db, user.id, id) and not _rest.has(id) { warnings.any(it => it.tip_id == id) }
+    }
+
     death = db.deaths_of(tip_id).count
     if death == save.deaths_seen { continue }
     :dead(since) = db.verdict_on(tip_id) else continue
     title = access.tip_on_board(db, tip_id)?.wording.title else continue
+    proof time.date_round_trip_from_day(since)
     warnings.push(Warning { tip_id, title, since: time.Date.from_day_number(since), death })
   }
 
   warnings
 }
 
+spec fn is_due(db: State, member_id: Str, tip_id: Str) -> Bool {
+  db.has_news_for(member_id, tip_id) and db.is_dead(tip_id) and db.is_on_board(tip_id)
+}
+
+spec fn Warning.is_true_of(self, db: State, member_id: Str) -> Bool {
+  is_due(db, member_id, @tip_id)
+    and @death == db.death_count(@tip_id)
+    and db.verdict_on(@tip_id) == :dead(@since.day_number())
+}
+
 // A screen that's out of date can't dismiss a later death than the one that it shows.
 export mutation dismiss(user: User, edit db: State, tip_id: Text, death: Int) {
+  claim every id: Text {
+    db.has_news_for(user.id, id)
+      == ((old db).has_news_for(user.id, id) and (id != tip_id or death != db.death_count(id)))
+  }
+
+  claim every id: Text {
+    (db.save_of(user.id, id) is none) == ((old db).save_of(user.id, id) is none)
+  }
+
   var mine = access.saved_list(db, user)
   if not mine.tips.has(tip_id) or death != db.deaths_of(tip_id).count { return }
   mine.tips[tip_id] = rows.Save { deaths_seen: death }

@@ -192,6 +192,9 @@ pub fn saved_list(db: State, user: User) -> SavedList {
 // Returns a member's save of this tip, if they want mail about it. This asks for no user, so
 // main.stet limits it to the code that sends that mail.
 pub fn save_to_mail_about(db: State, member_id: Str, tip_id: Str) -> Save? {
+  claim result
+    == if db.list_of(member_id)?.wants_mail == true { db.save_of(member_id, tip_id) } else { none }
+
   stored = try db.saved_lists.get(member_id)
   list = try stored.read(private_rows.read_as(member_id))
   if list.wants_mail { list.tips.get(tip_id) } else { none }

@@ -17,10 +17,14 @@ import ./people
 import ./routes
 import ./state { database }
 import ./warning_mail
+import ./warnings
 
 // A saved list is only opened for its owner, or to mail them a warning.
 claim never uses private_rows.read_as except [access.saved_list, access.save_to_mail_about]
 claim never uses access.save_to_mail_about except [warning_mail.queue, warning_mail.send_queued]
+
+// Only the function that queues a death's mail can record one.
+claim never uses state.State.set_deaths except [warnings.review]
 
 fn main() {
   system.private_file_modes()  // so that this machine's other users can't read what it saves

@@ -26,7 +26,7 @@ pub type State {
 
   // By the ids of the report and of the member who flagged it.
   pub flags: store.Table<(Text, Text), Reason> = store.Table(),
-  pub deaths: store.Table<Text, Deaths> = store.Table(),                   // by tip id
+  deaths: store.Table<Text, Deaths> = store.Table(),                       // by tip id
   pub saved_lists: store.Table<Text, Private<SavedList>> = store.Table(),  // by user id
 }
 
@@ -99,6 +99,9 @@ pub fn State.deaths_of(self, tip_id: Str) -> Deaths {
 
   @deaths.get(tip_id) else Deaths {}
 }
+
+// main.stet limits this to `warnings.review`, so that no death is recorded without its mail.
+pub fn State.set_deaths(edit self, tip_id: Str, record: Deaths) { @deaths.put(tip_id, record) }
 
 // What's in a member's saved list. Only proofs can call this, so it gives nothing away.
 pub spec fn State.list_of(self, member_id: Str) -> SavedList? {

@@ -26,12 +26,53 @@ const quiet_time = 24h * 30
 // `earlier` is the tip's record from before this death. The jobs are saved with the change that
 // killed the tip, so a crash can't lose them.
 pub fn queue(db: State, edit tx: Tx, tip_id: Str, since: time.Date, earlier: Deaths) {
-  died_lately = earlier.latest_at is some(at) and tx.now - at < quiet_time
-  for member_id in db.saved_lists.all().keys() {
-    save = access.save_to_mail_about(db, member_id, tip_id) else continue
-    if died_lately and save.deaths_seen < earlier.count { continue }
-    Notices {}.add(edit tx, tip_id, Notice { member_id, tip_id, since })
+  claim before add_job(_, notice) {
+    is_owed_mail(db, notice.member_id, tip_id, earlier, old tx.now)
+      and notice.tip_id == tip_id
+      and notice.since == since
   }
+
+  claim every member_id: Text {
+    add_job(_, Notice { member_id, tip_id, since }).calls.size
+      == Int(is_owed_mail(db, member_id, tip_id, earlier, old tx.now))
+  }
+
+  owed = recipients(db, tip_id, earlier, tx.now)
+  for done, member_id in owed {
+    invariant every id: Text {
+      add_job(_, Notice { member_id: id, tip_id, since }).calls.size == Int(owed[..done].has(id))
+    }
+
+    add_job(edit tx, Notice { member_id, tip_id, since })
+  }
+}
+
+fn add_job(edit tx: Tx, notice: Notice) {
+  claim jobs.Queue.add.calls.size == 1
+
+  Notices {}.add(edit tx, notice.tip_id, notice)
+}
+
+fn recipients(db: State, tip_id: Str, earlier: Deaths, now: Moment) -> List<Text> {
+  claim every member_id: Text {
+    result.has(member_id) == is_owed_mail(db, member_id, tip_id, earlier, now)
+  }
+
+  claim result.all_distinct(member_id => member_id)
+
+  died_lately = earlier.latest_at is some(at) and now - at < quiet_time
+  db.saved_lists.all().keys().filter(member_id => {
+    save = access.save_to_mail_about(db, member_id, tip_id) else return false
+    not died_lately or save.deaths_seen >= earlier.count
+  })
+}
+
+// A saver who wants mail gets it, unless they still haven't dismissed a death in the last 30 days.
+spec fn is_owed_mail(db: State, member_id: Str, tip_id: Str, earlier: Deaths, now: Moment) -> Bool {
+  db.list_of(member_id) is some(list)
+    and list.wants_mail
+    and list.tips.get(tip_id) is some(save)
+    and not (save.deaths_seen < earlier.count and earlier.latest_at is some(at) and now - at < 720h)
 }
 
 // Runs until the server stops. account_mail logs what's wrong with the settings.

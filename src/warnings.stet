@@ -9,18 +9,25 @@ import ./warning_mail
 
 // Call this after any change to a tip's reports. The rules refuse the change if it's forgotten.
 pub fn review(edit db: State, edit tx: Tx, tip_id: Str) {
-  claim db.knows_of(tip_id)
-  claim db.deaths_of(tip_id).count
-    == (old db).deaths_of(tip_id).count
-      + Int(db.is_dead(tip_id) and not (old db).deaths_of(tip_id).is_dead)
+  spec record = (old db).deaths_of(tip_id)
+  spec has_just_died = (old db).is_dead(tip_id) and not record.is_dead
+  claim db.knows_of(tip_id) and db.death_count(tip_id) == record.count + Int(has_just_died)
+  claim warning_mail.queue.calls.size == Int(has_just_died)
+  claim before warning_mail.queue(current, _, id, since, earlier) {
+    id == tip_id
+      and earlier == record
+      and (old db).verdict_on(tip_id) == :dead(since.day_number())
+      and identical(current.saved_lists, (old db).saved_lists)
+  }
 
   known = db.deaths_of(tip_id)
   match db.verdict_on(tip_id) {
     :dead(since) => if not known.is_dead {
-      db.deaths.put(tip_id, Deaths { is_dead: true, count: known.count + 1, latest_at: tx.now })
+      proof time.date_round_trip_from_day(since)
+      db.set_deaths(tip_id, Deaths { is_dead: true, count: known.count + 1, latest_at: tx.now })
       warning_mail.queue(db, edit tx, tip_id, time.Date.from_day_number(since), known)
     }
-    else => if known.is_dead { db.deaths.put(tip_id, Deaths { ..known, is_dead: false }) }
+    else => if known.is_dead { db.set_deaths(tip_id, Deaths { ..known, is_dead: false }) }
   }
 }
 

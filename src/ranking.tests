@@ -21,8 +21,11 @@ test "many successes and a failure rank above a single success" {
 }
 
 test "a score is the share that worked, with two more failures added" {
-  expect score(Tally { worked: 3, failed: 1 }) == 500_000
-  expect score(Tally { worked: 2, failed: 6 }) == 200_000
+  (half, fifth) = (Tally { worked: 3, failed: 1 }, Tally { worked: 2, failed: 6 })
+  (tally, equal) =
+    each((half, Tally { worked: 2, failed: 0 }), (fifth, Tally { worked: 1, failed: 2 }))
+  expect not tally.scores_above(equal) and not equal.scores_above(tally)
+  expect half.scores_above(fifth) and not fifth.scores_above(half)
 }
 
 test "a recent failure lowers a tip" {
@@ -40,4 +43,14 @@ test "old praise only breaks a tie" {
 
 test "a dead tip comes last, even if it worked for most of its recent flyers" {
   expect ranked(["a+ b+ c+ d+ e- f-", "a-", ""]) == ["", "a-", "a+ b+ c+ d+ e- f-"]
+}
+
+fn standing(worked: Size, failed: Size, last_worked: DayNumber?) -> Standing {
+  Standing { verdict: :not_stopped, recent: Tally { worked, failed }, last_worked }
+}
+
+test "of two very popular tips, the one with the slightly better score is first" {
+  better = Entry { tip_id: "better", standing: standing(3_001, 0, 10) }
+  worse = Entry { tip_id: "worse", standing: standing(3_000, 0, 11) }
+  expect in_order([worse, better])[0].tip_id == "better"
 }

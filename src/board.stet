@@ -30,17 +30,48 @@ const page_size = 20
 const deaths_shown = 4
 
 export query page(user: User, db: State, now: Now, filter: Filter, number: Int) -> BoardPage {
-  today = time.date(now)
-  found = access.tips_on_board(db, user)
-    .filter(((_, tip)) => filter.finds(tip.wording))
-    .map(((tip_id, _)) => Entry {
-      tip_id,
-      standing: Standing(db.trips(tip_id), today.day_number()),
-    })
+  claim if succeeds {
+    every card in result.cards { card.summary.tells(db.verdict_on(card.id)) }
+  }
 
+  // The cards are in the order that their own reports give.
+  spec day = time.date(now).day_number()
+  claim if succeeds {
+    every upper in 0..result.cards.size {
+      every lower in upper..result.cards.size {
+        not is_better(db, result.cards[lower].id, result.cards[upper].id, day)
+      }
+    }
+  }
+
+  // With no filter, a tip is only left off the front page if that's full, and it beats none there.
+  claim if succeeds and filter == Filter {} and number == 1 {
+    every id: Text {
+      if db.is_on_board(id) and not result.cards.any(card => card.id == id) {
+        result.cards.size == 20
+          and every card in result.cards { not is_better(db, id, card.id, day) }
+      }
+    }
+  }
+
+  today = time.date(now)
+  found = entries_for(db, user, filter, today)
   ranked = ranking.in_order(
     found.filter(entry => filter.status is none or filter.status == entry.standing.status())
   )
+
+  prove every entry in ranked { entry.standing == Standing(db.trips(entry.tip_id), day) }
+  prove every upper in 0..ranked.size {
+    every lower in upper..ranked.size {
+      not is_better(db, ranked[lower].tip_id, ranked[upper].tip_id, day)
+    }
+  }
+
+  prove if filter == Filter {} {
+    every id: Text {
+      if db.is_on_board(id) { ranked.any(entry => entry.tip_id == id) }
+    }
+  }
 
   page_count = max(ranked.size.ceil_div(page_size), 1)
   shown_page = number.clamp(1, page_count)
@@ -56,6 +87,31 @@ export query page(user: User, db: State, now: Now, filter: Filter, number: Int) 
     }),
     latest_deaths: cards_for(db, user, latest_deaths(found), today),
   }
+}
+
+spec fn is_better(db: State, id: Str, other_id: Str, today: time.DayNumber) -> Bool {
+  opaque
+  ranking.outranks(Standing(db.trips(id), today), Standing(db.trips(other_id), today))
+}
+
+fn entries_for(db: State, user: User, filter: Filter, today: time.Date) -> List<Entry> {
+  claim every entry in result {
+    db.is_on_board(entry.tip_id)
+      and entry.standing == Standing(db.trips(entry.tip_id), today.day_number())
+  }
+
+  claim if filter == Filter {} {
+    every id: Text {
+      if db.is_on_board(id) { result.any(entry => entry.tip_id == id) }
+    }
+  }
+
+  access.tips_on_board(db, user)
+    .filter(((_, tip)) => filter.finds(tip.wording))
+    .map(((tip_id, _)) => Entry {
+      tip_id,
+      standing: Standing(db.trips(tip_id), today.day_number()),
+    })
 }
 
 // Each word may be found in a different part of the tip.
@@ -75,6 +131,14 @@ fn latest_deaths(entries: [Entry]) -> List<Entry> {
 }
 
 fn cards_for(db: State, user: User, entries: [Entry], today: time.Date) -> List<Card> {
+  claim if succeeds {
+    result.size == entries.size and every i in 0..entries.size { result[i].id == entries[i].tip_id }
+  }
+
+  claim if succeeds {
+    every card in result { card.summary.tells(db.verdict_on(card.id)) }
+  }
+
   saved = access.saved_list(db, user).tips
   entries.map(entry => {
     id = entry.tip_id

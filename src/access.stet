@@ -100,8 +100,14 @@ pub fn known_title(db: State, id: Str) -> Text {
 // ## Reports
 
 pub fn reports_on(db: State, user: User, tip_id: Str) -> List<(Text, Report)> {
+  claim if succeeds {
+    identical(result, db.reports.entries().filter(((_, saved)) => saved.tip_id == tip_id))
+  }
+
   _ = tip(db, user, tip_id)
-  db.reports.all_with_key(it => it.tip, tip_id).to_list()
+  filed = db.reports.all_with_key(it => it.tip, tip_id).to_list()
+  proof state.index_finds_all(db, tip_id, filed)
+  filed
 }
 
 pub fn own_reports(db: State, user: User) -> List<(Text, Report)> {

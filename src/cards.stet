@@ -4,7 +4,7 @@ import ./ranking { Standing, Tally }
 import ./rows { Tip, Wording }
 import ./state { State }
 import ./summary { Summary }
-import ./turning_point { Trip }
+import ../share/trips { Trip }
 
 // `months` counts the trips in each of the last twelve months, and ends with this one.
 pub data Card {

@@ -1,7 +1,9 @@
 // Ranks tips by their recent success.
+part lemmas/ranking
+
 import time { DayNumber }
 import ../share/statuses { Status, recent_days }
-import ./turning_point { Trip }
+import ../share/trips { Trip }
 import ./verdict { Verdict }
 
 pub data Tally { worked: Size, failed: Size }
@@ -168,25 +170,6 @@ pub spec fn outranks(a: Standing, b: Standing) -> Bool {
 // This has the sign of a's `worked / (worked + failed + 2)`, less b's.
 spec fn score_lead(a: Tally, b: Tally) -> Int {
   a.worked * (b.worked + b.failed + 2) - b.worked * (a.worked + a.failed + 2)
-}
-
-proof fn ranks_are_ordered(a: Standing, b: Standing, c: Standing) {
-  claim if outranks(a, c) { outranks(a, b) or outranks(b, c) }
-
-  scores_are_ordered(a.recent, b.recent, c.recent)
-}
-
-proof fn scores_are_ordered(a: Tally, b: Tally, c: Tally) {
-  claim if score_lead(a, b) <= 0 and score_lead(b, c) <= 0 {
-    score_lead(a, c) <= 0 and (score_lead(a, c) < 0 or score_lead(a, b) == 0 == score_lead(b, c))
-  }
-
-  prove score_lead(a, c) * (b.failed + 2)
-    == score_lead(a, b) * (c.failed + 2) + score_lead(b, c) * (a.failed + 2)
-
-  scaling_keeps_order(score_lead(a, c), 0, b.failed + 2)
-  scaling_keeps_order(score_lead(a, b), 0, c.failed + 2)
-  scaling_keeps_order(score_lead(b, c), 0, a.failed + 2)
 }
 
 // A dead tip is never above a living one. Of two living ones, one that has lately worked for nobody

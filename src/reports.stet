@@ -1,5 +1,8 @@
 // Reporting how a tip went on a trip, and taking a report back.
+part lemmas/reports
+
 import calls { Seen }
+import time
 import server/backend { Tx, User }
 import ./access { ReportAction }
 import ./account
@@ -23,6 +26,10 @@ pub data ShownReport {
 }
 
 pub fn shown(db: State, user: User, id: Str, report: Report) -> ShownReport {
+  claim (result.strike is none) == (report.strike is none)
+  claim result.story.traveled_on == report.story.traveled_on
+    and result.story.outcome == report.story.outcome
+
   ShownReport {
     id,
     member: account.name_of(db, report.member_id),
@@ -39,8 +46,30 @@ pub fn shown(db: State, user: User, id: Str, report: Report) -> ShownReport {
 
 // Gives the latest trips first.
 pub fn on_tip(db: State, user: User, tip_id: Str) -> List<ShownReport> {
-  listed = access.reports_on(db, user, tip_id).map(((id, report)) => shown(db, user, id, report))
-  listed.sorted_by(report => report.story.traveled_on).reversed()
+  claim if succeeds { has_counted_trips(result, db, tip_id) }
+
+  filed = access.reports_on(db, user, tip_id)
+  listed = filed.map(((id, report)) => shown(db, user, id, report))
+  proof same_gists(listed, filed)
+  proof gists_of_trips(db, tip_id, filed)
+  prove has_counted_trips(listed, db, tip_id)
+  spec unsorted = listed
+  ordered = listed.sorted_by(report => report.story.traveled_on).reversed()
+  proof order_is_ignored(unsorted, ordered, db, tip_id)
+  ordered
+}
+
+// Whether the reports that aren't shown as struck, which the page charts, have just the dates and
+// outcomes that the verdict counts.
+pub spec fn has_counted_trips(listed: [ShownReport], db: State, tip_id: Str) -> Bool {
+  is_permutation(
+    listed.filter(it => it.strike is none).map(it => gist(it.story)),
+    state.counted_trips(db.reports, tip_id).map(trip => (trip.day, trip.worked)),
+  )
+}
+
+spec fn gist(story: Story) -> (time.DayNumber, Bool) {
+  (story.traveled_on.day_number(), story.outcome is :worked)
 }
 
 // Returns the new report's id. `revision` is the wording that the member was reading.

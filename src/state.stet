@@ -1,7 +1,7 @@
 // What the server saves. Rows are held in memory, and each change is synced to a log on disk before
 // the reply is sent.
 part rules
-part lemmas
+part lemmas/state
 
 import server/members
 import server/private_rows { Private }
@@ -9,7 +9,7 @@ import server/saved_state
 import server/store
 import ./roles { Role }
 import ./rows { Deaths, Reason, Report, ReportIndexes, Save, SavedList, Tip }
-import ./turning_point { Trip }
+import ../share/trips { Trip }
 import ./verdict { Verdict }
 
 // A form shows the message that follows each `where`.

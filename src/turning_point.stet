@@ -1,14 +1,6 @@
 // Finds the date that best separates a tip's earlier successes from its later failures.
 import time
-
-// What one report says. `day` is its travel date.
-pub data Trip { member_id: Text, day: time.DayNumber, worked: Bool }
-
-// How many reports would be on the wrong side if the tip had stopped working on `day`.
-pub spec fn on_wrong_side(trips: [Trip], day: Int) -> Int {
-  trips.count(trip => not trip.worked and trip.day < day)
-    + trips.count(trip => trip.worked and trip.day >= day)
-}
+import ../share/trips { Trip, on_wrong_side }
 
 // Whether some date fits the reports better than saying that the tip hasn't stopped, which leaves
 // every failure on the wrong side.

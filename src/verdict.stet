@@ -1,6 +1,7 @@
 // Decides whether a tip is dead, which takes a turning point that doesn't rest on one member.
 import time { DayNumber }
-import ./turning_point { Trip, has_turned, lead_since }
+import ../share/trips { Trip }
+import ./turning_point { has_turned, lead_since }
 
 pub type Verdict = not_stopped | in_doubt(since: DayNumber) | dead(since: DayNumber)
 

@@ -1,5 +1,8 @@
 // Works out where things go on a timeline. Positions are percentages of its width.
+part lemmas/plot
+
 import time { Date }
+import ../../share/trips { Trip, on_wrong_side }
 import ../../src/rows { Story }
 
 pub data Axis { first_day: Int, last_day: Int } where @first_day < @last_day
@@ -54,11 +57,32 @@ pub fn lanes(positions: [F64]) -> List<Int> {
 // step's and up to `through`. That's none for the last step, where the tip hasn't stopped.
 pub data Step { through: Date?, left: F64, right: F64, wrong: Int }
 
-// The stories have to be in order of travel date.
+// The stories may be in any order.
 pub fn steps(axis: Axis, stories: [Story]) -> List<Step> {
-  var found = List<Step>(), left = 0.0, wrong = stories.count(story => story.outcome is :worked)
-  for story in stories {
+  // Each step has the count by which the server would judge any of its days.
+  claim every at in 0..result.size { fits(result, at, stories) }
+  claim every story in stories { result.any(step => step.through == story.traveled_on) }
+  claim result.last() is some(step) and step.through is none
+
+  in_order = stories.sorted_by(story => story.traveled_on.day_number())
+  var found = List<Step>(), left = 0.0, wrong = in_order.count(story => story.outcome is :worked)
+  for done, story in in_order {
+    invariant wrong
+      == in_order[..done].count(it => it.outcome is :failed)
+        + in_order[done..].count(it => it.outcome is :worked)
+    invariant if done == 0 {
+      found.is_empty()
+    } else {
+      found.last()?.through == in_order[done - 1].traveled_on
+    }
+
+    invariant every at in 0..found.size { fits(found, at, stories) }
+    invariant every earlier in in_order[..done] {
+      found.any(step => step.through == earlier.traveled_on)
+    }
+
     if found.last()?.through != story.traveled_on {
+      proof counts_between(stories, in_order, done)
       right = axis.x(story.traveled_on)
       found.push(Step { through: story.traveled_on, left, right, wrong })
       left = right
@@ -67,11 +91,34 @@ pub fn steps(axis: Axis, stories: [Story]) -> List<Step> {
     wrong += if story.outcome is :worked { -1 } else { 1 }
   }
 
+  proof counts_between(stories, in_order, in_order.size)
   found.push(Step { through: none, left, right: 100.0, wrong })
   found
 }
 
+spec fn trip_of(story: Story) -> Trip {
+  Trip { member_id: "", day: story.traveled_on.day_number(), worked: story.outcome is :worked }
+}
+
+spec fn fits(chart: [Step], at: Int, stories: [Story]) -> Bool {
+  require 0 <= at < chart.size
+
+  every day: Int {
+    if (at == 0 or chart[at - 1].through is some(earlier) and earlier.day_number() < day)
+        and (chart[at].through is none
+          or chart[at].through is some(last) and day <= last.day_number()) {
+      chart[at].wrong == on_wrong_side(stories.map(trip_of), day)
+    }
+  }
+}
+
 pub fn is_on_wrong_side(story: Story, turning_point: Date?) -> Bool {
+  claim if turning_point is some(turn) {
+    Int(result) == on_wrong_side([trip_of(story)], turn.day_number())
+  } else {
+    result == (story.outcome is :failed)
+  }
+
   has_stopped = turning_point is some(turn) and story.traveled_on >= turn
   has_stopped == (story.outcome is :worked)
 }

@@ -1,3 +1,5 @@
+import ../../src/rows { Outcome }
+
 fn date(text: Str) -> Date { Date.parse(text) else panic("that's a date") }
 
 test "an axis runs from the first trip to today, in proportion" {
@@ -20,4 +22,16 @@ test "any trip fits on the axis, which has a few labels" (days_ago: DaysAgo) {
 test "dots are stacked only where they would overlap" {
   expect lanes([10.0, 10.0, 11.0, 12.5, 50.0]) == [0, 1, 2, 0, 0]
   expect lanes(List.filled(100, 10.0)).max() == most_lanes - 1
+}
+
+test "the chart has one step for each day with a trip, whatever order they come in" {
+  stories = [
+    ("2027-01-10", Outcome.failed),
+    ("2027-01-01", :worked),
+    ("2027-01-10", :worked),
+    ("2027-02-01", :failed),
+  ].map(((day, outcome)) => Story { traveled_on: date(day), outcome, note: "" })
+  axis = Axis.covering([date("2027-01-01")], date("2027-03-01"))
+  expect steps(axis, each(stories, stories.reversed())).map(step => step.wrong) == [2, 1, 1, 2]
+  expect steps(axis, []).map(step => step.wrong) == [0]
 }

@@ -1,6 +1,6 @@
 import calls { Seen }
 import server/access_test { Customer }
-import server/scenarios { anonymous }
+import server/scenarios { anonymous, wait }
 import server/two_worlds
 import ./account { joined, signed_in }
 import ./flags
@@ -12,6 +12,7 @@ import ./saved
 import ./strikes
 import ./takedowns
 import ./tips { posted, worded }
+import ./warnings { on_the_brink }
 
 // This fails if a user can see or change what's another's, or use what's only for staff. It finds
 // each export by itself. What members are meant to share is listed here.
@@ -53,6 +54,71 @@ test "nobody can tell what a member has saved, not even an admin" with scenarios
       owner: ann,
       outsiders: [bo, signed_in("admin"), anonymous()],
       () => ann.post_call(Server.saved.set(tip, true)),
+    )
+  })
+}
+
+// Mail is queued in the change that kills a tip, so it could show in that reply, or in a later id.
+test "nobody can tell that a member was warned of a death, and mailed" with scenarios {
+  set_time_limit(5m)
+  two_worlds.run(play, worlds => {
+    (ann, bo, cy) = (joined("ann"), joined("bo"), joined("cy"))
+    tip = posted(bo, "Gate")
+    reported(bo, tip, "2027-02-01", :failed)
+    _ = worlds.secretly(
+      owner: ann,
+      outsiders: [bo, cy, signed_in("admin")],
+      () => ann.post_call(Server.saved.set(tip, true)),
+    )
+
+    reported(cy, tip, "2027-02-05", :failed)
+    wait(1m)
+    _ = posted(bo, "Desk")
+  })
+}
+
+// Dismissing a warning decides whether the next death is mailed, and so does the setting.
+test "nobody can tell that a member has dismissed a warning, or turned off mail" with scenarios {
+  set_time_limit(5m)
+  is_dismissal = each(true, false)
+  two_worlds.run(play, worlds => {
+    brink = on_the_brink()
+    fatal = if is_dismissal { some(brink.kill_tip()) } else { none }
+    _ = worlds.secretly(
+      owner: brink.ann,
+      outsiders: [brink.bo, brink.cy, signed_in("admin")],
+      () => brink.ann.post_call(
+        if is_dismissal {
+          Server.warnings.dismiss(brink.tip, 1)
+        } else {
+          Server.saved.set_wants_mail(false)
+        }
+      ),
+    )
+
+    _ = brink.ann.send(Server.warnings.list())
+    if fatal is some(id) { brink.cy.send(Server.reports.withdraw(id)) }
+    brink.kill_tip()
+    wait(1m)
+    _ = posted(brink.bo, "Desk")
+  })
+}
+
+test "other members can't tell what a struck report's note says" with scenarios {
+  set_time_limit(5m)
+  two_worlds.run(play, worlds => {
+    (ann, bo, admin) = (joined("ann"), joined("bo"), signed_in("admin"))
+    tip = posted(ann, "Gate")
+    ann.send(Server.saved.set(tip, true))
+    _ = worlds.secretly_either(
+      owner: bo,
+      outsiders: [ann, anonymous()],
+      () => admin.post_call(
+        Server.strikes.strike(reported(bo, tip, "2027-02-01", :failed, "Rude words"), "False")
+      ),
+      () => admin.post_call(
+        Server.strikes.strike(reported(bo, tip, "2027-02-01", :failed), "False")
+      ),
     )
   })
 }

@@ -165,22 +165,37 @@ pub fn struck_reports(db: State, user: User) -> List<(Text, Report)> {
 // ## Flags
 
 pub fn has_flagged(db: State, user: User, report_id: Str) -> Bool {
-  db.flags.has((report_id, user.id))
+  claim before State.has_flag(_, _, member_id) { member_id == user.id }
+
+  db.has_flag(report_id, user.id)
 }
 
 // A moderator isn't shown the flags on their own reports.
 pub fn flagged_reports(db: State, user: User) -> List<(Text, Report)> {
+  claim succeeds == (user.role >= Role.moderator.rank())
+  claim if succeeds {
+    every (_, saved) in result { saved.member_id != user.id }
+  }
+
   check_is_moderator(user)
-  var ids = Set<Text>()
-  for (report_id, _) in db.flags.all().keys() { ids.add(report_id) }
-  db.reports.get_all(ids.keys())
+  db.reports.get_all(db.flagged_ids())
     .filter(((_, saved)) => report_refusal(user, saved, :dismiss_flags) is none)
 }
 
 // Returns each flag's member id and reason.
 pub fn flags_on(db: State, user: User, report_id: Str) -> List<(Text, Reason)> {
+  claim succeeds
+    == (user.role >= Role.moderator.rank()
+      and db.reports.row(report_id) is some(saved)
+      and saved.member_id != user.id)
+  claim before State.flags_on(_, id) {
+    id == report_id
+      and user.role >= Role.moderator.rank()
+      and db.reports.row(id)?.member_id != user.id
+  }
+
   _ = report(db, user, report_id, :dismiss_flags)
-  db.flags.all().under(report_id).map(row => (row.key().1, row.value()))
+  db.flags_on(report_id)
 }
 
 // ## Saved lists
@@ -188,10 +203,11 @@ pub fn flags_on(db: State, user: User, report_id: Str) -> List<(Text, Reason)> {
 // Nobody else may read this, whatever their role.
 pub fn saved_list(db: State, user: User) -> SavedList {
   claim before private_rows.read_as(owner) { owner == user.id }
+  claim before State.stored_list(_, owner) { owner == user.id }
   claim every tip_id: Text { result.tips.get(tip_id) == db.save_of(user.id, tip_id) }
   claim result.wants_mail == (db.list_of(user.id)?.wants_mail else true)
 
-  stored = db.saved_lists.get(user.id) else return SavedList {}
+  stored = db.stored_list(user.id) else return SavedList {}
   stored.read(private_rows.read_as(user.id)) else panic("a list is kept under its owner's id")
 }
 
@@ -201,7 +217,7 @@ pub fn save_to_mail_about(db: State, member_id: Str, tip_id: Str) -> Save? {
   claim result
     == if db.list_of(member_id)?.wants_mail == true { db.save_of(member_id, tip_id) } else { none }
 
-  stored = try db.saved_lists.get(member_id)
+  stored = try db.stored_list(member_id)
   list = try stored.read(private_rows.read_as(member_id))
   if list.wants_mail { list.tips.get(tip_id) } else { none }
 }

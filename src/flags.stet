@@ -10,7 +10,7 @@ import ./state { State }
 // A second flag from the same member replaces their first.
 export mutation raise(user: User, edit db: State, report_id: Text, reason: Reason) {
   _ = access.report(db, user, report_id, :flag)
-  db.flags.put((report_id, user.id), reason)
+  db.put_flag(report_id, user.id, reason)
 }
 
 pub data ShownFlag { by: Text, reason: Text }

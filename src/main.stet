@@ -22,6 +22,13 @@ import ./warnings
 // A saved list is only opened for its owner, or to mail them a warning.
 claim never uses private_rows.read_as except [access.saved_list, access.save_to_mail_about]
 claim never uses access.save_to_mail_about except [warning_mail.queue, warning_mail.send_queued]
+claim never uses state.State.stored_list except [access.saved_list, access.save_to_mail_about]
+claim never uses state.State.members_with_lists except [warning_mail.queue]
+
+// Flags are only read by the functions whose claims say who may see them.
+claim never uses state.State.has_flag except [access.has_flagged]
+claim never uses state.State.flagged_ids except [access.flagged_reports]
+claim never uses state.State.flags_on except [access.flags_on]
 
 // Only the function that queues a death's mail can record one.
 claim never uses state.State.set_deaths except [warnings.review]

@@ -6,7 +6,8 @@ import time
 import server/backend { Tx, User }
 import ./access { ReportAction }
 import ./account
-import ./rows { Report, Ruling, Story }
+import ./roles { Role }
+import ./rows { Note, Report, Ruling, Story }
 import ./state { State }
 import ./warnings
 
@@ -26,6 +27,8 @@ pub data ShownReport {
 }
 
 pub fn shown(db: State, user: User, id: Str, report: Report) -> ShownReport {
+  claim result.id == id
+    and result.story.note == if hides_note(report, user) { "" } else { report.story.note }
   claim (result.strike is none) == (report.strike is none)
   claim result.story.traveled_on == report.story.traveled_on
     and result.story.outcome == report.story.outcome
@@ -44,9 +47,30 @@ pub fn shown(db: State, user: User, id: Str, report: Report) -> ShownReport {
   }
 }
 
+pub spec fn hides_note(report: Report, user: User) -> Bool {
+  report.strike is not none and report.member_id != user.id and user.role < Role.moderator.rank()
+}
+
+// What a member is shown of someone else's struck report is the same, whatever its note says.
+pub proof fn struck_note_is_hidden(db: State, user: User, id: Str, report: Report, note: Note) {
+  require hides_note(report, user)
+  claim identical(
+    shown(db, user, id, report),
+    shown(db, user, id, Report { ..report, story: Story { ..report.story, note } }),
+  )
+}
+
+// Whether none of these has a note that the user may not read.
+pub spec fn keeps_notes(listed: [ShownReport], db: State, user: User) -> Bool {
+  every it in listed {
+    db.reports.row(it.id) is some(report) and (it.story.note == "" or not hides_note(report, user))
+  }
+}
+
 // Gives the latest trips first.
 pub fn on_tip(db: State, user: User, tip_id: Str) -> List<ShownReport> {
   claim if succeeds { has_counted_trips(result, db, tip_id) }
+  claim if succeeds { keeps_notes(result, db, user) }
 
   filed = access.reports_on(db, user, tip_id)
   listed = filed.map(((id, report)) => shown(db, user, id, report))

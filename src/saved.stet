@@ -1,7 +1,6 @@
 // A member's saved tips.
 import time
 import server/backend { Now, User }
-import server/private_rows { Private }
 import ./access
 import ./cards { Card }
 import ./rows { SavedList }
@@ -75,7 +74,7 @@ export mutation set(user: User, edit db: State, tip_id: Text, is_saved: Bool) {
     mine.tips[tip_id] = rows.Save { deaths_seen: db.deaths_of(tip_id).count }
   }
 
-  keep(edit db, user, mine)
+  db.put_list(user.id, mine)
 }
 
 export query wants_mail(user: User, db: State) -> Bool { access.saved_list(db, user).wants_mail }
@@ -84,9 +83,5 @@ export mutation set_wants_mail(user: User, edit db: State, is_wanted: Bool) {
   claim db.list_of(user.id)?.wants_mail == is_wanted
   claim every id: Text { db.save_of(user.id, id) == (old db).save_of(user.id, id) }
 
-  keep(edit db, user, SavedList { ..access.saved_list(db, user), wants_mail: is_wanted })
-}
-
-pub fn keep(edit db: State, user: User, take list: SavedList) {
-  db.saved_lists.put(user.id, Private(user.id, list))
+  db.put_list(user.id, SavedList { ..access.saved_list(db, user), wants_mail: is_wanted })
 }

@@ -1,6 +1,7 @@
 // What the server saves. Rows are held in memory, and each change is synced to a log on disk before
 // the reply is sent.
 part rules
+part secrets
 part lemmas/state
 
 import server/members
@@ -25,9 +26,9 @@ pub type State {
   pub reports: store.Table<Text, Report, store.InMemory, ReportIndexes> = store.Table(),  // by id
 
   // By the ids of the report and of the member who flagged it.
-  pub flags: store.Table<(Text, Text), Reason> = store.Table(),
-  deaths: store.Table<Text, Deaths> = store.Table(),                       // by tip id
-  pub saved_lists: store.Table<Text, Private<SavedList>> = store.Table(),  // by user id
+  flags: store.Table<(Text, Text), Reason> = store.Table(),
+  deaths: store.Table<Text, Deaths> = store.Table(),                   // by tip id
+  saved_lists: store.Table<Text, Private<SavedList>> = store.Table(),  // by user id
 }
 
 pub State is store.Tables
@@ -132,26 +133,6 @@ pub spec fn State.has_no_early_dismissals(self) -> Bool {
 
 pub spec fn State.is_on_board(self, tip_id: Str) -> Bool {
   @tips.row(tip_id) is some(tip) and tip.takedown is none
-}
-
-pub fn State.clear_flags(edit self, report_id: Str) {
-  claim identical(self, State { ..old self, flags: @flags })
-  claim @flags.has_same_origin((old self).flags)
-  claim every key: (Text, Text) {
-    identical(@flags.row(key), if key.0 == report_id { none } else { (old self).flags.row(key) })
-  }
-
-  keys = @flags.keys_in(:under(report_id))
-  for done, key in keys {
-    invariant every other: (Text, Text) {
-      identical(
-        @flags.row(other),
-        if keys[..done].has(other) { none } else { (old self).flags.row(other) },
-      )
-    }
-
-    @flags.remove(key)
-  }
 }
 
 pub const database = saved_state.Database<State>.new()

@@ -27,6 +27,7 @@ pub data TipPage {
 export query get(user: User, db: State, now: Now, id: Text) -> TipPage {
   claim if succeeds { result.summary.tells(db.verdict_on(id)) }
   claim if succeeds { reports.has_counted_trips(result.reports, db, id) }
+  claim if succeeds { reports.keeps_notes(result.reports, db, user) }
   claim if succeeds {
     result.summary == Summary(Standing(db.trips(id), time.date(now).day_number()))
   }

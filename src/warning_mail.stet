@@ -61,7 +61,7 @@ fn recipients(db: State, tip_id: Str, earlier: Deaths, now: Moment) -> List<Text
   claim result.all_distinct(member_id => member_id)
 
   died_lately = earlier.latest_at is some(at) and now - at < quiet_time
-  db.saved_lists.all().keys().filter(member_id => {
+  db.members_with_lists().filter(member_id => {
     save = access.save_to_mail_about(db, member_id, tip_id) else return false
     not died_lately or save.deaths_seen >= earlier.count
   })

@@ -3,7 +3,6 @@ import time
 import server/backend { Tx, User }
 import ./access
 import ./rows { Deaths }
-import ./saved
 import ./state { State }
 import ./warning_mail
 
@@ -17,7 +16,9 @@ pub fn review(edit db: State, edit tx: Tx, tip_id: Str) {
     id == tip_id
       and earlier == record
       and (old db).verdict_on(tip_id) == :dead(since.day_number())
-      and identical(current.saved_lists, (old db).saved_lists)
+      and every member_id: Text {
+        identical(current.list_of(member_id), (old db).list_of(member_id))
+      }
   }
 
   known = db.deaths_of(tip_id)
@@ -85,5 +86,5 @@ export mutation dismiss(user: User, edit db: State, tip_id: Text, death: Int) {
   var mine = access.saved_list(db, user)
   if not mine.tips.has(tip_id) or death != db.deaths_of(tip_id).count { return }
   mine.tips[tip_id] = rows.Save { deaths_seen: death }
-  saved.keep(edit db, user, mine)
+  db.put_list(user.id, mine)
 }

@@ -7,6 +7,7 @@ import ./main { play }
 import ./reports { reported, reports_on }
 import ./strikes
 import ./tips { posted }
+import ./saved
 
 // Ann has saved a tip that has failed for Bo, so a failure from Cy would kill it.
 pub data Brink { ann: TestClient, bo: TestClient, cy: TestClient, tip: Text }

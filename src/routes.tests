@@ -1,0 +1,242 @@
+// Plays random steps on the server and on a plain model.
+// The model is written from NOTES.md, and calls none of the server's code. After each step, every
+// member has to be shown, and mailed, just what it says.
+import calls { ExportCall, Seen }
+import random
+import time
+import server/scenarios { TestClient, checkpoint, kill, start, wait }
+import ../share/statuses { Status }
+import ./account { joined, signed_in }
+import ./main { play }
+import ./reports { ShownRuling }
+import ./summary { Summary }
+import ./tips { posted }
+
+const names: List<Text> = ["ann", "bo", "cy"]
+const titles: List<Text> = ["Gate", "Desk"]
+
+type Who = Int where 0 <= it <= 2
+type Which = Int where 0 <= it <= 1
+
+// Days are counted from the scene's first. The early ones stop being recent as time passes.
+const travel_days: List<Int> = [-100, -75, -60, -1]
+
+data ModelReport { id: Text, member: Who, day: Int, worked: Bool, is_struck: Bool = false }
+
+data ModelTip {
+  id: Text,
+  reports: List<ModelReport> = [],
+  is_down: Bool = false,
+  died_on: Int? = none,
+  savers: Map<Int, Bool> = Map(),  // Whether each has a death that they haven't dismissed.
+}
+
+fn turn_of(reports: [ModelReport]) -> Int? {
+  var best: Int? = none, fewest = reports.count(it => not it.worked)
+  for day in reverse -101..1 {
+    wrong = reports.count(it => it.worked == (it.day >= day))
+    if wrong < fewest { (best, fewest) = (some(day), wrong) }
+  }
+
+  best
+}
+
+fn ModelTip.counted(self) -> List<ModelReport> { @reports.filter(it => not it.is_struck) }
+
+fn ModelTip.is_dead(self) -> Bool {
+  counted = @counted()
+  turn = turn_of(counted) else return false
+  [0, 1, 2].count(who => counted.any(it => it.member == who and not it.worked and it.day >= turn))
+      >= 2
+    and [0, 1, 2].all(who => turn_of(counted.filter(it => it.member != who)) is not none)
+}
+
+// How many members' latest recent trip worked, and how many failed.
+fn ModelTip.recent(self, today: Int) -> (Int, Int) {
+  counted = @counted()
+  latest = [0, 1, 2].filter_map(who => {
+    counted.filter(it => it.member == who and today - it.day < 90).max_by(it => it.day)?.worked
+  })
+
+  (latest.count(worked => worked), latest.count(worked => not worked))
+}
+
+fn ModelTip.status(self, today: Int) -> Status {
+  if @is_dead() { return :dead }
+  if turn_of(@counted()) is not none { return :in_doubt }
+  if @recent(today).0 > 0 { :working } else { :unconfirmed }
+}
+
+// The least is first. With three members, 60 makes any score a whole number.
+fn ModelTip.rank(self, today: Int) -> (Bool, Int, Int, Int) {
+  (worked, failed) = @recent(today)
+  last_worked = @counted().filter(it => it.worked).map(it => it.day).max() else -999
+  (@is_dead(), -60 * worked / (worked + failed + 2), failed, -last_worked)
+}
+
+type World {
+  members: List<TestClient>,
+  admin: TestClient,
+  tips: List<ModelTip>,
+  wants_mail: List<Bool> = [true, true, true],
+  today: Int = 0,
+}
+
+fn date_of(day: Int) -> time.Date {
+  time.Date.parse("2027-03-01")?.plus_days(day) else panic("that's a date")
+}
+
+fn goes_through<T: Owned>(member: TestClient, call: ExportCall<T>) -> Bool {
+  status = member.post_call(call).status()
+  expect status is 200 | 400 | 403 | 422
+  status == 200
+}
+
+// Takes a step at random on both the server and the model. Failures are likelier than successes,
+// and are often undone, so that tips die and come back.
+fn World.step(edit self, edit rng: random.Rng, which: Which) {
+  who = Who.of(rng.below(3)) else never
+  member = copy @members[who]
+  edit tip = @tips[which]
+  at = rng.below(max(tip.reports.size, 1))
+  match rng.below(20) {
+    0..=5 => {
+      (day, worked) = (travel_days[rng.below(travel_days.size)], rng.below(3) == 0)
+      filing = reports.filing(tip.id, "{date_of(day)}", if worked { :worked } else { :failed })
+      if tip.is_down or tip.reports.any(it => it.member == who and it.day == day) {
+        expect not goes_through(member, filing)
+      } else {
+        tip.reports.push(ModelReport { id: member.send(filing), member: who, day, worked })
+      }
+    }
+    6..=8 => if tip.reports.get(at) is some(report) {
+      caller = if rng.below(4) == 0 { who } else { report.member }
+      is_allowed = caller == report.member and not report.is_struck
+      expect goes_through(@members[caller], Server.reports.withdraw(report.id)) == is_allowed
+      if is_allowed { tip.reports.remove(at) }
+    }
+    9..=11 => if edit tip.reports.get(at) is some(report) {
+      call = if report.is_struck {
+        Server.strikes.restore(report.id, Seen.of(by_admin))
+      } else {
+        Server.strikes.strike(report.id, "False")
+      }
+
+      expect not goes_through(member, call) and goes_through(@admin, call)
+      report.is_struck = not report.is_struck
+    }
+    12..=13 => {
+      is_saved = tip.savers.has(who) or not tip.is_down
+      expect goes_through(member, Server.saved.set(tip.id, true)) == is_saved
+      if is_saved { _ = tip.savers.get_or_insert(who, false) }
+    }
+    14 => {
+      member.send(Server.saved.set(tip.id, false))
+      _ = tip.savers.swap_remove(who)
+    }
+    15..=16 => if member.send(Server.warnings.list()).first_where(it => it.tip_id == tip.id)
+        is some(shown) {
+      member.send(Server.warnings.dismiss(tip.id, shown.death))
+      tip.savers[who] = false
+    }
+    17 => {
+      @admin.send(
+        if tip.is_down {
+          Server.takedowns.put_back(tip.id, Seen.of(by_admin))
+        } else {
+          Server.takedowns.take_down(tip.id, Seen.of(1), "False")
+        }
+      )
+      tip.is_down = not tip.is_down
+    }
+    18 => {
+      @wants_mail[who] = not @wants_mail[who]
+      member.send(Server.saved.set_wants_mail(@wants_mail[who]))
+    }
+    else => {
+      kill()
+      start([])
+      wait(24h * 15)
+      @today += 15
+      (@members, @admin) = (names.map(name => signed_in(name)), signed_in("admin"))
+    }
+  }
+}
+
+const by_admin = some(ShownRuling { by: "Admin", reason: "False" })
+
+// Returns the members who are owed mail about it.
+fn World.record_death(edit self, which: Which) -> List<Int> {
+  edit tip = @tips[which]
+  died_lately = tip.died_on is some(day) and @today - day < 30
+  owed = [0, 1, 2].filter(who => {
+    tip.savers.get(who) is some(is_unseen)
+      and @wants_mail[who]
+      and not tip.is_down
+      and not (died_lately and is_unseen)
+  })
+
+  for who in tip.savers.keys() { tip.savers[who] = true }
+  tip.died_on = @today
+  owed
+}
+
+fn World.check_screens(self) {
+  on_board = @tips.reversed().filter(tip => not tip.is_down)
+  ranked = on_board.sorted_by(tip => tip.rank(@today))
+  cards = @admin.send(Server.board.page(board.Filter {}, 1)).cards
+  expect cards.map(card => card.id) == ranked.map(tip => tip.id)
+  for at, tip in ranked {
+    Summary { status, turning_point, recent, .. } = cards[at].summary
+    expect status == tip.status(@today)
+    expect turning_point == turn_of(tip.counted()).map(day => date_of(day))
+    expect (Int(recent.worked), Int(recent.failed)) == tip.recent(@today)
+  }
+
+  for who, member in @members {
+    mine = on_board.filter(tip => tip.savers.has(who))
+    listed = member.send(Server.saved.list())
+    expect listed.cards.map(card => (card.id, card.summary.status is :dead)).sorted()
+      == mine.map(tip => (tip.id, tip.is_dead())).sorted()
+    expect listed.taken_down.size == @tips.count(tip => tip.is_down and tip.savers.has(who))
+    expect member.send(Server.warnings.list()).map(it => it.tip_id).sorted()
+      == mine
+        .filter(tip => tip.is_dead() and tip.savers.get(who) == true)
+        .map(tip => tip.id)
+        .sorted()
+  }
+}
+
+test "the verdicts, the ranking, the warnings and the mail agree with a plain model" (seed: u16)
+    with scenarios {
+  set_time_limit(5m)
+  play(() => {
+    members = names.map(name => joined(name))
+    tips = titles.map(title => ModelTip { id: posted(members[0], title) })
+    var world = World { members, admin: signed_in("admin"), tips }, rng = random.new(seed)
+    for edit tip in world.tips {
+      for who in 0..2 {
+        world.members[who].send(Server.saved.set(tip.id, true))
+        tip.savers[who] = false
+      }
+    }
+
+    for _ in 0..60 {
+      which: Which = if rng.below(4) == 0 { 1 } else { 0 }
+      (was_dead, since) = (world.tips[which].is_dead(), checkpoint())
+      world.step(edit rng, which)
+      owed = if world.tips[which].is_dead() and not was_dead {
+        world.record_death(which)
+      } else {
+        []
+      }
+
+      wait(5s)
+      for who, name in names {
+        expect since.outgoing_calls("MAIL {name}@example.com").size == Int(owed.has(who))
+      }
+
+      world.check_screens()
+    }
+  })
+}

@@ -105,6 +105,18 @@ export mutation file(
   revision: Seen<Int>,
   story: Story,
 ) -> Text {
+  // A trip that's been flown can be reported, once, on any tip that's on the board.
+  claim if (old db).is_on_board(tip_id)
+      and (old db).tips.row(tip_id)?.revision == revision.value
+      and rows.has_begun_somewhere(story.traveled_on, old tx.now) {
+    succeeds == not any id: Text {
+      (old db).reports.row(id) is some(filed)
+        and filed.tip_id == tip_id
+        and filed.member_id == user.id
+        and filed.story.traveled_on == story.traveled_on
+    }
+  }
+
   // Nobody reports on words that they haven't read, and what's saved is what they said.
   claim if succeeds { (old db).tips.row(tip_id)?.revision == revision.value }
   claim if succeeds {

@@ -57,6 +57,8 @@ export mutation post(user: User, edit db: State, edit tx: Tx, wording: Wording) 
 }
 
 export mutation reword(user: User, edit db: State, id: Text, change: Edit<Wording>) -> Wording {
+  claim if succeeds { db.tips.row(id)?.wording == result }
+
   saved = access.tip(db, user, id, action: :reword)
   wording = change.over(saved.wording)
   if wording != saved.wording {

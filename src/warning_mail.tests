@@ -1,3 +1,4 @@
+import tasks
 import test_tabs
 import server/scenarios { Checkpoint, checkpoint, last_as_reply, wait }
 import ./account { signed_in }
@@ -88,5 +89,21 @@ test "a mail that was held up is dropped if the tip is no longer saved" with sce
     scenarios.set_peer("smtp", :ok)
     wait(15m)
     expect mails_since(since) == Int(is_still_saved)
+  })
+}
+
+test "a member who saves a tip just as it dies is both warned and mailed, or neither"
+    with scenarios {
+  play(() => {
+    (brink, since) = (on_the_brink(), checkpoint())
+    _ = simulate(only: [], () => tasks.map_index(3, i => match i {
+      0 => { _ = brink.kill_tip() }
+      1 => brink.bo.send(Server.saved.set(brink.tip, true))
+      else => brink.ann.send(Server.warnings.dismiss(brink.tip, 0))
+    }))
+
+    expect mails_since(since, "MAIL bo@example.com") == brink.bo.send(Server.warnings.list()).size
+    expect mails_since(since) == 1 and brink.ann.send(Server.warnings.list()).size == 1
+    expect brink.bo.send(Server.saved.list()).cards[0].summary.status is :dead
   })
 }

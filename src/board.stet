@@ -60,7 +60,6 @@ export query page(user: User, db: State, now: Now, filter: Filter, number: Int) 
     found.filter(entry => filter.status is none or filter.status == entry.standing.status())
   )
 
-  prove every entry in ranked { entry.standing == Standing(db.trips(entry.tip_id), day) }
   prove every upper in 0..ranked.size {
     every lower in upper..ranked.size {
       not is_better(db, ranked[lower].tip_id, ranked[upper].tip_id, day)

@@ -60,6 +60,7 @@ fn recent_tally(trips: [Trip], today: DayNumber) -> Tally {
     latest[trip.member_id] = trip
   }
 
+  // The map and the filter have the same trips, each once, so their counts agree.
   proof if has_one_trip_a_day(trips) {
     voices = trips.filter(trip => speaks_for_member(trips, trip, today))
     prove voices.all_distinct(trip => trip.member_id)
@@ -69,8 +70,6 @@ fn recent_tally(trips: [Trip], today: DayNumber) -> Tally {
     prove every trip in latest.values() { voices.has(trip) }
     prove is_permutation(latest.values(), voices)
     prove latest.values().count(trip => trip.worked) == voices.count(trip => trip.worked)
-    prove latest.values().count(trip => not trip.worked) == voices.count(trip => not trip.worked)
-    prove latest.count((_, trip) => trip.worked) == latest.values().count(trip => trip.worked)
     prove latest.count((_, trip) => not trip.worked)
       == latest.values().count(trip => not trip.worked)
   }

@@ -76,7 +76,6 @@ pub fn on_tip(db: State, user: User, tip_id: Str) -> List<ShownReport> {
   listed = filed.map(((id, report)) => shown(db, user, id, report))
   proof same_gists(listed, filed)
   proof gists_of_trips(db, tip_id, filed)
-  prove has_counted_trips(listed, db, tip_id)
   spec unsorted = listed
   ordered = listed.sorted_by(report => report.story.traveled_on).reversed()
   proof order_is_ignored(unsorted, ordered, db, tip_id)

@@ -96,6 +96,8 @@ pub State is saved_state.Stored {
     if not tx.skips_proof {
       proved require if before.knows_every_death() { after.knows_every_death() }
       proved require if before.knows_every_death() { counts_every_death(before, after) }
+
+      // Together these say that every death is news to everyone who had saved the tip.
       proved require if before.has_no_early_dismissals() { after.has_no_early_dismissals() }
       proved require if before.knows_every_death() and before.has_no_early_dismissals() {
         tells_every_saver(before, after)

@@ -8,9 +8,9 @@ import server/members
 import server/private_rows { Private }
 import server/saved_state
 import server/store
+import ../share/trips { Trip }
 import ./roles { Role }
 import ./rows { Deaths, Reason, Report, ReportIndexes, Save, SavedList, Tip }
-import ../share/trips { Trip }
 import ./verdict { Verdict }
 
 // A form shows the message that follows each `where`.
@@ -22,8 +22,8 @@ pub type Reports = store.Table<Text, Report, store.InMemory, ReportIndexes>
 pub type State {
   // By user id. Show these to others, and not email addresses.
   pub names: store.Table<Text, UserName> = store.Table(),
-  pub tips: store.Table<Text, Tip> = store.Table(),                                       // by id
-  pub reports: store.Table<Text, Report, store.InMemory, ReportIndexes> = store.Table(),  // by id
+  pub tips: store.Table<Text, Tip> = store.Table(),  // by id
+  pub reports: Reports = store.Table(),              // by id
 
   // By the ids of the report and of the member who flagged it.
   flags: store.Table<(Text, Text), Reason> = store.Table(),
@@ -65,6 +65,7 @@ pub spec fn counted_trips(reports: Reports, tip_id: Str) -> [Trip] {
     })
 }
 
+// The verdict as the rules give it, which `verdict_on` is proved to match.
 pub spec fn State.is_dead(self, tip_id: Str) -> Bool {
   verdict.is_dead(counted_trips(@reports, tip_id))
 }

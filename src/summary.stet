@@ -18,8 +18,6 @@ pub fn Summary.new(standing: Standing) -> Summary {
   claim result.status == standing.status() and result.recent == standing.recent
   claim result.last_worked?.day_number() == standing.last_worked
 
-  proof time.date_round_trip_from_day(standing.verdict.turning_point() else 0)
-  proof time.date_round_trip_from_day(standing.last_worked else 0)
   Summary {
     status: standing.status(),
     turning_point: standing.verdict.turning_point().map(day => Date.from_day_number(day)),

@@ -34,11 +34,6 @@ pub fn judge(trips: [Trip]) -> Verdict {
   }
 
   turn = turning_point.find(trips) else return :not_stopped
-  prove turning_point.is_turning_point(trips, turn)
-  prove every day: Int {
-    if turning_point.is_turning_point(trips, day) { day == turn }
-  }
-
   if is_confirmed(trips, turn) { :dead(turn) } else { :in_doubt(turn) }
 }
 

@@ -47,6 +47,7 @@ pub fn queue(db: State, edit tx: Tx, tip_id: Str, since: time.Date, earlier: Dea
   }
 }
 
+// This is a function of its own so that `queue`'s claims can read each notice.
 fn add_job(edit tx: Tx, notice: Notice) {
   claim jobs.Queue.add.calls.size == 1
 

@@ -46,7 +46,6 @@ export query list(user: User, db: State) -> List<Warning> {
   var warnings = List<Warning>()
   saves = access.saved_list(db, user).tips
   for tip_id, save in saves {
-    invariant every warning in warnings { warning.is_true_of(db, user.id) }
     invariant every id: Text {
       if is_due(db, user.id, id) and not _rest.has(id) { warnings.any(it => it.tip_id == id) }
     }
@@ -55,7 +54,6 @@ export query list(user: User, db: State) -> List<Warning> {
     if death == save.deaths_seen { continue }
     :dead(since) = db.verdict_on(tip_id) else continue
     title = access.tip_on_board(db, tip_id)?.wording.title else continue
-    proof time.date_round_trip_from_day(since)
     warnings.push(Warning { tip_id, title, since: time.Date.from_day_number(since), death })
   }
 

@@ -12,10 +12,7 @@ proof fn scores_are_ordered(a: Tally, b: Tally, c: Tally) {
     score_lead(a, c) <= 0 and (score_lead(a, c) < 0 or score_lead(a, b) == 0 == score_lead(b, c))
   }
 
+  // One lead is a sum of the other two, with weights that are positive.
   prove score_lead(a, c) * (b.failed + 2)
     == score_lead(a, b) * (c.failed + 2) + score_lead(b, c) * (a.failed + 2)
-
-  scaling_keeps_order(score_lead(a, c), 0, b.failed + 2)
-  scaling_keeps_order(score_lead(a, b), 0, c.failed + 2)
-  scaling_keeps_order(score_lead(b, c), 0, a.failed + 2)
 }

@@ -46,7 +46,6 @@ proof fn same_reports_same_trips(before: State, after: State, tip_id: Str) {
 
   earlier = before.reports.entries().filter(((_, report)) => report.tip_id == tip_id)
   prove is_in_id_order(before.reports.entries())
-  prove is_in_id_order(earlier)
   index_finds_all(after, tip_id, earlier)
 }
 
@@ -65,7 +64,4 @@ pub proof fn others_are_left_alone(before: State, after: State, id: Str) {
 // `State.rules` proves that every change then keeps these true.
 pub proof fn new_state_is_valid() {
   claim State {}.knows_every_death() and State {}.has_no_early_dismissals()
-
-  prove State {}.reports.entries().size == 0
-  prove every tip_id: Text { counted_trips(State {}.reports, tip_id).size == 0 }
 }

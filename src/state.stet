@@ -17,13 +17,11 @@ import ./verdict { Verdict }
 pub type UserName = Text
   where not it.is_blank() and it.char_count() <= 100, "Enter a name of up to 100 characters."
 
-pub type Reports = store.Table<Text, Report, store.InMemory, ReportIndexes>
-
 pub type State {
   // By user id. Show these to others, and not email addresses.
   pub names: store.Table<Text, UserName> = store.Table(),
-  pub tips: store.Table<Text, Tip> = store.Table(),  // by id
-  pub reports: Reports = store.Table(),              // by id
+  pub tips: store.Table<Text, Tip> = store.Table(),                                       // by id
+  pub reports: store.Table<Text, Report, store.InMemory, ReportIndexes> = store.Table(),  // by id
 
   // By the ids of the report and of the member who flagged it.
   flags: store.Table<(Text, Text), Reason> = store.Table(),
@@ -51,6 +49,8 @@ pub fn State.trips(self, tip_id: Str) -> List<Trip> {
 
   counted
 }
+
+pub type Reports = store.Table<Text, Report, store.InMemory, ReportIndexes>
 
 // What `trips` has to give, said with no index: one for each report on this tip that's still there
 // and isn't struck.

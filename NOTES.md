@@ -5,6 +5,7 @@
 2. **One member can keep a tip alive.** Every report counts toward the turning point, as the brief says, so many false successes can outweigh a few true failures until a moderator strikes them. Should there be a limit on that too?
 3. **A tip that comes back is slow to recover.** There's only one turning point, so a dead tip stays dead until its later successes match its failures. The page shows its recent successes meanwhile.
 4. **A member is an account with a confirmed email address.** Someone with two addresses counts as two members.
+5. **A tip can die while it's taken down,** if a report is withdrawn, struck or restored. If it's then put back, its savers are warned on the page, but get no mail. Should putting it back mail them?
 
 ## Rules that must always hold
 
@@ -34,7 +35,7 @@
 
 ### Saved tips and flags
 13. Only I can see or change my saved list. Moderators and admins can't.
-14. A tip on my saved list is flagged for as long as it's dead.
+14. A tip on my saved list is flagged for as long as it's dead. While it's taken down, it's listed as that instead.
 15. Only moderators can tell who has flagged a report, and not if it's their own.
 
 ## Other rules

@@ -8,31 +8,53 @@ A tip board for frequent flyers. Members post tips and report how each went on t
 
 It starts with no settings and no data. Anyone can join, with a code that's mailed to them. To have someone who can moderate, set ADMIN_EMAIL and ADMIN_PASSWORD.
 
-Start reading at src/turning_point.stet, src/verdict.stet and src/ranking.stet, which are the idea. src/rows.stet is what's saved, src/rules.stet is how that may change, and src/access.stet says who may see and do what. The page is in site/.
+Start reading at src/turning_point.stet, src/verdict.stet and src/ranking.stet, which are the idea. src/rows.stet is what's saved, src/rules.stet is how that may change, and src/access.stet says who may see and do what. The page is in site/. The lemmas/ folders hold steps of proofs, and can be skipped.
 
 ## What's proved
-For any list of reports, in any order:
+The proofs are about calls that return, and take the store's word for its tables and indexes. They cover what the server sends, and apart from the chart's counts, not how the page draws it.
+
+**The verdict**
+- It's worked out from just that tip's reports that are still there and aren't struck, each once.
 - No date leaves fewer on the wrong side than the turning point, and every later date leaves more. There's no turning point just when no date beats "it hasn't stopped".
 - A tip is judged dead exactly when two members have failed since its turning point, and it would still have one without any one member's reports. So nobody can kill a tip that's fine by everyone else's.
+- A tip's screen and its card on the board are sent the status and the date that its verdict gives.
+- A tip's screen is sent just the trips that count, apart from those marked as struck. For the trips that it's given, each bar of "Why this date?" has the turning point's own count for every day that it covers. Passing the unstruck ones to the chart, and placing its bars, are only tested.
 
-Choosing a tip's reports, leaving out the struck ones and showing the verdict are only tested.
+**The ranking**
+- Each member counts once, by their latest trip in the 90 days. That rests on nobody having two trips on one day, which is checked on every change.
+- Each page of the board has the living before the dead, and then goes by score, fewer recent failures and the latest success. So old praise never puts a tip above a living one that has lately done better.
+- With no filter, a tip is only left off the first page if that's full, and it beats none there. The filters, the later pages' contents, the list of latest deaths, and that the newest tip wins a full tie are only tested.
 
-Sorting the board loses no tip, and never puts a dead one above a living one, or a living one with no recent success above one that has some. Counting recent successes, the rest of the order, the filters and the pages are only tested.
+**Warnings**
+- Any change that kills a tip adds one to its count of deaths, and makes that news to everyone who had saved it. Nothing else changes the count. This is proved of a new server and of each change after that, and rows that another release saved aren't tested for it.
+- A member's warnings are just their saved tips that are dead, on the board, and have died since they saved them or last dismissed a warning. Dismissing clears only the death that it names, and saving a tip again clears none.
+- A saved list has each of its tips that's on the board, marked as dead just while it is.
+- A death queues one mail for each saver whom NOTES.md says it goes to, and for nobody else. Dropping it if the tip is down, the member is disabled or they no longer want it, and writing and sending it, are only tested.
 
-No change that the server can make breaks these:
+**No change that the server can make breaks these**
 - Nobody posts or reports in someone else's name, or changes what a report says.
 - Members withdraw only their own reports, and not those that are struck.
 - Only a moderator strikes or restores a report, never their own, and a strike bears their name.
-- Only its author rewords a tip, and only they or a moderator take it down. An author who isn't a moderator can do neither once others' reports have been found on it. Finding those is only tested.
-- No report is dated after the latest day on earth. Working out that day is only tested.
+- Only its author rewords a tip, and only while it has no report of anyone else's. Its revision goes up just when its wording changes.
+- Only a moderator takes down someone else's tip, or one that has a report of anyone else's. An author puts back what they took down, and otherwise a moderator who isn't the author does.
+- A report is only filed on a tip that's on the board, and never for a day that hasn't begun 14 hours ahead of UTC, if the clock is between 1970 and 8000.
+- Members raise only their own flags, and only a moderator dismisses them, on someone else's report. A report that's withdrawn or struck leaves no flags.
 - Only its owner changes a saved list.
 
-That the changes which should be allowed do go through is only tested.
+Filing, withdrawing or striking a report, and saving a tip, are proved to go through whenever they're allowed. A report is proved to be refused if it names an earlier revision of the tip. That the other changes go through is only tested.
+
+**Secrets**
+- Someone else's struck report is sent to a member without its note, on the tip's screen.
+- The function that opens a saved list for a query opens only the caller's. The functions that list flags refuse anyone but a moderator, and leave out that moderator's own reports. The one that tells whether a report is flagged only looks for the caller's flag.
+
+That whole replies are the same whatever those secrets are is only tested, as below.
 
 ## What's checked in other ways
-- **Checked on every change:** nobody reports on a tip twice for one day, flags are raised and dismissed by the right people, and each death of a tip is recorded.
-- **Checked by the compiler:** only two functions can open a saved list. One opens the caller's own, and only the code that mails warnings can call the other.
-- **Only tested:** that no reply gives away a saved list or a flag, the warnings and their mail, and everything on the page. The tests include screens that are out of date, people acting at once, lost replies and crashes.
+- **Checked on every change:** nobody reports on a tip twice for one day, and only staff set someone else's name.
+- **Checked by the compiler:** apart from the code that mails warnings, and src/state.stet with its parts, only those functions can read saved lists or flags, or even count them. Only the function that queues a death's mail can record a death.
+- **Tested in two worlds,** which differ only in a secret: no reply to an outsider gives away a save, a warning or its mail, a dismissal, the mail setting, a flag, a struck note or an email address. That leaves out timing, and most of those tests can't call reset/set_password.
+- **Tested against a plain model,** in src/routes.tests: after each of many random steps, crashes and waits, the board, the saved lists, the warnings and the mail are what NOTES.md says.
+- **Only tested:** everything on the page, and accounts. The tests include screens that are out of date, people acting at once, lost replies and crashes.
 
 The board is worked out afresh for each request. With 1,000 tips and 50,000 reports, that took about 75 ms, and the server used 65 MB.
 

@@ -29,7 +29,7 @@ The proofs are about calls that return, and take the store's word for its tables
 - Any change that kills a tip adds one to its count of deaths, and makes that news to everyone who had saved it. Nothing else changes the count. This is proved of a new server and of each change after that, and rows that another release saved aren't tested for it.
 - A member's warnings are just their saved tips that are dead, on the board, and have died since they saved them or last dismissed a warning. Dismissing clears only the death that it names, and saving a tip again clears none.
 - A saved list has each of its tips that's on the board, marked as dead just while it is.
-- A death queues one mail for each saver whom NOTES.md says it goes to, and for nobody else. Dropping it if the tip is down, the member is disabled or they no longer want it, and writing and sending it, are only tested.
+- A death queues one mail for each saver who wants mail, unless the tip also died in the 30 days before and that's still news to them, and queues none for anyone else. The rest is only tested: saving the job, dropping it if the tip is down, the member is disabled or they no longer want it, and writing and sending the mail.
 
 **No change that the server can make breaks these**
 - Nobody posts or reports in someone else's name, or changes what a report says.

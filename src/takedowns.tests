@@ -1,5 +1,5 @@
 import test_tabs { css }
-import server/scenarios { checkpoint, wait }
+import server/scenarios { TestClient, checkpoint, wait }
 import ./account { joined, signed_in }
 import ./board { board_titles }
 import ./main { play }
@@ -7,6 +7,15 @@ import ./reports { reported }
 import ./saved
 import ./tips { posted }
 import ./warnings { on_the_brink }
+
+pub fn take_down_as(moderator: TestClient, tip: Str) {
+  moderator.send(Server.takedowns.take_down(tip, Seen.of(1), "Spam"))
+}
+
+pub fn put_back_as(moderator: TestClient, tip: Str) {
+  ruling = moderator.send(Server.tips.get(tip)).takedown
+  moderator.send(Server.takedowns.put_back(tip, Seen.of(ruling)))
+}
 
 test "a moderator takes a tip down, its savers are told, and it's put back"
     with scenarios, test_tabs {

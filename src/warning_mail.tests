@@ -6,6 +6,7 @@ import ./main { play }
 import ./people { id_of }
 import ./reports
 import ./saved
+import ./takedowns { put_back_as, take_down_as }
 import ./warnings { Brink, on_the_brink }
 
 fn mails_since(since: Checkpoint, prefix: Str = "MAIL ann@example.com") -> Int {
@@ -57,6 +58,48 @@ test "a tip that dies again within 30 days is only mailed to those who dismissed
     wait(24h * 30)
     Brink { ..brink, cy: signed_in("cy") }.kill_tip()
     expect mails_since(since) == 3
+  })
+}
+
+test "a death that a member had turned mail off for doesn't silence the next" with scenarios {
+  play(() => {
+    (brink, since) = (on_the_brink(), checkpoint())
+    brink.ann.send(Server.saved.set_wants_mail(false))
+    kill_and_revive(brink)
+    brink.ann.send(Server.saved.set_wants_mail(true))
+    brink.kill_tip()
+    expect mails_since(since) == 1
+  })
+}
+
+test "a death whose mail was dropped doesn't silence the next" with scenarios {
+  play(() => {
+    (brink, admin, is_disabled) = (on_the_brink(), signed_in("admin"), each(true, false))
+    (ann_id, since) = (id_of(admin, "ann"), checkpoint())
+    scenarios.set_peer("smtp", :down)
+    fatal = brink.kill_tip()
+    admin.send(Server.people.set_disabled(ann_id, is_disabled))
+    if not is_disabled { take_down_as(admin, brink.tip) }
+    scenarios.set_peer("smtp", :ok)
+    wait(15m)
+    brink.cy.send(Server.reports.withdraw(fatal))
+    admin.send(Server.people.set_disabled(ann_id, false))
+    if not is_disabled { put_back_as(admin, brink.tip) }
+    expect mails_since(since) == 0
+
+    brink.kill_tip()
+    expect mails_since(since) == 1
+  })
+}
+
+test "a tip that dies every 20 days is mailed every 40" with scenarios {
+  play(() => {
+    (brink, since) = (on_the_brink(), checkpoint())
+    for mails in [1, 1, 2, 2, 3] {
+      kill_and_revive(Brink { ..brink, cy: signed_in("cy") })
+      expect mails_since(since) == mails
+      wait(24h * 20)
+    }
   })
 }
 

@@ -27,8 +27,8 @@ data ModelTip {
   id: Text,
   reports: List<ModelReport> = [],
   is_down: Bool = false,
-  died_on: Int? = none,
-  savers: Map<Int, Bool> = Map(),  // Whether each has a death that they haven't dismissed.
+  savers: Map<Int, Bool> = Map(),    // Whether each has a death that they haven't dismissed.
+  mailed_on: Map<Int, Int> = Map(),  // The day of each saver's last mail, until they dismiss it.
 }
 
 fn turn_of(reports: [ModelReport]) -> Int? {
@@ -133,11 +133,13 @@ fn World.step(edit self, edit rng: random.Rng, which: Which) {
     14 => {
       member.send(Server.saved.set(tip.id, false))
       _ = tip.savers.swap_remove(who)
+      _ = tip.mailed_on.swap_remove(who)
     }
     15..=16 => if member.send(Server.warnings.list()).first_where(it => it.tip_id == tip.id)
         is some(shown) {
       member.send(Server.warnings.dismiss(tip.id, shown.death))
       tip.savers[who] = false
+      _ = tip.mailed_on.swap_remove(who)
     }
     17 => {
       @admin.send(
@@ -165,19 +167,19 @@ fn World.step(edit self, edit rng: random.Rng, which: Which) {
 
 const by_admin = some(ShownRuling { by: "Admin", reason: "False" })
 
-// Returns the members who are owed mail about it.
+// Returns the members who are owed mail about it. Only a mail that they were really sent can
+// excuse another.
 fn World.record_death(edit self, which: Which) -> List<Int> {
   edit tip = @tips[which]
-  died_lately = tip.died_on is some(day) and @today - day < 30
   owed = [0, 1, 2].filter(who => {
-    tip.savers.get(who) is some(is_unseen)
+    tip.savers.has(who)
       and @wants_mail[who]
       and not tip.is_down
-      and not (died_lately and is_unseen)
+      and not (tip.mailed_on.get(who) is some(day) and @today - day < 30)
   })
 
   for who in tip.savers.keys() { tip.savers[who] = true }
-  tip.died_on = @today
+  for who in owed { tip.mailed_on[who] = @today }
   owed
 }
 

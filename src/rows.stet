@@ -88,9 +88,14 @@ pub fn has_begun_somewhere(date: time.Date, now: Moment) -> Bool {
 
 // ## Saved tips
 
-// How often a tip has died, and when that last came to light. The verdict that's shown is always
-// worked out from the reports, and this is only for noticing that it has changed.
-pub data Deaths { is_dead: Bool = false, count: Int = 0, latest_at: Moment? = none }
+// How often a tip has died. The verdict that's shown is always worked out from the reports, and
+// this is only for noticing that it has changed.
+pub data Deaths { is_dead: Bool = false, count: Int = 0 }
+pub Deaths is store.Row { removed = ["latest_at"] }
+
+// A saver's latest mail about a tip, which has been sent or is on its way. `death` is the tip's
+// count of deaths when it was queued.
+pub data Mailing { death: Int, at: Moment }
 
 // `deaths_seen` is the tip's count of deaths when it was saved, or when its warning was dismissed.
 pub data Save { deaths_seen: Int }

@@ -10,7 +10,8 @@ pub State is saved_state.Stored {
 
   fn rules(before: State, after: State, edit tx: saved_state.Tx) {
     // A new table won't compile until it's listed here, as a reminder to give it a rule.
-    State { names: _, tips: _, reports: _, flags: _, deaths: _, saved_lists: _ } = after
+    State { names: _, tips: _, reports: _, flags: _, deaths: _, saved_lists: _, mailings: _ } =
+      after
 
     kept_names =
       tx.keeps_rule("nobody posts or reports in someone else's name", signs_own(before, after, tx))
@@ -85,9 +86,15 @@ pub State is saved_state.Stored {
 
     kept_counts = tx.keeps_rule(
       "each death adds one to a tip's count, and nothing else changes that",
-      counts_deaths(before, after, tx),
+      counts_deaths(before, after),
     )
     proved require kept_counts
+
+    kept_mailings = tx.keeps_rule(
+      "a mail is recorded when it's queued, and is about the tip's latest death",
+      records_mail_truly(before, after, tx),
+    )
+    proved require kept_mailings
 
     tx.guard_rule("only staff can set someone else's name", names_own(before, after, tx))
 
@@ -255,15 +262,22 @@ fn has_right_record(current: State, tip_id: Str) -> Bool {
 
 // A member is warned when the count is past the one that they've seen, so a death that didn't add
 // to it would warn nobody.
-fn counts_deaths(before: State, after: State, tx: saved_state.Tx) -> Bool {
+fn counts_deaths(before: State, after: State) -> Bool {
   after.deaths.all_changes(before.deaths, (_, old_record, new_record) => {
     was = old_record else Deaths {}
     now = new_record else return false
     if now.is_dead and not was.is_dead {
-      now.count > was.count and now.count - 1 == was.count and now.latest_at == tx.now
+      now.count > was.count and now.count - 1 == was.count
     } else {
-      now.count == was.count and now.latest_at == was.latest_at
+      now.count == was.count
     }
+  })
+}
+
+// A record that was dated ahead, or that named a death to come, would silence later mail.
+fn records_mail_truly(before: State, after: State, tx: saved_state.Tx) -> Bool {
+  after.mailings.all_changes(before.mailings, ((_, tip_id), _, mailing) => {
+    mailing is none or mailing == Mailing { death: after.deaths_of(tip_id).count, at: tx.now }
   })
 }
 

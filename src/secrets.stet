@@ -1,5 +1,5 @@
-// The only ways to the tables of saved lists and flags. Even a count of their rows would tell
-// something, so main.stet limits each function that reads them to one or two in access.stet.
+// The only ways to the tables of saved lists, mailings and flags. Even a count of their rows would
+// tell something, so main.stet limits each function that reads them to one or two callers.
 part of state
 
 pub fn State.stored_list(self, member_id: Str) -> Private<SavedList>? {
@@ -10,6 +10,21 @@ pub fn State.members_with_lists(self) -> List<Text> { @saved_lists.all().keys() 
 
 pub fn State.put_list(edit self, member_id: Str, take list: SavedList) {
   @saved_lists.put(member_id, Private(member_id, list))
+}
+
+pub fn State.last_mailing(self, member_id: Str, tip_id: Str) -> Mailing? {
+  claim result == @mailing_of(member_id, tip_id)
+
+  @mailings.get((member_id, tip_id))
+}
+
+pub fn State.put_mailing(edit self, member_id: Str, tip_id: Str, mailing: Mailing) {
+  @mailings.put((member_id, tip_id), mailing)
+}
+
+// This leaves alone a mailing about any other death.
+pub fn State.forget_mailing(edit self, member_id: Str, tip_id: Str, death: Int) {
+  if @mailings.get((member_id, tip_id))?.death == death { @mailings.remove((member_id, tip_id)) }
 }
 
 pub fn State.has_flag(self, report_id: Str, member_id: Str) -> Bool {

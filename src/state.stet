@@ -10,7 +10,7 @@ import server/saved_state
 import server/store
 import ../share/trips { Trip }
 import ./roles { Role }
-import ./rows { Deaths, Reason, Report, ReportIndexes, Save, SavedList, Tip }
+import ./rows { Deaths, Mailing, Reason, Report, ReportIndexes, Save, SavedList, Tip }
 import ./verdict { Verdict }
 
 // A form shows the message that follows each `where`.
@@ -27,6 +27,9 @@ pub type State {
   flags: store.Table<(Text, Text), Reason> = store.Table(),
   deaths: store.Table<Text, Deaths> = store.Table(),                   // by tip id
   saved_lists: store.Table<Text, Private<SavedList>> = store.Table(),  // by user id
+
+  // By the ids of the saver and of the tip, so this is as secret as the saved lists.
+  mailings: store.Table<(Text, Text), Mailing> = store.Table(),
 }
 
 pub State is store.Tables
@@ -97,7 +100,7 @@ pub fn State.verdict_on(self, tip_id: Str) -> Verdict {
 }
 
 pub fn State.deaths_of(self, tip_id: Str) -> Deaths {
-  claim result == (@deaths.row(tip_id) else Deaths { is_dead: false, count: 0, latest_at: none })
+  claim result == (@deaths.row(tip_id) else Deaths { is_dead: false, count: 0 })
 
   @deaths.get(tip_id) else Deaths {}
 }
@@ -114,6 +117,10 @@ pub spec fn State.list_of(self, member_id: Str) -> SavedList? {
 pub spec fn State.save_of(self, member_id: Str, tip_id: Str) -> Save? {
   list = try @list_of(member_id)
   try list.tips.get(tip_id)
+}
+
+pub spec fn State.mailing_of(self, member_id: Str, tip_id: Str) -> Mailing? {
+  @mailings.row((member_id, tip_id))
 }
 
 pub spec fn State.death_count(self, tip_id: Str) -> Int { @deaths.row(tip_id)?.count else 0 }

@@ -34,7 +34,7 @@ fn struck_by(by: Str, report: Report) -> Report {
 const moderator = Role.moderator.rank()
 
 // The record of a tip that has died, and come back.
-const one_death = Deaths { is_dead: false, count: 1, latest_at: Moment.epoch() }
+const one_death = Deaths { is_dead: false, count: 1 }
 
 // Ann has posted four tips. One has reports from Bo and Ed, and she and Mo have each taken one
 // down.
@@ -204,7 +204,7 @@ test "no tip dies or comes back unnoticed" {
   is_accepted = is_allowed("cy", current => {
     if is_killed { current.reports.put("new", failure_by("cy")) }
     if is_recorded {
-      current.deaths.put("lounge", Deaths { is_dead: true, count: 1, latest_at: now })
+      current.deaths.put("lounge", Deaths { is_dead: true, count: 1 })
     }
   })
 
@@ -212,19 +212,25 @@ test "no tip dies or comes back unnoticed" {
 }
 
 test "each death adds one to a tip's count, and nothing else changes that" {
-  (count, latest_at) = (each(0, 1, 2), each(none, some(now - 1h), some(now)))
+  count = each(0, 1, 2)
   is_accepted = is_allowed("cy", current => {
     current.reports.put("new", failure_by("cy"))
-    current.deaths.put("lounge", Deaths { is_dead: true, count, latest_at })
+    current.deaths.put("lounge", Deaths { is_dead: true, count })
   })
 
-  expect is_accepted == (count == 1 and latest_at == now)
+  expect is_accepted == (count == 1)
 }
 
 test "a tip that has come back keeps its count of deaths" {
-  changed = each(Deaths { ..one_death, count: each(0, 2) }, Deaths { ..one_death, latest_at: none })
+  changed = Deaths { ..one_death, count: each(0, 2) }
   expect not is_allowed("ann", current => current.deaths.put("untried", changed))
   expect not is_allowed("ann", current => current.deaths.remove("untried"))
+}
+
+test "a mail is recorded when it's queued, and is about the tip's latest death" {
+  mailing = Mailing { death: each(0, 1, 2), at: each(now - 1h, now, now + 1h) }
+  expect is_allowed("cy", current => current.put_mailing("bo", "untried", mailing))
+    == (mailing.death == 1 and mailing.at == now)
 }
 
 test "a report that's withdrawn or struck leaves no flags" {

@@ -7,10 +7,10 @@ import server/jobs
 import server/mail
 import ./access
 import ./mail_settings { Mailer }
-import ./rows { Deaths }
+import ./rows { Mailing }
 import ./state { database, State }
 
-data Notice { member_id: Text, tip_id: Text, since: time.Date }
+data Notice { member_id: Text, tip_id: Text, since: time.Date, death: Int = 0 }
 Notice is Json { is_saved = true }
 
 data Notices {}
@@ -23,27 +23,29 @@ Notices is jobs.Queue {
 // A tip that keeps dying and coming back mustn't fill anyone's inbox.
 const quiet_time = 24h * 30
 
-// `earlier` is the tip's record from before this death. The jobs are saved with the change that
-// killed the tip, so a crash can't lose them.
-pub fn queue(db: State, edit tx: Tx, tip_id: Str, since: time.Date, earlier: Deaths) {
+// The jobs are saved with the change that killed the tip, so a crash can't lose them.
+pub fn queue(edit db: State, edit tx: Tx, tip_id: Str, since: time.Date) {
+  spec death = (old db).death_count(tip_id)
   claim before add_job(_, notice) {
-    is_owed_mail(db, notice.member_id, tip_id, earlier, old tx.now)
-      and notice.tip_id == tip_id
-      and notice.since == since
+    is_owed_mail(old db, notice.member_id, tip_id, old tx.now)
+      and notice == Notice { member_id: notice.member_id, tip_id, since, death }
   }
 
   claim every member_id: Text {
-    add_job(_, Notice { member_id, tip_id, since }).calls.size
-      == Int(is_owed_mail(db, member_id, tip_id, earlier, old tx.now))
+    add_job(_, Notice { member_id, tip_id, since, death }).calls.size
+      == Int(is_owed_mail(old db, member_id, tip_id, old tx.now))
   }
 
-  owed = recipients(db, tip_id, earlier, tx.now)
+  mailing = Mailing { death: db.deaths_of(tip_id).count, at: tx.now }
+  owed = recipients(db, tip_id, tx.now)
   for done, member_id in owed {
     invariant every id: Text {
-      add_job(_, Notice { member_id: id, tip_id, since }).calls.size == Int(owed[..done].has(id))
+      add_job(_, Notice { member_id: id, tip_id, since, death }).calls.size
+        == Int(owed[..done].has(id))
     }
 
-    add_job(edit tx, Notice { member_id, tip_id, since })
+    db.put_mailing(member_id, tip_id, mailing)
+    add_job(edit tx, Notice { member_id, tip_id, since, death: mailing.death })
   }
 }
 
@@ -54,42 +56,47 @@ fn add_job(edit tx: Tx, notice: Notice) {
   Notices {}.add(edit tx, notice.tip_id, notice)
 }
 
-fn recipients(db: State, tip_id: Str, earlier: Deaths, now: Moment) -> List<Text> {
+fn recipients(db: State, tip_id: Str, now: Moment) -> List<Text> {
   claim every member_id: Text {
-    result.has(member_id) == is_owed_mail(db, member_id, tip_id, earlier, now)
+    result.has(member_id) == is_owed_mail(db, member_id, tip_id, now)
   }
 
   claim result.all_distinct(member_id => member_id)
 
-  died_lately = earlier.latest_at is some(at) and now - at < quiet_time
   db.members_with_lists().filter(member_id => {
     save = access.save_to_mail_about(db, member_id, tip_id) else return false
-    not died_lately or save.deaths_seen >= earlier.count
+    last = db.last_mailing(member_id, tip_id) else return true
+    save.deaths_seen >= last.death or now - last.at >= quiet_time
   })
 }
 
-// A saver who wants mail gets it, unless they still haven't dismissed a death in the last 30 days.
-spec fn is_owed_mail(db: State, member_id: Str, tip_id: Str, earlier: Deaths, now: Moment) -> Bool {
+// A saver who wants mail gets it, unless they were mailed in the last 30 days about a death that
+// they still haven't dismissed.
+spec fn is_owed_mail(db: State, member_id: Str, tip_id: Str, now: Moment) -> Bool {
   db.list_of(member_id) is some(list)
     and list.wants_mail
     and list.tips.get(tip_id) is some(save)
-    and not (save.deaths_seen < earlier.count and earlier.latest_at is some(at) and now - at < 720h)
+    and not (db.mailing_of(member_id, tip_id) is some(last)
+      and save.deaths_seen < last.death
+      and now - last.at < 720h)
 }
 
 // Runs until the server stops. account_mail logs what's wrong with the settings.
 pub fn send_queued() {
   (mailer, site_url) = (mail_settings.mailer(), mail_settings.site_url()) catch _ { return }
-  Notices {}.run_calls(database, :one_peer, job => send(mailer, site_url, job.value))
+  Notices {}.run(database, :one_peer, job => send(mailer, site_url, job.value), settle)
 }
 
+type Delivery = sent | dropped
+
 // If this fails, it's called again later, by when the member may no longer want the mail.
-fn send(mailer: Mailer, site_url: Href, notice: Notice) {
+fn send(mailer: Mailer, site_url: Href, notice: Notice) -> Delivery {
   db = database.state()
-  if access.save_to_mail_about(db, notice.member_id, notice.tip_id) is none { return }
-  member = database.members().get(notice.member_id) else return
-  if member.disabled { return }
-  address = smtp.Address.parse_international(member.name) else return
-  tip = access.tip_on_board(db, notice.tip_id) else return
+  if access.save_to_mail_about(db, notice.member_id, notice.tip_id) is none { return :dropped }
+  member = database.members().get(notice.member_id) else return :dropped
+  if member.disabled { return :dropped }
+  address = smtp.Address.parse_international(member.name) else return :dropped
+  tip = access.tip_on_board(db, notice.tip_id) else return :dropped
   message = smtp.Mail {
     sender: smtp.Mailbox { name: "Does This Tip Still Work?", address: mailer.sender },
     to: [smtp.Mailbox { name: "", address }],
@@ -98,6 +105,14 @@ fn send(mailer: Mailer, site_url: Href, notice: Notice) {
   }
 
   with mail.Transport = mailer.relay { jobs.require_sent(mail.try_send("", message)) }
+  :sent
+}
+
+// A mail that was never sent is no reason to keep quiet about the next death.
+fn settle(edit db: State, edit _tx: Tx, notice: Notice, delivery: Delivery) {
+  if delivery is :dropped {
+    db.forget_mailing(notice.member_id, notice.tip_id, notice.death)
+  }
 }
 
 fn letter(site_url: Href, notice: Notice, title: Str) -> Text {

@@ -12,9 +12,9 @@ pub fn review(edit db: State, edit tx: Tx, tip_id: Str) {
   spec has_just_died = (old db).is_dead(tip_id) and not record.is_dead
   claim db.knows_of(tip_id) and db.death_count(tip_id) == record.count + Int(has_just_died)
   claim warning_mail.queue.calls.size == Int(has_just_died)
-  claim before warning_mail.queue(current, _, id, since, earlier) {
+  claim before warning_mail.queue(current, _, id, since) {
     id == tip_id
-      and earlier == record
+      and current.death_count(tip_id) == record.count + 1
       and (old db).verdict_on(tip_id) == :dead(since.day_number())
       and every member_id: Text {
         identical(current.list_of(member_id), (old db).list_of(member_id))
@@ -25,8 +25,8 @@ pub fn review(edit db: State, edit tx: Tx, tip_id: Str) {
   match db.verdict_on(tip_id) {
     :dead(since) => if not known.is_dead {
       proof time.date_round_trip_from_day(since)
-      db.set_deaths(tip_id, Deaths { is_dead: true, count: known.count + 1, latest_at: tx.now })
-      warning_mail.queue(db, edit tx, tip_id, time.Date.from_day_number(since), known)
+      db.set_deaths(tip_id, Deaths { is_dead: true, count: known.count + 1 })
+      warning_mail.queue(edit db, edit tx, tip_id, time.Date.from_day_number(since))
     }
     else => if known.is_dead { db.set_deaths(tip_id, Deaths { ..known, is_dead: false }) }
   }

@@ -6,6 +6,7 @@ import ./main { play }
 import ./people { id_of }
 import ./reports
 import ./saved
+import ./strikes
 import ./takedowns { put_back_as, take_down_as }
 import ./warnings { Brink, on_the_brink }
 
@@ -132,6 +133,34 @@ test "a mail that was held up is dropped if the tip is no longer saved" with sce
     scenarios.set_peer("smtp", :ok)
     wait(15m)
     expect mails_since(since) == Int(is_still_saved)
+  })
+}
+
+test "a mail that was held up isn't sent if the tip has come back, until it dies again"
+    with scenarios {
+  play(() => {
+    (brink, since) = (on_the_brink(), checkpoint())
+    scenarios.set_peer("smtp", :down)
+    signed_in("admin").send(Server.strikes.strike(brink.kill_tip(), "False"))
+    scenarios.set_peer("smtp", :ok)
+    wait(15m)
+    expect mails_since(since) == 0
+    reports.reported(brink.cy, brink.tip, "2027-02-06", :failed)
+    expect mails_since(since) == 1
+  })
+}
+
+test "a mail that was held up goes once, with the date that the page gives by then" with scenarios {
+  play(() => {
+    (brink, since) = (on_the_brink(), checkpoint())
+    scenarios.set_peer("smtp", :down)
+    if each(false, true) { kill_and_revive(brink) }
+    brink.kill_tip()
+    reports.reported(brink.bo, brink.tip, "2027-01-10", :failed)
+    scenarios.set_peer("smtp", :ok)
+    wait(15m)
+    expect mails_since(since) == 1
+    expect last_as_reply(since.outgoing_calls("MAIL")).contains("stopped working on 2027-01-10")
   })
 }
 

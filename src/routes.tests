@@ -4,7 +4,7 @@
 import calls { ExportCall, Seen }
 import random
 import time
-import server/scenarios { TestClient, checkpoint, kill, start, wait }
+import server/scenarios { Checkpoint, TestClient, checkpoint, kill, start, wait }
 import ../share/statuses { Status }
 import ./account { joined, signed_in }
 import ./main { play }
@@ -51,6 +51,10 @@ fn ModelTip.is_dead(self) -> Bool {
     and [0, 1, 2].all(who => turn_of(counted.filter(it => it.member != who)) is not none)
 }
 
+fn ModelTip.warns(self, who: Int) -> Bool {
+  @is_dead() and not @is_down and @savers.get(who) == true
+}
+
 // How many members' latest recent trip worked, and how many failed.
 fn ModelTip.recent(self, today: Int) -> (Int, Int) {
   counted = @counted()
@@ -80,6 +84,8 @@ type World {
   tips: List<ModelTip>,
   wants_mail: List<Bool> = [true, true, true],
   today: Int = 0,
+  is_relay_down: Bool = false,
+  unsent: Set<(Who, Which)> = Set(),
 }
 
 fn date_of(day: Int) -> time.Date {
@@ -93,13 +99,14 @@ fn goes_through<T: Owned>(member: TestClient, call: ExportCall<T>) -> Bool {
 }
 
 // Takes a step at random on both the server and the model. Failures are likelier than successes,
-// and are often undone, so that tips die and come back.
+// and are often undone, so that tips die and come back. The last kinds of step wait for the relay
+// to be up, since their mail would depend on just when a job was tried again.
 fn World.step(edit self, edit rng: random.Rng, which: Which) {
   who = Who.of(rng.below(3)) else never
   member = copy @members[who]
   edit tip = @tips[which]
   at = rng.below(max(tip.reports.size, 1))
-  match rng.below(20) {
+  match rng.below(if @is_relay_down { 17 } else { 20 }) {
     0..=5 => {
       (day, worked) = (travel_days[rng.below(travel_days.size)], rng.below(3) == 0)
       filing = reports.filing(tip.id, "{date_of(day)}", if worked { :worked } else { :failed })
@@ -167,20 +174,37 @@ fn World.step(edit self, edit rng: random.Rng, which: Which) {
 
 const by_admin = some(ShownRuling { by: "Admin", reason: "False" })
 
-// Returns the members who are owed mail about it. Only a mail that they were really sent can
-// excuse another.
-fn World.record_death(edit self, which: Which) -> List<Int> {
+// Only a mail that a saver was really sent can excuse another.
+fn World.record_death(edit self, which: Which) {
   edit tip = @tips[which]
-  owed = [0, 1, 2].filter(who => {
-    tip.savers.has(who)
-      and @wants_mail[who]
-      and not tip.is_down
-      and not (tip.mailed_on.get(who) is some(day) and @today - day < 30)
-  })
+  for who in tip.savers.keys() {
+    tip.savers[who] = true
+    if tip.mailed_on.get(who) is some(day) and @today - day < 30 { continue }
+    @unsent.add((Who.of(who) else never, which))
+  }
+}
 
-  for who in tip.savers.keys() { tip.savers[who] = true }
-  for who in owed { tip.mailed_on[who] = @today }
-  owed
+// A mail only goes out if it says what that member's page does at the time.
+fn World.check_mail(edit self, since: Checkpoint) {
+  for who, name in names {
+    var expected = List<Text>()
+    for (_, which) in @unsent.keys().filter(it => it.0 == who) {
+      edit tip = @tips[which]
+      if not (@wants_mail[who] and tip.warns(who)) { continue }
+      tip.mailed_on[who] = @today
+      expected.push("{titles[which]} {date_of(turn_of(tip.counted()) else never)}")
+    }
+
+    mails = since.outgoing_calls("MAIL {name}@example.com")
+    expect mails.map(mail => title_and_date(mail.body)).sorted() == expected.sorted()
+  }
+
+  @unsent = Set()
+}
+
+fn title_and_date(letter: Str) -> Text {
+  date = letter.cut_text("stopped working on ").1 else ""
+  "{letter.lines()[0]} {date.cut('.').0}"
 }
 
 fn World.check_screens(self) {
@@ -202,10 +226,7 @@ fn World.check_screens(self) {
       == mine.map(tip => (tip.id, tip.is_dead())).sorted()
     expect listed.taken_down.size == @tips.count(tip => tip.is_down and tip.savers.has(who))
     expect member.send(Server.warnings.list()).map(it => it.tip_id).sorted()
-      == mine
-        .filter(tip => tip.is_dead() and tip.savers.get(who) == true)
-        .map(tip => tip.id)
-        .sorted()
+      == mine.filter(tip => tip.warns(who)).map(tip => tip.id).sorted()
   }
 }
 
@@ -223,22 +244,25 @@ test "the verdicts, the ranking, the warnings and the mail agree with a plain mo
       }
     }
 
-    for _ in 0..60 {
-      which: Which = if rng.below(4) == 0 { 1 } else { 0 }
-      (was_dead, since) = (world.tips[which].is_dead(), checkpoint())
-      world.step(edit rng, which)
-      owed = if world.tips[which].is_dead() and not was_dead {
-        world.record_death(which)
-      } else {
-        []
+    for round in 0..60 {
+      since = checkpoint()
+      world.is_relay_down = round % 6 == 5
+      if world.is_relay_down { scenarios.set_peer("smtp", :down, optional: true) }
+      for _ in 0..if world.is_relay_down { 6 } else { 1 } {
+        which: Which = if rng.below(4) == 0 { 1 } else { 0 }
+        was_dead = world.tips[which].is_dead()
+        world.step(edit rng, which)
+        if world.tips[which].is_dead() and not was_dead { world.record_death(which) }
+        wait(5s)
+        world.check_screens()
       }
 
-      wait(5s)
-      for who, name in names {
-        expect since.outgoing_calls("MAIL {name}@example.com").size == Int(owed.has(who))
+      if world.is_relay_down {
+        scenarios.set_peer("smtp", :ok)
+        wait(15m)
       }
 
-      world.check_screens()
+      world.check_mail(since)
     }
   })
 }

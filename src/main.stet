@@ -24,7 +24,7 @@ claim never uses private_rows.read_as except [access.saved_list, access.save_to_
 claim never uses access.save_to_mail_about except [warning_mail.queue, warning_mail.send_queued]
 claim never uses state.State.stored_list except [access.saved_list, access.save_to_mail_about]
 claim never uses state.State.members_with_lists except [warning_mail.queue]
-claim never uses state.State.last_mailing except [warning_mail.queue]
+claim never uses state.State.last_mailing except [warning_mail.queue, warning_mail.send_queued]
 
 // Flags are only read by the functions whose claims say who may see them.
 claim never uses state.State.has_flag except [access.has_flagged]

@@ -1,7 +1,6 @@
 // Mails the members who saved a tip when it dies, since they may not visit before they next fly.
 import json { Json }
 import smtp
-import time
 import server/backend { Tx }
 import server/jobs
 import server/mail
@@ -9,9 +8,15 @@ import ./access
 import ./mail_settings { Mailer }
 import ./rows { Mailing }
 import ./state { database, State }
+import ./warnings { Warning }
 
-data Notice { member_id: Text, tip_id: Text, since: time.Date, death: Int = 0 }
-Notice is Json { is_saved = true }
+// A job says which death it's about, and what to say of that is looked up when it's sent.
+data Notice { member_id: Text, tip_id: Text, death: Int = 0 }
+
+Notice is Json {
+  is_saved = true
+  removed = ["since"]
+}
 
 data Notices {}
 
@@ -24,59 +29,63 @@ Notices is jobs.Queue {
 const quiet_time = 24h * 30
 
 // The jobs are saved with the change that killed the tip, so a crash can't lose them.
-pub fn queue(edit db: State, edit tx: Tx, tip_id: Str, since: time.Date) {
-  spec death = (old db).death_count(tip_id)
-  claim before add_job(_, notice) {
-    is_owed_mail(old db, notice.member_id, tip_id, old tx.now)
-      and notice == Notice { member_id: notice.member_id, tip_id, since, death }
+pub fn queue(edit db: State, edit tx: Tx, tip_id: Str) {
+  claim before add_job(_, _, member_id, id) {
+    id == tip_id and is_owed_mail(old db, member_id, tip_id, old tx.now)
   }
 
   claim every member_id: Text {
-    add_job(_, Notice { member_id, tip_id, since, death }).calls.size
+    add_job(_, _, member_id, tip_id).calls.size
       == Int(is_owed_mail(old db, member_id, tip_id, old tx.now))
   }
 
-  mailing = Mailing { death: db.deaths_of(tip_id).count, at: tx.now }
-  owed = recipients(db, tip_id, tx.now)
+  owed = recipients(db, db.members_with_lists(), tip_id, tx.now)
   for done, member_id in owed {
     invariant every id: Text {
-      add_job(_, Notice { member_id: id, tip_id, since, death }).calls.size
-        == Int(owed[..done].has(id))
+      add_job(_, _, id, tip_id).calls.size == Int(owed[..done].has(id))
     }
 
-    db.put_mailing(member_id, tip_id, mailing)
-    add_job(edit tx, Notice { member_id, tip_id, since, death: mailing.death })
+    add_job(edit db, edit tx, member_id, tip_id)
   }
 }
 
-// This is a function of its own so that `queue`'s claims can read each notice.
-fn add_job(edit tx: Tx, notice: Notice) {
+fn add_job(edit db: State, edit tx: Tx, member_id: Str, tip_id: Str) {
   claim jobs.Queue.add.calls.size == 1
 
-  Notices {}.add(edit tx, notice.tip_id, notice)
+  death = db.deaths_of(tip_id).count
+  db.put_mailing(member_id, tip_id, Mailing { death, at: tx.now })
+  Notices {}.add(edit tx, tip_id, Notice { member_id, tip_id, death })
 }
 
-fn recipients(db: State, tip_id: Str, now: Moment) -> List<Text> {
+// Returns those of the members who are owed mail. It works out the verdict once for all of them.
+fn recipients(db: State, member_ids: [Text], tip_id: Str, now: Moment) -> List<Text> {
   claim every member_id: Text {
-    result.has(member_id) == is_owed_mail(db, member_id, tip_id, now)
+    result.has(member_id)
+      == (member_ids.has(member_id) and is_owed_mail(db, member_id, tip_id, now))
   }
 
-  claim result.all_distinct(member_id => member_id)
+  claim if member_ids.all_distinct(id => id) { result.all_distinct(id => id) }
 
-  db.members_with_lists().filter(member_id => {
+  if access.tip_on_board(db, tip_id) is none or db.verdict_on(tip_id) is not :dead(_) { return [] }
+  death = db.deaths_of(tip_id).count
+  member_ids.filter(member_id => {
     save = access.save_to_mail_about(db, member_id, tip_id) else return false
+    if save.deaths_seen == death { return false }
     last = db.last_mailing(member_id, tip_id) else return true
     save.deaths_seen >= last.death or now - last.at >= quiet_time
   })
 }
 
-// A saver who wants mail gets it, unless they were mailed in the last 30 days about a death that
-// they still haven't dismissed.
+spec fn wants_warning(db: State, member_id: Str, tip_id: Str) -> Bool {
+  db.list_of(member_id)?.wants_mail == true and warnings.is_due(db, member_id, tip_id)
+}
+
+// A saver who wants mail gets their warning, unless they were mailed in the last 30 days about a
+// death that they still haven't dismissed.
 spec fn is_owed_mail(db: State, member_id: Str, tip_id: Str, now: Moment) -> Bool {
-  db.list_of(member_id) is some(list)
-    and list.wants_mail
-    and list.tips.get(tip_id) is some(save)
+  wants_warning(db, member_id, tip_id)
     and not (db.mailing_of(member_id, tip_id) is some(last)
+      and db.save_of(member_id, tip_id) is some(save)
       and save.deaths_seen < last.death
       and now - last.at < 720h)
 }
@@ -87,21 +96,33 @@ pub fn send_queued() {
   Notices {}.run(database, :one_peer, job => send(mailer, site_url, job.value), settle)
 }
 
-type Delivery = sent | dropped
+// Returns none if the member's page no longer warns of that death, or they no longer want mail.
+fn warning_to_send(db: State, notice: Notice) -> Warning? {
+  claim (result is not none)
+    == (wants_warning(db, notice.member_id, notice.tip_id)
+      and db.death_count(notice.tip_id) == notice.death)
+  claim if result is some(warning) {
+    warning.tip_id == notice.tip_id and warning.is_true_of(db, notice.member_id)
+  }
 
-// If this fails, it's called again later, by when the member may no longer want the mail.
+  save = try access.save_to_mail_about(db, notice.member_id, notice.tip_id)
+  warning = try warnings.warning_for(db, notice.tip_id, save)
+  if warning.death == notice.death { warning } else { none }
+}
+
+type Delivery = sent | outdated | undeliverable
+
+// If this fails, it's called again later, by when the tip may have come back.
 fn send(mailer: Mailer, site_url: Href, notice: Notice) -> Delivery {
-  db = database.state()
-  if access.save_to_mail_about(db, notice.member_id, notice.tip_id) is none { return :dropped }
-  member = database.members().get(notice.member_id) else return :dropped
-  if member.disabled { return :dropped }
-  address = smtp.Address.parse_international(member.name) else return :dropped
-  tip = access.tip_on_board(db, notice.tip_id) else return :dropped
+  warning = warning_to_send(database.state(), notice) else return :outdated
+  member = database.members().get(notice.member_id) else return :undeliverable
+  if member.disabled { return :undeliverable }
+  address = smtp.Address.parse_international(member.name) else return :undeliverable
   message = smtp.Mail {
     sender: smtp.Mailbox { name: "Does This Tip Still Work?", address: mailer.sender },
     to: [smtp.Mailbox { name: "", address }],
     subject: "A tip that you saved has stopped working",
-    text: letter(site_url, notice, tip.wording.title),
+    text: letter(site_url, warning),
   }
 
   with mail.Transport = mailer.relay { jobs.require_sent(mail.try_send("", message)) }
@@ -109,19 +130,24 @@ fn send(mailer: Mailer, site_url: Href, notice: Notice) -> Delivery {
 }
 
 // A mail that was never sent is no reason to keep quiet about the next death.
-fn settle(edit db: State, edit _tx: Tx, notice: Notice, delivery: Delivery) {
-  if delivery is :dropped {
-    db.forget_mailing(notice.member_id, notice.tip_id, notice.death)
+fn settle(edit db: State, edit tx: Tx, notice: Notice, delivery: Delivery) {
+  if delivery is :sent { return }
+  Notice { member_id, tip_id, death } = notice
+  db.forget_mailing(member_id, tip_id, death)
+
+  // The tip may have died again while this job's record was holding back another mail.
+  if delivery is :outdated and not recipients(db, [member_id], tip_id, tx.now).is_empty() {
+    add_job(edit db, edit tx, member_id, tip_id)
   }
 }
 
-fn letter(site_url: Href, notice: Notice, title: Str) -> Text {
-  tip_link: Href = "{site_url}/tips/{notice.tip_id}"
+fn letter(site_url: Href, warning: Warning) -> Text {
+  tip_link: Href = "{site_url}/tips/{warning.tip_id}"
   settings_link: Href = "{site_url}/account"
   """
-    {title}
+    {warning.title}
 
-    Members' reports say that this stopped working on {notice.since}. Before you count on it, see the latest at {tip_link}
+    Members' reports say that this stopped working on {warning.since}. Before you count on it, see the latest at {tip_link}
 
     You can turn these emails off at {settings_link}
 

@@ -15,7 +15,12 @@ fn mails_since(since: Checkpoint, prefix: Str = "MAIL ann@example.com") -> Int {
   since.outgoing_calls(prefix).size
 }
 
-fn kill_and_revive(brink: Brink) { brink.cy.send(Server.reports.withdraw(brink.kill_tip())) }
+// The tip stays dead for long enough that its mail can go out.
+fn kill_and_revive(brink: Brink) {
+  fatal = brink.kill_tip()
+  wait(5s)
+  brink.cy.send(Server.reports.withdraw(fatal))
+}
 
 test "only those who saved a tip are mailed when it dies, with its date and a link" with scenarios {
   play(() => {

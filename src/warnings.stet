@@ -2,7 +2,7 @@
 import time
 import server/backend { Tx, User }
 import ./access
-import ./rows { Deaths }
+import ./rows { Deaths, Save }
 import ./state { State }
 import ./warning_mail
 
@@ -12,24 +12,17 @@ pub fn review(edit db: State, edit tx: Tx, tip_id: Str) {
   spec has_just_died = (old db).is_dead(tip_id) and not record.is_dead
   claim db.knows_of(tip_id) and db.death_count(tip_id) == record.count + Int(has_just_died)
   claim warning_mail.queue.calls.size == Int(has_just_died)
-  claim before warning_mail.queue(current, _, id, since) {
-    id == tip_id
-      and current.death_count(tip_id) == record.count + 1
-      and (old db).verdict_on(tip_id) == :dead(since.day_number())
-      and every member_id: Text {
-        identical(current.list_of(member_id), (old db).list_of(member_id))
-      }
+  claim before warning_mail.queue(current, _, id) {
+    id == tip_id and current.death_count(tip_id) == record.count + 1 and every member_id: Text {
+      identical(current.list_of(member_id), (old db).list_of(member_id))
+    }
   }
 
   known = db.deaths_of(tip_id)
-  match db.verdict_on(tip_id) {
-    :dead(since) => if not known.is_dead {
-      proof time.date_round_trip_from_day(since)
-      db.set_deaths(tip_id, Deaths { is_dead: true, count: known.count + 1 })
-      warning_mail.queue(edit db, edit tx, tip_id, time.Date.from_day_number(since))
-    }
-    else => if known.is_dead { db.set_deaths(tip_id, Deaths { ..known, is_dead: false }) }
-  }
+  is_dead = db.verdict_on(tip_id) is :dead(_)
+  if is_dead == known.is_dead { return }
+  db.set_deaths(tip_id, Deaths { is_dead, count: known.count + Int(is_dead) })
+  if is_dead { warning_mail.queue(edit db, edit tx, tip_id) }
 }
 
 // `death` is 1 the first time that the tip dies, 2 if it comes back and dies again, and so on.
@@ -50,21 +43,33 @@ export query list(user: User, db: State) -> List<Warning> {
       if is_due(db, user.id, id) and not _rest.has(id) { warnings.any(it => it.tip_id == id) }
     }
 
-    death = db.deaths_of(tip_id).count
-    if death == save.deaths_seen { continue }
-    :dead(since) = db.verdict_on(tip_id) else continue
-    title = access.tip_on_board(db, tip_id)?.wording.title else continue
-    warnings.push(Warning { tip_id, title, since: time.Date.from_day_number(since), death })
+    if warning_for(db, tip_id, save) is some(warning) { warnings.push(warning) }
   }
 
   warnings
 }
 
-spec fn is_due(db: State, member_id: Str, tip_id: Str) -> Bool {
+// The page and the mail both come from this, so that they can't disagree.
+pub fn warning_for(db: State, tip_id: Str, save: Save) -> Warning? {
+  claim every member_id: Text {
+    if db.save_of(member_id, tip_id) == save {
+      (result is not none) == is_due(db, member_id, tip_id)
+        and if result is some(it) { it.tip_id == tip_id and it.is_true_of(db, member_id) }
+    }
+  }
+
+  death = db.deaths_of(tip_id).count
+  if death == save.deaths_seen { return none }
+  :dead(since) = db.verdict_on(tip_id) else return none
+  title = try access.tip_on_board(db, tip_id)?.wording.title
+  Warning { tip_id, title, since: time.Date.from_day_number(since), death }
+}
+
+pub spec fn is_due(db: State, member_id: Str, tip_id: Str) -> Bool {
   db.has_news_for(member_id, tip_id) and db.is_dead(tip_id) and db.is_on_board(tip_id)
 }
 
-spec fn Warning.is_true_of(self, db: State, member_id: Str) -> Bool {
+pub spec fn Warning.is_true_of(self, db: State, member_id: Str) -> Bool {
   is_due(db, member_id, @tip_id)
     and @death == db.death_count(@tip_id)
     and db.verdict_on(@tip_id) == :dead(@since.day_number())

@@ -169,6 +169,25 @@ test "a mail that was held up goes once, with the date that the page gives by th
   })
 }
 
+test "a tip that died while it was down is mailed about when it's put back, and only once"
+    with scenarios {
+  play(() => {
+    (brink, admin, since) = (on_the_brink(), signed_in("admin"), checkpoint())
+    false_success = reports.reported(brink.bo, brink.tip, "2027-02-20", :worked)
+    brink.kill_tip()
+    take_down_as(admin, brink.tip)
+    admin.send(Server.strikes.strike(false_success, "False"))
+    expect mails_since(since) == 0
+    put_back_as(admin, brink.tip)
+    expect mails_since(since) == 1
+
+    take_down_as(admin, brink.tip)
+    wait(each(1m, 24h * 31))
+    put_back_as(signed_in("admin"), brink.tip)
+    expect mails_since(since) == 1
+  })
+}
+
 test "a member who saves a tip just as it dies is both warned and mailed, or neither"
     with scenarios {
   play(() => {

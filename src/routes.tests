@@ -27,8 +27,9 @@ data ModelTip {
   id: Text,
   reports: List<ModelReport> = [],
   is_down: Bool = false,
-  savers: Map<Int, Bool> = Map(),    // Whether each has a death that they haven't dismissed.
-  mailed_on: Map<Int, Int> = Map(),  // The day of each saver's last mail, until they dismiss it.
+  savers: Map<Int, Bool> = Map(),      // Whether each has a death that they haven't dismissed.
+  mailed_on: Map<Int, Int> = Map(),    // The day of each saver's last mail, until they dismiss it.
+  mailed_of_latest: Set<Int> = Set(),  // The savers who've been mailed about its latest death.
 }
 
 fn turn_of(reports: [ModelReport]) -> Int? {
@@ -106,7 +107,7 @@ fn World.step(edit self, edit rng: random.Rng, which: Which) {
   member = copy @members[who]
   edit tip = @tips[which]
   at = rng.below(max(tip.reports.size, 1))
-  match rng.below(if @is_relay_down { 17 } else { 20 }) {
+  match rng.below(if @is_relay_down { 18 } else { 20 }) {
     0..=5 => {
       (day, worked) = (travel_days[rng.below(travel_days.size)], rng.below(3) == 0)
       filing = reports.filing(tip.id, "{date_of(day)}", if worked { :worked } else { :failed })
@@ -174,11 +175,17 @@ fn World.step(edit self, edit rng: random.Rng, which: Which) {
 
 const by_admin = some(ShownRuling { by: "Admin", reason: "False" })
 
-// Only a mail that a saver was really sent can excuse another.
-fn World.record_death(edit self, which: Which) {
+// Whatever brought a warning to a saver's page, they're owed mail about it. Only a mail that they
+// were really sent can excuse that.
+fn World.review(edit self, which: Which, before: ModelTip) {
   edit tip = @tips[which]
+  if tip.is_dead() and not before.is_dead() {
+    for who in tip.savers.keys() { tip.savers[who] = true }
+    tip.mailed_of_latest = Set()
+  }
+
   for who in tip.savers.keys() {
-    tip.savers[who] = true
+    if before.warns(who) or not tip.warns(who) or tip.mailed_of_latest.has(who) { continue }
     if tip.mailed_on.get(who) is some(day) and @today - day < 30 { continue }
     @unsent.add((Who.of(who) else never, which))
   }
@@ -192,6 +199,7 @@ fn World.check_mail(edit self, since: Checkpoint) {
       edit tip = @tips[which]
       if not (@wants_mail[who] and tip.warns(who)) { continue }
       tip.mailed_on[who] = @today
+      tip.mailed_of_latest.add(who)
       expected.push("{titles[which]} {date_of(turn_of(tip.counted()) else never)}")
     }
 
@@ -250,9 +258,9 @@ test "the verdicts, the ranking, the warnings and the mail agree with a plain mo
       if world.is_relay_down { scenarios.set_peer("smtp", :down, optional: true) }
       for _ in 0..if world.is_relay_down { 6 } else { 1 } {
         which: Which = if rng.below(4) == 0 { 1 } else { 0 }
-        was_dead = world.tips[which].is_dead()
+        before = copy world.tips[which]
         world.step(edit rng, which)
-        if world.tips[which].is_dead() and not was_dead { world.record_death(which) }
+        world.review(which, before)
         wait(5s)
         world.check_screens()
       }

@@ -5,7 +5,6 @@
 2. **One member can keep a tip alive.** Every report counts toward the turning point, as the brief says, so many false successes can outweigh a few true failures until a moderator strikes them. Should there be a limit on that too?
 3. **A tip that comes back is slow to recover.** There's only one turning point, so a dead tip stays dead until its later successes match its failures. The page shows its recent successes meanwhile.
 4. **A member is an account with a confirmed email address.** Someone with two addresses counts as two members.
-5. **A tip can die while it's taken down,** if a report is withdrawn, struck or restored. If it's then put back, its savers are warned on the page, but get no mail. Should putting it back mail them?
 
 ## Rules that must always hold
 
@@ -46,6 +45,6 @@
 - **A struck report** stays in the list, crossed out, and is left off the timeline. Only its member and the moderators see its note.
 - **Flags** have no effect on a verdict. They're cleared when the report is struck, withdrawn or allowed to stand.
 - **A warning** shows on the board and the saved list until it's dismissed or the tip comes back, and shows again if the tip dies again. Saving a tip that's already dead brings no warning.
-- **Mail** goes to each saver when a tip dies, unless they've turned it off in Settings or been disabled. Someone who was mailed about that tip in the 30 days before only gets another if they've since dismissed its warning, or saved it anew. A mail that's held up goes only if their page still has the warning, and gives the date that's shown by then.
+- **Mail** goes to each saver when a tip dies, or is put back with a death that they haven't been mailed about, unless they've turned it off in Settings or been disabled. Someone who was mailed about that tip in the 30 days before only gets another if they've since dismissed its warning, or saved it anew. A mail that's held up goes only if their page still has the warning, and gives the date that's shown by then.
 - **A tip that's taken down** keeps its reports, but takes no new ones and causes no warnings. Its author and the moderators can still open it, and those who saved it or reported on it see its title. An author puts back what they took down, and otherwise a moderator who isn't the author does.
 - **A disabled member's** tips stay, and their reports count until they're struck.

@@ -5,6 +5,7 @@ import ./access
 import ./reports { ShownRuling }
 import ./rows { Reason, Ruling, Tip }
 import ./state { State }
+import ./warning_mail
 
 export mutation take_down(
   user: User,
@@ -19,10 +20,21 @@ export mutation take_down(
   db.tips.put(id, Tip { ..saved, takedown: Ruling { by: user.id, reason, at: tx.now } })
 }
 
-export mutation put_back(user: User, edit db: State, id: Text, seen: Seen<ShownRuling?>) {
+// If the tip died while it was down, this is when its savers hear of that.
+export mutation put_back(
+  user: User,
+  edit db: State,
+  edit tx: Tx,
+  id: Text,
+  seen: Seen<ShownRuling?>,
+) {
+  claim if succeeds { warning_mail.queue.calls.size == 1 }
+  claim before warning_mail.queue(current, _, tip_id) { tip_id == id and current.is_on_board(id) }
+
   saved = access.tip(db, user, id, action: :put_back)
   seen.check_unchanged(saved.takedown.map(ruling => ShownRuling(db, ruling)))
   db.tips.put(id, Tip { ..saved, takedown: none })
+  warning_mail.queue(edit db, edit tx, id)
 }
 
 pub data TakenDown { key id: Text, title: Text, ruling: ShownRuling }

@@ -28,7 +28,7 @@ Notices is jobs.Queue {
 // A tip that keeps dying and coming back mustn't fill anyone's inbox.
 const quiet_time = 24h * 30
 
-// The jobs are saved with the change that killed the tip, so a crash can't lose them.
+// Call this in the change that kills a tip or puts it back, so that a crash can't lose the jobs.
 pub fn queue(edit db: State, edit tx: Tx, tip_id: Str) {
   claim before add_job(_, _, member_id, id) {
     id == tip_id and is_owed_mail(old db, member_id, tip_id, old tx.now)
@@ -72,7 +72,7 @@ fn recipients(db: State, member_ids: [Text], tip_id: Str, now: Moment) -> List<T
     save = access.save_to_mail_about(db, member_id, tip_id) else return false
     if save.deaths_seen == death { return false }
     last = db.last_mailing(member_id, tip_id) else return true
-    save.deaths_seen >= last.death or now - last.at >= quiet_time
+    last.death != death and (save.deaths_seen >= last.death or now - last.at >= quiet_time)
   })
 }
 
@@ -80,14 +80,14 @@ spec fn wants_warning(db: State, member_id: Str, tip_id: Str) -> Bool {
   db.list_of(member_id)?.wants_mail == true and warnings.is_due(db, member_id, tip_id)
 }
 
-// A saver who wants mail gets their warning, unless they were mailed in the last 30 days about a
-// death that they still haven't dismissed.
+// A saver who wants mail gets their warning, unless they've been mailed about this death, or in the
+// last 30 days about one that they still haven't dismissed.
 spec fn is_owed_mail(db: State, member_id: Str, tip_id: Str, now: Moment) -> Bool {
   wants_warning(db, member_id, tip_id)
     and not (db.mailing_of(member_id, tip_id) is some(last)
       and db.save_of(member_id, tip_id) is some(save)
-      and save.deaths_seen < last.death
-      and now - last.at < 720h)
+      and (last.death == db.death_count(tip_id)
+        or (save.deaths_seen < last.death and now - last.at < 720h)))
 }
 
 // Runs until the server stops. account_mail logs what's wrong with the settings.
@@ -135,7 +135,8 @@ fn settle(edit db: State, edit tx: Tx, notice: Notice, delivery: Delivery) {
   Notice { member_id, tip_id, death } = notice
   db.forget_mailing(member_id, tip_id, death)
 
-  // The tip may have died again while this job's record was holding back another mail.
+  // The tip may have died again, or been put back, while this job's record was holding back another
+  // mail.
   if delivery is :outdated and not recipients(db, [member_id], tip_id, tx.now).is_empty() {
     add_job(edit db, edit tx, member_id, tip_id)
   }

@@ -26,6 +26,10 @@ claim never uses state.State.stored_list except [access.saved_list, access.save_
 claim never uses state.State.members_with_lists except [warning_mail.queue]
 claim never uses state.State.last_mailing except [warning_mail.queue, warning_mail.send_queued]
 
+// Only the code that mails warnings can record a mail, or forget one.
+claim never uses state.State.put_mailing except [warning_mail.queue, warning_mail.send_queued]
+claim never uses state.State.forget_mailing except [warning_mail.send_queued]
+
 // Flags are only read by the functions whose claims say who may see them.
 claim never uses state.State.has_flag except [access.has_flagged]
 claim never uses state.State.flagged_ids except [access.flagged_reports]

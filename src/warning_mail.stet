@@ -30,31 +30,37 @@ const quiet_time = 24h * 30
 
 // Call this in the change that kills a tip or puts it back, so that a crash can't lose the jobs.
 pub fn queue(edit db: State, edit tx: Tx, tip_id: Str) {
-  claim before add_job(_, _, member_id, id) {
-    id == tip_id and is_owed_mail(old db, member_id, tip_id, old tx.now)
+  spec latest = (old db).death_count(tip_id)
+  claim before add_job(_, _, notice) {
+    is_owed_mail(old db, notice.member_id, tip_id, old tx.now)
+      and notice.tip_id == tip_id
+      and notice.death == latest
   }
 
   claim every member_id: Text {
-    add_job(_, _, member_id, tip_id).calls.size
+    add_job(_, _, Notice { member_id, tip_id, death: latest }).calls.size
       == Int(is_owed_mail(old db, member_id, tip_id, old tx.now))
   }
 
+  death = db.deaths_of(tip_id).count
   owed = recipients(db, db.members_with_lists(), tip_id, tx.now)
+  prove every id: Text { owed.has(id) == is_owed_mail(old db, id, tip_id, old tx.now) }
   for done, member_id in owed {
     invariant every id: Text {
-      add_job(_, _, id, tip_id).calls.size == Int(owed[..done].has(id))
+      add_job(_, _, Notice { member_id: id, tip_id, death: latest }).calls.size
+        == Int(owed[..done].has(id))
     }
 
-    add_job(edit db, edit tx, member_id, tip_id)
+    add_job(edit db, edit tx, Notice { member_id, tip_id, death })
   }
 }
 
-fn add_job(edit db: State, edit tx: Tx, member_id: Str, tip_id: Str) {
+fn add_job(edit db: State, edit tx: Tx, notice: Notice) {
   claim jobs.Queue.add.calls.size == 1
+  claim db.mailing_of(notice.member_id, notice.tip_id)?.death == notice.death
 
-  death = db.deaths_of(tip_id).count
-  db.put_mailing(member_id, tip_id, Mailing { death, at: tx.now })
-  Notices {}.add(edit tx, tip_id, Notice { member_id, tip_id, death })
+  db.put_mailing(notice.member_id, notice.tip_id, Mailing { death: notice.death, at: tx.now })
+  Notices {}.add(edit tx, notice.tip_id, notice)
 }
 
 // Returns those of the members who are owed mail. It works out the verdict once for all of them.
@@ -114,6 +120,9 @@ type Delivery = sent | outdated | undeliverable
 
 // If this fails, it's called again later, by when the tip may have come back.
 fn send(mailer: Mailer, site_url: Href, notice: Notice) -> Delivery {
+  claim before mail.try_send(_, _) { warning_to_send(_, notice) returned some(_) }
+  claim if succeeds and result is :sent { jobs.require_sent returned _ }
+
   warning = warning_to_send(database.state(), notice) else return :outdated
   member = database.members().get(notice.member_id) else return :undeliverable
   if member.disabled { return :undeliverable }
@@ -138,7 +147,7 @@ fn settle(edit db: State, edit tx: Tx, notice: Notice, delivery: Delivery) {
   // The tip may have died again, or been put back, while this job's record was holding back another
   // mail.
   if delivery is :outdated and not recipients(db, [member_id], tip_id, tx.now).is_empty() {
-    add_job(edit db, edit tx, member_id, tip_id)
+    add_job(edit db, edit tx, Notice { member_id, tip_id, death: db.deaths_of(tip_id).count })
   }
 }
 

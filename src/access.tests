@@ -10,7 +10,7 @@ import ./reports { ShownRuling, reported }
 import ./rows { Wording }
 import ./saved
 import ./strikes
-import ./takedowns
+import ./takedowns { put_back_as, take_down_as }
 import ./tips { posted, worded }
 import ./warnings { on_the_brink }
 
@@ -58,21 +58,24 @@ test "nobody can tell what a member has saved, not even an admin" with scenarios
   })
 }
 
-// Mail is queued in the change that kills a tip, so it could show in that reply, or in a later id.
+// Mail is queued in the change that kills a tip or puts it back, so it could show in that reply, or
+// in a later id.
 test "nobody can tell that a member was warned of a death, and mailed" with scenarios {
   set_time_limit(5m)
   two_worlds.run(play, worlds => {
-    (ann, bo, cy) = (joined("ann"), joined("bo"), joined("cy"))
+    (ann, bo, cy, admin) = (joined("ann"), joined("bo"), joined("cy"), signed_in("admin"))
     tip = posted(bo, "Gate")
     reported(bo, tip, "2027-02-01", :failed)
     _ = worlds.secretly(
       owner: ann,
-      outsiders: [bo, cy, signed_in("admin")],
+      outsiders: [bo, cy, admin],
       () => ann.post_call(Server.saved.set(tip, true)),
     )
 
     reported(cy, tip, "2027-02-05", :failed)
     wait(1m)
+    take_down_as(admin, tip)
+    put_back_as(admin, tip)
     _ = posted(bo, "Desk")
   })
 }

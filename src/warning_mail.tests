@@ -1,3 +1,4 @@
+import calls { Seen }
 import tasks
 import test_tabs
 import server/scenarios { Checkpoint, checkpoint, last_as_reply, wait }
@@ -201,5 +202,29 @@ test "a member who saves a tip just as it dies is both warned and mailed, or nei
     expect mails_since(since, "MAIL bo@example.com") == brink.bo.send(Server.warnings.list()).size
     expect mails_since(since) == 1 and brink.ann.send(Server.warnings.list()).size == 1
     expect brink.bo.send(Server.saved.list()).cards[0].summary.status is :dead
+  })
+}
+
+test "a tip that comes and goes while its jobs are running is mailed about just once"
+    with scenarios {
+  play(() => {
+    (brink, admin, since) = (on_the_brink(), signed_in("admin"), checkpoint())
+    success = reports.reported(brink.bo, brink.tip, "2027-02-20", :worked)
+    brink.kill_tip()
+    strike = Server.strikes.strike(success, "False")
+    _ = simulate(only: [], () => tasks.map_index(2, i => if i == 0 {
+      admin.send(strike)
+      admin.send(Server.strikes.restore(success, Seen.of(some(reports.ShownRuling {
+        by: "Admin",
+        reason: "False",
+      }))))
+
+      admin.send(strike)
+    } else {
+      take_down_as(admin, brink.tip)
+      put_back_as(admin, brink.tip)
+    }))
+
+    expect mails_since(since) == 1
   })
 }

@@ -96,6 +96,23 @@ test "the timeline puts each trip at its date, and shows how every date fits"
   })
 }
 
+test "the keyboard can find out how every other date fits" with scenarios, test_tabs {
+  play(() => {
+    ann = joined("ann")
+    tip = posted(ann, "Ask at the gate")
+    for date in ["2026-05-05", "2026-07-14"] { reported(ann, tip, date, :worked) }
+    reported(ann, tip, "2026-10-02", :failed)
+
+    tab = ann.open_tab("/tips/{tip}")
+    tab.click("Why this date?")
+    expect tab.is_visible("Stopping on Oct 2, 2026 leaves 0 reports on the wrong side.")
+    tab.press_in("Try another date", "right")
+    expect tab.is_visible("Not stopping at all leaves 1 report on the wrong side.")
+    tab.press_in("Try another date", "home")
+    expect tab.is_visible("Stopping on May 5, 2026 leaves 2 reports on the wrong side.")
+  })
+}
+
 test "a report for tomorrow, or for the same day again, is explained" with scenarios, test_tabs {
   play(() => {
     ann = joined("ann")

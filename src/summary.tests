@@ -4,6 +4,7 @@ import server/scenarios { becomes_true, wait }
 import ./account { joined }
 import ./main { play }
 import ./reports { reported, reports_on }
+import ./saved
 import ./tips { posted }
 
 pub fn report_by_form(tab: BrowserTab, date: Str, outcome: Str) {
@@ -110,6 +111,19 @@ test "the keyboard can find out how every other date fits" with scenarios, test_
     expect tab.is_visible("Not stopping at all leaves 1 report on the wrong side.")
     tab.press_in("Try another date", "home")
     expect tab.is_visible("Stopping on May 5, 2026 leaves 2 reports on the wrong side.")
+  })
+}
+
+// A dot only repeats its row in the list, and the bars have a slider.
+test "no screen has a tooltip that the keyboard can't reach" with scenarios, test_tabs {
+  play(() => {
+    ann = joined("ann")
+    tip = posted(ann, "Ask at the gate")
+    reported(ann, tip, "2027-01-10", :worked)
+    ann.send(Server.saved.set(tip, true))
+    tab = ann.open_tab(each("/", "/saved", "/logbook?show=tips", "/tips/{tip}"))
+    expect tab.count(css("[data-tip]")) > 0
+    expect tab.count(css("[data-tip]:not(a, button, [tabindex], .dot, .step)")) == 0
   })
 }
 

@@ -21,7 +21,8 @@ svg { display: block }
 .fit p { max-width: 46rem; margin-block: 0.25rem 0.75rem; color: var(--muted-foreground) }
 .fit strong { color: var(--foreground) }
 .step { color: color-mix(in srgb, var(--muted-foreground) 30%, var(--card)); fill: currentColor; stroke: currentColor }
-.step:hover { color: var(--muted-foreground) }
+.try { display: flex; flex-wrap: wrap; align-items: end; gap: 0.25rem 1rem; margin-top: 0.75rem }
+.step:hover, .step.tried { color: var(--muted-foreground) }
 .step.best { color: var(--tone) }
 
 @media (width < 40rem) {

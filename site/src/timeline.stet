@@ -109,6 +109,11 @@ view Mark(dot: Dot, y: Int, turn: Date?) {
 
 view Fit(steps: [Step], turn: Date?) {
   live most = max(steps.map(step => step.wrong).max() else 0, 1)
+  live best_at = steps.find_where(step => step.through == turn) else 0
+  var moved_to: Int? = none
+
+  // A report may have been withdrawn since the slider was moved.
+  live tried_at = min(@moved_to else @best_at, steps.size - 1)
 
   <details class="fit">
     <summary>
@@ -131,6 +136,7 @@ view Fit(steps: [Step], turn: Date?) {
         <rect
           class="step"
           class.best={step.through == turn}
+          class.tried={i == @tried_at}
           x={percent(step.left)}
           width={percent(step.right - step.left)}
           y={fit_height - height}
@@ -139,6 +145,21 @@ view Fit(steps: [Step], turn: Date?) {
         />
       }
     </svg>
+    <div class="try">
+      <label>
+        "Try another date"
+        <input
+          type="range"
+          min="0"
+          max={steps.size - 1}
+          value={@tried_at}
+          on.input={@moved_to = value}
+        />
+      </label>
+      <output>
+        if @tried_at != @best_at { {describe(steps[@tried_at])} }
+      </output>
+    </div>
   </details>
 }
 

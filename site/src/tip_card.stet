@@ -40,7 +40,14 @@ view Months(months: [Tally]) {
   live most = max(months.map(month => max(month.worked, month.failed)).max() else 0, 3)
   live label = "Last {months.size} months: {months.sum(it => it.worked)} worked, {months.sum(it => it.failed)} failed"
 
-  <svg class="months" viewBox="0 0 96 40" role="img" aria-label={@label} data-tip={@label} tabindex="0">
+  <svg
+    class="months"
+    viewBox="0 0 96 40"
+    role="img"
+    aria-label={@label}
+    data-tip={@label}
+    tabindex="0"
+  >
     <line x1="0" x2="96" y1="20" y2="20"/>
     for i, month in months key i {
       (up, down) = ((month.worked * 18).ceil_div(@most), (month.failed * 18).ceil_div(@most))

@@ -170,6 +170,18 @@ test "a mail that was held up goes once, with the date that the page gives by th
   })
 }
 
+test "a mail outlasts a relay that's down for weeks" with scenarios {
+  play(() => {
+    (brink, since) = (on_the_brink(), checkpoint())
+    scenarios.set_peer("smtp", :down)
+    brink.kill_tip()
+    for _ in 0..29 { wait(24h) }
+    scenarios.set_peer("smtp", :ok)
+    wait(15m)
+    expect mails_since(since) == 1
+  })
+}
+
 test "a tip that died while it was down is mailed about when it's put back, and only once"
     with scenarios {
   play(() => {

@@ -2,9 +2,14 @@
 
 ## Open questions
 1. **What does "one member's reports alone" cover?** Asking only for failures from two members would let one person kill any tip that had ever failed for someone else, by adding failures around that one. So we ask for more: see rule 3. A tip that has a turning point but doesn't meet it is shown as "In doubt", and nobody is warned of it.
-2. **One member can keep a tip alive.** Every report counts toward the turning point, as the brief says, so many false successes can outweigh a few true failures until a moderator strikes them. Should there be a limit on that too?
+2. **One member can keep a tip alive, or bring it back.** Every report counts toward the turning point, as the brief says. So if two members have failed, two later successes from anyone, even the author, make the tip "Working" and clear its warnings until a moderator strikes them. Should a dead tip need two members to come back, as it does to die?
 3. **A tip that comes back is slow to recover.** There's only one turning point, so a dead tip stays dead until its later successes match its failures. The page shows its recent successes meanwhile.
-4. **A member is an account with a confirmed email address.** Someone with two addresses counts as two members.
+4. **One person with two addresses can kill a tip.** A member is an account with a confirmed address, and ann@ and ann+1@ count as two, though they usually share an inbox. Should those be one member, or should joining take an invitation?
+5. **Two members can have the same name,** and anyone can join as "Admin". Readers can't tell their tips and reports apart, and a moderator can't tell which account to disable. Should names be unique?
+6. **Nothing limits how much one member adds.** In two minutes, a script can file nearly 10,000 reports on one tip, which makes its screen a 21 MB download, and each has to be struck by itself. It can post thousands of tips a second. Should there be a daily limit, and a way to strike all of a member's reports?
+7. **A second death within 30 days may bring no mail.** Someone who was mailed, and then found that the tip had come back, had no warning left to dismiss. If it dies again in that time, only the page warns them. Should they be mailed at once, or when the 30 days are up?
+8. **A moderator may judge their own tip.** They can strike its failures, or take it down once it's dead, and then not even an admin can put it back. Should that be left to other moderators, as their own reports are?
+9. **An author can get round a takedown.** While they've taken their own tip down, a moderator can't, so they can put it back later. They can also reword a tip that people have saved but not reported on, and the savers aren't told. Should either be stopped?
 
 ## Rules that must always hold
 
@@ -24,7 +29,7 @@
 5. On the front page, old praise only breaks a tie, and a dead tip never ranks above a living one.
 
 ### Reports and tips
-6. Nobody posts a tip or files a report in someone else's name.
+6. Nobody posts a tip or files a report from someone else's account.
 7. Only I can withdraw my report, and nobody can change what it says.
 8. Nobody reports a trip that hasn't happened yet, or reports on a tip twice for one travel date.
 9. Only a moderator strikes or restores a report, and never their own. A strike shows who made it, and why.
@@ -45,6 +50,6 @@
 - **A struck report** stays in the list, crossed out, and is left off the timeline. Only its member and the moderators see its note.
 - **Flags** have no effect on a verdict. They're cleared when the report is struck, withdrawn or allowed to stand.
 - **A warning** shows on the board and the saved list until it's dismissed or the tip comes back, and shows again if the tip dies again. Saving a tip that's already dead brings no warning.
-- **Mail** goes to each saver when a tip dies, or is put back with a death that they haven't been mailed about, unless they've turned it off in Settings or been disabled. Someone who was mailed about that tip in the 30 days before only gets another if they've since dismissed its warning, or saved it anew. A mail that's held up goes only if their page still has the warning, and gives the date that's shown by then.
+- **Mail** goes to each saver when a tip dies, or is put back with a death that they haven't been mailed about, unless they've turned it off in Settings or been disabled. Someone who was mailed about that tip in the 30 days before only gets another if they've since dismissed its warning, or saved it anew. A mail that's held up is tried for 30 days, goes only if their page still has the warning, and gives the date that's shown by then. One that the relay refuses outright isn't tried again, and counts as sent.
 - **A tip that's taken down** keeps its reports, but takes no new ones and causes no warnings. Its author and the moderators can still open it, and those who saved it or reported on it see its title. An author puts back what they took down, and otherwise a moderator who isn't the author does.
 - **A disabled member's** tips stay, and their reports count until they're struck.

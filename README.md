@@ -16,7 +16,7 @@ The proofs are about calls that return, and take the store's word for its tables
 **The verdict**
 - It's worked out from just that tip's reports that are still there and aren't struck, each once.
 - No date leaves fewer on the wrong side than the turning point, and every later date leaves more. There's no turning point just when no date beats "it hasn't stopped".
-- A tip is judged dead exactly when two members have failed since its turning point, and it would still have one without any one member's reports. So nobody can kill a tip that's fine by everyone else's.
+- A tip is judged dead exactly when two members have failed since its turning point, and it would still have one without any one member's reports. So no member's reports can kill a tip that's fine by everyone else's. A moderator's strikes can, and so can one person with two accounts.
 - A tip's screen and its card on the board are sent the status and the date that its verdict gives.
 - A tip's screen is sent just the trips that count, apart from those marked as struck. For the trips that it's given, each bar of "Why this date?" has the turning point's own count for every day that it covers. Passing the unstruck ones to the chart, and placing its bars, are only tested.
 
@@ -29,10 +29,11 @@ The proofs are about calls that return, and take the store's word for its tables
 - Any change that kills a tip adds one to its count of deaths, and makes that news to everyone who had saved it. Nothing else changes the count. This is proved of a new server and of each change after that, and rows that another release saved aren't tested for it.
 - A member's warnings are just their saved tips that are dead, on the board, and have died since they saved them or last dismissed a warning. Dismissing clears only the death that it names, and saving a tip again clears none.
 - A saved list has each of its tips that's on the board, marked as dead just while it is.
-- A death queues one mail for each saver who wants mail, unless the tip also died in the 30 days before and that's still news to them, and queues none for anyone else. The rest is only tested: saving the job, dropping it if the tip is down, the member is disabled or they no longer want it, and writing and sending the mail.
+- A death, or putting a tip back, queues one mail for each saver who has its warning and wants mail, and none for anyone else. It leaves out those who are on record as mailed about that death, or in the last 30 days about one that they haven't dismissed.
+- A mail is only sent if, just before, its member still had that warning and wanted mail. The rest is only tested: saving the job, trying it again, clearing the record of a mail that was dropped, leaving out disabled members, and the mail's words.
 
 **No change that the server can make breaks these**
-- Nobody posts or reports in someone else's name, or changes what a report says.
+- Nobody posts or reports from someone else's account, or changes what a report says. Two accounts can have the same name.
 - Members withdraw only their own reports, and not those that are struck.
 - Only a moderator strikes or restores a report, never their own, and a strike bears their name.
 - Only its author rewords a tip, and only while it has no report of anyone else's. Its revision goes up just when its wording changes.
@@ -51,9 +52,9 @@ That whole replies are the same whatever those secrets are is only tested, as be
 
 ## What's checked in other ways
 - **Checked on every change:** nobody reports on a tip twice for one day, and only staff set someone else's name.
-- **Checked by the compiler:** apart from the code that mails warnings, and src/state.stet with its parts, only those functions can read saved lists or flags, or even count them. Only the function that queues a death's mail can record a death.
+- **Checked by the compiler:** apart from the code that mails warnings, and src/state.stet with its parts, only those functions can read saved lists, flags or who has been mailed, or even count them. Only the function that queues a death's mail can record a death, and only the mail code can record a mail.
 - **Tested in two worlds,** which differ only in a secret: no reply to an outsider gives away a save, a warning or its mail, a dismissal, the mail setting, a flag, a struck note or an email address. That leaves out timing, and most of those tests can't call reset/set_password.
-- **Tested against a plain model,** in src/routes.tests: after each of many random steps, crashes and waits, the board, the saved lists, the warnings and the mail are what NOTES.md says.
+- **Tested against a plain model,** in src/routes.tests: after each of many random steps, crashes, waits and mail outages, the board, the saved lists, the warnings and the mail are what NOTES.md says.
 - **Only tested:** everything on the page, and accounts. The tests include screens that are out of date, people acting at once, lost replies and crashes.
 
 The board is worked out afresh for each request. With 1,000 tips and 50,000 reports, that took about 75 ms, and the server used 65 MB.

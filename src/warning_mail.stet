@@ -99,7 +99,16 @@ spec fn is_owed_mail(db: State, member_id: Str, tip_id: Str, now: Moment) -> Boo
 // Runs until the server stops. account_mail logs what's wrong with the settings.
 pub fn send_queued() {
   (mailer, site_url) = (mail_settings.mailer(), mail_settings.site_url()) catch _ { return }
-  Notices {}.run(database, :one_peer, job => send(mailer, site_url, job.value), settle)
+
+  // A job's record holds back other mail for the quiet time, so the job is tried for as long.
+  options = jobs.Options { give_up: :after(quiet_time) }
+  Notices {}.run(
+    database,
+    :one_peer,
+    job => send(mailer, site_url, job.value),
+    settle,
+    options: options,
+  )
 }
 
 // Returns none if the member's page no longer warns of that death, or they no longer want mail.

@@ -171,6 +171,7 @@ test "a mail that was held up goes once, with the date that the page gives by th
 }
 
 test "a mail outlasts a relay that's down for weeks" with scenarios {
+  set_time_limit(2m)
   play(() => {
     (brink, since) = (on_the_brink(), checkpoint())
     scenarios.set_peer("smtp", :down)

@@ -1,15 +1,8 @@
 # Notes
 
 ## Open questions
-1. **What does "one member's reports alone" cover?** Asking only for failures from two members would let one person kill any tip that had ever failed for someone else, by adding failures around that one. So we ask for more: see rule 3. A tip that has a turning point but doesn't meet it is shown as "In doubt", and nobody is warned of it.
-2. **One member can keep a tip alive, or bring it back.** Every report counts toward the turning point, as the brief says. So if two members have failed, two later successes from anyone, even the author, make the tip "Working" and clear its warnings until a moderator strikes them. Should a dead tip need two members to come back, as it does to die?
-3. **A tip that comes back is slow to recover.** There's only one turning point, so a dead tip stays dead until its later successes match its failures. The page shows its recent successes meanwhile.
-4. **One person with two addresses can kill a tip.** A member is an account with a confirmed address, and ann@ and ann+1@ count as two, though they usually share an inbox. Should those be one member, or should joining take an invitation?
-5. **Two members can have the same name,** and anyone can join as "Admin". Readers can't tell their tips and reports apart, and a moderator can't tell which account to disable. Should names be unique?
-6. **Nothing limits how much one member adds.** In two minutes, a script can file nearly 10,000 reports on one tip, which makes its screen a 21 MB download, and each has to be struck by itself. It can post thousands of tips a second. Should there be a daily limit, and a way to strike all of a member's reports?
-7. **A second death within 30 days may bring no mail.** Someone who was mailed, and then found that the tip had come back, had no warning left to dismiss. If it dies again in that time, only the page warns them. Should they be mailed at once, or when the 30 days are up?
-8. **A moderator may judge their own tip.** They can strike its failures, or take it down once it's dead, and then not even an admin can put it back. Should that be left to other moderators, as their own reports are?
-9. **An author can get round a takedown.** While they've taken their own tip down, a moderator can't, so they can put it back later. They can also reword a tip that people have saved but not reported on, and the savers aren't told. Should either be stopped?
+1. **A moderator may judge their own tip.** They can strike its failures, or take it down once it's dead, and then not even an admin can put it back. Should that be left to other moderators, as their own reports are?
+2. **An author can get round a takedown.** While they've taken their own tip down, a moderator can't, so they can put it back later. Should that be stopped?
 
 ## Rules that must always hold
 
@@ -18,7 +11,7 @@
 |-|-|-|
 | A visitor | Nothing but the welcome screen, since reports say where people were, and when | Join, or sign in |
 | A member | Tips, reports, strikes and their own saved list | Post tips, report trips, withdraw their own reports, save tips, flag other people's reports |
-| A moderator | Also flags, tips that were taken down, and the list of accounts | Also strike and restore other people's reports, take tips down, invite and disable members |
+| A moderator | Also flags, tips that were taken down, and the list of accounts | Also strike and restore other people's reports, strike all of a member's at once, take tips down, invite and disable members |
 | An admin | The same | Also give out roles |
 
 ### The verdict
@@ -42,14 +35,26 @@
 14. A tip on my saved list is flagged for as long as it's dead. While it's taken down, it's listed as that instead.
 15. Only moderators can tell who has flagged a report, and not if it's their own.
 
+### One person, one voice
+16. No member, whatever their role, adds more than 50 reports or 10 tips in a UTC day.
+17. Nobody joins or is invited with the inbox or the name of another account or invitation, even when two try at once.
+
 ## Other rules
+- **"In doubt"** is a tip that has a turning point but doesn't meet rule 3, and nobody is warned of it. Failures from two members aren't enough, since one person could then kill any tip that had ever failed for someone else.
+- **Every report counts toward the one turning point.** So one member's successes, even the author's, can keep a tip alive or bring it back until they're struck. A dead tip stays dead until its later successes match its failures, and the page shows its recent successes meanwhile.
 - **Ranking.** Each member counts once for a tip, by their latest trip in the last 90 days, going by UTC. A tip's score is `worked / (worked + failed + 2)`. Ties go to fewer recent failures, then the latest success, then the newest tip.
 - **Statuses.** A tip with no turning point is "Working" if it has a recent success, and otherwise "Unconfirmed".
 - **Travel dates** run from the year 2000 to the latest day that has begun anywhere on earth. They may be from before the tip was posted, and an author may report on their own tip.
+- **The daily limits** count what was accepted. A refused try uses none, and withdrawing, striking, taking down or restarting gives none back. The refusal says when they can go on, and the form keeps what they typed.
+- **Rewording a tip** that people have saved, but that nobody else has reported on, doesn't tell the savers.
 - **A report is refused once** if the tip was reworded while the member was reading it.
 - **A struck report** stays in the list, crossed out, and is left off the timeline. Only its member and the moderators see its note.
+- **Striking all of a member's reports** takes one reason, and the moderator first confirms how many. It works on a disabled member too. Each becomes an ordinary strike, which can be restored singly. Those on the moderator's own tips are left, and they're told how many. Each tip is judged only on the end result, with the usual warnings and mail.
 - **Flags** have no effect on a verdict. They're cleared when the report is struck, withdrawn or allowed to stand.
 - **A warning** shows on the board and the saved list until it's dismissed or the tip comes back, and shows again if the tip dies again. Saving a tip that's already dead brings no warning.
-- **Mail** goes to each saver when a tip dies, or is put back with a death that they haven't been mailed about, unless they've turned it off in Settings or been disabled. Someone who was mailed about that tip in the 30 days before only gets another if they've since dismissed its warning, or saved it anew. A mail that's held up is tried for 30 days, goes only if their page still has the warning, and gives the date that's shown by then. One that the relay refuses outright isn't tried again, and counts as sent.
+- **Mail** goes to each saver when a tip dies, or is put back with a death that they haven't been mailed about, unless they've turned it off in Settings or been disabled. Someone who was mailed about that tip in the 30 days before only gets another if they've since dismissed its warning, or saved it anew. So if it comes back and dies again in that time, only the page warns them. A mail that's held up is tried for 30 days, goes only if their page still has the warning, and gives the date that's shown by then. One that the relay refuses outright isn't tried again, and counts as sent.
 - **A tip that's taken down** keeps its reports, but takes no new ones and causes no warnings. Its author and the moderators can still open it, and those who saved it or reported on it see its title. An author puts back what they took down, and otherwise a moderator who isn't the author does.
 - **A disabled member's** tips stay, and their reports count until they're struck.
+- **Two addresses are one inbox** if they match, ignoring case and everything from the first "+" up to the "@". Someone who's joining is only told that theirs is taken once they've given the mailed code. An address with a "+" is used as it was typed.
+- **Two names are the same** if they match, ignoring case, white space and format characters. "Admin" is kept for admins whom the server's settings add, and rule 17 never blocks adding one.
+- **Accounts that already share an inbox or a name** carry on as they are.

@@ -1,9 +1,33 @@
 // Scenes run the real main on a simulated network, disk and clock. tips.tests has examples.
 import server/scenarios
 import ./account { joined }  // so that stet eval has it
+import ./board
 
-// Starts the server and runs a scene. Put any settings that the server needs here, as in "LIMIT=5".
-pub fn play(scene: fn()) {
+// Starts the server and runs a scene.
+pub fn play(scene: fn()) { play_on([], scene) }
+
+// Runs a scene on a store that was saved, earlier on the scene's first day, by a release that had
+// fewer rules (commit 3c87d2e). It has:
+// - The moderators mo and nan, and the member bo.
+// - The members ann@ and ann+1@, and an invitation for ann+2@, all named "Ann".
+// - A tip of Bo's, whose title and airline are each just U+200E.
+// - Mo's tip "Gate", which Mo took down after Bo had reported on it.
+pub fn play_on_old_store(scene: fn()) {
+  files: [(Str, [u8])] = [
+    ("data/state.0", old_log),
+    ("data/state.1", old_spare_log),
+    ("data/state.repeats", old_repeats),
+  ]
+
+  play_on(files, scene)
+}
+
+const old_log: [u8] = embed "old_store/state.0"
+const old_spare_log: [u8] = embed "old_store/state.1"
+const old_repeats: [u8] = embed "old_store/state.repeats"
+
+// Put any settings that the server needs here, as in "LIMIT=5".
+fn play_on(files: [(Str, [u8])], scene: fn()) {
   settings: [Str] = [
     "ADMIN_EMAIL=admin@example.com",
     "ADMIN_PASSWORD=a-password",
@@ -12,5 +36,12 @@ pub fn play(scene: fn()) {
     "SITE_URL=https://app.example",
   ]
 
-  scenarios.run(main, settings: settings, scene)
+  scenarios.run(main, settings: settings, files: files, scene)
+}
+
+test "a store that an older release saved still opens" with scenarios {
+  play_on_old_store(() => {
+    expect board.board_titles(account.signed_in("bo")) == ["\u{200E}"]
+    expect account.signed_in("nan").send(Server.people.list()).size == 7
+  })
 }

@@ -2,9 +2,11 @@ import tasks
 import test_tabs { css }
 import server/scenarios { becomes_true }
 import ./account { joined, signed_in }
+import ./flags
 import ./main { play }
 import ./people { invited }
 import ./reports { reported, reports_on }
+import ./takedowns
 import ./tips { posted }
 
 test "striking a false report brings a tip back, and restoring it undoes that"
@@ -109,5 +111,40 @@ test "of two strikes and a withdrawal at the same moment, just one goes through"
 
     expect replies.count(reply => reply.status() == 200) == 1
     expect reports_on(ann, tip).is_empty() == (replies[2].status() == 200)
+  })
+}
+
+test "a moderator or an admin can't judge their own tip, and another moderator can"
+    with scenarios, test_tabs {
+  play(() => {
+    (bo, cy, di, (nan, _)) = (joined("bo"), joined("cy"), joined("di"), invited("nan", :moderator))
+    author = if each(true, false) { invited("mo", :moderator).0 } else { signed_in("admin") }
+    tip = posted(author, "Gate")
+    id = reported(bo, tip, "2027-02-20", :failed)
+    reported(cy, tip, "2027-02-20", :failed)
+    di.send(Server.flags.raise(id, "False"))
+    for call in [
+      Server.strikes.strike(id, "False"),
+      Server.flags.dismiss(id, Seen.of(nan.send(Server.flags.queue())[0].flags)),
+      Server.takedowns.take_down(tip, Seen.of(1), "Dead"),
+    ] {
+      expect author.send(call) fails e and e.kind is :forbidden
+    }
+
+    tab = author.open_tab("/moderation")
+    expect tab.has_text(css(".empty"), "Nothing is flagged.") and tab.count(css(".count")) == 0
+    tab.visit("/tips/{tip}")
+    expect tab.texts(css(".answer h2")) == ["No. It stopped working on February 20, 2027."]
+    expect tab.texts(css(".report button")) == ["Flag", "Flag"] and not tab.is_visible("Take down")
+
+    nan.send(Server.strikes.strike(id, "False"))
+    page = author.send(Server.tips.get(tip))
+    expect page.summary.status is :in_doubt
+    struck = page.reports.first_where(it => it.id == id) else never
+    restoring = Server.strikes.restore(id, Seen.of(struck.strike))
+    expect struck.actions.is_empty()
+    expect author.send(restoring) fails e and e.kind is :forbidden
+    nan.send(restoring)
+    expect author.send(Server.tips.get(tip)).summary.status is :dead
   })
 }

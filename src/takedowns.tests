@@ -2,7 +2,7 @@ import test_tabs { css }
 import server/scenarios { TestClient, checkpoint, wait }
 import ./account { joined, signed_in }
 import ./board { board_titles }
-import ./main { play }
+import ./main { play, play_on_old_store }
 import ./reports { reported }
 import ./saved
 import ./tips { posted }
@@ -86,5 +86,17 @@ test "a tip that's down can't be reported on or saved, and nobody is mailed abou
     expect since.outgoing_calls("MAIL").is_empty()
     brink.ann.send(Server.saved.set(brink.tip, false))
     expect brink.ann.send(Server.saved.list()).taken_down.is_empty()
+  })
+}
+
+test "a tip that a moderator hid when it was their own can be put back by any moderator"
+    with scenarios {
+  play_on_old_store(() => {
+    (bo, moderator) = (signed_in("bo"), signed_in(each("nan", "admin", "mo")))
+    hidden = copy moderator.send(Server.takedowns.list())[0]
+    expect bo.send(Server.takedowns.put_back(hidden.id, Seen.of(some(hidden.ruling)))) fails e
+      and e.kind is :forbidden
+    put_back_as(moderator, hidden.id)
+    expect board_titles(bo).has("Gate")
   })
 }

@@ -114,6 +114,13 @@ pub fn own_reports(db: State, user: User) -> List<(Text, Report)> {
   db.reports.all_with_key(it => it.member, user.id).to_list()
 }
 
+// Whether the user is a moderator, and neither the report nor its tip is theirs.
+pub spec fn may_judge(db: State, user: User, saved: Report) -> Bool {
+  user.role >= Role.moderator.rank()
+    and saved.member_id != user.id
+    and db.tips.row(saved.tip_id)?.author_id != user.id
+}
+
 pub type ReportAction = withdraw | flag | dismiss_flags | strike | restore
 
 // Returns why `user` may not do `action` to this report, or none if they may. The page is sent
@@ -170,11 +177,11 @@ pub fn has_flagged(db: State, user: User, report_id: Str) -> Bool {
   db.has_flag(report_id, user.id)
 }
 
-// A moderator isn't shown the flags on their own reports.
+// A moderator isn't shown the flags on their own reports, or on their own tips.
 pub fn flagged_reports(db: State, user: User) -> List<(Text, Report)> {
   claim succeeds == (user.role >= Role.moderator.rank())
   claim if succeeds {
-    every (_, saved) in result { saved.member_id != user.id }
+    every (_, saved) in result { may_judge(db, user, saved) }
   }
 
   check_is_moderator(user)
@@ -184,14 +191,9 @@ pub fn flagged_reports(db: State, user: User) -> List<(Text, Report)> {
 
 // Returns each flag's member id and reason.
 pub fn flags_on(db: State, user: User, report_id: Str) -> List<(Text, Reason)> {
-  claim succeeds
-    == (user.role >= Role.moderator.rank()
-      and db.reports.row(report_id) is some(saved)
-      and saved.member_id != user.id)
+  claim succeeds == (db.reports.row(report_id) is some(saved) and may_judge(db, user, saved))
   claim before State.flags_on(_, id) {
-    id == report_id
-      and user.role >= Role.moderator.rank()
-      and db.reports.row(id)?.member_id != user.id
+    id == report_id and db.reports.row(id) is some(saved) and may_judge(db, user, saved)
   }
 
   _ = report(db, user, report_id, :dismiss_flags)

@@ -6,7 +6,6 @@ import time
 import server/backend { Tx, User }
 import ./access { ReportAction }
 import ./account
-import ./roles { Role }
 import ./rows { Note, Report, Ruling, Story }
 import ./state { State }
 import ./warnings
@@ -28,7 +27,7 @@ pub data ShownReport {
 
 pub fn shown(db: State, user: User, id: Str, report: Report) -> ShownReport {
   claim result.id == id
-    and result.story.note == if hides_note(report, user) { "" } else { report.story.note }
+    and result.story.note == if hides_note(db, report, user) { "" } else { report.story.note }
   claim (result.strike is none) == (report.strike is none)
   claim result.story.traveled_on == report.story.traveled_on
     and result.story.outcome == report.story.outcome
@@ -47,13 +46,13 @@ pub fn shown(db: State, user: User, id: Str, report: Report) -> ShownReport {
   }
 }
 
-pub spec fn hides_note(report: Report, user: User) -> Bool {
-  report.strike is not none and report.member_id != user.id and user.role < Role.moderator.rank()
+pub spec fn hides_note(db: State, report: Report, user: User) -> Bool {
+  report.strike is not none and report.member_id != user.id and not access.may_judge(db, user, report)
 }
 
 // What a member is shown of someone else's struck report is the same, whatever its note says.
 pub proof fn struck_note_is_hidden(db: State, user: User, id: Str, report: Report, note: Note) {
-  require hides_note(report, user)
+  require hides_note(db, report, user)
   claim identical(
     shown(db, user, id, report),
     shown(db, user, id, Report { ..report, story: Story { ..report.story, note } }),
@@ -63,7 +62,7 @@ pub proof fn struck_note_is_hidden(db: State, user: User, id: Str, report: Repor
 // Whether none of these has a note that the user may not read.
 pub spec fn keeps_notes(listed: [ShownReport], db: State, user: User) -> Bool {
   every it in listed {
-    db.reports.row(it.id) is some(report) and (it.story.note == "" or not hides_note(report, user))
+    db.reports.row(it.id) is some(report) and (it.story.note == "" or not hides_note(db, report, user))
   }
 }
 

@@ -30,7 +30,7 @@ pub State is saved_state.Stored {
     proved require kept_revisions
 
     kept_takedowns = tx.keeps_rule(
-      "only a moderator takes down a tip that others have a part in",
+      "only a moderator who isn't its author takes down a tip that others have a part in",
       takes_down_fairly(before, after, tx),
     )
     proved require kept_takedowns
@@ -57,7 +57,7 @@ pub State is saved_state.Stored {
     proved require kept_dates
 
     kept_strikes = tx.keeps_rule(
-      "only a moderator strikes or restores a report, and never their own",
+      "only a moderator strikes or restores a report, and never their own or one on their tip",
       strikes_fairly(before, after, tx),
     )
     proved require kept_strikes
@@ -115,6 +115,11 @@ pub State is saved_state.Stored {
 
 fn is_by_moderator(tx: saved_state.Tx) -> Bool { tx.role >= Role.moderator.rank() }
 
+// A rule about a tip or its reports asks this, since on their own tip a moderator is just a member.
+fn moderates(current: State, tx: saved_state.Tx, tip_id: Str) -> Bool {
+  is_by_moderator(tx) and current.tips.get(tip_id)?.author_id != tx.user_id
+}
+
 fn names_own(before: State, after: State, tx: saved_state.Tx) -> Bool {
   is_by_moderator(tx)
     or after.names.all_changes(before.names, (member_id, _, _) => member_id == tx.user_id)
@@ -160,7 +165,7 @@ fn takes_down_fairly(before: State, after: State, tx: saved_state.Tx) -> Bool {
     now = new_tip else return true
     if now.takedown == old_tip?.takedown { return true }
     if now.takedown is some(ruling) and ruling.by != tx.user_id { return false }
-    if is_by_moderator(tx) { return true }
+    if moderates(after, tx, id) { return true }
     if old_tip?.takedown is some(earlier) {
       return earlier.by == tx.user_id and now.author_id == tx.user_id
     }
@@ -169,14 +174,16 @@ fn takes_down_fairly(before: State, after: State, tx: saved_state.Tx) -> Bool {
   })
 }
 
-// Replacing a ruling would be a way round this, so that counts as putting the tip back.
+// Replacing a ruling would be a way round this, so that counts as putting the tip back. An author
+// who hid other people's reports did so as a moderator, so another moderator can undo that too.
 fn puts_back_fairly(before: State, after: State, tx: saved_state.Tx) -> Bool {
-  after.tips.all_changes(before.tips, (_, old_tip, new_tip) => {
+  after.tips.all_changes(before.tips, (id, old_tip, new_tip) => {
     was = old_tip else return true
     ruling = was.takedown else return true
     if new_tip?.takedown == was.takedown { return true }
-    is_author = was.author_id == tx.user_id
-    if ruling.by == was.author_id { is_author } else { is_by_moderator(tx) and not is_author }
+    if was.author_id == tx.user_id { return ruling.by == tx.user_id }
+    moderates(before, tx, id)
+      and (ruling.by != was.author_id or before.others_have_reported(id, was.author_id))
   })
 }
 
@@ -217,7 +224,7 @@ fn strikes_fairly(before: State, after: State, tx: saved_state.Tx) -> Bool {
     report = new_report else return true
     if report.strike == old_report?.strike { return true }
     is_signed = report.strike is none or report.strike?.by == tx.user_id
-    is_by_moderator(tx) and report.member_id != tx.user_id and is_signed
+    moderates(before, tx, report.tip_id) and report.member_id != tx.user_id and is_signed
   })
 }
 
@@ -232,7 +239,7 @@ fn flags_fairly(before: State, after: State, tx: saved_state.Tx) -> Bool {
   after.flags.all_changes(before.flags, ((report_id, member_id), _, reason) => {
     if reason is not none { return member_id == tx.user_id }
     report = after.reports.get(report_id) else return true
-    is_by_moderator(tx) and report.member_id != tx.user_id
+    moderates(before, tx, report.tip_id) and report.member_id != tx.user_id
   })
 }
 

@@ -36,14 +36,16 @@ const moderator = Role.moderator.rank()
 // The record of a tip that has died, and come back.
 const one_death = Deaths { is_dead: false, count: 1 }
 
-// Ann has posted four tips. One has reports from Bo and Ed, and she and Mo have each taken one
-// down.
+// Ann has posted five tips. One has reports from Bo and Ed, and she and Mo have each taken one
+// down. She also took one down as a moderator, after Bo had reported on it.
 fn sample_state() -> State {
   var sample = State {}
   sample.tips.insert("lounge", tip_by("ann"))
   sample.tips.insert("untried", tip_by("ann"))
   sample.tips.insert("spam", taken_down_by("mo"))
   sample.tips.insert("retracted", taken_down_by("ann"))
+  sample.tips.insert("buried", taken_down_by("ann"))
+  sample.reports.insert("unwelcome", Report { ..report_by("bo"), tip_id: "buried" })
   sample.reports.insert("trip", report_by("bo"))
   sample.reports.insert("struck", struck_by("mo", report_by("bo", "2027-01-01")))
   sample.flags.insert(("trip", "ann"), "False")
@@ -129,6 +131,22 @@ test "an author puts back what they took down, and otherwise another moderator d
     moderator,
     current => current.tips.put("retracted", each(tip_by("ann"), taken_down_by("mo"))),
   )
+}
+
+test "on their own tip, a moderator or an admin can do no more than a member" {
+  role = each(moderator, Role.admin.rank())
+  struck = struck_by("ann", report_by("bo"))
+  expect not is_allowed("ann", role, current => strike(edit current, "trip", struck))
+  restored = report_by("bo", "2027-01-01")
+  expect not is_allowed("ann", role, current => current.reports.put("struck", restored))
+  expect not is_allowed("ann", role, current => current.clear_flags("trip"))
+  expect not is_allowed("ann", role, current => current.tips.put("lounge", taken_down_by("ann")))
+  expect is_allowed("ann", role, current => current.tips.put("untried", taken_down_by("ann")))
+}
+
+test "a moderator can put back a tip whose author hid other people's reports" {
+  (user_id, role, is_fair) = each(("mo", moderator, true), ("ann", 0, true), ("mo", 0, false))
+  expect is_allowed(user_id, role, current => current.tips.put("buried", tip_by("ann"))) == is_fair
 }
 
 test "only a tip that's on the board takes reports" {

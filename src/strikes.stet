@@ -6,16 +6,14 @@ import server/backend { Tx, User }
 import ./access
 import ./account
 import ./reports { ShownRuling }
-import ./roles { Role }
 import ./rows { Reason, Report, Ruling }
 import ./state { State }
 import ./warnings
 
 export mutation strike(user: User, edit db: State, edit tx: Tx, id: Text, reason: Reason) {
   claim succeeds
-    == (user.role >= Role.moderator.rank()
-      and (old db).reports.row(id) is some(report)
-      and report.member_id != user.id
+    == ((old db).reports.row(id) is some(report)
+      and access.may_judge(old db, user, report)
       and report.strike is none)
   claim if succeeds { db.reports.row(id)?.strike?.reason == reason }
 

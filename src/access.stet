@@ -36,11 +36,13 @@ pub type TipAction = read | use | reword | take_down | put_back
 pub fn tip_refusal(db: State, user: User, id: Str, saved: Tip, action: TipAction) -> Str? {
   is_author = saved.author_id == user.id
   if saved.takedown is some(ruling) {
+    is_by_author = ruling.by == saved.author_id
     return taken_down_rules(
       action,
       is_author,
       is_moderator(user),
-      is_by_author: ruling.by == saved.author_id,
+      is_by_author,
+      hides_others: is_by_author and db.others_have_reported(id, saved.author_id),
     )
   }
 
@@ -56,7 +58,7 @@ pub fn tip_refusal(db: State, user: User, id: Str, saved: Tip, action: TipAction
 table tip_rules(action: TipAction, is_author: Bool, is_moderator: Bool, is_locked: Bool) -> Str? {
   :read or :use | _     | _    | _     => none
   :put_back     | _     | _    | _     => "This tip is already on the board."
-  :take_down    | _     | true | _     => none
+  :take_down    | false | true | _     => none
   :take_down    | false | _    | _     => "Only its author or a moderator can take a tip down."
   :take_down    | true  | _    | true  => "Others have reported on this tip, so ask a moderator."
   :reword       | false | _    | _     => "Only its author can edit a tip."
@@ -64,19 +66,23 @@ table tip_rules(action: TipAction, is_author: Bool, is_moderator: Bool, is_locke
   _             | true  | _    | false => none
 }
 
+// An author's takedown only hides others' reports if an older release let them make it as a
+// moderator.
 table taken_down_rules(
   action: TipAction,
   is_author: Bool,
   is_moderator: Bool,
   is_by_author: Bool,
+  hides_others: Bool,
 ) -> Str? {
-  :read     | true  | _    | _     => none
-  :read     | _     | true | _     => none
-  :put_back | true  | _    | true  => none
-  :put_back | false | true | false => none
-  :put_back | true  | _    | false => "A moderator took this tip down, so you can't put it back."
-  :put_back | false | true | true  => "Its author took this tip down, so only they can put it back."
-  _         | _     | _    | _     => "This tip has been taken down."
+  :read     | true  | _    | _     | _     => none
+  :read     | _     | true | _     | _     => none
+  :put_back | true  | _    | true  | _     => none
+  :put_back | false | true | false | _     => none
+  :put_back | false | true | true  | true  => none
+  :put_back | true  | _    | false | _     => "A moderator took this tip down, so you can't put it back."
+  :put_back | false | true | true  | false => "Its author took this tip down, so only they can put it back."
+  _         | _     | _    | _     | _     => "This tip has been taken down."
 }
 
 pub fn tip(db: State, user: User, id: Str, action: TipAction = :read) -> Tip {
@@ -125,11 +131,12 @@ pub type ReportAction = withdraw | flag | dismiss_flags | strike | restore
 
 // Returns why `user` may not do `action` to this report, or none if they may. The page is sent
 // these answers, so that it offers only what the server would allow.
-pub fn report_refusal(user: User, saved: Report, action: ReportAction) -> Str? {
+pub fn report_refusal(db: State, user: User, saved: Report, action: ReportAction) -> Str? {
   report_rules(
     action,
     is_own: saved.member_id == user.id,
     is_moderator: is_moderator(user),
+    is_on_own_tip: db.is_author(saved.tip_id, user.id),
     is_struck: saved.strike is not none,
   )
 }
@@ -138,29 +145,33 @@ table report_rules(
   action: ReportAction,
   is_own: Bool,
   is_moderator: Bool,
+  is_on_own_tip: Bool,
   is_struck: Bool,
 ) -> Str? {
-  :withdraw        | false | _     | _     => "You can only withdraw your own reports."
-  :withdraw        | true  | _     | true  => "A moderator has struck this report, so it stays."
-  :withdraw        | true  | _     | false => none
-  :flag            | true  | _     | _     => "You can't flag your own report."
-  :flag or :strike | _     | _     | true  => "That report has already been struck."
-  :flag            | false | _     | false => none
-  _                | _     | false | _     => "Only a moderator can do that."
-  _                | true  | true  | _     => "Ask another moderator, since it's your report."
-  :restore         | _     | _     | false => "That report has already been restored."
-  _                | false | true  | _     => none
+  :withdraw        | false | _     | _     | _     => "You can only withdraw your own reports."
+  :withdraw        | true  | _     | _     | true  => "A moderator has struck this report, so it stays."
+  :withdraw        | true  | _     | _     | false => none
+  :flag            | true  | _     | _     | _     => "You can't flag your own report."
+  :flag or :strike | _     | _     | _     | true  => "That report has already been struck."
+  :flag            | false | _     | _     | false => none
+  _                | _     | false | _     | _     => "Only a moderator can do that."
+  _                | true  | true  | _     | _     => "Ask another moderator, since it's your report."
+  _                | _     | true  | true  | _     => "Ask another moderator, since it's your tip."
+  :restore         | _     | _     | _     | false => "That report has already been restored."
+  _                | false | true  | false | _     => none
 }
 
 // A struck report may have been abusive, so its note isn't shown to other members.
-pub fn may_read_note(user: User, saved: Report) -> Bool {
-  saved.strike is none or saved.member_id == user.id or is_moderator(user)
+pub fn may_read_note(db: State, user: User, saved: Report) -> Bool {
+  saved.strike is none
+    or saved.member_id == user.id
+    or (is_moderator(user) and not db.is_author(saved.tip_id, user.id))
 }
 
 // Returns the report if `user` may do `action` to it. Otherwise the page shows why they may not.
 pub fn report(db: State, user: User, id: Str, action: ReportAction) -> Report {
   saved = db.reports.get(id) else fail calls.not_found("That report has been withdrawn.")
-  if report_refusal(user, saved, action) is some(reason) { fail calls.forbidden(reason) }
+  if report_refusal(db, user, saved, action) is some(reason) { fail calls.forbidden(reason) }
   saved
 }
 
@@ -186,7 +197,7 @@ pub fn flagged_reports(db: State, user: User) -> List<(Text, Report)> {
 
   check_is_moderator(user)
   db.reports.get_all(db.flagged_ids())
-    .filter(((_, saved)) => report_refusal(user, saved, :dismiss_flags) is none)
+    .filter(((_, saved)) => report_refusal(db, user, saved, :dismiss_flags) is none)
 }
 
 // Returns each flag's member id and reason.

@@ -126,12 +126,14 @@ test "other members can't tell what a struck report's note says" with scenarios 
   })
 }
 
-test "only a moderator who has no part in a report or its tip can tell that it's flagged" with scenarios {
+test "only a moderator who has no part in a report or its tip can tell that it's flagged"
+    with scenarios {
   set_time_limit(5m)
   two_worlds.run(play, worlds => {
     (ann, bo, admin) = (joined("ann"), joined("bo"), signed_in("admin"))
     (mo, _) = invited("mo", :moderator)
     report = reported(mo, posted(admin, "Gate"), "2027-02-01", :failed)
+    _ = posted(bo, "Desk")  // so that rewording is tried too
     _ = worlds.secretly(
       owner: ann,
       outsiders: [bo, mo, admin, anonymous()],

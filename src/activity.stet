@@ -48,6 +48,6 @@ fn own_reports(db: State, user: User) -> List<OwnReport> {
     traveled_on: report.story.traveled_on,
     outcome: report.story.outcome,
     struck_for: report.strike.map(ruling => Text(ruling.reason)),
-    may_withdraw: access.report_refusal(user, report, :withdraw) is none,
+    may_withdraw: access.report_refusal(db, user, report, :withdraw) is none,
   })
 }

@@ -35,19 +35,23 @@ pub fn shown(db: State, user: User, id: Str, report: Report) -> ShownReport {
   ShownReport {
     id,
     member: account.name_of(db, report.member_id),
-    story: if access.may_read_note(user, report) {
+    story: if access.may_read_note(db, user, report) {
       report.story
     } else {
       Story { ..report.story, note: "" }
     },
     strike: report.strike.map(ruling => ShownRuling(db, ruling)),
     is_flagged_by_me: access.has_flagged(db, user, id),
-    actions: ReportAction.all.filter(action => access.report_refusal(user, report, action) is none),
+    actions: ReportAction.all.filter(
+      action => access.report_refusal(db, user, report, action) is none
+    ),
   }
 }
 
 pub spec fn hides_note(db: State, report: Report, user: User) -> Bool {
-  report.strike is not none and report.member_id != user.id and not access.may_judge(db, user, report)
+  report.strike is not none
+    and report.member_id != user.id
+    and not access.may_judge(db, user, report)
 }
 
 // What a member is shown of someone else's struck report is the same, whatever its note says.
@@ -62,7 +66,8 @@ pub proof fn struck_note_is_hidden(db: State, user: User, id: Str, report: Repor
 // Whether none of these has a note that the user may not read.
 pub spec fn keeps_notes(listed: [ShownReport], db: State, user: User) -> Bool {
   every it in listed {
-    db.reports.row(it.id) is some(report) and (it.story.note == "" or not hides_note(db, report, user))
+    db.reports.row(it.id) is some(report)
+      and (it.story.note == "" or not hides_note(db, report, user))
   }
 }
 

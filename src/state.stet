@@ -82,6 +82,12 @@ pub spec fn State.knows_of(self, tip_id: Str) -> Bool {
   (@deaths.row(tip_id)?.is_dead else false) == @is_dead(tip_id)
 }
 
+pub fn State.is_author(self, tip_id: Str, member_id: Str) -> Bool {
+  claim result == (@tips.row(tip_id)?.author_id == member_id)
+
+  @tips.read(tip_id, tip => tip.author_id == member_id) else false
+}
+
 // Whether anyone but this member has reported on the tip. A struck report counts, since it may be
 // restored.
 pub fn State.others_have_reported(self, tip_id: Str, member_id: Str) -> Bool {

@@ -120,7 +120,7 @@ test "a moderator or an admin can't judge their own tip, and another moderator c
     (bo, cy, di, (nan, _)) = (joined("bo"), joined("cy"), joined("di"), invited("nan", :moderator))
     author = if each(true, false) { invited("mo", :moderator).0 } else { signed_in("admin") }
     tip = posted(author, "Gate")
-    id = reported(bo, tip, "2027-02-20", :failed)
+    id = reported(bo, tip, "2027-02-20", :failed, "Rude words")
     reported(cy, tip, "2027-02-20", :failed)
     di.send(Server.flags.raise(id, "False"))
     for call in [
@@ -142,7 +142,7 @@ test "a moderator or an admin can't judge their own tip, and another moderator c
     expect page.summary.status is :in_doubt
     struck = page.reports.first_where(it => it.id == id) else never
     restoring = Server.strikes.restore(id, Seen.of(struck.strike))
-    expect struck.actions.is_empty()
+    expect struck.actions.is_empty() and struck.story.note == ""
     expect author.send(restoring) fails e and e.kind is :forbidden
     nan.send(restoring)
     expect author.send(Server.tips.get(tip)).summary.status is :dead

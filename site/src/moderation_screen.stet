@@ -23,7 +23,7 @@ view ModerationScreen(edit show: Desk = :flagged) at "/moderation" in Shell {
   <hgroup>
     <h1>"Moderation"</h1>
     <p>
-      "Strike reports that are false, and not those that you disagree with. Your own are left to other moderators."
+      "Strike reports that are false, and not those that you disagree with. Your own reports and tips are left to other moderators."
     </p>
   </hgroup>
   <tabs.Tabs

@@ -3,6 +3,7 @@ import server/scenarios { TestClient, checkpoint, wait }
 import ./account { joined, signed_in }
 import ./board { board_titles }
 import ./main { play, play_on_old_store }
+import ./people { invited }
 import ./reports { reported }
 import ./saved
 import ./tips { posted }
@@ -98,5 +99,24 @@ test "a tip that a moderator hid when it was their own can be put back by any mo
       and e.kind is :forbidden
     put_back_as(moderator, hidden.id)
     expect board_titles(bo).has("Gate")
+  })
+}
+
+test "a moderator takes down a tip that its author has hidden, and each lifts only their own"
+    with scenarios {
+  play(() => {
+    (ann, (mo, _), (nan, _)) =
+      (joined("ann"), invited("mo", :moderator), invited("nan", :moderator))
+    tip = posted(ann, "Gate")
+    ann.send(Server.takedowns.take_down(tip, Seen.of(1), "Wrong"))
+    take_down_as(mo, tip)
+    expect ann.send(Server.tips.get(tip)).takedown == ShownRuling { by: "mo", reason: "Spam" }
+    expect put_back_as(ann, tip) fails e and e.message.contains("A moderator took this tip down")
+
+    put_back_as(nan, tip)
+    expect board_titles(ann).is_empty()
+    expect put_back_as(nan, tip) fails e and e.message.contains("only they can put it back")
+    put_back_as(ann, tip)
+    expect board_titles(ann) == ["Gate"]
   })
 }

@@ -3,6 +3,7 @@ import calls { Seen }
 import server/backend { Tx, User }
 import ./access
 import ./reports { ShownRuling }
+import ./roles { Role }
 import ./rows { Reason, Ruling, Tip }
 import ./state { State }
 import ./warning_mail
@@ -15,6 +16,18 @@ export mutation take_down(
   revision: Seen<Int>,
   reason: Reason,
 ) {
+  // Once a moderator has asked, a moderator's takedown is in force, whatever state the tip was in.
+  claim if (old db).tips.row(id) is some(tip)
+      and user.role >= Role.moderator.rank()
+      and tip.author_id != user.id
+      and tip.revision == revision.value {
+    if succeeds {
+      db.tips.row(id)?.takedown == Ruling { by: user.id, reason, at: old tx.now }
+    } else {
+      tip.takedown is some(earlier) and earlier.by != tip.author_id
+    }
+  }
+
   saved = access.tip(db, user, id, action: :take_down)
   revision.check_unchanged(saved.revision)
   db.tips.put(id, Tip { ..saved, takedown: Ruling { by: user.id, reason, at: tx.now } })

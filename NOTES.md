@@ -1,7 +1,7 @@
 # Notes
 
 ## Open questions
-1. **An author can get round a takedown.** While they've taken their own tip down, a moderator can't, so they can put it back later. Should that be stopped?
+There are none.
 
 ## Rules that must always hold
 
@@ -55,6 +55,7 @@ Nobody uses a moderator's powers on their own tip or its reports. There a modera
 - **A warning** shows on the board and the saved list until it's dismissed or the tip comes back, and shows again if the tip dies again. Saving a tip that's already dead brings no warning.
 - **Mail** goes to each saver when a tip dies, or is put back with a death that they haven't been mailed about, unless they've turned it off in Settings or been disabled. Someone who was mailed about that tip in the 30 days before only gets another if they've since dismissed its warning, or saved it anew. So if it comes back and dies again in that time, only the page warns them. A mail that's held up is tried for 30 days, goes only if their page still has the warning, and gives the date that's shown by then. One that the relay refuses outright isn't tried again, and counts as sent.
 - **A tip that's taken down** keeps its reports, but takes no new ones and causes no warnings. Its author and the moderators can still open it, and those who saved it or reported on it see its title. An author puts back what they took down, and otherwise a moderator who isn't the author does. If an author's takedown hides someone else's report, as a moderator's of their own tip once could, any other moderator can put it back too.
+- **A moderator can take down a tip that its author has hidden,** which binds the author as usual. Both reasons are shown. Lifting the moderator's leaves the tip hidden until its author puts it back.
 - **A disabled member's** tips stay, and their reports count until they're struck.
 - **Two addresses are one inbox** if they match, ignoring case and everything from the first "+" up to the "@". Someone who's joining is only told that theirs is taken once they've given the mailed code. An address with a "+" is used as it was typed.
 - **Two names are the same** if they match, ignoring case, white space and format characters. "Admin" is kept for admins whom the server's settings add, and rule 17 never blocks adding one.

@@ -77,6 +77,7 @@ table taken_down_rules(
 ) -> Str? {
   :read     | true  | _    | _     | _     => none
   :read     | _     | true | _     | _     => none
+  :take_down | false | true | true  | _     => none
   :put_back | true  | _    | true  | _     => none
   :put_back | false | true | false | _     => none
   :put_back | false | true | true  | true  => none

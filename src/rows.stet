@@ -32,14 +32,18 @@ pub data Wording {
   airport: Airport?,
 }
 
-// `revision` goes up each time that the tip is reworded.
+// `revision` goes up each time that the tip is reworded. `takedown` is the one that's in force, and
+// `covered` is the author's own, while a moderator's lies over it.
 pub data Tip {
   author_id: Text,
   wording: Wording,
   posted_at: Moment,
   revision: Int = 1,
   takedown: Ruling? = none,
+  covered: Ruling? = none,
 }
+  where covered is none
+    or (covered?.by == author_id and takedown is not none and takedown?.by != author_id)
 
 // ## Reports
 

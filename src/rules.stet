@@ -159,31 +159,38 @@ fn counts_rewordings(before: State, after: State) -> Bool {
   })
 }
 
-// This covers putting a tip back too, which an author may do if they took it down themselves.
+fn authors_takedown(tip: Tip?) -> Ruling? {
+  if tip?.takedown?.by == tip?.author_id { tip?.takedown } else { tip?.covered }
+}
+
+fn moderators_takedown(tip: Tip?) -> Ruling? {
+  if tip?.takedown?.by == tip?.author_id { none } else { tip?.takedown }
+}
+
 fn takes_down_fairly(before: State, after: State, tx: saved_state.Tx) -> Bool {
-  after.tips.all_changes(before.tips, (id, old_tip, new_tip) => {
-    now = new_tip else return true
-    if now.takedown == old_tip?.takedown { return true }
-    if now.takedown is some(ruling) and ruling.by != tx.user_id { return false }
-    if moderates(after, tx, id) { return true }
-    if old_tip?.takedown is some(earlier) {
-      return earlier.by == tx.user_id and now.author_id == tx.user_id
+  after.tips.all_changes(before.tips, (id, was, now) => {
+    if moderators_takedown(now) is some(ruling) and moderators_takedown(was) != ruling {
+      if ruling.by != tx.user_id or not moderates(after, tx, id) { return false }
     }
 
-    now.author_id == tx.user_id and not before.others_have_reported(id, tx.user_id)
+    ruling = authors_takedown(now) else return true
+    authors_takedown(was) == ruling
+      or (ruling.by == tx.user_id and not before.others_have_reported(id, tx.user_id))
   })
 }
 
-// Replacing a ruling would be a way round this, so that counts as putting the tip back. An author
-// who hid other people's reports did so as a moderator, so another moderator can undo that too.
+// Replacing a ruling would be a way round this, so that counts as lifting it. An author who hid
+// other people's reports did so as a moderator, so another moderator can undo that too.
 fn puts_back_fairly(before: State, after: State, tx: saved_state.Tx) -> Bool {
-  after.tips.all_changes(before.tips, (id, old_tip, new_tip) => {
-    was = old_tip else return true
-    ruling = was.takedown else return true
-    if new_tip?.takedown == was.takedown { return true }
-    if was.author_id == tx.user_id { return ruling.by == tx.user_id }
-    moderates(before, tx, id)
-      and (ruling.by != was.author_id or before.others_have_reported(id, was.author_id))
+  after.tips.all_changes(before.tips, (id, was, now) => {
+    if moderators_takedown(was) is some(ruling) and moderators_takedown(now) != ruling {
+      if not moderates(before, tx, id) { return false }
+    }
+
+    ruling = authors_takedown(was) else return true
+    authors_takedown(now) == ruling
+      or ruling.by == tx.user_id
+      or (moderates(before, tx, id) and before.others_have_reported(id, ruling.by))
   })
 }
 

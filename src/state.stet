@@ -10,7 +10,7 @@ import server/saved_state
 import server/store
 import ../share/trips { Trip }
 import ./roles { Role }
-import ./rows { Deaths, Mailing, Reason, Report, ReportIndexes, Save, SavedList, Tip }
+import ./rows { Deaths, Mailing, Reason, Report, ReportIndexes, Ruling, Save, SavedList, Tip }
 import ./verdict { Verdict }
 
 // A form shows the message that follows each `where`.

@@ -1,7 +1,7 @@
 // These tests break each rule in `State.rules` on purpose. The mutations never do, so nothing else
 // would notice if a rule were weakened or removed.
 import time
-import ./rows { Ruling, Story, Wording }
+import ./rows { Story, Wording }
 
 fn tip_by(author_id: Str) -> Tip {
   wording = Wording { title: "A tip", details: "", topic: :lounges, airline: none, airport: none }
@@ -36,14 +36,15 @@ const moderator = Role.moderator.rank()
 // The record of a tip that has died, and come back.
 const one_death = Deaths { is_dead: false, count: 1 }
 
-// Ann has posted five tips. One has reports from Bo and Ed, and she and Mo have each taken one
-// down. She also took one down as a moderator, after Bo had reported on it.
+// Ann has posted six tips. One has reports from Bo and Ed. She and Mo have each taken one down, and
+// have both taken down another. She also took one down as a moderator, after Bo had reported on it.
 fn sample_state() -> State {
   var sample = State {}
   sample.tips.insert("lounge", tip_by("ann"))
   sample.tips.insert("untried", tip_by("ann"))
   sample.tips.insert("spam", taken_down_by("mo"))
   sample.tips.insert("retracted", taken_down_by("ann"))
+  sample.tips.insert("covered", taken_down_twice())
   sample.tips.insert("buried", taken_down_by("ann"))
   sample.reports.insert("unwelcome", Report { ..report_by("bo"), tip_id: "buried" })
   sample.reports.insert("trip", report_by("bo"))
@@ -109,6 +110,10 @@ fn taken_down_by(by: Str) -> Tip {
   Tip { ..tip_by("ann"), takedown: Ruling { by, reason: "Spam", at: now } }
 }
 
+fn taken_down_twice() -> Tip {
+  Tip { ..taken_down_by("mo"), covered: taken_down_by("ann").takedown }
+}
+
 test "only a moderator takes down a tip that others have a part in" {
   expect is_allowed("mo", moderator, current => current.tips.put("lounge", taken_down_by("mo")))
   expect not is_allowed("mo", moderator, current => current.tips.put("lounge", taken_down_by("cy")))
@@ -131,6 +136,16 @@ test "an author puts back what they took down, and otherwise another moderator d
     moderator,
     current => current.tips.put("retracted", each(tip_by("ann"), taken_down_by("mo"))),
   )
+}
+
+test "an author's takedown and a moderator's are each made and lifted by themselves" {
+  expect is_allowed("mo", moderator, current => current.tips.put("retracted", taken_down_twice()))
+  expect not is_allowed("mo", current => current.tips.put("retracted", taken_down_twice()))
+  expect not is_allowed("mo", moderator, current => current.tips.put("untried", taken_down_twice()))
+  expect is_allowed("cy", moderator, current => current.tips.put("covered", taken_down_by("ann")))
+  expect not is_allowed("cy", moderator, current => current.tips.put("covered", tip_by("ann")))
+  lifted = each(tip_by("ann"), taken_down_by("ann"))
+  expect not is_allowed("ann", moderator, current => current.tips.put("covered", lifted))
 }
 
 test "on their own tip, a moderator or an admin can do no more than a member" {

@@ -30,10 +30,12 @@ export mutation take_down(
 
   saved = access.tip(db, user, id, action: :take_down)
   revision.check_unchanged(saved.revision)
-  db.tips.put(id, Tip { ..saved, takedown: Ruling { by: user.id, reason, at: tx.now } })
+  ruling = Ruling { by: user.id, reason, at: tx.now }
+  db.tips.put(id, Tip { ..saved, takedown: ruling, covered: saved.takedown })
 }
 
-// If the tip died while it was down, this is when its savers hear of that.
+// Lifts the takedown that's in force, and leaves one that it covered. If the tip died while it was
+// down, its savers hear of that once it's back on the board.
 export mutation put_back(
   user: User,
   edit db: State,
@@ -41,13 +43,17 @@ export mutation put_back(
   id: Text,
   seen: Seen<ShownRuling?>,
 ) {
-  claim if succeeds { warning_mail.queue.calls.size == 1 }
+  claim if succeeds {
+    warning_mail.queue.calls.size == Int(db.is_on_board(id))
+      and db.tips.row(id)?.takedown == (old db).tips.row(id)?.covered
+  }
+
   claim before warning_mail.queue(current, _, tip_id) { tip_id == id and current.is_on_board(id) }
 
   saved = access.tip(db, user, id, action: :put_back)
   seen.check_unchanged(saved.takedown.map(ruling => ShownRuling(db, ruling)))
-  db.tips.put(id, Tip { ..saved, takedown: none })
-  warning_mail.queue(edit db, edit tx, id)
+  db.tips.put(id, Tip { ..saved, takedown: saved.covered, covered: none })
+  if saved.covered is none { warning_mail.queue(edit db, edit tx, id) }
 }
 
 pub data TakenDown { key id: Text, title: Text, ruling: ShownRuling }

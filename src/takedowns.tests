@@ -1,3 +1,4 @@
+import tasks
 import test_tabs { css }
 import server/scenarios { TestClient, checkpoint, wait }
 import ./account { joined, signed_in }
@@ -118,5 +119,46 @@ test "a moderator takes down a tip that its author has hidden, and each lifts on
     expect put_back_as(nan, tip) fails e and e.message.contains("only they can put it back")
     put_back_as(ann, tip)
     expect board_titles(ann) == ["Gate"]
+  })
+}
+
+test "the page shows both takedowns, and offers to lift just the moderator's"
+    with scenarios, test_tabs {
+  play(() => {
+    ann = joined("ann")
+    tip = posted(ann, "Gate")
+    ann.send(Server.takedowns.take_down(tip, Seen.of(1), "Wrong"))
+    desk = signed_in("admin").open_tab("/tips/{tip}")
+    desk.click("Take down")
+    desk.type("Reason", "Spam")
+    desk.click("Take it down")
+    anns = ann.open_tab("/tips/{tip}")
+    expect anns.texts(css(".alert"))
+      == ["Taken down by Admin: Spam", "Also taken down by its author, ann: Wrong"]
+    expect anns.count(css(".heading button")) == 0
+
+    desk.click("Lift the moderator's takedown")
+    expect desk.texts(css(".alert")) == ["Taken down by ann: Wrong"]
+    anns.reload()
+    anns.click("Put it back")
+    expect board_titles(ann) == ["Gate"]
+  })
+}
+
+test "an author who hides and shows a tip just as it's taken down is still bound" with scenarios {
+  play(() => {
+    (ann, admin) = (joined("ann"), signed_in("admin"))
+    tip = posted(ann, "Gate")
+    hiding = Server.takedowns.take_down(tip, Seen.of(1), "Wrong")
+    showing =
+      Server.takedowns.put_back(tip, Seen.of(some(ShownRuling { by: "ann", reason: "Wrong" })))
+    ann.send(hiding)
+    _ = simulate(only: [], () => tasks.map_index(2, i => if i == 0 {
+      for call in [copy showing, copy hiding, copy showing] { _ = ann.post_call(call) }
+    } else {
+      take_down_as(admin, tip)
+    }))
+
+    expect ann.send(Server.tips.get(tip)).takedown == ShownRuling { by: "Admin", reason: "Spam" }
   })
 }

@@ -17,6 +17,7 @@ pub data TipPage {
   author: Text,
   posted_at: Moment,
   takedown: ShownRuling?,
+  covered: ShownRuling?,
   summary: Summary,
   reports: List<ShownReport>,
   actions: List<TipAction>,
@@ -41,6 +42,7 @@ export query get(user: User, db: State, now: Now, id: Text) -> TipPage {
     author: account.name_of(db, tip.author_id),
     posted_at: tip.posted_at,
     takedown: tip.takedown.map(ruling => ShownRuling(db, ruling)),
+    covered: tip.covered.map(ruling => ShownRuling(db, ruling)),
     summary: Summary(Standing(db.trips(id), today.day_number())),
     reports: reports.on_tip(db, user, id),
     actions: TipAction.all.filter(action => access.tip_refusal(db, user, id, tip, action) is none),

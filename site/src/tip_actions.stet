@@ -19,7 +19,7 @@ pub view TipActions(tip: TipPage) {
     }
     if tip.actions.has(:put_back) {
       <button on.click={await Server.takedowns.put_back(tip.id, @takedown.seen)}>
-        "Put it back"
+        if tip.covered is none { "Put it back" } else { "Lift the moderator's takedown" }
       </button>
     }
     if tip.actions.has(:use) {

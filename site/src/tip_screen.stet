@@ -15,6 +15,9 @@ view TipScreen(id: Text) at "/tips/{id}" in Shell {
   if @tip.takedown is some(ruling) {
     <p class="alert warning">"Taken down by {ruling.by}: {ruling.reason}"</p>
   }
+  if @tip.covered is some(ruling) {
+    <p class="alert warning">"Also taken down by its author, {ruling.by}: {ruling.reason}"</p>
+  }
   <Heading tip={@tip}/>
   <VerdictCard tip={@tip}/>
   <div class="with-aside">

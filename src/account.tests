@@ -1,9 +1,11 @@
 // Scenes get their users from `joined`, `signed_in` and `join_by_form`, and from people.tests.
+import calls { ExportCall }
 import test_tabs { BrowserTab, open_tab }
 import server/scenarios {
   Checkpoint, Reply, TestClient, anonymous, as_user, becomes_true, checkpoint, last_as_reply,
 }
 import ./main { play }
+import ./people
 import ./people { invited }
 
 // `Server.FILE.NAME(…)` makes the call that the page would. A client's `send` sends it and returns
@@ -15,14 +17,25 @@ pub fn joined(name: Str) -> TestClient {
   as_user(name).with_login(post_join(name, mailed_code(name, since)))
 }
 
+// Asks for a code, and returns the call that brings it.
+pub fn joining(name: UserName, email: Str) -> ExportCall<()> {
+  since = checkpoint()
+  anonymous().send(Server.account.join(name, email, "a-password", none))
+  Server.account.join(name, email, "a-password", code_mailed_to(email, since))
+}
+
 fn post_join(name: Str, code: Text?) -> Reply {
   anonymous().post_call(Server.account.join(name, "{name}@example.com", "a-password", code))
 }
 
+pub fn mailed_code(name: Str, since: Checkpoint) -> Text {
+  code_mailed_to("{name.lower_ascii()}@example.com", since)
+}
+
 // Returns the code in the newest mail to them, which starts with that or with a link that ends in
 // it.
-pub fn mailed_code(name: Str, since: Checkpoint) -> Text {
-  to_them: Text = "MAIL {name.lower_ascii()}@example.com"
+fn code_mailed_to(email: Str, since: Checkpoint) -> Text {
+  to_them: Text = "MAIL {email}"
   expect becomes_true(20s, () => not since.outgoing_calls(to_them).is_empty())
   line = copy last_as_reply(since.outgoing_calls(to_them)).body.lines()[0]
   Text(line.cut('#').1 else line)
@@ -91,5 +104,14 @@ test "a visitor is welcomed, and lands where they were going once they've joined
     tab.click("Your account")
     tab.click("Sign out")
     expect tab.is_visible("Sign in") and not tab.is_visible("Saved tips")
+  })
+}
+
+test "a name that looks blank, or has a control character, is refused" with scenarios {
+  play(() => {
+    name: UserName = each("\u{200E}", "a\nb", "a\u{0}b")
+    expect anonymous().send(joining(name, "ann@example.com")) fails e and e.field == "name"
+    inviting = Server.people.invite(name, "bo@example.com", :member)
+    expect signed_in("admin").send(inviting) fails e and e.field == "name"
   })
 }

@@ -2,9 +2,10 @@ import test_tabs { css }
 import server/scenarios { TestClient, anonymous, kill, start }
 import ./account { joined, signed_in }
 import ./board { board_titles }
-import ./main { play }
+import ./main { play, play_on_old_store }
 import ./reports { reported }
 import ./rows { Title }
+import ./takedowns
 
 pub fn worded(title: Title) -> Wording {
   Wording { title, details: "", topic: :lounges, airline: none, airport: none }
@@ -78,5 +79,54 @@ test "nobody else rewords a tip, or reports on words that they haven't read" wit
     expect ann.send(rewording) fails e and e.code == "changed_elsewhere"
     expect reported(bo, tip, "2027-02-01", :worked) fails e
       and e.message.contains("just been reworded")
+  })
+}
+
+test "a title or an airline that looks blank, or has a control character, is refused"
+    with scenarios {
+  play(() => {
+    ann = joined("ann")
+    tip = posted(ann, "Gate")
+    for text in ["\u{200E}", "a\nb", "a\u{0}b", "\u{3000} \u{200B}", "a\u{85}"] {
+      for (field, wording) in [
+        ("title", worded(text)),
+        ("airline", Wording { ..worded("Gate"), airline: text }),
+      ] {
+        expect ann.send(Server.tips.post(wording)) fails e and e.field == field
+        expect ann.send(Server.tips.reword(tip, Edit.of(worded("Gate"), wording))) fails e
+          and e.field == field
+      }
+    }
+
+    expect board_titles(ann) == ["Gate"]
+  })
+}
+
+test "a title can be in any script, and details and notes can have line breaks" with scenarios {
+  play(() => {
+    ann = joined("ann")
+    for text in ["✈️", "ラウンジ", "LHR\u{200E}"] {
+      wording = Wording { ..worded(text), details: "a\nb", airline: text }
+      tip = ann.send(Server.tips.post(wording))
+      reported(ann, tip, "2027-02-01", :worked, "a\nb")
+      expect ann.send(Server.tips.get(tip)).wording == wording
+    }
+  })
+}
+
+test "an old tip with a blank-looking title can still be edited, reported on and taken down"
+    with scenarios, test_tabs {
+  play_on_old_store(() => {
+    (bo, nan) = (signed_in("bo"), signed_in("nan"))
+    tip = copy bo.send(Server.board.page(board.Filter {}, 1)).cards[0].id
+    tab = bo.open_tab("/tips/{tip}/edit")
+    tab.type("How it's done", "Ask nicely")
+    tab.click("Save")
+    expect tab.texts(css(".details")) == ["Ask nicely"]
+
+    summary.report_by_form(nan.open_tab("/tips/{tip}"), "2027-02-02", "It worked")
+    nan.send(Server.takedowns.take_down(tip, calls.Seen.of(2), "Blank"))
+    page = bo.send(Server.tips.get(tip))
+    expect page.wording.title == "\u{200E}" and page.reports.size == 1 and page.takedown is not none
   })
 }

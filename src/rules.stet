@@ -17,6 +17,10 @@ pub State is saved_state.Stored {
       tx.keeps_rule("nobody posts or reports in someone else's name", signs_own(before, after, tx))
     proved require kept_names
 
+    kept_labels =
+      tx.keeps_rule("a new title, airline or name can be read", labels_are_legible(before, after))
+    proved require kept_labels
+
     kept_wording = tx.keeps_rule(
       "only its author rewords a tip, and only until others have reported on it",
       rewords_fairly(before, after, tx),
@@ -131,6 +135,20 @@ fn signs_own(before: State, after: State, tx: saved_state.Tx) -> Bool {
       before.reports,
       report => report.member_id,
       id => id == tx.user_id,
+    )
+}
+
+fn labels_are_legible(before: State, after: State) -> Bool {
+  after.names.all_new_values(before.names, name => name, name => labels.is_legible(name))
+    and after.tips.all_new_values(
+      before.tips,
+      tip => tip.wording.title,
+      it => labels.is_legible(it),
+    )
+    and after.tips.all_new_values(
+      before.tips,
+      tip => tip.wording.airline,
+      airline => if airline is some(text) { labels.is_legible(text) } else { true },
     )
 }
 

@@ -77,6 +77,14 @@ test "nobody posts or reports in someone else's name" {
   expect not is_allowed("ann", current => current.reports.put("new", report_by("cy")))
 }
 
+test "a new title, airline or name can be read" {
+  (label, is_legible) = each(("Gate", true), ("\u{200E}", false), ("a\nb", false))
+  var tip = reworded_tip()
+  if each(true, false) { tip.wording.title = label } else { tip.wording.airline = label }
+  expect is_allowed("ann", current => current.tips.put(each("new", "untried"), tip)) == is_legible
+  expect is_allowed("ann", current => current.names.put("ann", label)) == is_legible
+}
+
 fn reworded_tip(revision: Int = 2) -> Tip {
   var reworded = Tip { ..tip_by("ann"), revision }
   reworded.wording.title = "Another tip"

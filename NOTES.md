@@ -46,6 +46,7 @@ Nobody uses a moderator's powers on their own tip or its reports. There a modera
 - **Ranking.** Each member counts once for a tip, by their latest trip in the last 90 days, going by UTC. A tip's score is `worked / (worked + failed + 2)`. Ties go to fewer recent failures, then the latest success, then the newest tip.
 - **Statuses.** A tip with no turning point is "Working" if it has a recent success, and otherwise "Unconfirmed".
 - **Travel dates** run from the year 2000 to the latest day that has begun anywhere on earth. They may be from before the tip was posted, and an author may report on their own tip.
+- **A new or changed title, airline or name** has no control character, and at least one character that's neither white space nor a Unicode format character. Those that are already saved carry on, even when the rest of their tip is edited.
 - **The daily limits** count what was accepted. A refused try uses none, and withdrawing, striking, taking down or restarting gives none back. The refusal says when they can go on, and the form keeps what they typed.
 - **Rewording a tip** that people have saved, but that nobody else has reported on, doesn't tell the savers.
 - **A report is refused once** if the tip was reworded while the member was reading it.

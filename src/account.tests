@@ -28,6 +28,8 @@ fn post_join(name: Str, code: Text?) -> Reply {
   anonymous().post_call(Server.account.join(name, "{name}@example.com", "a-password", code))
 }
 
+pub fn join_as(name: UserName, email: Str) { anonymous().send(joining(name, email)) }
+
 pub fn mailed_code(name: Str, since: Checkpoint) -> Text {
   code_mailed_to("{name.lower_ascii()}@example.com", since)
 }
@@ -110,7 +112,7 @@ test "a visitor is welcomed, and lands where they were going once they've joined
 test "a name that looks blank, or has a control character, is refused" with scenarios {
   play(() => {
     name: UserName = each("\u{200E}", "a\nb", "a\u{0}b")
-    expect anonymous().send(joining(name, "ann@example.com")) fails e and e.field == "name"
+    expect join_as(name, "ann@example.com") fails e and e.field == "name"
     inviting = Server.people.invite(name, "bo@example.com", :member)
     expect signed_in("admin").send(inviting) fails e and e.field == "name"
   })

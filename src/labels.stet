@@ -1,4 +1,5 @@
 // Titles, airlines and members' names, which are the short texts that things are known by.
+import error
 import unicode
 
 // This isn't a `where` on their types, since rows that were saved without it still have to open.
@@ -10,6 +11,17 @@ pub fn is_legible(label: Str) -> Bool {
   }
 
   shows_something
+}
+
+pub fn check_legible(label: Str, field: Str) {
+  if not is_legible(label) {
+    fail refusal(field, "Type something that can be seen, on one line, with no control characters.")
+  }
+}
+
+// A page shows this as it does `calls.invalid`, which a sign-up's change can't fail with.
+pub fn refusal(field: Str, message: Literal) -> error.Error {
+  error.with_field(error.with_sentence(error.bad_request(), message), field)
 }
 
 fn is_invisible(c: Char) -> Bool { c.is_space() or unicode.category(c) is :format }

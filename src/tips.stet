@@ -4,6 +4,7 @@ import time
 import server/backend { Now, Tx, User }
 import ./access { TipAction }
 import ./account
+import ./labels
 import ./ranking { Standing }
 import ./reports { ShownReport, ShownRuling }
 import ./rows { Tip, Wording }
@@ -51,8 +52,17 @@ export query get(user: User, db: State, now: Now, id: Text) -> TipPage {
   }
 }
 
+// A title or an airline that's left as it was isn't checked, since it may be older than the rule.
+fn check_labels(wording: Wording, was: Wording?) {
+  if wording.title != was?.title { labels.check_legible(wording.title, "title") }
+  if wording.airline is some(airline) and airline != was?.airline {
+    labels.check_legible(airline, "airline")
+  }
+}
+
 // Returns the new tip's id.
 export mutation post(user: User, edit db: State, edit tx: Tx, wording: Wording) -> Text {
+  check_labels(wording, was: none)
   id = tx.new_id()
   db.tips.insert(id, Tip { author_id: user.id, wording, posted_at: tx.now })
   id
@@ -63,6 +73,7 @@ export mutation reword(user: User, edit db: State, id: Text, change: Edit<Wordin
 
   saved = access.tip(db, user, id, action: :reword)
   wording = change.over(saved.wording)
+  check_labels(wording, was: saved.wording)
   if wording != saved.wording {
     db.tips.put(id, Tip { ..saved, wording, revision: saved.revision + 1 })
   }

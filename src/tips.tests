@@ -87,7 +87,7 @@ test "a title or an airline that looks blank, or has a control character, is ref
   play(() => {
     ann = joined("ann")
     tip = posted(ann, "Gate")
-    for text in ["\u{200E}", "a\nb", "a\u{0}b", "\u{3000} \u{200B}", "a\u{85}"] {
+    for text in ["\u{200E}", "a\nb", "a\u{0}b", "\u{3000} \u{200F}", "a\u{85}"] {
       for (field, wording) in [
         ("title", worded(text)),
         ("airline", Wording { ..worded("Gate"), airline: text }),
@@ -128,5 +128,19 @@ test "an old tip with a blank-looking title can still be edited, reported on and
     nan.send(Server.takedowns.take_down(tip, calls.Seen.of(2), "Blank"))
     page = bo.send(Server.tips.get(tip))
     expect page.wording.title == "\u{200E}" and page.reports.size == 1 and page.takedown is not none
+  })
+}
+
+test "a blank-looking title or airline gets its message at the field" with scenarios, test_tabs {
+  play(() => {
+    ann = joined("ann")
+    (address, button) = each(("/post", "Post it"), ("/tips/{posted(ann, "Gate")}/edit", "Save"))
+    (tab, label) = (ann.open_tab(address), each("The tip", "Airline"))
+    tab.type("The tip", "Desk")
+    tab.type("Topic", "upgrades")
+    tab.type(label, "\u{200E}")
+    tab.click(button)
+    expect tab.has_text(css("label + .field-error"), "Type something that can be seen")
+    expect tab.attribute(label, "aria-invalid") == "true"
   })
 }

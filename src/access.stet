@@ -75,15 +75,15 @@ table taken_down_rules(
   is_by_author: Bool,
   hides_others: Bool,
 ) -> Str? {
-  :read     | true  | _    | _     | _     => none
-  :read     | _     | true | _     | _     => none
+  :read      | true  | _    | _     | _     => none
+  :read      | _     | true | _     | _     => none
   :take_down | false | true | true  | _     => none
-  :put_back | true  | _    | true  | _     => none
-  :put_back | false | true | false | _     => none
-  :put_back | false | true | true  | true  => none
-  :put_back | true  | _    | false | _     => "A moderator took this tip down, so you can't put it back."
-  :put_back | false | true | true  | false => "Its author took this tip down, so only they can put it back."
-  _         | _     | _    | _     | _     => "This tip has been taken down."
+  :put_back  | true  | _    | true  | _     => none
+  :put_back  | false | true | false | _     => none
+  :put_back  | false | true | true  | true  => none
+  :put_back  | true  | _    | false | _     => "A moderator took this tip down, so you can't put it back."
+  :put_back  | false | true | true  | false => "Its author took this tip down, so only they can put it back."
+  _          | _     | _    | _     | _     => "This tip has been taken down."
 }
 
 pub fn tip(db: State, user: User, id: Str, action: TipAction = :read) -> Tip {

@@ -1,8 +1,9 @@
 // Joining, signing in, and a user's own account.
 import calls
-import server/backend { Password, Session, User }
+import server/backend { Password, Session, Tx, User }
 import ../share/joining { anyone_may_join }
 import ./account_mail
+import ./inboxes
 import ./labels
 import ./roles { Role }
 import ./state { database, State }
@@ -16,6 +17,16 @@ pub fn set_name(edit db: State, user_id: Str, name: UserName) {
   if db.names.get(user_id) == name { return }
   labels.check_legible(name, "name")
   db.names.put(user_id, name)
+}
+
+// Call this in the change that adds an account by joining or by invitation, so that two can't both
+// get in. An invitation that's sent again isn't a new account.
+pub fn admit(edit db: State, tx: Tx, user_id: Str, name: UserName) {
+  if not db.names.has(user_id) and inboxes.is_shared(tx.members, user_id) {
+    fail labels.refusal("email", "That inbox already has an account or an invitation.")
+  }
+
+  set_name(edit db, user_id, name)
 }
 
 export query is_admin(user: User) -> Bool { user.role >= Role.admin.rank() }
@@ -37,7 +48,7 @@ export mutation join(
   labels.check_legible(name, "name")  // so that they needn't wait for a code to hear of it
   account_mail.check_can_send()
   backend.sign_up_with_code(edit session, email, password, code, database, (draft, user) => {
-    set_name(edit draft.state, user.id, name)
+    admit(edit draft.state, draft.tx, user.id, name)
   })
 }
 

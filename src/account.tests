@@ -31,13 +31,13 @@ fn post_join(name: Str, code: Text?) -> Reply {
 pub fn join_as(name: UserName, email: Str) { anonymous().send(joining(name, email)) }
 
 pub fn mailed_code(name: Str, since: Checkpoint) -> Text {
-  code_mailed_to("{name.lower_ascii()}@example.com", since)
+  code_mailed_to("{name}@example.com", since)
 }
 
 // Returns the code in the newest mail to them, which starts with that or with a link that ends in
 // it.
 fn code_mailed_to(email: Str, since: Checkpoint) -> Text {
-  to_them: Text = "MAIL {email}"
+  to_them: Text = "MAIL {email.lower_ascii()}"
   expect becomes_true(20s, () => not since.outgoing_calls(to_them).is_empty())
   line = copy last_as_reply(since.outgoing_calls(to_them)).body.lines()[0]
   Text(line.cut('#').1 else line)

@@ -101,6 +101,7 @@ pub State is saved_state.Stored {
     proved require kept_mailings
 
     tx.guard_rule("only staff can set someone else's name", names_own(before, after, tx))
+    tx.guard_rule("a new account has an inbox of its own", has_own_inbox(before, after, tx))
 
     // The rules above only look at the rows that changed, and these are about every tip. To keep
     // the first, a change to a report cites `others_are_left_alone`.
@@ -127,6 +128,20 @@ fn moderates(current: State, tx: saved_state.Tx, tip_id: Str) -> Bool {
 fn names_own(before: State, after: State, tx: saved_state.Tx) -> Bool {
   is_by_moderator(tx)
     or after.names.all_changes(before.names, (member_id, _, _) => member_id == tx.user_id)
+}
+
+// Only the server's settings make an account that's an admin's own doing.
+fn is_added_by_settings(before: State, tx: saved_state.Tx, member_id: Str) -> Bool {
+  not before.names.has(member_id) and member_id == tx.user_id and tx.role >= Role.admin.rank()
+}
+
+// Every account gets its name in the change that adds it.
+fn has_own_inbox(before: State, after: State, tx: saved_state.Tx) -> Bool {
+  after.names.all_changes(before.names, (id, old_name, _) => {
+    old_name is not none
+      or is_added_by_settings(before, tx, id)
+      or not inboxes.is_shared(tx.members, id)
+  })
 }
 
 fn signs_own(before: State, after: State, tx: saved_state.Tx) -> Bool {

@@ -9,6 +9,7 @@ import server/private_rows { Private }
 import server/saved_state
 import server/store
 import ../share/trips { Trip }
+import ./inboxes
 import ./labels
 import ./roles { Role }
 import ./rows { Deaths, Mailing, Reason, Report, ReportIndexes, Ruling, Save, SavedList, Tip }

@@ -70,6 +70,16 @@ test "only staff can set someone else's name" {
   expect is_allowed("bo", Role.moderator.rank(), current => current.names.put("ann", "Ann"))
 }
 
+test "a new account has an inbox of its own" {
+  (email, is_free) = each(("anna@example.com", true), ("Ann+1@example.com", false))
+  var after = State {}, tx = saved_state.fake_tx("mo", now, Role.admin.rank())
+  _ = members.add_account(edit tx, "ann@example.com", members.no_password(), database)
+  added = members.add_account(edit tx, email, members.no_password(), database)
+  after.names.put(added.id, "Amy")
+  saved_state.run_rules(State {}, after, edit tx)
+  expect (tx.broken_rule is none) == is_free
+}
+
 test "nobody posts or reports in someone else's name" {
   expect is_allowed("ann", current => current.tips.put("new", tip_by("ann")))
   expect not is_allowed("bo", current => current.tips.put(each("new", "lounge"), tip_by("cy")))

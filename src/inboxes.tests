@@ -1,0 +1,125 @@
+import tasks
+import test_tabs { open_tab }
+import server/scenarios { anonymous, checkpoint, kill, start, wait }
+import ./account { join_as, joined, joining, mailed_code, signed_in }
+import ./main { play, play_on_old_store }
+import ./people { id_of }
+import ./reports { reported }
+import ./saved
+import ./tips { posted }
+
+test key {
+  "ann@example.com"        => "ann@example.com"
+  "Ann+Tips+2@Example.COM" => "ann@example.com"
+  "ann+@example.com"       => "ann@example.com"
+  "+ann@example.com"       => "@example.com"
+  "ÅSA.lee@example.org"    => "åsa.lee@example.org"
+}
+
+fn addresses() -> List<Text> {
+  signed_in("admin").send(Server.people.list()).map(it => it.email).sorted()
+}
+
+test "a first address with a plus is used as it was typed" with scenarios {
+  play(() => {
+    join_as("Ann", "ann+tips@example.com")
+    (ann, bo, cy) = (signed_in("ann+tips"), joined("bo"), joined("cy"))
+    expect anonymous().send(Server.account.sign_in("ann@example.com", "a-password")) fails _
+    tip = posted(bo, "Gate")
+    ann.send(Server.saved.set(tip, true))
+    since = checkpoint()
+    for member in [bo, cy] { reported(member, tip, "2027-02-01", :failed) }
+    wait(1m)
+    expect since.outgoing_calls("MAIL ann+tips@example.com").size == 1
+  })
+}
+
+test "an inbox that has an account or an invitation can't join or be invited" with scenarios {
+  play(() => {
+    admin = signed_in("admin")
+    if each(true, false) {
+      join_as("Ann", "ann+tips@example.com")
+      admin.send(Server.people.set_disabled(id_of(admin, "ann+tips"), each(false, true)))
+    } else {
+      admin.send(Server.people.invite("Ann", "ann+tips@example.com", :member))
+    }
+
+    for email in ["Ann@example.com", "ann+1@example.com"] {
+      with_code = joining("Amy", email)
+      expect anonymous().send(with_code) fails e and e.field == "email"
+    }
+
+    inviting = Server.people.invite("Amy", "ann+2@example.com", :member)
+    expect admin.send(inviting) fails e and e.field == "email"
+    join_as("Anna", "anna@example.com")
+    join_as("Other Ann", "ann@example.org")
+    expect addresses()
+      == ["admin@example.com", "ann+tips@example.com", "ann@example.org", "anna@example.com"]
+  })
+}
+
+test "someone who's joining is only told that their inbox is taken once they give the code"
+    with scenarios, test_tabs {
+  play(() => {
+    (_, tab, since) = (joined("ann"), open_tab("/"), checkpoint())
+    refusal = "That inbox already has an account or an invitation."
+    tab.click("Create an account")
+    tab.type("Email", "ann+1@example.com")
+    tab.type("Name", "Amy")
+    tab.type("Password", "a-password")
+    tab.click("Join")
+    expect tab.is_visible("We've emailed you a code.")
+    tab.type("Code", "123456")
+    tab.click("Join")
+    expect tab.screen().contains("That code is wrong") and not tab.is_visible(refusal)
+    tab.type("Code", mailed_code("ann+1", since))
+    tab.click("Join")
+    expect tab.is_visible(refusal)
+  })
+}
+
+test "an invitation can be sent again, even an old one that shares an inbox and a name"
+    with scenarios {
+  play_on_old_store(() => {
+    (admin, (name, box)) = (signed_in("admin"), each(("Cy", "cy+1"), ("Ann", "ann+2")))
+    for _ in 0..2 {
+      since = checkpoint()
+      admin.send(Server.people.invite(name, "{box}@example.com", :member))
+      _ = mailed_code(box, since)
+    }
+  })
+}
+
+test "withdrawing an invitation frees its inbox" with scenarios {
+  play(() => {
+    admin = signed_in("admin")
+    admin.send(Server.people.invite("Ann", "ann+1@example.com", :member))
+    admin.send(Server.people.withdraw(id_of(admin, "ann+1")))
+    join_as("Ann", "ann@example.com")
+  })
+}
+
+test "of those who join or are invited with one inbox at once, just one gets in" with scenarios {
+  play(() => {
+    admin = signed_in("admin")
+    calls = [joining("Ann", "ann@example.com"), joining("Amy", "ann+1@example.com")]
+    replies = simulate(only: [], () => tasks.map_index(3, i => if i < 2 {
+      anonymous().post_call(calls[i])
+    } else {
+      admin.post_call(Server.people.invite("Al", "ann+2@example.com", :member))
+    }))
+
+    expect replies.map(reply => reply.status()).sorted() == [200, 400, 400]
+    expect addresses().size == 2
+  })
+}
+
+test "the settings can add another admin, whoever has that inbox or name" with scenarios {
+  play(() => {
+    _ = joined("ann")
+    kill()
+    start(["ADMIN_EMAIL=ann+admin@example.com"])
+    everyone = signed_in("ann+admin").send(Server.people.list())
+    expect everyone.map(it => it.name).sorted() == ["Admin", "Admin", "ann"]
+  })
+}

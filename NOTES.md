@@ -59,5 +59,5 @@ Nobody uses a moderator's powers on their own tip or its reports. There a modera
 - **A moderator can take down a tip that its author has hidden,** which binds the author as usual. Both reasons are shown. Lifting the moderator's leaves the tip hidden until its author puts it back.
 - **A disabled member's** tips stay, and their reports count until they're struck.
 - **Two addresses are one inbox** if they match, ignoring case and everything from the first "+" up to the "@". Someone who's joining is only told that theirs is taken once they've given the mailed code. An address with a "+" is used as it was typed.
-- **Two names are the same** if they match, ignoring case, white space and format characters. "Admin" is kept for admins whom the server's settings add, and rule 17 never blocks adding one.
+- **Two names are the same** if they match, ignoring case, white space and format characters. Someone who's joining is told that theirs is taken once they've given the code, and can then choose another. "Admin" is kept for admins whom the server's settings add, and rule 17 never blocks adding one.
 - **Accounts that already share an inbox or a name** carry on as they are.

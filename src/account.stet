@@ -12,21 +12,25 @@ pub type UserName = state.UserName
 
 pub fn name_of(db: State, user_id: Str) -> Text { db.names.get(user_id) else "" }
 
-// Names a new account. An invitation that's sent again may keep the name that it has.
-pub fn set_name(edit db: State, user_id: Str, name: UserName) {
-  if db.names.get(user_id) == name { return }
-  labels.check_legible(name, "name")
-  db.names.put(user_id, name)
-}
-
 // Call this in the change that adds an account by joining or by invitation, so that two can't both
-// get in. An invitation that's sent again isn't a new account.
+// get in. An invitation that's sent again keeps its inbox, and may keep its name.
 pub fn admit(edit db: State, tx: Tx, user_id: Str, name: UserName) {
-  if not db.names.has(user_id) and inboxes.is_shared(tx.members, user_id) {
+  earlier = db.names.get(user_id)
+  if earlier is none and inboxes.is_shared(tx.members, user_id) {
     fail labels.refusal("email", "That inbox already has an account or an invitation.")
   }
 
+  if earlier == name { return }
   set_name(edit db, user_id, name)
+  key = labels.name_key(name)
+  if key == labels.name_key(labels.admin_name) or db.names.count_by(it => it.name_key, key) > 1 {
+    fail labels.refusal("name", "That name is taken. Choose one that others can tell apart.")
+  }
+}
+
+pub fn set_name(edit db: State, user_id: Str, name: UserName) {
+  labels.check_legible(name, "name")
+  db.names.put(user_id, name)
 }
 
 export query is_admin(user: User) -> Bool { user.role >= Role.admin.rank() }

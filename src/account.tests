@@ -1,12 +1,15 @@
 // Scenes get their users from `joined`, `signed_in` and `join_by_form`, and from people.tests.
 import calls { ExportCall }
+import tasks
 import test_tabs { BrowserTab, open_tab }
 import server/scenarios {
   Checkpoint, Reply, TestClient, anonymous, as_user, becomes_true, checkpoint, last_as_reply,
 }
-import ./main { play }
+import ./main { play, play_on_old_store }
 import ./people
 import ./people { invited }
+import ./reports { reported, reports_on }
+import ./tips { posted }
 
 // `Server.FILE.NAME(…)` makes the call that the page would. A client's `send` sends it and returns
 // the result, or fails as it would on the page. `post_call` returns the whole reply.
@@ -115,5 +118,98 @@ test "a name that looks blank, or has a control character, is refused" with scen
     expect join_as(name, "ann@example.com") fails e and e.field == "name"
     inviting = Server.people.invite(name, "bo@example.com", :member)
     expect signed_in("admin").send(inviting) fails e and e.field == "name"
+  })
+}
+
+test "a name that an account or an invitation has can't join or be invited" with scenarios {
+  play(() => {
+    admin = signed_in("admin")
+    if each(true, false) {
+      join_as("Ann Lee", "ann@example.com")
+    } else {
+      admin.send(Server.people.invite("Ann Lee", "ann@example.com", :member))
+    }
+
+    for at, name in ["ann lee", " AnnLee ", "Ann Lee\u{200E}", " admin "] {
+      email = "bo{at}@example.com"
+      expect join_as(name, email) fails e and e.field == "name"
+      expect admin.send(Server.people.invite(name, email, :admin)) fails e and e.field == "name"
+    }
+
+    join_as("Ann Leeds", "bo@example.com")
+    expect admin.send(Server.people.list()).size == 3
+  })
+}
+
+test "an invitation that's sent again can take a new name, if that's free" with scenarios {
+  play(() => {
+    (_, admin) = (joined("bo"), signed_in("admin"))
+    for name in ["ann", "Ann", "Amy"] {
+      admin.send(Server.people.invite(name, "ann@example.com", :member))
+    }
+
+    expect admin.send(Server.people.invite("Bo", "ann@example.com", :member)) fails e
+      and e.field == "name"
+    join_as("Ann", "cy@example.com")
+    expect admin.send(Server.people.list()).map(it => it.name).sorted()
+      == ["Admin", "Amy", "Ann", "bo"]
+  })
+}
+
+test "nobody joins as Admin, even on a server that has none" with scenarios {
+  settings: [Str] = [
+    "SMTP={scenarios.mail_relay_address("smtp")}",
+    "MAIL_FROM=app@example.com",
+    "SITE_URL=https://app.example",
+  ]
+
+  scenarios.run(main.main, settings: settings, () => {
+    expect join_as(" admin ", "ann@example.com") fails e and e.field == "name"
+    join_as("Admiral", "ann@example.com")
+  })
+}
+
+test "someone whose name is taken is told at that field, and joins with the same code"
+    with scenarios, test_tabs {
+  play(() => {
+    (_, tab) = (joined("ann"), open_tab("/"))
+    tab.click("Create an account")
+    tab.type("Email", "amy@example.com")
+    tab.type("Name", "ANN")
+    tab.type("Password", "a-password")
+    since = checkpoint()
+    tab.click("Join")
+    tab.type("Code", mailed_code("amy", since))
+    tab.click("Join")
+    expect tab.is_visible("That name is taken. Choose one that others can tell apart.")
+    expect tab.attribute("Name", "aria-invalid") == "true"
+    tab.type("Name", "Amy")
+    tab.click("Join")
+    expect tab.is_visible("Your account")
+
+    office = signed_in("admin").open_tab("/people")
+    office.type("Their name", "a m y")
+    office.type("Their email", "bo@example.com")
+    office.click("Invite")
+    expect office.attribute("Their name", "aria-invalid") == "true"
+  })
+}
+
+test "of two who finish joining under one name at once, just one gets in" with scenarios {
+  play(() => {
+    calls = [joining("Zed", "ann@example.com"), joining("Zed", "bo@example.com")]
+    replies = simulate(only: [], () => tasks.map_index(2, i => anonymous().post_call(calls[i])))
+    expect replies.map(reply => reply.status()).sorted() == [200, 400]
+    expect signed_in("admin").send(Server.people.list()).count(it => it.name == "Zed") == 1
+  })
+}
+
+test "old accounts that share an inbox and a name can still sign in and report" with scenarios {
+  play_on_old_store(() => {
+    (first, second) = (signed_in("ann"), signed_in("ann+1"))
+    tip = posted(first, "Desk")
+    for member in [copy first, second] { reported(member, tip, "2027-02-01", :worked) }
+    expect reports_on(first, tip).map(it => it.member) == ["Ann", "Ann"]
+    expect join_as("ann", "cy@example.com") fails e and e.field == "name"
   })
 }

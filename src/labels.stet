@@ -24,4 +24,17 @@ pub fn refusal(field: Str, message: Literal) -> error.Error {
   error.with_field(error.with_sentence(error.bad_request(), message), field)
 }
 
+// This is kept for the admins whom the server's settings add.
+pub const admin_name = "Admin"
+
+// Two members' names are the same if they have the same key.
+pub fn name_key(name: Str) -> Text {
+  var visible = ""
+  for c in name.chars {
+    if not is_invisible(c) { visible.push_char(c) }
+  }
+
+  unicode.name_key(visible)
+}
+
 fn is_invisible(c: Char) -> Bool { c.is_space() or unicode.category(c) is :format }

@@ -18,3 +18,19 @@ test "a label needs something to see, and no control character" (picks: List<(Ki
   kinds = picks.map(it => it.0)
   expect is_legible(label) == (kinds.has(:other) and not kinds.has(:control))
 }
+
+test "a name's key ignores case, white space and format characters" (picks: List<(Kind, u8)>) {
+  var name = "", visible = ""
+  for (kind, pick) in picks {
+    if kind is :control { continue }
+    name.push_char(kind.sample(pick))
+    if kind is :other { visible.push_char(kind.sample(pick)) }
+  }
+
+  expect name_key(unicode.upper(name)) == name_key(visible)
+}
+
+test "a name's key keeps its letters, however its accents were typed" {
+  expect name_key("Zoë") == name_key("Zoe\u{200E}\u{308}")
+  expect name_key("Zoë") != name_key(each("Zoe", "Zoë.", "Zoë 2"))
+}

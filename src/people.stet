@@ -10,6 +10,7 @@ import server/password_reset
 import ./account
 import ./account { UserName }
 import ./account_mail
+import ./labels
 import ./roles
 import ./roles { Role }
 import ./state { database, State }
@@ -22,7 +23,7 @@ pub fn add_first_admin() {
     "ADMIN_PASSWORD",
     database,
     Role.admin.rank(),
-    (draft, admin) => account.set_name(edit draft.state, admin.id, "Admin"),
+    (draft, admin) => account.set_name(edit draft.state, admin.id, labels.admin_name),
   )
 }
 

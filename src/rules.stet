@@ -21,6 +21,9 @@ pub State is saved_state.Stored {
       tx.keeps_rule("a new title, airline or name can be read", labels_are_legible(before, after))
     proved require kept_labels
 
+    kept_apart = tx.keeps_rule("a new name is nobody else's", names_differ(before, after, tx))
+    proved require kept_apart
+
     kept_wording = tx.keeps_rule(
       "only its author rewords a tip, and only until others have reported on it",
       rewords_fairly(before, after, tx),
@@ -133,6 +136,15 @@ fn names_own(before: State, after: State, tx: saved_state.Tx) -> Bool {
 // Only the server's settings make an account that's an admin's own doing.
 fn is_added_by_settings(before: State, tx: saved_state.Tx, member_id: Str) -> Bool {
   not before.names.has(member_id) and member_id == tx.user_id and tx.role >= Role.admin.rank()
+}
+
+fn names_differ(before: State, after: State, tx: saved_state.Tx) -> Bool {
+  after.names.all_changes(before.names, (id, old_name, new_name) => {
+    name = new_name else return true
+    if old_name == name or is_added_by_settings(before, tx, id) { return true }
+    key = labels.name_key(name)
+    key != labels.name_key(labels.admin_name) and after.names.count_by(it => it.name_key, key) <= 1
+  })
 }
 
 // Every account gets its name in the change that adds it.

@@ -40,6 +40,7 @@ const one_death = Deaths { is_dead: false, count: 1 }
 // have both taken down another. She also took one down as a moderator, after Bo had reported on it.
 fn sample_state() -> State {
   var sample = State {}
+  sample.names.insert("ed", "Ed Lee")
   sample.tips.insert("lounge", tip_by("ann"))
   sample.tips.insert("untried", tip_by("ann"))
   sample.tips.insert("spam", taken_down_by("mo"))
@@ -68,6 +69,15 @@ test "only staff can set someone else's name" {
   expect is_allowed("ann", current => current.names.put("ann", "Ann"))
   expect not is_allowed("bo", current => current.names.put("ann", "Ann"))
   expect is_allowed("bo", Role.moderator.rank(), current => current.names.put("ann", "Ann"))
+}
+
+test "a new name is nobody else's, and only the settings add an Admin" {
+  (name, is_free) = each(("Ed Leeds", true), ("edlee", false), ("ADMIN", false))
+  expect is_allowed("cy", current => current.names.put("cy", name)) == is_free
+  expect is_allowed("mo", Role.admin.rank(), current => current.names.put("cy", name)) == is_free
+  expect is_allowed("ed", Role.admin.rank(), current => current.names.put("ed", "ed lee"))
+  expect not is_allowed("ed", Role.admin.rank(), current => current.names.put("ed", "Admin"))
+  expect is_allowed("cy", Role.admin.rank(), current => current.names.put("cy", "Admin"))
 }
 
 test "a new account has an inbox of its own" {

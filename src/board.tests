@@ -103,7 +103,8 @@ test "the second page goes on from the first, and a search starts over" with sce
     ann = joined("ann")
     tab = ann.open_tab("/")
     expect tab.has_text(css(".empty"), "There are no tips yet.")
-    for number in 1..=22 { _ = posted(ann, "Tip {number}") }
+    authors = [copy ann, joined("bo"), joined("cy")]
+    for number in 1..=22 { _ = posted(authors[number % 3], "Tip {number}") }
     tab.visit(each("/?page=2", "/?page=99"))
     expect tab.texts(css(".tip-title")) == ["Tip 2", "Tip 1"]
     expect tab.texts(css(".rank")) == ["21", "22"]

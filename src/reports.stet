@@ -6,6 +6,7 @@ import time
 import server/backend { Tx, User }
 import ./access { ReportAction }
 import ./account
+import ./daily_limits
 import ./rows { Note, Report, Ruling, Story }
 import ./state { State }
 import ./warnings
@@ -108,10 +109,12 @@ export mutation file(
   revision: Seen<Int>,
   story: Story,
 ) -> Text {
-  // A trip that's been flown can be reported, once, on any tip that's on the board.
+  // A trip that's been flown can be reported, once, on any tip that's on the board, by a member who
+  // hasn't used up the day's 50.
   claim if (old db).is_on_board(tip_id)
       and (old db).tips.row(tip_id)?.revision == revision.value
-      and rows.has_begun_somewhere(story.traveled_on, old tx.now) {
+      and rows.has_begun_somewhere(story.traveled_on, old tx.now)
+      and (old db).reports_filed(user.id, time.date(old tx.now)) < 50 {
     succeeds == not any id: Text {
       (old db).reports.row(id) is some(filed)
         and filed.tip_id == tip_id
@@ -127,6 +130,7 @@ export mutation file(
   }
 
   tip = access.tip(db, user, tip_id, action: :use)
+  daily_limits.check_may_report(db, user.id, tx.now)
   revision.check_unchanged(
     tip.revision,
     message: "This tip has just been reworded. Read it again before you report.",
@@ -159,6 +163,7 @@ export mutation withdraw(user: User, edit db: State, edit tx: Tx, id: Text) {
 
   saved = access.report(db, user, id, :withdraw)
   db.reports.remove(id)
+  db.count_withdrawal(saved)
   db.clear_flags(id)
   proof state.others_are_left_alone(old db, db, id)
   warnings.review(edit db, edit tx, saved.tip_id)

@@ -45,6 +45,15 @@ pub data Tip {
   where covered is none
     or (covered?.by == author_id and takedown is not none and takedown?.by != author_id)
 
+// `posted` is the author and the UTC day.
+pub data TipIndexes { posted: store.Index<(Text, time.Date)> }
+
+pub TipIndexes is store.Indexes<Text, Tip> {
+  fn add_keys(edit self, _id: Text, tip: Tip) {
+    @posted.add((tip.author_id, time.date(tip.posted_at)))
+  }
+}
+
 // ## Reports
 
 pub type Outcome = worked | failed
@@ -63,11 +72,13 @@ pub data Report {
   strike: Ruling? = none,
 }
 
-// `trip` is the tip, the member and the travel date, which no two reports share.
+// `trip` is the tip, the member and the travel date, which no two reports share. `filed` is the
+// member and the UTC day.
 pub data ReportIndexes {
   tip: store.Index<Text>,
   member: store.Index<Text>,
   trip: store.Index<(Text, Text, time.Date)>,
+  filed: store.Index<(Text, time.Date)>,
   struck_at: store.Index<Moment>,
 }
 
@@ -76,6 +87,7 @@ pub ReportIndexes is store.Indexes<Text, Report> {
     @tip.add(report.tip_id)
     @member.add(report.member_id)
     @trip.add_unique((report.tip_id, report.member_id, report.story.traveled_on))
+    @filed.add((report.member_id, time.date(report.filed_at)))
     if report.strike is some(strike) { @struck_at.add(strike.at) }
   }
 }

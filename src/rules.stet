@@ -10,8 +10,16 @@ pub State is saved_state.Stored {
 
   fn rules(before: State, after: State, edit tx: saved_state.Tx) {
     // A new table won't compile until it's listed here, as a reminder to give it a rule.
-    State { names: _, tips: _, reports: _, flags: _, deaths: _, saved_lists: _, mailings: _ } =
-      after
+    State {
+      names: _,
+      tips: _,
+      reports: _,
+      withdrawals: _,
+      flags: _,
+      deaths: _,
+      saved_lists: _,
+      mailings: _,
+    } = after
 
     kept_names =
       tx.keeps_rule("nobody posts or reports in someone else's name", signs_own(before, after, tx))
@@ -62,6 +70,14 @@ pub State is saved_state.Stored {
     kept_dates =
       tx.keeps_rule("nobody reports a trip that hasn't happened", has_flown(before, after, tx))
     proved require kept_dates
+
+    kept_tip_limit =
+      tx.keeps_rule("nobody posts over 10 tips in a day", limits_tips(before, after, tx))
+    proved require kept_tip_limit
+
+    kept_report_limit =
+      tx.keeps_rule("nobody files over 50 reports in a day", limits_reports(before, after, tx))
+    proved require kept_report_limit
 
     kept_strikes = tx.keeps_rule(
       "only a moderator strikes or restores a report, and never their own or one on their tip",
@@ -204,6 +220,15 @@ fn counts_rewordings(before: State, after: State) -> Bool {
   })
 }
 
+// Giving a tip another date would be a way round this.
+fn limits_tips(before: State, after: State, tx: saved_state.Tx) -> Bool {
+  after.tips.all_changes(before.tips, (_, old_tip, new_tip) => {
+    tip = new_tip else return true
+    if old_tip is some(was) { return tip.posted_at == was.posted_at }
+    tip.posted_at == tx.now and after.tips_posted(tip.author_id, time.date(tx.now)) <= 10
+  })
+}
+
 fn authors_takedown(tip: Tip?) -> Ruling? {
   if tip?.takedown?.by == tip?.author_id { tip?.takedown } else { tip?.covered }
 }
@@ -269,6 +294,25 @@ fn has_flown(before: State, after: State, tx: saved_state.Tx) -> Bool {
     report => report.story.traveled_on,
     date => rows.has_begun_somewhere(date, tx.now),
   )
+}
+
+// Giving a report another date would be a way round this, and so would forgetting a withdrawn one.
+fn limits_reports(before: State, after: State, tx: saved_state.Tx) -> Bool {
+  after.reports.all_changes(
+    before.reports,
+    (_, old_report, new_report) => match (old_report, new_report) {
+      (none, some(added)) =>
+        added.filed_at == tx.now and after.reports_filed(added.member_id, time.date(tx.now)) <= 50
+      (some(removed), none) => {
+        key = (removed.member_id, time.date(removed.filed_at))
+        (after.withdrawals.get(key) else 0) > (before.withdrawals.get(key) else 0)
+      }
+      else => new_report?.filed_at == old_report?.filed_at
+    },
+  )
+    and after.withdrawals.all_changes(before.withdrawals, ((member_id, _), was, now) => {
+      member_id == tx.user_id and (now else 0) >= (was else 0)
+    })
 }
 
 fn strikes_fairly(before: State, after: State, tx: saved_state.Tx) -> Bool {

@@ -4,6 +4,7 @@ part rules
 part secrets
 part lemmas/state
 
+import time
 import server/members
 import server/private_rows { Private }
 import server/saved_state
@@ -12,7 +13,9 @@ import ../share/trips { Trip }
 import ./inboxes
 import ./labels
 import ./roles { Role }
-import ./rows { Deaths, Mailing, Reason, Report, ReportIndexes, Ruling, Save, SavedList, Tip }
+import ./rows {
+  Deaths, Mailing, Reason, Report, ReportIndexes, Ruling, Save, SavedList, Tip, TipIndexes,
+}
 import ./verdict { Verdict }
 
 // A form shows the message that follows each `where`.
@@ -29,8 +32,12 @@ pub NameIndexes is store.Indexes<Text, UserName> {
 pub type State {
   // By user id. Show these to others, and not email addresses.
   pub names: store.Table<Text, UserName, store.InMemory, NameIndexes> = store.Table(),
-  pub tips: store.Table<Text, Tip> = store.Table(),                                       // by id
+  pub tips: store.Table<Text, Tip, store.InMemory, TipIndexes> = store.Table(),           // by id
   pub reports: store.Table<Text, Report, store.InMemory, ReportIndexes> = store.Table(),  // by id
+
+  // How many reports have been withdrawn, by their member's id and the UTC day that they were
+  // filed.
+  withdrawals: store.Table<(Text, time.Date), Size> = store.Table(),
 
   // By the ids of the report and of the member who flagged it.
   flags: store.Table<(Text, Text), Reason> = store.Table(),
@@ -105,6 +112,21 @@ pub fn State.others_have_reported(self, tip_id: Str, member_id: Str) -> Bool {
   }
 
   @reports.all_with_key(it => it.tip, tip_id).values().any(report => report.member_id != member_id)
+}
+
+// Tips are never removed, so this is all that they posted on that UTC day.
+pub fn State.tips_posted(self, member_id: Str, day: time.Date) -> Int {
+  @tips.count_by(it => it.posted, (member_id, day))
+}
+
+// This counts those that they've since withdrawn too.
+pub fn State.reports_filed(self, member_id: Str, day: time.Date) -> Int {
+  @reports.count_by(it => it.filed, (member_id, day)) + (@withdrawals.get((member_id, day)) else 0)
+}
+
+pub fn State.count_withdrawal(edit self, report: Report) {
+  key = (report.member_id, time.date(report.filed_at))
+  @withdrawals.put(key, (@withdrawals.get(key) else 0) + 1)
 }
 
 pub fn State.verdict_on(self, tip_id: Str) -> Verdict {

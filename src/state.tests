@@ -1,11 +1,10 @@
 // These tests break each rule in `State.rules` on purpose. The mutations never do, so nothing else
 // would notice if a rule were weakened or removed.
-import time
 import ./rows { Story, Wording }
 
 fn tip_by(author_id: Str) -> Tip {
   wording = Wording { title: "A tip", details: "", topic: :lounges, airline: none, airport: none }
-  Tip { author_id, wording, posted_at: Moment.epoch() }
+  Tip { author_id, wording, posted_at: now }
 }
 
 // The tests run at noon on March 1, 2027, in UTC.
@@ -52,6 +51,7 @@ fn sample_state() -> State {
   sample.reports.insert("struck", struck_by("mo", report_by("bo", "2027-01-01")))
   sample.flags.insert(("trip", "ann"), "False")
   sample.reports.insert("failure", failure_by("ed"))
+  sample.count_withdrawal(report_by("cy"))
   sample.deaths.insert("untried", one_death)
   sample
 }
@@ -199,6 +199,7 @@ test "only a tip that's on the board takes reports" {
 }
 
 fn withdraw(edit current: State, id: Str) {
+  current.count_withdrawal(current.reports.get(id) else never)
   current.reports.remove(id)
   current.clear_flags(id)
 }
@@ -220,6 +221,45 @@ test "nobody changes what a report says" {
 test "nobody reports a trip that hasn't happened" {
   expect is_allowed("cy", current => current.reports.put("new", report_by("cy", "2027-03-02")))
   expect not is_allowed("cy", current => current.reports.put("new", report_by("cy", "2027-03-03")))
+}
+
+test "nobody posts over 10 tips in a day" {
+  count = each(4, 5)  // Ann has posted six.
+  is_accepted = is_allowed("ann", each(0, Role.admin.rank()), current => {
+    for number in 0..count { current.tips.put("new {number}", tip_by("ann")) }
+  })
+
+  expect is_accepted == (count == 4)
+  backdated = Tip { ..tip_by("ann"), posted_at: now - 24h }
+  expect not is_allowed("ann", current => current.tips.put(each("new", "untried"), backdated))
+}
+
+test "nobody files over 50 reports in a day" {
+  (count, withdraws) = (each(47, 48), each(false, true))  // Bo has filed three.
+  is_accepted = is_allowed("bo", current => {
+    if withdraws { withdraw(edit current, "trip") }
+    for number in 0..count {
+      current.reports.put("new {number}", Report {
+        ..report_by("bo", "2026-0{number / 10 + 1}-1{number % 10}"),
+        tip_id: "untried",
+      })
+    }
+  })
+
+  expect is_accepted == (count == 47)
+}
+
+test "a report goes on counting toward the day that it was filed" {
+  backdated = Report { ..report_by("bo"), filed_at: now - 24h }
+  expect not is_allowed("bo", current => current.reports.put("trip", backdated))
+  expect not is_allowed("cy", current => current.reports.put("new", Report {
+    ..backdated,
+    member_id: "cy",
+  }))
+
+  expect not is_allowed("ed", current => current.reports.remove("failure"))
+  expect not is_allowed("cy", current => current.withdrawals.remove(("cy", time.date(now))))
+  expect not is_allowed("cy", current => current.count_withdrawal(report_by("bo")))
 }
 
 test "only its owner changes a saved list" {
@@ -249,7 +289,7 @@ test "only a moderator strikes or restores a report, and never their own" {
 }
 
 test "a struck report can't be withdrawn" {
-  expect not is_allowed("bo", current => current.reports.remove("struck"))
+  expect not is_allowed("bo", current => withdraw(edit current, "struck"))
 }
 
 test "members raise their own flags, and only another moderator dismisses them" {
@@ -295,7 +335,11 @@ test "a mail is recorded when it's queued, and is about the tip's latest death" 
 }
 
 test "a report that's withdrawn or struck leaves no flags" {
-  expect not is_allowed("bo", current => current.reports.remove("trip"))
+  expect not is_allowed("bo", current => {
+    current.count_withdrawal(report_by("bo"))
+    current.reports.remove("trip")
+  })
+
   struck = struck_by("mo", report_by("bo"))
   expect not is_allowed("mo", moderator, current => current.reports.put("trip", struck))
 }

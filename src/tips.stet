@@ -4,6 +4,7 @@ import time
 import server/backend { Now, Tx, User }
 import ./access { TipAction }
 import ./account
+import ./daily_limits
 import ./labels
 import ./ranking { Standing }
 import ./reports { ShownReport, ShownRuling }
@@ -62,6 +63,7 @@ fn check_labels(wording: Wording, was: Wording?) {
 
 // Returns the new tip's id.
 export mutation post(user: User, edit db: State, edit tx: Tx, wording: Wording) -> Text {
+  daily_limits.check_may_post(db, user.id, tx.now)
   check_labels(wording, was: none)
   id = tx.new_id()
   db.tips.insert(id, Tip { author_id: user.id, wording, posted_at: tx.now })

@@ -176,6 +176,27 @@ pub fn report(db: State, user: User, id: Str, action: ReportAction) -> Report {
   saved
 }
 
+pub fn may_strike_all(user: User, member_id: Str) -> Bool {
+  is_moderator(user) and member_id != user.id
+}
+
+// A member's unstruck reports. Those that are `left` are on the moderator's own tips.
+pub data Unstruck { to_strike: List<(Text, Report)>, left: Size }
+
+pub fn unstruck_reports(db: State, user: User, member_id: Str) -> Unstruck {
+  check_is_moderator(user)
+  if not may_strike_all(user, member_id) {
+    fail calls.forbidden("Ask another moderator, since they're your reports.")
+  }
+
+  unstruck = db.reports
+    .all_with_key(it => it.member, member_id)
+    .to_list()
+    .filter(((_, saved)) => saved.strike is none)
+  to_strike = unstruck.filter(((_, saved)) => report_refusal(db, user, saved, :strike) is none)
+  Unstruck { left: unstruck.size - to_strike.size, to_strike }
+}
+
 pub fn struck_reports(db: State, user: User) -> List<(Text, Report)> {
   check_is_moderator(user)
   db.reports.all_by(it => it.struck_at).to_list()

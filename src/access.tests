@@ -1,11 +1,11 @@
 import calls { Seen }
 import server/access_test { Customer }
-import server/scenarios { anonymous, wait }
+import server/scenarios { anonymous, served_routes, wait }
 import server/two_worlds
 import ./account { joined, signed_in }
 import ./flags
 import ./main { play }
-import ./people { invited }
+import ./people { id_of, invited }
 import ./reports { ShownRuling, reported }
 import ./rows { Wording }
 import ./saved
@@ -30,7 +30,24 @@ test "each route keeps users apart" with scenarios {
   ])
 }
 
-// The test above lets a `:shared` route send anything. This one plays a scene twice, changing only
+// The test above uses up a member's 10 tips before it has made one for its leaver to try.
+test "a moderator who's disabled loses every route that needs an account" with scenarios {
+  play(() => {
+    (mo, mo_id) = invited("mo", :moderator)
+    paths = served_routes().map(route => route.1).filter(path => {
+      path.starts_with("/_calls/")
+        and path != "/_calls/sign_out"
+        and anonymous().post(path, `{}`).status() == 401
+    })
+
+    expect paths.has("/_calls/strikes/strike_all") and paths.has("/_calls/takedowns/take_down")
+    expect paths.all(path => mo.post(path, `{}`).status() != 401)
+    signed_in("admin").send(Server.people.set_disabled(mo_id, true))
+    expect paths.all(path => mo.post(path, `{}`).status() == 401)
+  })
+}
+
+// The first test lets a `:shared` route send anything. This one plays a scene twice, changing only
 // a secret, and fails if any route then sends an outsider something different.
 test "only staff can tell what a member's email address is" with scenarios {
   set_time_limit(5m)
@@ -181,6 +198,9 @@ fn set_up_users(name: Str) -> Customer {
   }))))
 
   user.send(Server.takedowns.take_down(retracted, Seen.of(1), "Wrong"))
+  flooder = joined("flooder-{name}")
+  reported(flooder, tip, "2027-01-01", :worked)
+  _ = admin.send(Server.strikes.strike_all(id_of(admin, "flooder-{name}"), Seen.of(1), "False"))
   Customer {
     people: [user],
     staff: [copy admin, copy clerk],  // They may see every user's data.

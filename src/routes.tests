@@ -8,6 +8,7 @@ import server/scenarios { Checkpoint, TestClient, checkpoint, kill, start, wait 
 import ../share/statuses { Status }
 import ./account { joined, signed_in }
 import ./main { play }
+import ./people { id_of }
 import ./reports { ShownRuling }
 import ./summary { Summary }
 import ./tips { posted }
@@ -107,7 +108,7 @@ fn World.step(edit self, edit rng: random.Rng, which: Which) {
   member = copy @members[who]
   edit tip = @tips[which]
   at = rng.below(max(tip.reports.size, 1))
-  match rng.below(if @is_relay_down { 18 } else { 20 }) {
+  match rng.below(if @is_relay_down { 19 } else { 21 }) {
     0..=5 => {
       (day, worked) = (travel_days[rng.below(travel_days.size)], rng.below(3) == 0)
       filing = reports.filing(tip.id, "{date_of(day)}", if worked { :worked } else { :failed })
@@ -160,6 +161,16 @@ fn World.step(edit self, edit rng: random.Rng, which: Which) {
       tip.is_down = not tip.is_down
     }
     18 => {
+      count = @tips.sum(it => it.counted().count(report => report.member == who))
+      call = Server.strikes.strike_all(id_of(@admin, names[who]), Seen.of(count), "False")
+      expect not goes_through(member, call) and goes_through(@admin, call)
+      for edit each_tip in @tips {
+        for edit report in each_tip.reports {
+          if report.member == who { report.is_struck = true }
+        }
+      }
+    }
+    19 => {
       @wants_mail[who] = not @wants_mail[who]
       member.send(Server.saved.set_wants_mail(@wants_mail[who]))
     }
@@ -258,9 +269,10 @@ test "the verdicts, the ranking, the warnings and the mail agree with a plain mo
       if world.is_relay_down { scenarios.set_peer("smtp", :down, optional: true) }
       for _ in 0..if world.is_relay_down { 6 } else { 1 } {
         which: Which = if rng.below(4) == 0 { 1 } else { 0 }
-        before = copy world.tips[which]
+        before = copy world.tips
         world.step(edit rng, which)
-        world.review(which, before)
+        world.review(0, before[0])
+        world.review(1, before[1])
         wait(5s)
         world.check_screens()
       }

@@ -24,6 +24,42 @@ export mutation strike(user: User, edit db: State, edit tx: Tx, id: Text, reason
   warnings.review(edit db, edit tx, saved.tip_id)
 }
 
+// `left` counts those on the moderator's own tips.
+pub data Sweep { struck: Size, left: Size }
+
+// What `strike_all` would do now.
+export query preview_all(user: User, db: State, member_id: Text) -> Sweep {
+  found = access.unstruck_reports(db, user, member_id)
+  Sweep { struck: found.to_strike.size, left: found.left }
+}
+
+// `count` is how many the moderator agreed to strike.
+export mutation strike_all(
+  user: User,
+  edit db: State,
+  edit tx: Tx,
+  member_id: Text,
+  count: Seen<Size>,
+  reason: Reason,
+) -> Sweep {
+  found = access.unstruck_reports(db, user, member_id)
+  count.check_unchanged(
+    found.to_strike.size,
+    message: "Their reports have just changed. Check how many there are now.",
+  )
+  ruling = Ruling { by: user.id, reason, at: tx.now }
+  var tip_ids = Set<Text>()
+  for (id, report) in found.to_strike {
+    db.reports.put(id, Report { ..report, strike: ruling })
+    db.clear_flags(id)
+    tip_ids.add(report.tip_id)
+  }
+
+  // No tip is judged until they're all struck, since it could die and come back on the way.
+  for tip_id in tip_ids { warnings.review(edit db, edit tx, tip_id) }
+  Sweep { struck: found.to_strike.size, left: found.left }
+}
+
 // The report may have been restored and struck for another reason since the moderator looked.
 export mutation restore(
   user: User,

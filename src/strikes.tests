@@ -1,13 +1,15 @@
 import tasks
 import test_tabs { css }
-import server/scenarios { becomes_true }
+import server/scenarios { TestClient, becomes_true, checkpoint, wait }
 import ./account { joined, signed_in }
 import ./flags
 import ./main { play }
-import ./people { invited }
+import ./people { id_of, invited }
 import ./reports { reported, reports_on }
+import ./saved
 import ./takedowns
 import ./tips { posted }
+import ./summary
 
 test "striking a false report brings a tip back, and restoring it undoes that"
     with scenarios, test_tabs {
@@ -146,5 +148,104 @@ test "a moderator or an admin can't judge their own tip, and another moderator c
     expect author.send(restoring) fails e and e.kind is :forbidden
     nan.send(restoring)
     expect author.send(Server.tips.get(tip)).summary.status is :dead
+  })
+}
+
+// Di has saved Ann's tip, which has worked for Ed on each of the last three days.
+data Flood {
+  bo: TestClient,
+  di: TestClient,
+  ed: TestClient,
+  mo: TestClient,
+  ed_id: Text,
+  tip: Text,
+}
+
+fn flooded() -> Flood {
+  (bo, di, ed, (mo, _)) = (joined("bo"), joined("di"), joined("ed"), invited("mo", :moderator))
+  tip = posted(joined("ann"), "Gate")
+  di.send(Server.saved.set(tip, true))
+  for date in ["2027-02-28", "2027-02-27", "2027-02-26"] { reported(ed, tip, date, :worked) }
+  Flood { bo, di, ed, ed_id: id_of(mo, "ed"), mo, tip }
+}
+
+fn Flood.summary(self) -> summary.Summary { @di.send(Server.tips.get(@tip)).summary }
+
+test "a moderator strikes all of a member's reports, apart from those on their own tips"
+    with scenarios {
+  play(() => {
+    flood = flooded()
+    Flood { bo, di, ed, mo, ed_id, tip } = copy flood
+    for member in [copy bo, joined("cy")] { reported(member, tip, "2027-02-20", :failed) }
+    mos_tip = posted(mo, "Desk")
+    reported(ed, mos_tip, "2027-02-20", :failed)
+    bo.send(Server.flags.raise(reports_on(bo, tip)[0].id, "False"))
+    mo.send(Server.people.set_disabled(ed_id, each(false, true)))
+    expect flood.summary().status is :working
+
+    (striking, since) = (Server.strikes.strike_all(ed_id, Seen.of(3), "Invented"), checkpoint())
+    expect bo.send(striking) fails e and e.kind is :forbidden
+    expect bo.send(Server.strikes.preview_all(ed_id)) fails e and e.kind is :forbidden
+    expect mo.send(Server.strikes.strike_all(id_of(mo, "mo"), Seen.of(0), "Oops")) fails e
+      and e.kind is :forbidden
+    expect mo.send(striking) == Sweep { struck: 3, left: 1 }
+    by_mo = some(ShownRuling { by: "mo", reason: "Invented" })
+    expect reports_on(bo, tip).map(it => it.strike) == [by_mo, by_mo, by_mo, none, none]
+    expect reports_on(bo, mos_tip)[0].strike is none and mo.send(Server.flags.queue()).is_empty()
+    expect flood.summary().status is :dead
+    expect di.send(Server.warnings.list()).map(it => "{it.since} {it.death}") == ["2027-02-20 1"]
+    wait(1m)
+    expect since.outgoing_calls("MAIL di@example.com").size == 1
+
+    mo.send(Server.strikes.restore(reports_on(mo, tip)[1].id, Seen.of(by_mo)))
+    expect reports_on(bo, tip).map(it => it.strike) == [by_mo, none, by_mo, none, none]
+  })
+}
+
+test "a tip is only judged once all of the member's reports are struck" with scenarios {
+  play(() => {
+    flood = flooded()
+    for member in [copy flood.ed, copy flood.bo] {
+      reported(member, flood.tip, "2027-02-20", :failed)
+    }
+
+    since = checkpoint()
+    _ = flood.mo.send(Server.strikes.strike_all(flood.ed_id, Seen.of(4), "Invented"))
+    wait(1m)
+    expect flood.summary().status is :in_doubt and flood.di.send(Server.warnings.list()).is_empty()
+    expect since.outgoing_calls("MAIL").is_empty()
+
+    // So its next death is its first.
+    reported(flood.di, flood.tip, "2027-02-20", :failed)
+    expect flood.di.send(Server.warnings.list()).map(it => it.death) == [1]
+  })
+}
+
+test "striking them all leaves an earlier strike as it was" with scenarios {
+  play(() => {
+    flood = flooded()
+    signed_in("admin").send(Server.strikes.strike(reports_on(flood.bo, flood.tip)[0].id, "False"))
+    expect flood.mo.send(Server.strikes.strike_all(flood.ed_id, Seen.of(2), "Invented")).struck == 2
+    expect flood.mo.send(Server.strikes.list()).map(it => "{it.moderator}: {it.reason}")
+      == ["Admin: False", "mo: Invented", "mo: Invented"]
+  })
+}
+
+test "a moderator never strikes more reports than they agreed to, even as more come in"
+    with scenarios {
+  play(() => {
+    (flood, admin) = (flooded(), signed_in("admin"))
+    striking = Server.strikes.strike_all(flood.ed_id, Seen.of(3), "Invented")
+    replies = simulate(only: [], () => tasks.map_index(3, i => match i {
+      0 => flood.mo.post_call(striking)
+      1 => admin.post_call(striking)
+      else => flood.ed.post_call(reports.filing(flood.tip, "2027-02-01", :worked))
+    }))
+
+    sweeps = replies[..2].count(reply => reply.status() == 200)
+    expect replies[2].status() == 200 and sweeps <= 1
+    expect replies.count(reply => reply.contains("changed_elsewhere")) == 2 - sweeps
+    expect reports_on(admin, flood.tip).map(it => it.strike is none)
+      == [sweeps == 0, sweeps == 0, sweeps == 0, true]
   })
 }

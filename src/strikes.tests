@@ -249,3 +249,32 @@ test "a moderator never strikes more reports than they agreed to, even as more c
       == [sweeps == 0, sweeps == 0, sweeps == 0, true]
   })
 }
+
+test "the page asks about how many will be struck, and says how many were left"
+    with scenarios, test_tabs {
+  play(() => {
+    flood = flooded()
+    reported(flood.ed, posted(flood.mo, "Desk"), "2027-02-20", :failed)
+    tab = flood.mo.open_tab("/moderation")
+    tab.click("People")
+    expect not tab.is_visible("Strike all reports by mo@example.com")
+    tab.click("Strike all reports by ed@example.com")
+    left = "That leaves 1 report on your own tips, for another moderator."
+    expect tab.is_visible("Strike 3 reports by ed?") and tab.has_text(css("dialog p"), left)
+    tab.type("Reason", "Invented")
+
+    // One more comes in while the dialog is open, so the first press is stopped.
+    reported(flood.ed, flood.tip, "2027-02-01", :worked)
+    expect becomes_true(15s, () => tab.is_visible("Strike 4 reports by ed?"))
+    tab.click("Strike 4 reports")
+    expect flood.mo.send(Server.strikes.list()).is_empty()
+    tab.click("Strike 4 reports")
+    expect tab.is_visible("Struck 4 reports. {left}") and tab.count(css("dialog")) == 0
+
+    tab.click("Strike all reports by ed@example.com")
+    expect tab.has_text(css("dialog p"), "ed has no reports that you can strike. {left}")
+    tab.click("Close")
+    tab.visit("/tips/{flood.tip}")
+    expect tab.texts(css(".ruling")) == List.filled(4, Text("Struck by mo: Invented"))
+  })
+}

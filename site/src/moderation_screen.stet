@@ -23,7 +23,8 @@ view ModerationScreen(edit show: Desk = :flagged) at "/moderation" in Shell {
   <hgroup>
     <h1>"Moderation"</h1>
     <p>
-      "Strike reports that are false, and not those that you disagree with. Your own reports and tips are left to other moderators."
+      "Strike reports that are false, and not those that you disagree with. Your own reports and tips are left to other moderators. To strike all of a member's reports, find them in "
+      <a href="/people">"People"</a>"."
     </p>
   </hgroup>
   <tabs.Tabs

@@ -3,6 +3,7 @@ import ../../src/account
 import ../../src/people { Person }
 import ../../src/roles { Role }
 import ./layout { Field, Shell }
+import ./strike_all { StrikeAllDialog }
 
 view PeopleScreen() at "/people" in Shell {
   live everyone = await Server.people.list()
@@ -39,6 +40,8 @@ view PeopleScreen() at "/people" in Shell {
 }
 
 view PersonRow(person: Person, is_admin: Bool) {
+  var is_striking = false
+
   <li tabindex="-1">
     <div>
       "{person.name} ({person.email})"
@@ -47,6 +50,12 @@ view PersonRow(person: Person, is_admin: Bool) {
         if person.is_invited { ", invited" }
       </small>
     </div>
+    if person.may_strike_all {
+      <button aria-label="Strike all reports by {person.email}" on.click={@is_striking = true}>
+        "Strike all reports"
+      </button>
+    }
+    if @is_striking { <StrikeAllDialog person={person} on.close={@is_striking = false}/> }
     if person.may_change {
       for role in Role.all.filter(it => is_admin and it != person.role) key role {
         <button

@@ -354,9 +354,19 @@ fn saves_own(before: State, after: State, tx: saved_state.Tx) -> Bool {
 }
 
 fn notices_deaths(before: State, after: State) -> Bool {
-  after.reports.all_changes(before.reports, (_, old_report, new_report) => {
-    has_right_record(after, new_report?.tip_id else old_report?.tip_id else "")
-  }) and after.deaths.all_changes(before.deaths, (tip_id, _, _) => has_right_record(after, tip_id))
+  tips_with_changed_reports(before, after).all(tip_id => has_right_record(after, tip_id))
+    and after.deaths.all_changes(before.deaths, (tip_id, _, _) => has_right_record(after, tip_id))
+}
+
+// This has each tip once, since one change may strike thousands of its reports.
+fn tips_with_changed_reports(before: State, after: State) -> List<Text> {
+  var tip_ids = Set<Text>()
+  _ = after.reports.all_changes(before.reports, (_, old_report, new_report) => {
+    tip_ids.add(new_report?.tip_id else old_report?.tip_id else "")
+    true
+  })
+
+  tip_ids.keys()
 }
 
 fn has_right_record(current: State, tip_id: Str) -> Bool {

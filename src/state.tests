@@ -312,6 +312,18 @@ test "no tip dies or comes back unnoticed" {
   expect is_accepted == (is_killed == is_recorded)
 }
 
+// This would run out of time if the rules judged the tip once for each report.
+test "one change can strike a flood of reports on one tip" {
+  var before = sample_state()
+  first = time.Date.parse("2000-01-01") else never
+  flood = List.filled_by(9_860, i => report_by("cy", "{first.plus_days(i) else never}"))
+  for i, report in flood { before.reports.insert("flood {i}", report) }
+  var after = copy before, tx = saved_state.fake_tx("mo", now, moderator)
+  for i, report in flood { after.reports.put("flood {i}", struck_by("mo", report)) }
+  saved_state.run_rules(before, after, edit tx)
+  expect tx.broken_rule is none
+}
+
 test "each death adds one to a tip's count, and nothing else changes that" {
   count = each(0, 1, 2)
   is_accepted = is_allowed("cy", current => {

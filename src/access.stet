@@ -183,17 +183,42 @@ pub fn may_strike_all(user: User, member_id: Str) -> Bool {
 // A member's unstruck reports. Those that are `left` are on the moderator's own tips.
 pub data Unstruck { to_strike: List<(Text, Report)>, left: Size }
 
+// Whether striking all of that member's reports should strike this one.
+pub spec fn is_swept(db: State, user: User, member_id: Str, id: Str) -> Bool {
+  db.reports.row(id) is some(saved)
+    and saved.member_id == member_id
+    and saved.strike is none
+    and may_judge(db, user, saved)
+}
+
 pub fn unstruck_reports(db: State, user: User, member_id: Str) -> Unstruck {
+  claim succeeds == (user.role >= Role.moderator.rank() and member_id != user.id)
+  claim if succeeds {
+    every (id, saved) in result.to_strike { identical(db.reports.row(id), some(saved)) }
+  }
+
+  claim if succeeds {
+    every id: Text {
+      result.to_strike.any(it => it.0 == id) == is_swept(db, user, member_id, id)
+    }
+  }
+
   check_is_moderator(user)
   if not may_strike_all(user, member_id) {
     fail calls.forbidden("Ask another moderator, since they're your reports.")
   }
 
-  unstruck = db.reports
-    .all_with_key(it => it.member, member_id)
-    .to_list()
-    .filter(((_, saved)) => saved.strike is none)
+  filed = db.reports.all_with_key(it => it.member, member_id).to_list()
+  prove every id: Text {
+    if db.reports.row(id)?.member_id == member_id { filed.any(it => it.0 == id) }
+  }
+
+  unstruck = filed.filter(((_, saved)) => saved.strike is none)
   to_strike = unstruck.filter(((_, saved)) => report_refusal(db, user, saved, :strike) is none)
+  prove every row in filed {
+    if is_swept(db, user, member_id, row.0) { to_strike.any(it => it.0 == row.0) }
+  }
+
   Unstruck { left: unstruck.size - to_strike.size, to_strike }
 }
 

@@ -29,9 +29,6 @@ pub State is saved_state.Stored {
       tx.keeps_rule("a new title, airline or name can be read", labels_are_legible(before, after))
     proved require kept_labels
 
-    kept_apart = tx.keeps_rule("a new name is nobody else's", names_differ(before, after, tx))
-    proved require kept_apart
-
     kept_wording = tx.keeps_rule(
       "only its author rewords a tip, and only until others have reported on it",
       rewords_fairly(before, after, tx),
@@ -103,9 +100,10 @@ pub State is saved_state.Stored {
     )
     proved require kept_cleared
 
-    kept_deaths =
-      tx.keeps_rule("no tip dies or comes back unnoticed", notices_deaths(before, after))
-    proved require kept_deaths
+    tx.guard_rule("no tip dies or comes back unnoticed", has_right_records(before, after))
+    if not tx.skips_proof {
+      proved require notices_deaths(before, after)
+    }
 
     kept_counts = tx.keeps_rule(
       "each death adds one to a tip's count, and nothing else changes that",
@@ -121,6 +119,7 @@ pub State is saved_state.Stored {
 
     tx.guard_rule("only staff can set someone else's name", names_own(before, after, tx))
     tx.guard_rule("a new account has an inbox of its own", has_own_inbox(before, after, tx))
+    tx.guard_rule("a new name is nobody else's", names_differ(before, after, tx))
 
     // The rules above only look at the rows that changed, and these are about every tip. To keep
     // the first, a change to a report cites `others_are_left_alone`.
@@ -353,20 +352,27 @@ fn saves_own(before: State, after: State, tx: saved_state.Tx) -> Bool {
   })
 }
 
-fn notices_deaths(before: State, after: State) -> Bool {
-  tips_with_changed_reports(before, after).all(tip_id => has_right_record(after, tip_id))
-    and after.deaths.all_changes(before.deaths, (tip_id, _, _) => has_right_record(after, tip_id))
+spec fn notices_deaths(before: State, after: State) -> Bool {
+  every id: Text {
+    identical(after.reports.row(id), before.reports.row(id))
+      or after.knows_of(after.reports.row(id)?.tip_id else before.reports.row(id)?.tip_id else "")
+  }
+    and every tip_id: Text {
+      identical(after.deaths.row(tip_id), before.deaths.row(tip_id)) or after.knows_of(tip_id)
+    }
 }
 
-// This has each tip once, since one change may strike thousands of its reports.
-fn tips_with_changed_reports(before: State, after: State) -> List<Text> {
+// The guard for `notices_deaths`. It judges each tip once, since one change may strike thousands of
+// its reports.
+fn has_right_records(before: State, after: State) -> Bool {
   var tip_ids = Set<Text>()
   _ = after.reports.all_changes(before.reports, (_, old_report, new_report) => {
     tip_ids.add(new_report?.tip_id else old_report?.tip_id else "")
     true
   })
 
-  tip_ids.keys()
+  tip_ids.keys().all(tip_id => has_right_record(after, tip_id))
+    and after.deaths.all_changes(before.deaths, (tip_id, _, _) => has_right_record(after, tip_id))
 }
 
 fn has_right_record(current: State, tip_id: Str) -> Bool {

@@ -129,6 +129,20 @@ pub fn State.count_withdrawal(edit self, report: Report) {
   @withdrawals.put(key, (@withdrawals.get(key) else 0) + 1)
 }
 
+// Strikes these reports and clears their flags. Their tips then need a `warnings.review`.
+pub fn State.strike_each(edit self, listed: [(Text, Report)], ruling: Ruling) {
+  proved require every (id, report) in listed { identical(@reports.row(id), some(report)) }
+  claim @has_struck(old self, listed, ruling)
+  claim every (id, _) in listed { @flags.count_under(id) == 0 }
+
+  for done, (id, report) in listed {
+    invariant @has_struck(old self, listed[..done], ruling)
+
+    @reports.put(id, Report { ..report, strike: ruling })
+    @clear_flags(id)
+  }
+}
+
 pub fn State.verdict_on(self, tip_id: Str) -> Verdict {
   claim result == verdict.judge(counted_trips(@reports, tip_id))
   claim (result is :dead(_)) == @is_dead(tip_id)

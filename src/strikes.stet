@@ -42,21 +42,28 @@ export mutation strike_all(
   count: Seen<Size>,
   reason: Reason,
 ) -> Sweep {
+  // It strikes each of that member's reports that it may, and changes no other.
+  claim if succeeds {
+    every id: Text {
+      if access.is_swept(old db, user, member_id, id) {
+        db.reports.row(id)?.strike == Ruling { by: user.id, reason, at: old tx.now }
+      } else {
+        identical(db.reports.row(id), (old db).reports.row(id))
+      }
+    }
+  }
+
   found = access.unstruck_reports(db, user, member_id)
   count.check_unchanged(
     found.to_strike.size,
     message: "Their reports have just changed. Check how many there are now.",
   )
   ruling = Ruling { by: user.id, reason, at: tx.now }
-  var tip_ids = Set<Text>()
-  for (id, report) in found.to_strike {
-    db.reports.put(id, Report { ..report, strike: ruling })
-    db.clear_flags(id)
-    tip_ids.add(report.tip_id)
-  }
-
-  // No tip is judged until they're all struck, since it could die and come back on the way.
-  for tip_id in tip_ids { warnings.review(edit db, edit tx, tip_id) }
+  db.strike_each(found.to_strike, ruling)
+  tip_ids = Set.of(found.to_strike.map(((_, report)) => report.tip_id)).keys()
+  spec struck = db
+  warnings.review_each(edit db, edit tx, tip_ids)
+  proof state.sweep_is_noticed(old db, struck, db, found.to_strike, ruling, tip_ids, tx.now)
   Sweep { struck: found.to_strike.size, left: found.left }
 }
 

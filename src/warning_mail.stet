@@ -42,10 +42,13 @@ pub fn queue(edit db: State, edit tx: Tx, tip_id: Str) {
       == Int(is_owed_mail(old db, member_id, tip_id, old tx.now))
   }
 
+  claim db.has_only_mailed(old db, tip_id, old tx.now)
+
   death = db.deaths_of(tip_id).count
   owed = recipients(db, db.members_with_lists(), tip_id, tx.now)
   prove every id: Text { owed.has(id) == is_owed_mail(old db, id, tip_id, old tx.now) }
   for done, member_id in owed {
+    invariant db.has_only_mailed(old db, tip_id, old tx.now)
     invariant every id: Text {
       add_job(_, _, Notice { member_id: id, tip_id, death: latest }).calls.size
         == Int(owed[..done].has(id))

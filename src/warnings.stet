@@ -11,6 +11,7 @@ pub fn review(edit db: State, edit tx: Tx, tip_id: Str) {
   spec record = (old db).deaths_of(tip_id)
   spec has_just_died = (old db).is_dead(tip_id) and not record.is_dead
   claim db.knows_of(tip_id) and db.death_count(tip_id) == record.count + Int(has_just_died)
+  claim db.has_reviewed(old db, [tip_id], old tx.now)
   claim warning_mail.queue.calls.size == Int(has_just_died)
   claim before warning_mail.queue(current, _, id) {
     id == tip_id and current.death_count(tip_id) == record.count + 1 and every member_id: Text {
@@ -23,6 +24,18 @@ pub fn review(edit db: State, edit tx: Tx, tip_id: Str) {
   if is_dead == known.is_dead { return }
   db.set_deaths(tip_id, Deaths { is_dead, count: known.count + Int(is_dead) })
   if is_dead { warning_mail.queue(edit db, edit tx, tip_id) }
+}
+
+// For a change to several tips' reports. Call it after the last edit, or a tip could die and come
+// back on the way.
+pub fn review_each(edit db: State, edit tx: Tx, tip_ids: [Text]) {
+  claim db.has_reviewed(old db, tip_ids, old tx.now)
+
+  for done, tip_id in tip_ids {
+    invariant db.has_reviewed(old db, tip_ids[..done], old tx.now)
+
+    review(edit db, edit tx, tip_id)
+  }
 }
 
 // `death` is 1 the first time that the tip dies, 2 if it comes back and dies again, and so on.

@@ -55,7 +55,9 @@ view PersonRow(person: Person, is_admin: Bool) {
         "Strike all reports"
       </button>
     }
-    if @is_striking { <StrikeAllDialog person={person} on.close={@is_striking = false}/> }
+    if @is_striking {
+      <StrikeAllDialog person={person} on.close={@is_striking = false}/>
+    }
     if person.may_change {
       for role in Role.all.filter(it => is_admin and it != person.role) key role {
         <button

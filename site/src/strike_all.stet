@@ -10,7 +10,9 @@ import ./reason_dialog { ReasonDialog }
 pub view StrikeAllDialog(person: Person, on.close) {
   live preview = Server.strikes.preview_all(person.id)
 
-  if @preview is some(sweep) { <Confirmation person={person} sweep={sweep} on.close={on.close()}/> }
+  if @preview is some(sweep) {
+    <Confirmation person={person} sweep={sweep} on.close={on.close()}/>
+  }
 }
 
 view Confirmation(person: Person, sweep: Sweep, on.close) {
@@ -19,7 +21,10 @@ view Confirmation(person: Person, sweep: Sweep, on.close) {
 
   fn strike_all(reason: Reason) {
     done = await Server.strikes.strike_all(person.id, @decision.seen, reason)
-    toasts.show("Struck {done.struck.with_noun("report", "reports")}. {left_over(done)}".trim(), kind: :success)
+    toasts.show(
+      "Struck {done.struck.with_noun("report", "reports")}. {left_over(done)}".trim(),
+      kind: :success,
+    )
   }
 
   if sweep.struck == 0 {

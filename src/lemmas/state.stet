@@ -65,3 +65,88 @@ pub proof fn others_are_left_alone(before: State, after: State, id: Str) {
 pub proof fn new_state_is_valid() {
   claim State {}.knows_every_death() and State {}.has_no_early_dismissals()
 }
+
+// Whether this is `before` with those reports struck and their flags gone, and no other change.
+pub spec fn State.has_struck(
+  self,
+  before: State,
+  listed: [(Text, Report)],
+  ruling: Ruling,
+) -> Bool {
+  identical(self, State { ..before, reports: @reports, flags: @flags })
+    and @reports.has_same_origin(before.reports)
+    and @flags.has_same_origin(before.flags)
+    and every id: Text {
+      if listed.any(it => it.0 == id) {
+        before.reports.row(id) is some(was)
+          and identical(@reports.row(id), some(Report { ..was, strike: ruling }))
+      } else {
+        identical(@reports.row(id), before.reports.row(id))
+      }
+    }
+    and every key: (Text, Text) {
+      identical(
+        @flags.row(key),
+        if listed.any(it => it.0 == key.0) { none } else { before.flags.row(key) },
+      )
+    }
+}
+
+// Whether this is `before` with those tips' deaths and mail recorded, and no other change.
+pub spec fn State.has_reviewed(self, before: State, tip_ids: [Text], now: Moment) -> Bool {
+  identical(self, State { ..before, deaths: @deaths, mailings: @mailings })
+    and @deaths.has_same_origin(before.deaths)
+    and every tip_id: Text {
+      if tip_ids.has(tip_id) and not before.knows_of(tip_id) {
+        @deaths.row(tip_id) is some(record)
+          and record.is_dead == before.is_dead(tip_id)
+          and record.count == before.death_count(tip_id) + Int(record.is_dead)
+      } else {
+        identical(@deaths.row(tip_id), before.deaths.row(tip_id))
+      }
+    }
+    and @has_mailings_of(before, tip_ids, now)
+}
+
+// Whether each new mailing is about the latest death of one of those tips.
+pub spec fn State.has_mailings_of(self, before: State, tip_ids: [Text], now: Moment) -> Bool {
+  @mailings.has_same_origin(before.mailings) and every key: (Text, Text) {
+    identical(@mailings.row(key), before.mailings.row(key))
+      or (tip_ids.has(key.1)
+        and @mailings.row(key) is some(mailing)
+        and mailing.death == @death_count(key.1)
+        and mailing.at == now)
+  }
+}
+
+pub spec fn State.has_only_mailed(self, before: State, tip_id: Str, now: Moment) -> Bool {
+  identical(self, State { ..before, mailings: @mailings })
+    and @has_mailings_of(before, [tip_id], now)
+}
+
+// Striking reports can only kill their own tips, or bring those back, so reviewing those is enough.
+pub proof fn sweep_is_noticed(
+  before: State,
+  struck: State,
+  after: State,
+  listed: [(Text, Report)],
+  ruling: Ruling,
+  tip_ids: [Text],
+  now: Moment,
+) {
+  require struck.has_struck(before, listed, ruling), after.has_reviewed(struck, tip_ids, now)
+  require every (id, report) in listed {
+    identical(before.reports.row(id), some(report)) and tip_ids.has(report.tip_id)
+  }
+
+  claim notices_deaths(before, after)
+  claim if before.knows_every_death() {
+    after.knows_every_death() and counts_every_death(before, after)
+  }
+
+  prove every other: Text {
+    if not tip_ids.has(other) { before.is_dead(other) == after.is_dead(other) }
+  } by {
+    same_reports_same_trips(before, after, other)
+  }
+}

@@ -1,7 +1,8 @@
 # Notes
 
 ## Open questions
-There are none.
+1. **Is reading a struck note one of a moderator's powers?** The ticket's list for their own tip doesn't name it, but its rule covers every power. So on their own tip it's hidden from them, as it is from any member.
+2. **An author who keeps rewording a tip can hold off its takedown,** since a moderator is asked to read the new words first. Disabling the author stops that. Should a takedown go through whatever the tip says by then?
 
 ## Rules that must always hold
 
@@ -26,15 +27,15 @@ Nobody uses a moderator's powers on their own tip or its reports. There a modera
 6. Nobody posts a tip or files a report from someone else's account.
 7. Only I can withdraw my report, and nobody can change what it says.
 8. Nobody reports a trip that hasn't happened yet, or reports on a tip twice for one travel date.
-9. Only a moderator strikes or restores a report, and never their own. A strike shows who made it, and why.
+9. Only a moderator strikes or restores a report, and never their own or one on their own tip. A strike shows who made it, and why.
 10. A struck report can't be withdrawn, so it can't be filed again to get round the strike.
 11. Only its author can reword a tip, and only while nobody else has reported on it.
-12. Only a moderator can take down someone else's tip, or one that others have reported on.
+12. Only a moderator who isn't its author can take down someone else's tip, or one that others have reported on.
 
 ### Saved tips and flags
 13. Only I can see or change my saved list. Moderators and admins can't.
 14. A tip on my saved list is flagged for as long as it's dead. While it's taken down, it's listed as that instead.
-15. Only moderators can tell who has flagged a report, and not if it's their own.
+15. Only moderators can tell who has flagged a report, and not if it's their own or on their own tip.
 
 ### One person, one voice
 16. No member, whatever their role, adds more than 50 reports or 10 tips in a UTC day.
@@ -50,8 +51,8 @@ Nobody uses a moderator's powers on their own tip or its reports. There a modera
 - **The daily limits** count what was accepted. A refused try uses none, and withdrawing, striking, taking down or restarting gives none back. The refusal says when they can go on, and the form keeps what they typed.
 - **Rewording a tip** that people have saved, but that nobody else has reported on, doesn't tell the savers.
 - **A report is refused once** if the tip was reworded while the member was reading it.
-- **A struck report** stays in the list, crossed out, and is left off the timeline. Only its member and the moderators see its note.
-- **Striking all of a member's reports** takes one reason, and the moderator first confirms how many. It works on a disabled member too. Each becomes an ordinary strike, which can be restored singly. Those on the moderator's own tips are left, and they're told how many. Each tip is judged only on the end result, with the usual warnings and mail.
+- **A struck report** stays in the list, crossed out, and is left off the timeline. Only its member and the moderators see its note, apart from one whose tip it's on.
+- **Striking all of a member's reports,** on the People screen, takes one reason, and the moderator first confirms how many, and is asked again if that changes. It works on a disabled member too. Each becomes an ordinary strike, which can be restored singly. Those on the moderator's own tips are left, and they're told how many. Each tip is judged only on the end result, with the usual warnings and mail.
 - **Flags** have no effect on a verdict. They're cleared when the report is struck, withdrawn or allowed to stand.
 - **A warning** shows on the board and the saved list until it's dismissed or the tip comes back, and shows again if the tip dies again. Saving a tip that's already dead brings no warning.
 - **Mail** goes to each saver when a tip dies, or is put back with a death that they haven't been mailed about, unless they've turned it off in Settings or been disabled. Someone who was mailed about that tip in the 30 days before only gets another if they've since dismissed its warning, or saved it anew. So if it comes back and dies again in that time, only the page warns them. A mail that's held up is tried for 30 days, goes only if their page still has the warning, and gives the date that's shown by then. One that the relay refuses outright isn't tried again, and counts as sent.
@@ -60,4 +61,4 @@ Nobody uses a moderator's powers on their own tip or its reports. There a modera
 - **A disabled member's** tips stay, and their reports count until they're struck.
 - **Two addresses are one inbox** if they match, ignoring case and everything from the first "+" up to the "@". Someone who's joining is only told that theirs is taken once they've given the mailed code. An address with a "+" is used as it was typed.
 - **Two names are the same** if they match, ignoring case, white space and format characters. Someone who's joining is told that theirs is taken once they've given the code, and can then choose another. "Admin" is kept for admins whom the server's settings add, and rule 17 never blocks adding one.
-- **Accounts that already share an inbox or a name** carry on as they are.
+- **Accounts that already share an inbox or a name** carry on as they are, and such an invitation can be sent again. A disabled account keeps its inbox and its name, and so does an invitation until it's deleted.

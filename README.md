@@ -1,12 +1,14 @@
 # Does This Tip Still Work?
 
-A tip board for frequent flyers. Members post tips and report how each went on the day that they flew. The board finds the date on which a tip stopped working, draws its reports on a timeline, ranks tips by recent success, and warns the people who saved one that has died, on the page and by email. Moderators strike false reports. NOTES.md has the rules, and the questions that are still open.
+A tip board for frequent flyers. Members post tips and report how each went on the day that they flew. The board finds the date on which a tip stopped working, draws its reports on a timeline, ranks tips by recent success, and warns the people who saved one that has died, on the page and by email. Moderators strike false reports, one at a time or all of a member's at once. NOTES.md has the rules, and the questions that are still open.
 
     stet run --watch    # serves it at http://127.0.0.1:8081, and prints the mail that it would send
     stet test           # runs the tests, which need Node 22.15 or later
     stet prove          # proves the claims
 
 It starts with no settings and no data. Anyone can join, with a code that's mailed to them. To have someone who can moderate, set ADMIN_EMAIL and ADMIN_PASSWORD.
+
+One inbox is one member, and no two get the same name. But someone with two real inboxes still counts twice, and look-alike letters aren't caught, so "Ann" with a Cyrillic A is another name.
 
 Start reading at src/turning_point.stet, src/verdict.stet and src/ranking.stet, which are the idea. src/rows.stet is what's saved, src/rules.stet is how that may change, and src/access.stet says who may see and do what. The page is in site/. The lemmas/ folders hold steps of proofs, and can be skipped.
 
@@ -16,7 +18,7 @@ The proofs are about calls that return, and take the store's word for its tables
 **The verdict**
 - It's worked out from just that tip's reports that are still there and aren't struck, each once.
 - No date leaves fewer on the wrong side than the turning point, and every later date leaves more. There's no turning point just when no date beats "it hasn't stopped".
-- A tip is judged dead exactly when two members have failed since its turning point, and it would still have one without any one member's reports. So no member's reports can kill a tip that's fine by everyone else's. A moderator's strikes can, and so can one person with two accounts.
+- A tip is judged dead exactly when two members have failed since its turning point, and it would still have one without any one member's reports. So no member's reports can kill a tip that's fine by everyone else's. A moderator's strikes can, and so can one person with two inboxes.
 - A tip's screen and its card on the board are sent the status and the date that its verdict gives.
 - A tip's screen is sent just the trips that count, apart from those marked as struck. For the trips that it's given, each bar of "Why this date?" has the turning point's own count for every day that it covers. Passing the unstruck ones to the chart, and placing its bars, are only tested.
 
@@ -33,31 +35,33 @@ The proofs are about calls that return, and take the store's word for its tables
 - A mail is only sent if, just before, its member still had that warning and wanted mail. The rest is only tested: saving the job, trying it again, clearing the record of a mail that was dropped, leaving out disabled members, and the mail's words.
 
 **No change that the server can make breaks these**
-- Nobody posts or reports from someone else's account, or changes what a report says. Two accounts can have the same name.
+- Nobody posts or reports from someone else's account, or changes what a report says.
 - Members withdraw only their own reports, and not those that are struck.
-- Only a moderator strikes or restores a report, never their own, and a strike bears their name.
+- Only a moderator strikes or restores a report, never their own or one on their own tip, and a strike bears their name.
 - Only its author rewords a tip, and only while it has no report of anyone else's. Its revision goes up just when its wording changes.
-- Only a moderator takes down someone else's tip, or one that has a report of anyone else's. An author puts back what they took down, and otherwise a moderator who isn't the author does.
+- Only a moderator who isn't its author takes down someone else's tip, or one that has a report of anyone else's, or lifts such a takedown. An author's own takedown is only lifted by them, or by another moderator if it hides someone else's report.
+- No tip or report is added that takes its member's count for the UTC day past 10 tips or 50 reports. Neither is given another date, and a withdrawal adds to a count that never goes down. That the counts find just that member's rows for that day is only tested.
+- A new or changed title, airline or name has passed the check that it can be read. Which characters that check accepts is only tested.
 - A report is only filed on a tip that's on the board, and never for a day that hasn't begun 14 hours ahead of UTC, if the clock is between 1970 and 8000.
-- Members raise only their own flags, and only a moderator dismisses them, on someone else's report. A report that's withdrawn or struck leaves no flags.
+- Members raise only their own flags, and only a moderator dismisses them, on someone else's report and someone else's tip. A report that's withdrawn or struck leaves no flags.
 - Only its owner changes a saved list.
 
-Filing, withdrawing or striking a report, and saving a tip, are proved to go through whenever they're allowed. A report is proved to be refused if it names an earlier revision of the tip. That the other changes go through is only tested.
+Filing, withdrawing or striking a report, and saving a tip, are proved to go through whenever they're allowed. So is a moderator's takedown of a tip that they've read, unless there's a moderator's already. Striking all of a member's reports is proved to strike just their unstruck ones on other people's tips, and the numbers that it shows are only tested. A report is proved to be refused if it names an earlier revision of the tip. That the other changes go through is only tested.
 
 **Secrets**
-- Someone else's struck report is sent to a member without its note, on the tip's screen.
-- The function that opens a saved list for a query opens only the caller's. The functions that list flags refuse anyone but a moderator, and leave out that moderator's own reports. The one that tells whether a report is flagged only looks for the caller's flag.
+- Someone else's struck report is sent without its note, on the tip's screen, to anyone but a moderator whose tip it isn't.
+- The function that opens a saved list for a query opens only the caller's. The functions that list flags refuse anyone but a moderator, and leave out that moderator's own reports and tips. The one that tells whether a report is flagged only looks for the caller's flag.
 
 That whole replies are the same whatever those secrets are is only tested, as below.
 
 ## What's checked in other ways
-- **Checked on every change:** nobody reports on a tip twice for one day, and only staff set someone else's name.
+- **Checked on every change:** nobody reports on a tip twice for one day, only staff set someone else's name, and nobody joins or is invited with an inbox or a name that's taken. Which addresses and names count as the same is only tested.
 - **Checked by the compiler:** apart from the code that mails warnings, and src/state.stet with its parts, only those functions can read saved lists, flags or who has been mailed, or even count them. Only the function that queues a death's mail can record a death, and only the mail code can record a mail.
 - **Tested in two worlds,** which differ only in a secret: no reply to an outsider gives away a save, a warning or its mail, a dismissal, the mail setting, a flag, a struck note or an email address. That leaves out timing, and most of those tests can't call reset/set_password.
-- **Tested against a plain model,** in src/routes.tests: after each of many random steps, crashes, waits and mail outages, the board, the saved lists, the warnings and the mail are what NOTES.md says.
-- **Only tested:** everything on the page, and accounts. The tests include screens that are out of date, people acting at once, lost replies and crashes.
+- **Tested against a plain model,** in src/routes.tests: after each of many random steps, bulk strikes, crashes, waits and mail outages, the board, the saved lists, the warnings and the mail are what NOTES.md says.
+- **Only tested:** everything on the page, and accounts. The tests include screens that are out of date, people acting at once, lost replies, crashes, and a store that an older release saved, which is in src/old_store/.
 
-The board is worked out afresh for each request. With 1,000 tips and 50,000 reports, that took about 75 ms, and the server used 65 MB.
+The board is worked out afresh for each request. With 1,000 tips and 50,000 reports, that took about 75 ms, and the server used 65 MB. Striking 30,000 reports on 10,000 tips at once took 0.7 s. Joining or inviting looks at every account's address, which took 10 ms with 20,000.
 
 ## Stet's parts
 The page uses the look, data_table and its pagination, dialog, toasts, tabs, menus, tooltips, avatar and icons. The board and a tip's reports are lists and not data tables, since their order is their meaning. It leaves out combobox, since an airline is free text with no list to pick from; zoomable, since the timeline fits any width; and shortcuts, since there are few commands.

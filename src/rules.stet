@@ -148,7 +148,8 @@ fn names_own(before: State, after: State, tx: saved_state.Tx) -> Bool {
     or after.names.all_changes(before.names, (member_id, _, _) => member_id == tx.user_id)
 }
 
-// Only the server's settings make an account that's an admin's own doing.
+// Someone who joins is a member, and an invitation is someone else's change. So only the server's
+// settings add an account in a change that it makes as an admin.
 fn is_added_by_settings(before: State, tx: saved_state.Tx, member_id: Str) -> Bool {
   not before.names.has(member_id) and member_id == tx.user_id and tx.role >= Role.admin.rank()
 }

@@ -1,4 +1,5 @@
-// Steps in the proofs about which reports count. None of this is compiled.
+// Steps in the proofs about which reports count, and which tips a change can kill. None of this is
+// compiled.
 part of state
 
 pub spec fn is_in_id_order(listed: [(Text, Report)]) -> Bool {

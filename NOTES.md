@@ -1,8 +1,7 @@
 # Notes
 
 ## Open questions
-1. **Is reading a struck note one of a moderator's powers?** The ticket's list for their own tip doesn't name it, but its rule covers every power. So on their own tip it's hidden from them, as it is from any member.
-2. **An author who keeps rewording a tip can hold off its takedown,** since a moderator is asked to read the new words first. Disabling the author stops that. Should a takedown go through whatever the tip says by then?
+1. **Does a good run take three flyers?** The ticket says "its three latest flyers", and doesn't add "or all if fewer", as it does for the five. So a tip that only two members have tried has none. If both failed and have since succeeded, it can be "Hit or miss", 2 of the last 2 flyers, until a third succeeds.
 
 ## Rules that must always hold
 
@@ -14,12 +13,12 @@
 | A moderator | Also flags, tips that were taken down, and the list of accounts | Also strike and restore other people's reports, strike all of a member's at once, take tips down, invite and disable members |
 | An admin | The same | Also give out roles |
 
-Nobody uses a moderator's powers on their own tip or its reports. There a moderator or an admin is just a member: they can't strike, restore or let stand a report, see others' flags or struck notes, or take the tip down once someone else has reported.
+Nobody uses a moderator's powers on their own tip or its reports, and reading a struck note is one of those. There a moderator or an admin is just a member: they can't strike, restore or let stand a report, see others' flags or struck notes, or take the tip down once someone else has reported.
 
 ### The verdict
 1. Reports count in order of travel date. When they were filed makes no difference.
 2. The turning point is the date that leaves the fewest reports on the wrong side: failures before it, and successes on or after it. A tie goes to the later date. "It hasn't stopped" counts as the latest date of all.
-3. One member's reports alone never make a tip dead. It's dead only if at least two members have failed since its turning point, and there would still be a turning point with any one member's reports left out.
+3. One member's reports alone never make a tip dead. It's dead only if it *looks dead*, which means that at least two members have failed since its turning point, and there would still be a turning point with any one member's reports left out.
 4. A report that's struck or withdrawn counts for nothing.
 5. On the front page, old praise only breaks a tie, and a dead tip never ranks above a living one.
 
@@ -41,22 +40,39 @@ Nobody uses a moderator's powers on their own tip or its reports. There a modera
 16. No member, whatever their role, adds more than 50 reports or 10 tips in a UTC day.
 17. Nobody joins or is invited with the inbox or the name of another account or invitation, even when two try at once.
 
+### Tips that come back
+18. One member's reports never make a tip Back that's dead by everyone else's, or dead that's Back by everyone else's.
+19. Each recovery is news once to everyone who had the tip saved, and to nobody else.
+20. If my last mail about a saved tip says that it works again, and I still get mail, I'm mailed when it dies.
+21. Notices and their mail are as private as saved lists.
+
 ## Other rules
-- **"In doubt"** is a tip that has a turning point but doesn't meet rule 3, and nobody is warned of it. Failures from two members aren't enough, since one person could then kill any tip that had ever failed for someone else.
-- **Every report counts toward the one turning point.** So one member's successes, even the author's, can keep a tip alive or bring it back until they're struck. A dead tip stays dead until its later successes match its failures, and the page shows its recent successes meanwhile.
-- **Ranking.** Each member counts once for a tip, by their latest trip in the last 90 days, going by UTC. A tip's score is `worked / (worked + failed + 2)`. Ties go to fewer recent failures, then the latest success, then the newest tip.
-- **Statuses.** A tip with no turning point is "Working" if it has a recent success, and otherwise "Unconfirmed".
+- **A tip's latest flyers** are the five members whose latest counted trips are most recent, or all if fewer, each counted by that trip. On one date, failures count as later. It has a **good run** while its three latest flyers all succeeded, on or after its turning point if it has one.
+- **A tip's status** is the first of these that fits.
+  1. "Dead": it looks dead (rule 3), at least two latest flyers failed, and either at most one of them succeeded, or at most one member has reports on the wrong side.
+  2. "Back": it has a turning point and a good run. With no success in the last 90 days, it's "Unconfirmed" instead.
+  3. "Hit or miss": it has no good run, and either it looks dead, or at least two latest flyers failed and at least one succeeded.
+  4. "In doubt": it has a turning point. Failures from two members aren't enough to look dead, since one person could then kill any tip that had ever failed for someone else.
+  5. "Working" if it has a success in the last 90 days, and otherwise "Unconfirmed".
+- **A Back tip** is back since its first success that's dated after its last failure. Its timeline marks that date, ends its shading there, and doesn't draw the successes from then on as wrong, even once it's "Unconfirmed". A hit-or-miss tip says how many of its latest flyers succeeded.
+- **Every report counts toward the one turning point.** So one member's successes, even the author's, can keep a tip from being dead until they're struck, though they can't make it Back.
+- **The saved list** goes dead, in doubt, hit or miss, and then the rest.
+- **Ranking.** Every tip that isn't dead is living. Each member counts once for a tip, by their latest trip in the last 90 days, going by UTC. A tip's score is `worked / (worked + failed + 2)`. Ties go to fewer recent failures, then the latest success, then the newest tip.
 - **Travel dates** run from the year 2000 to the latest day that has begun anywhere on earth. They may be from before the tip was posted, and an author may report on their own tip.
 - **A new or changed title, airline or name** has no control character, and at least one character that's neither white space nor a Unicode format character. Those that are already saved carry on, even when the rest of their tip is edited.
 - **The daily limits** count what was accepted. A refused try uses none, and withdrawing, striking, taking down or restarting gives none back. The refusal says when they can go on, and the form keeps what they typed.
 - **Rewording a tip** that people have saved, but that nobody else has reported on, doesn't tell the savers.
 - **A report is refused once** if the tip was reworded while the member was reading it.
 - **A struck report** stays in the list, crossed out, and is left off the timeline. Only its member and the moderators see its note, apart from one whose tip it's on.
-- **Striking all of a member's reports,** on the People screen, takes one reason, and the moderator first confirms how many, and is asked again if that changes. It works on a disabled member too. Each becomes an ordinary strike, which can be restored singly. Those on the moderator's own tips are left, and they're told how many. Each tip is judged only on the end result, with the usual warnings and mail.
+- **Striking all of a member's reports,** on the People screen, takes one reason, and the moderator first confirms how many, and is asked again if that changes. It works on a disabled member too. Each becomes an ordinary strike, which can be restored singly. Those on the moderator's own tips are left, and they're told how many. Each tip is judged only on the end result, with the usual warnings, notices and mail.
 - **Flags** have no effect on a verdict. They're cleared when the report is struck, withdrawn or allowed to stand.
-- **A warning** shows on the board and the saved list until it's dismissed or the tip comes back, and shows again if the tip dies again. Saving a tip that's already dead brings no warning.
-- **Mail** goes to each saver when a tip dies, or is put back with a death that they haven't been mailed about, unless they've turned it off in Settings or been disabled. Someone who was mailed about that tip in the 30 days before only gets another if they've since dismissed its warning, or saved it anew. So if it comes back and dies again in that time, only the page warns them. A mail that's held up is tried for 30 days, goes only if their page still has the warning, and gives the date that's shown by then. One that the relay refuses outright isn't tried again, and counts as sent.
-- **A tip that's taken down** keeps its reports, but takes no new ones and causes no warnings. Its author and the moderators can still open it, and those who saved it or reported on it see its title. An author puts back what they took down, and otherwise a moderator who isn't the author does. If an author's takedown hides someone else's report, as a moderator's of their own tip once could, any other moderator can put it back too.
+- **A warning** shows on the board and the saved list until it's dismissed or the tip is no longer dead, and shows again if the tip dies again. Saving a tip that's already dead brings no warning.
+- **A tip recovers** the first time after each death that it has a good run, whatever change brought that about. Everyone who has it saved at that moment gets a notice on the board and the saved list, even if they saved it dead. That stays until they dismiss it, unsave the tip, or it dies again. Saving it afterwards brings none, and a screen that's out of date can't dismiss a later recovery's.
+- **A death's mail** goes to each saver when a tip dies, or is put back with a death that they haven't been mailed about, unless they've turned it off in Settings or been disabled. Someone who was mailed about that tip in the 30 days before only gets another if they've since dismissed its warning, saved it anew, or been mailed that it's working again. Otherwise, if it dies again in that time, only the page warns them. A mail that's held up is tried for 30 days, goes only if their page still has the warning, and gives the date that's shown by then. One that the relay refuses outright isn't tried again, and counts as sent.
+- **A recovery's mail** goes to each saver who has its notice, and the setting, disabled members, takedowns, delays and crashes work as they do for a death's. Nobody gets two about one tip within 30 days, counted from when the first was sent. One that was dropped counts for nothing. One that may have been sent, as when the server crashed just then, counts as sent, though it's still tried again while the notice stands.
+- **The upgrade** to these statuses tells nobody anything. A tip that has a good run by then counts as recovered, and any other that has ever died can still recover. If a tip that the upgrade stops calling dead later dies, that's a new death.
+- **A tip that's taken down** keeps its reports, but takes no new ones and shows no warnings or notices until it's put back. Its author and the moderators can still open it, and those who saved it or reported on it see its title. An author puts back what they took down, and otherwise a moderator who isn't the author does. If an author's takedown hides someone else's report, as a moderator's of their own tip once could, any other moderator can put it back too.
+- **A takedown is refused** if the tip was reworded while the moderator was reading it. So an author who keeps rewording a tip can hold that off, until they're disabled.
 - **A moderator can take down a tip that its author has hidden,** which binds the author as usual. Both reasons are shown. Lifting the moderator's leaves the tip hidden until its author puts it back.
 - **A disabled member's** tips stay, and their reports count until they're struck.
 - **Two addresses are one inbox** if they match, ignoring case and everything from the first "+" up to the "@". Someone who's joining is only told that theirs is taken once they've given the mailed code. An address with a "+" is used as it was typed.

@@ -1,6 +1,7 @@
 import calls { Seen }
+import tasks
 import server/access_test { Customer }
-import server/scenarios { anonymous, served_routes, wait }
+import server/scenarios { anonymous, checkpoint, move_clock, served_routes, stored_rows, wait }
 import server/two_worlds
 import ./account { joined, signed_in }
 import ./flags
@@ -18,7 +19,7 @@ import ./warnings { on_the_brink }
 // each export by itself. What members are meant to share is listed here.
 test "each route keeps users apart" with scenarios {
   set_time_limit(5m)
-  access_test.run(play, set_up_users, [
+  access_test.run(play_over_days, set_up_users, [
     :shared("/_calls/account/join"),
     :shared("/_calls/reset/*"),
     :shared("/_calls/board/page"),
@@ -30,7 +31,47 @@ test "each route keeps users apart" with scenarios {
   ])
 }
 
-// The test above uses up a member's 10 tips before it has made one for its leaver to try.
+// That test posts dozens of tips in a second, and a probe that a daily limit refuses shows nothing.
+// So this starts a new day whenever the tips or the reports are getting near a limit.
+fn play_over_days(scene: fn()) {
+  play(() => {
+    (_, at_dawn) = tasks.all(() => scene(), () => turn_days())
+    _ = added_since(at_dawn)
+  })
+}
+
+data RowCounts { tips: Int = 0, reports: Int = 0 }
+
+fn row_counts() -> RowCounts {
+  RowCounts { tips: stored_rows("tips").size, reports: stored_rows("reports").size }
+}
+
+// Fails if anyone could have reached a limit.
+fn added_since(dawn: RowCounts) -> RowCounts {
+  now = row_counts()
+  added = RowCounts { tips: now.tips - dawn.tips, reports: now.reports - dawn.reports }
+  expect added.tips < 10 and added.reports < 50
+  added
+}
+
+// Watches for 100 s, which is as long as the probes last. Returns the counts as the last day began.
+fn turn_days() -> RowCounts {
+  var dawn = RowCounts {}, heard = 0
+  for _ in 0..100_000 {
+    _ = tasks.sleep(1ms)
+    if checkpoint().heard == heard { continue }
+    heard = checkpoint().heard
+    added = added_since(dawn)
+    is_near_limit = added.tips >= 7 or added.reports >= 40
+
+    // There are fewer rows when the test has gone back to the disk that its set-up left.
+    if is_near_limit or added.tips < 0 or added.reports < 0 { dawn = row_counts() }
+    if is_near_limit { move_clock(24h) }
+  }
+
+  dawn
+}
+
 test "a moderator who's disabled loses every route that needs an account" with scenarios {
   play(() => {
     (mo, mo_id) = invited("mo", :moderator)

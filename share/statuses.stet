@@ -5,7 +5,9 @@ pub const recent_days = 90
 
 pub table Status | label: Str {
   working        | "Working"
-  unconfirmed    | "Unconfirmed"  // It hasn't turned, but nobody has reported a recent success.
+  back           | "Back"
+  hit_or_miss    | "Hit or miss"
+  unconfirmed    | "Unconfirmed"  // It would be working or back, but has no recent success.
   in_doubt       | "In doubt"
   dead           | "Dead"
 }

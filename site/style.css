@@ -11,6 +11,7 @@
   --worked: light-dark(#0b7a55, #4fd6a3);
   --failed: light-dark(#c5303b, #ff8a8f);
   --doubt: light-dark(#9a5b00, #ffc93c);
+  --mixed: light-dark(#6b46c1, #c4b0ff);
   --font-board: ui-monospace, "SF Mono", Menlo, Consolas, "DejaVu Sans Mono", monospace;
 }
 
@@ -42,7 +43,8 @@
 .airport { padding: 0 0.375rem; border-radius: 4px; background: var(--signal); color: var(--navy); font: 700 0.8125rem/1.5 var(--font-board) }
 
 /* A status, as a departures board would show it */
-.is-working { --tone: var(--worked); --lamp: #5fe3b0 }
+.is-working, .is-back { --tone: var(--worked); --lamp: #5fe3b0 }
+.is-hit_or_miss { --tone: var(--mixed); --lamp: #cdbcff }
 .is-unconfirmed { --tone: var(--muted-foreground); --lamp: #c2cbe0 }
 .is-in_doubt { --tone: var(--doubt); --lamp: var(--signal) }
 .is-dead { --tone: var(--failed); --lamp: #ff9a9e }

@@ -55,7 +55,7 @@ test "the board ranks tips by recent success, and says how each is doing"
       "Since Feb 14, 2027",
     ]
     expect tab.texts(css(".statuses button"))
-      == ["All 7", "Working 2", "Unconfirmed 2", "In doubt 1", "Dead 2"]
+      == ["All 7", "Working 2", "Back 0", "Hit or miss 0", "Unconfirmed 2", "In doubt 1", "Dead 2"]
     expect tab.texts(css(".departed a")) == ["Dead", "Long dead"]
   })
 }

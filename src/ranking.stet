@@ -31,10 +31,14 @@ pub fn Standing.status(self) -> Status {
   claim (result is :dead) == (@verdict is :dead(_))
   claim (result is :in_doubt) == (@verdict is :in_doubt(_))
   claim (result is :working) == (@verdict is :not_stopped and @recent.worked > 0)
+  claim (result is :back) == (@verdict is :back(_, _) and @recent.worked > 0)
+  claim (result is :hit_or_miss) == (@verdict is :hit_or_miss(_, _))
 
   match @verdict {
     :dead(_) => :dead
     :in_doubt(_) => :in_doubt
+    :hit_or_miss(_, _) => :hit_or_miss
+    :back(_, _) => if @recent.worked > 0 { :back } else { :unconfirmed }
     :not_stopped => if @recent.worked > 0 { :working } else { :unconfirmed }
   }
 }

@@ -14,6 +14,7 @@ import ./summary { Summary }
 import ./tips { posted }
 
 const names: List<Text> = ["ann", "bo", "cy"]
+const everyone = [0, 1, 2]
 const titles: List<Text> = ["Gate", "Desk"]
 
 type Who = Int where 0 <= it <= 2
@@ -45,12 +46,48 @@ fn turn_of(reports: [ModelReport]) -> Int? {
 
 fn ModelTip.counted(self) -> List<ModelReport> { @reports.filter(it => not it.is_struck) }
 
+fn ModelTip.looks_dead(self) -> Bool {
+  counted = @counted()
+  turn = turn_of(counted) else return false
+  everyone.count(who => counted.any(it => it.member == who and not it.worked and it.day >= turn))
+      >= 2
+    and everyone.all(who => turn_of(counted.filter(it => it.member != who)) is not none)
+}
+
+// The most recent is first.
+fn ModelTip.latest_flyers(self) -> List<ModelReport> {
+  counted = @counted()
+  var latest =
+    everyone.filter_map(who => counted.filter(it => it.member == who).max_by(it => it.day))
+  latest.sort_by(it => (-it.day, it.worked))
+  latest.truncate(5)
+  latest
+}
+
+fn ModelTip.latest_who(self, worked: Bool) -> Int {
+  @latest_flyers().count(it => it.worked == worked)
+}
+
+fn ModelTip.has_good_run(self) -> Bool {
+  (latest, turn) = (@latest_flyers(), turn_of(@counted()) else -999)
+  latest.size >= 3 and latest[..3].all(it => it.worked and it.day >= turn)
+}
+
 fn ModelTip.is_dead(self) -> Bool {
   counted = @counted()
   turn = turn_of(counted) else return false
-  [0, 1, 2].count(who => counted.any(it => it.member == who and not it.worked and it.day >= turn))
-      >= 2
-    and [0, 1, 2].all(who => turn_of(counted.filter(it => it.member != who)) is not none)
+  wrong =
+    everyone.count(who => counted.any(it => it.member == who and it.worked == (it.day >= turn)))
+  @looks_dead() and @latest_who(false) >= 2 and (@latest_who(true) <= 1 or wrong <= 1)
+}
+
+fn ModelTip.back_since(self) -> Int? {
+  counted = @counted()
+  if turn_of(counted) is none or not @has_good_run() { return none }
+  counted
+    .filter(it => it.worked and counted.all(other => other.worked or other.day < it.day))
+    .map(it => it.day)
+    .min()
 }
 
 fn ModelTip.warns(self, who: Int) -> Bool {
@@ -60,7 +97,7 @@ fn ModelTip.warns(self, who: Int) -> Bool {
 // How many members' latest recent trip worked, and how many failed.
 fn ModelTip.recent(self, today: Int) -> (Int, Int) {
   counted = @counted()
-  latest = [0, 1, 2].filter_map(who => {
+  latest = everyone.filter_map(who => {
     counted.filter(it => it.member == who and today - it.day < 90).max_by(it => it.day)?.worked
   })
 
@@ -69,8 +106,15 @@ fn ModelTip.recent(self, today: Int) -> (Int, Int) {
 
 fn ModelTip.status(self, today: Int) -> Status {
   if @is_dead() { return :dead }
+  has_recent_success = @counted().any(it => it.worked and today - it.day < 90)
+  if @back_since() is not none {
+    return if has_recent_success { :back } else { :unconfirmed }
+  }
+
+  is_mixed = @latest_who(false) >= 2 and @latest_who(true) >= 1
+  if not @has_good_run() and (@looks_dead() or is_mixed) { return :hit_or_miss }
   if turn_of(@counted()) is not none { return :in_doubt }
-  if @recent(today).0 > 0 { :working } else { :unconfirmed }
+  if has_recent_success { :working } else { :unconfirmed }
 }
 
 // The least is first. With three members, 60 makes any score a whole number.
@@ -232,9 +276,17 @@ fn World.check_screens(self) {
   cards = @admin.send(Server.board.page(board.Filter {}, 1)).cards
   expect cards.map(card => card.id) == ranked.map(tip => tip.id)
   for at, tip in ranked {
-    Summary { status, turning_point, recent, .. } = cards[at].summary
+    Summary { status, turning_point, back_since, odds, recent, .. } = cards[at].summary
     expect status == tip.status(@today)
     expect turning_point == turn_of(tip.counted()).map(day => date_of(day))
+    expect back_since == tip.back_since().map(day => date_of(day))
+    expect odds.map(it => (Int(it.worked), Int(it.flyers)))
+      == if status is :hit_or_miss {
+        (tip.latest_who(true), Int(tip.latest_flyers().size))
+      } else {
+        none
+      }
+
     expect (Int(recent.worked), Int(recent.failed)) == tip.recent(@today)
   }
 

@@ -1,6 +1,7 @@
 // A member's saved tips.
 import time
 import server/backend { Now, User }
+import ../share/statuses { Status }
 import ./access
 import ./cards { Card }
 import ./rows { SavedList }
@@ -9,7 +10,7 @@ import ./state { State }
 pub data GoneTip { key id: Text, title: Text }
 pub data SavedTips { cards: List<Card> = [], taken_down: List<GoneTip> = [] }
 
-// Gives the dead tips first, then those in doubt, and otherwise the most recently saved.
+// Gives the most worrying tips first, and otherwise the most recently saved.
 export query list(user: User, db: State, now: Now) -> SavedTips {
   // A saved tip that's on the board is always listed, and is flagged just while it's dead.
   claim succeeds and every id: Text {
@@ -32,10 +33,15 @@ export query list(user: User, db: State, now: Now) -> SavedTips {
     }
   }
 
-  listed.cards.sort_by(
-    card => (card.summary.status is not :dead, card.summary.status is not :in_doubt)
-  )
+  listed.cards.sort_by(card => place_in_list(card.summary.status))
   listed
+}
+
+table place_in_list(status: Status) -> Int {
+  :dead        => 0
+  :in_doubt    => 1
+  :hit_or_miss => 2
+  _            => 3
 }
 
 spec fn SavedTips.has(self, id: Str, on_board: Bool) -> Bool {

@@ -1,6 +1,7 @@
 import test_tabs { css }
 import server/scenarios { TestClient, becomes_true, kill, start, wait }
 import ./account { joined }
+import ./crew { gather, nine_failures }
 import ./main { play }
 import ./reports { reported }
 import ./tips { posted }
@@ -33,6 +34,27 @@ test "a saved list flags a tip once it's dead, and not while it's in doubt"
     tab.click("Save Gate")
     expect tab.texts(css(".tip-title")) == ["App", "Desk"]
     expect saved_titles(bo).is_empty()
+  })
+}
+
+test "a saved list goes dead, in doubt, hit or miss, and then the rest" with scenarios {
+  play(() => {
+    var crew = gather()
+    for (title, trips) in [
+      ("Dead", "bo-2 cy-1"),
+      ("In doubt", "bo-1"),
+      ("Hit or miss", "bo-2 cy-2 ed+1 ed+0"),
+      ("Back", "{nine_failures} ed+3 bo+2 cy+1"),
+      ("Working", "bo+1"),
+    ] {
+      crew.tip = posted(crew.member("ann"), title)
+      crew.save("sam")
+      crew.fly(trips)
+      expect crew.status().starts_with(title)
+    }
+
+    expect saved_titles(crew.member("sam"))
+      == ["Dead", "In doubt", "Hit or miss", "Working", "Back", "Gate"]
   })
 }
 

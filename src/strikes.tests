@@ -181,7 +181,7 @@ test "a moderator strikes all of a member's reports, apart from those on their o
     reported(ed, mos_tip, "2027-02-20", :failed)
     bo.send(Server.flags.raise(reports_on(bo, tip)[0].id, "False"))
     mo.send(Server.people.set_disabled(ed_id, each(false, true)))
-    expect flood.summary().status is :working
+    expect flood.summary().status is :hit_or_miss
 
     (striking, since) = (Server.strikes.strike_all(ed_id, Seen.of(3), "Invented"), checkpoint())
     expect bo.send(striking) fails e and e.kind is :forbidden

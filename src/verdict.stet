@@ -1,40 +1,141 @@
-// Decides whether a tip is dead, which takes a turning point that doesn't rest on one member.
+// Decides whether a tip is dead, back, or hit or miss, from its turning point and its latest
+// flyers.
 import time { DayNumber }
 import ../share/trips { Trip }
+import ./flyers
 import ./turning_point { has_turned, lead_since }
 
-pub type Verdict = not_stopped | in_doubt(since: DayNumber) | dead(since: DayNumber)
+// How many of a tip's latest flyers it worked for, and how many they are.
+pub data Odds { worked: Size, flyers: Size }
+
+pub type Verdict =
+  | not_stopped
+  | in_doubt(since: DayNumber)
+  | hit_or_miss(turn: DayNumber?, odds: Odds)
+  | back(turn: DayNumber, since: DayNumber)
+  | dead(since: DayNumber)
 
 pub fn Verdict.turning_point(self) -> DayNumber? {
   match self {
     :not_stopped => none
-    :in_doubt(since) | :dead(since) => since
+    :hit_or_miss(turn, _) => turn
+    :in_doubt(turn) | :back(turn, _) | :dead(turn) => turn
   }
 }
 
-// Rule 3, in terms that rest on none of the code.
-pub spec fn is_dead(trips: [Trip]) -> Bool {
-  opaque
+pub fn Verdict.back_since(self) -> DayNumber? {
+  if self is :back(_, since) { since } else { none }
+}
+
+pub fn Verdict.odds(self) -> Odds? {
+  if self is :hit_or_miss(_, odds) { odds } else { none }
+}
+
+// ## The rules, as NOTES.md gives them
+
+// Rule 3.
+spec fn looks_dead(trips: [Trip]) -> Bool {
   rests_on_nobody(trips) and any turn: Int {
     turning_point.is_turning_point(trips, turn) and two_have_failed(trips, turn)
   }
 }
 
+pub spec fn is_dead(trips: [Trip]) -> Bool {
+  opaque
+  looks_dead(trips)
+    and latest_who(trips, worked: false) >= 2
+    and (latest_who(trips, worked: true) <= 1 or any turn: Int {
+      turning_point.is_turning_point(trips, turn) and at_most_one_is_wrong(trips, turn)
+    })
+}
+
+pub spec fn has_good_run(trips: [Trip]) -> Bool {
+  opaque
+  latest = flyers.latest(trips)
+  latest.size >= 3 and every flyer in latest[..3] {
+    flyer.worked and every turn: Int {
+      if turning_point.is_turning_point(trips, turn) { flyer.day >= turn }
+    }
+  }
+}
+
+spec fn is_back(trips: [Trip]) -> Bool { has_turned(trips) and has_good_run(trips) }
+
+spec fn is_hit_or_miss(trips: [Trip]) -> Bool {
+  is_mixed = latest_who(trips, worked: false) >= 2 and latest_who(trips, worked: true) >= 1
+  not is_dead(trips) and not has_good_run(trips) and (looks_dead(trips) or is_mixed)
+}
+
+spec fn latest_who(trips: [Trip], worked: Bool) -> Int {
+  flyers.latest(trips).count(flyer => flyer.worked == worked)
+}
+
+spec fn at_most_one_is_wrong(trips: [Trip], turn: Int) -> Bool {
+  every a in trips {
+    every b in trips {
+      if a.worked == (a.day >= turn) and b.worked == (b.day >= turn) { a.member_id == b.member_id }
+    }
+  }
+}
+
+// Whether that's the day of the first success that's dated after the last failure.
+spec fn is_comeback(trips: [Trip], day: Int) -> Bool {
+  trips.any(it => it.worked and it.day == day)
+    and trips.all(it => it.worked or it.day < day)
+    and trips.all(
+      it => it.day >= day or trips.any(other => not other.worked and other.day >= it.day)
+    )
+}
+
+// ## The code
+
 pub fn judge(trips: [Trip]) -> Verdict {
   claim (result is :dead(_)) == is_dead(trips)
+  claim (result is :back(_, _)) == is_back(trips)
+  claim (result is :hit_or_miss(_, _)) == is_hit_or_miss(trips)
   claim result.turning_point() == turning_point.find(trips)
-  claim (result is :dead(_))
-    == (turning_point.find(trips) is some(turn)
-      and two_have_failed(trips, turn)
-      and rests_on_nobody(trips))
+  claim if result is :back(_, since) { is_comeback(trips, since) }
+  claim if result is :hit_or_miss(_, odds) {
+    odds.worked == latest_who(trips, worked: true) and odds.flyers == flyers.latest(trips).size
+  }
 
   // Whatever one member files, they can't kill a tip that's fine by everyone else's reports.
   claim every member: Text {
     if not has_turned(trips.filter(trip => trip.member_id != member)) { result is not :dead(_) }
   }
 
-  turn = turning_point.find(trips) else return :not_stopped
-  if is_confirmed(trips, turn) { :dead(turn) } else { :in_doubt(turn) }
+  (turn, latest) = (turning_point.find(trips), flyers.latest(trips))
+  if is_good_run(latest, turn) {
+    return if turn is some(day) { :back(day, comeback_day(trips)) } else { :not_stopped }
+  }
+
+  (worked, failed) = (latest.count(it => it.worked), latest.count(it => not it.worked))
+  odds = Odds { worked, flyers: latest.size }
+  if turn is some(day) and is_confirmed(trips, day) {
+    is_steady = failed >= 2 and (worked <= 1 or is_clean_stop(trips, day))
+    return if is_steady { :dead(day) } else { :hit_or_miss(turn, odds) }
+  }
+
+  if failed >= 2 and worked >= 1 { return :hit_or_miss(turn, odds) }
+  if turn is some(day) { :in_doubt(day) } else { :not_stopped }
+}
+
+fn is_good_run(latest: [Trip], turn: DayNumber?) -> Bool {
+  latest.size >= 3 and latest[..3].all(flyer => flyer.worked and flyer.day >= (turn else flyer.day))
+}
+
+fn comeback_day(trips: [Trip]) -> DayNumber {
+  last_failure = trips.filter_map(it => if it.worked { none } else { it.day }).max()
+    else panic("a tip that has turned has a failure")
+  trips.filter_map(it => if it.day > last_failure { it.day } else { none }).min()
+    else panic("a good run is later than every failure")
+}
+
+fn is_clean_stop(trips: [Trip], turn: DayNumber) -> Bool {
+  claim result == at_most_one_is_wrong(trips, turn)
+
+  first = trips.first_where(it => it.worked == (it.day >= turn)) else return true
+  trips.all(it => it.worked != (it.day >= turn) or it.member_id == first.member_id)
 }
 
 fn is_confirmed(trips: [Trip], turn: DayNumber) -> Bool {

@@ -110,11 +110,18 @@ view HowItWorks() {
       "Each member has one voice in the ranking, which is their latest trip. Nine out of ten beats one out of one."
     </p>
     <p>
-      "A tip turns on the date that best separates its successes from its failures. It's only "
-      <strong>"in doubt"</strong>
-      " while that rests on one member, and "
+      "A tip turns on the date that best separates its successes from its failures. It's "
       <strong>"dead"</strong>
-      " once others bear it out."
+      " if that doesn't rest on one member, at least two of its five latest flyers failed, and either at most one of them succeeded or at most one member has reports on the wrong side of that date."
+    </p>
+    <p>
+      "It's "
+      <strong>"back"</strong>
+      " once its three latest flyers have all succeeded since it turned. Short of that, a tip with mixed reports is "
+      <strong>"hit or miss"</strong>
+      ", and any other whose turn rests on one member is "
+      <strong>"in doubt"</strong>
+      "."
     </p>
   </div>
 }

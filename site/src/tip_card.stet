@@ -25,7 +25,12 @@ pub view TipCard(card: Card, rank: Int? = none) {
 
 pub fn caption(summary: Summary) -> Text {
   Tally { worked, failed } = summary.recent
-  if summary.turning_point is some(turn) { return "Since {locale.date(turn)}" }
+  if summary.odds is some(odds) { return tip_parts.odds_text(odds) }
+  since = if summary.back_since is none { summary.turning_point } else { summary.back_since }
+  if summary.status is not :unconfirmed and since is some(date) {
+    return "Since {locale.date(date)}"
+  }
+
   if worked > 0 {
     return "{worked} of {(worked + failed).with_noun("recent flyer", "recent flyers")}"
   }

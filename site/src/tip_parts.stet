@@ -3,6 +3,7 @@ import icons { Icon }
 import ../../share/statuses { Status }
 import ../../src/rows { Outcome, Wording }
 import ../../src/saved
+import ../../src/verdict { Odds }
 
 pub view Tags(wording: Wording) {
   <p class="tags">
@@ -13,6 +14,8 @@ pub view Tags(wording: Wording) {
 }
 
 pub view StatusSign(status: Status) { <span class="sign is-{status.name}">{status.label}</span> }
+
+pub fn odds_text(odds: Odds) -> Text { "{odds.worked} of the last {odds.flyers} flyers" }
 
 pub view OutcomeLabel(outcome: Outcome) {
   match outcome {

@@ -1,5 +1,6 @@
 // Answers the question in the app's name, and shows the figures behind the answer.
 import locale
+import time
 import ../../share/statuses { Status, recent_days }
 import ../../src/reports { ShownReport }
 import ../../src/summary { Summary }
@@ -55,9 +56,11 @@ fn worked_out_of(reports: [ShownReport]) -> Text {
 }
 
 fn answer(summary: Summary) -> Text {
-  since = summary.turning_point.map(date => locale.date(date, :long)) else ""
+  since = long_date(summary.turning_point)
   match summary.status {
     :working => "Yes, it still works."
+    :back => "Yes, it's been back since {long_date(summary.back_since)}."
+    :hit_or_miss => "Sometimes. It worked for {summary.odds.map(tip_parts.odds_text) else ""}."
     :unconfirmed => if summary.last_worked is none {
       "Nobody has tried it yet."
     } else {
@@ -68,8 +71,12 @@ fn answer(summary: Summary) -> Text {
   }
 }
 
+fn long_date(date: time.Date?) -> Text { date.map(it => locale.date(it, :long)) else "" }
+
 table reason_for(status: Status) -> Text {
   :working     => "It has worked lately, and there's no date since which it has mostly failed."
+  :back        => "It had mostly failed after its turning point, but it worked for its three latest flyers."
+  :hit_or_miss => "Its reports are mixed. They aren't enough to call it dead, and it isn't on a good run: three successes from its three latest flyers, none from before a turning point."
   :unconfirmed => "There's no report from the last {recent_days} days. If you try it, say how it went."
   :in_doubt    => "That rests on one member's reports, which is never enough to call a tip dead."
   :dead        => "It has mostly failed since then, and that doesn't rest on any one member's word."

@@ -1,0 +1,75 @@
+// Helpers for scenes in which many members report on one tip.
+import time
+import server/scenarios { Checkpoint, TestClient, checkpoint, wait }
+import ./account { joined, signed_in }
+import ./reports { reported }
+import ./saved
+import ./tips { posted }
+import ./warnings
+
+// Everyone who has had a part in the scene so far, and the tip that it's about.
+pub data Crew { members: Map<Text, TestClient>, tip: Text, since: Checkpoint }
+
+// Ann posts the tip "Gate", and Sam saves it.
+pub fn gather() -> Crew {
+  var crew = Crew { members: Map(), tip: "", since: checkpoint() }
+  crew.tip = posted(crew.member("ann"), "Gate")
+  crew.save("sam")
+  crew
+}
+
+// They join when they're first needed.
+pub fn Crew.member(edit self, name: Str) -> TestClient {
+  if not @members.has(name) { @members[name] = joined(name) }
+  copy (@members.get(name) else never)
+}
+
+pub fn Crew.save(edit self, name: Str, is_saved: Bool = true) {
+  @member(name).send(Server.saved.set(@tip, is_saved))
+}
+
+// Counts back from the scene's first day.
+pub fn days_ago(days: Int) -> time.Date {
+  time.Date.parse("2027-03-01")?.plus_days(-days) else panic("that's a date")
+}
+
+// Files reports such as "ann+30 di-9", which are a success 30 days ago and a failure 9 days ago.
+// Any mail can go out before the next. Returns the last one's id.
+pub fn Crew.fly(edit self, trips: Str) -> ignorable Text {
+  var id = ""
+  for trip in trips.words() {
+    worked = trip.has('+')
+    (name, days) = trip.cut(if worked { '+' } else { '-' })
+    date = days_ago(days?.to_int() else panic("that's a number"))
+    id = reported(@member(name), @tip, "{date}", if worked { :worked } else { :failed })
+    wait(2s)
+  }
+
+  id
+}
+
+// The tip is dead after these.
+pub const nine_failures = "ann-62 ann-61 ann-60 bo-62 bo-61 bo-60 cy-62 cy-61 cy-60"
+
+// Gives the status, with its odds or how many days ago it began, as in "Dead 9".
+pub fn Crew.status(edit self) -> Text {
+  summary = copy @member("ann").send(Server.tips.get(@tip)).summary
+  if summary.odds is some(odds) { return "{summary.status.label} {odds.worked}/{odds.flyers}" }
+  since = if summary.status is :back { summary.back_since } else { summary.turning_point }
+  date = since else return summary.status.label
+  "{summary.status.label} {days_ago(0).day_number() - date.day_number()}"
+}
+
+// What their page tells them of the tip.
+pub fn Crew.news(edit self, name: Str = "sam") -> List<Text> {
+  @member(name).send(Server.warnings.list()).filter(it => it.tip_id == @tip).map(_ => "warning")
+}
+
+// What each mail to them about a saved tip has said of it, in the order that they came.
+pub fn Crew.mail(self, name: Str = "sam") -> List<Text> {
+  @since.outgoing_calls("MAIL {name}@example.com").filter_map(mail => {
+    mail.header("subject").strip_prefix("A tip that you saved ").map(rest => Text(rest))
+  })
+}
+
+pub const stopped = "has stopped working"

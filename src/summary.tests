@@ -2,6 +2,7 @@
 import test_tabs { BrowserTab, css }
 import server/scenarios { becomes_true, wait }
 import ./account { joined }
+import ./crew { gather }
 import ./main { play }
 import ./reports { reported, reports_on }
 import ./saved
@@ -94,6 +95,32 @@ test "the timeline puts each trip at its date, and shows how every date fits"
         "leaves {wrong} "
       )
     }
+  })
+}
+
+// As above, the axis is 320 days long, and begins 310 days ago.
+test "the timeline of a tip that's back is only shaded until then" with scenarios, test_tabs {
+  play(() => {
+    var crew = gather()
+    crew.fly("ann+300 ann-230 bo-230 cy-230 di+190 ann-150 bo-150 cy-150 di+150 ed+70 bo+30")
+    tab = crew.member("sam").open_tab("/tips/{crew.tip}")
+    expect tab.count(css(".back-line")) == 0 and tab.count(css(".dot.wrong")) == 4
+
+    crew.fly("cy+30")
+    tab.reload()
+    expect tab.texts(css(".turn-label, .back-label")) == ["Jul 14, 2026", "Back Dec 21, 2026"]
+    expect tab.attribute(css(".back-line"), "x1") == "75.00%"
+    expect tab.attribute(css(".since"), "x") == "25.00%"
+      and tab.attribute(css(".since"), "width") == "50.00%"
+
+    // Di's successes came before the failures were over.
+    expect tab.count(css(".dot.wrong")) == 2
+      and tab.count(css(".dot.wrong[data-tip$='for di']")) == 2
+    tab.click("Why this date?")
+    expect tab.has_text(
+      css(".fit p"),
+      "leaves 5 reports on the wrong side. That counts the successes since it came back",
+    )
   })
 }
 

@@ -8,6 +8,7 @@
 .ruling { margin: 0; color: var(--doubt); font-size: 0.875rem }
 
 .turn { display: flex; align-items: center; gap: 0.75rem; color: var(--tone); font: 700 0.75rem var(--font-board); letter-spacing: 0.08em; text-transform: uppercase }
+.turn.is-back { --tone: var(--failed) }
 .turn::before, .turn::after { content: ""; flex: 1; border-top: 2px dashed }
 .turn + .report { border-top: 0 }
 

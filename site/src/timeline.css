@@ -1,4 +1,5 @@
 figure { display: grid; gap: 0.5rem; margin: 0 }
+figure.came-back { --tone: var(--failed) }
 svg { display: block }
 .worked { --mark: var(--worked) }
 .failed { --mark: var(--failed) }
@@ -7,8 +8,9 @@ svg { display: block }
 .grid { stroke: var(--border) }
 .tick { fill: var(--muted-foreground); font-size: 0.75rem; text-anchor: middle }
 .since { fill: var(--tone); opacity: 0.09 }
-.turn-line { stroke: var(--tone); stroke-width: 2; stroke-dasharray: 5 4 }
-.turn-label { fill: var(--tone); font: 700 0.8125rem var(--font-board) }
+.turn-line, .back-line { stroke: var(--tone); stroke-width: 2; stroke-dasharray: 5 4 }
+.turn-label, .back-label { fill: var(--tone); stroke: var(--card); stroke-width: 4; paint-order: stroke; font: 700 0.8125rem var(--font-board) }
+.back-line, .back-label { --tone: var(--worked) }
 .dot { fill: var(--mark); stroke: var(--card) }
 .dot.wrong { fill: var(--card); stroke: var(--mark); stroke-width: 2 }
 .dot:hover { stroke: var(--foreground); stroke-width: 2 }

@@ -9,6 +9,7 @@ import ./plot { Axis, Step }
 // Heights are in pixels, so that dots and labels keep their size at any width.
 const lane_height = 15
 const label_height = 26
+const line_height = 18
 const fit_height = 44
 
 data Dot { report: ShownReport, x: F64, lane: Int }
@@ -26,22 +27,26 @@ fn stack_height(row: [Dot]) -> Int {
 
 fn percent(x: F64) -> Text { "{x.to_fixed(2)}%" }
 
-// The reports are those that count, with the latest trip first.
-pub view Timeline(reports: [ShownReport], turn: Date?, today: Date) {
+// The reports are those that count, with the latest trip first. `back` is the date since which
+// the tip has been back.
+pub view Timeline(reports: [ShownReport], turn: Date?, back: Date?, today: Date) {
   live earliest_first = reports.reversed()
   live axis = Axis.covering(reports.map(report => report.story.traveled_on), today)
   live steps = plot.steps(@axis, @earliest_first.map(report => report.story))
 
-  <figure>
-    <Trips axis={@axis} reports={@earliest_first} turn={turn}/>
-    <Fit steps={@steps} turn={turn}/>
+  <figure class.came-back={back is not none}>
+    <Trips axis={@axis} reports={@earliest_first} turn={turn} back={back}/>
+    <Fit steps={@steps} turn={turn} back={back}/>
   </figure>
 }
 
-view Trips(axis: Axis, reports: [ShownReport], turn: Date?) {
+view Trips(axis: Axis, reports: [ShownReport], turn: Date?, back: Date?) {
   live successes = dots(axis, reports, :worked)
   live failures = dots(axis, reports, :failed)
-  live middle = label_height + stack_height(@successes)
+
+  // The two dates may be close together, so each label has a line to itself.
+  live top = label_height + if back is none { 0 } else { line_height }
+  live middle = @top + stack_height(@successes)
   live bottom = @middle + stack_height(@failures)
 
   <svg
@@ -53,18 +58,25 @@ view Trips(axis: Axis, reports: [ShownReport], turn: Date?) {
   >
     for tick in axis.ticks() key tick.day_number() {
       x = percent(axis.x(tick))
-      <line class="grid" x1={x} x2={x} y1={label_height} y2={@bottom}/>
+      <line class="grid" x1={x} x2={x} y1={@top} y2={@bottom}/>
       <text class="tick" x={x} y={@bottom + 16}>
         "{locale.month_name(tick.month, short: true)} {tick.year}"
       </text>
     }
-    if turn is some(date) { <Turn date={date} x={axis.x(date)} bottom={@bottom}/> }
+    if turn is some(date) {
+      (from, until) = (axis.x(date), back.map(it => axis.x(it)) else 100.0)
+      <rect class="since" x={percent(from)} y={@top} width={percent(until - from)} height={@bottom - @top}/>
+      <Marker kind="turn" label={locale.date(date)} x={from} top={4} bottom={@bottom}/>
+    }
+    if back is some(date) {
+      <Marker kind="back" label="Back {locale.date(date)}" x={axis.x(date)} top={4 + line_height} bottom={@bottom}/>
+    }
     <line class="axis" x1="0" x2="100%" y1={@middle} y2={@middle}/>
     for dot in @successes key dot.report.id {
-      <Mark dot={dot} y={@middle - (dot.lane + 1) * lane_height} turn={turn}/>
+      <Mark dot={dot} y={@middle - (dot.lane + 1) * lane_height} turn={turn} back={back}/>
     }
     for dot in @failures key dot.report.id {
-      <Mark dot={dot} y={@middle + (dot.lane + 1) * lane_height} turn={turn}/>
+      <Mark dot={dot} y={@middle + (dot.lane + 1) * lane_height} turn={turn} back={back}/>
     }
   </svg>
   <ul class="legend">
@@ -74,32 +86,26 @@ view Trips(axis: Axis, reports: [ShownReport], turn: Date?) {
   </ul>
 }
 
-view Turn(date: Date, x: F64, bottom: Int) {
-  <rect
-    class="since"
-    x={percent(x)}
-    y={label_height}
-    width={percent(100.0 - x)}
-    height={bottom - label_height}
-  />
-  <line class="turn-line" x1={percent(x)} x2={percent(x)} y1="4" y2={bottom}/>
+view Marker(kind: Literal, label: Str, x: F64, top: Int, bottom: Int) {
+  <line class="{kind}-line" x1={percent(x)} x2={percent(x)} y1={top} y2={bottom}/>
   <text
-    class="turn-label"
+    class="{kind}-label"
     x={percent(x)}
-    y="16"
+    y={top + 12}
     dx={if x > 50.0 { -8 } else { 8 }}
     text-anchor={if x > 50.0 { "end" } else { "start" }}
   >
-    {locale.date(date)}
+    {label}
   </text>
 }
 
-view Mark(dot: Dot, y: Int, turn: Date?) {
+view Mark(dot: Dot, y: Int, turn: Date?, back: Date?) {
   live story = dot.report.story
+  live is_since_back = back is some(date) and @story.traveled_on >= date
 
   <circle
     class="dot {@story.outcome.name}"
-    class.wrong={plot.is_on_wrong_side(@story, turn)}
+    class.wrong={plot.is_on_wrong_side(@story, turn) and not @is_since_back}
     cx={percent(dot.x)}
     cy={y}
     r="5.5"
@@ -107,7 +113,7 @@ view Mark(dot: Dot, y: Int, turn: Date?) {
   />
 }
 
-view Fit(steps: [Step], turn: Date?) {
+view Fit(steps: [Step], turn: Date?, back: Date?) {
   live most = max(steps.map(step => step.wrong).max() else 0, 1)
   live best_at = steps.find_where(step => step.through == turn) else 0
   var moved_to: Int? = none
@@ -123,6 +129,9 @@ view Fit(steps: [Step], turn: Date?) {
       "We try every date. Failures before it and successes from it on are on the wrong side, and the date with the fewest wins. A tie goes to the later one. "
       if steps.first_where(step => step.through == turn) is some(best) {
         <strong>{describe(best)}</strong>
+      }
+      if back is not none {
+        " That counts the successes since it came back, though the timeline doesn't draw them as wrong."
       }
     </p>
     <svg

@@ -1,7 +1,10 @@
 import calls { Seen }
+import json { Json }
 import tasks
 import server/access_test { Customer }
-import server/scenarios { anonymous, checkpoint, move_clock, served_routes, stored_rows, wait }
+import server/scenarios {
+  anonymous, checkpoint, move_clock, served_routes, set_disk_fault, stored_rows, wait,
+}
 import server/two_worlds
 import ./account { joined, signed_in }
 import ./flags
@@ -32,44 +35,50 @@ test "each route keeps users apart" with scenarios {
 }
 
 // That test posts dozens of tips in a second, and a probe that a daily limit refuses shows nothing.
-// So this starts a new day whenever the tips or the reports are getting near a limit.
+// So this starts a new day whenever someone is near a limit.
 fn play_over_days(scene: fn()) {
   play(() => {
-    (_, at_dawn) = tasks.all(() => scene(), () => turn_days())
-    _ = added_since(at_dawn)
+    set_disk_fault(:slow(5ms), optional: true)  // so that `turn_days` gets a look after each change
+    _ = tasks.all(() => scene(), () => turn_days())
+    _ = is_near_a_limit()
   })
 }
 
-data RowCounts { tips: Int = 0, reports: Int = 0 }
-
-fn row_counts() -> RowCounts {
-  RowCounts { tips: stored_rows("tips").size, reports: stored_rows("reports").size }
-}
-
-// Fails if anyone could have reached a limit.
-fn added_since(dawn: RowCounts) -> RowCounts {
-  now = row_counts()
-  added = RowCounts { tips: now.tips - dawn.tips, reports: now.reports - dawn.reports }
-  expect added.tips < 10 and added.reports < 50
-  added
-}
-
-// Watches for 100 s, which is as long as the probes last. Returns the counts as the last day began.
-fn turn_days() -> RowCounts {
-  var dawn = RowCounts {}, heard = 0
-  for _ in 0..100_000 {
-    _ = tasks.sleep(1ms)
+// Watches for 125 s, which is longer than the probes last.
+fn turn_days() {
+  var heard = 0
+  for _ in 0..25_000 {
+    _ = tasks.sleep(5ms)
     if checkpoint().heard == heard { continue }
     heard = checkpoint().heard
-    added = added_since(dawn)
-    is_near_limit = added.tips >= 7 or added.reports >= 40
+    if is_near_a_limit() { move_clock(24h) }
+  }
+}
 
-    // There are fewer rows when the test has gone back to the disk that its set-up left.
-    if is_near_limit or added.tips < 0 or added.reports < 0 { dawn = row_counts() }
-    if is_near_limit { move_clock(24h) }
+// Fails if someone has reached one. It leaves room for some reports to have been withdrawn.
+fn is_near_a_limit() -> Bool {
+  (tips, reports) = (most_today("tips"), most_today("reports"))
+  expect tips < 10 and reports < 40
+  tips >= 7 or reports >= 30
+}
+
+// What says who added a tip or a report, and when.
+data Stamp { author_id: Text?, member_id: Text?, posted_at: Int?, filed_at: Int? }
+Stamp is Json
+
+// The most rows that any one member has added to that table today.
+fn most_today(table: Str) -> Int {
+  var counts = Map<Text, Int>()
+  for row in stored_rows(table) {
+    stamp = json.decode<Stamp>(row.value)
+    (member, at) = (
+      stamp.author_id else stamp.member_id else never,
+      stamp.posted_at else stamp.filed_at else never,
+    )
+    if at / 86_400_000 == checkpoint().at / 86_400_000 { counts.get_or_insert(member, 0) += 1 }
   }
 
-  dawn
+  counts.values().max() else 0
 }
 
 test "a moderator who's disabled loses every route that needs an account" with scenarios {
@@ -231,6 +240,13 @@ fn set_up_users(name: Str) -> Customer {
   saved_tip = posted(user, "The tip of {name}")
   user.send(Server.saved.set(saved_tip, true))
   for member in [copy user, copy clerk] { reported(member, saved_tip, "2027-02-01", :failed) }
+  revived = posted(user, "The comeback of {name}")
+  user.send(Server.saved.set(revived, true))
+  for member in [copy user, copy clerk] { reported(member, revived, "2027-02-01", :failed) }
+  for member in [copy user, copy clerk, copy admin] {
+    reported(member, revived, "2027-02-10", :worked)
+  }
+
   retracted = posted(user, "A mistake")
   user.send(Server.takedowns.take_down(retracted, Seen.of(1), "Wrong"))
   user.send(Server.takedowns.put_back(retracted, Seen.of(some(ShownRuling {

@@ -2,6 +2,7 @@
 import time
 import server/scenarios { Checkpoint, TestClient, checkpoint, wait }
 import ./account { joined, signed_in }
+import ./recoveries
 import ./reports { reported }
 import ./saved
 import ./tips { posted }
@@ -62,7 +63,10 @@ pub fn Crew.status(edit self) -> Text {
 
 // What their page tells them of the tip.
 pub fn Crew.news(edit self, name: Str = "sam") -> List<Text> {
-  @member(name).send(Server.warnings.list()).filter(it => it.tip_id == @tip).map(_ => "warning")
+  member = @member(name)
+  warned = member.send(Server.warnings.list()).count(it => it.tip_id == @tip)
+  told = member.send(Server.recoveries.list()).count(it => it.tip_id == @tip)
+  List.filled(warned, Text("warning")) + List.filled(told, Text("notice"))
 }
 
 // What each mail to them about a saved tip has said of it, in the order that they came.

@@ -8,6 +8,7 @@ import ./board
 import ./flags
 import ./masthead
 import ./people
+import ./recoveries
 import ./reports
 import ./reset
 import ./saved
@@ -33,6 +34,7 @@ pub fn add(edit router: backend.Router) {
   flags.add_routes(edit router)
   masthead.add_routes(edit router)
   people.add_routes(edit router)
+  recoveries.add_routes(edit router)
   reports.add_routes(edit router)
   reset.add_routes(edit router)
   saved.add_routes(edit router)

@@ -104,17 +104,24 @@ pub fn has_begun_somewhere(date: time.Date, now: Moment) -> Bool {
 
 // ## Saved tips
 
+// Whether a tip has had a good run since its latest death. It's `unannounced` if it had one before
+// there were notices.
+pub type Recovery = not_yet | announced | unannounced
+
 // How often a tip has died. The verdict that's shown is always worked out from the reports, and
 // this is only for noticing that it has changed.
-pub data Deaths { is_dead: Bool = false, count: Int = 0 }
+pub data Deaths { is_dead: Bool = false, count: Int = 0, recovery: Recovery = :not_yet }
 pub Deaths is store.Row { removed = ["latest_at"] }
+
+pub fn Deaths.awaits_recovery(self) -> Bool { @count > 0 and @recovery is :not_yet }
 
 // A saver's latest mail about a tip, which has been sent or is on its way. `death` is the tip's
 // count of deaths when it was queued.
 pub data Mailing { death: Int, at: Moment }
 
 // `deaths_seen` is the tip's count of deaths when it was saved, or when its warning was dismissed.
-pub data Save { deaths_seen: Int }
+// `recovery_seen` is the number of the latest death whose recovery is no news to this member.
+pub data Save { deaths_seen: Int, recovery_seen: Int = 0 }
 
 // The tips are by id, in the order that they were saved. A member's whole list is one row, since a
 // row for each tip would have a key that says what they had saved.

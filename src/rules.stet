@@ -111,6 +111,12 @@ pub State is saved_state.Stored {
     )
     proved require kept_counts
 
+    kept_recoveries = tx.keeps_rule(
+      "a tip recovers by a good run, and once from each death",
+      recovers_truly(before, after),
+    )
+    proved require kept_recoveries
+
     kept_mailings = tx.keeps_rule(
       "a mail is recorded when it's queued, and is about the tip's latest death",
       records_mail_truly(before, after, tx),
@@ -377,7 +383,9 @@ fn has_right_records(before: State, after: State) -> Bool {
 }
 
 fn has_right_record(current: State, tip_id: Str) -> Bool {
-  current.deaths_of(tip_id).is_dead == (current.verdict_on(tip_id) is :dead(_))
+  record = current.deaths_of(tip_id)
+  if current.verdict_on(tip_id) is :dead(_) { return record.is_dead }
+  not record.is_dead and not (record.awaits_recovery() and current.is_on_good_run(tip_id))
 }
 
 // A member is warned when the count is past the one that they've seen, so a death that didn't add
@@ -391,6 +399,18 @@ fn counts_deaths(before: State, after: State) -> Bool {
     } else {
       now.count == was.count
     }
+  })
+}
+
+// A recovery can only go unannounced if the tip had its good run before this change.
+fn recovers_truly(before: State, after: State) -> Bool {
+  after.deaths.all_changes(before.deaths, (tip_id, old_record, new_record) => {
+    (was, now) = (old_record else Deaths {}, new_record else Deaths {})
+    if now.count != was.count { return now.recovery is :not_yet }
+    now.recovery == was.recovery
+      or (was.awaits_recovery()
+        and after.is_on_good_run(tip_id)
+        and (now.recovery is :announced or before.is_on_good_run(tip_id)))
   })
 }
 

@@ -63,9 +63,10 @@ export mutation set(user: User, edit db: State, tip_id: Text, is_saved: Bool) {
   claim if not is_saved or (old db).is_on_board(tip_id) { succeeds }
   claim if succeeds { (db.save_of(user.id, tip_id) is not none) == is_saved }
 
-  // Saving again doesn't dismiss a warning, and a death from before the save isn't news.
+  // Saving again dismisses nothing, and a death or a recovery from before the save isn't news.
   claim if succeeds and is_saved {
     db.has_news_for(user.id, tip_id) == (old db).has_news_for(user.id, tip_id)
+      and db.has_good_news_for(user.id, tip_id) == (old db).has_good_news_for(user.id, tip_id)
   }
 
   claim every other: Text {
@@ -77,7 +78,9 @@ export mutation set(user: User, edit db: State, tip_id: Text, is_saved: Bool) {
     mine.tips.retain((id, _) => id != tip_id)
   } else if not mine.tips.has(tip_id) {
     _ = access.tip(db, user, tip_id, action: :use)
-    mine.tips[tip_id] = rows.Save { deaths_seen: db.deaths_of(tip_id).count }
+    record = db.deaths_of(tip_id)
+    recovery_seen = record.count - Int(record.awaits_recovery())
+    mine.tips[tip_id] = rows.Save { deaths_seen: record.count, recovery_seen }
   }
 
   db.put_list(user.id, mine)

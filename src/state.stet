@@ -89,13 +89,23 @@ pub spec fn State.is_dead(self, tip_id: Str) -> Bool {
   verdict.is_dead(counted_trips(@reports, tip_id))
 }
 
-// Whether each tip's record says that it's dead just if it is.
+pub spec fn State.has_good_run(self, tip_id: Str) -> Bool {
+  verdict.has_good_run(counted_trips(@reports, tip_id))
+}
+
+// Whether each tip's record says that it's dead just if it is, and has missed no recovery.
 pub spec fn State.knows_every_death(self) -> Bool {
   every tip_id: Text { @knows_of(tip_id) }
 }
 
 pub spec fn State.knows_of(self, tip_id: Str) -> Bool {
   (@deaths.row(tip_id)?.is_dead else false) == @is_dead(tip_id)
+    and not (@awaits_recovery(tip_id) and @has_good_run(tip_id))
+}
+
+// Whether the tip has died, and no recovery is on record since.
+pub spec fn State.awaits_recovery(self, tip_id: Str) -> Bool {
+  @deaths.row(tip_id) is some(record) and record.count > 0 and record.recovery is :not_yet
 }
 
 pub fn State.is_author(self, tip_id: Str, member_id: Str) -> Bool {
@@ -150,8 +160,14 @@ pub fn State.verdict_on(self, tip_id: Str) -> Verdict {
   verdict.judge(@trips(tip_id))
 }
 
+pub fn State.is_on_good_run(self, tip_id: Str) -> Bool {
+  claim result == @has_good_run(tip_id)
+
+  verdict.is_on_good_run(@trips(tip_id))
+}
+
 pub fn State.deaths_of(self, tip_id: Str) -> Deaths {
-  claim result == (@deaths.row(tip_id) else Deaths { is_dead: false, count: 0 })
+  claim result == (@deaths.row(tip_id) else Deaths { is_dead: false, count: 0, recovery: :not_yet })
 
   @deaths.get(tip_id) else Deaths {}
 }
@@ -181,11 +197,21 @@ pub spec fn State.has_news_for(self, member_id: Str, tip_id: Str) -> Bool {
   @save_of(member_id, tip_id) is some(save) and save.deaths_seen != @death_count(tip_id)
 }
 
-// Nobody has seen a death that's still to come, so each one is news to every saver.
+// Whether the tip has recovered since the member saved it, and they haven't dismissed the notice.
+pub spec fn State.has_good_news_for(self, member_id: Str, tip_id: Str) -> Bool {
+  @deaths.row(tip_id)?.recovery == :announced
+    and @save_of(member_id, tip_id) is some(save)
+    and save.recovery_seen != @death_count(tip_id)
+}
+
+// Nobody has seen a death or a recovery that's still to come, so each one is news to every saver.
 pub spec fn State.has_no_early_dismissals(self) -> Bool {
   every member_id: Text {
     every tip_id: Text {
-      if @save_of(member_id, tip_id) is some(save) { save.deaths_seen <= @death_count(tip_id) }
+      if @save_of(member_id, tip_id) is some(save) {
+        save.deaths_seen <= @death_count(tip_id)
+          and save.recovery_seen <= @death_count(tip_id) - Int(@awaits_recovery(tip_id))
+      }
     }
   }
 }

@@ -1,6 +1,6 @@
 // These tests break each rule in `State.rules` on purpose. The mutations never do, so nothing else
 // would notice if a rule were weakened or removed.
-import ./rows { Story, Wording }
+import ./rows { Recovery, Story, Wording }
 
 fn tip_by(author_id: Str) -> Tip {
   wording = Wording { title: "A tip", details: "", topic: :lounges, airline: none, airport: none }
@@ -338,6 +338,43 @@ test "a tip that has come back keeps its count of deaths" {
   changed = Deaths { ..one_death, count: each(0, 2) }
   expect not is_allowed("ann", current => current.deaths.put("untried", changed))
   expect not is_allowed("ann", current => current.deaths.remove("untried"))
+}
+
+// Makes this change to a tip that has died, and since worked for that many flyers.
+fn allows_with_flyers(count: Int, recovery: Recovery, make_edit: fn(edit State)) -> Bool {
+  var before = sample_state(), tx = saved_state.fake_tx("cy", now, 0)
+  before.deaths.put("untried", Deaths { ..one_death, recovery })
+  for i in 0..count {
+    before.reports.insert("{i}", Report { ..report_by("{i}"), tip_id: "untried" })
+  }
+
+  var after = copy before
+  make_edit(edit after)
+  saved_state.run_rules(before, after, edit tx)
+  tx.broken_rule is none
+}
+
+test "a tip recovers just when it first has a good run, and that's announced" {
+  (earlier, recovery) = (each(1, 2), each(Recovery.not_yet, :announced, :unannounced))
+  is_accepted = allows_with_flyers(earlier, :not_yet, current => {
+    current.reports.put("new", Report { ..report_by("cy"), tip_id: "untried" })
+    current.deaths.put("untried", Deaths { ..one_death, recovery })
+  })
+
+  expect is_accepted == (recovery == if earlier == 2 { :announced } else { :not_yet })
+}
+
+test "a recovery stands until the next death, and no longer" {
+  (was, recovery) = each((Recovery.announced, Recovery.not_yet), (:unannounced, :announced))
+  expect not allows_with_flyers(each(2, 3), was, current => current.deaths.put("untried", Deaths {
+    ..one_death,
+    recovery,
+  }))
+
+  expect not is_allowed("cy", current => {
+    current.reports.put("new", failure_by("cy"))
+    current.deaths.put("lounge", Deaths { is_dead: true, count: 1, recovery: was })
+  })
 }
 
 test "a mail is recorded when it's queued, and is about the tip's latest death" {

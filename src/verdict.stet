@@ -120,6 +120,13 @@ pub fn judge(trips: [Trip]) -> Verdict {
   if turn is some(day) { :in_doubt(day) } else { :not_stopped }
 }
 
+// A tip with no turning point can have one too, which its verdict doesn't show.
+pub fn is_on_good_run(trips: [Trip]) -> Bool {
+  claim result == has_good_run(trips)
+
+  is_good_run(flyers.latest(trips), turning_point.find(trips))
+}
+
 fn is_good_run(latest: [Trip], turn: DayNumber?) -> Bool {
   latest.size >= 3 and latest[..3].all(flyer => flyer.worked and flyer.day >= (turn else flyer.day))
 }

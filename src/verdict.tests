@@ -173,7 +173,7 @@ test "a tip that's back says since when, and is unconfirmed once its successes a
     tab = crew.member("sam").open_tab("/")
     tab.click("Back 1")
     expect tab.texts(css(".health > *")) == ["Back", "Since Nov 29, 2026"]
-    tab.click("Gate")
+    tab.click(css(".tip-title"))
     expect tab.texts(css(".answer h2")) == ["Yes, it's been back since November 29, 2026."]
 
     scenarios.move_clock(24h)

@@ -6,7 +6,8 @@ import ./rows { Deaths, Save }
 import ./state { State }
 import ./warning_mail
 
-// Call this after any change to a tip's reports. The rules refuse the change if it's forgotten.
+// Call this after any change to a tip's reports, to notice a death or a recovery. The rules refuse
+// the change if it's forgotten.
 pub fn review(edit db: State, edit tx: Tx, tip_id: Str) {
   spec record = (old db).deaths_of(tip_id)
   spec has_just_died = (old db).is_dead(tip_id) and not record.is_dead
@@ -21,9 +22,14 @@ pub fn review(edit db: State, edit tx: Tx, tip_id: Str) {
 
   known = db.deaths_of(tip_id)
   is_dead = db.verdict_on(tip_id) is :dead(_)
-  if is_dead == known.is_dead { return }
-  db.set_deaths(tip_id, Deaths { is_dead, count: known.count + Int(is_dead) })
-  if is_dead { warning_mail.queue(edit db, edit tx, tip_id) }
+  if is_dead and not known.is_dead {
+    db.set_deaths(tip_id, Deaths { is_dead, count: known.count + 1, recovery: :not_yet })
+    warning_mail.queue(edit db, edit tx, tip_id)
+  } else if known.awaits_recovery() and not is_dead and db.is_on_good_run(tip_id) {
+    db.set_deaths(tip_id, Deaths { ..known, is_dead, recovery: :announced })
+  } else if is_dead != known.is_dead {
+    db.set_deaths(tip_id, Deaths { ..known, is_dead })
+  }
 }
 
 // For a change to several tips' reports. Call it after the last edit, or a tip could die and come
@@ -96,11 +102,12 @@ export mutation dismiss(user: User, edit db: State, tip_id: Text, death: Int) {
   }
 
   claim every id: Text {
-    (db.save_of(user.id, id) is none) == ((old db).save_of(user.id, id) is none)
+    db.save_of(user.id, id)?.recovery_seen == (old db).save_of(user.id, id)?.recovery_seen
   }
 
   var mine = access.saved_list(db, user)
-  if not mine.tips.has(tip_id) or death != db.deaths_of(tip_id).count { return }
-  mine.tips[tip_id] = rows.Save { deaths_seen: death }
+  save = mine.tips.get(tip_id) else return
+  if death != db.deaths_of(tip_id).count { return }
+  mine.tips[tip_id] = Save { ..save, deaths_seen: death }
   db.put_list(user.id, mine)
 }

@@ -5,8 +5,10 @@ import ../../share/statuses { Status, recent_days }
 import ../../share/topics { Topic }
 import ../../src/board { Filter, StatusCount }
 import ../../src/cards { Card }
+import ../../src/recoveries
 import ../../src/warnings
 import ./layout { Shell }
+import ./notice_list { NoticeList }
 import ./tip_card { TipCard }
 import ./warning_list { WarningList }
 
@@ -21,9 +23,11 @@ view Board(
     @page,
   )
   live warnings = await Server.warnings.list()
+  live notices = await Server.recoveries.list()
   live is_filtered = not @search.is_blank() or @topic is not none or @status is not none
 
   <WarningList warnings={@warnings}/>
+  <NoticeList notices={@notices}/>
   <header>
     <hgroup>
       <h1>"What's working now"</h1>

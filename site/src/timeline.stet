@@ -65,11 +65,23 @@ view Trips(axis: Axis, reports: [ShownReport], turn: Date?, back: Date?) {
     }
     if turn is some(date) {
       (from, until) = (axis.x(date), back.map(it => axis.x(it)) else 100.0)
-      <rect class="since" x={percent(from)} y={@top} width={percent(until - from)} height={@bottom - @top}/>
+      <rect
+        class="since"
+        x={percent(from)}
+        y={@top}
+        width={percent(until - from)}
+        height={@bottom - @top}
+      />
       <Marker kind="turn" label={locale.date(date)} x={from} top={4} bottom={@bottom}/>
     }
     if back is some(date) {
-      <Marker kind="back" label="Back {locale.date(date)}" x={axis.x(date)} top={4 + line_height} bottom={@bottom}/>
+      <Marker
+        kind="back"
+        label="Back {locale.date(date)}"
+        x={axis.x(date)}
+        top={4 + line_height}
+        bottom={@bottom}
+      />
     }
     <line class="axis" x1="0" x2="100%" y1={@middle} y2={@middle}/>
     for dot in @successes key dot.report.id {

@@ -20,7 +20,12 @@ pub view VerdictCard(tip: TipPage) {
       <p class="muted">{reason_for(@summary.status)}</p>
     </div>
     if not @counted.is_empty() {
-      <Timeline reports={@counted} turn={@summary.turning_point} back={@summary.back_since} today={tip.today}/>
+      <Timeline
+        reports={@counted}
+        turn={@summary.turning_point}
+        back={@summary.back_since}
+        today={tip.today}
+      />
     }
     <dl class="figures">
       if @summary.turning_point is some(turn) {

@@ -1,0 +1,150 @@
+import calls { Seen }
+import tasks
+import test_tabs { css }
+import server/scenarios { becomes_true, kill, start }
+import ./account { signed_in }
+import ./crew { Crew, days_ago, gather, nine_failures }
+import ./main { play }
+import ./people { id_of }
+import ./reports { reported }
+import ./strikes
+import ./takedowns { put_back_as, take_down_as }
+import ./tips
+import ./warnings
+
+// The tip has died, and one more success would bring it back.
+pub fn nearly_back() -> Crew {
+  var crew = gather()
+  crew.fly("{nine_failures} ed+20 fy+19")
+  crew
+}
+
+test "a comeback is news to those who had the tip saved, and to nobody who saves it later"
+    with scenarios {
+  play(() => {
+    var crew = gather()
+    crew.fly(nine_failures)
+    expect crew.status() == "Dead 62"
+    crew.save("tia")
+    crew.fly("ed+20")
+    expect crew.status() == "Dead 62" and crew.news() == ["warning"]
+    crew.fly("fy+19")
+    expect crew.status() == "Hit or miss 2/5" and crew.news().is_empty()
+
+    crew.fly("gus+18")
+    expect crew.status() == "Back 20"
+    expect crew.member("sam").send(Server.tips.get(crew.tip)).summary.turning_point == days_ago(62)
+    crew.save("uma")
+    for trips in ["", "hal+17"] {
+      crew.fly(trips)
+      expect crew.news() == ["notice"] and crew.news("tia") == ["notice"]
+      expect crew.news("uma").is_empty() and crew.news("gus").is_empty()
+    }
+  })
+}
+
+test "a notice stays until the tip dies again, and each recovery brings a new one" with scenarios {
+  play(() => {
+    var crew = nearly_back()
+    crew.fly("gus+18 ann-10 ann-9 ann-8")
+    expect crew.status() == "Hit or miss 3/5" and crew.news() == ["notice"]
+    crew.fly("bo-7 cy-6")
+    expect crew.status() == "Hit or miss 2/5" and crew.news() == ["notice"]
+    crew.fly("ed-5")
+    expect crew.status() == "Dead 62" and crew.news() == ["warning"]
+    crew.fly("ed+3 fy+2 gus+1")
+    expect crew.status() == "Back 3" and crew.news() == ["notice"]
+    crew.fly("ann-0 bo-0 cy-0 hal-0")
+    expect crew.status() == "Dead 62" and crew.news() == ["warning"]
+  })
+}
+
+test "a failure on the same date spoils a good run, until it's withdrawn" with scenarios {
+  play(() => {
+    var crew = nearly_back()
+    failure = crew.fly("hal-18")
+    crew.fly("gus+18")
+    expect crew.status() == "Hit or miss 3/5" and crew.news().is_empty()
+    crew.member("hal").send(Server.reports.withdraw(failure))
+    expect crew.status() == "Back 20" and crew.news() == ["notice"]
+  })
+}
+
+test "a tip that recovers while it's down is news once it's put back" with scenarios {
+  play(() => {
+    var crew = gather()
+    admin = signed_in("admin")
+    false_report = crew.fly("ann+30 bo+29 cy+28 ed-9")
+    crew.fly("fy-8")
+    expect crew.status() == "Dead 9"
+    admin.send(Server.strikes.strike(false_report, "False"))
+    expect crew.status() == "In doubt 8" and crew.news().is_empty()
+
+    take_down_as(admin, crew.tip)
+    _ = admin.send(Server.strikes.strike_all(id_of(admin, "fy"), Seen.of(1), "False"))
+    expect crew.news().is_empty()
+    put_back_as(admin, crew.tip)
+    expect crew.status() == "Working" and crew.news() == ["notice"]
+  })
+}
+
+test "a good run is no news if the tip has never died, or has recovered already" with scenarios {
+  play(() => {
+    var crew = gather()
+    crew.fly("ann+70 bo+70 cy+70")
+    expect crew.status() == "Working" and crew.news().is_empty()
+    crew.fly("{nine_failures} ed+20 fy+19 gus+18")
+    crew.member("sam").send(Server.recoveries.dismiss(crew.tip, 1))
+    crew.save("uma")
+    crew.fly("hal-17")
+    kill()
+    start([])
+    crew.fly("ed+3 fy+2 gus+1")
+    expect crew.status() == "Back 3" and crew.news().is_empty() and crew.news("uma").is_empty()
+  })
+}
+
+test "a notice shows on the board and the saved list, until it's dismissed"
+    with scenarios, test_tabs {
+  play(() => {
+    var crew = nearly_back()
+    tab = crew.member("sam").open_tab(each("/", "/saved"))
+    crew.fly("gus+18")
+    expect becomes_true(15s, () => tab.is_visible("A tip that you saved is working again: Gate"))
+    expect tab.count(css(".recovery-notice")) == 1 and tab.count(css(".death-notice")) == 0
+    tab.click("Dismiss the notice about Gate")
+    tab.reload()
+    expect tab.count(css(".recovery-notice")) == 0 and tab.texts(css(".tip .sign")) == ["Back"]
+  })
+}
+
+test "saving again keeps a notice, and unsaving ends it for good" with scenarios {
+  play(() => {
+    var crew = nearly_back()
+    crew.fly("gus+18")
+    crew.save("sam")
+    crew.member("sam").send(Server.warnings.dismiss(crew.tip, 1))
+    expect crew.news() == ["notice"]
+    crew.save("sam", is_saved: false)
+    crew.save("sam")
+    expect crew.news().is_empty()
+  })
+}
+
+test "a notice can't be dismissed ahead of time, or by an old screen" with scenarios {
+  play(() => {
+    var crew = nearly_back()
+    sam = crew.member("sam")
+    sam.send(Server.recoveries.dismiss(crew.tip, each(1, 2)))
+    crew.fly("gus+18")
+    expect sam.send(Server.recoveries.list()).map(it => it.death) == [1]
+    crew.fly("ann-10 bo-7 cy-6 ed-5 ed+3 fy+2 gus+1")
+    for death in [1, 3] { sam.send(Server.recoveries.dismiss(crew.tip, death)) }
+    expect sam.send(Server.recoveries.list()).map(it => it.death) == [2]
+
+    // Dismissing its last warning late doesn't bring a notice back.
+    sam.send(Server.recoveries.dismiss(crew.tip, 2))
+    sam.send(Server.warnings.dismiss(crew.tip, 2))
+    expect crew.news().is_empty()
+  })
+}

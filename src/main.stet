@@ -16,6 +16,7 @@ import ./access
 import ./people
 import ./routes
 import ./state { database }
+import ./upgrade
 import ./warning_mail
 import ./warnings
 
@@ -35,8 +36,8 @@ claim never uses state.State.has_flag except [access.has_flagged]
 claim never uses state.State.flagged_ids except [access.flagged_reports]
 claim never uses state.State.flags_on except [access.flags_on]
 
-// Only the function that queues a death's mail can record one.
-claim never uses state.State.set_deaths except [warnings.review]
+// Only the function that queues a death's mail can record one. The upgrade counts none.
+claim never uses state.State.set_deaths except [warnings.review, upgrade.run]
 
 fn main() {
   system.private_file_modes()  // so that this machine's other users can't read what it saves
@@ -48,6 +49,7 @@ fn main() {
     // After a deploy, a returning visitor then downloads only what has changed in the scripts.
     earlier_pages.remember(edit page, database.upload_folder().path)
     people.add_first_admin()
+    upgrade.run()
 
     // Up to four cores serve requests. They share what's provided above, and each has its own
     // copy of anything that's created inside this call (stet doc SERVICE.cores).

@@ -12,19 +12,34 @@ pub fn play(scene: fn()) { play_on([], scene) }
 // - The members ann@ and ann+1@, and an invitation for ann+2@, all named "Ann".
 // - A tip of Bo's, whose title and airline are each just U+200E.
 // - Mo's tip "Gate", which Mo took down after Bo had reported on it.
-pub fn play_on_old_store(scene: fn()) {
-  files: [(Str, [u8])] = [
-    ("data/state.0", old_log),
-    ("data/state.1", old_spare_log),
-    ("data/state.repeats", old_repeats),
-  ]
-
-  play_on(files, scene)
-}
+pub fn play_on_old_store(scene: fn()) { play_on_store(old_log, old_spare_log, old_repeats, scene) }
 
 const old_log: [u8] = embed "old_store/state.0"
 const old_spare_log: [u8] = embed "old_store/state.1"
 const old_repeats: [u8] = embed "old_store/state.repeats"
+
+// The same, for a store from the last release that had no good runs (commit 9a833ba). It has the
+// members ann, bo, cy, di, ed, fy, gus, sam and tia, and four tips that it called dead:
+// - A and D have "ann+30 bo+29 cy+28 fy-41 gus-40 di-9 ed-8", as crew.tests writes reports.
+// - C has `nine_failures`, and B has those and "ed+20 fy+19 gus+18".
+// Sam saved A, B and C, was mailed, and dismissed each warning. Tia saved all four and dismissed
+// none, and her mail about D is still waiting for the relay.
+pub fn play_on_dead_tips(scene: fn()) {
+  play_on_store(dead_tips_log, dead_tips_spare_log, dead_tips_repeats, scene)
+}
+
+const dead_tips_log: [u8] = embed "old_store/dead_tips/state.0"
+const dead_tips_spare_log: [u8] = embed "old_store/dead_tips/state.1"
+const dead_tips_repeats: [u8] = embed "old_store/dead_tips/state.repeats"
+
+fn play_on_store(log: [u8], spare_log: [u8], repeats: [u8], scene: fn()) {
+  files: [(Str, [u8])] = [
+    ("data/state.0", log),
+    ("data/state.1", spare_log),
+    ("data/state.repeats", repeats),
+  ]
+  play_on(files, scene)
+}
 
 // Put any settings that the server needs here, as in "LIMIT=5".
 fn play_on(files: [(Str, [u8])], scene: fn()) {

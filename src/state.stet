@@ -172,7 +172,9 @@ pub fn State.deaths_of(self, tip_id: Str) -> Deaths {
   @deaths.get(tip_id) else Deaths {}
 }
 
-// main.stet limits this to `warnings.review`, so that no death is recorded without its mail.
+pub fn State.tips_that_have_died(self) -> List<Text> { @deaths.all().keys() }
+
+// main.stet limits who may call this, so that no death or recovery is recorded without its mail.
 pub fn State.set_deaths(edit self, tip_id: Str, record: Deaths) { @deaths.put(tip_id, record) }
 
 // What's in a member's saved list. Only proofs can call this, so it gives nothing away.

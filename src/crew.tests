@@ -77,3 +77,4 @@ pub fn Crew.mail(self, name: Str = "sam") -> List<Text> {
 }
 
 pub const stopped = "has stopped working"
+pub const working = "is working again"

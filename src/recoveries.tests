@@ -1,9 +1,9 @@
 import calls { Seen }
 import tasks
 import test_tabs { css }
-import server/scenarios { becomes_true, kill, start }
+import server/scenarios { becomes_true, kill, start, wait }
 import ./account { signed_in }
-import ./crew { Crew, days_ago, gather, nine_failures }
+import ./crew { Crew, days_ago, gather, nine_failures, stopped, working }
 import ./main { play }
 import ./people { id_of }
 import ./reports { reported }
@@ -11,6 +11,7 @@ import ./strikes
 import ./takedowns { put_back_as, take_down_as }
 import ./tips
 import ./warnings
+import ./saved
 
 // The tip has died, and one more success would bring it back.
 pub fn nearly_back() -> Crew {
@@ -39,6 +40,8 @@ test "a comeback is news to those who had the tip saved, and to nobody who saves
       crew.fly(trips)
       expect crew.news() == ["notice"] and crew.news("tia") == ["notice"]
       expect crew.news("uma").is_empty() and crew.news("gus").is_empty()
+      expect crew.mail() == [stopped, working] and crew.mail("tia") == [working]
+      expect crew.mail("uma").is_empty() and crew.mail("gus").is_empty()
     }
   })
 }
@@ -50,12 +53,15 @@ test "a notice stays until the tip dies again, and each recovery brings a new on
     expect crew.status() == "Hit or miss 3/5" and crew.news() == ["notice"]
     crew.fly("bo-7 cy-6")
     expect crew.status() == "Hit or miss 2/5" and crew.news() == ["notice"]
+    expect crew.mail() == [stopped, working]
     crew.fly("ed-5")
     expect crew.status() == "Dead 62" and crew.news() == ["warning"]
+    expect crew.mail() == [stopped, working, stopped]
     crew.fly("ed+3 fy+2 gus+1")
     expect crew.status() == "Back 3" and crew.news() == ["notice"]
     crew.fly("ann-0 bo-0 cy-0 hal-0")
     expect crew.status() == "Dead 62" and crew.news() == ["warning"]
+    expect crew.mail() == [stopped, working, stopped]
   })
 }
 
@@ -67,6 +73,8 @@ test "a failure on the same date spoils a good run, until it's withdrawn" with s
     expect crew.status() == "Hit or miss 3/5" and crew.news().is_empty()
     crew.member("hal").send(Server.reports.withdraw(failure))
     expect crew.status() == "Back 20" and crew.news() == ["notice"]
+    wait(2s)
+    expect crew.mail() == [stopped, working]
   })
 }
 
@@ -74,6 +82,8 @@ test "a tip that recovers while it's down is news once it's put back" with scena
   play(() => {
     var crew = gather()
     admin = signed_in("admin")
+    crew.save("tia")
+    crew.member("tia").send(Server.saved.set_wants_mail(false))
     false_report = crew.fly("ann+30 bo+29 cy+28 ed-9")
     crew.fly("fy-8")
     expect crew.status() == "Dead 9"
@@ -82,9 +92,14 @@ test "a tip that recovers while it's down is news once it's put back" with scena
 
     take_down_as(admin, crew.tip)
     _ = admin.send(Server.strikes.strike_all(id_of(admin, "fy"), Seen.of(1), "False"))
-    expect crew.news().is_empty()
+    wait(1m)
+    expect crew.news().is_empty() and crew.mail() == [stopped]
     put_back_as(admin, crew.tip)
-    expect crew.status() == "Working" and crew.news() == ["notice"]
+    wait(2s)
+    expect crew.status() == "Working"
+      and crew.news() == ["notice"]
+      and crew.mail() == [stopped, working]
+    expect crew.news("tia") == ["notice"] and crew.mail("tia").is_empty()
   })
 }
 

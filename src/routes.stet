@@ -9,6 +9,7 @@ import ./flags
 import ./masthead
 import ./people
 import ./recoveries
+import ./recovery_mail
 import ./reports
 import ./reset
 import ./saved
@@ -46,6 +47,7 @@ pub fn add(edit router: backend.Router) {
   router.background(() => account_mail.send_codes(database))
   router.background(() => account_mail.send_links(database))
   router.background(() => warning_mail.send_queued())
+  router.background(() => recovery_mail.send_queued())
 }
 
 // Says who sent each request.

@@ -115,9 +115,15 @@ pub Deaths is store.Row { removed = ["latest_at"] }
 
 pub fn Deaths.awaits_recovery(self) -> Bool { @count > 0 and @recovery is :not_yet }
 
-// A saver's latest mail about a tip, which has been sent or is on its way. `death` is the tip's
-// count of deaths when it was queued.
+// A saver's latest mail about a tip's death, which has been sent or is on its way. `death` is the
+// tip's count of deaths when it was queued.
 pub data Mailing { death: Int, at: Moment }
+
+pub type Progress = not_sent | maybe_sent
+
+// A saver's mail about a tip's recoveries. `job` is the one that's on its way, and `sent` is the
+// last that may have reached them, dated when its job ended.
+pub data RecoveryMail { job: Progress? = none, sent: Mailing? = none }
 
 // `deaths_seen` is the tip's count of deaths when it was saved, or when its warning was dismissed.
 // `recovery_seen` is the number of the latest death whose recovery is no news to this member.

@@ -19,6 +19,7 @@ pub State is saved_state.Stored {
       deaths: _,
       saved_lists: _,
       mailings: _,
+      recovery_mails: _,
     } = after
 
     kept_names =
@@ -122,6 +123,12 @@ pub State is saved_state.Stored {
       records_mail_truly(before, after, tx),
     )
     proved require kept_mailings
+
+    kept_gaps = tx.keeps_rule(
+      "a recovery's mail is recorded if it may have gone, and the next waits 30 days",
+      spaces_recovery_mail(before, after, tx),
+    )
+    proved require kept_gaps
 
     tx.guard_rule("only staff can set someone else's name", names_own(before, after, tx))
     tx.guard_rule("a new account has an inbox of its own", has_own_inbox(before, after, tx))
@@ -418,6 +425,17 @@ fn recovers_truly(before: State, after: State) -> Bool {
 fn records_mail_truly(before: State, after: State, tx: saved_state.Tx) -> Bool {
   after.mailings.all_changes(before.mailings, ((_, tip_id), _, mailing) => {
     mailing is none or mailing == Mailing { death: after.deaths_of(tip_id).count, at: tx.now }
+  })
+}
+
+// Forgetting a mail, or backdating it, would be a way round this.
+fn spaces_recovery_mail(before: State, after: State, tx: saved_state.Tx) -> Bool {
+  after.recovery_mails.all_changes(before.recovery_mails, (_, old_record, new_record) => {
+    (was, now) = (old_record else RecoveryMail {}, new_record else RecoveryMail {})
+    if was.job == :maybe_sent and now.job is none { return now.sent?.at == tx.now }
+    if now.sent != was.sent { return false }
+    last = was.sent else return true
+    was.job is not none or now.job is none or tx.now - last.at >= 720h
   })
 }
 

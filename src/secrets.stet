@@ -27,6 +27,16 @@ pub fn State.forget_mailing(edit self, member_id: Str, tip_id: Str, death: Int) 
   if @mailings.get((member_id, tip_id))?.death == death { @mailings.remove((member_id, tip_id)) }
 }
 
+pub fn State.recovery_mail(self, member_id: Str, tip_id: Str) -> RecoveryMail {
+  claim result == @recovery_mail_of(member_id, tip_id)
+
+  @recovery_mails.get((member_id, tip_id)) else RecoveryMail {}
+}
+
+pub fn State.put_recovery_mail(edit self, member_id: Str, tip_id: Str, record: RecoveryMail) {
+  @recovery_mails.put((member_id, tip_id), record)
+}
+
 pub fn State.has_flag(self, report_id: Str, member_id: Str) -> Bool {
   @flags.has((report_id, member_id))
 }

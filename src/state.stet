@@ -14,7 +14,8 @@ import ./inboxes
 import ./labels
 import ./roles { Role }
 import ./rows {
-  Deaths, Mailing, Reason, Report, ReportIndexes, Ruling, Save, SavedList, Tip, TipIndexes,
+  Deaths, Mailing, Reason, RecoveryMail, Report, ReportIndexes, Ruling, Save, SavedList, Tip,
+  TipIndexes,
 }
 import ./verdict { Verdict }
 
@@ -44,8 +45,9 @@ pub type State {
   deaths: store.Table<Text, Deaths> = store.Table(),                   // by tip id
   saved_lists: store.Table<Text, Private<SavedList>> = store.Table(),  // by user id
 
-  // By the ids of the saver and of the tip, so this is as secret as the saved lists.
+  // By the ids of the saver and of the tip, so these are as secret as the saved lists.
   mailings: store.Table<(Text, Text), Mailing> = store.Table(),
+  recovery_mails: store.Table<(Text, Text), RecoveryMail> = store.Table(),
 }
 
 pub State is store.Tables
@@ -190,6 +192,10 @@ pub spec fn State.save_of(self, member_id: Str, tip_id: Str) -> Save? {
 
 pub spec fn State.mailing_of(self, member_id: Str, tip_id: Str) -> Mailing? {
   @mailings.row((member_id, tip_id))
+}
+
+pub spec fn State.recovery_mail_of(self, member_id: Str, tip_id: Str) -> RecoveryMail {
+  @recovery_mails.row((member_id, tip_id)) else RecoveryMail { job: none, sent: none }
 }
 
 pub spec fn State.death_count(self, tip_id: Str) -> Int { @deaths.row(tip_id)?.count else 0 }

@@ -383,6 +383,25 @@ test "a mail is recorded when it's queued, and is about the tip's latest death" 
     == (mailing.death == 1 and mailing.at == now)
 }
 
+fn allows_recovery_mail(was: RecoveryMail, record: RecoveryMail) -> Bool {
+  var before = sample_state(), tx = saved_state.fake_tx("", now, 0)
+  before.put_recovery_mail("bo", "untried", was)
+  var after = copy before
+  after.put_recovery_mail("bo", "untried", record)
+  saved_state.run_rules(before, after, edit tx)
+  tx.broken_rule is none
+}
+
+test "a recovery's mail is recorded if it may have gone, and the next waits 30 days" {
+  age = each(0s, 720h - 1ms, 720h)
+  mailed = RecoveryMail { sent: Mailing { death: 1, at: now - age } }
+  expect allows_recovery_mail(mailed, RecoveryMail { ..mailed, job: :not_sent }) == (age == 720h)
+  expect not allows_recovery_mail(mailed, RecoveryMail {})
+  expect allows_recovery_mail(RecoveryMail { job: :maybe_sent }, mailed) == (age == 0s)
+  expect not allows_recovery_mail(RecoveryMail { job: :maybe_sent }, RecoveryMail {})
+  expect allows_recovery_mail(RecoveryMail { job: :not_sent }, RecoveryMail {})
+}
+
 test "a report that's withdrawn or struck leaves no flags" {
   expect not is_allowed("bo", current => {
     current.count_withdrawal(report_by("bo"))

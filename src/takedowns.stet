@@ -2,6 +2,7 @@
 import calls { Seen }
 import server/backend { Tx, User }
 import ./access
+import ./recovery_mail
 import ./reports { ShownRuling }
 import ./roles { Role }
 import ./rows { Reason, Ruling, Tip }
@@ -34,8 +35,8 @@ export mutation take_down(
   db.tips.put(id, Tip { ..saved, takedown: ruling, covered: saved.takedown })
 }
 
-// Lifts the takedown that's in force, and leaves one that it covered. If the tip died while it was
-// down, its savers hear of that once it's back on the board.
+// Lifts the takedown that's in force, and leaves one that it covered. If the tip died or recovered
+// while it was down, its savers hear of that once it's back on the board.
 export mutation put_back(
   user: User,
   edit db: State,
@@ -53,7 +54,9 @@ export mutation put_back(
   saved = access.tip(db, user, id, action: :put_back)
   seen.check_unchanged(saved.takedown.map(ruling => ShownRuling(db, ruling)))
   db.tips.put(id, Tip { ..saved, takedown: saved.covered, covered: none })
-  if saved.covered is none { warning_mail.queue(edit db, edit tx, id) }
+  if saved.covered is not none { return }
+  warning_mail.queue(edit db, edit tx, id)
+  recovery_mail.queue(edit db, edit tx, id)
 }
 
 pub data TakenDown { key id: Text, title: Text, ruling: ShownRuling }

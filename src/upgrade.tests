@@ -1,7 +1,7 @@
 import server/scenarios { kill, move_clock, start, wait }
 import ./account { signed_in }
 import ./board { Filter }
-import ./crew { Crew, stopped }
+import ./crew { Crew, stopped, working }
 import ./main { play_on_dead_tips }
 
 // Returns a crew for each of the store's tips, from A to D.
@@ -59,6 +59,6 @@ test "a tip that had no good run at the upgrade can recover" with scenarios {
     (at, trips) = each((2, "ed+20 fy+19 gus+18"), (0, "ann+3 bo+2 cy+1"))
     var tip = copy crews()[at]
     tip.fly(trips)
-    expect tip.news() == ["notice"] and tip.news("tia") == ["notice"]
+    expect tip.news() == ["notice"] and tip.news("tia") == ["notice"] and tip.mail() == [working]
   })
 }

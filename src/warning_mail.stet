@@ -1,4 +1,5 @@
 // Mails the members who saved a tip when it dies, since they may not visit before they next fly.
+import error
 import json { Json }
 import smtp
 import server/backend { Tx }
@@ -80,8 +81,12 @@ fn recipients(db: State, member_ids: [Text], tip_id: Str, now: Moment) -> List<T
   member_ids.filter(member_id => {
     save = access.save_to_mail_about(db, member_id, tip_id) else return false
     if save.deaths_seen == death { return false }
+    good_news = db.recovery_mail(member_id, tip_id)
+    if good_news.job is not none { return false }
     last = db.last_mailing(member_id, tip_id) else return true
-    last.death != death and (save.deaths_seen >= last.death or now - last.at >= quiet_time)
+    is_over =
+      save.deaths_seen >= last.death or (good_news.sent is some(it) and it.death >= last.death)
+    last.death != death and (is_over or now - last.at >= quiet_time)
   })
 }
 
@@ -90,13 +95,23 @@ spec fn wants_warning(db: State, member_id: Str, tip_id: Str) -> Bool {
 }
 
 // A saver who wants mail gets their warning, unless they've been mailed about this death, or in the
-// last 30 days about one that they still haven't dismissed.
+// last 30 days about one that they still haven't dismissed, or been mailed that it's over. While a
+// recovery's mail is on its way, they aren't owed it yet.
 spec fn is_owed_mail(db: State, member_id: Str, tip_id: Str, now: Moment) -> Bool {
   wants_warning(db, member_id, tip_id)
+    and db.recovery_mail_of(member_id, tip_id).job is none
     and not (db.mailing_of(member_id, tip_id) is some(last)
       and db.save_of(member_id, tip_id) is some(save)
       and (last.death == db.death_count(tip_id)
-        or (save.deaths_seen < last.death and now - last.at < 720h)))
+        or (save.deaths_seen < last.death
+          and now - last.at < 720h
+          and not was_last_told_it_works(db, member_id, tip_id))))
+}
+
+// A recovery's mail comes after that of its own death, and before that of any later one.
+spec fn was_last_told_it_works(db: State, member_id: Str, tip_id: Str) -> Bool {
+  db.recovery_mail_of(member_id, tip_id).sent is some(good_news)
+    and not (db.mailing_of(member_id, tip_id) is some(last) and last.death > good_news.death)
 }
 
 // Runs until the server stops. account_mail logs what's wrong with the settings.
@@ -128,7 +143,7 @@ fn warning_to_send(db: State, notice: Notice) -> Warning? {
   if warning.death == notice.death { warning } else { none }
 }
 
-type Delivery = sent | outdated | undeliverable
+pub type Delivery = sent | outdated | undeliverable
 
 // If this fails, it's called again later, by when the tip may have come back.
 fn send(mailer: Mailer, site_url: Href, notice: Notice) -> Delivery {
@@ -136,18 +151,32 @@ fn send(mailer: Mailer, site_url: Href, notice: Notice) -> Delivery {
   claim if succeeds and result is :sent { jobs.require_sent returned _ }
 
   warning = warning_to_send(database.state(), notice) else return :outdated
-  member = database.members().get(notice.member_id) else return :undeliverable
-  if member.disabled { return :undeliverable }
-  address = smtp.Address.parse_international(member.name) else return :undeliverable
-  message = smtp.Mail {
-    sender: smtp.Mailbox { name: "Does This Tip Still Work?", address: mailer.sender },
-    to: [smtp.Mailbox { name: "", address }],
+  message = addressed(
+    mailer,
+    notice.member_id,
     subject: "A tip that you saved has stopped working",
     text: letter(site_url, warning),
-  }
+  ) else return :undeliverable
 
-  with mail.Transport = mailer.relay { jobs.require_sent(mail.try_send("", message)) }
+  jobs.require_sent(try_send(mailer, "", message))
   :sent
+}
+
+// Returns none if the member has been disabled, or can't be mailed.
+pub fn addressed(mailer: Mailer, member_id: Str, subject: Str, text: Str) -> smtp.Mail? {
+  member = try database.members().get(member_id)
+  if member.disabled { return none }
+  address = try smtp.Address.parse_international(member.name)
+  smtp.Mail {
+    sender: smtp.Mailbox { name: "Does This Tip Still Work?", address: mailer.sender },
+    to: [smtp.Mailbox { name: "", address }],
+    subject,
+    text,
+  }
+}
+
+pub fn try_send(mailer: Mailer, key: Str, take message: smtp.Mail) -> error.Verdict<Text> {
+  with mail.Transport = mailer.relay { mail.try_send(key, message) }
 }
 
 // A mail that was never sent is no reason to keep quiet about the next death.
@@ -155,12 +184,14 @@ fn settle(edit db: State, edit tx: Tx, notice: Notice, delivery: Delivery) {
   if delivery is :sent { return }
   Notice { member_id, tip_id, death } = notice
   db.forget_mailing(member_id, tip_id, death)
+  if delivery is :outdated { queue_held_back(edit db, edit tx, member_id, tip_id) }
+}
 
-  // The tip may have died again, or been put back, while this job's record was holding back another
-  // mail.
-  if delivery is :outdated and not recipients(db, [member_id], tip_id, tx.now).is_empty() {
-    add_job(edit db, edit tx, Notice { member_id, tip_id, death: db.deaths_of(tip_id).count })
-  }
+// Call this when a job ends. The tip may have died again, or been put back, while that job's record
+// was holding back another mail.
+pub fn queue_held_back(edit db: State, edit tx: Tx, member_id: Str, tip_id: Str) {
+  if recipients(db, [member_id], tip_id, tx.now).is_empty() { return }
+  add_job(edit db, edit tx, Notice { member_id, tip_id, death: db.deaths_of(tip_id).count })
 }
 
 fn letter(site_url: Href, warning: Warning) -> Text {

@@ -115,9 +115,9 @@ test "no mail goes to a member who has turned it off, or been disabled" with sce
     (brink, admin) = (on_the_brink(), signed_in("admin"))
     if each(true, false) {
       tab = brink.ann.open_tab("/account")
-      tab.click("Email me when a saved tip stops working")
+      tab.click("Email me when a saved tip stops working, or works again")
       tab.reload()
-      expect not tab.is_checked("Email me when a saved tip stops working")
+      expect not tab.is_checked("Email me when a saved tip stops working, or works again")
     } else {
       admin.send(Server.people.set_disabled(id_of(admin, "ann"), true))
     }

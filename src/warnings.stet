@@ -2,6 +2,7 @@
 import time
 import server/backend { Tx, User }
 import ./access
+import ./recovery_mail
 import ./rows { Deaths, Save }
 import ./state { State }
 import ./warning_mail
@@ -27,6 +28,7 @@ pub fn review(edit db: State, edit tx: Tx, tip_id: Str) {
     warning_mail.queue(edit db, edit tx, tip_id)
   } else if known.awaits_recovery() and not is_dead and db.is_on_good_run(tip_id) {
     db.set_deaths(tip_id, Deaths { ..known, is_dead, recovery: :announced })
+    recovery_mail.queue(edit db, edit tx, tip_id)
   } else if is_dead != known.is_dead {
     db.set_deaths(tip_id, Deaths { ..known, is_dead })
   }

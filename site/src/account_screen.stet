@@ -10,7 +10,7 @@ view AccountScreen() at "/account" in Shell {
   <title>"Settings"</title>
   <h1>"Settings"</h1>
   <div class="card slim stack">
-    <h2>"Warnings"</h2>
+    <h2>"Saved tips"</h2>
     <label>
       <input
         type="checkbox"
@@ -18,7 +18,7 @@ view AccountScreen() at "/account" in Shell {
         checked={Server.saved.set_wants_mail.pending.last()?.args.is_wanted else @wants_mail}
         on.change={Server.saved.set_wants_mail(checked)}
       />
-      "Email me when a saved tip stops working"
+      "Email me when a saved tip stops working, or works again"
     </label>
   </div>
   <form

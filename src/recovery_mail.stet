@@ -1,0 +1,123 @@
+// Mails the members who saved a tip when it's working again.
+//
+// That mail ends the quiet time after a death's, so the two mustn't cross. While a member has a job
+// here, their other mail about that tip waits, and `settle` then queues whatever they're owed.
+import json { Json }
+import server/backend { Tx }
+import server/jobs
+import server/rules
+import ./access
+import ./mail_settings { Mailer }
+import ./recoveries { Notice }
+import ./rows { Mailing, Progress, RecoveryMail }
+import ./state { database, State }
+import ./warning_mail { Delivery }
+
+// `death` is the one that the tip recovered from.
+data Errand { member_id: Text, tip_id: Text, death: Int }
+Errand is Json { is_saved = true }
+
+data Errands {}
+
+Errands is jobs.Queue {
+  name = "recoveries"
+  Value = Errand
+}
+
+const least_gap = 24h * 30
+const longest_delay = 24h * 30
+
+// Call this in the change that recovers a tip or puts it back, so that a crash can't lose the jobs.
+pub fn queue(edit db: State, edit tx: Tx, tip_id: Str) {
+  death = db.deaths_of(tip_id).count
+  owed = db.members_with_lists().filter(member_id => is_owed(db, member_id, tip_id, tx.now))
+  for member_id in owed {
+    add_job(edit db, edit tx, Errand { member_id, tip_id, death })
+  }
+}
+
+fn add_job(edit db: State, edit tx: Tx, errand: Errand) {
+  set_progress(edit db, errand, :not_sent)
+  Errands {}.add(edit tx, errand.tip_id, errand)
+}
+
+// Returns what it was before.
+fn set_progress(edit db: State, errand: Errand, job: Progress?) -> ignorable Progress? {
+  record = db.recovery_mail(errand.member_id, errand.tip_id)
+  db.put_recovery_mail(errand.member_id, errand.tip_id, RecoveryMail { ..record, job })
+  record.job
+}
+
+fn is_owed(db: State, member_id: Str, tip_id: Str, now: Moment) -> Bool {
+  notice = notice_to_mail(db, member_id, tip_id) else return false
+  record = db.recovery_mail(member_id, tip_id)
+  if record.job is not none { return false }
+  last = record.sent else return true
+  last.death != notice.death and now - last.at >= least_gap
+}
+
+// Returns none if the member's page has no notice about the tip, or they don't want mail.
+fn notice_to_mail(db: State, member_id: Str, tip_id: Str) -> Notice? {
+  save = try access.save_to_mail_about(db, member_id, tip_id)
+  recoveries.notice_for(db, tip_id, save)
+}
+
+// Runs until the server stops. account_mail logs what's wrong with the settings.
+pub fn send_queued() {
+  (mailer, site_url) = (mail_settings.mailer(), mail_settings.site_url()) catch _ { return }
+
+  // A job that was given up would hold back other mail for good, so `send` ends each one itself.
+  options = jobs.Options { give_up: :not_ever }
+  Errands {}.run(database, :one_peer, job => send(mailer, site_url, job), settle, options: options)
+}
+
+// If this fails, it's called again later, by when the tip may have died again.
+fn send(mailer: Mailer, site_url: Href, job: jobs.Job<Errand>) -> Delivery {
+  errand = job.value
+  notice = notice_to_mail(database.state(), errand.member_id, errand.tip_id) else return :outdated
+  if notice.death != errand.death { return :outdated }
+  if Clock.now() - job.added_at > longest_delay { return :undeliverable }
+  message = warning_mail.addressed(
+    mailer,
+    errand.member_id,
+    subject: "A tip that you saved is working again",
+    text: letter(site_url, notice),
+  ) else return :undeliverable
+
+  // This is saved first, or a crash could hide a mail that arrived, and silence the next death.
+  earlier =
+    database.change(rules.no_caller(), (db, _) => set_progress(edit db, errand, :maybe_sent))
+  verdict = warning_mail.try_send(mailer, job.idempotency_key, message)
+  if verdict is :retry(_) | :busy(_) {
+    _ = database.change(rules.no_caller(), (db, _) => set_progress(edit db, errand, earlier))
+  }
+
+  // One that the relay refuses outright counts as sent.
+  if verdict is not :give_up(_, _) { jobs.require_sent(verdict) }
+  :sent
+}
+
+fn settle(edit db: State, edit tx: Tx, errand: Errand, delivery: Delivery) {
+  Errand { member_id, tip_id, death } = errand
+  record = db.recovery_mail(member_id, tip_id)
+  sent = if record.job == :maybe_sent { some(Mailing { death, at: tx.now }) } else { record.sent }
+  db.put_recovery_mail(member_id, tip_id, RecoveryMail { job: none, sent })
+
+  warning_mail.queue_held_back(edit db, edit tx, member_id, tip_id)
+  if delivery is :outdated and is_owed(db, member_id, tip_id, tx.now) {
+    add_job(edit db, edit tx, Errand { member_id, tip_id, death: db.deaths_of(tip_id).count })
+  }
+}
+
+fn letter(site_url: Href, notice: Notice) -> Text {
+  tip_link: Href = "{site_url}/tips/{notice.tip_id}"
+  settings_link: Href = "{site_url}/account"
+  """
+    {notice.title}
+
+    Members' reports say that this is working again. Before you count on it, see the latest at {tip_link}
+
+    You can turn these emails off at {settings_link}
+
+    """
+}

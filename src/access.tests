@@ -17,6 +17,7 @@ import ./strikes
 import ./takedowns { put_back_as, take_down_as }
 import ./tips { posted, worded }
 import ./warnings { on_the_brink }
+import ./recoveries
 
 // This fails if a user can see or change what's another's, or use what's only for staff. It finds
 // each export by itself. What members are meant to share is listed here.
@@ -171,6 +172,36 @@ test "nobody can tell that a member has dismissed a warning, or turned off mail"
     brink.kill_tip()
     wait(1m)
     _ = posted(brink.bo, "Desk")
+  })
+}
+
+// A recovery's mail is queued in another member's change, and decides whether a death is mailed.
+test "nobody can tell that a member got a notice and its mail, or dismissed it" with scenarios {
+  set_time_limit(5m)
+  is_dismissal = each(true, false)
+  two_worlds.run(play, worlds => {
+    (ann, bo, cy, admin) = (joined("ann"), joined("bo"), joined("cy"), signed_in("admin"))
+    (tip, flyers) = (posted(bo, "Gate"), [copy bo, copy cy, copy admin])
+    for member in flyers { reported(member, tip, "2027-02-01", :failed) }
+    if is_dismissal {
+      ann.send(Server.saved.set(tip, true))
+      for member in flyers { reported(member, tip, "2027-02-10", :worked) }
+    }
+
+    _ = worlds.secretly(
+      owner: ann,
+      outsiders: [bo, cy, admin],
+      () => ann.post_call(
+        if is_dismissal { Server.recoveries.dismiss(tip, 1) } else { Server.saved.set(tip, true) }
+      ),
+    )
+
+    for member in flyers { reported(member, tip, "2027-02-11", :worked) }
+    wait(1m)
+    take_down_as(admin, tip)
+    put_back_as(admin, tip)
+    _ = ann.send(Server.recoveries.list())
+    _ = posted(bo, "Desk")
   })
 }
 

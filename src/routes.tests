@@ -13,15 +13,16 @@ import ./reports { ShownRuling }
 import ./summary { Summary }
 import ./tips { posted }
 
-const names: List<Text> = ["ann", "bo", "cy"]
-const everyone = [0, 1, 2]
+const names: List<Text> = ["ann", "bo", "cy", "di", "ed", "fy"]
+const everyone = [0, 1, 2, 3, 4, 5]
+const saver_count = 3  // Only the first three members save tips.
 const titles: List<Text> = ["Gate", "Desk"]
 
-type Who = Int where 0 <= it <= 2
+type Who = Int where 0 <= it <= 5
 type Which = Int where 0 <= it <= 1
 
 // Days are counted from the scene's first. The early ones stop being recent as time passes.
-const travel_days: List<Int> = [-100, -75, -60, -1]
+const travel_days: List<Int> = [-100, -75, -60]
 
 data ModelReport { id: Text, member: Who, day: Int, worked: Bool, is_struck: Bool = false }
 
@@ -32,6 +33,10 @@ data ModelTip {
   savers: Map<Int, Bool> = Map(),      // Whether each has a death that they haven't dismissed.
   mailed_on: Map<Int, Int> = Map(),    // The day of each saver's last mail, until they dismiss it.
   mailed_of_latest: Set<Int> = Set(),  // The savers who've been mailed about its latest death.
+  awaits_recovery: Bool = false,
+  noticed: Set<Int> = Set(),          // The savers who have a notice.
+  cheered_on: Map<Int, Int> = Map(),  // The day of each saver's last mail about a recovery.
+  cheered_of_latest: Set<Int> = Set(),
 }
 
 fn turn_of(reports: [ModelReport]) -> Int? {
@@ -94,6 +99,8 @@ fn ModelTip.warns(self, who: Int) -> Bool {
   @is_dead() and not @is_down and @savers.get(who) == true
 }
 
+fn ModelTip.cheers(self, who: Int) -> Bool { not @is_down and @noticed.has(who) }
+
 // How many members' latest recent trip worked, and how many failed.
 fn ModelTip.recent(self, today: Int) -> (Int, Int) {
   counted = @counted()
@@ -117,11 +124,11 @@ fn ModelTip.status(self, today: Int) -> Status {
   if has_recent_success { :working } else { :unconfirmed }
 }
 
-// The least is first. With three members, 60 makes any score a whole number.
+// The least is first. With six members, 840 makes any score a whole number.
 fn ModelTip.rank(self, today: Int) -> (Bool, Int, Int, Int) {
   (worked, failed) = @recent(today)
   last_worked = @counted().filter(it => it.worked).map(it => it.day).max() else -999
-  (@is_dead(), -60 * worked / (worked + failed + 2), failed, -last_worked)
+  (@is_dead(), -840 * worked / (worked + failed + 2), failed, -last_worked)
 }
 
 type World {
@@ -132,6 +139,7 @@ type World {
   today: Int = 0,
   is_relay_down: Bool = false,
   unsent: Set<(Who, Which)> = Set(),
+  unsent_cheers: Set<(Who, Which)> = Set(),
 }
 
 fn date_of(day: Int) -> time.Date {
@@ -144,17 +152,32 @@ fn goes_through<T: Owned>(member: TestClient, call: ExportCall<T>) -> Bool {
   status == 200
 }
 
-// Takes a step at random on both the server and the model. Failures are likelier than successes,
-// and are often undone, so that tips die and come back. The last kinds of step wait for the relay
-// to be up, since their mail would depend on just when a job was tried again.
+// Takes a step at random on both the server and the model. Most reports are for a tip's latest
+// days, and push it to die and to recover in turn. The last kinds of step wait for the relay to be
+// up, since their mail would depend on just when a job was tried again.
 fn World.step(edit self, edit rng: random.Rng, which: Which) {
-  who = Who.of(rng.below(3)) else never
+  // A tip that's down is soon put back, since it takes no reports.
+  is_put_back = @tips[which].is_down and rng.below(4) == 0
+  kind = if is_put_back {
+    34
+  } else {
+    rng.below(if @is_relay_down { 36 } else { 40 })
+  }
+
+  who = Who.of(rng.below(if kind is 28..=33 | 36 { saver_count } else { names.size })) else never
   member = copy @members[who]
   edit tip = @tips[which]
   at = rng.below(max(tip.reports.size, 1))
-  match rng.below(if @is_relay_down { 19 } else { 21 }) {
-    0..=5 => {
-      (day, worked) = (travel_days[rng.below(travel_days.size)], rng.below(3) == 0)
+  match kind {
+    0..=21 => {
+      latest = tip.reports.map(it => it.day).max() else -60
+      day = if rng.below(6) == 0 {
+        travel_days[rng.below(travel_days.size)]
+      } else {
+        min(latest + rng.below(2), -1)
+      }
+
+      worked = tip.awaits_recovery != (rng.below(10) == 0)
       filing = reports.filing(tip.id, "{date_of(day)}", if worked { :worked } else { :failed })
       if tip.is_down or tip.reports.any(it => it.member == who and it.day == day) {
         expect not goes_through(member, filing)
@@ -162,13 +185,13 @@ fn World.step(edit self, edit rng: random.Rng, which: Which) {
         tip.reports.push(ModelReport { id: member.send(filing), member: who, day, worked })
       }
     }
-    6..=8 => if tip.reports.get(at) is some(report) {
+    22..=24 => if tip.reports.get(at) is some(report) {
       caller = if rng.below(4) == 0 { who } else { report.member }
       is_allowed = caller == report.member and not report.is_struck
       expect goes_through(@members[caller], Server.reports.withdraw(report.id)) == is_allowed
       if is_allowed { tip.reports.remove(at) }
     }
-    9..=11 => if edit tip.reports.get(at) is some(report) {
+    25..=27 => if edit tip.reports.get(at) is some(report) {
       call = if report.is_struck {
         Server.strikes.restore(report.id, Seen.of(by_admin))
       } else {
@@ -178,23 +201,29 @@ fn World.step(edit self, edit rng: random.Rng, which: Which) {
       expect not goes_through(member, call) and goes_through(@admin, call)
       report.is_struck = not report.is_struck
     }
-    12..=13 => {
+    28..=29 => {
       is_saved = tip.savers.has(who) or not tip.is_down
       expect goes_through(member, Server.saved.set(tip.id, true)) == is_saved
       if is_saved { _ = tip.savers.get_or_insert(who, false) }
     }
-    14 => {
+    30 => {
       member.send(Server.saved.set(tip.id, false))
       _ = tip.savers.swap_remove(who)
+      _ = tip.noticed.swap_remove(who)
       _ = tip.mailed_on.swap_remove(who)
     }
-    15..=16 => if member.send(Server.warnings.list()).first_where(it => it.tip_id == tip.id)
+    31 => if member.send(Server.recoveries.list()).first_where(it => it.tip_id == tip.id)
+        is some(shown) {
+      member.send(Server.recoveries.dismiss(tip.id, shown.death))
+      _ = tip.noticed.swap_remove(who)
+    }
+    32..=33 => if member.send(Server.warnings.list()).first_where(it => it.tip_id == tip.id)
         is some(shown) {
       member.send(Server.warnings.dismiss(tip.id, shown.death))
       tip.savers[who] = false
       _ = tip.mailed_on.swap_remove(who)
     }
-    17 => {
+    34 => {
       @admin.send(
         if tip.is_down {
           Server.takedowns.put_back(tip.id, Seen.of(by_admin))
@@ -204,7 +233,7 @@ fn World.step(edit self, edit rng: random.Rng, which: Which) {
       )
       tip.is_down = not tip.is_down
     }
-    18 => {
+    35 => {
       count = @tips.sum(it => it.counted().count(report => report.member == who))
       call = Server.strikes.strike_all(id_of(@admin, names[who]), Seen.of(count), "False")
       expect not goes_through(member, call) and goes_through(@admin, call)
@@ -214,7 +243,7 @@ fn World.step(edit self, edit rng: random.Rng, which: Which) {
         }
       }
     }
-    19 => {
+    36 => {
       @wants_mail[who] = not @wants_mail[who]
       member.send(Server.saved.set_wants_mail(@wants_mail[who]))
     }
@@ -230,13 +259,24 @@ fn World.step(edit self, edit rng: random.Rng, which: Which) {
 
 const by_admin = some(ShownRuling { by: "Admin", reason: "False" })
 
-// Whatever brought a warning to a saver's page, they're owed mail about it. Only a mail that they
-// were really sent can excuse that.
+// Whatever brought a warning or a notice to a saver's page, they're owed mail about it. Only a mail
+// that they were really sent can excuse that.
 fn World.review(edit self, which: Which, before: ModelTip) {
   edit tip = @tips[which]
   if tip.is_dead() and not before.is_dead() {
     for who in tip.savers.keys() { tip.savers[who] = true }
-    tip.mailed_of_latest = Set()
+    (tip.mailed_of_latest, tip.noticed, tip.awaits_recovery) = (Set(), Set(), true)
+  }
+
+  if tip.awaits_recovery and tip.has_good_run() {
+    (tip.cheered_of_latest, tip.noticed, tip.awaits_recovery) =
+      (Set(), Set.of(tip.savers.keys()), false)
+  }
+
+  for who in tip.savers.keys() {
+    if before.cheers(who) or not tip.cheers(who) or tip.cheered_of_latest.has(who) { continue }
+    if tip.cheered_on.get(who) is some(day) and @today - day < 30 { continue }
+    @unsent_cheers.add((Who.of(who) else never, which))
   }
 
   for who in tip.savers.keys() {
@@ -258,14 +298,24 @@ fn World.check_mail(edit self, since: Checkpoint) {
       expected.push("{titles[which]} {date_of(turn_of(tip.counted()) else never)}")
     }
 
+    for (_, which) in @unsent_cheers.keys().filter(it => it.0 == who) {
+      edit tip = @tips[which]
+      if not (@wants_mail[who] and tip.cheers(who)) { continue }
+      tip.cheered_on[who] = @today
+      tip.cheered_of_latest.add(who)
+      _ = tip.mailed_on.swap_remove(who)
+      expected.push("{titles[which]} again")
+    }
+
     mails = since.outgoing_calls("MAIL {name}@example.com")
     expect mails.map(mail => title_and_date(mail.body)).sorted() == expected.sorted()
   }
 
-  @unsent = Set()
+  (@unsent, @unsent_cheers) = (Set(), Set())
 }
 
 fn title_and_date(letter: Str) -> Text {
+  if letter.contains("working again") { return "{letter.lines()[0]} again" }
   date = letter.cut_text("stopped working on ").1 else ""
   "{letter.lines()[0]} {date.cut('.').0}"
 }
@@ -290,7 +340,7 @@ fn World.check_screens(self) {
     expect (Int(recent.worked), Int(recent.failed)) == tip.recent(@today)
   }
 
-  for who, member in @members {
+  for who, member in @members[..saver_count] {
     mine = on_board.filter(tip => tip.savers.has(who))
     listed = member.send(Server.saved.list())
     expect listed.cards.map(card => (card.id, card.summary.status is :dead)).sorted()
@@ -298,11 +348,14 @@ fn World.check_screens(self) {
     expect listed.taken_down.size == @tips.count(tip => tip.is_down and tip.savers.has(who))
     expect member.send(Server.warnings.list()).map(it => it.tip_id).sorted()
       == mine.filter(tip => tip.warns(who)).map(tip => tip.id).sorted()
+    expect member.send(Server.recoveries.list()).map(it => it.tip_id).sorted()
+      == mine.filter(tip => tip.cheers(who)).map(tip => tip.id).sorted()
   }
 }
 
-test "the verdicts, the ranking, the warnings and the mail agree with a plain model" (seed: u16)
-    with scenarios {
+test "the verdicts, the ranking, the warnings, the notices and the mail agree with a plain model" (
+  seed: u16,
+) with scenarios {
   set_time_limit(5m)
   play(() => {
     members = names.map(name => joined(name))

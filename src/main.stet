@@ -22,16 +22,11 @@ import ./warning_mail
 import ./warnings
 
 // A saved list is only opened for its owner, or to mail them a warning or a notice.
-claim never uses private_rows.read_as except [access.saved_list, access.save_to_mail_about]
+claim never uses private_rows.read_as except [access.saved_list, access.save_to_mail_about, access.saves_to_mail_about]
 
-claim never uses access.save_to_mail_about except [
-  warning_mail.queue,
-  warning_mail.send_queued,
-  recovery_mail.queue,
-  recovery_mail.send_queued,
-]
-
-claim never uses state.State.stored_list except [access.saved_list, access.save_to_mail_about]
+claim never uses access.save_to_mail_about except [warning_mail.queue, warning_mail.send_queued, recovery_mail.send_queued]
+claim never uses access.saves_to_mail_about except [recovery_mail.queue]
+claim never uses state.State.stored_list except [access.saved_list, access.save_to_mail_about, access.saves_to_mail_about]
 claim never uses state.State.members_with_lists except [warning_mail.queue, recovery_mail.queue]
 
 claim never uses state.State.last_mailing except [
@@ -67,7 +62,7 @@ claim never uses state.State.flagged_ids except [access.flagged_reports]
 claim never uses state.State.flags_on except [access.flags_on]
 
 // Only the function that queues a death's mail can record one. The upgrade counts none.
-claim never uses state.State.set_deaths except [warnings.review, upgrade.run]
+claim never uses state.State.set_deaths except [warnings.review_each, upgrade.run]
 
 fn main() {
   system.private_file_modes()  // so that this machine's other users can't read what it saves

@@ -9,7 +9,7 @@ import server/rules
 import ./access
 import ./mail_settings { Mailer }
 import ./recoveries { Notice }
-import ./rows { Mailing, Progress, RecoveryMail }
+import ./rows { Mailing, Progress, RecoveryMail, Save }
 import ./state { database, State }
 import ./warning_mail { Delivery }
 
@@ -28,17 +28,23 @@ const least_gap = 24h * 30
 const longest_delay = 24h * 30
 
 // Call this in the change that recovers a tip or puts it back, so that a crash can't lose the jobs.
-pub fn queue(edit db: State, edit tx: Tx, tip_id: Str) {
-  death = db.deaths_of(tip_id).count
-  owed = db.members_with_lists().filter(member_id => is_owed(db, member_id, tip_id, tx.now))
-  for member_id in owed {
-    add_job(edit db, edit tx, Errand { member_id, tip_id, death })
+// It reads each saved list once, since striking a flood of reports may recover thousands of tips.
+pub fn queue(edit db: State, edit tx: Tx, tip_ids: Set<Text>) {
+  for member_id in db.members_with_lists() {
+    for tip_id, save in access.saves_to_mail_about(db, member_id) {
+      if tip_ids.has(tip_id) { queue_if_owed(edit db, edit tx, member_id, tip_id, save) }
+    }
   }
 }
 
-fn add_job(edit db: State, edit tx: Tx, errand: Errand) {
+fn queue_if_owed(edit db: State, edit tx: Tx, member_id: Str, tip_id: Str, save: Save) {
+  death = recoveries.notice_for(db, tip_id, save)?.death else return
+  record = db.recovery_mail(member_id, tip_id)
+  if record.job is not none { return }
+  if record.sent is some(last) and (last.death == death or tx.now - last.at < least_gap) { return }
+  errand = Errand { member_id, tip_id, death }
   set_progress(edit db, errand, :not_sent)
-  Errands {}.add(edit tx, errand.tip_id, errand)
+  Errands {}.add(edit tx, tip_id, errand)
 }
 
 // Returns what it was before.
@@ -48,18 +54,11 @@ fn set_progress(edit db: State, errand: Errand, job: Progress?) -> ignorable Pro
   record.job
 }
 
-fn is_owed(db: State, member_id: Str, tip_id: Str, now: Moment) -> Bool {
-  notice = notice_to_mail(db, member_id, tip_id) else return false
-  record = db.recovery_mail(member_id, tip_id)
-  if record.job is not none { return false }
-  last = record.sent else return true
-  last.death != notice.death and now - last.at >= least_gap
-}
-
-// Returns none if the member's page has no notice about the tip, or they don't want mail.
-fn notice_to_mail(db: State, member_id: Str, tip_id: Str) -> Notice? {
-  save = try access.save_to_mail_about(db, member_id, tip_id)
-  recoveries.notice_for(db, tip_id, save)
+// Returns none if the member's page no longer has that notice, or they no longer want mail.
+fn notice_to_send(db: State, errand: Errand) -> Notice? {
+  save = try access.save_to_mail_about(db, errand.member_id, errand.tip_id)
+  notice = try recoveries.notice_for(db, errand.tip_id, save)
+  if notice.death == errand.death { notice } else { none }
 }
 
 // Runs until the server stops. account_mail logs what's wrong with the settings.
@@ -74,8 +73,7 @@ pub fn send_queued() {
 // If this fails, it's called again later, by when the tip may have died again.
 fn send(mailer: Mailer, site_url: Href, job: jobs.Job<Errand>) -> Delivery {
   errand = job.value
-  notice = notice_to_mail(database.state(), errand.member_id, errand.tip_id) else return :outdated
-  if notice.death != errand.death { return :outdated }
+  notice = notice_to_send(database.state(), errand) else return :outdated
   if Clock.now() - job.added_at > longest_delay { return :undeliverable }
   message = warning_mail.addressed(
     mailer,
@@ -104,8 +102,8 @@ fn settle(edit db: State, edit tx: Tx, errand: Errand, delivery: Delivery) {
   db.put_recovery_mail(member_id, tip_id, RecoveryMail { job: none, sent })
 
   warning_mail.queue_held_back(edit db, edit tx, member_id, tip_id)
-  if delivery is :outdated and is_owed(db, member_id, tip_id, tx.now) {
-    add_job(edit db, edit tx, Errand { member_id, tip_id, death: db.deaths_of(tip_id).count })
+  if delivery is :outdated and access.save_to_mail_about(db, member_id, tip_id) is some(save) {
+    queue_if_owed(edit db, edit tx, member_id, tip_id, save)
   }
 }
 

@@ -1,3 +1,4 @@
+import calls { Seen }
 import tasks
 import server/scenarios { checkpoint, kill, last_as_reply, move_clock, set_peer, start, wait }
 import ./account { signed_in }
@@ -7,10 +8,12 @@ import ./people { id_of }
 import ./recoveries
 import ./reports { filing }
 import ./saved
+import ./strikes
+import ./tips { posted }
 import ./takedowns { put_back_as, take_down_as }
 import ./warnings
 
-// Sam has been mailed that the tip is dead, and a success from Ed would bring it back.
+// Sam has been mailed that the tip is dead, and a success from Ed would give it a good run.
 fn died_once() -> Crew {
   var crew = gather()
   crew.fly("bo-90 cy-90 bo+80 cy+80")
@@ -74,6 +77,23 @@ test "a tip that's put back isn't mailed about twice for one recovery" with scen
     put_back_as(signed_in("admin"), crew.tip)
     restore_relay()
     expect crew.mail() == [stopped, working]
+  })
+}
+
+test "striking all of a member's reports mails each tip that recovers, to its own savers"
+    with scenarios {
+  play(() => {
+    var crew = died_once()
+    crew.fly("hal-79 {first_recovery}")
+    crew.tip = posted(crew.member("ann"), "Desk")
+    for name in ["sam", "tia"] { crew.save(name) }
+    crew.fly("bo-90 cy-90 bo+80 cy+80 hal-79 {first_recovery}")
+    (admin, since) = (signed_in("admin"), checkpoint())
+    _ = admin.send(Server.strikes.strike_all(id_of(admin, "hal"), Seen.of(2), "False"))
+    wait(1m)
+    titles = since.outgoing_calls("MAIL sam@example.com").map(mail => Text(mail.body.lines()[0]))
+    expect titles.sorted() == ["Desk", "Gate"] and since.outgoing_calls("MAIL").size == 3
+    expect crew.mail("tia") == [stopped, working]
   })
 }
 

@@ -56,7 +56,7 @@ export mutation put_back(
   db.tips.put(id, Tip { ..saved, takedown: saved.covered, covered: none })
   if saved.covered is not none { return }
   warning_mail.queue(edit db, edit tx, id)
-  recovery_mail.queue(edit db, edit tx, id)
+  recovery_mail.queue(edit db, edit tx, Set.of([copy id]))
 }
 
 pub data TakenDown { key id: Text, title: Text, ruling: ShownRuling }

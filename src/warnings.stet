@@ -10,6 +10,28 @@ import ./warning_mail
 // Call this after any change to a tip's reports, to notice a death or a recovery. The rules refuse
 // the change if it's forgotten.
 pub fn review(edit db: State, edit tx: Tx, tip_id: Str) {
+  claim db.has_reviewed(old db, [tip_id], old tx.now)
+
+  review_each(edit db, edit tx, [Text(tip_id)])
+}
+
+// For a change to several tips' reports. Call it after the last edit, or a tip could die and come
+// back on the way.
+pub fn review_each(edit db: State, edit tx: Tx, tip_ids: [Text]) {
+  claim db.has_reviewed(old db, tip_ids, old tx.now)
+
+  var recovered = Set<Text>()
+  for done, tip_id in tip_ids {
+    invariant db.has_reviewed(old db, tip_ids[..done], old tx.now)
+
+    if update_record(edit db, edit tx, tip_id) { recovered.add(tip_id) }
+  }
+
+  if recovered.size > 0 { recovery_mail.queue(edit db, edit tx, recovered) }
+}
+
+// Queues a death's mail, and returns whether the tip has just recovered.
+fn update_record(edit db: State, edit tx: Tx, tip_id: Str) -> Bool {
   spec record = (old db).deaths_of(tip_id)
   spec has_just_died = (old db).is_dead(tip_id) and not record.is_dead
   claim db.knows_of(tip_id) and db.death_count(tip_id) == record.count + Int(has_just_died)
@@ -28,22 +50,12 @@ pub fn review(edit db: State, edit tx: Tx, tip_id: Str) {
     warning_mail.queue(edit db, edit tx, tip_id)
   } else if known.awaits_recovery() and not is_dead and db.is_on_good_run(tip_id) {
     db.set_deaths(tip_id, Deaths { ..known, is_dead, recovery: :announced })
-    recovery_mail.queue(edit db, edit tx, tip_id)
+    return true
   } else if is_dead != known.is_dead {
     db.set_deaths(tip_id, Deaths { ..known, is_dead })
   }
-}
 
-// For a change to several tips' reports. Call it after the last edit, or a tip could die and come
-// back on the way.
-pub fn review_each(edit db: State, edit tx: Tx, tip_ids: [Text]) {
-  claim db.has_reviewed(old db, tip_ids, old tx.now)
-
-  for done, tip_id in tip_ids {
-    invariant db.has_reviewed(old db, tip_ids[..done], old tx.now)
-
-    review(edit db, edit tx, tip_id)
-  }
+  false
 }
 
 // `death` is 1 the first time that the tip dies, 2 if it comes back and dies again, and so on.

@@ -286,7 +286,11 @@ pub fn save_to_mail_about(db: State, member_id: Str, tip_id: Str) -> Save? {
 pub fn saves_to_mail_about(db: State, member_id: Str) -> Map<Text, Save> {
   claim every tip_id: Text {
     result.get(tip_id)
-      == if db.list_of(member_id)?.wants_mail == true { db.save_of(member_id, tip_id) } else { none }
+      == if db.list_of(member_id)?.wants_mail == true {
+        db.save_of(member_id, tip_id)
+      } else {
+        none
+      }
   }
 
   stored = db.stored_list(member_id) else return Map()

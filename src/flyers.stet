@@ -32,8 +32,11 @@ pub fn latest(trips: [Trip]) -> List<Trip> {
 
   var flyers = List<Trip>()
   while flyers.size < most_flyers {
-    at = find_next(trips, flyers) else break
-    flyers.push(trips[at])
+    invariant flyers.size <= 5
+      and every at in 0..flyers.size { comes_next(flyers[at], flyers[..at], trips) }
+
+    next = find_next(trips, flyers) else break
+    flyers.push(trips[next])
   }
 
   flyers
@@ -41,8 +44,18 @@ pub fn latest(trips: [Trip]) -> List<Trip> {
 
 // The board does this for every tip, so it neither sorts nor copies the trips.
 fn find_next(trips: [Trip], listed: [Trip]) -> Int? {
+  claim match result {
+    some(at) => 0 <= at < trips.size and comes_next(trips[at], listed, trips)
+    none => every trip in trips { has_member(listed, trip.member_id) }
+  }
+
   var best: Int? = none
   for at, trip in trips {
+    invariant match best {
+      some(known) => 0 <= known < at and comes_next(trips[known], listed, trips[..at])
+      none => every earlier in trips[..at] { has_member(listed, earlier.member_id) }
+    }
+
     if best is some(known) and not is_later(trip, trips[known]) { continue }
     if not listed.any(flyer => flyer.member_id == trip.member_id) { best = at }
   }

@@ -22,11 +22,26 @@ import ./warning_mail
 import ./warnings
 
 // A saved list is only opened for its owner, or to mail them a warning or a notice.
-claim never uses private_rows.read_as except [access.saved_list, access.save_to_mail_about, access.saves_to_mail_about]
+claim never uses private_rows.read_as except [
+  access.saved_list,
+  access.save_to_mail_about,
+  access.saves_to_mail_about,
+]
 
-claim never uses access.save_to_mail_about except [warning_mail.queue, warning_mail.send_queued, recovery_mail.send_queued]
+claim never uses access.save_to_mail_about except [
+  warning_mail.queue,
+  warning_mail.send_queued,
+  recovery_mail.send_queued,
+]
+
 claim never uses access.saves_to_mail_about except [recovery_mail.queue]
-claim never uses state.State.stored_list except [access.saved_list, access.save_to_mail_about, access.saves_to_mail_about]
+
+claim never uses state.State.stored_list except [
+  access.saved_list,
+  access.save_to_mail_about,
+  access.saves_to_mail_about,
+]
+
 claim never uses state.State.members_with_lists except [warning_mail.queue, recovery_mail.queue]
 
 claim never uses state.State.last_mailing except [

@@ -1,8 +1,10 @@
 // Decides whether a tip is dead, back, or hit or miss, from its turning point and its latest
 // flyers.
+part lemmas/verdict
+
 import time { DayNumber }
 import ../share/trips { Trip }
-import ./flyers
+import ./flyers { lateness }
 import ./turning_point { has_turned, lead_since }
 
 // How many of a tip's latest flyers it worked for, and how many they are.
@@ -87,6 +89,17 @@ spec fn is_comeback(trips: [Trip], day: Int) -> Bool {
     )
 }
 
+// Rule 18.
+pub proof fn one_member_never_swings_it(trips: [Trip], member: Str) {
+  spec others = trips.filter(trip => trip.member_id != member)
+  claim if is_dead(others) { not is_back(trips) }
+  claim if is_back(others) { not is_dead(trips) }
+
+  dead_has_a_fresh_failure(others)
+  if has_good_run(trips) { run_outlasts_one_member(trips, member) }
+  if has_good_run(others) { run_withstands_one_member(trips, member) }
+}
+
 // ## The code
 
 pub fn judge(trips: [Trip]) -> Verdict {
@@ -105,6 +118,8 @@ pub fn judge(trips: [Trip]) -> Verdict {
   }
 
   (turn, latest) = (turning_point.find(trips), flyers.latest(trips))
+  proof dead_has_a_fresh_failure(trips)
+  prove is_good_run(latest, turn) == has_good_run(trips)
   if is_good_run(latest, turn) {
     return if turn is some(day) { :back(day, comeback_day(trips)) } else { :not_stopped }
   }
@@ -132,6 +147,11 @@ fn is_good_run(latest: [Trip], turn: DayNumber?) -> Bool {
 }
 
 fn comeback_day(trips: [Trip]) -> DayNumber {
+  proved require trips.any(it => not it.worked)
+  proved require any last in trips { trips.all(it => it.worked or it.day < last.day) }
+  claim is_comeback(trips, result)
+  claim never panics
+
   last_failure = trips.filter_map(it => if it.worked { none } else { it.day }).max()
     else panic("a tip that has turned has a failure")
   trips.filter_map(it => if it.day > last_failure { it.day } else { none }).min()

@@ -26,9 +26,16 @@ spec fn has_member(flyers: [Trip], member_id: Str) -> Bool {
   flyers.any(flyer => flyer.member_id == member_id)
 }
 
+// For claims, whose lists may be longer than any that code can hold.
+pub spec fn latest_of(trips: [Trip]) -> [Trip] {
+  if trips.size <= Size.max_items() { latest(trips) } else { [] }
+}
+
 // Returns each one's latest trip, with the most recent first. The trips may be in any order.
 pub fn latest(trips: [Trip]) -> List<Trip> {
   claim are_latest(result, trips)
+  claim never panics
+  claim terminates
 
   var flyers = List<Trip>()
   while flyers.size < most_flyers {

@@ -30,32 +30,110 @@ const longest_delay = 24h * 30
 // Call this in the change that recovers a tip or puts it back, so that a crash can't lose the jobs.
 // It reads each saved list once, since striking a flood of reports may recover thousands of tips.
 pub fn queue(edit db: State, edit tx: Tx, tip_ids: Set<Text>) {
-  for member_id in db.members_with_lists() {
-    for tip_id, save in access.saves_to_mail_about(db, member_id) {
-      if tip_ids.has(tip_id) { queue_if_owed(edit db, edit tx, member_id, tip_id, save) }
+  claim db.has_only_queued(old db, old tx.now)
+  claim every member_id: Text {
+    every tip_id: Text {
+      has_new_job(old db, db, member_id, tip_id)
+        == (tip_ids.has(tip_id) and is_owed(old db, member_id, tip_id, old tx.now))
     }
+  }
+
+  member_ids = db.members_with_lists()
+  for done, member_id in member_ids {
+    invariant db.has_only_queued(old db, old tx.now)
+    invariant every id: Text {
+      every tip_id: Text {
+        has_new_job(old db, db, id, tip_id)
+          == (member_ids[..done].has(id)
+            and tip_ids.has(tip_id)
+            and is_owed(old db, id, tip_id, old tx.now))
+      }
+    }
+
+    queue_for(edit db, edit tx, member_id, tip_ids)
   }
 }
 
+fn queue_for(edit db: State, edit tx: Tx, member_id: Str, tip_ids: Set<Text>) {
+  claim db.has_only_queued(old db, old tx.now)
+  claim every id: Text {
+    every tip_id: Text {
+      has_new_job(old db, db, id, tip_id)
+        == (id == member_id and tip_ids.has(tip_id) and is_owed(old db, id, tip_id, old tx.now))
+    }
+  }
+
+  saves = access.saves_to_mail_about(db, member_id)
+  for tip_id, save in saves {
+    invariant db.has_only_queued(old db, old tx.now)
+    invariant every id: Text {
+      every other: Text {
+        has_new_job(old db, db, id, other)
+          == (id == member_id
+            and not _rest.has(other)
+            and tip_ids.has(other)
+            and is_owed(old db, id, other, old tx.now))
+      }
+    }
+
+    if tip_ids.has(tip_id) { queue_if_owed(edit db, edit tx, member_id, tip_id, save) }
+  }
+}
+
+spec fn wants_notice(db: State, member_id: Str, tip_id: Str) -> Bool {
+  db.list_of(member_id)?.wants_mail == true and recoveries.is_due(db, member_id, tip_id)
+}
+
+// A saver who wants mail gets their notice, unless they have a job already, or have been mailed
+// about this recovery, or in the last 30 days about another.
+pub spec fn is_owed(db: State, member_id: Str, tip_id: Str, now: Moment) -> Bool {
+  record = db.recovery_mail_of(member_id, tip_id)
+  wants_notice(db, member_id, tip_id)
+    and record.job is none
+    and if record.sent is some(last) {
+      last.death != db.death_count(tip_id) and now - last.at >= 720h
+    }
+}
+
+spec fn has_new_job(before: State, after: State, member_id: Str, tip_id: Str) -> Bool {
+  before.recovery_mail_of(member_id, tip_id).job is none
+    and after.recovery_mail_of(member_id, tip_id).job is not none
+}
+
 fn queue_if_owed(edit db: State, edit tx: Tx, member_id: Str, tip_id: Str, save: Save) {
+  proved require db.list_of(member_id)?.wants_mail == true and db.save_of(member_id, tip_id) == save
+  spec was_owed = is_owed(old db, member_id, tip_id, old tx.now)
+  claim db.has_only_queued(old db, old tx.now)
+  claim jobs.Queue.add.calls.size == Int(was_owed)
+  claim every id: Text {
+    every other: Text {
+      has_new_job(old db, db, id, other) == (id == member_id and other == tip_id and was_owed)
+    }
+  }
+
   death = recoveries.notice_for(db, tip_id, save)?.death else return
   record = db.recovery_mail(member_id, tip_id)
   if record.job is not none { return }
   if record.sent is some(last) and (last.death == death or tx.now - last.at < least_gap) { return }
-  errand = Errand { member_id, tip_id, death }
-  set_progress(edit db, errand, :not_sent)
-  Errands {}.add(edit tx, tip_id, errand)
+  db.put_recovery_mail(member_id, tip_id, RecoveryMail { ..record, job: :not_sent })
+  Errands {}.add(edit tx, tip_id, Errand { member_id, tip_id, death })
 }
 
 // Returns what it was before.
-fn set_progress(edit db: State, errand: Errand, job: Progress?) -> ignorable Progress? {
+fn set_progress(edit db: State, errand: Errand, job: Progress) -> Progress {
   record = db.recovery_mail(errand.member_id, errand.tip_id)
+  earlier = record.job else panic("a job is on record until it's settled")
   db.put_recovery_mail(errand.member_id, errand.tip_id, RecoveryMail { ..record, job })
-  record.job
+  earlier
 }
 
 // Returns none if the member's page no longer has that notice, or they no longer want mail.
 fn notice_to_send(db: State, errand: Errand) -> Notice? {
+  claim (result is not none)
+    == (wants_notice(db, errand.member_id, errand.tip_id)
+      and db.death_count(errand.tip_id) == errand.death)
+  claim if result is some(notice) { notice.tip_id == errand.tip_id }
+
   save = try access.save_to_mail_about(db, errand.member_id, errand.tip_id)
   notice = try recoveries.notice_for(db, errand.tip_id, save)
   if notice.death == errand.death { notice } else { none }
@@ -72,6 +150,8 @@ pub fn send_queued() {
 
 // If this fails, it's called again later, by when the tip may have died again.
 fn send(mailer: Mailer, site_url: Href, job: jobs.Job<Errand>) -> Delivery {
+  claim before warning_mail.try_send(_, _, _) { notice_to_send(_, _) returned some(_) }
+
   errand = job.value
   notice = notice_to_send(database.state(), errand) else return :outdated
   if Clock.now() - job.added_at > longest_delay { return :undeliverable }
@@ -96,6 +176,17 @@ fn send(mailer: Mailer, site_url: Href, job: jobs.Job<Errand>) -> Delivery {
 }
 
 fn settle(edit db: State, edit tx: Tx, errand: Errand, delivery: Delivery) {
+  spec was = (old db).recovery_mail_of(errand.member_id, errand.tip_id)
+  claim db.recovery_mail_of(errand.member_id, errand.tip_id).sent
+    == if was.job == :maybe_sent {
+      some(Mailing { death: errand.death, at: old tx.now })
+    } else {
+      was.sent
+    }
+
+  // A death's mail never waits for a job that has ended.
+  claim not warning_mail.is_owed_mail(db, errand.member_id, errand.tip_id, old tx.now)
+
   Errand { member_id, tip_id, death } = errand
   record = db.recovery_mail(member_id, tip_id)
   sent = if record.job == :maybe_sent { some(Mailing { death, at: tx.now }) } else { record.sent }

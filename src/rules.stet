@@ -112,11 +112,10 @@ pub State is saved_state.Stored {
     )
     proved require kept_counts
 
-    kept_recoveries = tx.keeps_rule(
+    tx.guard_rule(
       "a tip recovers by a good run, and once from each death",
       recovers_truly(before, after),
     )
-    proved require kept_recoveries
 
     kept_mailings = tx.keeps_rule(
       "a mail is recorded when it's queued, and is about the tip's latest death",
@@ -139,11 +138,17 @@ pub State is saved_state.Stored {
     if not tx.skips_proof {
       proved require if before.knows_every_death() { after.knows_every_death() }
       proved require if before.knows_every_death() { counts_every_death(before, after) }
+      proved require if before.knows_every_death() { notes_every_recovery(before, after) }
 
-      // Together these say that every death is news to everyone who had saved the tip.
+      // Together these say that every death and every recovery is news to those who had saved the
+      // tip.
       proved require if before.has_no_early_dismissals() { after.has_no_early_dismissals() }
       proved require if before.knows_every_death() and before.has_no_early_dismissals() {
         tells_every_saver(before, after)
+      }
+
+      proved require if before.knows_every_death() and before.has_no_early_dismissals() {
+        cheers_just_its_savers(before, after)
       }
     }
   }
@@ -455,6 +460,28 @@ spec fn tells_every_saver(before: State, after: State) -> Bool {
           and not before.is_dead(tip_id) {
         after.has_news_for(member_id, tip_id)
       }
+    }
+  }
+}
+
+// A tip awaits a recovery from each death until its first good run.
+spec fn notes_every_recovery(before: State, after: State) -> Bool {
+  every tip_id: Text {
+    has_died = after.is_dead(tip_id) and not before.is_dead(tip_id)
+    after.awaits_recovery(tip_id)
+      == (has_died or (before.awaits_recovery(tip_id) and not after.has_good_run(tip_id)))
+  }
+}
+
+// Rule 19. A member gets a notice just when a tip that they had saved recovers.
+spec fn cheers_just_its_savers(before: State, after: State) -> Bool {
+  every member_id: Text {
+    every tip_id: Text {
+      (after.has_good_news_for(member_id, tip_id)
+          and not before.has_good_news_for(member_id, tip_id))
+        == (before.save_of(member_id, tip_id) is not none
+          and before.awaits_recovery(tip_id)
+          and after.has_good_run(tip_id))
     }
   }
 }

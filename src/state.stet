@@ -97,7 +97,7 @@ pub spec fn State.has_good_run(self, tip_id: Str) -> Bool {
 
 // Whether each tip's record says that it's dead just if it is, and has missed no recovery.
 pub spec fn State.knows_every_death(self) -> Bool {
-  every tip_id: Text { @knows_of(tip_id) }
+  every tip_id: Text { @knows_of(tip_id) and @death_count(tip_id) >= 0 }
 }
 
 pub spec fn State.knows_of(self, tip_id: Str) -> Bool {
@@ -158,6 +158,7 @@ pub fn State.strike_each(edit self, listed: [(Text, Report)], ruling: Ruling) {
 pub fn State.verdict_on(self, tip_id: Str) -> Verdict {
   claim result == verdict.judge(counted_trips(@reports, tip_id))
   claim (result is :dead(_)) == @is_dead(tip_id)
+  claim if result is :dead(_) { not @has_good_run(tip_id) }
 
   verdict.judge(@trips(tip_id))
 }

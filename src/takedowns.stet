@@ -49,6 +49,10 @@ export mutation put_back(
       and db.tips.row(id)?.takedown == (old db).tips.row(id)?.covered
   }
 
+  claim if succeeds {
+    every member_id: Text { not recovery_mail.is_owed(db, member_id, id, old tx.now) }
+  }
+
   claim before warning_mail.queue(current, _, tip_id) { tip_id == id and current.is_on_board(id) }
 
   saved = access.tip(db, user, id, action: :put_back)
@@ -56,7 +60,9 @@ export mutation put_back(
   db.tips.put(id, Tip { ..saved, takedown: saved.covered, covered: none })
   if saved.covered is not none { return }
   warning_mail.queue(edit db, edit tx, id)
-  recovery_mail.queue(edit db, edit tx, Set.of([copy id]))
+  if db.deaths_of(id).recovery is :announced {
+    recovery_mail.queue(edit db, edit tx, Set.of([copy id]))
+  }
 }
 
 pub data TakenDown { key id: Text, title: Text, ruling: ShownRuling }

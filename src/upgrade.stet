@@ -10,7 +10,22 @@ pub fn run() {
 
 // Nobody is told, since it counts no death and announces no recovery.
 fn catch_up(edit db: State) {
-  for tip_id in db.tips_that_have_died() {
+  claim db.has_caught_up(old db)
+  claim every member_id: Text {
+    every tip_id: Text {
+      db.has_news_for(member_id, tip_id) == (old db).has_news_for(member_id, tip_id)
+        and db.has_good_news_for(member_id, tip_id) == (old db).has_good_news_for(member_id, tip_id)
+    }
+  }
+
+  // No tip that's alive is left on record as dead, or as awaiting the good run that it has.
+  claim every tip_id: Text { db.is_dead(tip_id) or db.knows_of(tip_id) }
+
+  tip_ids = db.tips_that_have_died()
+  for done, tip_id in tip_ids {
+    invariant db.has_caught_up(old db)
+    invariant every id in tip_ids[..done] { db.is_dead(id) or db.knows_of(id) }
+
     known = db.deaths_of(tip_id)
     if db.verdict_on(tip_id) is :dead(_) { continue }
     if known.awaits_recovery() and db.is_on_good_run(tip_id) {

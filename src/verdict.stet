@@ -53,7 +53,7 @@ pub spec fn is_dead(trips: [Trip]) -> Bool {
 
 pub spec fn has_good_run(trips: [Trip]) -> Bool {
   opaque
-  latest = flyers.latest(trips)
+  latest = flyers.latest_of(trips)
   latest.size >= 3 and every flyer in latest[..3] {
     flyer.worked and every turn: Int {
       if turning_point.is_turning_point(trips, turn) { flyer.day >= turn }
@@ -69,7 +69,7 @@ spec fn is_hit_or_miss(trips: [Trip]) -> Bool {
 }
 
 spec fn latest_who(trips: [Trip], worked: Bool) -> Int {
-  flyers.latest(trips).count(flyer => flyer.worked == worked)
+  flyers.latest_of(trips).count(flyer => flyer.worked == worked)
 }
 
 spec fn at_most_one_is_wrong(trips: [Trip], turn: Int) -> Bool {
@@ -104,12 +104,13 @@ pub proof fn one_member_never_swings_it(trips: [Trip], member: Str) {
 
 pub fn judge(trips: [Trip]) -> Verdict {
   claim (result is :dead(_)) == is_dead(trips)
+  claim if result is :dead(_) { not has_good_run(trips) }
   claim (result is :back(_, _)) == is_back(trips)
   claim (result is :hit_or_miss(_, _)) == is_hit_or_miss(trips)
   claim result.turning_point() == turning_point.find(trips)
   claim if result is :back(_, since) { is_comeback(trips, since) }
   claim if result is :hit_or_miss(_, odds) {
-    odds.worked == latest_who(trips, worked: true) and odds.flyers == flyers.latest(trips).size
+    odds.worked == latest_who(trips, worked: true) and odds.flyers == flyers.latest_of(trips).size
   }
 
   // Whatever one member files, they can't kill a tip that's fine by everyone else's reports.

@@ -7,7 +7,7 @@ import server/jobs
 import server/mail
 import ./access
 import ./mail_settings { Mailer }
-import ./rows { Mailing }
+import ./rows { Mailing, RecoveryMail }
 import ./state { database, State }
 import ./warnings { Warning }
 
@@ -97,7 +97,7 @@ spec fn wants_warning(db: State, member_id: Str, tip_id: Str) -> Bool {
 // A saver who wants mail gets their warning, unless they've been mailed about this death, or in the
 // last 30 days about one that they still haven't dismissed, or been mailed that it's over. While a
 // recovery's mail is on its way, they aren't owed it yet.
-spec fn is_owed_mail(db: State, member_id: Str, tip_id: Str, now: Moment) -> Bool {
+pub spec fn is_owed_mail(db: State, member_id: Str, tip_id: Str, now: Moment) -> Bool {
   wants_warning(db, member_id, tip_id)
     and db.recovery_mail_of(member_id, tip_id).job is none
     and not (db.mailing_of(member_id, tip_id) is some(last)
@@ -112,6 +112,16 @@ spec fn is_owed_mail(db: State, member_id: Str, tip_id: Str, now: Moment) -> Boo
 spec fn was_last_told_it_works(db: State, member_id: Str, tip_id: Str) -> Bool {
   db.recovery_mail_of(member_id, tip_id).sent is some(good_news)
     and not (db.mailing_of(member_id, tip_id) is some(last) and last.death > good_news.death)
+}
+
+// Rule 20. Whatever they've dismissed, and however lately they were mailed, the next death's mail
+// is owed as soon as no recovery's is on its way.
+pub proof fn good_news_is_taken_back(db: State, member_id: Str, tip_id: Str, now: Moment) {
+  require was_last_told_it_works(db, member_id, tip_id), wants_warning(db, member_id, tip_id)
+  require db.recovery_mail_of(member_id, tip_id)
+      is RecoveryMail { job: none, sent: some(good_news) }
+    and good_news.death < db.death_count(tip_id)
+  claim is_owed_mail(db, member_id, tip_id, now)
 }
 
 // Runs until the server stops. account_mail logs what's wrong with the settings.
@@ -190,6 +200,10 @@ fn settle(edit db: State, edit tx: Tx, notice: Notice, delivery: Delivery) {
 // Call this when a job ends. The tip may have died again, or been put back, while that job's record
 // was holding back another mail.
 pub fn queue_held_back(edit db: State, edit tx: Tx, member_id: Str, tip_id: Str) {
+  claim db.has_only_mailed(old db, tip_id, old tx.now)
+  claim add_job.calls.size == Int(is_owed_mail(old db, member_id, tip_id, old tx.now))
+  claim not is_owed_mail(db, member_id, tip_id, old tx.now)
+
   if recipients(db, [member_id], tip_id, tx.now).is_empty() { return }
   add_job(edit db, edit tx, Notice { member_id, tip_id, death: db.deaths_of(tip_id).count })
 }

@@ -20,9 +20,19 @@ pub fn review(edit db: State, edit tx: Tx, tip_id: Str) {
 pub fn review_each(edit db: State, edit tx: Tx, tip_ids: [Text]) {
   claim db.has_reviewed(old db, tip_ids, old tx.now)
 
+  // Nobody is left waiting for the mail of a tip that has just recovered.
+  claim every tip_id in tip_ids {
+    if (old db).awaits_recovery(tip_id) and (old db).has_good_run(tip_id) {
+      every member_id: Text { not recovery_mail.is_owed(db, member_id, tip_id, old tx.now) }
+    }
+  }
+
   var recovered = Set<Text>()
   for done, tip_id in tip_ids {
     invariant db.has_reviewed(old db, tip_ids[..done], old tx.now)
+    invariant every id in tip_ids[..done] {
+      if (old db).awaits_recovery(id) and (old db).has_good_run(id) { recovered.has(id) }
+    }
 
     if update_record(edit db, edit tx, tip_id) { recovered.add(tip_id) }
   }
@@ -36,6 +46,7 @@ fn update_record(edit db: State, edit tx: Tx, tip_id: Str) -> Bool {
   spec has_just_died = (old db).is_dead(tip_id) and not record.is_dead
   claim db.knows_of(tip_id) and db.death_count(tip_id) == record.count + Int(has_just_died)
   claim db.has_reviewed(old db, [tip_id], old tx.now)
+  claim result == ((old db).awaits_recovery(tip_id) and (old db).has_good_run(tip_id))
   claim warning_mail.queue.calls.size == Int(has_just_died)
   claim before warning_mail.queue(current, _, id) {
     id == tip_id and current.death_count(tip_id) == record.count + 1 and every member_id: Text {

@@ -56,6 +56,7 @@ pub proof fn others_are_left_alone(before: State, after: State, id: Str) {
   claim every other: Text {
     if before.reports.row(id)?.tip_id != other and after.reports.row(id)?.tip_id != other {
       before.is_dead(other) == after.is_dead(other)
+        and before.has_good_run(other) == after.has_good_run(other)
     }
   } by {
     same_reports_same_trips(before, after, other)
@@ -93,20 +94,73 @@ pub spec fn State.has_struck(
     }
 }
 
-// Whether this is `before` with those tips' deaths and mail recorded, and no other change.
+// Whether this is `before` with those tips' deaths, recoveries and mail recorded, and no other
+// change.
 pub spec fn State.has_reviewed(self, before: State, tip_ids: [Text], now: Moment) -> Bool {
-  identical(self, State { ..before, deaths: @deaths, mailings: @mailings })
+  identical(self, State {
+    ..before,
+    deaths: @deaths,
+    mailings: @mailings,
+    recovery_mails: @recovery_mails,
+  })
     and @deaths.has_same_origin(before.deaths)
     and every tip_id: Text {
       if tip_ids.has(tip_id) and not before.knows_of(tip_id) {
-        @deaths.row(tip_id) is some(record)
-          and record.is_dead == before.is_dead(tip_id)
-          and record.count == before.death_count(tip_id) + Int(record.is_dead)
+        @has_next_record(before, tip_id) and @knows_of(tip_id)
       } else {
         identical(@deaths.row(tip_id), before.deaths.row(tip_id))
       }
     }
     and @has_mailings_of(before, tip_ids, now)
+    and @has_recovery_mail_of(before, now)
+}
+
+spec fn State.has_next_record(self, before: State, tip_id: Str) -> Bool {
+  was = before.deaths.row(tip_id) else Deaths {}
+  record = @deaths.row(tip_id) else return false
+  has_died = before.is_dead(tip_id) and not was.is_dead
+  has_recovered = before.awaits_recovery(tip_id) and before.has_good_run(tip_id)
+  record.is_dead == before.is_dead(tip_id)
+    and record.count == was.count + Int(has_died)
+    and record.recovery
+      == if has_died { :not_yet } else if has_recovered { :announced } else { was.recovery }
+}
+
+// Whether each record of a recovery's mail is as it was, or has a new job that's allowed.
+pub spec fn State.has_recovery_mail_of(self, before: State, now: Moment) -> Bool {
+  @recovery_mails.has_same_origin(before.recovery_mails) and every key: (Text, Text) {
+    was = before.recovery_mail_of(key.0, key.1)
+    identical(@recovery_mails.row(key), before.recovery_mails.row(key))
+      or (@recovery_mails.row(key) == RecoveryMail { job: :not_sent, sent: was.sent }
+        and was.job is none
+        and if was.sent is some(last) { now - last.at >= 720h })
+  }
+}
+
+pub spec fn State.has_only_queued(self, before: State, now: Moment) -> Bool {
+  identical(self, State { ..before, recovery_mails: @recovery_mails })
+    and @has_recovery_mail_of(before, now)
+}
+
+// Whether this is `before` with some tips no longer called dead, or recovered unannounced.
+pub spec fn State.has_caught_up(self, before: State) -> Bool {
+  identical(self, State { ..before, deaths: @deaths })
+    and @deaths.has_same_origin(before.deaths)
+    and every tip_id: Text {
+      identical(@deaths.row(tip_id), before.deaths.row(tip_id))
+        or (before.deaths.row(tip_id) is some(was)
+          and @deaths.row(tip_id) is some(record)
+          and not before.knows_of(tip_id)
+          and @knows_of(tip_id)
+          and not record.is_dead
+          and record.count == was.count
+          and record.recovery
+            == if before.awaits_recovery(tip_id) and before.has_good_run(tip_id) {
+              :unannounced
+            } else {
+              was.recovery
+            })
+    }
 }
 
 // Whether each new mailing is about the latest death of one of those tips.
@@ -142,11 +196,16 @@ pub proof fn sweep_is_noticed(
 
   claim notices_deaths(before, after)
   claim if before.knows_every_death() {
-    after.knows_every_death() and counts_every_death(before, after)
+    after.knows_every_death()
+      and counts_every_death(before, after)
+      and notes_every_recovery(before, after)
   }
 
   prove every other: Text {
-    if not tip_ids.has(other) { before.is_dead(other) == after.is_dead(other) }
+    if not tip_ids.has(other) {
+      before.is_dead(other) == after.is_dead(other)
+        and before.has_good_run(other) == after.has_good_run(other)
+    }
   } by {
     same_reports_same_trips(before, after, other)
   }

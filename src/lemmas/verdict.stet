@@ -3,7 +3,7 @@ part of verdict
 
 // The two members who have failed since the turning point have flown since, and so have the two
 // latest flyers. If both of those succeeded, they're two on the wrong side.
-pub proof fn dead_has_a_fresh_failure(trips: [Trip]) {
+proof fn dead_has_a_fresh_failure(trips: [Trip]) {
   claim if is_dead(trips) {
     latest = flyers.latest(trips)
     latest.size >= 2 and not (latest[0].worked and latest[1].worked)

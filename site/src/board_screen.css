@@ -3,7 +3,10 @@
 .statuses { overflow-x: auto }
 .statuses .segmented { width: max-content }
 .statuses small { color: var(--muted-foreground) }
-@media (width < 40rem) { .statuses button { padding-inline: 0.375rem; font-size: 0.75rem } }
+@media (width < 40rem) {
+  .statuses .segmented { flex-wrap: wrap; width: auto }
+  .statuses button { padding-inline: 0.375rem; font-size: 0.75rem }
+}
 
 aside h2 { display: flex; align-items: center; gap: 0.5rem; font-size: 1rem }
 

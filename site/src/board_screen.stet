@@ -121,9 +121,12 @@ view HowItWorks() {
     <p>
       "It's "
       <strong>"back"</strong>
-      " once its three latest flyers have all succeeded since it turned. Short of that, a tip with mixed reports is "
+      " while its three latest flyers have all succeeded since it turned, one of them in the last {recent_days} days."
+    </p>
+    <p>
+      "A living tip with no such run of three is "
       <strong>"hit or miss"</strong>
-      ", and any other whose turn rests on one member is "
+      " if its turn doesn't rest on one member, or if at least two of its latest flyers failed and at least one succeeded. Otherwise a turn only puts it "
       <strong>"in doubt"</strong>
       "."
     </p>

@@ -4,6 +4,7 @@
 .recovery-notice :global(svg), strong { color: var(--worked) }
 .recovery-notice :global(svg), button { flex: none }
 p { flex: 1; min-width: 0; max-width: none; margin: 0; overflow-wrap: anywhere }
+button { border: 1px solid var(--worked); background: var(--card) }
 a { color: inherit; text-decoration: underline }
 
 @media (width < 40rem) {

@@ -81,7 +81,7 @@ fn long_date(date: time.Date?) -> Text { date.map(it => locale.date(it, :long)) 
 table reason_for(status: Status) -> Text {
   :working     => "It has worked lately, and there's no date since which it has mostly failed."
   :back        => "It had mostly failed after its turning point, but it worked for its three latest flyers."
-  :hit_or_miss => "Its reports are mixed. They aren't enough to call it dead, and it isn't on a good run: three successes from its three latest flyers, none from before a turning point."
+  :hit_or_miss => "Its reports are too mixed to call it dead, and it isn't on a good run. That takes successes from its three latest flyers, on or after any turning point."
   :unconfirmed => "There's no report from the last {recent_days} days. If you try it, say how it went."
   :in_doubt    => "That rests on one member's reports, which is never enough to call a tip dead."
   :dead        => "It has mostly failed since then, and that doesn't rest on any one member's word."

@@ -76,8 +76,10 @@ claim never uses state.State.has_flag except [access.has_flagged]
 claim never uses state.State.flagged_ids except [access.flagged_reports]
 claim never uses state.State.flags_on except [access.flags_on]
 
-// Only the function that queues a death's mail can record one. The upgrade counts none.
-claim never uses state.State.set_deaths except [warnings.review_each, upgrade.run]
+// Only the functions that queue their mail can record a death or a recovery. The upgrade counts no
+// death, and announces no recovery.
+claim never uses state.State.set_deaths except [warnings.update_record, upgrade.run]
+claim never uses warnings.update_record except [warnings.review_each]
 
 fn main() {
   system.private_file_modes()  // so that this machine's other users can't read what it saves

@@ -41,7 +41,7 @@ pub fn review_each(edit db: State, edit tx: Tx, tip_ids: [Text]) {
 }
 
 // Queues a death's mail, and returns whether the tip has just recovered.
-fn update_record(edit db: State, edit tx: Tx, tip_id: Str) -> Bool {
+pub fn update_record(edit db: State, edit tx: Tx, tip_id: Str) -> Bool {
   spec record = (old db).deaths_of(tip_id)
   spec has_just_died = (old db).is_dead(tip_id) and not record.is_dead
   claim db.knows_of(tip_id) and db.death_count(tip_id) == record.count + Int(has_just_died)

@@ -69,7 +69,7 @@ Nobody uses a moderator's powers on their own tip or its reports, and reading a 
 - **A warning** shows on the board and the saved list until it's dismissed or the tip is no longer dead, and shows again if the tip dies again. Saving a tip that's already dead brings no warning.
 - **A tip recovers** the first time after each death that it has a good run, whatever change brought that about. Everyone who has it saved at that moment gets a notice on the board and the saved list, even if they saved it dead. That stays until they dismiss it, unsave the tip, or it dies again. Saving it afterwards brings none, and a screen that's out of date can't dismiss a later recovery's.
 - **A death's mail** goes to each saver when a tip dies, or is put back with a death that they haven't been mailed about, unless they've turned it off in Settings or been disabled. Someone who was mailed about that tip in the 30 days before only gets another if they've since dismissed its warning, saved it anew, or been mailed that it's working again. Otherwise, if it dies again in that time, only the page warns them. A mail that's held up is tried for 30 days, goes only if their page still has the warning, and gives the date that's shown by then. One that the relay refuses outright isn't tried again, and counts as sent.
-- **A recovery's mail** goes to each saver who has its notice, and the setting, disabled members, takedowns, delays and crashes work as they do for a death's. Nobody gets two about one tip within 30 days, counted from when the first was sent. One that was dropped counts for nothing. One that may have been sent, as when the server crashed just then, counts as sent, though it's still tried again while the notice stands.
+- **A recovery's mail** goes to each saver who has its notice, and the setting, disabled members, takedowns, delays and crashes work as they do for a death's. Nobody gets two about one tip within 30 days, counted from when the first was sent. One that was dropped counts for nothing. One that may have been sent, as when the server crashed just then, counts as sent, though it's still tried again while the notice stands. A death's mail waits until a recovery's that's on its way has been sent or dropped.
 - **The upgrade** to these statuses tells nobody anything. A tip that has a good run by then counts as recovered, and any other that has ever died can still recover. If a tip that the upgrade stops calling dead later dies, that's a new death.
 - **A tip that's taken down** keeps its reports, but takes no new ones and shows no warnings or notices until it's put back. Its author and the moderators can still open it, and those who saved it or reported on it see its title. An author puts back what they took down, and otherwise a moderator who isn't the author does. If an author's takedown hides someone else's report, as a moderator's of their own tip once could, any other moderator can put it back too.
 - **A takedown is refused** if the tip was reworded while the moderator was reading it. So an author who keeps rewording a tip can hold that off, until they're disabled.

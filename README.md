@@ -1,6 +1,6 @@
 # Does This Tip Still Work?
 
-A tip board for frequent flyers. Members post tips and report how each went on the day that they flew. The board finds the date on which a tip stopped working, draws its reports on a timeline, ranks tips by recent success, and warns the people who saved one that has died, on the page and by email. Moderators strike false reports, one at a time or all of a member's at once. NOTES.md has the rules, and the questions that are still open.
+A tip board for frequent flyers. Members post tips and report how each went on the day that they flew. The board finds the date on which a tip stopped working, draws its reports on a timeline, and ranks tips by recent success. A tip's five latest flyers show whether it's dead, hit or miss, or back. The people who saved it hear when it dies and when it works again, on the page and by email. Moderators strike false reports, one at a time or all of a member's at once. NOTES.md has the rules, and the questions that are still open.
 
     stet run --watch    # serves it at http://127.0.0.1:8081, and prints the mail that it would send
     stet test           # runs the tests, which need Node 22.15 or later
@@ -10,7 +10,7 @@ It starts with no settings and no data. Anyone can join, with a code that's mail
 
 One inbox is one member, and no two get the same name. But someone with two real inboxes still counts twice, and look-alike letters aren't caught, so "Ann" with a Cyrillic A is another name.
 
-Start reading at src/turning_point.stet, src/verdict.stet and src/ranking.stet, which are the idea. src/rows.stet is what's saved, src/rules.stet is how that may change, and src/access.stet says who may see and do what. The page is in site/. The lemmas/ folders hold steps of proofs, and can be skipped.
+Start reading at src/turning_point.stet, src/flyers.stet, src/verdict.stet and src/ranking.stet, which are the idea. src/rows.stet is what's saved, src/rules.stet is how that may change, and src/access.stet says who may see and do what. The page is in site/. The lemmas/ folders hold steps of proofs, and can be skipped.
 
 ## What's proved
 The proofs are about calls that return, and take the store's word for its tables and indexes. They cover what the server sends, and apart from the chart's counts, not how the page draws it.
@@ -18,8 +18,11 @@ The proofs are about calls that return, and take the store's word for its tables
 **The verdict**
 - It's worked out from just that tip's reports that are still there and aren't struck, each once.
 - No date leaves fewer on the wrong side than the turning point, and every later date leaves more. There's no turning point just when no date beats "it hasn't stopped".
-- A tip is judged dead exactly when two members have failed since its turning point, and it would still have one without any one member's reports. So no member's reports can kill a tip that's fine by everyone else's. A moderator's strikes can, and so can one person with two inboxes.
-- A tip's screen and its card on the board are sent the status and the date that its verdict gives.
+- Its latest flyers are the five members with the most recent trips, or all if fewer, each by their latest, with failures last on one date.
+- A tip is judged dead, back or hit or miss exactly when NOTES.md says, and with the right "back since" date and count of flyers. A tip that has come back is shown as "Back" just while some member's latest trip is a recent success. That this is the same as having a success in the 90 days is only tested.
+- No member's reports can kill a tip that has no turning point by everyone else's. A moderator's strikes can, and so can one person with two inboxes.
+- No member's reports make a tip back that's dead by everyone else's, or dead that's back by everyone else's.
+- A tip's screen and its card on the board are sent the status, the dates and the count that its verdict gives.
 - A tip's screen is sent just the trips that count, apart from those marked as struck. For the trips that it's given, each bar of "Why this date?" has the turning point's own count for every day that it covers. Passing the unstruck ones to the chart, and placing its bars, are only tested.
 
 **The ranking**
@@ -28,11 +31,21 @@ The proofs are about calls that return, and take the store's word for its tables
 - With no filter, a tip is only left off the first page if that's full, and it beats none there. The filters, the later pages' contents, the list of latest deaths, and that the newest tip wins a full tie are only tested.
 
 **Warnings**
-- Any change that kills a tip adds one to its count of deaths, and makes that news to everyone who had saved it. Nothing else changes the count. This is proved of a new server and of each change after that, and rows that another release saved aren't tested for it.
+- Any change that kills a tip adds one to its count of deaths, and makes that news to everyone who had saved it. Nothing else changes the count. This is proved of a new server and of each change after that. For rows that another release saved, see the upgrade, below.
 - A member's warnings are just their saved tips that are dead, on the board, and have died since they saved them or last dismissed a warning. Dismissing clears only the death that it names, and saving a tip again clears none.
-- A saved list has each of its tips that's on the board, marked as dead just while it is.
-- A death, or putting a tip back, queues one mail for each saver who has its warning and wants mail, and none for anyone else. It leaves out those who are on record as mailed about that death, or in the last 30 days about one that they haven't dismissed.
+- A saved list has each of its tips that's on the board, marked as dead just while it is. Its order is only tested.
+- A death, or putting a tip back, queues one mail for each saver who has its warning and wants mail, and none for anyone else. It leaves out those who are on record as mailed about that death, or in the last 30 days about one that they've neither dismissed nor been mailed is over. For someone whose mail about a recovery is still on its way, it's queued when that job ends.
 - A mail is only sent if, just before, its member still had that warning and wanted mail. The rest is only tested: saving the job, trying it again, clearing the record of a mail that was dropped, leaving out disabled members, and the mail's words.
+
+**Recoveries**
+- A tip awaits a recovery from each death until its first good run. A change gives a member a notice just when it brings that run to a tip that they had saved. Like the count of deaths, this is proved of a new server and of each change after that.
+- A member is sent just their notices about tips that are on the board. Dismissing clears only the recovery that it names, and saving a tip again clears none.
+- After a recovery, or putting a tip back, no saver who has its notice and wants mail is left without a job, unless they're on record as mailed about it, or in the last 30 days about another. Nobody else gets one.
+- That mail is only sent if, just before, its member still had that notice and wanted mail.
+- If the last mail on record says that a tip works again, a saver who wants mail is owed one about its next death, whatever the 30 quiet days say. That the record is written before the mail can arrive, and undone if it surely didn't, is only tested, as are retries and that every job ends.
+
+**The upgrade**
+- It counts no death, gives nobody a notice and records no mail. It leaves no living tip on record as dead, or as awaiting a good run that it has. That the last release had recorded every dead tip, and that this runs before any request, aren't proved.
 
 **No change that the server can make breaks these**
 - Nobody posts or reports from someone else's account, or changes what a report says.
@@ -45,6 +58,7 @@ The proofs are about calls that return, and take the store's word for its tables
 - A report is only filed on a tip that's on the board, and never for a day that hasn't begun 14 hours ahead of UTC, if the clock is between 1970 and 8000.
 - Members raise only their own flags, and only a moderator dismisses them, on someone else's report and someone else's tip. A report that's withdrawn or struck leaves no flags.
 - Only its owner changes a saved list.
+- A mail about a recovery that may have gone stays on record, and no other is queued for that member and tip for 30 days. After a crash, that same mail can arrive twice.
 
 Filing, withdrawing or striking a report, and saving a tip, are proved to go through whenever they're allowed. So is a moderator's takedown of a tip that they've read, unless there's a moderator's already. Striking all of a member's reports is proved to strike just their unstruck ones on other people's tips, and the numbers that it shows are only tested. A report is proved to be refused if it names an earlier revision of the tip. That the other changes go through is only tested.
 
@@ -55,13 +69,13 @@ Filing, withdrawing or striking a report, and saving a tip, are proved to go thr
 That whole replies are the same whatever those secrets are is only tested, as below.
 
 ## What's checked in other ways
-- **Checked on every change:** nobody reports on a tip twice for one day, only staff set someone else's name, and nobody joins or is invited with an inbox or a name that's taken. Which addresses and names count as the same is only tested.
-- **Checked by the compiler:** apart from the code that mails warnings, and src/state.stet with its parts, only those functions can read saved lists, flags or who has been mailed, or even count them. Only the function that queues a death's mail can record a death, and only the mail code can record a mail.
-- **Tested in two worlds,** which differ only in a secret: no reply to an outsider gives away a save, a warning or its mail, a dismissal, the mail setting, a flag, a struck note or an email address. That leaves out timing, and most of those tests can't call reset/set_password.
-- **Tested against a plain model,** in src/routes.tests: after each of many random steps, bulk strikes, crashes, waits and mail outages, the board, the saved lists, the warnings and the mail are what NOTES.md says.
-- **Only tested:** everything on the page, and accounts. The tests include screens that are out of date, people acting at once, lost replies, crashes, and a store that an older release saved, which is in src/old_store/.
+- **Checked on every change:** nobody reports on a tip twice for one day, a recovery is only recorded on a good run, only staff set someone else's name, and nobody joins or is invited with an inbox or a name that's taken. Which addresses and names count as the same is only tested.
+- **Checked by the compiler:** apart from the code that mails warnings and notices, and src/state.stet with its parts, only those functions can read saved lists, flags or who has been mailed, or even count them. Apart from the upgrade, only the functions that queue their mail can record a death or a recovery, and only the mail code can record a mail.
+- **Tested in two worlds,** which differ only in a secret: no reply to an outsider gives away a save, a warning, a notice or their mail, a dismissal, the mail setting, a flag, a struck note or an email address. That leaves out timing, and most of those tests can't call reset/set_password. Their outsiders also run into the daily limits, which the test of who may do what doesn't.
+- **Tested against a plain model,** in src/routes.tests: after each of many random steps, bulk strikes, crashes, waits and mail outages, the board, the saved lists, the warnings, the notices and the mail are what NOTES.md says.
+- **Only tested:** everything on the page, and accounts. The tests include screens that are out of date, people acting at once, lost replies, crashes, and two stores that older releases saved, which are in src/old_store/.
 
-The board is worked out afresh for each request. With 1,000 tips and 50,000 reports, that took about 75 ms, and the server used 65 MB. Striking 30,000 reports on 10,000 tips at once took 0.7 s. Joining or inviting looks at every account's address, which took 10 ms with 20,000.
+The board is worked out afresh for each request. With 1,000 tips and 50,000 reports, that took about 75 ms, and the server used 65 MB. Striking 30,000 reports on 10,000 tips at once took 0.7 s. With 20,000 saved lists, a strike that recovered 750 tips and queued 75,000 mails took 1.3 s and 200 MB. Joining or inviting looks at every account's address, which took 10 ms with 20,000.
 
 ## Stet's parts
 The page uses the look, data_table and its pagination, dialog, toasts, tabs, menus, tooltips, avatar and icons. The board and a tip's reports are lists and not data tables, since their order is their meaning. It leaves out combobox, since an airline is free text with no list to pick from; zoomable, since the timeline fits any width; and shortcuts, since there are few commands.

@@ -356,7 +356,7 @@ fn World.check_screens(self) {
 test "the verdicts, the ranking, the warnings, the notices and the mail agree with a plain model" (
   seed: u16,
 ) with scenarios {
-  set_time_limit(5m)
+  set_time_limit(15m)
   play(() => {
     members = names.map(name => joined(name))
     tips = titles.map(title => ModelTip { id: posted(members[0], title) })

@@ -8,6 +8,19 @@ proof fn dead_has_a_fresh_failure(trips: [Trip]) {
     latest = flyers.latest(trips)
     latest.size >= 2 and not (latest[0].worked and latest[1].worked)
   }
+
+  if not is_dead(trips) { return }
+  latest = flyers.latest(trips)
+  flyers_speak_for_themselves(trips)
+  prove every turn: Int {
+    if two_have_failed(trips, turn) { latest[0].day >= turn and latest[1].day >= turn }
+  } by {
+    if two_have_failed(trips, turn) {
+      prove any trip in trips { trip.member_id != latest[0].member_id and trip.day >= turn }
+    }
+  }
+
+  prove trips.has(latest[0]) and trips.has(latest[1]) and latest[0].member_id != latest[1].member_id
 }
 
 // Each flyer is a different member, with that member's latest trip.

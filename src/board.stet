@@ -105,12 +105,20 @@ fn entries_for(db: State, user: User, filter: Filter, today: time.Date) -> List<
     }
   }
 
-  access.tips_on_board(db, user)
-    .filter(((_, tip)) => filter.finds(tip.wording))
-    .map(((tip_id, _)) => Entry {
-      tip_id,
-      standing: Standing(db.trips(tip_id), today.day_number()),
-    })
+  on_board = access.tips_on_board(db, user)
+  prove every id: Text {
+    if db.is_on_board(id) { on_board.any(it => it.0 == id) }
+  }
+
+  found = on_board.filter(((_, tip)) => filter.finds(tip.wording))
+  prove if filter == Filter {} {
+    found.size == on_board.size and every row in on_board { found.any(it => it.0 == row.0) }
+  }
+
+  found.map(((tip_id, _)) => Entry {
+    tip_id,
+    standing: Standing(db.trips(tip_id), today.day_number()),
+  })
 }
 
 // Each word may be found in a different part of the tip.

@@ -1,7 +1,7 @@
 # Notes
 
 ## Open questions
-1. **Does a good run take three flyers?** The ticket says "its three latest flyers", and doesn't add "or all if fewer", as it does for the five. So a tip that only two members have tried has none. If both failed and have since succeeded, it can be "Hit or miss", 2 of the last 2 flyers, until a third succeeds.
+1. **Does a correction use one of the day's 50 reports?** The ticket doesn't say, so I kept rule 16 as it was: it uses one, as withdrawing and filing again does. Someone who has used all 50 can't correct a report until the next UTC day. If corrections were free, one member could rewrite any number of reports in a day, or shake off a report's flags without end.
 
 ## Rules that must always hold
 
@@ -9,7 +9,7 @@
 | | May see | May do |
 |-|-|-|
 | A visitor | Nothing but the welcome screen, since reports say where people were, and when | Join, or sign in |
-| A member | Tips, reports, strikes and their own saved list | Post tips, report trips, withdraw their own reports, save tips, flag other people's reports |
+| A member | Tips, reports, strikes and their own saved list | Post tips, report trips, correct and withdraw their own reports, save tips, flag other people's reports |
 | A moderator | Also flags, tips that were taken down, and the list of accounts | Also strike and restore other people's reports, strike all of a member's at once, take tips down, invite and disable members |
 | An admin | The same | Also give out roles |
 
@@ -24,10 +24,10 @@ Nobody uses a moderator's powers on their own tip or its reports, and reading a 
 
 ### Reports and tips
 6. Nobody posts a tip or files a report from someone else's account.
-7. Only I can withdraw my report, and nobody can change what it says.
+7. Only I can withdraw or correct my report, and nothing else changes what it says.
 8. Nobody reports a trip that hasn't happened yet, or reports on a tip twice for one travel date.
 9. Only a moderator strikes or restores a report, and never their own or one on their own tip. A strike shows who made it, and why.
-10. A struck report can't be withdrawn, so it can't be filed again to get round the strike.
+10. A struck report can't be withdrawn or corrected, so it can't be filed again to get round the strike.
 11. Only its author can reword a tip, and only while nobody else has reported on it.
 12. Only a moderator who isn't its author can take down someone else's tip, or one that others have reported on.
 
@@ -46,8 +46,12 @@ Nobody uses a moderator's powers on their own tip or its reports, and reading a 
 20. If my last mail about a saved tip says that it works again, and I still get mail, I'm mailed when it dies.
 21. Notices and their mail are as private as saved lists.
 
+### Corrections
+22. A correction replaces my report whole, or leaves it as it was. The two versions never both count.
+23. Nobody is warned, given a notice or mailed about a state that a tip only passes through during a correction.
+
 ## Other rules
-- **A tip's latest flyers** are the five members whose latest counted trips are most recent, or all if fewer, each counted by that trip. On one date, failures count as later. It has a **good run** while its three latest flyers all succeeded, on or after its turning point if it has one.
+- **A tip's latest flyers** are the five members whose latest counted trips are most recent, or all if fewer, each counted by that trip. On one date, failures count as later. It has a **good run** while its three latest flyers all succeeded, on or after its turning point if it has one. That takes three flyers, so a tip that only two members have tried has none.
 - **A tip's status** is the first of these that fits.
   1. "Dead": it looks dead (rule 3), at least two latest flyers failed, and either at most one of them succeeded, or at most one member has reports on the wrong side.
   2. "Back": it has a turning point and a good run. With no success in the last 90 days, it's "Unconfirmed" instead.
@@ -63,15 +67,17 @@ Nobody uses a moderator's powers on their own tip or its reports, and reading a 
 - **The daily limits** count what was accepted. A refused try uses none, and withdrawing, striking, taking down or restarting gives none back. The refusal says when they can go on, and the form keeps what they typed.
 - **Rewording a tip** that people have saved, but that nobody else has reported on, doesn't tell the savers.
 - **A report is refused once** if the tip was reworded while the member was reading it.
+- **Correcting a report,** from the tip's screen or the Logbook, opens a form with its date, outcome and note. They have a new report's limits, so it can't move to a day on which that member has another report on the tip. A refusal says why, and the form keeps what they typed. The tip is judged once, on the end result, with the usual warnings, notices and mail. Cancelling, or saving with nothing changed, does nothing. Any other correction uses one of the day's 50 reports.
+- **Once a report is withdrawn or corrected,** a screen that still shows the old version can't correct, withdraw, flag or strike it, or let it stand. The refusal says that it has been withdrawn or corrected.
 - **A struck report** stays in the list, crossed out, and is left off the timeline. Only its member and the moderators see its note, apart from one whose tip it's on.
 - **Striking all of a member's reports,** on the People screen, takes one reason, and the moderator first confirms how many, and is asked again if that changes. It works on a disabled member too. Each becomes an ordinary strike, which can be restored singly. Those on the moderator's own tips are left, and they're told how many. Each tip is judged only on the end result, with the usual warnings, notices and mail.
-- **Flags** have no effect on a verdict. They're cleared when the report is struck, withdrawn or allowed to stand.
+- **Flags** have no effect on a verdict. They're cleared when the report is struck, withdrawn, corrected or allowed to stand.
 - **A warning** shows on the board and the saved list until it's dismissed or the tip is no longer dead, and shows again if the tip dies again. Saving a tip that's already dead brings no warning.
 - **A tip recovers** the first time after each death that it has a good run, whatever change brought that about. Everyone who has it saved at that moment gets a notice on the board and the saved list, even if they saved it dead. That stays until they dismiss it, unsave the tip, or it dies again. Saving it afterwards brings none, and a screen that's out of date can't dismiss a later recovery's.
 - **A death's mail** goes to each saver when a tip dies, or is put back with a death that they haven't been mailed about, unless they've turned it off in Settings or been disabled. Someone who was mailed about that tip in the 30 days before only gets another if they've since dismissed its warning, saved it anew, or been mailed that it's working again. Otherwise, if it dies again in that time, only the page warns them. A mail that's held up is tried for 30 days, goes only if their page still has the warning, and gives the date that's shown by then. One that the relay refuses outright isn't tried again, and counts as sent.
 - **A recovery's mail** goes to each saver who has its notice, and the setting, disabled members, takedowns, delays and crashes work as they do for a death's. Nobody gets two about one tip within 30 days, counted from when the first was sent. One that was dropped counts for nothing. One that may have been sent, as when the server crashed just then, counts as sent, though it's still tried again while the notice stands. A death's mail waits until a recovery's that's on its way has been sent or dropped.
 - **The upgrade** to these statuses tells nobody anything. A tip that has a good run by then counts as recovered, and any other that has ever died can still recover. If a tip that the upgrade stops calling dead later dies, that's a new death.
-- **A tip that's taken down** keeps its reports, but takes no new ones and shows no warnings or notices until it's put back. Its author and the moderators can still open it, and those who saved it or reported on it see its title. An author puts back what they took down, and otherwise a moderator who isn't the author does. If an author's takedown hides someone else's report, as a moderator's of their own tip once could, any other moderator can put it back too.
+- **A tip that's taken down** keeps its reports, but takes no new ones or corrections, and shows no warnings or notices until it's put back. Its author and the moderators can still open it, and those who saved it or reported on it see its title. An author puts back what they took down, and otherwise a moderator who isn't the author does. If an author's takedown hides someone else's report, as a moderator's of their own tip once could, any other moderator can put it back too.
 - **A takedown is refused** if the tip was reworded while the moderator was reading it. So an author who keeps rewording a tip can hold that off, until they're disabled.
 - **A moderator can take down a tip that its author has hidden,** which binds the author as usual. Both reasons are shown. Lifting the moderator's leaves the tip hidden until its author puts it back.
 - **A disabled member's** tips stay, and their reports count until they're struck.

@@ -128,7 +128,7 @@ pub spec fn may_judge(db: State, user: User, saved: Report) -> Bool {
     and db.tips.row(saved.tip_id)?.author_id != user.id
 }
 
-pub type ReportAction = withdraw | flag | dismiss_flags | strike | restore
+pub type ReportAction = correct | withdraw | flag | dismiss_flags | strike | restore
 
 // Returns why `user` may not do `action` to this report, or none if they may. The page is sent
 // these answers, so that it offers only what the server would allow.
@@ -139,6 +139,7 @@ pub fn report_refusal(db: State, user: User, saved: Report, action: ReportAction
     is_moderator: is_moderator(user),
     is_on_own_tip: db.is_author(saved.tip_id, user.id),
     is_struck: saved.strike is not none,
+    is_down: action is :correct and tip_on_board(db, saved.tip_id) is none,
   )
 }
 
@@ -148,18 +149,21 @@ table report_rules(
   is_moderator: Bool,
   is_on_own_tip: Bool,
   is_struck: Bool,
+  is_down: Bool,
 ) -> Str? {
-  :withdraw        | false | _     | _     | _     => "You can only withdraw your own reports."
-  :withdraw        | true  | _     | _     | true  => "A moderator has struck this report, so it stays."
-  :withdraw        | true  | _     | _     | false => none
-  :flag            | true  | _     | _     | _     => "You can't flag your own report."
-  :flag or :strike | _     | _     | _     | true  => "That report has already been struck."
-  :flag            | false | _     | _     | false => none
-  _                | _     | false | _     | _     => "Only a moderator can do that."
-  _                | true  | true  | _     | _     => "Ask another moderator, since it's your report."
-  _                | _     | true  | true  | _     => "Ask another moderator, since it's your tip."
-  :restore         | _     | _     | _     | false => "That report has already been restored."
-  _                | false | true  | false | _     => none
+  :correct              | false | _     | _     | _     | _    => "You can only correct your own reports."
+  :withdraw             | false | _     | _     | _     | _    => "You can only withdraw your own reports."
+  :correct or :withdraw | true  | _     | _     | true  | _    => "A moderator has struck this report, so it stays."
+  :correct              | true  | _     | _     | false | true => "This tip has been taken down."
+  :correct or :withdraw | true  | _     | _     | false | _    => none
+  :flag                 | true  | _     | _     | _     | _    => "You can't flag your own report."
+  :flag or :strike      | _     | _     | _     | true  | _    => "That report has already been struck."
+  :flag                 | false | _     | _     | false | _    => none
+  _                     | _     | false | _     | _     | _    => "Only a moderator can do that."
+  _                     | true  | true  | _     | _     | _    => "Ask another moderator, since it's your report."
+  _                     | _     | true  | true  | _     | _    => "Ask another moderator, since it's your tip."
+  :restore              | _     | _     | _     | false | _    => "That report has already been restored."
+  _                     | false | true  | false | _     | _    => none
 }
 
 // A struck report may have been abusive, so its note isn't shown to other members.
@@ -171,7 +175,8 @@ pub fn may_read_note(db: State, user: User, saved: Report) -> Bool {
 
 // Returns the report if `user` may do `action` to it. Otherwise the page shows why they may not.
 pub fn report(db: State, user: User, id: Str, action: ReportAction) -> Report {
-  saved = db.reports.get(id) else fail calls.not_found("That report has been withdrawn.")
+  saved =
+    db.reports.get(id) else fail calls.not_found("That report has been withdrawn or corrected.")
   if report_refusal(db, user, saved, action) is some(reason) { fail calls.forbidden(reason) }
   saved
 }

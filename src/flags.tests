@@ -67,6 +67,7 @@ test "a flag that came in meanwhile isn't dismissed unread, and flags go with th
     expect admin.send(dismissing) fails e and e.code == "changed_elsewhere"
     bo.send(Server.reports.withdraw(id))
     expect admin.send(Server.flags.queue()).is_empty()
-    expect admin.send(dismissing) fails e and e.message == "That report has been withdrawn."
+    expect admin.send(dismissing) fails e
+      and e.message == "That report has been withdrawn or corrected."
   })
 }

@@ -1,4 +1,4 @@
-// Reporting how a tip went on a trip, and taking a report back.
+// Reporting how a tip went on a trip, and correcting a report or taking it back.
 part lemmas/reports
 
 import calls { Seen }
@@ -135,22 +135,45 @@ export mutation file(
     tip.revision,
     message: "This tip has just been reworded. Read it again before you report.",
   )
-  if not rows.has_begun_somewhere(story.traveled_on, tx.now) {
+  report = Report { tip_id, member_id: user.id, story, filed_at: tx.now }
+  check_date(db, report)
+  id = tx.new_id()
+  db.reports.insert(id, report)
+  proof state.others_are_left_alone(old db, db, id)
+  warnings.review(edit db, edit tx, tip_id)
+  id
+}
+
+// `replacing` is the id of the report that this one corrects, whose date it may keep.
+fn check_date(db: State, report: Report, replacing: Str? = none) {
+  date = report.story.traveled_on
+  if not rows.has_begun_somewhere(date, report.filed_at) {
     fail calls.invalid(
       "That day hasn't come yet. Report back once you've flown.",
       field: "traveled_on",
     )
   }
 
-  if db.reports.find(it => it.trip, (tip_id, user.id, story.traveled_on)) is not none {
+  (id, _) = db.reports.find(it => it.trip, (report.tip_id, report.member_id, date)) else return
+  if id != replacing {
     fail calls.invalid("You've already reported on this tip for that day.", field: "traveled_on")
   }
+}
 
-  id = tx.new_id()
-  db.reports.insert(id, Report { tip_id, member_id: user.id, story, filed_at: tx.now })
-  proof state.others_are_left_alone(old db, db, id)
-  warnings.review(edit db, edit tx, tip_id)
-  id
+// Withdraws the report and files the new version in one change, and returns that one's id. So an id
+// always stands for the same words, and nothing that was meant for the old ones can reach the new.
+export mutation correct(user: User, edit db: State, edit tx: Tx, id: Text, story: Story) -> Text {
+  saved = access.report(db, user, id, :correct)
+  if story == saved.story { return id }
+  daily_limits.check_may_report(db, user.id, tx.now)
+  corrected = Report { ..saved, story, filed_at: tx.now }
+  check_date(db, corrected, replacing: id)
+
+  new_id = tx.new_id()
+  remove(edit db, id, saved)
+  db.reports.insert(new_id, corrected)
+  warnings.review(edit db, edit tx, saved.tip_id)
+  new_id
 }
 
 // What a report says never changes, so its id is enough to tell what the member saw.
@@ -162,9 +185,14 @@ export mutation withdraw(user: User, edit db: State, edit tx: Tx, id: Text) {
   claim if succeeds { db.reports.row(id) is none }
 
   saved = access.report(db, user, id, :withdraw)
+  remove(edit db, id, saved)
+  proof state.others_are_left_alone(old db, db, id)
+  warnings.review(edit db, edit tx, saved.tip_id)
+}
+
+// Its tip then needs a `warnings.review`.
+fn remove(edit db: State, id: Str, saved: Report) {
   db.reports.remove(id)
   db.count_withdrawal(saved)
   db.clear_flags(id)
-  proof state.others_are_left_alone(old db, db, id)
-  warnings.review(edit db, edit tx, saved.tip_id)
 }

@@ -77,7 +77,8 @@ test "nobody but its member can withdraw a report, not even an admin" with scena
 
     bo.send(withdrawing)
     expect reports_on(bo, tip).is_empty()
-    expect bo.send(withdrawing) fails e and e.message == "That report has been withdrawn."
+    expect bo.send(withdrawing) fails e
+      and e.message == "That report has been withdrawn or corrected."
     reported(bo, tip, "2027-02-01", :worked)
   })
 }

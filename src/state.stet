@@ -36,8 +36,8 @@ pub type State {
   pub tips: store.Table<Text, Tip, store.InMemory, TipIndexes> = store.Table(),           // by id
   pub reports: store.Table<Text, Report, store.InMemory, ReportIndexes> = store.Table(),  // by id
 
-  // How many reports have been withdrawn, by their member's id and the UTC day that they were
-  // filed.
+  // How many reports have been withdrawn or corrected, by their member's id and the UTC day that
+  // they were filed.
   withdrawals: store.Table<(Text, time.Date), Size> = store.Table(),
 
   // By the ids of the report and of the member who flagged it.
@@ -131,7 +131,7 @@ pub fn State.tips_posted(self, member_id: Str, day: time.Date) -> Int {
   @tips.count_by(it => it.posted, (member_id, day))
 }
 
-// This counts those that they've since withdrawn too.
+// This counts those that they've since withdrawn or corrected too.
 pub fn State.reports_filed(self, member_id: Str, day: time.Date) -> Int {
   @reports.count_by(it => it.filed, (member_id, day)) + (@withdrawals.get((member_id, day)) else 0)
 }

@@ -4,7 +4,7 @@ import time
 import server/backend { Now, User }
 import ./access
 import ./cards { Card }
-import ./rows { Outcome }
+import ./rows { Note, Outcome, TravelDate }
 import ./saved { GoneTip }
 import ./state { State }
 
@@ -12,9 +12,11 @@ pub data OwnReport {
   key id: Text,
   tip_id: Text,
   title: Text,
-  traveled_on: time.Date,
+  traveled_on: TravelDate,
   outcome: Outcome,
+  note: Note,
   struck_for: Text?,
+  may_correct: Bool,
   may_withdraw: Bool,
 }
 
@@ -47,7 +49,9 @@ fn own_reports(db: State, user: User) -> List<OwnReport> {
     title: access.known_title(db, report.tip_id),
     traveled_on: report.story.traveled_on,
     outcome: report.story.outcome,
+    note: report.story.note,
     struck_for: report.strike.map(ruling => Text(ruling.reason)),
+    may_correct: access.report_refusal(db, user, report, :correct) is none,
     may_withdraw: access.report_refusal(db, user, report, :withdraw) is none,
   })
 }

@@ -3,6 +3,8 @@ import locale
 import extra/data_table { DataTable }
 import widgets/tabs
 import ../../src/activity { Activity, OwnReport }
+import ../../src/rows { Story }
+import ./correction_dialog { CorrectButton }
 import ./layout { Shell }
 import ./report_actions { WithdrawButton }
 import ./tip_card { TipCard }
@@ -63,7 +65,7 @@ view ReportTable(rows: List<OwnReport>) {
     data_table.column("traveled_on", "Travel date"),
     data_table.column("outcome", "Outcome", filter: true),
     data_table.column("struck_for", "Status", cell_class: "wrap"),
-    data_table.actions_column("Actions", width: 120),
+    data_table.actions_column("Actions", width: 190),
   ]
   live table = data_table.table(rows, row => row.id, @columns, default_sort: "-traveled_on")
 
@@ -78,8 +80,16 @@ view ReportTable(rows: List<OwnReport>) {
         } else {
           "Counted"
         }
-        else => if row.may_withdraw {
-          <WithdrawButton id={row.id} traveled_on={row.traveled_on}/>
+        else => {
+          if row.may_correct {
+            <CorrectButton
+              id={row.id}
+              story={Story { traveled_on: row.traveled_on, outcome: row.outcome, note: row.note }}
+            />
+          }
+          if row.may_withdraw {
+            <WithdrawButton id={row.id} traveled_on={row.traveled_on}/>
+          }
         }
       }
     }

@@ -8,6 +8,7 @@ import widgets/toasts
 import widgets/tooltips
 import ../../src/masthead
 import ../../src/warnings
+import ./correction_dialog { CorrectionDialog }
 import ./sign_in { SignInAgain }
 
 // Goes around every screen, including those for visitors.
@@ -16,7 +17,10 @@ pub view Layout(children: view()) {
   if Server.session_ended { <SignInAgain/> }
 
   // An invisible screen keeps its typing and its scroll position.
-  <div class.signed-out={Server.session_ended}>children()</div>
+  <div class.signed-out={Server.session_ended}>
+    children()
+    <CorrectionDialog/>
+  </div>
   <dialog.ConfirmDialog/>
   <toasts.ToastList/>
   <tooltips.Tooltips/>

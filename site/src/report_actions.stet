@@ -6,6 +6,7 @@ import widgets/dialog
 import ../../src/flags
 import ../../src/reports { ShownReport }
 import ../../src/strikes
+import ./correction_dialog { CorrectButton }
 import ./reason_dialog { ReasonDialog }
 
 pub view ReportActions(report: ShownReport) {
@@ -15,6 +16,7 @@ pub view ReportActions(report: ShownReport) {
   var is_flagging = false
 
   <div class="row actions">
+    if report.actions.has(:correct) { <CorrectButton id={report.id} story={report.story}/> }
     if report.actions.has(:withdraw) {
       <WithdrawButton id={report.id} traveled_on={report.story.traveled_on}/>
     }

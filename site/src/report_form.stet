@@ -2,6 +2,7 @@
 import calls
 import widgets/toasts
 import ../../src/reports
+import ../../src/rows { Story }
 import ./layout { Field }
 
 pub view ReportForm(tip_id: Str, revision: Int) {
@@ -18,25 +19,45 @@ pub view ReportForm(tip_id: Str, revision: Int) {
     }
   >
     <h2>"Did you try it?"</h2>
-    <fieldset class="outcomes" aria-label="How it went">
-      <label class="worked">
-        <input type="radio" name="outcome" value="worked" required/>"It worked"
-      </label>
-      <label class="failed">
-        <input type="radio" name="outcome" value="failed" required/>"It failed"
-      </label>
-    </fieldset>
-    <Field label="Travel date" name="traveled_on" type="date" required/>
-    <div>
-      <label>
-        "What happened?"
-        <textarea
-          name="note"
-          rows="3"
-          placeholder="Optional: the route, your status, what you were told"
-        ></textarea>
-      </label>
-    </div>
+    <StoryFields/>
     <button class="primary">"Add my report"</button>
   </form>
+}
+
+// They start blank, or else as `filled` says.
+pub view StoryFields(filled: Story? = none) {
+  <fieldset class="outcomes" aria-label="How it went">
+    <label class="worked">
+      <input
+        type="radio"
+        name="outcome"
+        value="worked"
+        checked={filled?.outcome == :worked}
+        required
+      />
+      "It worked"
+    </label>
+    <label class="failed">
+      <input
+        type="radio"
+        name="outcome"
+        value="failed"
+        checked={filled?.outcome == :failed}
+        required
+      />
+      "It failed"
+    </label>
+  </fieldset>
+  <Field label="Travel date" name="traveled_on" type="date" value={filled?.traveled_on} required/>
+  <div>
+    <label>
+      "What happened?"
+      <textarea
+        name="note"
+        value={filled?.note}
+        rows="3"
+        placeholder="Optional: the route, your status, what you were told"
+      ></textarea>
+    </label>
+  </div>
 }

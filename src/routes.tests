@@ -10,6 +10,7 @@ import ./account { joined, signed_in }
 import ./main { play }
 import ./people { id_of }
 import ./reports { ShownRuling }
+import ./rows { Story }
 import ./summary { Summary }
 import ./tips { posted }
 
@@ -24,7 +25,14 @@ type Which = Int where 0 <= it <= 1
 // Days are counted from the scene's first. The early ones stop being recent as time passes.
 const travel_days: List<Int> = [-100, -75, -60]
 
-data ModelReport { id: Text, member: Who, day: Int, worked: Bool, is_struck: Bool = false }
+data ModelReport {
+  id: Text,
+  member: Who,
+  day: Int,
+  worked: Bool,
+  note: Text = "",
+  is_struck: Bool = false,
+}
 
 data ModelTip {
   id: Text,
@@ -161,10 +169,10 @@ fn World.step(edit self, edit rng: random.Rng, which: Which) {
   kind = if is_put_back {
     34
   } else {
-    rng.below(if @is_relay_down { 36 } else { 40 })
+    rng.below(if @is_relay_down { 42 } else { 46 })
   }
 
-  who = Who.of(rng.below(if kind is 28..=33 | 36 { saver_count } else { names.size })) else never
+  who = Who.of(rng.below(if kind is 28..=33 | 42 { saver_count } else { names.size })) else never
   member = copy @members[who]
   edit tip = @tips[which]
   at = rng.below(max(tip.reports.size, 1))
@@ -243,7 +251,30 @@ fn World.step(edit self, edit rng: random.Rng, which: Which) {
         }
       }
     }
-    36 => {
+    36..=41 => if tip.reports.size > 0 {
+      // The latest reports are the ones that a status hangs on.
+      index = max(at, tip.reports.size - 1 - rng.below(4))
+      was = copy tip.reports[index]
+      var now = copy was
+      if rng.below(2) == 0 { now.day = min(was.day + rng.below(5) - 2, -1) }
+      if rng.below(3) == 0 { now.worked = not was.worked }
+      if rng.below(2) == 0 { now.note += "!" }
+      call = Server.reports.correct(was.id, Story {
+        traveled_on: date_of(now.day),
+        outcome: if now.worked { :worked } else { :failed },
+        note: now.note,
+      })
+
+      is_day_taken =
+        tip.reports.any(it => it.id != was.id and it.member == was.member and it.day == now.day)
+      if who != was.member { expect not goes_through(member, call) }
+      if was.is_struck or tip.is_down or is_day_taken {
+        expect not goes_through(@members[was.member], call)
+      } else {
+        tip.reports[index] = ModelReport { ..now, id: @members[was.member].send(call) }
+      }
+    }
+    42 => {
       @wants_mail[who] = not @wants_mail[who]
       member.send(Server.saved.set_wants_mail(@wants_mail[who]))
     }
@@ -368,7 +399,7 @@ test "the verdicts, the ranking, the warnings, the notices and the mail agree wi
       }
     }
 
-    for round in 0..60 {
+    for round in 0..69 {
       since = checkpoint()
       world.is_relay_down = round % 6 == 5
       if world.is_relay_down { scenarios.set_peer("smtp", :down, optional: true) }

@@ -1,17 +1,15 @@
 import calls { Seen }
-import json { Json }
-import tasks
 import server/access_test { Customer }
-import server/scenarios {
-  anonymous, checkpoint, move_clock, served_routes, set_disk_fault, stored_rows, wait,
-}
+import server/scenarios { anonymous, served_routes, wait }
 import server/two_worlds
 import ./account { joined, signed_in }
+import ./calendar { play_over_days }
+import ./crew { days_ago }
 import ./flags
 import ./main { play }
 import ./people { id_of, invited }
 import ./reports { ShownRuling, reported }
-import ./rows { Wording }
+import ./rows { Story, Wording }
 import ./saved
 import ./strikes
 import ./takedowns { put_back_as, take_down_as }
@@ -35,53 +33,6 @@ test "each route keeps users apart" with scenarios {
   ])
 }
 
-// That test posts dozens of tips in a second, and a probe that a daily limit refuses shows nothing.
-// So this starts a new day whenever someone is near a limit.
-fn play_over_days(scene: fn()) {
-  play(() => {
-    set_disk_fault(:slow(5ms), optional: true)  // so that `turn_days` gets a look after each change
-    _ = tasks.all(() => scene(), () => turn_days())
-    _ = is_near_a_limit()
-  })
-}
-
-// Watches for 125 s, which is longer than the probes last.
-fn turn_days() {
-  var heard = 0
-  for _ in 0..25_000 {
-    _ = tasks.sleep(5ms)
-    if checkpoint().heard == heard { continue }
-    heard = checkpoint().heard
-    if is_near_a_limit() { move_clock(24h) }
-  }
-}
-
-// Fails if someone has reached one. It leaves room for some reports to have been withdrawn.
-fn is_near_a_limit() -> Bool {
-  (tips, reports) = (most_today("tips"), most_today("reports"))
-  expect tips < 10 and reports < 40
-  tips >= 7 or reports >= 30
-}
-
-// What says who added a tip or a report, and when.
-data Stamp { author_id: Text?, member_id: Text?, posted_at: Int?, filed_at: Int? }
-Stamp is Json
-
-// The most rows that any one member has added to that table today.
-fn most_today(table: Str) -> Int {
-  var counts = Map<Text, Int>()
-  for row in stored_rows(table) {
-    stamp = json.decode<Stamp>(row.value)
-    (member, at) = (
-      stamp.author_id else stamp.member_id else never,
-      stamp.posted_at else stamp.filed_at else never,
-    )
-    if at / 86_400_000 == checkpoint().at / 86_400_000 { counts.get_or_insert(member, 0) += 1 }
-  }
-
-  counts.values().max() else 0
-}
-
 test "a moderator who's disabled loses every route that needs an account" with scenarios {
   play(() => {
     (mo, mo_id) = invited("mo", :moderator)
@@ -102,7 +53,7 @@ test "a moderator who's disabled loses every route that needs an account" with s
 // a secret, and fails if any route then sends an outsider something different.
 test "only staff can tell what a member's email address is" with scenarios {
   set_time_limit(5m)
-  two_worlds.run(play, worlds => {
+  two_worlds.run(play_over_days, worlds => {
     (admin, (bo, _)) = (signed_in("admin"), invited("bo"))
     _ = worlds.secretly_either(
       owner: admin,
@@ -115,7 +66,7 @@ test "only staff can tell what a member's email address is" with scenarios {
 
 test "nobody can tell what a member has saved, not even an admin" with scenarios {
   set_time_limit(5m)
-  two_worlds.run(play, worlds => {
+  two_worlds.run(play_over_days, worlds => {
     (ann, bo) = (joined("ann"), joined("bo"))
     tip = posted(bo, "Gate")
     _ = worlds.secretly(
@@ -130,7 +81,7 @@ test "nobody can tell what a member has saved, not even an admin" with scenarios
 // in a later id.
 test "nobody can tell that a member was warned of a death, and mailed" with scenarios {
   set_time_limit(5m)
-  two_worlds.run(play, worlds => {
+  two_worlds.run(play_over_days, worlds => {
     (ann, bo, cy, admin) = (joined("ann"), joined("bo"), joined("cy"), signed_in("admin"))
     tip = posted(bo, "Gate")
     reported(bo, tip, "2027-02-01", :failed)
@@ -152,7 +103,7 @@ test "nobody can tell that a member was warned of a death, and mailed" with scen
 test "nobody can tell that a member has dismissed a warning, or turned off mail" with scenarios {
   set_time_limit(5m)
   is_dismissal = each(true, false)
-  two_worlds.run(play, worlds => {
+  two_worlds.run(play_over_days, worlds => {
     brink = on_the_brink()
     fatal = if is_dismissal { some(brink.kill_tip()) } else { none }
     _ = worlds.secretly(
@@ -179,7 +130,7 @@ test "nobody can tell that a member has dismissed a warning, or turned off mail"
 test "nobody can tell that a member got a notice and its mail, or dismissed it" with scenarios {
   set_time_limit(5m)
   is_dismissal = each(true, false)
-  two_worlds.run(play, worlds => {
+  two_worlds.run(play_over_days, worlds => {
     (ann, bo, cy, admin) = (joined("ann"), joined("bo"), joined("cy"), signed_in("admin"))
     (tip, flyers) = (posted(bo, "Gate"), [copy bo, copy cy, copy admin])
     for member in flyers { reported(member, tip, "2027-02-01", :failed) }
@@ -207,7 +158,7 @@ test "nobody can tell that a member got a notice and its mail, or dismissed it" 
 
 test "other members can't tell what a struck report's note says" with scenarios {
   set_time_limit(5m)
-  two_worlds.run(play, worlds => {
+  two_worlds.run(play_over_days, worlds => {
     (ann, bo, admin) = (joined("ann"), joined("bo"), signed_in("admin"))
     tip = posted(ann, "Gate")
     ann.send(Server.saved.set(tip, true))
@@ -227,7 +178,7 @@ test "other members can't tell what a struck report's note says" with scenarios 
 test "only a moderator who has no part in a report or its tip can tell that it's flagged"
     with scenarios {
   set_time_limit(5m)
-  two_worlds.run(play, worlds => {
+  two_worlds.run(play_over_days, worlds => {
     (ann, bo, admin) = (joined("ann"), joined("bo"), signed_in("admin"))
     (mo, _) = invited("mo", :moderator)
     report = reported(mo, posted(admin, "Gate"), "2027-02-01", :failed)
@@ -262,6 +213,13 @@ fn set_up_users(name: Str) -> Customer {
   }))))
 
   admin.send(Server.strikes.strike(struck, "False"))
+  mistyped = reported(user, tip, "2027-01-02", :worked)
+  _ = user.send(Server.reports.correct(mistyped, Story {
+    traveled_on: days_ago(50),
+    outcome: :failed,
+    note: "The note of {name}",
+  }))
+
   flagged = reported(leaver, tip, "2027-01-01", :worked)
   user.send(Server.flags.raise(flagged, "False"))
   admin.send(Server.flags.dismiss(flagged, Seen.of([

@@ -42,17 +42,26 @@ fn play_on_store(log: [u8], spare_log: [u8], repeats: [u8], scene: fn()) {
 }
 
 // Put any settings that the server needs here, as in "LIMIT=5".
-fn play_on(files: [(Str, [u8])], scene: fn()) {
-  settings: [Str] = [
+fn test_settings() -> List<Text> {
+  [
     "ADMIN_EMAIL=admin@example.com",
     "ADMIN_PASSWORD=a-password",
     "SMTP={scenarios.mail_relay_address("smtp")}",
     "MAIL_FROM=app@example.com",
     "SITE_URL=https://app.example",
   ]
-
-  scenarios.run(main, settings: settings, files: files, scene)
 }
+
+fn play_on(files: [(Str, [u8])], scene: fn()) {
+  scenarios.run(main, settings: test_settings().map(it => it[..]), files: files, scene)
+}
+
+// Like `play`, for a `program` that calls `run_main` with providers of its own.
+pub fn play_around(program: concurrent fn() -> u8, scene: fn()) {
+  scenarios.run(program, settings: test_settings().map(it => it[..]), scene)
+}
+
+pub fn run_main() -> u8 { main() }
 
 test "a store that an older release saved still opens" with scenarios {
   play_on_old_store(() => {

@@ -163,6 +163,30 @@ fn check_date(db: State, report: Report, replacing: Str? = none) {
 // Withdraws the report and files the new version in one change, and returns that one's id. So an id
 // always stands for the same words, and nothing that was meant for the old ones can reach the new.
 export mutation correct(user: User, edit db: State, edit tx: Tx, id: Text, story: Story) -> Text {
+  claim succeeds == may_correct(old db, user, id, story, old tx.now)
+
+  // Rule 22. It's replaced whole, with its flags gone and no other report touched, or else nothing
+  // changes.
+  claim if succeeds and (old db).reports.row(id)?.story != story {
+    db.has_replaced(old db, id, result, story, old tx.now)
+  } else {
+    identical(db, old db)
+  }
+
+  // Rule 23. The tip is judged at most once, and only with the new version in the old one's place.
+  claim warnings.review.calls.size <= 1
+  claim before warnings.review(current, _, _) {
+    any new_id: Text { current.has_replaced(old db, id, new_id, story, old tx.now) }
+  }
+
+  // So a correction that kills no tip, and gives none a good run, tells nobody anything.
+  claim if (old db).knows_every_death() and every tip_id: Text {
+    db.is_dead(tip_id) == (old db).is_dead(tip_id)
+      and db.has_good_run(tip_id) == (old db).has_good_run(tip_id)
+  } {
+    db.has_same_news(old db)
+  }
+
   saved = access.report(db, user, id, :correct)
   if story == saved.story { return id }
   daily_limits.check_may_report(db, user.id, tx.now)
@@ -170,10 +194,36 @@ export mutation correct(user: User, edit db: State, edit tx: Tx, id: Text, story
   check_date(db, corrected, replacing: id)
 
   new_id = tx.new_id()
+  if new_id == id { panic("an id is never given out twice") }
   remove(edit db, id, saved)
+  proof state.others_are_left_alone(old db, db, id)
+  spec withdrawn = db
   db.reports.insert(new_id, corrected)
+  proof state.others_are_left_alone(withdrawn, db, new_id)
+  prove db.has_replaced(old db, id, new_id, story, tx.now)
   warnings.review(edit db, edit tx, saved.tip_id)
   new_id
+}
+
+// It's the member's own, isn't struck and is on the board, and any change is one that they could
+// have filed if they'd withdrawn it.
+spec fn may_correct(db: State, user: User, id: Str, story: Story, now: Moment) -> Bool {
+  was = db.reports.row(id) else return false
+  is_day_taken = any other: Text {
+    other != id
+      and db.reports.row(other) is some(filed)
+      and filed.tip_id == was.tip_id
+      and filed.member_id == user.id
+      and filed.story.traveled_on == story.traveled_on
+  }
+
+  was.member_id == user.id
+    and was.strike is none
+    and db.is_on_board(was.tip_id)
+    and (story == was.story
+      or (rows.has_begun_somewhere(story.traveled_on, now)
+        and not is_day_taken
+        and db.reports_filed(user.id, time.date(now)) < 50))
 }
 
 // What a report says never changes, so its id is enough to tell what the member saw.

@@ -14,7 +14,7 @@ import ./inboxes
 import ./labels
 import ./roles { Role }
 import ./rows {
-  Deaths, Mailing, Reason, RecoveryMail, Report, ReportIndexes, Ruling, Save, SavedList, Tip,
+  Deaths, Mailing, Reason, RecoveryMail, Report, ReportIndexes, Ruling, Save, SavedList, Story, Tip,
   TipIndexes,
 }
 import ./verdict { Verdict }

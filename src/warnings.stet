@@ -11,6 +11,7 @@ import ./warning_mail
 // the change if it's forgotten.
 pub fn review(edit db: State, edit tx: Tx, tip_id: Str) {
   claim db.has_reviewed(old db, [tip_id], old tx.now)
+  claim if (old db).knows_of(tip_id) { identical(db, old db) }
 
   review_each(edit db, edit tx, [Text(tip_id)])
 }
@@ -19,6 +20,8 @@ pub fn review(edit db: State, edit tx: Tx, tip_id: Str) {
 // back on the way.
 pub fn review_each(edit db: State, edit tx: Tx, tip_ids: [Text]) {
   claim db.has_reviewed(old db, tip_ids, old tx.now)
+  spec is_no_news = every id in tip_ids { (old db).knows_of(id) }
+  claim if is_no_news { identical(db, old db) }
 
   // Nobody is left waiting for the mail of a tip that has just recovered.
   claim every tip_id in tip_ids {
@@ -30,6 +33,7 @@ pub fn review_each(edit db: State, edit tx: Tx, tip_ids: [Text]) {
   var recovered = Set<Text>()
   for done, tip_id in tip_ids {
     invariant db.has_reviewed(old db, tip_ids[..done], old tx.now)
+    invariant if is_no_news { identical(db, old db) and recovered.size == 0 }
     invariant every id in tip_ids[..done] {
       if (old db).awaits_recovery(id) and (old db).has_good_run(id) { recovered.has(id) }
     }
@@ -46,6 +50,7 @@ pub fn update_record(edit db: State, edit tx: Tx, tip_id: Str) -> Bool {
   spec has_just_died = (old db).is_dead(tip_id) and not record.is_dead
   claim db.knows_of(tip_id) and db.death_count(tip_id) == record.count + Int(has_just_died)
   claim db.has_reviewed(old db, [tip_id], old tx.now)
+  claim if (old db).knows_of(tip_id) { identical(db, old db) }
   claim result == ((old db).awaits_recovery(tip_id) and (old db).has_good_run(tip_id))
   claim warning_mail.queue.calls.size == Int(has_just_died)
   claim before warning_mail.queue(current, _, id) {

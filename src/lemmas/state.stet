@@ -94,6 +94,36 @@ pub spec fn State.has_struck(
     }
 }
 
+// Whether the reports and flags are those of `before`, but for one that has given way to a new
+// version, and its flags.
+pub spec fn State.has_replaced(
+  self,
+  before: State,
+  id: Str,
+  new_id: Str,
+  story: Story,
+  now: Moment,
+) -> Bool {
+  was = before.reports.row(id) else return false
+  before.reports.row(new_id) is none
+    and @reports.row(id) is none
+    and @reports.row(new_id)
+      == Report { tip_id: was.tip_id, member_id: was.member_id, story, filed_at: now, strike: none }
+    and every other: Text {
+      other == id or other == new_id or identical(@reports.row(other), before.reports.row(other))
+    }
+    and every key: (Text, Text) {
+      identical(@flags.row(key), if key.0 == id { none } else { before.flags.row(key) })
+    }
+}
+
+// Whether no death, recovery or mail has been recorded since `before`.
+pub spec fn State.has_same_news(self, before: State) -> Bool {
+  every tip_id: Text { identical(@deaths.row(tip_id), before.deaths.row(tip_id)) }
+    and identical(@mailings, before.mailings)
+    and identical(@recovery_mails, before.recovery_mails)
+}
+
 // Whether this is `before` with those tips' deaths, recoveries and mail recorded, and no other
 // change.
 pub spec fn State.has_reviewed(self, before: State, tip_ids: [Text], now: Moment) -> Bool {

@@ -1,6 +1,6 @@
 # Does This Tip Still Work?
 
-A tip board for frequent flyers. Members post tips and report how each went on the day that they flew. The board finds the date on which a tip stopped working, draws its reports on a timeline, and ranks tips by recent success. A tip's five latest flyers show whether it's dead, hit or miss, or back. The people who saved it hear when it dies and when it works again, on the page and by email. Moderators strike false reports, one at a time or all of a member's at once. NOTES.md has the rules, and the questions that are still open.
+A tip board for frequent flyers. Members post tips and report how each went on the day that they flew, and can correct or withdraw a report. The board finds the date on which a tip stopped working, draws its reports on a timeline, and ranks tips by recent success. A tip's five latest flyers show whether it's dead, hit or miss, or back. The people who saved it hear when it dies and when it works again, on the page and by email. Moderators strike false reports, one at a time or all of a member's at once. NOTES.md has the rules, and the questions that are still open.
 
     stet run --watch    # serves it at http://127.0.0.1:8081, and prints the mail that it would send
     stet test           # runs the tests, which need Node 22.15 or later
@@ -44,19 +44,24 @@ The proofs are about calls that return, and take the store's word for its tables
 - That mail is only sent if, just before, its member still had that notice and wanted mail.
 - If the last mail on record says that a tip works again, a saver who wants mail is owed one about its next death, whatever the 30 quiet days say. That the record is written before the mail can arrive, and undone if it surely didn't, is only tested, as are retries and that every job ends.
 
+**Corrections**
+- A correction goes through just when the report is the member's own, is still there, isn't struck and is on a tip that's on the board, and any change is to a day that has begun and that has no other report of theirs on that tip, within the day's 50. The limits on the year and the note are checked as each call is read.
+- The new version takes the old one's place, under a new id, and the old one's flags go. No other report or flag changes. A refusal, or a save with nothing changed, changes nothing. That a crash leaves one version or the other is only tested.
+- The tip is judged at most once, and only with the new version in place. A correction that doesn't change whether it's dead, or has a good run, records no death, recovery or mail. Otherwise savers hear of it as they do after any change.
+
 **The upgrade**
 - It counts no death, gives nobody a notice and records no mail. It leaves no living tip on record as dead, or as awaiting a good run that it has. That the last release had recorded every dead tip, and that this runs before any request, aren't proved.
 
 **No change that the server can make breaks these**
-- Nobody posts or reports from someone else's account, or changes what a report says.
-- Members withdraw only their own reports, and not those that are struck.
+- Nobody posts or reports from someone else's account, or changes what the report with a given id says.
+- Members withdraw or replace only their own reports, and not those that are struck.
 - Only a moderator strikes or restores a report, never their own or one on their own tip, and a strike bears their name.
 - Only its author rewords a tip, and only while it has no report of anyone else's. Its revision goes up just when its wording changes.
 - Only a moderator who isn't its author takes down someone else's tip, or one that has a report of anyone else's, or lifts such a takedown. An author's own takedown is only lifted by them, or by another moderator if it hides someone else's report.
-- No tip or report is added that takes its member's count for the UTC day past 10 tips or 50 reports. Neither is given another date, and a withdrawal adds to a count that never goes down. That the counts find just that member's rows for that day is only tested.
+- No tip or report is added that takes its member's count for the UTC day past 10 tips or 50 reports. Neither is given another date, and a withdrawal or a correction adds to a count that never goes down. That the counts find just that member's rows for that day is only tested.
 - A new or changed title, airline or name has passed the check that it can be read. Which characters that check accepts is only tested.
 - A report is only filed on a tip that's on the board, and never for a day that hasn't begun 14 hours ahead of UTC, if the clock is between 1970 and 8000.
-- Members raise only their own flags, and only a moderator dismisses them, on someone else's report and someone else's tip. A report that's withdrawn or struck leaves no flags.
+- Members raise only their own flags, and only a moderator dismisses them, on someone else's report and someone else's tip. A report that's withdrawn, replaced or struck leaves no flags.
 - Only its owner changes a saved list.
 - A mail about a recovery that may have gone stays on record, and no other is queued for that member and tip for 30 days. After a crash, that same mail can arrive twice.
 
@@ -71,11 +76,11 @@ That whole replies are the same whatever those secrets are is only tested, as be
 ## What's checked in other ways
 - **Checked on every change:** nobody reports on a tip twice for one day, a recovery is only recorded on a good run, only staff set someone else's name, and nobody joins or is invited with an inbox or a name that's taken. Which addresses and names count as the same is only tested.
 - **Checked by the compiler:** apart from the code that mails warnings and notices, and src/state.stet with its parts, only those functions can read saved lists, flags or who has been mailed, or even count them. Apart from the upgrade, only the functions that queue their mail can record a death or a recovery, and only the mail code can record a mail.
-- **Tested in two worlds,** which differ only in a secret: no reply to an outsider gives away a save, a warning, a notice or their mail, a dismissal, the mail setting, a flag, a struck note or an email address. That leaves out timing, and most of those tests can't call reset/set_password. Their outsiders also run into the daily limits, which the test of who may do what doesn't.
-- **Tested against a plain model,** in src/routes.tests: after each of many random steps, bulk strikes, crashes, waits and mail outages, the board, the saved lists, the warnings, the notices and the mail are what NOTES.md says.
+- **Tested in two worlds,** which differ only in a secret: no reply to an outsider gives away a save, a warning, a notice or their mail, a dismissal, the mail setting, a flag, a struck note or an email address. That leaves out timing, and most of those tests can't call reset/set_password. In these tests, and the one of who may do what, the server starts a new day whenever a daily limit would refuse a probe (src/calendar.tests).
+- **Tested against a plain model,** in src/routes.tests: after each of many random steps, corrections, bulk strikes, crashes, waits and mail outages, the board, the saved lists, the warnings, the notices and the mail are what NOTES.md says.
 - **Only tested:** everything on the page, and accounts. The tests include screens that are out of date, people acting at once, lost replies, crashes, and two stores that older releases saved, which are in src/old_store/.
 
-The board is worked out afresh for each request. With 1,000 tips and 50,000 reports, that took about 75 ms, and the server used 65 MB. Striking 30,000 reports on 10,000 tips at once took 0.7 s. With 20,000 saved lists, a strike that recovered 750 tips and queued 75,000 mails took 1.3 s and 200 MB. Joining or inviting looks at every account's address, which took 10 ms with 20,000.
+The board is worked out afresh for each request. With 1,000 tips and 50,000 reports, that took about 75 ms, and the server used 65 MB. Striking 30,000 reports on 10,000 tips at once took 0.7 s. With 20,000 saved lists, a strike that recovered 750 tips and queued 75,000 mails took 1.3 s and 200 MB. Correcting one of a tip's 9,860 reports took 15 ms. Joining or inviting looks at every account's address, which took 10 ms with 20,000.
 
 ## Stet's parts
 The page uses the look, data_table and its pagination, dialog, toasts, tabs, menus, tooltips, avatar and icons. The board and a tip's reports are lists and not data tables, since their order is their meaning. It leaves out combobox, since an airline is free text with no list to pick from; zoomable, since the timeline fits any width; and shortcuts, since there are few commands.

@@ -13,57 +13,62 @@ One inbox is one member, and no two get the same name. But someone with two real
 Start reading at src/turning_point.stet, src/flyers.stet, src/verdict.stet and src/ranking.stet, which are the idea. src/rows.stet is what's saved, src/rules.stet is how that may change, and src/access.stet says who may see and do what. The page is in site/. The lemmas/ folders hold steps of proofs, and can be skipped.
 
 ## What's proved
-The proofs are about calls that return, and take the store's word for its tables and indexes. They cover what the server sends, and apart from the chart's counts, not how the page draws it.
+The rules below share these limits:
+- The proofs are about calls that return. They take the store's word for its tables and indexes, and for who is signed in with which role.
+- They cover what the server sends. Apart from the chart's counts, how the page draws it is only tested.
+- Where a change "goes through", it's proved that its own code doesn't refuse it. That it then passes the checks that run on every change is only tested.
+- For mail, they cover who is owed one, and what's put on record. The sending is only tested: its address, its words, its retries, and leaving out disabled members. So is that each mail is in the end sent or dropped, and that the record says which. After a crash, a mail can arrive twice.
+- Deaths and recoveries are proved of a new server and of each change after that. For rows that another release saved, see the upgrade, below.
 
 **The verdict**
 - It's worked out from just that tip's reports that are still there and aren't struck, each once.
 - No date leaves fewer on the wrong side than the turning point, and every later date leaves more. There's no turning point just when no date beats "it hasn't stopped".
 - Its latest flyers are the five members with the most recent trips, or all if fewer, each by their latest, with failures last on one date.
-- A tip is judged dead, back or hit or miss exactly when NOTES.md says, and with the right "back since" date and count of flyers. A tip that has come back is shown as "Back" just while some member's latest trip is a recent success. That this is the same as having a success in the 90 days is only tested.
-- No member's reports can kill a tip that has no turning point by everyone else's. A moderator's strikes can, and so can one person with two inboxes.
+- A tip is judged dead, back or hit or miss exactly when NOTES.md says, and with the right "back since" date and count of flyers. A tip that has come back is shown as "Back" while some member's latest trip is a success in the last 90 days, and otherwise as "Unconfirmed". NOTES.md asks for any success in those days, and that the two agree is only tested.
+- No member's reports can kill a tip that has no turning point by everyone else's. A moderator's strikes can, and so can one person with two accounts.
 - No member's reports make a tip back that's dead by everyone else's, or dead that's back by everyone else's.
-- A tip's screen and its card on the board are sent the status, the dates and the count that its verdict gives.
-- A tip's screen is sent just the trips that count, apart from those marked as struck. For the trips that it's given, each bar of "Why this date?" has the turning point's own count for every day that it covers. Passing the unstruck ones to the chart, and placing its bars, are only tested.
+- A tip's screen and its card on the board are sent the status, the dates and the count that its verdict gives. That a card's 90 days end today, which decides whether it says "Unconfirmed", is only tested.
+- The reports that a tip's screen is sent as unstruck have just the dates and outcomes that count. Each bar of "Why this date?" says how many of the chart's reports its days would leave on the wrong side. Giving the chart just the unstruck reports, and placing its bars, are only tested.
 
 **The ranking**
 - Each member counts once, by their latest trip in the 90 days. That rests on nobody having two trips on one day, which is checked on every change.
 - Each page of the board has the living before the dead, and then goes by score, fewer recent failures and the latest success. So old praise never puts a tip above a living one that has lately done better.
-- With no filter, a tip is only left off the first page if that's full, and it beats none there. The filters, the later pages' contents, the list of latest deaths, and that the newest tip wins a full tie are only tested.
+- With no filter, a tip is only left off the first page if that page is full and the tip outranks none on it. The filters, the later pages' contents, the list of latest deaths, and that the newest tip wins a full tie are only tested.
 
 **Warnings**
-- Any change that kills a tip adds one to its count of deaths, and makes that news to everyone who had saved it. Nothing else changes the count. This is proved of a new server and of each change after that. For rows that another release saved, see the upgrade, below.
+- Any change that kills a tip adds one to its count of deaths, and makes that news to everyone who had saved it. Nothing else changes the count.
 - A member's warnings are just their saved tips that are dead, on the board, and have died since they saved them or last dismissed a warning. Dismissing clears only the death that it names, and saving a tip again clears none.
 - A saved list has each of its tips that's on the board, marked as dead just while it is. Its order is only tested.
-- A death, or putting a tip back, queues one mail for each saver who has its warning and wants mail, and none for anyone else. It leaves out those who are on record as mailed about that death, or in the last 30 days about one that they've neither dismissed nor been mailed is over. For someone whose mail about a recovery is still on its way, it's queued when that job ends.
-- A mail is only sent if, just before, its member still had that warning and wanted mail. The rest is only tested: saving the job, trying it again, clearing the record of a mail that was dropped, leaving out disabled members, and the mail's words.
+- A death, or putting a tip back, queues one mail for each saver who has its warning and wants mail, and none for anyone else. It leaves out those who were mailed about that death already. It also leaves out those who were mailed about an earlier one in the last 30 days, unless they've since dismissed it, saved the tip anew, or been mailed that it works again. If their mail about a recovery is still on its way, this one is queued once that has been sent or dropped.
+- A mail is only sent if, just before, its member still had that warning and wanted mail. The tip can still recover while the mail is on its way, and that news can arrive first.
 
 **Recoveries**
-- A tip awaits a recovery from each death until its first good run. A change gives a member a notice just when it brings that run to a tip that they had saved. Like the count of deaths, this is proved of a new server and of each change after that.
+- A tip awaits a recovery from each death until its first good run. A change gives a member a notice just when it brings that run to a tip that they had saved.
 - A member is sent just their notices about tips that are on the board. Dismissing clears only the recovery that it names, and saving a tip again clears none.
-- After a recovery, or putting a tip back, no saver who has its notice and wants mail is left without a job, unless they're on record as mailed about it, or in the last 30 days about another. Nobody else gets one.
+- After a recovery, or putting a tip back, a mail is queued for each saver who has its notice and wants mail, and for nobody else. It leaves out those who have one on its way, were mailed about that recovery already, or were mailed about another of that tip's in the last 30 days.
 - That mail is only sent if, just before, its member still had that notice and wanted mail.
-- If the last mail on record says that a tip works again, a saver who wants mail is owed one about its next death, whatever the 30 quiet days say. That the record is written before the mail can arrive, and undone if it surely didn't, is only tested, as are retries and that every job ends.
+- If the last mail on record says that a tip works again, a saver who wants mail is owed one about its next death, however lately they were mailed.
 
 **Corrections**
-- A correction goes through just when the report is the member's own, is still there, isn't struck and is on a tip that's on the board, and any change is to a day that has begun and that has no other report of theirs on that tip, within the day's 50. The limits on the year and the note are checked as each call is read.
+- A member can correct only their own report, while it's still there, isn't struck, and its tip is on the board. If they change anything, the travel date has to have begun, they can't have another report on that tip for that date, and they need one of the day's 50 left. Any such correction goes through. The limits on the year and the note are checked as each call is read.
 - The new version takes the old one's place, under a new id, and the old one's flags go. No other report or flag changes. A refusal, or a save with nothing changed, changes nothing. That a crash leaves one version or the other is only tested.
-- The tip is judged at most once, and only with the new version in place. A correction that doesn't change whether it's dead, or has a good run, records no death, recovery or mail. Otherwise savers hear of it as they do after any change.
+- The tip is judged at most once, and only with the new version in place. If a correction changes neither whether the tip is dead nor whether it has a good run, no death, recovery or mail is recorded. Otherwise savers hear of it as they do after any change.
 
 **The upgrade**
-- It counts no death, gives nobody a notice and records no mail. It leaves no living tip on record as dead, or as awaiting a good run that it has. That the last release had recorded every dead tip, and that this runs before any request, aren't proved.
+- It counts no death, gives nobody a notice and records no mail. Afterwards, no living tip is on record as dead, and none that has a good run still awaits its recovery. That the last release had recorded every dead tip, and that this runs before any request, aren't proved.
 
 **No change that the server can make breaks these**
 - Nobody posts or reports from someone else's account, or changes what the report with a given id says.
-- Members withdraw or replace only their own reports, and not those that are struck.
+- Members withdraw or correct only their own reports, and not those that are struck.
 - Only a moderator strikes or restores a report, never their own or one on their own tip, and a strike bears their name.
 - Only its author rewords a tip, and only while it has no report of anyone else's. Its revision goes up just when its wording changes.
 - Only a moderator who isn't its author takes down someone else's tip, or one that has a report of anyone else's, or lifts such a takedown. An author's own takedown is only lifted by them, or by another moderator if it hides someone else's report.
-- No tip or report is added that takes its member's count for the UTC day past 10 tips or 50 reports. Neither is given another date, and a withdrawal or a correction adds to a count that never goes down. That the counts find just that member's rows for that day is only tested.
+- No tip or report is added that takes its member's count for the UTC day past 10 tips or 50 reports. The time when it was added never changes, and withdrawing or correcting a report gives none of the 50 back. That the counts find just that member's rows for that day is only tested.
 - A new or changed title, airline or name has passed the check that it can be read. Which characters that check accepts is only tested.
 - A report is only filed on a tip that's on the board, and never for a day that hasn't begun 14 hours ahead of UTC, if the clock is between 1970 and 8000.
-- Members raise only their own flags, and only a moderator dismisses them, on someone else's report and someone else's tip. A report that's withdrawn, replaced or struck leaves no flags.
+- Members raise only their own flags, and only a moderator dismisses them, on someone else's report and someone else's tip. But a report's flags also go when it's withdrawn, corrected or struck, so its own member can clear them.
 - Only its owner changes a saved list.
-- A mail about a recovery that may have gone stays on record, and no other is queued for that member and tip for 30 days. After a crash, that same mail can arrive twice.
+- Once a recovery's mail is on record as sent, no other recovery's is queued for that member and tip for 30 days.
 
 Filing, withdrawing or striking a report, and saving a tip, are proved to go through whenever they're allowed. So is a moderator's takedown of a tip that they've read, unless there's a moderator's already. Striking all of a member's reports is proved to strike just their unstruck ones on other people's tips, and the numbers that it shows are only tested. A report is proved to be refused if it names an earlier revision of the tip. That the other changes go through is only tested.
 
@@ -75,7 +80,7 @@ That whole replies are the same whatever those secrets are is only tested, as be
 
 ## What's checked in other ways
 - **Checked on every change:** nobody reports on a tip twice for one day, a recovery is only recorded on a good run, only staff set someone else's name, and nobody joins or is invited with an inbox or a name that's taken. Which addresses and names count as the same is only tested.
-- **Checked by the compiler:** apart from the code that mails warnings and notices, and src/state.stet with its parts, only those functions can read saved lists, flags or who has been mailed, or even count them. Apart from the upgrade, only the functions that queue their mail can record a death or a recovery, and only the mail code can record a mail.
+- **Checked by the compiler:** apart from the code that mails warnings and notices, and src/state.stet with its parts, only the functions under "Secrets" can read saved lists, flags or who has been mailed, or even count them. Apart from the upgrade, only the functions that queue their mail can record a death or a recovery, and only the mail code can record a mail.
 - **Tested in two worlds,** which differ only in a secret: no reply to an outsider gives away a save, a warning, a notice or their mail, a dismissal, the mail setting, a flag, a struck note or an email address. That leaves out timing, and most of those tests can't call reset/set_password. In these tests, and the one of who may do what, the server starts a new day whenever a daily limit would refuse a probe (src/calendar.tests).
 - **Tested against a plain model,** in src/routes.tests: after each of many random steps, corrections, bulk strikes, crashes, waits and mail outages, the board, the saved lists, the warnings, the notices and the mail are what NOTES.md says.
 - **Only tested:** everything on the page, and accounts. The tests include screens that are out of date, people acting at once, lost replies, crashes, and two stores that older releases saved, which are in src/old_store/.

@@ -24,7 +24,7 @@ pub fn joined(name: Str) -> TestClient {
 pub fn joining(name: UserName, email: Str) -> ExportCall<()> {
   since = checkpoint()
   anonymous().send(Server.account.join(name, email, "a-password", none))
-  Server.account.join(name, email, "a-password", code_mailed_to(email, since))
+  Server.account.join(name, email, "a-password", newest_code(since))
 }
 
 fn post_join(name: Str, code: Text?) -> Reply {
@@ -34,13 +34,13 @@ fn post_join(name: Str, code: Text?) -> Reply {
 pub fn join_as(name: UserName, email: Str) { anonymous().send(joining(name, email)) }
 
 pub fn mailed_code(name: Str, since: Checkpoint) -> Text {
-  code_mailed_to("{name}@example.com", since)
+  newest_code(since, to: "{name}@example.com")
 }
 
-// Returns the code in the newest mail to them, which starts with that or with a link that ends in
-// it.
-fn code_mailed_to(email: Str, since: Checkpoint) -> Text {
-  to_them: Text = "MAIL {email.lower_ascii()}"
+// Returns the code in the newest mail, which starts with that or with a link that ends in it. Leave
+// out `to` if the mail may go to another spelling of the address.
+pub fn newest_code(since: Checkpoint, to: Str = "") -> Text {
+  to_them: Text = "MAIL {to.lower_ascii()}".trim()
   expect becomes_true(20s, () => not since.outgoing_calls(to_them).is_empty())
   line = copy last_as_reply(since.outgoing_calls(to_them)).body.lines()[0]
   Text(line.cut('#').1 else line)

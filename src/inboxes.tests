@@ -1,10 +1,11 @@
 import tasks
 import test_tabs { open_tab }
 import server/scenarios { anonymous, checkpoint, kill, start, wait }
-import ./account { join_as, joined, joining, mailed_code, signed_in }
-import ./main { play, play_on_old_store }
+import ./account { join_as, joined, joining, mailed_code, newest_code, signed_in }
+import ./main { play, play_on_odd_spellings, play_on_old_store }
 import ./people { id_of }
 import ./reports { reported }
+import ./reset
 import ./saved
 import ./tips { posted }
 
@@ -121,5 +122,49 @@ test "the settings can add another admin, whoever has that inbox or name" with s
     start(["ADMIN_EMAIL=ann+admin@example.com"])
     everyone = signed_in("ann+admin").send(Server.people.list())
     expect everyone.map(it => it.name).sorted() == ["Admin", "Admin", "ann"]
+  })
+}
+
+test "a domain that isn't plain ASCII can't join or be invited, and is told how to spell it"
+    with scenarios {
+  play(() => {
+    admin = signed_in("admin")
+    join_as("Mia", "mia@example.com")
+    since = checkpoint()
+    for email in ["max@bücher.example", "mia@\u{FF45}xample.com"] {
+      for (caller, call) in [
+        (anonymous(), Server.account.join("Max", email, "a-password", none)),
+        (copy admin, Server.people.invite("Max", email, :member)),
+      ] {
+        expect caller.send(call) fails e and e.field == "email" and e.message.contains("ASCII")
+      }
+    }
+
+    wait(1m)
+    expect since.outgoing_calls("MAIL").is_empty()
+    join_as("Max", "max@xn--bcher-kva.example")
+    join_as("Åsa", "åsa@example.com")
+    expect addresses()
+      == ["admin@example.com", "max@xn--bcher-kva.example", "mia@example.com", "åsa@example.com"]
+  })
+}
+
+test "an old account with such a domain still signs in, and can reset its password" with scenarios {
+  play_on_odd_spellings(() => {
+    email = each("max@bücher.example", "tom@bücher.example", "mia@\u{FF45}xample.com")
+    anonymous().send(Server.account.sign_in(email, "a-password"))
+    since = checkpoint()
+    anonymous().send(Server.reset.send_link(email))
+    anonymous().send(Server.reset.set_password(newest_code(since), "another-password"))
+    anonymous().send(Server.account.sign_in(email, "another-password"))
+  })
+}
+
+test "an old invitation with such a domain can be sent again, and accepted" with scenarios {
+  play_on_odd_spellings(() => {
+    since = checkpoint()
+    signed_in("admin").send(Server.people.invite("Zoe", "zoe@bücher.example", :member))
+    anonymous().send(Server.reset.set_password(newest_code(since), "a-password"))
+    anonymous().send(Server.account.sign_in("zoe@bücher.example", "a-password"))
   })
 }

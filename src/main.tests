@@ -32,6 +32,26 @@ const dead_tips_log: [u8] = embed "old_store/dead_tips/state.0"
 const dead_tips_spare_log: [u8] = embed "old_store/dead_tips/state.1"
 const dead_tips_repeats: [u8] = embed "old_store/dead_tips/state.repeats"
 
+// The same, for a store from the last release that took any domain, and overlooked only format
+// characters (commit 70caf87). It has:
+// - The members max@bücher.example, and mia@example.com with U+FF45 for its "e".
+// - The members tom@bücher.example and tom@xn--bcher-kva.example, who are one inbox.
+// - The members ann@, named "Ann", and amy@ and bo@, named "Ann" and "Bo" with U+FE0F after them.
+// - Invitations for zoe@bücher.example, named "Zoe", and for cy@, whose name is just U+3164.
+// - A tip of Bo's, whose title is just U+2800 and whose airline is just U+3164.
+pub fn play_on_odd_spellings(scene: fn()) {
+  play_on_store(spellings_log, spellings_spare_log, spellings_repeats, () => {
+    // so that the store forgets the old scene's idempotency keys, which this one reuses
+    scenarios.move_clock(25h)
+    scenarios.wait(5s)
+    scene()
+  })
+}
+
+const spellings_log: [u8] = embed "old_store/spellings/state.0"
+const spellings_spare_log: [u8] = embed "old_store/spellings/state.1"
+const spellings_repeats: [u8] = embed "old_store/spellings/state.repeats"
+
 fn play_on_store(log: [u8], spare_log: [u8], repeats: [u8], scene: fn()) {
   files: [(Str, [u8])] = [
     ("data/state.0", log),

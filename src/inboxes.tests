@@ -1,5 +1,6 @@
 import tasks
 import test_tabs { open_tab }
+import unicode
 import server/scenarios { anonymous, checkpoint, kill, start, wait }
 import ./account { join_as, joined, joining, mailed_code, newest_code, signed_in }
 import ./main { play, play_on_odd_spellings, play_on_old_store }
@@ -167,4 +168,71 @@ test "an old invitation with such a domain can be sent again, and accepted" with
     anonymous().send(Server.reset.set_password(newest_code(since), "a-password"))
     anonymous().send(Server.account.sign_in("zoe@bücher.example", "a-password"))
   })
+}
+
+// Ways to write a letter that a domain name takes for that letter.
+type Style = plain | capital | decomposed | full_width | circled | bold
+
+fn Style.write(self, letter: Char) -> Text {
+  first = match self {
+    :plain => return "{letter}"
+    :capital => return unicode.upper("{letter}")
+    :decomposed => return unicode.nfd("{letter}")
+    :full_width => '\u{FF41}'
+    :circled => '\u{24D0}'
+    :bold => '\u{1D41A}'
+  }
+
+  if letter is not 'a'..='z' { return "{letter}" }
+  "{Char.of(Int(first) + Int(letter) - 'a') else never}"
+}
+
+// The styles are used in turn.
+data Attempt { styles: [Style; 3], is_from_ascii: Bool, is_invited: Bool }
+type Attempts = List<Attempt> where it.size <= 3
+
+fn respelled(domain: Str, styles: [Style]) -> Text {
+  var written = "", at = 0
+  for letter in domain.chars {
+    written.add(styles[at % styles.size].write(letter))
+    at += 1
+  }
+
+  written
+}
+
+// Tries each spelling, and last the plain ASCII one. Returns how many accounts that added.
+fn accounts_gained(attempts: [Attempt], mailbox: Str, domain: Str, in_ascii: Str) -> Int {
+  (admin, before) = (signed_in("admin"), addresses().size)
+  last = Attempt { styles: [:plain; 3], is_from_ascii: true, is_invited: false }
+  for at, attempt in attempts + [last] {
+    spelling = respelled(if attempt.is_from_ascii { in_ascii } else { domain }, attempt.styles)
+    (name, email) = ("Try {at}", "{mailbox}@{spelling}")
+    _ = (if attempt.is_invited {
+      admin.send(Server.people.invite(name, email, :member))
+    } else {
+      join_as(name, email)
+    }) catch refusal {
+      expect refusal.field == "email" or refusal.code is "taken" | "invited"
+    }
+
+    wait(11m)  // An address is only mailed so often.
+  }
+
+  addresses().size - before
+}
+
+test "however its domain is spelled, an inbox gets just one account" (attempts: Attempts)
+    with scenarios {
+  (mailbox, domain, in_ascii) =
+    each(("max", "bücher.example", "xn--bcher-kva.example"), ("mia", "example.com", "example.com"))
+  if each(true, false) {
+    play(() => {
+      expect accounts_gained(attempts, mailbox, domain, in_ascii) == 1
+    })
+  } else {
+    play_on_odd_spellings(() => {
+      expect accounts_gained(attempts, mailbox, domain, in_ascii) == 0
+    })
+  }
 }

@@ -131,6 +131,7 @@ pub State is saved_state.Stored {
 
     tx.guard_rule("only staff can set someone else's name", names_own(before, after, tx))
     tx.guard_rule("a new account has an inbox of its own", has_own_inbox(before, after, tx))
+    tx.guard_rule("a new account's domain is plain ASCII", has_ascii_domain(before, after, tx))
     tx.guard_rule("a new name is nobody else's", names_differ(before, after, tx))
 
     // The rules above only look at the rows that changed, and these are about every tip. To keep
@@ -187,6 +188,14 @@ fn has_own_inbox(before: State, after: State, tx: saved_state.Tx) -> Bool {
     old_name is not none
       or is_added_by_settings(before, tx, id)
       or not inboxes.is_shared(tx.members, id)
+  })
+}
+
+fn has_ascii_domain(before: State, after: State, tx: saved_state.Tx) -> Bool {
+  after.names.all_changes(before.names, (id, old_name, _) => {
+    if old_name is not none or is_added_by_settings(before, tx, id) { return true }
+    member = tx.members.get(id) else return true
+    inboxes.has_ascii_domain(member.name)
   })
 }
 

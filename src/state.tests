@@ -80,8 +80,9 @@ test "a new name is nobody else's, and only the settings add an Admin" {
   expect is_allowed("cy", Role.admin.rank(), current => current.names.put("cy", "Admin"))
 }
 
-test "a new account has an inbox of its own" {
-  (email, is_free) = each(("anna@example.com", true), ("Ann+1@example.com", false))
+test "a new account has an inbox of its own, at a domain that's plain ASCII" {
+  (email, is_free) =
+    each(("anna@example.com", true), ("Ann+1@example.com", false), ("anna@bücher.example", false))
   var after = State {}, tx = saved_state.fake_tx("mo", now, Role.admin.rank())
   _ = members.add_account(edit tx, "ann@example.com", members.no_password(), database)
   added = members.add_account(edit tx, email, members.no_password(), database)

@@ -38,7 +38,7 @@ Nobody uses a moderator's powers on their own tip or its reports, and reading a 
 
 ### One person, one voice
 16. No member, whatever their role, adds more than 50 reports or 10 tips in a UTC day.
-17. Nobody joins or is invited with the inbox or the name of another account or invitation, even when two try at once.
+17. Nobody joins or is invited with the inbox or the name of another account or invitation, even when two try at once. Respelling a domain doesn't make it another inbox.
 
 ### Tips that come back
 18. One member's reports never make a tip Back that's dead by everyone else's, or dead that's Back by everyone else's.
@@ -81,6 +81,7 @@ Nobody uses a moderator's powers on their own tip or its reports, and reading a 
 - **A takedown is refused** if the tip was reworded while the moderator was reading it. So an author who keeps rewording a tip can hold that off, until they're disabled.
 - **A moderator can take down a tip that its author has hidden,** which binds the author as usual. Both reasons are shown. Lifting the moderator's leaves the tip hidden until its author puts it back.
 - **A disabled member's** tips stay, and their reports count until they're struck.
-- **Two addresses are one inbox** if they match, ignoring case and everything from the first "+" up to the "@". Someone who's joining is only told that theirs is taken once they've given the mailed code. An address with a "+" is used as it was typed.
+- **A new address's domain** has to be plain ASCII, whether it joins or is invited. The refusal says to use its ASCII spelling, and comes before any mail. An account or an invitation that already has another domain carries on under that spelling, and such an invitation can be sent again.
+- **Two addresses are one inbox** if they match, ignoring case and everything from the first "+" up to the "@", with each domain in its ASCII spelling. Someone who's joining is only told that theirs is taken once they've given the mailed code. An address with a "+" is used as it was typed.
 - **Two names are the same** if they match, ignoring case, white space and format characters. Someone who's joining is told that theirs is taken once they've given the code, and can then choose another. "Admin" is kept for admins whom the server's settings add, and rule 17 never blocks adding one.
 - **Accounts that already share an inbox or a name** carry on as they are, and such an invitation can be sent again. A disabled account keeps its inbox and its name, and so does an invitation until it's deleted.

@@ -8,7 +8,7 @@ A tip board for frequent flyers. Members post tips and report how each went on t
 
 It starts with no settings and no data. Anyone can join, with a code that's mailed to them. To have someone who can moderate, set ADMIN_EMAIL and ADMIN_PASSWORD.
 
-One inbox is one member, and no two get the same name. But someone with two real inboxes still counts twice, and look-alike letters aren't caught, so "Ann" with a Cyrillic A is another name.
+One inbox is one member, and no two get the same name. But someone with two real inboxes still counts twice, and look-alike letters aren't caught, so "Ann" with a Cyrillic A is another name. A new address's domain has to be plain ASCII, as in max@xn--bcher-kva.example. An older account or invitation with another domain carries on, and its ASCII spelling counts as taken. That leaves a limit: two accounts that already spell one inbox differently both still count, and so would a new one if the mail relay converts an old domain differently than the server does.
 
 Start reading at src/turning_point.stet, src/flyers.stet, src/verdict.stet and src/ranking.stet, which are the idea. src/rows.stet is what's saved, src/rules.stet is how that may change, and src/access.stet says who may see and do what. The page is in site/. The lemmas/ folders hold steps of proofs, and can be skipped.
 
@@ -79,11 +79,11 @@ Filing, withdrawing or striking a report, and saving a tip, are proved to go thr
 That whole replies are the same whatever those secrets are is only tested, as below.
 
 ## What's checked in other ways
-- **Checked on every change:** nobody reports on a tip twice for one day, a recovery is only recorded on a good run, only staff set someone else's name, and nobody joins or is invited with an inbox or a name that's taken. Which addresses and names count as the same is only tested.
+- **Checked on every change:** nobody reports on a tip twice for one day, a recovery is only recorded on a good run, only staff set someone else's name, and nobody joins or is invited with an inbox or a name that's taken, or with a domain that isn't plain ASCII. Which addresses and names count as the same is only tested.
 - **Checked by the compiler:** apart from the code that mails warnings and notices, and src/state.stet with its parts, only the functions under "Secrets" can read saved lists, flags or who has been mailed, or even count them. Apart from the upgrade, only the functions that queue their mail can record a death or a recovery, and only the mail code can record a mail.
 - **Tested in two worlds,** which differ only in a secret: no reply to an outsider gives away a save, a warning, a notice or their mail, a dismissal, the mail setting, a flag, a struck note or an email address. That leaves out timing, and most of those tests can't call reset/set_password. In these tests, and the one of who may do what, the server starts a new day whenever a daily limit would refuse a probe (src/calendar.tests).
 - **Tested against a plain model,** in src/routes.tests: after each of many random steps, corrections, bulk strikes, crashes, waits and mail outages, the board, the saved lists, the warnings, the notices and the mail are what NOTES.md says.
-- **Only tested:** everything on the page, and accounts. The tests include screens that are out of date, people acting at once, lost replies, crashes, and two stores that older releases saved, which are in src/old_store/.
+- **Only tested:** everything on the page, and accounts. The tests include screens that are out of date, people acting at once, lost replies, crashes, and three stores that older releases saved, which are in src/old_store/.
 
 The board is worked out afresh for each request. With 1,000 tips and 50,000 reports, that took about 75 ms, and the server used 65 MB. Striking 30,000 reports on 10,000 tips at once took 0.7 s. With 20,000 saved lists, a strike that recovered 750 tips and queued 75,000 mails took 1.3 s and 200 MB. Correcting one of a tip's 9,860 reports took 15 ms. Joining or inviting looks at every account's address, which took 10 ms with 20,000.
 

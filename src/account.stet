@@ -16,8 +16,11 @@ pub fn name_of(db: State, user_id: Str) -> Text { db.names.get(user_id) else "" 
 // get in. An invitation that's sent again keeps its inbox, and may keep its name.
 pub fn admit(edit db: State, tx: Tx, user_id: Str, name: UserName) {
   earlier = db.names.get(user_id)
-  if earlier is none and inboxes.is_shared(tx.members, user_id) {
-    fail labels.refusal("email", "That inbox already has an account or an invitation.")
+  if earlier is none {
+    inboxes.check_ascii_domain(tx.members.get(user_id)?.name else panic("it has just been added"))
+    if inboxes.is_shared(tx.members, user_id) {
+      fail labels.refusal("email", "That inbox already has an account or an invitation.")
+    }
   }
 
   if earlier == name { return }
@@ -49,7 +52,10 @@ export mutation join(
   safe to repeat
 
   if not anyone_may_join { fail calls.forbidden("You need an invitation to join.") }
-  labels.check_legible(name, "name")  // so that they needn't wait for a code to hear of it
+
+  // `admit` checks these too, but they needn't wait for a code to hear of them.
+  labels.check_legible(name, "name")
+  inboxes.check_ascii_domain(email)
   account_mail.check_can_send()
   backend.sign_up_with_code(edit session, email, password, code, database, (draft, user) => {
     admit(edit draft.state, draft.tx, user.id, name)

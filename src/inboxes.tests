@@ -16,6 +16,8 @@ test key {
   "ann+@example.com"       => "ann@example.com"
   "+ann@example.com"       => "@example.com"
   "ÅSA.lee@example.org"    => "åsa.lee@example.org"
+  "Åsa@Bücher.example"     => "åsa@xn--bcher-kva.example"
+  "mia@\u{FF45}xample.com" => "mia@example.com"
 }
 
 fn addresses() -> List<Text> {

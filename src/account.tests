@@ -5,7 +5,7 @@ import test_tabs { BrowserTab, open_tab }
 import server/scenarios {
   Checkpoint, Reply, TestClient, anonymous, as_user, becomes_true, checkpoint, last_as_reply,
 }
-import ./main { play, play_on_old_store }
+import ./main { play, play_on_odd_spellings, play_on_old_store }
 import ./people
 import ./people { invited }
 import ./reports { reported, reports_on }
@@ -114,7 +114,7 @@ test "a visitor is welcomed, and lands where they were going once they've joined
 
 test "a name that looks blank, or has a control character, is refused" with scenarios {
   play(() => {
-    name: UserName = each("\u{200E}", "a\nb", "a\u{0}b")
+    name: UserName = each("\u{200E}", "\u{3164}", "\u{2800}", "\u{FE0F}", "a\nb", "a\u{0}b")
     expect join_as(name, "ann@example.com") fails e and e.field == "name"
     inviting = Server.people.invite(name, "bo@example.com", :member)
     expect signed_in("admin").send(inviting) fails e and e.field == "name"
@@ -211,5 +211,36 @@ test "old accounts that share an inbox and a name can still sign in and report" 
     for member in [copy first, second] { reported(member, tip, "2027-02-01", :worked) }
     expect reports_on(first, tip).map(it => it.member) == ["Ann", "Ann"]
     expect join_as("ann", "cy@example.com") fails e and e.field == "name"
+  })
+}
+
+test "a character that can't be seen doesn't make a name another one" with scenarios {
+  play(() => {
+    join_as("Ann", "ann@example.com")
+    name: UserName = each(
+      "Admin\u{FE0E}",
+      "Ann\u{FE0F}",
+      "A\u{34F}nn",
+      "Ann\u{3164}",
+      "Ann\u{E0100}",
+      "Ann\u{2800}",
+    )
+    expect join_as(name, "bo@example.com") fails e and e.message.starts_with("That name is taken.")
+    expect signed_in("admin").send(Server.people.invite(name, "bo@example.com", :member)) fails e
+      and e.message.starts_with("That name is taken.")
+  })
+}
+
+test "old names with such characters carry on, and are taken without them" with scenarios {
+  play_on_odd_spellings(() => {
+    (ann, amy) = (signed_in("ann"), signed_in("amy"))
+    tip = posted(ann, "Desk")
+    for member in [copy ann, amy] { reported(member, tip, "2027-02-01", :worked) }
+    expect reports_on(ann, tip).map(it => it.member).sorted() == ["Ann", "Ann\u{FE0F}"]
+
+    since = checkpoint()
+    signed_in("admin").send(Server.people.invite("\u{3164}", "cy@example.com", :member))
+    _ = mailed_code("cy", since)
+    expect join_as("Bo", "di@example.com") fails e and e.field == "name"
   })
 }

@@ -2,7 +2,7 @@ import test_tabs { css }
 import server/scenarios { TestClient, anonymous, kill, start }
 import ./account { joined, signed_in }
 import ./board { board_titles }
-import ./main { play, play_on_old_store }
+import ./main { play, play_on_odd_spellings, play_on_old_store }
 import ./reports { reported }
 import ./rows { Title }
 import ./takedowns
@@ -142,5 +142,33 @@ test "a blank-looking title or airline gets its message at the field" with scena
     tab.click(button)
     expect tab.has_text(css("label + .field-error"), "Type something that can be seen")
     expect tab.attribute(label, "aria-invalid") == "true"
+  })
+}
+
+test "a title or an airline needs a character that can be seen, and is kept as it was typed"
+    with scenarios {
+  play(() => {
+    ann = joined("ann")
+    for blank in ["\u{3164}", "\u{2800}", "\u{FE0F}"] {
+      expect posted(ann, blank) fails e and e.field == "title"
+      expect ann.send(Server.tips.post(Wording { ..worded("Gate"), airline: blank })) fails e
+        and e.field == "airline"
+    }
+
+    _ = posted(ann, "\u{2708}\u{FE0F}")
+    expect board_titles(ann) == ["\u{2708}\u{FE0F}"]
+  })
+}
+
+test "an old tip whose title and airline are such blanks keeps them when it's edited"
+    with scenarios, test_tabs {
+  play_on_odd_spellings(() => {
+    bo = signed_in("bo")
+    tip = copy bo.send(Server.board.page(board.Filter {}, 1)).cards[0].id
+    tab = bo.open_tab("/tips/{tip}/edit")
+    tab.type("How it's done", "Ask nicely")
+    tab.click("Save")
+    expect bo.send(Server.tips.get(tip)).wording
+      == Wording { ..worded("\u{2800}"), details: "Ask nicely", airline: "\u{3164}" }
   })
 }

@@ -38,7 +38,7 @@ Nobody uses a moderator's powers on their own tip or its reports, and reading a 
 
 ### One person, one voice
 16. No member, whatever their role, adds more than 50 reports or 10 tips in a UTC day.
-17. Nobody joins or is invited with the inbox or the name of another account or invitation, even when two try at once. Respelling a domain doesn't make it another inbox.
+17. Nobody joins or is invited with the inbox or the name of another account or invitation, even when two try at once. Respelling a domain doesn't make it another inbox, and adding characters that can't be seen doesn't make another name.
 
 ### Tips that come back
 18. One member's reports never make a tip Back that's dead by everyone else's, or dead that's Back by everyone else's.
@@ -63,7 +63,8 @@ Nobody uses a moderator's powers on their own tip or its reports, and reading a 
 - **The saved list** goes dead, in doubt, hit or miss, and then the rest.
 - **Ranking.** Every tip that isn't dead is living. Each member counts once for a tip, by their latest trip in the last 90 days, going by UTC. A tip's score is `worked / (worked + failed + 2)`. Ties go to fewer recent failures, then the latest success, then the newest tip.
 - **Travel dates** run from the year 2000 to the latest day that has begun anywhere on earth. They may be from before the tip was posted, and an author may report on their own tip.
-- **A new or changed title, airline or name** has no control character, and at least one character that's neither white space nor a Unicode format character. Those that are already saved carry on, even when the rest of their tip is edited.
+- **A character can't be seen** if it's white space, one of Unicode's format or default ignorable characters, or the blank Braille pattern U+2800.
+- **A new or changed title, airline or name** has no control character, and at least one character that can be seen. It's kept as it was typed. Those that are already saved carry on, even when the rest of their tip is edited.
 - **The daily limits** count what was accepted. A refused try uses none, and withdrawing, striking, taking down or restarting gives none back. The refusal says when they can go on, and the form keeps what they typed.
 - **Rewording a tip** that people have saved, but that nobody else has reported on, doesn't tell the savers.
 - **A report is refused once** if the tip was reworded while the member was reading it.
@@ -83,5 +84,5 @@ Nobody uses a moderator's powers on their own tip or its reports, and reading a 
 - **A disabled member's** tips stay, and their reports count until they're struck.
 - **A new address's domain** has to be plain ASCII, whether it joins or is invited. The refusal says to use its ASCII spelling, and comes before any mail. An account or an invitation that already has another domain carries on under that spelling, and such an invitation can be sent again.
 - **Two addresses are one inbox** if they match, ignoring case and everything from the first "+" up to the "@", with each domain in its ASCII spelling. Someone who's joining is only told that theirs is taken once they've given the mailed code. An address with a "+" is used as it was typed.
-- **Two names are the same** if they match, ignoring case, white space and format characters. Someone who's joining is told that theirs is taken once they've given the code, and can then choose another. "Admin" is kept for admins whom the server's settings add, and rule 17 never blocks adding one.
+- **Two names are the same** if they match, ignoring case and characters that can't be seen. Someone who's joining is told that theirs is taken once they've given the code, and can then choose another. "Admin" is kept for admins whom the server's settings add, and rule 17 never blocks adding one.
 - **Accounts that already share an inbox or a name** carry on as they are, and such an invitation can be sent again. A disabled account keeps its inbox and its name, and so does an invitation until it's deleted.

@@ -37,4 +37,12 @@ pub fn name_key(name: Str) -> Text {
   unicode.name_key(visible)
 }
 
-fn is_invisible(c: Char) -> Bool { c.is_space() or unicode.category(c) is :format }
+// Unicode calls this a symbol, but it has no dots.
+const braille_blank = '\u{2800}'
+
+fn is_invisible(c: Char) -> Bool {
+  c.is_space()
+    or unicode.category(c) is :format
+    or unicode.is_default_ignorable(c)
+    or c == braille_blank
+}

@@ -87,6 +87,9 @@ table taken_down_rules(
 }
 
 pub fn tip(db: State, user: User, id: Str, action: TipAction = :read) -> Tip {
+  // Lists call this for each row, so it mustn't cost more on a tip that has a flood of reports.
+  claim if action is :read | :use { State.others_have_reported never called }
+
   saved = db.tips.get(id) else fail calls.not_found("There's no such tip.")
   if tip_refusal(db, user, id, saved, action) is some(reason) { fail calls.forbidden(reason) }
   saved

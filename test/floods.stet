@@ -1,4 +1,4 @@
-// Opens Moderation on the built server, after a flood of reports.
+// Opens Moderation on the built server, after each kind of flood of reports.
 import server/members { PasswordHash }
 import server/saved_state { Tx }
 import /src/rows { Ruling }
@@ -71,10 +71,14 @@ fn open_moderation(flood: Flood, viewer: Caller) {
 }
 
 fn main() {
-  floods = [
-    Flood { author: :mo, filer: :crowd, takedown: :on_board, fate: :struck },
-    Flood { author: :max, filer: :author, takedown: :by_author, fate: :struck },
-  ]
+  var floods = List<Flood>()
+  for author in Author.all {
+    for filer in Filer.all {
+      for takedown in Takedown.all {
+        for fate in Fate.all { floods.push(Flood { author, filer, takedown, fate }) }
+      }
+    }
+  }
 
   for at, flood in floods {
     folder: Path = "flood-{at}"

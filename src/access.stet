@@ -32,7 +32,8 @@ pub fn tips_taken_down(db: State, user: User) -> List<(Text, Tip)> {
 // To `use` a tip is to save it or report on it.
 pub type TipAction = read | use | reword | take_down | put_back
 
-// Returns why `user` may not do `action` to this tip, or none if they may.
+// Returns why `user` may not do `action` to this tip, or none if they may. It only looks through
+// the tip's reports for an action that depends on them.
 pub fn tip_refusal(db: State, user: User, id: Str, saved: Tip, action: TipAction) -> Str? {
   is_author = saved.author_id == user.id
   if saved.takedown is some(ruling) {
@@ -42,7 +43,9 @@ pub fn tip_refusal(db: State, user: User, id: Str, saved: Tip, action: TipAction
       is_author,
       is_moderator(user),
       is_by_author,
-      hides_others: is_by_author and db.others_have_reported(id, saved.author_id),
+      hides_others: action is :put_back
+        and is_by_author
+        and db.others_have_reported(id, saved.author_id),
     )
   }
 
@@ -50,7 +53,9 @@ pub fn tip_refusal(db: State, user: User, id: Str, saved: Tip, action: TipAction
     action,
     is_author,
     is_moderator(user),
-    is_locked: is_author and db.others_have_reported(id, user.id),
+    is_locked: action is :reword | :take_down
+      and is_author
+      and db.others_have_reported(id, user.id),
   )
 }
 

@@ -3,11 +3,12 @@ import error
 import system
 import time
 import server/members { PasswordHash }
+import server/private_rows { Private }
 import server/rules
 import server/saved_state { Tx }
 import server/store
 import /src/roles { Role }
-import /src/rows { Outcome, Report, Ruling, Story, Tip, Wording }
+import /src/rows { Deaths, Outcome, Report, Ruling, SavedList, Story, Tip, Wording }
 
 // Those of the server's tables that these stores need, without its rules.
 pub data Unruled {
@@ -15,6 +16,8 @@ pub data Unruled {
   tips: store.Table<Text, Tip> = store.Table(),
   reports: store.Table<Text, Report> = store.Table(),
   flags: store.Table<(Text, Text), Text> = store.Table(),
+  deaths: store.Table<Text, Deaths> = store.Table(),
+  saved_lists: store.Table<Text, Private<SavedList>> = store.Table(),
 }
 
 pub Unruled is store.Tables

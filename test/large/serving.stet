@@ -15,7 +15,11 @@ pub fn serve<E>(folder: Path, log: Path, work: fn() fails E) {
     error: :file(log, :truncate),
   }) else panic("the server didn't start")
 
-  while site().send("/healthz", web.Request {}).status() != 200 { _ = tasks.sleep(20ms) }
+  started = Clock.monotonic()
+  while tasks.sleep(50ms) is :woke and site().send("/healthz", web.Request {}).status() != 200 {
+    check(Clock.monotonic() - started < 30s, "the server starts")
+  }
+
   work()
   _ = exec.stop(server, :kill, 1s)
 }

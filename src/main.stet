@@ -44,6 +44,12 @@ claim never uses state.State.stored_list except [
 
 claim never uses state.State.members_with_lists except [warning_mail.queue, recovery_mail.queue]
 
+// No request goes through every saved list, since it might do so for thousands of tips.
+claim never uses state.State.members_with_lists except [
+  warning_mail.send_queued,
+  recovery_mail.send_queued,
+]
+
 claim never uses state.State.last_mailing except [
   warning_mail.queue,
   warning_mail.send_queued,

@@ -39,20 +39,21 @@ The rules below share these limits:
 - Any change that kills a tip adds one to its count of deaths, and makes that news to everyone who had saved it. Nothing else changes the count.
 - A member's warnings are just their saved tips that are dead, on the board, and have died since they saved them or last dismissed a warning. Dismissing clears only the death that it names, and saving a tip again clears none.
 - A saved list has each of its tips that's on the board, marked as dead just while it is. Its order is only tested.
-- A death, or putting a tip back, queues one mail for each saver who has its warning and wants mail, and none for anyone else. It leaves out those who were mailed about that death already. It also leaves out those who were mailed about an earlier one in the last 30 days, unless they've since dismissed it, saved the tip anew, or been mailed that it works again. If their mail about a recovery is still on its way, this one is queued once that has been sent or dropped.
+- A death, a recovery or putting a tip back schedules one round of mail for that tip, which is a later change of its own. That the round is then made, for the right tip and even after a crash, is only tested.
+- A round queues one mail about a death for each saver who then has its warning and wants mail, and none for anyone else. It leaves out those who were mailed about that death already. It also leaves out those who were mailed about an earlier one in the last 30 days, unless they've since dismissed it, saved the tip anew, or been mailed that it works again. If their mail about a recovery is still on its way, this one is queued once that has been sent or dropped.
 - A mail is only sent if, just before, its member still had that warning and wanted mail. The tip can still recover while the mail is on its way, and that news can arrive first.
 
 **Recoveries**
 - A tip awaits a recovery from each death until its first good run. A change gives a member a notice just when it brings that run to a tip that they had saved.
 - A member is sent just their notices about tips that are on the board. Dismissing clears only the recovery that it names, and saving a tip again clears none.
-- After a recovery, or putting a tip back, a mail is queued for each saver who has its notice and wants mail, and for nobody else. It leaves out those who have one on its way, were mailed about that recovery already, or were mailed about another of that tip's in the last 30 days.
+- A round queues a mail about a recovery for each saver who then has its notice and wants mail, and for nobody else. It leaves out those who have one on its way, were mailed about that recovery already, or were mailed about another of that tip's in the last 30 days.
 - That mail is only sent if, just before, its member still had that notice and wanted mail.
 - If the last mail on record says that a tip works again, a saver who wants mail is owed one about its next death, however lately they were mailed.
 
 **Corrections**
 - A member can correct only their own report, while it's still there, isn't struck, and its tip is on the board. If they change anything, the travel date has to have begun, they can't have another report on that tip for that date, and they need one of the day's 50 left. Any such correction goes through. The limits on the year and the note are checked as each call is read.
 - The new version takes the old one's place, under a new id, and the old one's flags go. No other report or flag changes. A refusal, or a save with nothing changed, changes nothing. That a crash leaves one version or the other is only tested.
-- The tip is judged at most once, and only with the new version in place. If a correction changes neither whether the tip is dead nor whether it has a good run, no death, recovery or mail is recorded. Otherwise savers hear of it as they do after any change.
+- The tip is judged at most once, and only with the new version in place. If a correction changes neither whether the tip is dead nor whether it has a good run, no death or recovery is recorded, and no round of mail is scheduled. Otherwise savers hear of it as they do after any change.
 
 **The upgrade**
 - It counts no death, gives nobody a notice and records no mail. Afterwards, no living tip is on record as dead, and none that has a good run still awaits its recovery. That the last release had recorded every dead tip, and that this runs before any request, aren't proved.
@@ -80,12 +81,15 @@ That whole replies are the same whatever those secrets are is only tested, as be
 
 ## What's checked in other ways
 - **Checked on every change:** nobody reports on a tip twice for one day, a recovery is only recorded on a good run, only staff set someone else's name, and nobody joins or is invited with an inbox or a name that's taken, or with a domain that isn't plain ASCII. Which addresses and names count as the same is only tested.
-- **Checked by the compiler:** apart from the code that mails warnings and notices, and src/state.stet with its parts, only the functions under "Secrets" can read saved lists, flags or who has been mailed, or even count them. Apart from the upgrade, only the functions that queue their mail can record a death or a recovery, and only the mail code can record a mail.
+- **Checked by the compiler:** apart from the code that mails warnings and notices, and src/state.stet with its parts, only the functions under "Secrets" can read saved lists, flags or who has been mailed, or even count them. Apart from the upgrade, only the function that schedules their mail can record a death or a recovery, and only the mail code can record a mail. No request goes through every saved list.
 - **Tested in two worlds,** which differ only in a secret: no reply to an outsider gives away a save, a warning, a notice or their mail, a dismissal, the mail setting, a flag, a struck note or an email address. That leaves out timing, and most of those tests can't call reset/set_password. In these tests, and the one of who may do what, the server starts a new day whenever a daily limit would refuse a probe (src/calendar.tests).
 - **Tested against a plain model,** in src/routes.tests: after each of many random steps, corrections, bulk strikes, crashes, waits and mail outages, the board, the saved lists, the warnings, the notices and the mail are what NOTES.md says.
+- **Timed on the built server,** by the scripts in test/: each of Moderation's calls takes under a second after each of 24 kinds of flood, and a strike that changes 750 widely saved tips goes through without holding up others. To check that each of its mails then goes once, which takes about 90 s, run `stet build` and then `PROGRAM=tmp/main PORT=8099 URL=http://127.0.0.1:8099 stet run slow/large_strike_mail.stet`.
 - **Only tested:** everything on the page, and accounts. The tests include screens that are out of date, people acting at once, lost replies, crashes, and three stores that older releases saved, which are in src/old_store/.
 
-The board is worked out afresh for each request. With 1,000 tips and 50,000 reports, that took about 75 ms, and the server used 65 MB. Striking 30,000 reports on 10,000 tips at once took 0.7 s. With 20,000 saved lists, a strike that recovered 750 tips and queued 75,000 mails took 1.3 s and 200 MB. Correcting one of a tip's 9,860 reports took 15 ms. Joining or inviting looks at every account's address, which took 10 ms with 20,000.
+The board is worked out afresh for each request. With 1,000 tips and 50,000 reports, that took about 75 ms, and the server used 65 MB. Striking 30,000 reports on 10,000 tips at once took 0.7 s. Correcting one of a tip's 9,860 reports took 15 ms. Joining or inviting looks at every account's address, which took 10 ms with 20,000.
+
+With 20,000 saved lists, a strike that killed 750 tips took 0.05 s, and one that recovered as many took 0.07 s. Another member's save waited up to 0.06 s. Queueing the 300,000 mails and printing them to the log took under 40 s more, and 200 MB. With 10,000 struck reports on a moderator's own tip, their list took 0.01 s.
 
 ## Stet's parts
 The page uses the look, data_table and its pagination, dialog, toasts, tabs, menus, tooltips, avatar and icons. The board and a tip's reports are lists and not data tables, since their order is their meaning. It leaves out combobox, since an airline is free text with no list to pick from; zoomable, since the timeline fits any width; and shortcuts, since there are few commands.

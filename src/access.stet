@@ -294,19 +294,3 @@ pub fn save_to_mail_about(db: State, member_id: Str, tip_id: Str) -> Save? {
   list = try stored.read(private_rows.read_as(member_id))
   if list.wants_mail { list.tips.get(tip_id) } else { none }
 }
-
-// The same for all of their saves, by tip.
-pub fn saves_to_mail_about(db: State, member_id: Str) -> Map<Text, Save> {
-  claim every tip_id: Text {
-    result.get(tip_id)
-      == if db.list_of(member_id)?.wants_mail == true {
-        db.save_of(member_id, tip_id)
-      } else {
-        none
-      }
-  }
-
-  stored = db.stored_list(member_id) else return Map()
-  list = stored.read(private_rows.read_as(member_id)) else return Map()
-  if list.wants_mail { list.tips } else { Map() }
-}

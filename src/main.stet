@@ -13,6 +13,7 @@ import server/http
 import server/private_rows
 import server/saved_state
 import ./access
+import ./mail_rounds
 import ./people
 import ./recovery_mail
 import ./routes
@@ -22,33 +23,20 @@ import ./warning_mail
 import ./warnings
 
 // A saved list is only opened for its owner, or to mail them a warning or a notice.
-claim never uses private_rows.read_as except [
-  access.saved_list,
-  access.save_to_mail_about,
-  access.saves_to_mail_about,
-]
+claim never uses private_rows.read_as except [access.saved_list, access.save_to_mail_about]
 
 claim never uses access.save_to_mail_about except [
   warning_mail.queue,
   warning_mail.send_queued,
+  recovery_mail.queue,
   recovery_mail.send_queued,
 ]
 
-claim never uses access.saves_to_mail_about except [recovery_mail.queue]
-
-claim never uses state.State.stored_list except [
-  access.saved_list,
-  access.save_to_mail_about,
-  access.saves_to_mail_about,
-]
-
+claim never uses state.State.stored_list except [access.saved_list, access.save_to_mail_about]
 claim never uses state.State.members_with_lists except [warning_mail.queue, recovery_mail.queue]
 
 // No request goes through every saved list, since it might do so for thousands of tips.
-claim never uses state.State.members_with_lists except [
-  warning_mail.send_queued,
-  recovery_mail.send_queued,
-]
+claim never uses state.State.members_with_lists except [mail_rounds.run]
 
 claim never uses state.State.last_mailing except [
   warning_mail.queue,
@@ -82,10 +70,9 @@ claim never uses state.State.has_flag except [access.has_flagged]
 claim never uses state.State.flagged_ids except [access.flagged_reports]
 claim never uses state.State.flags_on except [access.flags_on]
 
-// Only the functions that queue their mail can record a death or a recovery. The upgrade counts no
-// death, and announces no recovery.
-claim never uses state.State.set_deaths except [warnings.update_record, upgrade.run]
-claim never uses warnings.update_record except [warnings.review_each]
+// Only the function that schedules their mail can record a death or a recovery. The upgrade counts
+// no death, and announces no recovery.
+claim never uses state.State.set_deaths except [warnings.review, upgrade.run]
 
 fn main() {
   system.private_file_modes()  // so that this machine's other users can't read what it saves

@@ -37,10 +37,23 @@ pub fn notice_for(db: State, tip_id: Str, save: Save) -> Notice? {
     }
   }
 
+  if save.recovery_seen == db.deaths_of(tip_id).count { return none }
+  notice_about(db, tip_id)
+}
+
+// The tip's notice, for any saver to whom its recovery is news.
+pub fn notice_about(db: State, tip_id: Str) -> Notice? {
+  claim (result is not none) == has_notice(db, tip_id)
+  claim if result is some(it) { it.tip_id == tip_id and it.death == db.death_count(tip_id) }
+
   record = db.deaths_of(tip_id)
-  if record.recovery is not :announced or save.recovery_seen == record.count { return none }
+  if record.recovery is not :announced { return none }
   title = try access.tip_on_board(db, tip_id)?.wording.title
   Notice { tip_id, title, death: record.count }
+}
+
+pub spec fn has_notice(db: State, tip_id: Str) -> Bool {
+  db.deaths_of(tip_id).recovery is :announced and db.is_on_board(tip_id)
 }
 
 pub spec fn is_due(db: State, member_id: Str, tip_id: Str) -> Bool {

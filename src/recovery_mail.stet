@@ -3,13 +3,14 @@
 // That mail ends the quiet time after a death's, so the two mustn't cross. While a member has a job
 // here, their other mail about that tip waits, and `settle` then queues whatever they're owed.
 import json { Json }
+import system
 import server/backend { Tx }
 import server/jobs
 import server/rules
 import ./access
 import ./mail_settings { Mailer }
 import ./recoveries { Notice }
-import ./rows { Mailing, Progress, RecoveryMail, Save }
+import ./rows { Mailing, Progress, RecoveryMail }
 import ./state { database, State }
 import ./warning_mail { Delivery }
 
@@ -22,61 +23,48 @@ data Errands {}
 Errands is jobs.Queue {
   name = "recoveries"
   Value = Errand
+  max_backlog_from_jobs = system.no_limit  // A round adds a job for each of a tip's savers.
 }
 
 const least_gap = 24h * 30
 const longest_delay = 24h * 30
 
-// Call this in the change that recovers a tip or puts it back, so that a crash can't lose the jobs.
-// It reads each saved list once, since striking a flood of reports may recover thousands of tips.
-pub fn queue(edit db: State, edit tx: Tx, tip_ids: Set<Text>) {
+// This reads every saved list, so it's only called in a tip's round.
+pub fn queue(edit db: State, edit tx: Tx, tip_id: Str) {
   claim db.has_only_queued(old db, old tx.now)
   claim every member_id: Text {
-    every tip_id: Text {
-      has_new_job(old db, db, member_id, tip_id)
-        == (tip_ids.has(tip_id) and is_owed(old db, member_id, tip_id, old tx.now))
+    every other: Text {
+      has_new_job(old db, db, member_id, other)
+        == (other == tip_id and is_owed(old db, member_id, tip_id, old tx.now))
     }
   }
 
-  member_ids = db.members_with_lists()
-  for done, member_id in member_ids {
-    invariant db.has_only_queued(old db, old tx.now)
-    invariant every id: Text {
-      every tip_id: Text {
-        has_new_job(old db, db, id, tip_id)
-          == (member_ids[..done].has(id)
-            and tip_ids.has(tip_id)
-            and is_owed(old db, id, tip_id, old tx.now))
-      }
-    }
-
-    queue_for(edit db, edit tx, member_id, tip_ids)
-  }
+  queue_among(edit db, edit tx, db.members_with_lists(), tip_id)
 }
 
-fn queue_for(edit db: State, edit tx: Tx, member_id: Str, tip_ids: Set<Text>) {
+// It looks at the tip once for all of the members.
+fn queue_among(edit db: State, edit tx: Tx, member_ids: [Text], tip_id: Str) {
   claim db.has_only_queued(old db, old tx.now)
   claim every id: Text {
-    every tip_id: Text {
-      has_new_job(old db, db, id, tip_id)
-        == (id == member_id and tip_ids.has(tip_id) and is_owed(old db, id, tip_id, old tx.now))
+    every other: Text {
+      has_new_job(old db, db, id, other)
+        == (member_ids.has(id) and other == tip_id and is_owed(old db, id, tip_id, old tx.now))
     }
   }
 
-  saves = access.saves_to_mail_about(db, member_id)
-  for tip_id, save in saves {
+  death = recoveries.notice_about(db, tip_id)?.death else return
+  for done, member_id in member_ids {
     invariant db.has_only_queued(old db, old tx.now)
     invariant every id: Text {
       every other: Text {
         has_new_job(old db, db, id, other)
-          == (id == member_id
-            and not _rest.has(other)
-            and tip_ids.has(other)
-            and is_owed(old db, id, other, old tx.now))
+          == (member_ids[..done].has(id)
+            and other == tip_id
+            and is_owed(old db, id, tip_id, old tx.now))
       }
     }
 
-    if tip_ids.has(tip_id) { queue_if_owed(edit db, edit tx, member_id, tip_id, save) }
+    queue_if_owed(edit db, edit tx, member_id, tip_id, death)
   }
 }
 
@@ -100,8 +88,8 @@ spec fn has_new_job(before: State, after: State, member_id: Str, tip_id: Str) ->
     and after.recovery_mail_of(member_id, tip_id).job is not none
 }
 
-fn queue_if_owed(edit db: State, edit tx: Tx, member_id: Str, tip_id: Str, save: Save) {
-  proved require db.list_of(member_id)?.wants_mail == true and db.save_of(member_id, tip_id) == save
+fn queue_if_owed(edit db: State, edit tx: Tx, member_id: Str, tip_id: Str, death: Int) {
+  proved require recoveries.has_notice(db, tip_id) and death == db.death_count(tip_id)
   spec was_owed = is_owed(old db, member_id, tip_id, old tx.now)
   claim db.has_only_queued(old db, old tx.now)
   claim jobs.Queue.add.calls.size == Int(was_owed)
@@ -111,7 +99,8 @@ fn queue_if_owed(edit db: State, edit tx: Tx, member_id: Str, tip_id: Str, save:
     }
   }
 
-  death = recoveries.notice_for(db, tip_id, save)?.death else return
+  save = access.save_to_mail_about(db, member_id, tip_id) else return
+  if save.recovery_seen == death { return }
   record = db.recovery_mail(member_id, tip_id)
   if record.job is not none { return }
   if record.sent is some(last) and (last.death == death or tx.now - last.at < least_gap) { return }
@@ -193,9 +182,7 @@ fn settle(edit db: State, edit tx: Tx, errand: Errand, delivery: Delivery) {
   db.put_recovery_mail(member_id, tip_id, RecoveryMail { job: none, sent })
 
   warning_mail.queue_held_back(edit db, edit tx, member_id, tip_id)
-  if delivery is :outdated and access.save_to_mail_about(db, member_id, tip_id) is some(save) {
-    queue_if_owed(edit db, edit tx, member_id, tip_id, save)
-  }
+  if delivery is :outdated { queue_among(edit db, edit tx, [copy member_id], tip_id) }
 }
 
 fn letter(site_url: Href, notice: Notice) -> Text {

@@ -7,6 +7,7 @@ import server/backend { Tx, User }
 import ./access { ReportAction }
 import ./account
 import ./daily_limits
+import ./mail_rounds
 import ./rows { Note, Report, Ruling, Story }
 import ./state { State }
 import ./warnings
@@ -184,7 +185,7 @@ export mutation correct(user: User, edit db: State, edit tx: Tx, id: Text, story
     db.is_dead(tip_id) == (old db).is_dead(tip_id)
       and db.has_good_run(tip_id) == (old db).has_good_run(tip_id)
   } {
-    db.has_same_news(old db)
+    db.has_same_news(old db) and mail_rounds.schedule never called
   }
 
   saved = access.report(db, user, id, :correct)

@@ -6,6 +6,7 @@ import ./account_mail
 import ./activity
 import ./board
 import ./flags
+import ./mail_rounds
 import ./masthead
 import ./people
 import ./recoveries
@@ -46,6 +47,7 @@ pub fn add(edit router: backend.Router) {
   backend.add_sign_out(edit router, database)
   router.background(() => account_mail.send_codes(database))
   router.background(() => account_mail.send_links(database))
+  router.background(() => mail_rounds.run())
   router.background(() => warning_mail.send_queued())
   router.background(() => recovery_mail.send_queued())
 }

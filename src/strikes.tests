@@ -278,3 +278,30 @@ test "the page asks about how many will be struck, and says how many were left"
     expect tab.texts(css(".ruling")) == List.filled(4, Text("Struck by mo: Invented"))
   })
 }
+
+test "each tip that a strike kills is mailed to its savers once, even after a crash just then"
+    with scenarios {
+  play(() => {
+    flood = flooded()
+    (cy, other) = (joined("cy"), posted(flood.bo, "Desk"))
+    for date in ["2027-02-28", "2027-02-27"] { reported(flood.ed, other, date, :worked) }
+    for member in [copy flood.bo, copy cy] {
+      for tip in [copy flood.tip, copy other] { reported(member, tip, "2027-02-20", :failed) }
+    }
+
+    for member in [copy flood.di, cy] { member.send(Server.saved.set(other, true)) }
+    scenarios.set_peer("smtp", :down)
+    striking = Server.strikes.strike_all(flood.ed_id, Seen.of(5), "Invented")
+    (same_call, since) = (flood.mo.with_header("idempotency-key", "k1"), checkpoint())
+    _ = simulate(only: [:crash, :power_loss], () => {
+      _ = same_call.post_call(striking)
+      wait(2s)
+    })
+
+    expect same_call.send(striking).struck == 5
+    scenarios.set_peer("smtp", :ok)
+    wait(15m)
+    titles = since.outgoing_calls("MAIL di@example.com").map(mail => Text(mail.body.lines()[0]))
+    expect titles.sorted() == ["Desk", "Gate"] and since.outgoing_calls("MAIL").size == 3
+  })
+}

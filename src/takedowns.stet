@@ -2,12 +2,11 @@
 import calls { Seen }
 import server/backend { Tx, User }
 import ./access
-import ./recovery_mail
+import ./mail_rounds
 import ./reports { ShownRuling }
 import ./roles { Role }
 import ./rows { Reason, Ruling, Tip }
 import ./state { State }
-import ./warning_mail
 
 export mutation take_down(
   user: User,
@@ -45,24 +44,16 @@ export mutation put_back(
   seen: Seen<ShownRuling?>,
 ) {
   claim if succeeds {
-    warning_mail.queue.calls.size == Int(db.is_on_board(id))
+    mail_rounds.schedule.calls.size == Int(db.is_on_board(id))
       and db.tips.row(id)?.takedown == (old db).tips.row(id)?.covered
   }
 
-  claim if succeeds {
-    every member_id: Text { not recovery_mail.is_owed(db, member_id, id, old tx.now) }
-  }
-
-  claim before warning_mail.queue(current, _, tip_id) { tip_id == id and current.is_on_board(id) }
+  claim before mail_rounds.schedule(_, tip_id) { tip_id == id }
 
   saved = access.tip(db, user, id, action: :put_back)
   seen.check_unchanged(saved.takedown.map(ruling => ShownRuling(db, ruling)))
   db.tips.put(id, Tip { ..saved, takedown: saved.covered, covered: none })
-  if saved.covered is not none { return }
-  warning_mail.queue(edit db, edit tx, id)
-  if db.deaths_of(id).recovery is :announced {
-    recovery_mail.queue(edit db, edit tx, Set.of([copy id]))
-  }
+  if saved.covered is none { mail_rounds.schedule(edit tx, id) }
 }
 
 pub data TakenDown { key id: Text, title: Text, ruling: ShownRuling }

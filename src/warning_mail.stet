@@ -2,6 +2,7 @@
 import error
 import json { Json }
 import smtp
+import system
 import server/backend { Tx }
 import server/jobs
 import server/mail
@@ -24,12 +25,13 @@ data Notices {}
 Notices is jobs.Queue {
   name = "warnings"
   Value = Notice
+  max_backlog_from_jobs = system.no_limit  // A round adds a job for each of a tip's savers.
 }
 
 // A tip that keeps dying and coming back mustn't fill anyone's inbox.
 const quiet_time = 24h * 30
 
-// Call this in the change that kills a tip or puts it back, so that a crash can't lose the jobs.
+// This reads every saved list, so it's only called in a tip's round.
 pub fn queue(edit db: State, edit tx: Tx, tip_id: Str) {
   spec latest = (old db).death_count(tip_id)
   claim before add_job(_, _, notice) {

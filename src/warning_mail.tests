@@ -85,6 +85,7 @@ test "a death whose mail was dropped doesn't silence the next" with scenarios {
     (ann_id, since) = (id_of(admin, "ann"), checkpoint())
     scenarios.set_peer("smtp", :down)
     fatal = brink.kill_tip()
+    wait(2s)
     admin.send(Server.people.set_disabled(ann_id, is_disabled))
     if not is_disabled { take_down_as(admin, brink.tip) }
     scenarios.set_peer("smtp", :ok)

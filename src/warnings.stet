@@ -2,76 +2,59 @@
 import time
 import server/backend { Tx, User }
 import ./access
-import ./recovery_mail
+import ./mail_rounds
 import ./rows { Deaths, Save }
 import ./state { State }
-import ./warning_mail
 
 // Call this after any change to a tip's reports, to notice a death or a recovery. The rules refuse
 // the change if it's forgotten.
 pub fn review(edit db: State, edit tx: Tx, tip_id: Str) {
-  claim db.has_reviewed(old db, [tip_id], old tx.now)
+  claim db.has_reviewed(old db, [tip_id])
   claim if (old db).knows_of(tip_id) { identical(db, old db) }
 
-  review_each(edit db, edit tx, [Text(tip_id)])
-}
-
-// For a change to several tips' reports. Call it after the last edit, or a tip could die and come
-// back on the way.
-pub fn review_each(edit db: State, edit tx: Tx, tip_ids: [Text]) {
-  claim db.has_reviewed(old db, tip_ids, old tx.now)
-  spec is_no_news = every id in tip_ids { (old db).knows_of(id) }
-  claim if is_no_news { identical(db, old db) }
-
-  // Nobody is left waiting for the mail of a tip that has just recovered.
-  claim every tip_id in tip_ids {
-    if (old db).awaits_recovery(tip_id) and (old db).has_good_run(tip_id) {
-      every member_id: Text { not recovery_mail.is_owed(db, member_id, tip_id, old tx.now) }
-    }
-  }
-
-  var recovered = Set<Text>()
-  for done, tip_id in tip_ids {
-    invariant db.has_reviewed(old db, tip_ids[..done], old tx.now)
-    invariant if is_no_news { identical(db, old db) and recovered.size == 0 }
-    invariant every id in tip_ids[..done] {
-      if (old db).awaits_recovery(id) and (old db).has_good_run(id) { recovered.has(id) }
-    }
-
-    if update_record(edit db, edit tx, tip_id) { recovered.add(tip_id) }
-  }
-
-  if recovered.size > 0 { recovery_mail.queue(edit db, edit tx, recovered) }
-}
-
-// Queues a death's mail, and returns whether the tip has just recovered.
-pub fn update_record(edit db: State, edit tx: Tx, tip_id: Str) -> Bool {
-  spec record = (old db).deaths_of(tip_id)
-  spec has_just_died = (old db).is_dead(tip_id) and not record.is_dead
-  claim db.knows_of(tip_id) and db.death_count(tip_id) == record.count + Int(has_just_died)
-  claim db.has_reviewed(old db, [tip_id], old tx.now)
-  claim if (old db).knows_of(tip_id) { identical(db, old db) }
-  claim result == ((old db).awaits_recovery(tip_id) and (old db).has_good_run(tip_id))
-  claim warning_mail.queue.calls.size == Int(has_just_died)
-  claim before warning_mail.queue(current, _, id) {
-    id == tip_id and current.death_count(tip_id) == record.count + 1 and every member_id: Text {
-      identical(current.list_of(member_id), (old db).list_of(member_id))
-    }
-  }
+  // Its savers get a round of mail just when it has died or recovered.
+  claim mail_rounds.schedule.calls.size == Int(has_news(old db, tip_id))
+  claim before mail_rounds.schedule(_, id) { id == tip_id }
 
   known = db.deaths_of(tip_id)
   is_dead = db.verdict_on(tip_id) is :dead(_)
   if is_dead and not known.is_dead {
     db.set_deaths(tip_id, Deaths { is_dead, count: known.count + 1, recovery: :not_yet })
-    warning_mail.queue(edit db, edit tx, tip_id)
+    mail_rounds.schedule(edit tx, tip_id)
   } else if known.awaits_recovery() and not is_dead and db.is_on_good_run(tip_id) {
     db.set_deaths(tip_id, Deaths { ..known, is_dead, recovery: :announced })
-    return true
+    mail_rounds.schedule(edit tx, tip_id)
   } else if is_dead != known.is_dead {
     db.set_deaths(tip_id, Deaths { ..known, is_dead })
   }
+}
 
-  false
+// For a change to several tips' reports. Call it after the last edit, or a tip could die and come
+// back on the way.
+pub fn review_each(edit db: State, edit tx: Tx, tip_ids: [Text]) {
+  claim db.has_reviewed(old db, tip_ids)
+  spec is_no_news = every id in tip_ids { (old db).knows_of(id) }
+  claim if is_no_news { identical(db, old db) }
+  claim every id: Text {
+    mail_rounds.schedule(_, id).calls.size == Int(tip_ids.has(id) and has_news(old db, id))
+  }
+
+  for done, tip_id in tip_ids {
+    invariant db.has_reviewed(old db, tip_ids[..done])
+    invariant if is_no_news { identical(db, old db) }
+    invariant every id: Text {
+      mail_rounds.schedule(_, id).calls.size
+        == Int(tip_ids[..done].has(id) and has_news(old db, id))
+    }
+
+    review(edit db, edit tx, tip_id)
+  }
+}
+
+// Whether the tip's reports show a death or a recovery that isn't on record yet.
+spec fn has_news(db: State, tip_id: Str) -> Bool {
+  (db.is_dead(tip_id) and not db.deaths_of(tip_id).is_dead)
+    or (db.awaits_recovery(tip_id) and db.has_good_run(tip_id))
 }
 
 // `death` is 1 the first time that the tip dies, 2 if it comes back and dies again, and so on.

@@ -124,15 +124,9 @@ pub spec fn State.has_same_news(self, before: State) -> Bool {
     and identical(@recovery_mails, before.recovery_mails)
 }
 
-// Whether this is `before` with those tips' deaths, recoveries and mail recorded, and no other
-// change.
-pub spec fn State.has_reviewed(self, before: State, tip_ids: [Text], now: Moment) -> Bool {
-  identical(self, State {
-    ..before,
-    deaths: @deaths,
-    mailings: @mailings,
-    recovery_mails: @recovery_mails,
-  })
+// Whether this is `before` with those tips' deaths and recoveries recorded, and no other change.
+pub spec fn State.has_reviewed(self, before: State, tip_ids: [Text]) -> Bool {
+  identical(self, State { ..before, deaths: @deaths })
     and @deaths.has_same_origin(before.deaths)
     and every tip_id: Text {
       if tip_ids.has(tip_id) and not before.knows_of(tip_id) {
@@ -141,8 +135,6 @@ pub spec fn State.has_reviewed(self, before: State, tip_ids: [Text], now: Moment
         identical(@deaths.row(tip_id), before.deaths.row(tip_id))
       }
     }
-    and @has_mailings_of(before, tip_ids, now)
-    and @has_recovery_mail_of(before, now)
 }
 
 spec fn State.has_next_record(self, before: State, tip_id: Str) -> Bool {
@@ -156,20 +148,17 @@ spec fn State.has_next_record(self, before: State, tip_id: Str) -> Bool {
       == if has_died { :not_yet } else if has_recovered { :announced } else { was.recovery }
 }
 
-// Whether each record of a recovery's mail is as it was, or has a new job that's allowed.
-pub spec fn State.has_recovery_mail_of(self, before: State, now: Moment) -> Bool {
-  @recovery_mails.has_same_origin(before.recovery_mails) and every key: (Text, Text) {
-    was = before.recovery_mail_of(key.0, key.1)
-    identical(@recovery_mails.row(key), before.recovery_mails.row(key))
-      or (@recovery_mails.row(key) == RecoveryMail { job: :not_sent, sent: was.sent }
-        and was.job is none
-        and if was.sent is some(last) { now - last.at >= 720h })
-  }
-}
-
+// Whether this is `before`, but for new jobs to mail recoveries, each of which is allowed.
 pub spec fn State.has_only_queued(self, before: State, now: Moment) -> Bool {
   identical(self, State { ..before, recovery_mails: @recovery_mails })
-    and @has_recovery_mail_of(before, now)
+    and @recovery_mails.has_same_origin(before.recovery_mails)
+    and every key: (Text, Text) {
+      was = before.recovery_mail_of(key.0, key.1)
+      identical(@recovery_mails.row(key), before.recovery_mails.row(key))
+        or (@recovery_mails.row(key) == RecoveryMail { job: :not_sent, sent: was.sent }
+          and was.job is none
+          and if was.sent is some(last) { now - last.at >= 720h })
+    }
 }
 
 // Whether this is `before` with some tips no longer called dead, or recovered unannounced.
@@ -193,20 +182,17 @@ pub spec fn State.has_caught_up(self, before: State) -> Bool {
     }
 }
 
-// Whether each new mailing is about the latest death of one of those tips.
-pub spec fn State.has_mailings_of(self, before: State, tip_ids: [Text], now: Moment) -> Bool {
-  @mailings.has_same_origin(before.mailings) and every key: (Text, Text) {
-    identical(@mailings.row(key), before.mailings.row(key))
-      or (tip_ids.has(key.1)
-        and @mailings.row(key) is some(mailing)
-        and mailing.death == @death_count(key.1)
-        and mailing.at == now)
-  }
-}
-
+// Whether this is `before`, but for new mailings about that tip's latest death.
 pub spec fn State.has_only_mailed(self, before: State, tip_id: Str, now: Moment) -> Bool {
   identical(self, State { ..before, mailings: @mailings })
-    and @has_mailings_of(before, [tip_id], now)
+    and @mailings.has_same_origin(before.mailings)
+    and every key: (Text, Text) {
+      identical(@mailings.row(key), before.mailings.row(key))
+        or (key.1 == tip_id
+          and @mailings.row(key) is some(mailing)
+          and mailing.death == @death_count(tip_id)
+          and mailing.at == now)
+    }
 }
 
 // Striking reports can only kill their own tips, or bring those back, so reviewing those is enough.
@@ -217,9 +203,8 @@ pub proof fn sweep_is_noticed(
   listed: [(Text, Report)],
   ruling: Ruling,
   tip_ids: [Text],
-  now: Moment,
 ) {
-  require struck.has_struck(before, listed, ruling), after.has_reviewed(struck, tip_ids, now)
+  require struck.has_struck(before, listed, ruling), after.has_reviewed(struck, tip_ids)
   require every (id, report) in listed {
     identical(before.reports.row(id), some(report)) and tip_ids.has(report.tip_id)
   }

@@ -1,0 +1,35 @@
+// Finds whom to mail when a tip dies, recovers or is put back. That reads every saved list, and one
+// strike can change thousands of tips, so each tip gets a round: a later change of its own.
+import server/backend { Tx }
+import server/jobs
+import ./recovery_mail
+import ./state { database, State }
+import ./warning_mail
+
+// A job holds a tip's id.
+data Rounds {}
+Rounds is jobs.Queue { name = "rounds" }
+
+// Call this in the change that brings the news, so that a crash can't lose its mail.
+pub fn schedule(edit tx: Tx, tip_id: Str) {
+  claim jobs.Queue.add.calls.size == 1
+
+  Rounds {}.add(edit tx, tip_id, tip_id)
+}
+
+// Runs until the server stops. It makes one round at a time, so that other writers get their turn.
+pub fn run() {
+  options = jobs.Options { give_up: :not_ever, max_concurrent: 1 }
+  Rounds {}.run(database, :one_peer, _ => (), make_round, options: options)
+}
+
+// It goes by what each saver's page shows now, so news that's already out of date brings no mail.
+fn make_round(edit db: State, edit tx: Tx, tip_id: Text, _: ()) {
+  claim every member_id: Text {
+    not warning_mail.is_owed_mail(db, member_id, tip_id, old tx.now)
+      and not recovery_mail.is_owed(db, member_id, tip_id, old tx.now)
+  }
+
+  warning_mail.queue(edit db, edit tx, tip_id)
+  recovery_mail.queue(edit db, edit tx, tip_id)
+}

@@ -1,12 +1,13 @@
 import calls { Seen }
 import tasks
 import test_tabs { css }
-import server/scenarios { becomes_true, kill, start, wait }
+import server/scenarios { becomes_true, kill, set_peer, start, wait }
 import ./account { signed_in }
 import ./crew { Crew, days_ago, gather, nine_failures, stopped, working }
 import ./main { play }
 import ./people { id_of }
 import ./reports { reported }
+import ./rows { Story }
 import ./strikes
 import ./takedowns { put_back_as, take_down_as }
 import ./tips
@@ -161,5 +162,61 @@ test "a notice can't be dismissed ahead of time, or by an old screen" with scena
     sam.send(Server.recoveries.dismiss(crew.tip, 2))
     sam.send(Server.warnings.dismiss(crew.tip, 2))
     expect crew.news().is_empty()
+  })
+}
+
+test "a notice goes once its tip has lost its good run, and no warning comes"
+    with scenarios, test_tabs {
+  play(() => {
+    var crew = nearly_back()
+    success = crew.fly("gus+18")
+    tab = crew.member("sam").open_tab(each("/", "/saved"))
+    expect tab.count(css(".recovery-notice")) == 1
+    failure = Story { traveled_on: days_ago(18), outcome: :failed, note: "" }
+    _ = crew.member("gus").send(Server.reports.correct(success, failure))
+    expect becomes_true(15s, () => tab.count(css(".recovery-notice")) == 0)
+    for trips in ["", "hal-3 ivy-2"] {
+      crew.fly(trips)
+      wait(1m)
+      expect crew.status() == "Hit or miss 2/5" and crew.news().is_empty()
+      expect tab.count(css(".recovery-notice")) == 0 and tab.count(css(".death-notice")) == 0
+      expect crew.mail() == [stopped, working]
+    }
+  })
+}
+
+test "when the run returns, so does a notice that wasn't dismissed, and nothing else"
+    with scenarios {
+  play(() => {
+    var crew = gather()
+    crew.save("tia")
+    crew.fly("{nine_failures} ed+20 fy+19 gus+18")
+    crew.member("tia").send(Server.recoveries.dismiss(crew.tip, 1))
+    failure = crew.fly("hal-3")
+    expect crew.status() == "Hit or miss 3/5" and crew.news().is_empty()
+    crew.save("uma")
+    crew.member("hal").send(Server.reports.withdraw(failure))
+    wait(15m)
+    expect crew.status() == "Back 20" and crew.news() == ["notice"]
+    expect crew.news("tia").is_empty() and crew.news("uma").is_empty()
+    expect crew.mail() == [stopped, working] and crew.mail("tia") == [stopped, working]
+    expect crew.mail("uma").is_empty()
+  })
+}
+
+test "a held-up mail is dropped once the run is lost, and the run's return doesn't bring it"
+    with scenarios {
+  play(() => {
+    var crew = nearly_back()
+    for name in ["gus", "hal"] { _ = crew.member(name) }
+    set_peer("smtp", :down)
+    crew.fly("gus+18")
+    failure = crew.fly("hal-3")
+    set_peer("smtp", :ok)
+    wait(30m)
+    expect crew.mail() == [stopped]
+    crew.member("hal").send(Server.reports.withdraw(failure))
+    wait(30m)
+    expect crew.news() == ["notice"] and crew.mail() == [stopped]
   })
 }

@@ -50,8 +50,11 @@ Nobody uses a moderator's powers on their own tip or its reports, and reading a 
 22. A correction replaces my report whole, or leaves it as it was. The two versions never both count.
 23. Nobody is warned, given a notice or mailed about a state that a tip only passes through during a correction.
 
+### Stale news
+24. My page never says that a tip is working again unless it has a good run.
+
 ### Floods
-24. No flood of reports keeps a moderator from opening Moderation, whoever's tip it's on.
+25. No flood of reports keeps a moderator from opening Moderation, whoever's tip it's on.
 
 ## Other rules
 - **A tip's latest flyers** are the five members whose latest counted trips are most recent, or all if fewer, each counted by that trip. On one date, failures count as later. It has a **good run** while its three latest flyers all succeeded, on or after its turning point if it has one. That takes three flyers, so a tip that only two members have tried has none.

@@ -121,7 +121,7 @@ fn notice_to_send(db: State, errand: Errand) -> Notice? {
   claim (result is not none)
     == (wants_notice(db, errand.member_id, errand.tip_id)
       and db.death_count(errand.tip_id) == errand.death)
-  claim if result is some(notice) { notice.tip_id == errand.tip_id }
+  claim if result is some(notice) { notice.tip_id == errand.tip_id and db.has_good_run(notice.tip_id) }
 
   save = try access.save_to_mail_about(db, errand.member_id, errand.tip_id)
   notice = try recoveries.notice_for(db, errand.tip_id, save)

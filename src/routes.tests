@@ -42,7 +42,7 @@ data ModelTip {
   mailed_on: Map<Int, Int> = Map(),    // The day of each saver's last mail, until they dismiss it.
   mailed_of_latest: Set<Int> = Set(),  // The savers who've been mailed about its latest death.
   awaits_recovery: Bool = false,
-  noticed: Set<Int> = Set(),          // The savers who have a notice.
+  noticed: Set<Int> = Set(),          // The savers who have a notice, while it has a good run.
   cheered_on: Map<Int, Int> = Map(),  // The day of each saver's last mail about a recovery.
   cheered_of_latest: Set<Int> = Set(),
 }
@@ -107,7 +107,9 @@ fn ModelTip.warns(self, who: Int) -> Bool {
   @is_dead() and not @is_down and @savers.get(who) == true
 }
 
-fn ModelTip.cheers(self, who: Int) -> Bool { not @is_down and @noticed.has(who) }
+fn ModelTip.cheers(self, who: Int) -> Bool {
+  not @is_down and @noticed.has(who) and @has_good_run()
+}
 
 // How many members' latest recent trip worked, and how many failed.
 fn ModelTip.recent(self, today: Int) -> (Int, Int) {
@@ -290,8 +292,8 @@ fn World.step(edit self, edit rng: random.Rng, which: Which) {
 
 const by_admin = some(ShownRuling { by: "Admin", reason: "False" })
 
-// Whatever brought a warning or a notice to a saver's page, they're owed mail about it. Only a mail
-// that they were really sent can excuse that.
+// Whatever brought a warning or a notice to a saver's page, they're owed mail about it, unless it
+// was just a good run's return. Only a mail that they were really sent can excuse that.
 fn World.review(edit self, which: Which, before: ModelTip) {
   edit tip = @tips[which]
   if tip.is_dead() and not before.is_dead() {
@@ -304,8 +306,16 @@ fn World.review(edit self, which: Which, before: ModelTip) {
       (Set(), Set.of(tip.savers.keys()), false)
   }
 
+  // A held-up mail is dropped by its next try, if that finds the run lost.
+  if not tip.has_good_run()
+      and @unsent_cheers.keys().any(it => it.1 == which and tip.noticed.has(it.0)) {
+    wait(11m)
+    @unsent_cheers = Set.of(@unsent_cheers.keys().filter(it => it.1 != which))
+  }
+
+  may_be_news = before.awaits_recovery or before.is_down
   for who in tip.savers.keys() {
-    if before.cheers(who) or not tip.cheers(who) or tip.cheered_of_latest.has(who) { continue }
+    if not may_be_news or not tip.cheers(who) or tip.cheered_of_latest.has(who) { continue }
     if tip.cheered_on.get(who) is some(day) and @today - day < 30 { continue }
     @unsent_cheers.add((Who.of(who) else never, which))
   }

@@ -1,7 +1,7 @@
 # Notes
 
 ## Open questions
-1. **Does a correction use one of the day's 50 reports?** The ticket doesn't say, so I kept rule 16 as it was: it uses one, as withdrawing and filing again does. Someone who has used all 50 can't correct a report until the next UTC day. If corrections were free, one member could rewrite any number of reports in a day, or shake off a report's flags without end.
+1. **Should a held-up "working again" mail outlast a run that's lost and regained while the relay is down?** The ticket says that it goes only if its notice shows by then, and that a run's return brings no mail. So any try that finds the run lost drops it, and the saver then only gets the notice. Tries are up to ten minutes apart, so it may outlast a shorter loss. Keeping it instead would let a run's return bring a mail weeks later.
 
 ## Rules that must always hold
 
@@ -80,9 +80,10 @@ Nobody uses a moderator's powers on their own tip or its reports, and reading a 
 - **Striking all of a member's reports,** on the People screen, takes one reason, and the moderator first confirms how many, and is asked again if that changes. It works on a disabled member too. Each becomes an ordinary strike, which can be restored singly. Those on the moderator's own tips are left, and they're told how many. Each tip is judged only on the end result, with the usual warnings, notices and mail. The warnings and notices show at once, however many tips and savers there are, and the mail may take its time.
 - **Flags** have no effect on a verdict. They're cleared when the report is struck, withdrawn, corrected or allowed to stand.
 - **A warning** shows on the board and the saved list until it's dismissed or the tip is no longer dead, and shows again if the tip dies again. Saving a tip that's already dead brings no warning.
-- **A tip recovers** the first time after each death that it has a good run, whatever change brought that about. Everyone who has it saved at that moment gets a notice on the board and the saved list, even if they saved it dead. That stays until they dismiss it, unsave the tip, or it dies again. Saving it afterwards brings none, and a screen that's out of date can't dismiss a later recovery's.
+- **A tip recovers** the first time after each death that it has a good run, whatever change brought that about. Everyone who has it saved at that moment gets a notice on the board and the saved list, even if they saved it dead. That lasts until they dismiss it, unsave the tip, or it dies again, and only shows while the tip has a good run. Saving it afterwards brings none, and a screen that's out of date can't dismiss a later recovery's.
+- **Losing a good run** brings no warning unless the tip dies. If the run returns with no death between, a notice that wasn't dismissed shows again. That's no new recovery, so it brings no mail, and nothing for someone who saved the tip since.
 - **A death's mail** goes to each saver when a tip dies, or is put back with a death that they haven't been mailed about, unless they've turned it off in Settings or been disabled. Someone who was mailed about that tip in the 30 days before only gets another if they've since dismissed its warning, saved it anew, or been mailed that it's working again. Otherwise, if it dies again in that time, only the page warns them. A mail that's held up is tried for 30 days, goes only if their page still has the warning, and gives the date that's shown by then. One that the relay refuses outright isn't tried again, and counts as sent.
-- **A recovery's mail** goes to each saver who has its notice, and the setting, disabled members, takedowns, delays and crashes work as they do for a death's. Nobody gets two about one tip within 30 days, counted from when the first was sent. One that was dropped counts for nothing. One that may have been sent, as when the server crashed just then, counts as sent, though it's still tried again while the notice stands. A death's mail waits until a recovery's that's on its way has been sent or dropped.
+- **A recovery's mail** goes to each saver who has its notice, and the setting, disabled members, takedowns, delays and crashes work as they do for a death's. So one that's held up is dropped if a try finds that their notice isn't showing. Nobody gets two about one tip within 30 days, counted from when the first was sent. One that was dropped counts for nothing. One that may have been sent, as when the server crashed just then, counts as sent, though it's still tried again while the notice stands. A death's mail waits until a recovery's that's on its way has been sent or dropped.
 - **The upgrade** to these statuses tells nobody anything. A tip that has a good run by then counts as recovered, and any other that has ever died can still recover. If a tip that the upgrade stops calling dead later dies, that's a new death.
 - **A tip that's taken down** keeps its reports, but takes no new ones or corrections, and shows no warnings or notices until it's put back. Its author and the moderators can still open it, and those who saved it or reported on it see its title. An author puts back what they took down, and otherwise a moderator who isn't the author does. If an author's takedown hides someone else's report, as a moderator's of their own tip once could, any other moderator can put it back too.
 - **A takedown is refused** if the tip was reworded while the moderator was reading it. So an author who keeps rewording a tip can hold that off, until they're disabled.

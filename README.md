@@ -44,10 +44,10 @@ The rules below share these limits:
 - A mail is only sent if, just before, its member still had that warning and wanted mail. The tip can still recover while the mail is on its way, and that news can arrive first.
 
 **Recoveries**
-- A tip awaits a recovery from each death until its first good run. A change gives a member a notice just when it brings that run to a tip that they had saved.
-- A member is sent just their notices about tips that are on the board. Dismissing clears only the recovery that it names, and saving a tip again clears none.
+- A tip awaits a recovery from each death until its first good run. A change gives a member a new notice just when it brings that run to a tip that they had saved.
+- A member is sent just their notices about tips that are on the board and have a good run. A run that's lost and regained with no death between gives nobody a new notice, and schedules no round of mail. Dismissing clears only the recovery that it names, and saving a tip again clears none.
 - A round queues a mail about a recovery for each saver who then has its notice and wants mail, and for nobody else. It leaves out those who have one on its way, were mailed about that recovery already, or were mailed about another of that tip's in the last 30 days.
-- That mail is only sent if, just before, its member still had that notice and wanted mail.
+- That mail is only sent if, just before, the tip had a good run, and its member still had that notice and wanted mail.
 - If the last mail on record says that a tip works again, a saver who wants mail is owed one about its next death, however lately they were mailed.
 
 **Corrections**

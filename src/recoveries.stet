@@ -7,7 +7,7 @@ import ./state { State }
 // A tip recovers at most once from each death, so a recovery goes by that death's number.
 pub data Notice { key tip_id: Text, title: Text, death: Int }
 
-// The notices that this member hasn't dismissed.
+// The notices that this member hasn't dismissed, about tips that still have a good run.
 export query list(user: User, db: State) -> List<Notice> {
   claim succeeds and every tip_id: Text {
     if is_due(db, user.id, tip_id) { result.any(notice => notice.tip_id == tip_id) }
@@ -50,17 +50,17 @@ pub fn notice_about(db: State, tip_id: Str) -> Notice? {
   claim if result is some(it) { it.tip_id == tip_id and it.death == db.death_count(tip_id) }
 
   record = db.deaths_of(tip_id)
-  if record.recovery is not :announced { return none }
+  if record.recovery is not :announced or not db.is_on_good_run(tip_id) { return none }
   title = try access.tip_on_board(db, tip_id)?.wording.title
   Notice { tip_id, title, death: record.count }
 }
 
 pub spec fn has_notice(db: State, tip_id: Str) -> Bool {
-  db.deaths_of(tip_id).recovery is :announced and db.is_on_board(tip_id)
+  db.deaths_of(tip_id).recovery is :announced and db.has_good_run(tip_id) and db.is_on_board(tip_id)
 }
 
 pub spec fn is_due(db: State, member_id: Str, tip_id: Str) -> Bool {
-  db.has_good_news_for(member_id, tip_id) and db.is_on_board(tip_id)
+  db.has_good_news_for(member_id, tip_id) and db.has_good_run(tip_id) and db.is_on_board(tip_id)
 }
 
 pub spec fn Notice.is_true_of(self, db: State, member_id: Str) -> Bool {

@@ -47,13 +47,13 @@ test "a comeback is news to those who had the tip saved, and to nobody who saves
   })
 }
 
-test "a notice stays until the tip dies again, and each recovery brings a new one" with scenarios {
+test "a notice only lasts with its good run, and each recovery brings a new one" with scenarios {
   play(() => {
     var crew = nearly_back()
     crew.fly("gus+18 ann-10 ann-9 ann-8")
-    expect crew.status() == "Hit or miss 3/5" and crew.news() == ["notice"]
+    expect crew.status() == "Hit or miss 3/5" and crew.news().is_empty()
     crew.fly("bo-7 cy-6")
-    expect crew.status() == "Hit or miss 2/5" and crew.news() == ["notice"]
+    expect crew.status() == "Hit or miss 2/5" and crew.news().is_empty()
     expect crew.mail() == [stopped, working]
     crew.fly("ed-5")
     expect crew.status() == "Dead 62" and crew.news() == ["warning"]

@@ -121,7 +121,9 @@ fn notice_to_send(db: State, errand: Errand) -> Notice? {
   claim (result is not none)
     == (wants_notice(db, errand.member_id, errand.tip_id)
       and db.death_count(errand.tip_id) == errand.death)
-  claim if result is some(notice) { notice.tip_id == errand.tip_id and db.has_good_run(notice.tip_id) }
+  claim if result is some(notice) {
+    notice.tip_id == errand.tip_id and db.has_good_run(notice.tip_id)
+  }
 
   save = try access.save_to_mail_about(db, errand.member_id, errand.tip_id)
   notice = try recoveries.notice_for(db, errand.tip_id, save)
@@ -137,7 +139,7 @@ pub fn send_queued() {
   Errands {}.run(database, :one_peer, job => send(mailer, site_url, job), settle, options: options)
 }
 
-// If this fails, it's called again later, by when the tip may have died again.
+// If this fails, it's called again later, by when the tip may have lost its good run.
 fn send(mailer: Mailer, site_url: Href, job: jobs.Job<Errand>) -> Delivery {
   claim before warning_mail.try_send(_, _, _) { notice_to_send(_, _) returned some(_) }
 

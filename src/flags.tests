@@ -71,3 +71,22 @@ test "a flag that came in meanwhile isn't dismissed unread, and flags go with th
       and e.message == "That report has been withdrawn or corrected."
   })
 }
+
+// Struck reports only pile up, so no screen that waits for all of them can be sure to open.
+test "Moderation opens without the struck reports, and fetches those for their own tab"
+    with scenarios, test_tabs {
+  play(() => {
+    (ann, bo, admin) = (joined("ann"), joined("bo"), signed_in("admin"))
+    tip = posted(ann, "Gate")
+    admin.send(Server.strikes.strike(reported(bo, tip, "2027-01-05", :worked), "Made up"))
+    ann.send(Server.flags.raise(reported(bo, tip, "2027-02-01", :failed), "No such flight"))
+    desk = admin.open_tab("/moderation")
+    expect desk.texts(css(".flags li")) == ["ann: No such flight"]
+    desk.click("Tips taken down")
+    expect not desk.received_text().contains("Made up")
+    desk.click("Struck reports")
+    expect desk.received_text().contains("Made up")
+    desk.reload()
+    expect desk.texts(css("tbody td"))[..4] == ["Gate", "bo", "Jan 5, 2027", "Made up"]
+  })
+}

@@ -2,6 +2,7 @@
 
 ## Open questions
 1. **Should a held-up "working again" mail outlast a run that's lost and regained while the relay is down?** The ticket says that it goes only if its notice shows by then, and that a run's return brings no mail. So any try that finds the run lost drops it, and the saver then only gets the notice. Tries are up to ten minutes apart, so it may outlast a shorter loss. Keeping it instead would let a run's return bring a mail weeks later.
+2. **Should Moderation's lists come in pages?** The ticket keeps their rows as they are, so each comes whole. The screen opens however many reports are struck, but their own tab shows an error once there are a few hundred thousand. A flood of flags, which have no daily limit, still slows the screen. README.md has the sizes.
 
 ## Rules that must always hold
 

@@ -89,7 +89,7 @@ That whole replies are the same whatever those secrets are is only tested, as be
 
 The board is worked out afresh for each request. With 1,000 tips and 50,000 reports, that took about 75 ms, and the server used 65 MB. Striking 30,000 reports on 10,000 tips at once took 0.7 s. Correcting one of a tip's 9,860 reports took 15 ms. Joining or inviting looks at every account's address, which took 10 ms with 20,000.
 
-With 20,000 saved lists, a strike that killed 750 tips took 0.05 s, and one that recovered as many took 0.07 s. Another member's save waited up to 0.06 s. Queueing the 300,000 mails and printing them to the log took under 40 s more, and 200 MB. With 10,000 struck reports on a moderator's own tip, their list took 0.01 s.
+With 20,000 saved lists, a strike that killed 750 tips took 0.05 s, and one that recovered as many took 0.07 s. Another member's save waited up to 0.06 s. Queueing the 300,000 mails and printing them to the log took under 40 s more, and 200 MB. With 10,000 struck reports on a moderator's own tip, their list took 0.01 s, and with 100,000 it took 0.1 s. With 300,000 it passed a request's memory limit, so its tab showed an error, though Moderation still opened at once with 1,000,000. With 10,000 flagged reports waiting, Chromium took 5 s to open it.
 
 ## Stet's parts
 The page uses the look, data_table and its pagination, dialog, toasts, tabs, menus, tooltips, avatar and icons. The board and a tip's reports are lists and not data tables, since their order is their meaning. It leaves out combobox, since an airline is free text with no list to pick from; zoomable, since the timeline fits any width; and shortcuts, since there are few commands.

@@ -51,7 +51,7 @@ fn Flood.add_rows(self, edit db: Unruled, edit tx: Tx, password: PasswordHash) {
   }
 }
 
-// These are all the calls that the screen waits for.
+// These are the calls of the screen and its tabs whose work a flood adds to.
 fn open_moderation(flood: Flood, viewer: Caller) {
   struck = viewer.call("/_calls/strikes/list")
   flagged = viewer.call("/_calls/flags/queue")

@@ -16,7 +16,6 @@ table Desk   | label: Str {
 
 view ModerationScreen(edit show: Desk = :flagged) at "/moderation" in Shell {
   live queue = await Server.flags.queue()
-  live struck = await Server.strikes.list()
   live taken_down = await Server.takedowns.list()
 
   <title>"Moderation"</title>
@@ -39,10 +38,23 @@ view ModerationScreen(edit show: Desk = :flagged) at "/moderation" in Shell {
   <tabs.Panel id="desk">
     match @show {
       :flagged => <FlagQueue queue={@queue}/>
-      :struck => <StruckTable rows={@struck}/>
+      :struck => <StruckReports/>
       :taken_down => <TakenDownList tips={@taken_down}/>
     }
   </tabs.Panel>
+}
+
+// These only pile up, so the screen doesn't wait for them, and only this tab fetches them.
+view StruckReports() {
+  live struck = Server.strikes.list()
+
+  if @struck is some(rows) {
+    <StruckTable rows={rows}/>
+  } else if @struck.failure is some(error) {
+    <p class="empty" role="alert">{error.message}</p>
+  } else {
+    <p class="empty" role="status">"Loading…"</p>
+  }
 }
 
 view StruckTable(rows: List<Struck>) {

@@ -49,7 +49,8 @@ data ModelTip {
 
 fn turn_of(reports: [ModelReport]) -> Int? {
   var best: Int? = none, fewest = reports.count(it => not it.worked)
-  for day in reverse -101..1 {
+  earliest = reports.map(it => it.day).min() else return none
+  for day in reverse earliest..1 {
     wrong = reports.count(it => it.worked == (it.day >= day))
     if wrong < fewest { (best, fewest) = (some(day), wrong) }
   }

@@ -78,7 +78,7 @@ Nobody uses a moderator's powers on their own tip or its reports, and reading a 
 - **Correcting a report,** from the tip's screen or the Logbook, opens a form with its date, outcome and note. They have a new report's limits, so it can't move to a day on which that member has another report on the tip. A refusal says why, and the form keeps what they typed. The tip is judged once, on the end result, with the usual warnings, notices and mail. Cancelling, or saving with nothing changed, does nothing. Any other correction uses one of the day's 50 reports.
 - **Once a report is withdrawn or corrected,** a screen that still shows the old version can't correct, withdraw, flag or strike it, or let it stand. The refusal says that it has been withdrawn or corrected.
 - **A struck report** stays in the list, crossed out, and is left off the timeline. Only its member and the moderators see its note, apart from one whose tip it's on.
-- **Striking all of a member's reports,** on the People screen, takes one reason, and the moderator first confirms how many, and is asked again if that changes. It works on a disabled member too. Each becomes an ordinary strike, which can be restored singly. Those on the moderator's own tips are left, and they're told how many. Each tip is judged only on the end result, with the usual warnings, notices and mail. The warnings and notices show at once, however many tips and savers there are, and the mail may take its time.
+- **Striking all of a member's reports,** on the People screen, takes one reason, and the moderator first confirms how many, and is asked again if that changes. It works on a disabled member too. Each becomes an ordinary strike, which can be restored singly. Those on the moderator's own tips are left, and they're told how many. Each tip is judged only on the end result, with the usual warnings, notices and mail. The warnings and notices show at once, however many savers there are, and the mail may take its time.
 - **Flags** have no effect on a verdict. They're cleared when the report is struck, withdrawn, corrected or allowed to stand.
 - **A warning** shows on the board and the saved list until it's dismissed or the tip is no longer dead, and shows again if the tip dies again. Saving a tip that's already dead brings no warning.
 - **A tip recovers** the first time after each death that it has a good run, whatever change brought that about. Everyone who has it saved at that moment gets a notice on the board and the saved list, even if they saved it dead. That lasts until they dismiss it, unsave the tip, or it dies again, and only shows while the tip has a good run. Saving it afterwards brings none, and a screen that's out of date can't dismiss a later recovery's.

@@ -84,12 +84,12 @@ That whole replies are the same whatever those secrets are is only tested, as be
 - **Checked by the compiler:** apart from the code that mails warnings and notices, and src/state.stet with its parts, only the functions under "Secrets" can read saved lists, flags or who has been mailed, or even count them. Apart from the upgrade, only the function that schedules their mail can record a death or a recovery, and only the mail code can record a mail. No request goes through every saved list.
 - **Tested in two worlds,** which differ only in a secret: no reply to an outsider gives away a save, a warning, a notice or their mail, a dismissal, the mail setting, a flag, a struck note or an email address. That leaves out timing, and most of those tests can't call reset/set_password. In these tests, and the one of who may do what, the server starts a new day whenever a daily limit would refuse a probe (src/calendar.tests).
 - **Tested against a plain model,** in src/routes.tests: after each of many random steps, corrections, bulk strikes, crashes, waits and mail outages, the board, the saved lists, the warnings, the notices and the mail are what NOTES.md says.
-- **Timed on the built server,** by the scripts in test/: each of Moderation's calls takes under a second after each of 24 kinds of flood, and a strike that changes 750 widely saved tips goes through without holding up others. To check that each of its mails then goes once, which takes about 90 s, run `stet build` and then `PROGRAM=tmp/main PORT=8099 URL=http://127.0.0.1:8099 stet run slow/large_strike_mail.stet`.
+- **Timed on the built server,** by the scripts in test/: each of Moderation's calls takes under a second after each of 24 kinds of flood, and a strike that changes 750 widely saved tips goes through without holding up others. To check that each of its mails then goes once, which takes a few minutes, run `stet build` and then `PROGRAM=tmp/main PORT=8099 URL=http://127.0.0.1:8099 stet run slow/large_strike_mail.stet`.
 - **Only tested:** everything on the page, and accounts. The tests include screens that are out of date, people acting at once, lost replies, crashes, and three stores that older releases saved, which are in src/old_store/.
 
 The board is worked out afresh for each request. With 1,000 tips and 50,000 reports, that took about 75 ms, and the server used 65 MB. Striking 30,000 reports on 10,000 tips at once took 0.7 s. Correcting one of a tip's 9,860 reports took 15 ms. Joining or inviting looks at every account's address, which took 10 ms with 20,000.
 
-With 20,000 saved lists, a strike that killed 750 tips took 0.05 s, and one that recovered as many took 0.07 s. Another member's save waited up to 0.06 s. Queueing the 300,000 mails and printing them to the log took under 40 s more, and 200 MB. With 10,000 struck reports on a moderator's own tip, their list took 0.01 s, and with 100,000 it took 0.1 s. With 300,000 it passed a request's memory limit, so its tab showed an error, though Moderation still opened at once with 1,000,000. With 10,000 flagged reports waiting, Chromium took 5 s to open it.
+With 20,000 saved lists, a strike that killed 750 tips took 0.05 to 0.08 s, and one that recovered as many took 0.07 to 0.1 s. Another member's save waited up to 0.08 s. Killing 10,000 tips took 0.9 s. Queueing the 750 tips' 300,000 mails and printing them to the log took 200 MB, and from 35 s to 150 s in different runs. With 10,000 struck reports on a moderator's own tip, their list took 0.01 s, and with 100,000 it took 0.1 s. With 300,000 it passed a request's memory limit, so its tab showed an error, though Moderation still opened at once with 1,000,000. With 10,000 flagged reports waiting, Chromium took 5 s to open it.
 
 ## Stet's parts
 The page uses the look, data_table and its pagination, dialog, toasts, tabs, menus, tooltips, avatar and icons. The board and a tip's reports are lists and not data tables, since their order is their meaning. It leaves out combobox, since an airline is free text with no list to pick from; zoomable, since the timeline fits any width; and shortcuts, since there are few commands.

@@ -8,7 +8,7 @@ import server/rules
 import server/saved_state { Tx }
 import server/store
 import /src/roles { Role }
-import /src/rows { Deaths, Outcome, Report, Ruling, SavedList, Story, Tip, Wording }
+import /src/rows { Deaths, Outcome, Report, Ruling, SavedList, Story, Tip, Title, Wording }
 
 // Those of the server's tables that these stores need, without its rules.
 pub data Unruled {
@@ -64,7 +64,7 @@ pub fn add_tip(
   edit db: Unruled,
   edit tx: Tx,
   author_id: Str,
-  title: Str,
+  take title: Title,
   takedown: Ruling? = none,
 ) -> Text {
   id = tx.new_id()

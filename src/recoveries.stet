@@ -15,7 +15,7 @@ export query list(user: User, db: State) -> List<Notice> {
 
   claim succeeds and every notice in result { notice.is_true_of(db, user.id) }
 
-  // Rule 24. Whatever is on record, the page never says this of a tip that has no good run.
+  // Rule 19. Whatever is on record, the page never says this of a tip that has no good run.
   claim succeeds and every notice in result { db.has_good_run(notice.tip_id) }
 
   var notices = List<Notice>()

@@ -166,7 +166,7 @@ fn check_date(db: State, report: Report, replacing: Str? = none) {
 export mutation correct(user: User, edit db: State, edit tx: Tx, id: Text, story: Story) -> Text {
   claim succeeds == may_correct(old db, user, id, story, old tx.now)
 
-  // Rule 22. It's replaced whole, with its flags gone and no other report touched, or else nothing
+  // Rule 14. It's replaced whole, with its flags gone and no other report touched, or else nothing
   // changes.
   claim if succeeds and (old db).reports.row(id)?.story != story {
     db.has_replaced(old db, id, result, story, old tx.now)
@@ -174,7 +174,7 @@ export mutation correct(user: User, edit db: State, edit tx: Tx, id: Text, story
     identical(db, old db)
   }
 
-  // Rule 23. The tip is judged at most once, and only with the new version in the old one's place.
+  // Rule 21. The tip is judged at most once, and only with the new version in the old one's place.
   claim warnings.review.calls.size <= 1
   claim before warnings.review(current, _, _) {
     any new_id: Text { current.has_replaced(old db, id, new_id, story, old tx.now) }

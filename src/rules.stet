@@ -482,7 +482,7 @@ spec fn notes_every_recovery(before: State, after: State) -> Bool {
   }
 }
 
-// Rule 19. A member gets a notice just when a tip that they had saved recovers.
+// Rule 18. A member gets a notice just when a tip that they had saved recovers.
 spec fn cheers_just_its_savers(before: State, after: State) -> Bool {
   every member_id: Text {
     every tip_id: Text {

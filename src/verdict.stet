@@ -35,7 +35,7 @@ pub fn Verdict.odds(self) -> Odds? {
 
 // ## The rules, as NOTES.md gives them
 
-// Rule 3.
+// Rule 10.
 spec fn looks_dead(trips: [Trip]) -> Bool {
   rests_on_nobody(trips) and any turn: Int {
     turning_point.is_turning_point(trips, turn) and two_have_failed(trips, turn)
@@ -89,7 +89,7 @@ spec fn is_comeback(trips: [Trip], day: Int) -> Bool {
     )
 }
 
-// Rule 18.
+// Rule 11.
 pub proof fn one_member_never_swings_it(trips: [Trip], member: Str) {
   spec others = trips.filter(trip => trip.member_id != member)
   claim if is_dead(others) { not is_back(trips) }

@@ -4,10 +4,11 @@ import tasks
 import server/scenarios { move_clock, wait }
 import ./account { joined, signed_in }
 import ./activity
-import ./crew { Crew, days_ago, gather, nine_failures, stopped, working }
+import ./crew { Crew, days_ago, gather, nine_failures }
 import ./flags
 import ./main { play, play_on_dead_tips }
 import ./people { invited }
+import ./relay { stopped, working }
 import ./reports { ShownReport, reported, reports_on }
 import ./rows { Outcome, Story }
 import ./strikes

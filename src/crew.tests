@@ -3,6 +3,7 @@ import time
 import server/scenarios { Checkpoint, TestClient, checkpoint, wait }
 import ./account { joined, signed_in }
 import ./recoveries
+import ./relay { letters_since }
 import ./reports { reported }
 import ./saved
 import ./tips { posted }
@@ -69,12 +70,14 @@ pub fn Crew.news(edit self, name: Str = "sam") -> List<Text> {
   List.filled(warned, Text("warning")) + List.filled(told, Text("notice"))
 }
 
-// What each mail to them about a saved tip has said of it, in the order that they came.
-pub fn Crew.mail(self, name: Str = "sam") -> List<Text> {
-  @since.outgoing_calls("MAIL {name}@example.com").filter_map(mail => {
-    mail.header("subject").strip_prefix("A tip that you saved ").map(rest => Text(rest))
-  })
+// What each mail to them has said of its tip, in the order that they came. To be sure that no more
+// is coming, count it `after` a wait.
+pub fn Crew.mail(self, name: Str = "sam", after: Duration = 0s) -> List<Text> {
+  if after > 0s { wait(after) }
+  letters_since(@since).filter(it => it.to == name).map(it => it.news())
 }
 
-pub const stopped = "has stopped working"
-pub const working = "is working again"
+// Everyone's mail, sorted, as in "sam: Gate has stopped working".
+pub fn Crew.all_mail(self) -> List<Text> {
+  letters_since(@since).map(it => "{it.to}: {it.title()} {it.news()}").sorted()
+}

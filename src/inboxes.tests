@@ -5,6 +5,7 @@ import server/scenarios { anonymous, checkpoint, kill, start, wait }
 import ./account { join_as, joined, joining, mailed_code, newest_code, signed_in }
 import ./main { play, play_on_odd_spellings, play_on_old_store }
 import ./people { id_of }
+import ./relay { letters_since }
 import ./reports { reported }
 import ./reset
 import ./saved
@@ -34,7 +35,7 @@ test "a first address with a plus is used as it was typed" with scenarios {
     since = checkpoint()
     for member in [bo, cy] { reported(member, tip, "2027-02-01", :failed) }
     wait(1m)
-    expect since.outgoing_calls("MAIL ann+tips@example.com").size == 1
+    expect letters_since(since).map(it => it.to) == ["ann+tips"]
   })
 }
 

@@ -1,11 +1,12 @@
 import calls { Seen }
 import tasks
 import test_tabs { css }
-import server/scenarios { becomes_true, kill, set_peer, start, wait }
+import server/scenarios { becomes_true, kill, start, wait }
 import ./account { signed_in }
-import ./crew { Crew, days_ago, gather, nine_failures, stopped, working }
+import ./crew { Crew, days_ago, gather, nine_failures }
 import ./main { play }
 import ./people { id_of }
+import ./relay { restore_relay, stop_relay, stopped, working }
 import ./reports { reported }
 import ./rows { Story }
 import ./strikes
@@ -209,11 +210,10 @@ test "a held-up mail is dropped once the run is lost, and the run's return doesn
   play(() => {
     var crew = nearly_back()
     for name in ["gus", "hal"] { _ = crew.member(name) }
-    set_peer("smtp", :down)
+    stop_relay()
     crew.fly("gus+18")
     failure = crew.fly("hal-3")
-    set_peer("smtp", :ok)
-    wait(30m)
+    restore_relay()
     expect crew.mail() == [stopped]
     crew.member("hal").send(Server.reports.withdraw(failure))
     wait(30m)

@@ -1,11 +1,12 @@
 import calls { Seen }
 import tasks
-import server/scenarios { checkpoint, kill, last_as_reply, move_clock, set_peer, start, wait }
+import server/scenarios { checkpoint, kill, set_peer, start, wait }
 import ./account { signed_in }
-import ./crew { Crew, days_ago, gather, stopped, working }
+import ./crew { Crew, days_ago, gather }
 import ./main { play }
 import ./people { id_of }
 import ./recoveries
+import ./relay { letters_since, restore_relay, stop_relay, stopped, working }
 import ./reports { filing }
 import ./saved
 import ./strikes
@@ -27,11 +28,6 @@ const second_death = "bo-70 cy-70"
 const second_recovery = "bo+60 cy+60 ed+60"
 const third_death = "bo-50 cy-50"
 
-fn restore_relay() {
-  set_peer("smtp", :ok)
-  wait(30m)
-}
-
 // Sessions last 30 days, so everyone signs in again.
 fn Crew.let_pass(edit self, time: Duration) {
   wait(time)
@@ -41,12 +37,12 @@ fn Crew.let_pass(edit self, time: Duration) {
 test "a recovery's mail has the tip's title and a link" with scenarios {
   play(() => {
     var crew = died_once()
-    since = checkpoint()
+    crew.since = checkpoint()
     crew.fly(first_recovery)
-    expect since.outgoing_calls("MAIL").size == 1
-    mail = last_as_reply(since.outgoing_calls("MAIL sam@example.com"))
-    expect mail.header("subject") == "A tip that you saved is working again"
-    expect mail.contains("Gate") and mail.contains("https://app.example/tips/{crew.tip}")
+    expect crew.all_mail() == ["sam: Gate is working again"]
+    letter = letters_since(crew.since)[0]
+    expect letter.subject == "A tip that you saved is working again"
+    expect letter.text.contains("https://app.example/tips/{crew.tip}")
   })
 }
 
@@ -55,7 +51,7 @@ test "nobody gets two within 30 days, counted from when the first was sent" with
   play(() => {
     var crew = died_once()
     (delay, gap) = (each(0s, 48h), each(719h, 721h))
-    if delay > 0s { set_peer("smtp", :down) }
+    if delay > 0s { stop_relay() }
     crew.fly(first_recovery)
     wait(delay)
     restore_relay()
@@ -70,7 +66,7 @@ test "a tip that's put back isn't mailed about twice for one recovery" with scen
   play(() => {
     var crew = died_once()
     is_held_up = each(false, true)
-    if is_held_up { set_peer("smtp", :down) }
+    if is_held_up { stop_relay() }
     crew.fly(first_recovery)
     take_down_as(signed_in("admin"), crew.tip)
     if not is_held_up { wait(24h * 31) }
@@ -88,12 +84,12 @@ test "striking all of a member's reports mails each tip that recovers, to its ow
     crew.tip = posted(crew.member("ann"), "Desk")
     for name in ["sam", "tia"] { crew.save(name) }
     crew.fly("bo-90 cy-90 bo+80 cy+80 hal-79 {first_recovery}")
-    (admin, since) = (signed_in("admin"), checkpoint())
+    expect crew.mail("tia") == [stopped]
+    admin = signed_in("admin")
+    crew.since = checkpoint()
     _ = admin.send(Server.strikes.strike_all(id_of(admin, "hal"), Seen.of(2), "False"))
     wait(1m)
-    titles = since.outgoing_calls("MAIL sam@example.com").map(mail => Text(mail.body.lines()[0]))
-    expect titles.sorted() == ["Desk", "Gate"] and since.outgoing_calls("MAIL").size == 3
-    expect crew.mail("tia") == [stopped, working]
+    expect crew.all_mail() == ["sam: Desk {working}", "sam: Gate {working}", "tia: Desk {working}"]
   })
 }
 
@@ -103,7 +99,7 @@ test "one that's held up only goes if its notice stands, and it's still wanted" 
   play(() => {
     var crew = died_once()
     (sam, admin, change) = (crew.member("sam"), signed_in("admin"), each(Change.all))
-    set_peer("smtp", :down)
+    stop_relay()
     crew.fly(first_recovery)
     match change {
       :nothing => {}
@@ -126,7 +122,7 @@ test "one that's held up only goes if its notice stands, and it's still wanted" 
 test "one that was dropped neither ends the quiet days nor holds back the next" with scenarios {
   play(() => {
     var crew = died_once()
-    set_peer("smtp", :down)
+    stop_relay()
     crew.fly("{first_recovery} {second_death}")
     if each(true, false) {
       restore_relay()
@@ -144,7 +140,7 @@ test "a death's mail that was owed anyway outlasts a recovery's that's dropped" 
   play(() => {
     var crew = died_once()
     crew.member("sam").send(Server.warnings.dismiss(crew.tip, 1))
-    set_peer("smtp", :down)
+    stop_relay()
     crew.fly("{first_recovery} {second_death}")
     restore_relay()
     expect crew.mail() == [stopped, stopped]
@@ -156,7 +152,7 @@ test "it's tried for 30 days, and holds back no mail after that" with scenarios 
   play(() => {
     var crew = died_once()
     days = each(29, 31)
-    set_peer("smtp", :down)
+    stop_relay()
     crew.fly(first_recovery)
     crew.let_pass(24h * days)
     restore_relay()
@@ -214,7 +210,7 @@ test "a crash just as that mail arrives doesn't silence the next death" with sce
     kill()
     wait(10s)
     expect crew.mail() == [stopped, working]
-    set_peer("smtp", :down)
+    stop_relay()
     start([])
     crew.fly(second_death)
     restore_relay()

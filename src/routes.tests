@@ -9,6 +9,7 @@ import ../share/statuses { Status }
 import ./account { joined, signed_in }
 import ./main { play }
 import ./people { id_of }
+import ./relay { letters_since, restore_relay }
 import ./reports { ShownRuling }
 import ./rows { Story }
 import ./summary { Summary }
@@ -349,8 +350,8 @@ fn World.check_mail(edit self, since: Checkpoint) {
       expected.push("{titles[which]} again")
     }
 
-    mails = since.outgoing_calls("MAIL {name}@example.com")
-    expect mails.map(mail => title_and_date(mail.body)).sorted() == expected.sorted()
+    letters = letters_since(since).filter(it => it.to == name)
+    expect letters.map(it => title_and_date(it.text)).sorted() == expected.sorted()
   }
 
   (@unsent, @unsent_cheers) = (Set(), Set())
@@ -424,11 +425,7 @@ test "the verdicts, the ranking, the warnings, the notices and the mail agree wi
         world.check_screens()
       }
 
-      if world.is_relay_down {
-        scenarios.set_peer("smtp", :ok)
-        wait(15m)
-      }
-
+      if world.is_relay_down { restore_relay() }
       world.check_mail(since)
     }
   })

@@ -1,8 +1,9 @@
 import server/scenarios { kill, move_clock, start, wait }
 import ./account { signed_in }
 import ./board { Filter }
-import ./crew { Crew, stopped, working }
+import ./crew { Crew }
 import ./main { play_on_dead_tips }
+import ./relay { stopped, working }
 
 // Returns a crew for each of the store's tips, from A to D.
 fn crews() -> List<Crew> {
@@ -32,7 +33,7 @@ test "the upgrade gives tips their new statuses, and tells nobody anything" with
       expect tip.news("tia") == if at == 2 { ["warning"] } else { [] }
     }
 
-    expect scenarios.Checkpoint {}.outgoing_calls("MAIL").is_empty()
+    expect tips[0].all_mail().is_empty()
   })
 }
 

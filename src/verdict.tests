@@ -1,8 +1,9 @@
 import random
 import test_tabs { css }
 import server/scenarios
-import ./crew { Crew, gather, stopped }
+import ./crew { Crew, gather }
 import ./main { play }
+import ./relay { stopped }
 import ./tips { posted }
 import ./turning_point { DrawnTrip, history }
 

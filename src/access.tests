@@ -4,7 +4,7 @@ import server/scenarios { anonymous, served_routes, wait }
 import server/two_worlds
 import ./account { joined, signed_in }
 import ./calendar { play_over_days }
-import ./crew { days_ago }
+import ./crew { days_ago, on_the_brink }
 import ./flags
 import ./main { play }
 import ./people { id_of, invited }
@@ -14,7 +14,7 @@ import ./saved
 import ./strikes
 import ./takedowns { put_back_as, take_down_as }
 import ./tips { posted, worded }
-import ./warnings { on_the_brink }
+import ./warnings
 import ./recoveries
 
 // This fails if a user can see or change what's another's, or use what's only for staff. It finds
@@ -104,25 +104,26 @@ test "nobody can tell that a member has dismissed a warning, or turned off mail"
   set_time_limit(5m)
   is_dismissal = each(true, false)
   two_worlds.run(play_over_days, worlds => {
-    brink = on_the_brink()
-    fatal = if is_dismissal { some(brink.kill_tip()) } else { none }
+    var crew = on_the_brink()
+    (ann, bo, sam) = (crew.member("ann"), crew.member("bo"), crew.member("sam"))
+    fatal = if is_dismissal { some(crew.kill_tip()) } else { none }
     _ = worlds.secretly(
-      owner: brink.ann,
-      outsiders: [brink.bo, brink.cy, signed_in("admin")],
-      () => brink.ann.post_call(
+      owner: sam,
+      outsiders: [ann, bo, signed_in("admin")],
+      () => sam.post_call(
         if is_dismissal {
-          Server.warnings.dismiss(brink.tip, 1)
+          Server.warnings.dismiss(crew.tip, 1)
         } else {
           Server.saved.set_wants_mail(false)
         }
       ),
     )
 
-    _ = brink.ann.send(Server.warnings.list())
-    if fatal is some(id) { brink.cy.send(Server.reports.withdraw(id)) }
-    brink.kill_tip()
+    _ = sam.send(Server.warnings.list())
+    if fatal is some(id) { bo.send(Server.reports.withdraw(id)) }
+    crew.kill_tip()
     wait(1m)
-    _ = posted(brink.bo, "Desk")
+    _ = posted(ann, "Desk")
   })
 }
 

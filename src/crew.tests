@@ -30,25 +30,48 @@ pub fn Crew.save(edit self, name: Str, is_saved: Bool = true) {
   @member(name).send(Server.saved.set(@tip, is_saved))
 }
 
+// Sessions last 30 days, so everyone signs in again.
+pub fn Crew.let_pass(edit self, time: Duration) {
+  wait(time)
+  for name in @members.keys() { @members[name] = signed_in(name) }
+}
+
 // Counts back from the scene's first day.
 pub fn days_ago(days: Int) -> time.Date {
   time.Date.parse("2027-03-01")?.plus_days(-days) else panic("that's a date")
 }
 
-// Files reports such as "ann+30 di-9", which are a success 30 days ago and a failure 9 days ago.
-// Any mail can go out before the next. Returns the last one's id.
+// Files a report such as "ann+30" or "di-9", which are a success 30 days ago and a failure 9 days
+// ago. Returns its id.
+fn Crew.report(edit self, trip: Str) -> Text {
+  worked = trip.has('+')
+  (name, days) = trip.cut(if worked { '+' } else { '-' })
+  date = days_ago(days?.to_int() else panic("that's a number"))
+  reported(@member(name), @tip, "{date}", if worked { :worked } else { :failed })
+}
+
+// Files reports such as "ann+30 di-9". Any mail can go out before the next. Returns the last one's
+// id.
 pub fn Crew.fly(edit self, trips: Str) -> ignorable Text {
   var id = ""
   for trip in trips.words() {
-    worked = trip.has('+')
-    (name, days) = trip.cut(if worked { '+' } else { '-' })
-    date = days_ago(days?.to_int() else panic("that's a number"))
-    id = reported(@member(name), @tip, "{date}", if worked { :worked } else { :failed })
+    id = @report(trip)
     wait(2s)
   }
 
   id
 }
+
+// The tip has failed for Ann, on February 1, so a failure from Bo would kill it.
+pub fn on_the_brink() -> Crew {
+  var crew = gather()
+  crew.fly("ann-28")
+  _ = crew.member("bo")
+  crew
+}
+
+// Files that failure, without waiting for any mail. Returns its id.
+pub fn Crew.kill_tip(edit self) -> ignorable Text { @report("bo-24") }
 
 // The tip is dead after these.
 pub const nine_failures = "ann-62 ann-61 ann-60 bo-62 bo-61 bo-60 cy-62 cy-61 cy-60"

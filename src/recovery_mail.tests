@@ -28,12 +28,6 @@ const second_death = "bo-70 cy-70"
 const second_recovery = "bo+60 cy+60 ed+60"
 const third_death = "bo-50 cy-50"
 
-// Sessions last 30 days, so everyone signs in again.
-fn Crew.let_pass(edit self, time: Duration) {
-  wait(time)
-  for name in @members.keys() { @members[name] = signed_in(name) }
-}
-
 test "a recovery's mail has the tip's title and a link" with scenarios {
   play(() => {
     var crew = died_once()

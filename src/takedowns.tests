@@ -1,14 +1,14 @@
 import tasks
 import test_tabs { css }
-import server/scenarios { TestClient, checkpoint, wait }
+import server/scenarios { TestClient, wait }
 import ./account { joined, signed_in }
 import ./board { board_titles }
+import ./crew { on_the_brink }
 import ./main { play, play_on_old_store }
 import ./people { invited }
 import ./reports { reported }
 import ./saved
 import ./tips { posted }
-import ./warnings { on_the_brink }
 
 pub fn take_down_as(moderator: TestClient, tip: Str) {
   moderator.send(Server.takedowns.take_down(tip, Seen.of(1), "Spam"))
@@ -22,26 +22,28 @@ pub fn put_back_as(moderator: TestClient, tip: Str) {
 test "a moderator takes a tip down, its savers are told, and it's put back"
     with scenarios, test_tabs {
   play(() => {
-    brink = on_the_brink()
-    brink.kill_tip()
-    desk = signed_in("admin").open_tab("/tips/{brink.tip}")
+    var crew = on_the_brink()
+    crew.kill_tip()
+    desk = signed_in("admin").open_tab("/tips/{crew.tip}")
     desk.click("Take down")
     desk.type("Reason", "This is fraud")
     desk.click("Take it down")
-    expect board_titles(brink.ann).is_empty()
-    expect brink.bo.open_tab("/tips/{brink.tip}").is_visible("Taken down by Admin: This is fraud")
+    expect board_titles(crew.member("sam")).is_empty()
+    expect crew.member("ann")
+      .open_tab("/tips/{crew.tip}")
+      .is_visible("Taken down by Admin: This is fraud")
 
-    anns = brink.ann.open_tab("/tips/{brink.tip}")
-    expect anns.is_visible("This tip has been taken down.")
-    anns.visit("/saved")
-    expect anns.texts(css(".gone p")) == ["Gate"] and anns.count(css(".tip, .death-notice")) == 0
+    sams = crew.member("sam").open_tab("/tips/{crew.tip}")
+    expect sams.is_visible("This tip has been taken down.")
+    sams.visit("/saved")
+    expect sams.texts(css(".gone p")) == ["Gate"] and sams.count(css(".tip, .death-notice")) == 0
 
     desk.visit("/moderation")
     desk.click("Tips taken down")
     desk.click("Gate")
     desk.click("Put it back")
-    anns.reload()
-    expect anns.texts(css(".died .tip-title")) == ["Gate"] and anns.count(css(".death-notice")) == 1
+    sams.reload()
+    expect sams.texts(css(".died .tip-title")) == ["Gate"] and sams.count(css(".death-notice")) == 1
   })
 }
 
@@ -72,22 +74,21 @@ test "an author can take a tip down only until others report, and can't undo a m
 test "a tip that's down can't be reported on or saved, and nobody is mailed about it"
     with scenarios {
   play(() => {
-    brink = on_the_brink()
-    success = reported(brink.ann, brink.tip, "2027-02-20", :worked)
-    brink.kill_tip()
-    signed_in("admin").send(Server.takedowns.take_down(brink.tip, Seen.of(1), "Spam"))
-    for member in [copy brink.bo, copy brink.cy] {
-      expect reported(member, brink.tip, "2027-01-01", :worked) fails e
+    var crew = on_the_brink()
+    success = crew.fly("sam+9")
+    crew.kill_tip()
+    signed_in("admin").send(Server.takedowns.take_down(crew.tip, Seen.of(1), "Spam"))
+    for member in [crew.member("ann"), crew.member("bo")] {
+      expect reported(member, crew.tip, "2027-01-01", :worked) fails e
         and e.message == "This tip has been taken down."
-      expect member.send(Server.saved.set(brink.tip, true)) fails _
+      expect member.send(Server.saved.set(crew.tip, true)) fails _
     }
 
-    since = checkpoint()
-    brink.ann.send(Server.reports.withdraw(success))
+    crew.member("sam").send(Server.reports.withdraw(success))
     wait(1m)
-    expect since.outgoing_calls("MAIL").is_empty()
-    brink.ann.send(Server.saved.set(brink.tip, false))
-    expect brink.ann.send(Server.saved.list()).taken_down.is_empty()
+    expect crew.all_mail().is_empty()
+    crew.member("sam").send(Server.saved.set(crew.tip, false))
+    expect crew.member("sam").send(Server.saved.list()).taken_down.is_empty()
   })
 }
 

@@ -1,15 +1,17 @@
+import calls { ExportCall }
 import tasks
 import test_tabs { css }
-import server/scenarios { TestClient, becomes_true, checkpoint, wait }
+import server/scenarios { becomes_true, wait }
 import ./account { joined, signed_in }
+import ./crew { Crew, gather }
 import ./flags
 import ./main { play }
 import ./people { id_of, invited }
+import ./relay { restore_relay, stop_relay, stopped }
 import ./reports { reported, reports_on }
-import ./saved
 import ./takedowns
 import ./tips { posted }
-import ./summary
+import ./warnings
 
 test "striking a false report brings a tip back, and restoring it undoes that"
     with scenarios, test_tabs {
@@ -151,51 +153,42 @@ test "a moderator or an admin can't judge their own tip, and another moderator c
   })
 }
 
-// Di has saved Ann's tip, which has worked for Ed on each of the last three days.
-data Flood {
-  bo: TestClient,
-  di: TestClient,
-  ed: TestClient,
-  mo: TestClient,
-  ed_id: Text,
-  tip: Text,
+// The tip has worked for Ed on each of the last three days, and Mo is a moderator.
+fn praised_by_ed() -> Crew {
+  var crew = gather()
+  crew.members["mo"] = invited("mo", :moderator).0
+  crew.fly("ed+1 ed+2 ed+3")
+  crew
 }
 
-fn flooded() -> Flood {
-  (bo, di, ed, (mo, _)) = (joined("bo"), joined("di"), joined("ed"), invited("mo", :moderator))
-  tip = posted(joined("ann"), "Gate")
-  di.send(Server.saved.set(tip, true))
-  for date in ["2027-02-28", "2027-02-27", "2027-02-26"] { reported(ed, tip, date, :worked) }
-  Flood { bo, di, ed, ed_id: id_of(mo, "ed"), mo, tip }
+fn striking_all(name: Str, count: Size) -> ExportCall<Sweep> {
+  Server.strikes.strike_all(id_of(signed_in("admin"), name), Seen.of(count), "Invented")
 }
-
-fn Flood.summary(self) -> summary.Summary { @di.send(Server.tips.get(@tip)).summary }
 
 test "a moderator strikes all of a member's reports, apart from those on their own tips"
     with scenarios {
   play(() => {
-    flood = flooded()
-    Flood { bo, di, ed, mo, ed_id, tip } = copy flood
-    for member in [copy bo, joined("cy")] { reported(member, tip, "2027-02-20", :failed) }
-    mos_tip = posted(mo, "Desk")
-    reported(ed, mos_tip, "2027-02-20", :failed)
+    var crew = praised_by_ed()
+    crew.fly("bo-9 cy-9")
+    (bo, mo, tip) = (crew.member("bo"), crew.member("mo"), copy crew.tip)
+    (ed_id, mos_tip) = (id_of(mo, "ed"), posted(mo, "Desk"))
+    reported(crew.member("ed"), mos_tip, "2027-02-20", :failed)
     bo.send(Server.flags.raise(reports_on(bo, tip)[0].id, "False"))
     mo.send(Server.people.set_disabled(ed_id, each(false, true)))
-    expect flood.summary().status is :hit_or_miss
+    expect crew.status() == "Hit or miss 1/3"
 
-    (striking, since) = (Server.strikes.strike_all(ed_id, Seen.of(3), "Invented"), checkpoint())
+    striking = striking_all("ed", 3)
     expect bo.send(striking) fails e and e.kind is :forbidden
     expect bo.send(Server.strikes.preview_all(ed_id)) fails e and e.kind is :forbidden
-    expect mo.send(Server.strikes.strike_all(id_of(mo, "mo"), Seen.of(0), "Oops")) fails e
-      and e.kind is :forbidden
+    expect mo.send(striking_all("mo", 0)) fails e and e.kind is :forbidden
     expect mo.send(striking) == Sweep { struck: 3, left: 1 }
     by_mo = some(ShownRuling { by: "mo", reason: "Invented" })
     expect reports_on(bo, tip).map(it => it.strike) == [by_mo, by_mo, by_mo, none, none]
     expect reports_on(bo, mos_tip)[0].strike is none and mo.send(Server.flags.queue()).is_empty()
-    expect flood.summary().status is :dead
-    expect di.send(Server.warnings.list()).map(it => "{it.since} {it.death}") == ["2027-02-20 1"]
-    wait(1m)
-    expect since.outgoing_calls("MAIL di@example.com").size == 1
+    expect crew.status() == "Dead 9"
+    warned = crew.member("sam").send(Server.warnings.list())
+    expect warned.map(it => "{it.since} {it.death}") == ["2027-02-20 1"]
+    expect crew.mail(after: 1m) == [stopped]
 
     mo.send(Server.strikes.restore(reports_on(mo, tip)[1].id, Seen.of(by_mo)))
     expect reports_on(bo, tip).map(it => it.strike) == [by_mo, none, by_mo, none, none]
@@ -204,29 +197,25 @@ test "a moderator strikes all of a member's reports, apart from those on their o
 
 test "a tip is only judged once all of the member's reports are struck" with scenarios {
   play(() => {
-    flood = flooded()
-    for member in [copy flood.ed, copy flood.bo] {
-      reported(member, flood.tip, "2027-02-20", :failed)
-    }
-
-    since = checkpoint()
-    _ = flood.mo.send(Server.strikes.strike_all(flood.ed_id, Seen.of(4), "Invented"))
+    var crew = praised_by_ed()
+    crew.fly("ed-9 bo-9")
+    _ = crew.member("mo").send(striking_all("ed", 4))
     wait(1m)
-    expect flood.summary().status is :in_doubt and flood.di.send(Server.warnings.list()).is_empty()
-    expect since.outgoing_calls("MAIL").is_empty()
+    expect crew.status() == "In doubt 9" and crew.news().is_empty() and crew.all_mail().is_empty()
 
     // So its next death is its first.
-    reported(flood.di, flood.tip, "2027-02-20", :failed)
-    expect flood.di.send(Server.warnings.list()).map(it => it.death) == [1]
+    crew.fly("sam-9")
+    expect crew.member("sam").send(Server.warnings.list()).map(it => it.death) == [1]
   })
 }
 
 test "striking them all leaves an earlier strike as it was" with scenarios {
   play(() => {
-    flood = flooded()
-    signed_in("admin").send(Server.strikes.strike(reports_on(flood.bo, flood.tip)[0].id, "False"))
-    expect flood.mo.send(Server.strikes.strike_all(flood.ed_id, Seen.of(2), "Invented")).struck == 2
-    expect flood.mo.send(Server.strikes.list()).map(it => "{it.moderator}: {it.reason}")
+    var crew = praised_by_ed()
+    mo = crew.member("mo")
+    signed_in("admin").send(Server.strikes.strike(reports_on(mo, crew.tip)[0].id, "False"))
+    expect mo.send(striking_all("ed", 2)).struck == 2
+    expect mo.send(Server.strikes.list()).map(it => "{it.moderator}: {it.reason}")
       == ["Admin: False", "mo: Invented", "mo: Invented"]
   })
 }
@@ -234,18 +223,19 @@ test "striking them all leaves an earlier strike as it was" with scenarios {
 test "a moderator never strikes more reports than they agreed to, even as more come in"
     with scenarios {
   play(() => {
-    (flood, admin) = (flooded(), signed_in("admin"))
-    striking = Server.strikes.strike_all(flood.ed_id, Seen.of(3), "Invented")
+    var crew = praised_by_ed()
+    (ed, mo, admin) = (crew.member("ed"), crew.member("mo"), signed_in("admin"))
+    striking = striking_all("ed", 3)
     replies = simulate(only: [], () => tasks.map_index(3, i => match i {
-      0 => flood.mo.post_call(striking)
+      0 => mo.post_call(striking)
       1 => admin.post_call(striking)
-      else => flood.ed.post_call(reports.filing(flood.tip, "2027-02-01", :worked))
+      else => ed.post_call(reports.filing(crew.tip, "2027-02-01", :worked))
     }))
 
     sweeps = replies[..2].count(reply => reply.status() == 200)
     expect replies[2].status() == 200 and sweeps <= 1
     expect replies.count(reply => reply.contains("changed_elsewhere")) == 2 - sweeps
-    expect reports_on(admin, flood.tip).map(it => it.strike is none)
+    expect reports_on(admin, crew.tip).map(it => it.strike is none)
       == [sweeps == 0, sweeps == 0, sweeps == 0, true]
   })
 }
@@ -253,9 +243,10 @@ test "a moderator never strikes more reports than they agreed to, even as more c
 test "the page asks about how many will be struck, and says how many were left"
     with scenarios, test_tabs {
   play(() => {
-    flood = flooded()
-    reported(flood.ed, posted(flood.mo, "Desk"), "2027-02-20", :failed)
-    tab = flood.mo.open_tab("/moderation")
+    var crew = praised_by_ed()
+    (ed, mo) = (crew.member("ed"), crew.member("mo"))
+    reported(ed, posted(mo, "Desk"), "2027-02-20", :failed)
+    tab = mo.open_tab("/moderation")
     tab.click("People")
     expect not tab.is_visible("Strike all reports by mo@example.com")
     tab.click("Strike all reports by ed@example.com")
@@ -264,17 +255,17 @@ test "the page asks about how many will be struck, and says how many were left"
     tab.type("Reason", "Invented")
 
     // One more comes in while the dialog is open, so the first press is stopped.
-    reported(flood.ed, flood.tip, "2027-02-01", :worked)
+    reported(ed, crew.tip, "2027-02-01", :worked)
     expect becomes_true(15s, () => tab.is_visible("Strike 4 reports by ed?"))
     tab.click("Strike 4 reports")
-    expect flood.mo.send(Server.strikes.list()).is_empty()
+    expect mo.send(Server.strikes.list()).is_empty()
     tab.click("Strike 4 reports")
     expect tab.is_visible("Struck 4 reports. {left}") and tab.count(css("dialog")) == 0
 
     tab.click("Strike all reports by ed@example.com")
     expect tab.has_text(css("dialog p"), "ed has no reports that you can strike. {left}")
     tab.click("Close")
-    tab.visit("/tips/{flood.tip}")
+    tab.visit("/tips/{crew.tip}")
     expect tab.texts(css(".ruling")) == List.filled(4, Text("Struck by mo: Invented"))
   })
 }
@@ -282,26 +273,21 @@ test "the page asks about how many will be struck, and says how many were left"
 test "each tip that a strike kills is mailed to its savers once, even after a crash just then"
     with scenarios {
   play(() => {
-    flood = flooded()
-    (cy, other) = (joined("cy"), posted(flood.bo, "Desk"))
-    for date in ["2027-02-28", "2027-02-27"] { reported(flood.ed, other, date, :worked) }
-    for member in [copy flood.bo, copy cy] {
-      for tip in [copy flood.tip, copy other] { reported(member, tip, "2027-02-20", :failed) }
-    }
-
-    for member in [copy flood.di, cy] { member.send(Server.saved.set(other, true)) }
-    scenarios.set_peer("smtp", :down)
-    striking = Server.strikes.strike_all(flood.ed_id, Seen.of(5), "Invented")
-    (same_call, since) = (flood.mo.with_header("idempotency-key", "k1"), checkpoint())
+    var crew = praised_by_ed()
+    crew.fly("bo-9 cy-9")
+    crew.tip = posted(crew.member("bo"), "Desk")
+    crew.fly("ed+1 ed+2 bo-9 cy-9")
+    for name in ["sam", "cy"] { crew.save(name) }
+    stop_relay()
+    striking = striking_all("ed", 5)
+    same_call = crew.member("mo").with_header("idempotency-key", "k1")
     _ = simulate(only: [:crash, :power_loss], () => {
       _ = same_call.post_call(striking)
       wait(2s)
     })
 
     expect same_call.send(striking).struck == 5
-    scenarios.set_peer("smtp", :ok)
-    wait(15m)
-    titles = since.outgoing_calls("MAIL di@example.com").map(mail => Text(mail.body.lines()[0]))
-    expect titles.sorted() == ["Desk", "Gate"] and since.outgoing_calls("MAIL").size == 3
+    restore_relay()
+    expect crew.all_mail() == ["cy: Desk {stopped}", "sam: Desk {stopped}", "sam: Gate {stopped}"]
   })
 }

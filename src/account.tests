@@ -5,7 +5,8 @@ import test_tabs { BrowserTab, open_tab }
 import server/scenarios {
   Checkpoint, Reply, TestClient, anonymous, as_user, becomes_true, checkpoint, last_as_reply,
 }
-import ./main { play, play_on_odd_spellings, play_on_old_store }
+import ./main { play }
+import ./old_store { play_next_day_on, play_on }
 import ./people
 import ./people { invited }
 import ./reports { reported, reports_on }
@@ -205,7 +206,7 @@ test "of two who finish joining under one name at once, just one gets in" with s
 }
 
 test "old accounts that share an inbox and a name can still sign in and report" with scenarios {
-  play_on_old_store(() => {
+  play_on(:few_rules, () => {
     (first, second) = (signed_in("ann"), signed_in("ann+1"))
     tip = posted(first, "Desk")
     for member in [copy first, second] { reported(member, tip, "2027-02-01", :worked) }
@@ -232,7 +233,7 @@ test "a character that can't be seen doesn't make a name another one" with scena
 }
 
 test "old names with such characters carry on, and are taken without them" with scenarios {
-  play_on_odd_spellings(() => {
+  play_next_day_on(:odd_spellings, () => {
     (ann, amy) = (signed_in("ann"), signed_in("amy"))
     tip = posted(ann, "Desk")
     for member in [copy ann, amy] { reported(member, tip, "2027-02-01", :worked) }

@@ -6,7 +6,8 @@ import ./account { joined, signed_in }
 import ./activity
 import ./crew { Crew, days_ago, gather, nine_failures }
 import ./flags
-import ./main { play, play_on_dead_tips }
+import ./main { play }
+import ./old_store { play_on }
 import ./people { invited }
 import ./relay { stopped, working }
 import ./reports { ShownReport, reported, reports_on }
@@ -252,7 +253,7 @@ test "a crash leaves one version or the other, and tells nobody anything" with s
 }
 
 test "a report that an older release saved can be corrected" with scenarios {
-  play_on_dead_tips(() => {
+  play_on(:dead_tips, () => {
     (ed, sam) = (signed_in("ed"), signed_in("sam"))
     mine = ed.send(Server.activity.mine()).reports.first_where(it => it.title == "A") else never
 

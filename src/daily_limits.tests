@@ -4,7 +4,8 @@ import test_tabs { css }
 import server/scenarios { TestClient, checkpoint, kill, move_clock, start, wait }
 import ./account { joined, signed_in }
 import ./flags
-import ./main { play, play_on_old_store }
+import ./main { play }
+import ./old_store { play_on }
 import ./reports { filing, reported, reports_on }
 import ./saved
 import ./strikes
@@ -78,7 +79,7 @@ test "an admin has the same limits, and withdrawing yesterday's report uses none
 }
 
 test "what an older release took earlier in the day counts too" with scenarios {
-  play_on_old_store(() => {
+  play_on(:few_rules, () => {
     bo = signed_in("bo")
     tip = post_tips(bo, 9)[0]
     flood(bo, tip, 49)

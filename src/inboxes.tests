@@ -3,7 +3,8 @@ import test_tabs { open_tab }
 import unicode
 import server/scenarios { anonymous, checkpoint, kill, start, wait }
 import ./account { join_as, joined, joining, mailed_code, newest_code, signed_in }
-import ./main { play, play_on_odd_spellings, play_on_old_store }
+import ./main { play }
+import ./old_store { play_next_day_on, play_on }
 import ./people { id_of }
 import ./relay { letters_since }
 import ./reports { reported }
@@ -85,7 +86,7 @@ test "someone who's joining is only told that their inbox is taken once they giv
 
 test "an invitation can be sent again, even an old one that shares an inbox and a name"
     with scenarios {
-  play_on_old_store(() => {
+  play_on(:few_rules, () => {
     (admin, (name, box)) = (signed_in("admin"), each(("Cy", "cy+1"), ("Ann", "ann+2")))
     for _ in 0..2 {
       since = checkpoint()
@@ -154,7 +155,7 @@ test "a domain that isn't plain ASCII can't join or be invited, and is told how 
 }
 
 test "an old account with such a domain still signs in, and can reset its password" with scenarios {
-  play_on_odd_spellings(() => {
+  play_next_day_on(:odd_spellings, () => {
     email = each("max@bücher.example", "tom@bücher.example", "mia@\u{FF45}xample.com")
     anonymous().send(Server.account.sign_in(email, "a-password"))
     since = checkpoint()
@@ -165,7 +166,7 @@ test "an old account with such a domain still signs in, and can reset its passwo
 }
 
 test "an old invitation with such a domain can be sent again, and accepted" with scenarios {
-  play_on_odd_spellings(() => {
+  play_next_day_on(:odd_spellings, () => {
     since = checkpoint()
     signed_in("admin").send(Server.people.invite("Zoe", "zoe@bücher.example", :member))
     anonymous().send(Server.reset.set_password(newest_code(since), "a-password"))
@@ -234,7 +235,7 @@ test "however its domain is spelled, an inbox gets just one account" (attempts: 
       expect accounts_gained(attempts, mailbox, domain, in_ascii) == 1
     })
   } else {
-    play_on_odd_spellings(() => {
+    play_next_day_on(:odd_spellings, () => {
       expect accounts_gained(attempts, mailbox, domain, in_ascii) == 0
     })
   }

@@ -4,7 +4,8 @@ import server/scenarios { TestClient, wait }
 import ./account { joined, signed_in }
 import ./board { board_titles }
 import ./crew { on_the_brink }
-import ./main { play, play_on_old_store }
+import ./main { play }
+import ./old_store { play_on }
 import ./people { invited }
 import ./reports { reported }
 import ./saved
@@ -94,7 +95,7 @@ test "a tip that's down can't be reported on or saved, and nobody is mailed abou
 
 test "a tip that a moderator hid when it was their own can be put back by any moderator"
     with scenarios {
-  play_on_old_store(() => {
+  play_on(:few_rules, () => {
     (bo, moderator) = (signed_in("bo"), signed_in(each("nan", "admin", "mo")))
     hidden = copy moderator.send(Server.takedowns.list())[0]
     expect bo.send(Server.takedowns.put_back(hidden.id, Seen.of(some(hidden.ruling)))) fails e

@@ -2,7 +2,8 @@ import test_tabs { css }
 import server/scenarios { TestClient, anonymous, kill, start }
 import ./account { joined, signed_in }
 import ./board { board_titles }
-import ./main { play, play_on_odd_spellings, play_on_old_store }
+import ./main { play }
+import ./old_store { play_next_day_on, play_on }
 import ./reports { reported }
 import ./rows { Title }
 import ./takedowns
@@ -116,7 +117,7 @@ test "a title can be in any script, and details and notes can have line breaks" 
 
 test "an old tip with a blank-looking title can still be edited, reported on and taken down"
     with scenarios, test_tabs {
-  play_on_old_store(() => {
+  play_on(:few_rules, () => {
     (bo, nan) = (signed_in("bo"), signed_in("nan"))
     tip = copy bo.send(Server.board.page(board.Filter {}, 1)).cards[0].id
     tab = bo.open_tab("/tips/{tip}/edit")
@@ -162,7 +163,7 @@ test "a title or an airline needs a character that can be seen, and is kept as i
 
 test "an old tip whose title and airline are such blanks keeps them when it's edited"
     with scenarios, test_tabs {
-  play_on_odd_spellings(() => {
+  play_next_day_on(:odd_spellings, () => {
     bo = signed_in("bo")
     tip = copy bo.send(Server.board.page(board.Filter {}, 1)).cards[0].id
     tab = bo.open_tab("/tips/{tip}/edit")

@@ -1,6 +1,7 @@
 import test_tabs { BrowserTab, css }
 import server/scenarios { TestClient, wait }
 import ./account { joined }
+import ./crew { gather }
 import ./main { play }
 import ./reports { reported }
 import ./tips { posted, worded }
@@ -95,6 +96,25 @@ test "a member narrows the board by words, topic and status" with scenarios, tes
     tab.click("Show them all")
     tab.type("Search", "MEX aeromexico")
     expect tab.texts(css(".tip-title")) == ["Best"]
+  })
+}
+
+test "the four latest deaths follow the topic filter, but not the status filter"
+    with scenarios, test_tabs {
+  play(() => {
+    var crew = gather()
+    for (title, days) in [("A", 30), ("B", 10), ("C", 50), ("D", 20), ("E", 40)] {
+      topic: Topic = if title == "C" { :upgrades } else { :lounges }
+      crew.tip = crew.member("ann").send(Server.tips.post(Wording { ..worded(title), topic }))
+      crew.fly("bo-{days} cy-{days}")
+    }
+
+    tab = crew.member("sam").open_tab("/")
+    expect tab.texts(css(".departed a")) == ["B", "D", "A", "E"]
+    tab.click("Working 0")
+    expect tab.count(css(".tip")) == 0 and tab.texts(css(".departed a")) == ["B", "D", "A", "E"]
+    tab.type("Topic", "upgrades")
+    expect tab.texts(css(".departed a")) == ["C"]
   })
 }
 

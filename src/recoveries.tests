@@ -220,3 +220,20 @@ test "a held-up mail is dropped once the run is lost, and the run's return doesn
     expect crew.news() == ["notice"] and crew.mail() == [stopped]
   })
 }
+
+test "a false death that's struck is only taken back once three have flown" with scenarios {
+  play(() => {
+    var crew = gather()
+    crew.fly("ann+30 bo+29")
+    (failures, admin) = ([crew.fly("di-9"), crew.fly("ed-8")], signed_in("admin"))
+    expect crew.status() == "Dead 9" and crew.mail() == [stopped]
+    for id in failures { admin.send(Server.strikes.strike(id, "False")) }
+    expect crew.status() == "Working" and crew.news().is_empty()
+    expect crew.mail(after: 15m) == [stopped]
+
+    crew.save("tia")
+    crew.fly("cy+1")
+    expect crew.news() == ["notice"] and crew.mail() == [stopped, working]
+    expect crew.news("tia") == ["notice"] and crew.mail("tia") == [working]
+  })
+}

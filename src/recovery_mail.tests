@@ -6,7 +6,7 @@ import ./crew { Crew, days_ago, gather }
 import ./main { play }
 import ./people { id_of }
 import ./recoveries
-import ./relay { letters_since, restore_relay, stop_relay, stopped, working }
+import ./relay { Letter, letters_since, restore_relay, stop_relay, stopped, working }
 import ./reports { filing }
 import ./saved
 import ./strikes
@@ -28,15 +28,29 @@ const second_death = "bo-70 cy-70"
 const second_recovery = "bo+60 cy+60 ed+60"
 const third_death = "bo-50 cy-50"
 
-test "a recovery's mail has the tip's title and a link" with scenarios {
+test "a recovery's mail has the tip's title and a link, however old its good run is"
+    with scenarios {
   play(() => {
-    var crew = died_once()
+    var crew = gather()
+    crew.fly("bo-900 cy-900")
     crew.since = checkpoint()
-    crew.fly(first_recovery)
-    expect crew.all_mail() == ["sam: Gate is working again"]
-    letter = letters_since(crew.since)[0]
-    expect letter.subject == "A tip that you saved is working again"
-    expect letter.text.contains("https://app.example/tips/{crew.tip}")
+    crew.fly("di+800 ed+800 fy+800")
+    expect crew.status() == "Unconfirmed" and crew.news() == ["notice"]
+    expect letters_since(crew.since) == [
+      Letter {
+        to: "sam",
+        sender: "Does This Tip Still Work? <app@example.com>",
+        subject: "A tip that you saved is working again",
+        text: """
+          Gate
+
+          Members' reports say that this is working again. Before you count on it, see the latest at https://app.example/tips/{crew.tip}
+
+          You can turn these emails off at https://app.example/account
+
+          """,
+      },
+    ]
   })
 }
 

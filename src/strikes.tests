@@ -1,4 +1,4 @@
-import calls { ExportCall }
+import calls { Edit, ExportCall }
 import tasks
 import test_tabs { css }
 import server/scenarios { becomes_true, wait }
@@ -9,8 +9,8 @@ import ./main { play }
 import ./people { id_of, invited }
 import ./relay { restore_relay, stop_relay, stopped }
 import ./reports { reported, reports_on }
-import ./takedowns
-import ./tips { posted }
+import ./takedowns { take_down_as }
+import ./tips { posted, worded }
 import ./warnings
 
 test "striking a false report brings a tip back, and restoring it undoes that"
@@ -85,6 +85,27 @@ test "a struck report can't be filed again, and its note is hidden from other me
       and e.message.contains("already reported")
     expect [ann, bo, admin].map(it => Text(reports_on(it, tip)[0].story.note))
       == ["", "Rude words", "Rude words"]
+  })
+}
+
+test "a struck report still locks its tip, and takes up only its own day" with scenarios {
+  play(() => {
+    var crew = gather()
+    (id, ann, admin) = (crew.fly("ed-8"), crew.member("ann"), signed_in("admin"))
+    for reason in ["Wrong day", "Invented"] {
+      crew.member("bo").send(Server.flags.raise(id, reason))
+    }
+
+    expect admin.send(Server.flags.queue()).map(it => it.flags.map(flag => flag.reason))
+      == [["Invented"]]
+    admin.send(Server.strikes.strike(id, "False"))
+    expect ann.send(Server.tips.reword(crew.tip, Edit.of(worded("Gate"), worded("Desk")))) fails e
+      and e.message == "Others have reported on this tip as it's worded. Post a new one."
+    expect take_down_as(ann, crew.tip) fails e
+      and e.message == "Others have reported on this tip, so ask a moderator."
+    expect crew.fly("ed-8") fails e and e.message.contains("already reported")
+    crew.fly("ed-7")
+    expect crew.status() == "In doubt 7"
   })
 }
 

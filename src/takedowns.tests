@@ -3,7 +3,7 @@ import test_tabs { css }
 import server/scenarios { TestClient, wait }
 import ./account { joined, signed_in }
 import ./board { board_titles }
-import ./crew { on_the_brink }
+import ./crew { gather, on_the_brink }
 import ./main { play }
 import ./old_store { play_on }
 import ./people { invited }
@@ -45,6 +45,24 @@ test "a moderator takes a tip down, its savers are told, and it's put back"
     desk.click("Put it back")
     sams.reload()
     expect sams.texts(css(".died .tip-title")) == ["Gate"] and sams.count(css(".death-notice")) == 1
+  })
+}
+
+test "a saver who forgets a tip that's down hears no more of it" with scenarios, test_tabs {
+  play(() => {
+    var crew = gather()
+    admin = signed_in("admin")
+    take_down_as(admin, crew.tip)
+    tab = crew.member("sam").open_tab("/saved")
+    expect tab.texts(css("h2, .gone p, .gone button"))
+      == ["Taken off the board", "Gate", "Forget it"]
+    tab.click("Forget Gate")
+    expect not tab.is_visible("Taken off the board")
+
+    put_back_as(admin, crew.tip)
+    crew.fly("bo-9 cy-8")
+    expect crew.status() == "Dead 9" and crew.news().is_empty()
+    expect crew.member("sam").send(Server.saved.list()) == saved.SavedTips {}
   })
 }
 

@@ -152,6 +152,17 @@ test "a patchy tip is hit or miss, and takes more failures to die" with scenario
   })
 }
 
+test "an even split on one day is still working" with scenarios {
+  play(() => {
+    var crew = gather()
+    crew.fly("ann+3 bo+3 cy+3 di+3 ed+3 fy-3 gus-3 hal-3 ivy-3 jo-3")
+    summary = crew.member("sam").send(Server.tips.get(crew.tip)).summary
+    expect summary.status is :working and summary.turning_point is none
+    expect summary.recent.worked == 5 and summary.recent.failed == 5
+    expect crew.news().is_empty() and crew.mail(after: 1m).is_empty()
+  })
+}
+
 test "one fan isn't a comeback" with scenarios {
   play(() => {
     var crew = gather()

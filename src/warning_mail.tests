@@ -1,12 +1,12 @@
 import calls { Seen }
 import tasks
 import test_tabs
-import server/scenarios { checkpoint, wait }
+import server/scenarios { checkpoint, set_peer, wait }
 import ./account { signed_in }
-import ./crew { Crew, days_ago, on_the_brink }
+import ./crew { Crew, days_ago, gather, on_the_brink }
 import ./main { play }
 import ./people { id_of }
-import ./relay { letters_since, restore_relay, stop_relay, stopped }
+import ./relay { Letter, letters_since, restore_relay, stop_relay, stopped }
 import ./reports { ShownRuling, filing }
 import ./saved
 import ./strikes
@@ -22,14 +22,47 @@ fn kill_and_revive(edit crew: Crew) {
 
 test "only those who saved a tip are mailed when it dies, with its date and a link" with scenarios {
   play(() => {
-    var crew = on_the_brink()
+    var crew = gather()
     crew.member("ann").send(Server.saved.set_wants_mail(true))
-    crew.kill_tip()
+    crew.fly("bo-900 cy-900")
     wait(1m)
-    expect crew.all_mail() == ["sam: Gate has stopped working"]
-    letter = letters_since(crew.since)[0]
-    expect letter.text.contains("stopped working on 2027-02-01")
-    expect letter.text.contains("https://app.example/tips/{crew.tip}")
+    expect letters_since(crew.since) == [
+      Letter {
+        to: "sam",
+        sender: "Does This Tip Still Work? <app@example.com>",
+        subject: "A tip that you saved has stopped working",
+        text: """
+          Gate
+
+          Members' reports say that this stopped working on 2024-09-12. Before you count on it, see the latest at https://app.example/tips/{crew.tip}
+
+          You can turn these emails off at https://app.example/account
+
+          """,
+      },
+    ]
+  })
+}
+
+test "one that the relay refuses isn't tried again, and counts as sent" with scenarios {
+  play(() => {
+    var crew = gather()
+    crew.fly("bo-9")
+    cy = crew.member("cy")
+    set_peer("smtp", :status(550))
+    var fatal = crew.fly("cy-8")
+    crew.since = checkpoint()
+    restore_relay()
+    expect crew.news() == ["warning"] and crew.mail().is_empty()
+
+    cy.send(Server.reports.withdraw(fatal))
+    fatal = crew.fly("cy-8")
+    expect crew.news() == ["warning"] and crew.mail(after: 15m).is_empty()
+
+    crew.member("sam").send(Server.warnings.dismiss(crew.tip, 2))
+    cy.send(Server.reports.withdraw(fatal))
+    crew.fly("cy-8")
+    expect crew.mail(after: 15m) == [stopped]
   })
 }
 

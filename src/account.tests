@@ -6,11 +6,11 @@ import server/scenarios {
   Checkpoint, Reply, TestClient, anonymous, as_user, becomes_true, checkpoint, last_as_reply,
 }
 import ./main { play }
-import ./old_store { play_next_day_on, play_on }
+import ./old_store { OldStore, play_next_day_on }
 import ./people
 import ./people { invited }
 import ./reports { reported, reports_on }
-import ./tips { posted }
+import ./tips { illegible, posted }
 
 // `Server.FILE.NAME(…)` makes the call that the page would. A client's `send` sends it and returns
 // the result, or fails as it would on the page. `post_call` returns the whole reply.
@@ -115,7 +115,7 @@ test "a visitor is welcomed, and lands where they were going once they've joined
 
 test "a name that looks blank, or has a control character, is refused" with scenarios {
   play(() => {
-    name: UserName = each("\u{200E}", "\u{3164}", "\u{2800}", "\u{FE0F}", "a\nb", "a\u{0}b")
+    name: UserName = each(illegible)
     expect join_as(name, "ann@example.com") fails e and e.field == "name"
     inviting = Server.people.invite(name, "bo@example.com", :member)
     expect signed_in("admin").send(inviting) fails e and e.field == "name"
@@ -124,17 +124,27 @@ test "a name that looks blank, or has a control character, is refused" with scen
 
 test "a name that an account or an invitation has can't join or be invited" with scenarios {
   play(() => {
-    admin = signed_in("admin")
+    (admin, role) = (signed_in("admin"), each(Role.member, :admin))
     if each(true, false) {
       join_as("Ann Lee", "ann@example.com")
     } else {
       admin.send(Server.people.invite("Ann Lee", "ann@example.com", :member))
     }
 
-    for at, name in ["ann lee", " AnnLee ", "Ann Lee\u{200E}", " admin "] {
+    // Neither case nor a character that can't be seen makes it another name.
+    for at, name in [
+      "ann lee", " AnnLee ", "Ann Lee\u{200E}", "Ann Lee\u{FE0F}", "A\u{34F}nn Lee",
+      "Ann Lee\u{3164}", "Ann Lee\u{E0100}", "Ann Lee\u{2800}", " admin ", "Admin\u{FE0E}",
+    ] {
       email = "bo{at}@example.com"
-      expect join_as(name, email) fails e and e.field == "name"
-      expect admin.send(Server.people.invite(name, email, :admin)) fails e and e.field == "name"
+      for (caller, call) in [
+        (anonymous(), joining(name, email)),
+        (copy admin, Server.people.invite(name, email, role)),
+      ] {
+        expect caller.send(call) fails e
+          and e.field == "name"
+          and e.message.starts_with("That name is taken.")
+      }
     }
 
     join_as("Ann Leeds", "bo@example.com")
@@ -205,43 +215,24 @@ test "of two who finish joining under one name at once, just one gets in" with s
   })
 }
 
-test "old accounts that share an inbox and a name can still sign in and report" with scenarios {
-  play_on(:few_rules, () => {
-    (first, second) = (signed_in("ann"), signed_in("ann+1"))
+test "old accounts that share a name, or an inbox too, carry on and keep it taken" with scenarios {
+  (store, twin, twins_name) =
+    each((OldStore.few_rules, "ann+1", "Ann"), (:odd_spellings, "amy", "Ann\u{FE0F}"))
+  play_next_day_on(store, () => {
+    (first, second) = (signed_in("ann"), signed_in(twin))
     tip = posted(first, "Desk")
     for member in [copy first, second] { reported(member, tip, "2027-02-01", :worked) }
-    expect reports_on(first, tip).map(it => it.member) == ["Ann", "Ann"]
-    expect join_as("ann", "cy@example.com") fails e and e.field == "name"
+    expect reports_on(first, tip).map(it => it.member).sorted() == ["Ann", twins_name]
+    for name in ["ann", "Bo"] {
+      expect join_as(name, "{name}2@example.com") fails e and e.field == "name"
+    }
   })
 }
 
-test "a character that can't be seen doesn't make a name another one" with scenarios {
-  play(() => {
-    join_as("Ann", "ann@example.com")
-    name: UserName = each(
-      "Admin\u{FE0E}",
-      "Ann\u{FE0F}",
-      "A\u{34F}nn",
-      "Ann\u{3164}",
-      "Ann\u{E0100}",
-      "Ann\u{2800}",
-    )
-    expect join_as(name, "bo@example.com") fails e and e.message.starts_with("That name is taken.")
-    expect signed_in("admin").send(Server.people.invite(name, "bo@example.com", :member)) fails e
-      and e.message.starts_with("That name is taken.")
-  })
-}
-
-test "old names with such characters carry on, and are taken without them" with scenarios {
+test "an old invitation whose name looks blank can be sent again" with scenarios {
   play_next_day_on(:odd_spellings, () => {
-    (ann, amy) = (signed_in("ann"), signed_in("amy"))
-    tip = posted(ann, "Desk")
-    for member in [copy ann, amy] { reported(member, tip, "2027-02-01", :worked) }
-    expect reports_on(ann, tip).map(it => it.member).sorted() == ["Ann", "Ann\u{FE0F}"]
-
     since = checkpoint()
     signed_in("admin").send(Server.people.invite("\u{3164}", "cy@example.com", :member))
-    _ = mailed_code("cy", since)
-    expect join_as("Bo", "di@example.com") fails e and e.field == "name"
+    expect not mailed_code("cy", since).is_empty()
   })
 }

@@ -56,13 +56,17 @@ fn sample_state() -> State {
   sample
 }
 
-// Returns whether the rules let `user_id` make this edit to the sample.
-fn is_allowed(user_id: Str, role: Int = 0, make_edit: fn(edit State)) -> Bool {
-  before = sample_state()
+// Returns whether the rules let `user_id` make this edit.
+fn is_allowed(
+  user_id: Str,
+  role: Int = 0,
+  before: State = sample_state(),
+  make_edit: fn(edit State),
+) -> Bool {
   var after = copy before, tx = saved_state.fake_tx(user_id, now, role)
   make_edit(edit after)
   saved_state.run_rules(before, after, edit tx)
-  tx.broken_rule is none  // It's an Error, whose text() is the rule's message, or else its name.
+  tx.broken_rule is none
 }
 
 test "only staff can set someone else's name" {
@@ -319,10 +323,9 @@ test "one change can strike a flood of reports on one tip" {
   first = time.Date.parse("2000-01-01") else never
   flood = List.filled_by(9_860, i => report_by("cy", "{first.plus_days(i) else never}"))
   for i, report in flood { before.reports.insert("flood {i}", report) }
-  var after = copy before, tx = saved_state.fake_tx("mo", now, moderator)
-  for i, report in flood { after.reports.put("flood {i}", struck_by("mo", report)) }
-  saved_state.run_rules(before, after, edit tx)
-  expect tx.broken_rule is none
+  expect is_allowed("mo", moderator, before: before, current => {
+    for i, report in flood { current.reports.put("flood {i}", struck_by("mo", report)) }
+  })
 }
 
 test "each death adds one to a tip's count, and nothing else changes that" {
@@ -341,23 +344,20 @@ test "a tip that has come back keeps its count of deaths" {
   expect not is_allowed("ann", current => current.deaths.remove("untried"))
 }
 
-// Makes this change to a tip that has died, and since worked for that many flyers.
-fn allows_with_flyers(count: Int, recovery: Recovery, make_edit: fn(edit State)) -> Bool {
-  var before = sample_state(), tx = saved_state.fake_tx("cy", now, 0)
-  before.deaths.put("untried", Deaths { ..one_death, recovery })
+// The sample, in which a tip that has died has since worked for that many flyers.
+fn with_flyers(count: Int, recovery: Recovery) -> State {
+  var sample = sample_state()
+  sample.deaths.put("untried", Deaths { ..one_death, recovery })
   for i in 0..count {
-    before.reports.insert("{i}", Report { ..report_by("{i}"), tip_id: "untried" })
+    sample.reports.insert("{i}", Report { ..report_by("{i}"), tip_id: "untried" })
   }
 
-  var after = copy before
-  make_edit(edit after)
-  saved_state.run_rules(before, after, edit tx)
-  tx.broken_rule is none
+  sample
 }
 
 test "a tip recovers just when it first has a good run, and that's announced" {
   (earlier, recovery) = (each(1, 2), each(Recovery.not_yet, :announced, :unannounced))
-  is_accepted = allows_with_flyers(earlier, :not_yet, current => {
+  is_accepted = is_allowed("cy", before: with_flyers(earlier, :not_yet), current => {
     current.reports.put("new", Report { ..report_by("cy"), tip_id: "untried" })
     current.deaths.put("untried", Deaths { ..one_death, recovery })
   })
@@ -367,10 +367,9 @@ test "a tip recovers just when it first has a good run, and that's announced" {
 
 test "a recovery stands until the next death, and no longer" {
   (was, recovery) = each((Recovery.announced, Recovery.not_yet), (:unannounced, :announced))
-  expect not allows_with_flyers(each(2, 3), was, current => current.deaths.put("untried", Deaths {
-    ..one_death,
-    recovery,
-  }))
+  expect not is_allowed("cy", before: with_flyers(each(2, 3), was), current => {
+    current.deaths.put("untried", Deaths { ..one_death, recovery })
+  })
 
   expect not is_allowed("cy", current => {
     current.reports.put("new", failure_by("cy"))
@@ -384,23 +383,28 @@ test "a mail is recorded when it's queued, and is about the tip's latest death" 
     == (mailing.death == 1 and mailing.at == now)
 }
 
-fn allows_recovery_mail(was: RecoveryMail, record: RecoveryMail) -> Bool {
-  var before = sample_state(), tx = saved_state.fake_tx("", now, 0)
-  before.put_recovery_mail("bo", "untried", was)
-  var after = copy before
-  after.put_recovery_mail("bo", "untried", record)
-  saved_state.run_rules(before, after, edit tx)
-  tx.broken_rule is none
+fn with_recovery_mail(record: RecoveryMail) -> State {
+  var sample = sample_state()
+  sample.put_recovery_mail("bo", "untried", record)
+  sample
 }
 
 test "a recovery's mail is recorded if it may have gone, and the next waits 30 days" {
   age = each(0s, 720h - 1ms, 720h)
   mailed = RecoveryMail { sent: Mailing { death: 1, at: now - age } }
-  expect allows_recovery_mail(mailed, RecoveryMail { ..mailed, job: :not_sent }) == (age == 720h)
-  expect not allows_recovery_mail(mailed, RecoveryMail {})
-  expect allows_recovery_mail(RecoveryMail { job: :maybe_sent }, mailed) == (age == 0s)
-  expect not allows_recovery_mail(RecoveryMail { job: :maybe_sent }, RecoveryMail {})
-  expect allows_recovery_mail(RecoveryMail { job: :not_sent }, RecoveryMail {})
+  for (was, record, is_fair) in [
+    (mailed, RecoveryMail { ..mailed, job: :not_sent }, age == 720h),
+    (mailed, RecoveryMail {}, false),
+    (RecoveryMail { job: :maybe_sent }, mailed, age == 0s),
+    (RecoveryMail { job: :maybe_sent }, RecoveryMail {}, false),
+    (RecoveryMail { job: :not_sent }, RecoveryMail {}, true),
+  ] {
+    is_accepted = is_allowed("", before: with_recovery_mail(was), current => {
+      current.put_recovery_mail("bo", "untried", record)
+    })
+
+    expect is_accepted == is_fair
+  }
 }
 
 test "a report that's withdrawn or struck leaves no flags" {

@@ -3,7 +3,7 @@ import server/scenarios { TestClient, anonymous, kill, start }
 import ./account { joined, signed_in }
 import ./board { board_titles }
 import ./main { play }
-import ./old_store { play_next_day_on, play_on }
+import ./old_store { OldStore, play_next_day_on }
 import ./reports { reported }
 import ./rows { Title }
 import ./takedowns
@@ -83,12 +83,24 @@ test "nobody else rewords a tip, or reports on words that they haven't read" wit
   })
 }
 
+// Some of these look blank, and the rest have a control character.
+pub const illegible: [Str] = [
+  "\u{200E}",
+  "\u{3000} \u{200F}",
+  "\u{3164}",
+  "\u{2800}",
+  "\u{FE0F}",
+  "a\nb",
+  "a\u{0}b",
+  "a\u{85}",
+]
+
 test "a title or an airline that looks blank, or has a control character, is refused"
     with scenarios {
   play(() => {
     ann = joined("ann")
     tip = posted(ann, "Gate")
-    for text in ["\u{200E}", "a\nb", "a\u{0}b", "\u{3000} \u{200F}", "a\u{85}"] {
+    for text in illegible {
       for (field, wording) in [
         ("title", worded(text)),
         ("airline", Wording { ..worded("Gate"), airline: text }),
@@ -103,32 +115,36 @@ test "a title or an airline that looks blank, or has a control character, is ref
   })
 }
 
-test "a title can be in any script, and details and notes can have line breaks" with scenarios {
+test "a title in any script is kept as it was typed, and details and notes can have line breaks"
+    with scenarios {
   play(() => {
     ann = joined("ann")
-    for text in ["✈️", "ラウンジ", "LHR\u{200E}"] {
+    for text in ["\u{2708}\u{FE0F}", "ラウンジ", "LHR\u{200E}"] {
       wording = Wording { ..worded(text), details: "a\nb", airline: text }
       tip = ann.send(Server.tips.post(wording))
       reported(ann, tip, "2027-02-01", :worked, "a\nb")
-      expect ann.send(Server.tips.get(tip)).wording == wording
+      expect ann.send(Server.tips.get(tip)).wording == wording and board_titles(ann).has(text)
     }
   })
 }
 
 test "an old tip with a blank-looking title can still be edited, reported on and taken down"
     with scenarios, test_tabs {
-  play_on(:few_rules, () => {
-    (bo, nan) = (signed_in("bo"), signed_in("nan"))
+  (store, title, airline) =
+    each((OldStore.few_rules, "\u{200E}", "\u{200E}"), (:odd_spellings, "\u{2800}", "\u{3164}"))
+  play_next_day_on(store, () => {
+    (bo, admin) = (signed_in("bo"), signed_in("admin"))
     tip = copy bo.send(Server.board.page(board.Filter {}, 1)).cards[0].id
     tab = bo.open_tab("/tips/{tip}/edit")
     tab.type("How it's done", "Ask nicely")
     tab.click("Save")
     expect tab.texts(css(".details")) == ["Ask nicely"]
 
-    summary.report_by_form(nan.open_tab("/tips/{tip}"), "2027-02-02", "It worked")
-    nan.send(Server.takedowns.take_down(tip, calls.Seen.of(2), "Blank"))
+    summary.report_by_form(admin.open_tab("/tips/{tip}"), "2027-02-02", "It worked")
+    admin.send(Server.takedowns.take_down(tip, calls.Seen.of(2), "Blank"))
     page = bo.send(Server.tips.get(tip))
-    expect page.wording.title == "\u{200E}" and page.reports.size == 1 and page.takedown is not none
+    expect page.wording == Wording { ..worded(title), details: "Ask nicely", airline }
+    expect page.reports.size == 1 and page.takedown is not none
   })
 }
 
@@ -143,33 +159,5 @@ test "a blank-looking title or airline gets its message at the field" with scena
     tab.click(button)
     expect tab.has_text(css("label + .field-error"), "Type something that can be seen")
     expect tab.attribute(label, "aria-invalid") == "true"
-  })
-}
-
-test "a title or an airline needs a character that can be seen, and is kept as it was typed"
-    with scenarios {
-  play(() => {
-    ann = joined("ann")
-    for blank in ["\u{3164}", "\u{2800}", "\u{FE0F}"] {
-      expect posted(ann, blank) fails e and e.field == "title"
-      expect ann.send(Server.tips.post(Wording { ..worded("Gate"), airline: blank })) fails e
-        and e.field == "airline"
-    }
-
-    _ = posted(ann, "\u{2708}\u{FE0F}")
-    expect board_titles(ann) == ["\u{2708}\u{FE0F}"]
-  })
-}
-
-test "an old tip whose title and airline are such blanks keeps them when it's edited"
-    with scenarios, test_tabs {
-  play_next_day_on(:odd_spellings, () => {
-    bo = signed_in("bo")
-    tip = copy bo.send(Server.board.page(board.Filter {}, 1)).cards[0].id
-    tab = bo.open_tab("/tips/{tip}/edit")
-    tab.type("How it's done", "Ask nicely")
-    tab.click("Save")
-    expect bo.send(Server.tips.get(tip)).wording
-      == Wording { ..worded("\u{2800}"), details: "Ask nicely", airline: "\u{3164}" }
   })
 }

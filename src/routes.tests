@@ -164,132 +164,189 @@ fn goes_through<T: Owned>(member: TestClient, call: ExportCall<T>) -> Bool {
   status == 200
 }
 
-// Takes a step at random on both the server and the model. Most reports are for a tip's latest
-// days, and push it to die and to recover in turn. The last kinds of step wait for the relay to be
-// up, since their mail would depend on just when a job was tried again.
-fn World.step(edit self, edit rng: random.Rng, which: Which) {
+// `weight` is how often a step is picked. The last two wait for the relay to be up, since their
+// mail would depend on just when a job was tried again.
+table Step              | weight: Size | is_by_saver: Bool | needs_relay: Bool {
+  file                  | 22           | false             | false
+  withdraw              | 3            | false             | false
+  correct               | 6            | false             | false
+  strike_or_restore     | 3            | false             | false
+  strike_all            | 1            | false             | false
+  take_down_or_put_back | 1            | false             | false
+  save                  | 2            | true              | false
+  unsave                | 1            | true              | false
+  dismiss_warning       | 2            | true              | false
+  dismiss_notice        | 1            | true              | false
+  switch_mail           | 1            | true              | true
+  crash_and_wait        | 3            | false             | true
+}
+
+fn World.pick_step(self, edit rng: random.Rng, which: Which) -> Step {
   // A tip that's down is soon put back, since it takes no reports.
-  is_put_back = @tips[which].is_down and rng.below(4) == 0
-  kind = if is_put_back {
-    34
-  } else {
-    rng.below(if @is_relay_down { 42 } else { 46 })
-  }
+  if @tips[which].is_down and rng.below(4) == 0 { return :take_down_or_put_back }
+  lots = Step.all
+    .filter(step => not (step.needs_relay and @is_relay_down))
+    .flat_map(step => List.filled(step.weight, step))
+  lots[rng.below(lots.size)]
+}
 
-  who = Who.of(rng.below(if kind is 28..=33 | 42 { saver_count } else { names.size })) else never
-  member = copy @members[who]
+// Takes a step at random, on both the server and the model.
+fn World.step(edit self, edit rng: random.Rng, which: Which) {
+  step = @pick_step(edit rng, which)
+  who = Who.of(rng.below(if step.is_by_saver { saver_count } else { names.size })) else never
+  match step {
+    :file => @file(edit rng, which, who)
+    :withdraw => @withdraw(edit rng, which, who)
+    :correct => @correct(edit rng, which, who)
+    :strike_or_restore => @strike_or_restore(edit rng, which, who)
+    :strike_all => @strike_all(who)
+    :take_down_or_put_back => @take_down_or_put_back(which)
+    :save => @save(which, who)
+    :unsave => @unsave(which, who)
+    :dismiss_warning => @dismiss_warning(which, who)
+    :dismiss_notice => @dismiss_notice(which, who)
+    :switch_mail => @switch_mail(who)
+    :crash_and_wait => @crash_and_wait()
+  }
+}
+
+// Most reports are for a tip's latest days, and push it to die and to recover in turn.
+fn World.file(edit self, edit rng: random.Rng, which: Which, who: Who) {
   edit tip = @tips[which]
-  at = rng.below(max(tip.reports.size, 1))
-  match kind {
-    0..=21 => {
-      latest = tip.reports.map(it => it.day).max() else -60
-      day = if rng.below(6) == 0 {
-        travel_days[rng.below(travel_days.size)]
-      } else {
-        min(latest + rng.below(2), -1)
-      }
+  latest = tip.reports.map(it => it.day).max() else -60
+  day = if rng.below(6) == 0 {
+    travel_days[rng.below(travel_days.size)]
+  } else {
+    min(latest + rng.below(2), -1)
+  }
 
-      worked = tip.awaits_recovery != (rng.below(10) == 0)
-      filing = reports.filing(tip.id, "{date_of(day)}", if worked { :worked } else { :failed })
-      if tip.is_down or tip.reports.any(it => it.member == who and it.day == day) {
-        expect not goes_through(member, filing)
-      } else {
-        tip.reports.push(ModelReport { id: member.send(filing), member: who, day, worked })
-      }
-    }
-    22..=24 => if tip.reports.get(at) is some(report) {
-      caller = if rng.below(4) == 0 { who } else { report.member }
-      is_allowed = caller == report.member and not report.is_struck
-      expect goes_through(@members[caller], Server.reports.withdraw(report.id)) == is_allowed
-      if is_allowed { tip.reports.remove(at) }
-    }
-    25..=27 => if edit tip.reports.get(at) is some(report) {
-      call = if report.is_struck {
-        Server.strikes.restore(report.id, Seen.of(by_admin))
-      } else {
-        Server.strikes.strike(report.id, "False")
-      }
+  worked = tip.awaits_recovery != (rng.below(10) == 0)
+  filing = reports.filing(tip.id, "{date_of(day)}", if worked { :worked } else { :failed })
+  if tip.is_down or tip.reports.any(it => it.member == who and it.day == day) {
+    expect not goes_through(@members[who], filing)
+  } else {
+    tip.reports.push(ModelReport { id: @members[who].send(filing), member: who, day, worked })
+  }
+}
 
-      expect not goes_through(member, call) and goes_through(@admin, call)
-      report.is_struck = not report.is_struck
-    }
-    28..=29 => {
-      is_saved = tip.savers.has(who) or not tip.is_down
-      expect goes_through(member, Server.saved.set(tip.id, true)) == is_saved
-      if is_saved { _ = tip.savers.get_or_insert(who, false) }
-    }
-    30 => {
-      member.send(Server.saved.set(tip.id, false))
-      _ = tip.savers.swap_remove(who)
-      _ = tip.noticed.swap_remove(who)
-      _ = tip.mailed_on.swap_remove(who)
-    }
-    31 => if member.send(Server.recoveries.list()).first_where(it => it.tip_id == tip.id)
-        is some(shown) {
-      member.send(Server.recoveries.dismiss(tip.id, shown.death))
-      _ = tip.noticed.swap_remove(who)
-    }
-    32..=33 => if member.send(Server.warnings.list()).first_where(it => it.tip_id == tip.id)
-        is some(shown) {
-      member.send(Server.warnings.dismiss(tip.id, shown.death))
-      tip.savers[who] = false
-      _ = tip.mailed_on.swap_remove(who)
-    }
-    34 => {
-      @admin.send(
-        if tip.is_down {
-          Server.takedowns.put_back(tip.id, Seen.of(by_admin))
-        } else {
-          Server.takedowns.take_down(tip.id, Seen.of(1), "False")
-        }
-      )
-      tip.is_down = not tip.is_down
-    }
-    35 => {
-      count = @tips.sum(it => it.counted().count(report => report.member == who))
-      call = Server.strikes.strike_all(id_of(@admin, names[who]), Seen.of(count), "False")
-      expect not goes_through(member, call) and goes_through(@admin, call)
-      for edit each_tip in @tips {
-        for edit report in each_tip.reports {
-          if report.member == who { report.is_struck = true }
-        }
-      }
-    }
-    36..=41 => if tip.reports.size > 0 {
-      // The latest reports are the ones that a status hangs on.
-      index = max(at, tip.reports.size - 1 - rng.below(4))
-      was = copy tip.reports[index]
-      var now = copy was
-      if rng.below(2) == 0 { now.day = min(was.day + rng.below(5) - 2, -1) }
-      if rng.below(3) == 0 { now.worked = not was.worked }
-      if rng.below(2) == 0 { now.note += "!" }
-      call = Server.reports.correct(was.id, Story {
-        traveled_on: date_of(now.day),
-        outcome: if now.worked { :worked } else { :failed },
-        note: now.note,
-      })
+fn World.withdraw(edit self, edit rng: random.Rng, which: Which, who: Who) {
+  edit tip = @tips[which]
+  if tip.reports.is_empty() { return }
+  at = rng.below(tip.reports.size)
+  report = tip.reports[at]
+  caller = if rng.below(4) == 0 { who } else { report.member }
+  is_allowed = caller == report.member and not report.is_struck
+  expect goes_through(@members[caller], Server.reports.withdraw(report.id)) == is_allowed
+  if is_allowed { tip.reports.remove(at) }
+}
 
-      is_day_taken =
-        tip.reports.any(it => it.id != was.id and it.member == was.member and it.day == now.day)
-      if who != was.member { expect not goes_through(member, call) }
-      if was.is_struck or tip.is_down or is_day_taken {
-        expect not goes_through(@members[was.member], call)
-      } else {
-        tip.reports[index] = ModelReport { ..now, id: @members[was.member].send(call) }
-      }
-    }
-    42 => {
-      @wants_mail[who] = not @wants_mail[who]
-      member.send(Server.saved.set_wants_mail(@wants_mail[who]))
-    }
-    else => {
-      kill()
-      start([])
-      wait(24h * 15)
-      @today += 15
-      (@members, @admin) = (names.map(name => signed_in(name)), signed_in("admin"))
+fn World.correct(edit self, edit rng: random.Rng, which: Which, who: Who) {
+  edit tip = @tips[which]
+  if tip.reports.is_empty() { return }
+
+  // The latest reports are the ones that a status hangs on.
+  at = max(rng.below(tip.reports.size), tip.reports.size - 1 - rng.below(4))
+  was = copy tip.reports[at]
+  var now = copy was
+  if rng.below(2) == 0 { now.day = min(was.day + rng.below(5) - 2, -1) }
+  if rng.below(3) == 0 { now.worked = not was.worked }
+  if rng.below(2) == 0 { now.note += "!" }
+  call = Server.reports.correct(was.id, Story {
+    traveled_on: date_of(now.day),
+    outcome: if now.worked { :worked } else { :failed },
+    note: now.note,
+  })
+
+  is_day_taken =
+    tip.reports.any(it => it.id != was.id and it.member == was.member and it.day == now.day)
+  if who != was.member { expect not goes_through(@members[who], call) }
+  if was.is_struck or tip.is_down or is_day_taken {
+    expect not goes_through(@members[was.member], call)
+  } else {
+    tip.reports[at] = ModelReport { ..now, id: @members[was.member].send(call) }
+  }
+}
+
+fn World.strike_or_restore(edit self, edit rng: random.Rng, which: Which, who: Who) {
+  edit tip = @tips[which]
+  if tip.reports.is_empty() { return }
+  at = rng.below(tip.reports.size)
+  edit report = tip.reports[at]
+  call = if report.is_struck {
+    Server.strikes.restore(report.id, Seen.of(by_admin))
+  } else {
+    Server.strikes.strike(report.id, "False")
+  }
+
+  expect not goes_through(@members[who], call) and goes_through(@admin, call)
+  report.is_struck = not report.is_struck
+}
+
+fn World.strike_all(edit self, who: Who) {
+  count = @tips.sum(it => it.counted().count(report => report.member == who))
+  call = Server.strikes.strike_all(id_of(@admin, names[who]), Seen.of(count), "False")
+  expect not goes_through(@members[who], call) and goes_through(@admin, call)
+  for edit tip in @tips {
+    for edit report in tip.reports {
+      if report.member == who { report.is_struck = true }
     }
   }
+}
+
+fn World.take_down_or_put_back(edit self, which: Which) {
+  edit tip = @tips[which]
+  if tip.is_down {
+    @admin.send(Server.takedowns.put_back(tip.id, Seen.of(by_admin)))
+  } else {
+    @admin.send(Server.takedowns.take_down(tip.id, Seen.of(1), "False"))
+  }
+
+  tip.is_down = not tip.is_down
+}
+
+fn World.save(edit self, which: Which, who: Who) {
+  edit tip = @tips[which]
+  is_saved = tip.savers.has(who) or not tip.is_down
+  expect goes_through(@members[who], Server.saved.set(tip.id, true)) == is_saved
+  if is_saved { _ = tip.savers.get_or_insert(who, false) }
+}
+
+fn World.unsave(edit self, which: Which, who: Who) {
+  edit tip = @tips[which]
+  @members[who].send(Server.saved.set(tip.id, false))
+  _ = tip.savers.swap_remove(who)
+  _ = tip.noticed.swap_remove(who)
+  _ = tip.mailed_on.swap_remove(who)
+}
+
+fn World.dismiss_warning(edit self, which: Which, who: Who) {
+  edit tip = @tips[which]
+  listed = @members[who].send(Server.warnings.list())
+  shown = listed.first_where(it => it.tip_id == tip.id) else return
+  @members[who].send(Server.warnings.dismiss(tip.id, shown.death))
+  tip.savers[who] = false
+  _ = tip.mailed_on.swap_remove(who)
+}
+
+fn World.dismiss_notice(edit self, which: Which, who: Who) {
+  edit tip = @tips[which]
+  listed = @members[who].send(Server.recoveries.list())
+  shown = listed.first_where(it => it.tip_id == tip.id) else return
+  @members[who].send(Server.recoveries.dismiss(tip.id, shown.death))
+  _ = tip.noticed.swap_remove(who)
+}
+
+fn World.switch_mail(edit self, who: Who) {
+  @wants_mail[who] = not @wants_mail[who]
+  @members[who].send(Server.saved.set_wants_mail(@wants_mail[who]))
+}
+
+fn World.crash_and_wait(edit self) {
+  kill()
+  start([])
+  wait(24h * 15)
+  @today += 15
+  (@members, @admin) = (names.map(name => signed_in(name)), signed_in("admin"))
 }
 
 const by_admin = some(ShownRuling { by: "Admin", reason: "False" })

@@ -77,8 +77,8 @@ test "nobody can tell what a member has saved, not even an admin" with scenarios
   })
 }
 
-// Mail is queued in the change that kills a tip or puts it back, so it could show in that reply, or
-// in a later id.
+// Killing a tip or putting it back brings a round, which adds a job for each saver. Those jobs
+// could show in a later reply, or in a later id.
 test "nobody can tell that a member was warned of a death, and mailed" with scenarios {
   set_time_limit(5m)
   two_worlds.run(play_over_days, worlds => {
@@ -127,7 +127,7 @@ test "nobody can tell that a member has dismissed a warning, or turned off mail"
   })
 }
 
-// A recovery's mail is queued in another member's change, and decides whether a death is mailed.
+// A recovery's round adds a job for each saver too, and its mail decides whether a death is mailed.
 test "nobody can tell that a member got a notice and its mail, or dismissed it" with scenarios {
   set_time_limit(5m)
   is_dismissal = each(true, false)
@@ -198,8 +198,8 @@ const only_for_admins = """
   /_calls/people/set_disabled
   """
 
-// This is called for each of two users, on one server. If the test can't make an export work, it
-// prints a line to add here, and a release waits for that.
+// This is called for each of two users, on one server. It uses the exports that the test can't make
+// work by itself.
 fn set_up_users(name: Str) -> Customer {
   (user, signed_out, admin) = (joined(name), joined("old-{name}"), signed_in("admin"))
   expect signed_out.post("/_calls/sign_out", "").status() == 204

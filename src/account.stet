@@ -1,7 +1,6 @@
 // Joining, signing in, and a user's own account.
 import calls
 import server/backend { Password, Session, Tx, User }
-import ../share/joining { anyone_may_join }
 import ./account_mail
 import ./inboxes
 import ./labels
@@ -38,10 +37,8 @@ pub fn set_name(edit db: State, user_id: Str, name: UserName) {
 
 export query is_admin(user: User) -> Bool { user.role >= Role.admin.rank() }
 
-// The page calls this twice: the first call mails a code, and the second brings it. Without that, a
-// stranger could take someone's address, and be given their records by staff who go by it. The
-// function that's passed last runs in the transaction that adds the user. It can refuse them or
-// save rows.
+// The page calls this twice: the first call mails a code, and the second brings it. That shows that
+// the address is theirs, so nobody can make up a second inbox.
 export mutation join(
   edit session: Session,
   name: UserName,
@@ -50,8 +47,6 @@ export mutation join(
   code: Text?,
 ) by anyone {
   safe to repeat
-
-  if not anyone_may_join { fail calls.forbidden("You need an invitation to join.") }
 
   // `admit` checks these too, but they needn't wait for a code to hear of them.
   labels.check_legible(name, "name")

@@ -1,4 +1,4 @@
-// The ticket's cases for the form that corrects a report.
+// The form that corrects a report, on the tip's screen and in the Logbook.
 import test_tabs { BrowserTab, css }
 import server/scenarios { becomes_true, wait }
 import ./account { signed_in }

@@ -1,4 +1,4 @@
-// The ticket's cases for correcting a report, and what it leaves to the older rules.
+// Correcting a report on the server. correction_dialog.tests has the form.
 import calls { Seen }
 import tasks
 import server/scenarios { move_clock, wait }

@@ -10,8 +10,8 @@ import ./reports { filing, reported, reports_on }
 import ./saved
 import ./strikes
 import ./takedowns { take_down_as }
+import ./tip_screen { report_by_form }
 import ./tips { posted, worded }
-import ./summary
 
 const no_more_reports = "You can file 50 reports a day, and you've reached that. You can go on at 00:00 UTC on 2027-03-02."
 
@@ -122,7 +122,7 @@ test "a form that's refused says when to go on, and keeps what was typed until t
     flood(ed, tip, 50)
     (reporting, posting) = (ed.open_tab("/tips/{tip}"), ed.open_tab("/post"))
     reporting.type("What happened?", "Turned away")
-    summary.report_by_form(reporting, "2027-02-01", "It failed")
+    report_by_form(reporting, "2027-02-01", "It failed")
     posting.type("The tip", "Ask twice")
     posting.type("Topic", "upgrades")
     posting.click("Post it")

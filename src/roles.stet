@@ -1,10 +1,10 @@
-// Each account has one role, which is saved as its rank (`user.role`). An export that takes `Staff`
-// in place of `User` refuses anyone whose rank is below the staff's.
+// Each account has one role, which is saved as its rank (`user.role`). Moderators and admins are
+// the staff, and an export that takes `Staff` in place of `User` refuses anyone else.
 import calls
 
 pub type Role = member | moderator | admin
 
-// The gap is for roles that you add later, since a saved rank can't change its meaning.
+// These are saved, so none of them can change its meaning.
 pub table Role.rank(self) -> Int {
   :member    => 0
   :moderator => 1

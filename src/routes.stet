@@ -1,4 +1,4 @@
-// The server's routes.
+// The server's routes, and its background work.
 import server/backend
 import server/http
 import ./account
@@ -21,14 +21,13 @@ import ./tips
 import ./warning_mail
 import ./warnings
 
-// To keep one user from filling the server, add `calls_per_tenant` (`stet doc OVERLOAD`).
 pub fn config() -> http.Config {
   http.Config {
     logged_params: ["id"],  // The log shows each mutation's id, so it mustn't be a secret.
   }
 }
 
-// A file's add_routes serves its queries and mutations.
+// Serves each file's queries and mutations, and starts the work that goes on in the background.
 pub fn add(edit router: backend.Router) {
   account.add_routes(edit router)
   activity.add_routes(edit router)

@@ -7,6 +7,7 @@ import ./old_store { OldStore, play_next_day_on }
 import ./reports { reported }
 import ./rows { Title }
 import ./takedowns
+import ./tip_screen { report_by_form }
 
 pub fn worded(title: Title) -> Wording {
   Wording { title, details: "", topic: :lounges, airline: none, airport: none }
@@ -59,7 +60,7 @@ test "an author rewords a tip, until someone else reports on it" with scenarios,
 
     tab.click("Edit")
     tab.type("The tip", "App")
-    summary.report_by_form(bo.open_tab("/tips/{tip}"), "2027-02-02", "It worked")
+    report_by_form(bo.open_tab("/tips/{tip}"), "2027-02-02", "It worked")
     tab.click("Save")
     expect tab.has_text(css("form"), "Others have reported on this tip as it's worded")
     tab.click("Cancel")
@@ -140,7 +141,7 @@ test "an old tip with a blank-looking title can still be edited, reported on and
     tab.click("Save")
     expect tab.texts(css(".details")) == ["Ask nicely"]
 
-    summary.report_by_form(admin.open_tab("/tips/{tip}"), "2027-02-02", "It worked")
+    report_by_form(admin.open_tab("/tips/{tip}"), "2027-02-02", "It worked")
     admin.send(Server.takedowns.take_down(tip, calls.Seen.of(2), "Blank"))
     page = bo.send(Server.tips.get(tip))
     expect page.wording == Wording { ..worded(title), details: "Ask nicely", airline }

@@ -52,7 +52,7 @@ test "one member's own failures and successes don't bring a tip back" {
   expect judge(history("a-,b-,c- a-,b-,c- m+ m+ m+")) == :dead(1)
 }
 
-// The ticket's statuses, worked out by sorting and by leaving out each member in turn.
+// The statuses in NOTES.md, worked out by sorting and by leaving out each member in turn.
 fn plain_status(trips: [Trip]) -> Str {
   members = Set.of(trips.map(it => it.member_id)).keys()
   var latest = members.filter_map(id => {

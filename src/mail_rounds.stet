@@ -26,8 +26,8 @@ pub fn run() {
 // It goes by what each saver's page shows now, so news that's already out of date brings no mail.
 fn make_round(edit db: State, edit tx: Tx, tip_id: Text, _: ()) {
   claim every member_id: Text {
-    not warning_mail.is_owed_mail(db, member_id, tip_id, old tx.now)
-      and not recovery_mail.is_owed(db, member_id, tip_id, old tx.now)
+    not warning_mail.is_owed_death_mail(db, member_id, tip_id, old tx.now)
+      and not recovery_mail.is_owed_recovery_mail(db, member_id, tip_id, old tx.now)
   }
 
   warning_mail.queue(edit db, edit tx, tip_id)

@@ -1,4 +1,4 @@
-// Tells the members who saved a tip when it's working again. `warnings.review` notices that.
+// Gives a notice to the members who saved a tip, when it recovers. `warnings.review` records that.
 import server/backend { User }
 import ./access
 import ./rows { Save }
@@ -50,7 +50,7 @@ pub fn notice_about(db: State, tip_id: Str) -> Notice? {
   claim if result is some(it) { it.tip_id == tip_id and it.death == db.death_count(tip_id) }
 
   record = db.deaths_of(tip_id)
-  if record.recovery is not :announced or not db.is_on_good_run(tip_id) { return none }
+  if record.recovery is not :announced or not db.finds_good_run(tip_id) { return none }
   title = try access.tip_on_board(db, tip_id)?.wording.title
   Notice { tip_id, title, death: record.count }
 }
@@ -60,7 +60,7 @@ pub spec fn has_notice(db: State, tip_id: Str) -> Bool {
 }
 
 pub spec fn is_due(db: State, member_id: Str, tip_id: Str) -> Bool {
-  db.has_good_news_for(member_id, tip_id) and db.has_good_run(tip_id) and db.is_on_board(tip_id)
+  db.has_unseen_recovery(member_id, tip_id) and db.has_good_run(tip_id) and db.is_on_board(tip_id)
 }
 
 pub spec fn Notice.is_true_of(self, db: State, member_id: Str) -> Bool {
@@ -70,8 +70,9 @@ pub spec fn Notice.is_true_of(self, db: State, member_id: Str) -> Bool {
 // A screen that's out of date can't dismiss a later recovery than the one that it shows.
 export mutation dismiss(user: User, edit db: State, tip_id: Text, death: Int) {
   claim every id: Text {
-    db.has_good_news_for(user.id, id)
-      == ((old db).has_good_news_for(user.id, id) and (id != tip_id or death != db.death_count(id)))
+    db.has_unseen_recovery(user.id, id)
+      == ((old db).has_unseen_recovery(user.id, id)
+        and (id != tip_id or death != db.death_count(id)))
   }
 
   // It neither unsaves a tip nor dismisses a warning.

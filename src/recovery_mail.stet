@@ -31,11 +31,11 @@ const longest_delay = 24h * 30
 
 // This reads every saved list, so it's only called in a tip's round.
 pub fn queue(edit db: State, edit tx: Tx, tip_id: Str) {
-  claim db.has_only_queued(old db, old tx.now)
+  claim db.has_only_queued_recovery_mail(old db, old tx.now)
   claim every member_id: Text {
     every other: Text {
       has_new_job(old db, db, member_id, other)
-        == (other == tip_id and is_owed(old db, member_id, tip_id, old tx.now))
+        == (other == tip_id and is_owed_recovery_mail(old db, member_id, tip_id, old tx.now))
     }
   }
 
@@ -44,23 +44,25 @@ pub fn queue(edit db: State, edit tx: Tx, tip_id: Str) {
 
 // It looks at the tip once for all of the members.
 fn queue_among(edit db: State, edit tx: Tx, member_ids: [Text], tip_id: Str) {
-  claim db.has_only_queued(old db, old tx.now)
+  claim db.has_only_queued_recovery_mail(old db, old tx.now)
   claim every id: Text {
     every other: Text {
       has_new_job(old db, db, id, other)
-        == (member_ids.has(id) and other == tip_id and is_owed(old db, id, tip_id, old tx.now))
+        == (member_ids.has(id)
+          and other == tip_id
+          and is_owed_recovery_mail(old db, id, tip_id, old tx.now))
     }
   }
 
   death = recoveries.notice_about(db, tip_id)?.death else return
   for done, member_id in member_ids {
-    invariant db.has_only_queued(old db, old tx.now)
+    invariant db.has_only_queued_recovery_mail(old db, old tx.now)
     invariant every id: Text {
       every other: Text {
         has_new_job(old db, db, id, other)
           == (member_ids[..done].has(id)
             and other == tip_id
-            and is_owed(old db, id, tip_id, old tx.now))
+            and is_owed_recovery_mail(old db, id, tip_id, old tx.now))
       }
     }
 
@@ -68,15 +70,15 @@ fn queue_among(edit db: State, edit tx: Tx, member_ids: [Text], tip_id: Str) {
   }
 }
 
-spec fn wants_notice(db: State, member_id: Str, tip_id: Str) -> Bool {
+spec fn wants_recovery_mail(db: State, member_id: Str, tip_id: Str) -> Bool {
   db.list_of(member_id)?.wants_mail == true and recoveries.is_due(db, member_id, tip_id)
 }
 
 // A saver who wants mail gets their notice, unless they have a job already, or have been mailed
 // about this recovery, or in the last 30 days about another.
-pub spec fn is_owed(db: State, member_id: Str, tip_id: Str, now: Moment) -> Bool {
+pub spec fn is_owed_recovery_mail(db: State, member_id: Str, tip_id: Str, now: Moment) -> Bool {
   record = db.recovery_mail_of(member_id, tip_id)
-  wants_notice(db, member_id, tip_id)
+  wants_recovery_mail(db, member_id, tip_id)
     and record.job is none
     and if record.sent is some(last) {
       last.death != db.death_count(tip_id) and now - last.at >= 720h
@@ -90,8 +92,8 @@ spec fn has_new_job(before: State, after: State, member_id: Str, tip_id: Str) ->
 
 fn queue_if_owed(edit db: State, edit tx: Tx, member_id: Str, tip_id: Str, death: Int) {
   proved require recoveries.has_notice(db, tip_id) and death == db.death_count(tip_id)
-  spec was_owed = is_owed(old db, member_id, tip_id, old tx.now)
-  claim db.has_only_queued(old db, old tx.now)
+  spec was_owed = is_owed_recovery_mail(old db, member_id, tip_id, old tx.now)
+  claim db.has_only_queued_recovery_mail(old db, old tx.now)
   claim jobs.Queue.add.calls.size == Int(was_owed)
   claim every id: Text {
     every other: Text {
@@ -119,7 +121,7 @@ fn set_progress(edit db: State, errand: Errand, job: Progress) -> Progress {
 // Returns none if the member's page no longer has that notice, or they no longer want mail.
 fn notice_to_send(db: State, errand: Errand) -> Notice? {
   claim (result is not none)
-    == (wants_notice(db, errand.member_id, errand.tip_id)
+    == (wants_recovery_mail(db, errand.member_id, errand.tip_id)
       and db.death_count(errand.tip_id) == errand.death)
   claim if result is some(notice) {
     notice.tip_id == errand.tip_id and db.has_good_run(notice.tip_id)
@@ -176,7 +178,7 @@ fn settle(edit db: State, edit tx: Tx, errand: Errand, delivery: Delivery) {
     }
 
   // A death's mail never waits for a job that has ended.
-  claim not warning_mail.is_owed_mail(db, errand.member_id, errand.tip_id, old tx.now)
+  claim not warning_mail.is_owed_death_mail(db, errand.member_id, errand.tip_id, old tx.now)
 
   Errand { member_id, tip_id, death } = errand
   record = db.recovery_mail(member_id, tip_id)

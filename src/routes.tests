@@ -39,13 +39,17 @@ data ModelTip {
   id: Text,
   reports: List<ModelReport> = [],
   is_down: Bool = false,
-  savers: Map<Int, Bool> = Map(),      // Whether each has a death that they haven't dismissed.
-  mailed_on: Map<Int, Int> = Map(),    // The day of each saver's last mail, until they dismiss it.
-  mailed_of_latest: Set<Int> = Set(),  // The savers who've been mailed about its latest death.
   awaits_recovery: Bool = false,
-  noticed: Set<Int> = Set(),          // The savers who have a notice, while it has a good run.
-  cheered_on: Map<Int, Int> = Map(),  // The day of each saver's last mail about a recovery.
-  cheered_of_latest: Set<Int> = Set(),
+  savers: Map<Int, Bool> = Map(),  // Whether each has a death that they haven't dismissed.
+  with_notice: Set<Int> = Set(),   // The savers who have a notice, while it has a good run.
+
+  // The day of each saver's last mail of each kind. Dismissing a warning forgets the first.
+  death_mailed_on: Map<Int, Int> = Map(),
+  recovery_mailed_on: Map<Int, Int> = Map(),
+
+  // The savers who've been mailed about its latest death, and about its latest recovery.
+  mailed_of_death: Set<Int> = Set(),
+  mailed_of_recovery: Set<Int> = Set(),
 }
 
 fn turn_of(reports: [ModelReport]) -> Int? {
@@ -105,12 +109,12 @@ fn ModelTip.back_since(self) -> Int? {
     .min()
 }
 
-fn ModelTip.warns(self, who: Int) -> Bool {
+fn ModelTip.shows_warning(self, who: Int) -> Bool {
   @is_dead() and not @is_down and @savers.get(who) == true
 }
 
-fn ModelTip.cheers(self, who: Int) -> Bool {
-  not @is_down and @noticed.has(who) and @has_good_run()
+fn ModelTip.shows_notice(self, who: Int) -> Bool {
+  not @is_down and @with_notice.has(who) and @has_good_run()
 }
 
 // How many members' latest recent trip worked, and how many failed.
@@ -150,8 +154,8 @@ type World {
   wants_mail: List<Bool> = [true, true, true],
   today: Int = 0,
   is_relay_down: Bool = false,
-  unsent: Set<(Who, Which)> = Set(),
-  unsent_cheers: Set<(Who, Which)> = Set(),
+  unsent_death_mail: Set<(Who, Which)> = Set(),
+  unsent_recovery_mail: Set<(Who, Which)> = Set(),
 }
 
 fn date_of(day: Int) -> time.Date {
@@ -315,8 +319,8 @@ fn World.unsave(edit self, which: Which, who: Who) {
   edit tip = @tips[which]
   @members[who].send(Server.saved.set(tip.id, false))
   _ = tip.savers.swap_remove(who)
-  _ = tip.noticed.swap_remove(who)
-  _ = tip.mailed_on.swap_remove(who)
+  _ = tip.with_notice.swap_remove(who)
+  _ = tip.death_mailed_on.swap_remove(who)
 }
 
 fn World.dismiss_warning(edit self, which: Which, who: Who) {
@@ -325,7 +329,7 @@ fn World.dismiss_warning(edit self, which: Which, who: Who) {
   shown = listed.first_where(it => it.tip_id == tip.id) else return
   @members[who].send(Server.warnings.dismiss(tip.id, shown.death))
   tip.savers[who] = false
-  _ = tip.mailed_on.swap_remove(who)
+  _ = tip.death_mailed_on.swap_remove(who)
 }
 
 fn World.dismiss_notice(edit self, which: Which, who: Who) {
@@ -333,7 +337,7 @@ fn World.dismiss_notice(edit self, which: Which, who: Who) {
   listed = @members[who].send(Server.recoveries.list())
   shown = listed.first_where(it => it.tip_id == tip.id) else return
   @members[who].send(Server.recoveries.dismiss(tip.id, shown.death))
-  _ = tip.noticed.swap_remove(who)
+  _ = tip.with_notice.swap_remove(who)
 }
 
 fn World.switch_mail(edit self, who: Who) {
@@ -357,32 +361,35 @@ fn World.review(edit self, which: Which, before: ModelTip) {
   edit tip = @tips[which]
   if tip.is_dead() and not before.is_dead() {
     for who in tip.savers.keys() { tip.savers[who] = true }
-    (tip.mailed_of_latest, tip.noticed, tip.awaits_recovery) = (Set(), Set(), true)
+    (tip.mailed_of_death, tip.with_notice, tip.awaits_recovery) = (Set(), Set(), true)
   }
 
   if tip.awaits_recovery and tip.has_good_run() {
-    (tip.cheered_of_latest, tip.noticed, tip.awaits_recovery) =
+    (tip.mailed_of_recovery, tip.with_notice, tip.awaits_recovery) =
       (Set(), Set.of(tip.savers.keys()), false)
   }
 
   // A held-up mail is dropped by its next try, if that finds the run lost.
   if not tip.has_good_run()
-      and @unsent_cheers.keys().any(it => it.1 == which and tip.noticed.has(it.0)) {
+      and @unsent_recovery_mail.keys().any(it => it.1 == which and tip.with_notice.has(it.0)) {
     wait(11m)
-    @unsent_cheers = Set.of(@unsent_cheers.keys().filter(it => it.1 != which))
+    @unsent_recovery_mail = Set.of(@unsent_recovery_mail.keys().filter(it => it.1 != which))
   }
 
   may_be_news = before.awaits_recovery or before.is_down
   for who in tip.savers.keys() {
-    if not may_be_news or not tip.cheers(who) or tip.cheered_of_latest.has(who) { continue }
-    if tip.cheered_on.get(who) is some(day) and @today - day < 30 { continue }
-    @unsent_cheers.add((Who.of(who) else never, which))
+    if not may_be_news or not tip.shows_notice(who) or tip.mailed_of_recovery.has(who) { continue }
+    if tip.recovery_mailed_on.get(who) is some(day) and @today - day < 30 { continue }
+    @unsent_recovery_mail.add((Who.of(who) else never, which))
   }
 
   for who in tip.savers.keys() {
-    if before.warns(who) or not tip.warns(who) or tip.mailed_of_latest.has(who) { continue }
-    if tip.mailed_on.get(who) is some(day) and @today - day < 30 { continue }
-    @unsent.add((Who.of(who) else never, which))
+    if before.shows_warning(who) or not tip.shows_warning(who) or tip.mailed_of_death.has(who) {
+      continue
+    }
+
+    if tip.death_mailed_on.get(who) is some(day) and @today - day < 30 { continue }
+    @unsent_death_mail.add((Who.of(who) else never, which))
   }
 }
 
@@ -390,20 +397,20 @@ fn World.review(edit self, which: Which, before: ModelTip) {
 fn World.check_mail(edit self, since: Checkpoint) {
   for who, name in names {
     var expected = List<Text>()
-    for (_, which) in @unsent.keys().filter(it => it.0 == who) {
+    for (_, which) in @unsent_death_mail.keys().filter(it => it.0 == who) {
       edit tip = @tips[which]
-      if not (@wants_mail[who] and tip.warns(who)) { continue }
-      tip.mailed_on[who] = @today
-      tip.mailed_of_latest.add(who)
+      if not (@wants_mail[who] and tip.shows_warning(who)) { continue }
+      tip.death_mailed_on[who] = @today
+      tip.mailed_of_death.add(who)
       expected.push("{titles[which]} {date_of(turn_of(tip.counted()) else never)}")
     }
 
-    for (_, which) in @unsent_cheers.keys().filter(it => it.0 == who) {
+    for (_, which) in @unsent_recovery_mail.keys().filter(it => it.0 == who) {
       edit tip = @tips[which]
-      if not (@wants_mail[who] and tip.cheers(who)) { continue }
-      tip.cheered_on[who] = @today
-      tip.cheered_of_latest.add(who)
-      _ = tip.mailed_on.swap_remove(who)
+      if not (@wants_mail[who] and tip.shows_notice(who)) { continue }
+      tip.recovery_mailed_on[who] = @today
+      tip.mailed_of_recovery.add(who)
+      _ = tip.death_mailed_on.swap_remove(who)
       expected.push("{titles[which]} again")
     }
 
@@ -411,7 +418,7 @@ fn World.check_mail(edit self, since: Checkpoint) {
     expect letters.map(it => title_and_date(it.text)).sorted() == expected.sorted()
   }
 
-  (@unsent, @unsent_cheers) = (Set(), Set())
+  (@unsent_death_mail, @unsent_recovery_mail) = (Set(), Set())
 }
 
 fn title_and_date(letter: Str) -> Text {
@@ -447,9 +454,9 @@ fn World.check_screens(self) {
       == mine.map(tip => (tip.id, tip.is_dead())).sorted()
     expect listed.taken_down.size == @tips.count(tip => tip.is_down and tip.savers.has(who))
     expect member.send(Server.warnings.list()).map(it => it.tip_id).sorted()
-      == mine.filter(tip => tip.warns(who)).map(tip => tip.id).sorted()
+      == mine.filter(tip => tip.shows_warning(who)).map(tip => tip.id).sorted()
     expect member.send(Server.recoveries.list()).map(it => it.tip_id).sorted()
-      == mine.filter(tip => tip.cheers(who)).map(tip => tip.id).sorted()
+      == mine.filter(tip => tip.shows_notice(who)).map(tip => tip.id).sorted()
   }
 }
 

@@ -109,7 +109,7 @@ pub fn has_begun_somewhere(date: time.Date, now: Moment) -> Bool {
 pub type Recovery = not_yet | announced | unannounced
 
 // How often a tip has died. The verdict that's shown is always worked out from the reports, and
-// this is only for noticing that it has changed.
+// this is only for telling that it has changed.
 pub data Deaths { is_dead: Bool = false, count: Int = 0, recovery: Recovery = :not_yet }
 pub Deaths is store.Row { removed = ["latest_at"] }
 

@@ -103,7 +103,7 @@ pub State is saved_state.Stored {
 
     tx.guard_rule("no tip dies or comes back unnoticed", has_right_records(before, after))
     if not tx.skips_proof {
-      proved require notices_deaths(before, after)
+      proved require records_all_news(before, after)
     }
 
     kept_counts = tx.keeps_rule(
@@ -139,17 +139,17 @@ pub State is saved_state.Stored {
     if not tx.skips_proof {
       proved require if before.knows_every_death() { after.knows_every_death() }
       proved require if before.knows_every_death() { counts_every_death(before, after) }
-      proved require if before.knows_every_death() { notes_every_recovery(before, after) }
+      proved require if before.knows_every_death() { records_every_recovery(before, after) }
 
       // Together these say that every death and every recovery is news to those who had saved the
       // tip.
       proved require if before.has_no_early_dismissals() { after.has_no_early_dismissals() }
       proved require if before.knows_every_death() and before.has_no_early_dismissals() {
-        tells_every_saver(before, after)
+        gives_each_saver_a_warning(before, after)
       }
 
       proved require if before.knows_every_death() and before.has_no_early_dismissals() {
-        cheers_just_its_savers(before, after)
+        gives_just_its_savers_a_notice(before, after)
       }
     }
   }
@@ -380,7 +380,7 @@ fn saves_own(before: State, after: State, tx: saved_state.Tx) -> Bool {
   })
 }
 
-spec fn notices_deaths(before: State, after: State) -> Bool {
+spec fn records_all_news(before: State, after: State) -> Bool {
   every id: Text {
     identical(after.reports.row(id), before.reports.row(id))
       or after.knows_of(after.reports.row(id)?.tip_id else before.reports.row(id)?.tip_id else "")
@@ -390,8 +390,8 @@ spec fn notices_deaths(before: State, after: State) -> Bool {
     }
 }
 
-// The guard for `notices_deaths`. It judges each tip once, since one change may strike thousands of
-// its reports.
+// The guard for `records_all_news`. It judges each tip once, since one change may strike thousands
+// of its reports.
 fn has_right_records(before: State, after: State) -> Bool {
   var tip_ids = Set<Text>()
   _ = after.reports.all_changes(before.reports, (_, old_report, new_report) => {
@@ -406,7 +406,7 @@ fn has_right_records(before: State, after: State) -> Bool {
 fn has_right_record(current: State, tip_id: Str) -> Bool {
   record = current.deaths_of(tip_id)
   if current.verdict_on(tip_id) is :dead(_) { return record.is_dead }
-  not record.is_dead and not (record.awaits_recovery() and current.is_on_good_run(tip_id))
+  not record.is_dead and not (record.awaits_recovery() and current.finds_good_run(tip_id))
 }
 
 // A member is warned when the count is past the one that they've seen, so a death that didn't add
@@ -430,8 +430,8 @@ fn recovers_truly(before: State, after: State) -> Bool {
     if now.count != was.count { return now.recovery is :not_yet }
     now.recovery == was.recovery
       or (was.awaits_recovery()
-        and after.is_on_good_run(tip_id)
-        and (now.recovery is :announced or before.is_on_good_run(tip_id)))
+        and after.finds_good_run(tip_id)
+        and (now.recovery is :announced or before.finds_good_run(tip_id)))
   })
 }
 
@@ -461,20 +461,20 @@ spec fn counts_every_death(before: State, after: State) -> Bool {
 }
 
 // No tip dies without that being news to each member who had saved it.
-spec fn tells_every_saver(before: State, after: State) -> Bool {
+spec fn gives_each_saver_a_warning(before: State, after: State) -> Bool {
   every member_id: Text {
     every tip_id: Text {
       if before.save_of(member_id, tip_id) is not none
           and after.is_dead(tip_id)
           and not before.is_dead(tip_id) {
-        after.has_news_for(member_id, tip_id)
+        after.has_unseen_death(member_id, tip_id)
       }
     }
   }
 }
 
 // A tip awaits a recovery from each death until its first good run.
-spec fn notes_every_recovery(before: State, after: State) -> Bool {
+spec fn records_every_recovery(before: State, after: State) -> Bool {
   every tip_id: Text {
     has_died = after.is_dead(tip_id) and not before.is_dead(tip_id)
     after.awaits_recovery(tip_id)
@@ -483,11 +483,11 @@ spec fn notes_every_recovery(before: State, after: State) -> Bool {
 }
 
 // Rule 18. A member gets a notice just when a tip that they had saved recovers.
-spec fn cheers_just_its_savers(before: State, after: State) -> Bool {
+spec fn gives_just_its_savers_a_notice(before: State, after: State) -> Bool {
   every member_id: Text {
     every tip_id: Text {
-      (after.has_good_news_for(member_id, tip_id)
-          and not before.has_good_news_for(member_id, tip_id))
+      (after.has_unseen_recovery(member_id, tip_id)
+          and not before.has_unseen_recovery(member_id, tip_id))
         == (before.save_of(member_id, tip_id) is not none
           and before.awaits_recovery(tip_id)
           and after.has_good_run(tip_id))

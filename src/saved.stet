@@ -65,8 +65,8 @@ export mutation set(user: User, edit db: State, tip_id: Text, is_saved: Bool) {
 
   // Saving again dismisses nothing, and a death or a recovery from before the save isn't news.
   claim if succeeds and is_saved {
-    db.has_news_for(user.id, tip_id) == (old db).has_news_for(user.id, tip_id)
-      and db.has_good_news_for(user.id, tip_id) == (old db).has_good_news_for(user.id, tip_id)
+    db.has_unseen_death(user.id, tip_id) == (old db).has_unseen_death(user.id, tip_id)
+      and db.has_unseen_recovery(user.id, tip_id) == (old db).has_unseen_recovery(user.id, tip_id)
   }
 
   claim every other: Text {

@@ -163,10 +163,11 @@ pub fn State.verdict_on(self, tip_id: Str) -> Verdict {
   verdict.judge(@trips(tip_id))
 }
 
-pub fn State.is_on_good_run(self, tip_id: Str) -> Bool {
+// Works out `has_good_run`, which only a claim can call.
+pub fn State.finds_good_run(self, tip_id: Str) -> Bool {
   claim result == @has_good_run(tip_id)
 
-  verdict.is_on_good_run(@trips(tip_id))
+  verdict.finds_good_run(@trips(tip_id))
 }
 
 pub fn State.deaths_of(self, tip_id: Str) -> Deaths {
@@ -202,12 +203,12 @@ pub spec fn State.recovery_mail_of(self, member_id: Str, tip_id: Str) -> Recover
 pub spec fn State.death_count(self, tip_id: Str) -> Int { @deaths.row(tip_id)?.count else 0 }
 
 // Whether the member has saved the tip, and it has died since they did or last dismissed a warning.
-pub spec fn State.has_news_for(self, member_id: Str, tip_id: Str) -> Bool {
+pub spec fn State.has_unseen_death(self, member_id: Str, tip_id: Str) -> Bool {
   @save_of(member_id, tip_id) is some(save) and save.deaths_seen != @death_count(tip_id)
 }
 
 // Whether the tip has recovered since the member saved it, and they haven't dismissed the notice.
-pub spec fn State.has_good_news_for(self, member_id: Str, tip_id: Str) -> Bool {
+pub spec fn State.has_unseen_recovery(self, member_id: Str, tip_id: Str) -> Bool {
   @deaths.row(tip_id)?.recovery == :announced
     and @save_of(member_id, tip_id) is some(save)
     and save.recovery_seen != @death_count(tip_id)

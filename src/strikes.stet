@@ -63,7 +63,7 @@ export mutation strike_all(
   tip_ids = Set.of(found.to_strike.map(((_, report)) => report.tip_id)).keys()
   spec struck = db
   warnings.review_each(edit db, edit tx, tip_ids)
-  proof state.sweep_is_noticed(old db, struck, db, found.to_strike, ruling, tip_ids)
+  proof state.sweep_is_recorded(old db, struck, db, found.to_strike, ruling, tip_ids)
   Sweep { struck: found.to_strike.size, left: found.left }
 }
 

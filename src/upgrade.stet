@@ -13,8 +13,9 @@ fn catch_up(edit db: State) {
   claim db.has_caught_up(old db)
   claim every member_id: Text {
     every tip_id: Text {
-      db.has_news_for(member_id, tip_id) == (old db).has_news_for(member_id, tip_id)
-        and db.has_good_news_for(member_id, tip_id) == (old db).has_good_news_for(member_id, tip_id)
+      db.has_unseen_death(member_id, tip_id) == (old db).has_unseen_death(member_id, tip_id)
+        and db.has_unseen_recovery(member_id, tip_id)
+          == (old db).has_unseen_recovery(member_id, tip_id)
     }
   }
 
@@ -28,7 +29,7 @@ fn catch_up(edit db: State) {
 
     known = db.deaths_of(tip_id)
     if db.verdict_on(tip_id) is :dead(_) { continue }
-    if known.awaits_recovery() and db.is_on_good_run(tip_id) {
+    if known.awaits_recovery() and db.finds_good_run(tip_id) {
       db.set_deaths(tip_id, Deaths { ..known, is_dead: false, recovery: :unannounced })
     } else if known.is_dead {
       db.set_deaths(tip_id, Deaths { ..known, is_dead: false })

@@ -120,14 +120,14 @@ pub fn judge(trips: [Trip]) -> Verdict {
 
   (turn, latest) = (turning_point.find(trips), flyers.latest(trips))
   proof dead_has_a_fresh_failure(trips)
-  prove is_good_run(latest, turn) == has_good_run(trips)
-  if is_good_run(latest, turn) {
+  prove flyers_make_good_run(latest, turn) == has_good_run(trips)
+  if flyers_make_good_run(latest, turn) {
     return if turn is some(day) { :back(day, comeback_day(trips)) } else { :not_stopped }
   }
 
   (worked, failed) = (latest.count(it => it.worked), latest.count(it => not it.worked))
   odds = Odds { worked, flyers: latest.size }
-  if turn is some(day) and is_confirmed(trips, day) {
+  if turn is some(day) and looks_dead_since(trips, day) {
     is_steady = failed >= 2 and (worked <= 1 or is_clean_stop(trips, day))
     return if is_steady { :dead(day) } else { :hit_or_miss(turn, odds) }
   }
@@ -136,14 +136,15 @@ pub fn judge(trips: [Trip]) -> Verdict {
   if turn is some(day) { :in_doubt(day) } else { :not_stopped }
 }
 
-// A tip with no turning point can have one too, which its verdict doesn't show.
-pub fn is_on_good_run(trips: [Trip]) -> Bool {
+// Works out `has_good_run`. A tip with no turning point can have one, which its verdict doesn't
+// show.
+pub fn finds_good_run(trips: [Trip]) -> Bool {
   claim result == has_good_run(trips)
 
-  is_good_run(flyers.latest(trips), turning_point.find(trips))
+  flyers_make_good_run(flyers.latest(trips), turning_point.find(trips))
 }
 
-fn is_good_run(latest: [Trip], turn: DayNumber?) -> Bool {
+fn flyers_make_good_run(latest: [Trip], turn: DayNumber?) -> Bool {
   latest.size >= 3 and latest[..3].all(flyer => flyer.worked and flyer.day >= (turn else flyer.day))
 }
 
@@ -166,7 +167,8 @@ fn is_clean_stop(trips: [Trip], turn: DayNumber) -> Bool {
   trips.all(it => it.worked != (it.day >= turn) or it.member_id == first.member_id)
 }
 
-fn is_confirmed(trips: [Trip], turn: DayNumber) -> Bool {
+// Works out `looks_dead`, given the turning point.
+fn looks_dead_since(trips: [Trip], turn: DayNumber) -> Bool {
   proved require lead_since(trips, turn) > 0
   claim result == (two_have_failed(trips, turn) and rests_on_nobody(trips))
 

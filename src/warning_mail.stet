@@ -35,23 +35,26 @@ const quiet_time = 24h * 30
 pub fn queue(edit db: State, edit tx: Tx, tip_id: Str) {
   spec latest = (old db).death_count(tip_id)
   claim before add_job(_, _, notice) {
-    is_owed_mail(old db, notice.member_id, tip_id, old tx.now)
+    is_owed_death_mail(old db, notice.member_id, tip_id, old tx.now)
       and notice.tip_id == tip_id
       and notice.death == latest
   }
 
   claim every member_id: Text {
     add_job(_, _, Notice { member_id, tip_id, death: latest }).calls.size
-      == Int(is_owed_mail(old db, member_id, tip_id, old tx.now))
+      == Int(is_owed_death_mail(old db, member_id, tip_id, old tx.now))
   }
 
-  claim db.has_only_mailed(old db, tip_id, old tx.now)
+  claim db.has_only_queued_death_mail(old db, tip_id, old tx.now)
 
   death = db.deaths_of(tip_id).count
   owed = recipients(db, db.members_with_lists(), tip_id, tx.now)
-  prove every id: Text { owed.has(id) == is_owed_mail(old db, id, tip_id, old tx.now) }
+  prove every id: Text {
+    owed.has(id) == is_owed_death_mail(old db, id, tip_id, old tx.now)
+  }
+
   for done, member_id in owed {
-    invariant db.has_only_mailed(old db, tip_id, old tx.now)
+    invariant db.has_only_queued_death_mail(old db, tip_id, old tx.now)
     invariant every id: Text {
       add_job(_, _, Notice { member_id: id, tip_id, death: latest }).calls.size
         == Int(owed[..done].has(id))
@@ -73,7 +76,7 @@ fn add_job(edit db: State, edit tx: Tx, notice: Notice) {
 fn recipients(db: State, member_ids: [Text], tip_id: Str, now: Moment) -> List<Text> {
   claim every member_id: Text {
     result.has(member_id)
-      == (member_ids.has(member_id) and is_owed_mail(db, member_id, tip_id, now))
+      == (member_ids.has(member_id) and is_owed_death_mail(db, member_id, tip_id, now))
   }
 
   claim if member_ids.all_distinct(id => id) { result.all_distinct(id => id) }
@@ -92,15 +95,15 @@ fn recipients(db: State, member_ids: [Text], tip_id: Str, now: Moment) -> List<T
   })
 }
 
-spec fn wants_warning(db: State, member_id: Str, tip_id: Str) -> Bool {
+spec fn wants_death_mail(db: State, member_id: Str, tip_id: Str) -> Bool {
   db.list_of(member_id)?.wants_mail == true and warnings.is_due(db, member_id, tip_id)
 }
 
 // A saver who wants mail gets their warning, unless they've been mailed about this death, or in the
 // last 30 days about one that they still haven't dismissed, or been mailed that it's over. While a
 // recovery's mail is on its way, they aren't owed it yet.
-pub spec fn is_owed_mail(db: State, member_id: Str, tip_id: Str, now: Moment) -> Bool {
-  wants_warning(db, member_id, tip_id)
+pub spec fn is_owed_death_mail(db: State, member_id: Str, tip_id: Str, now: Moment) -> Bool {
+  wants_death_mail(db, member_id, tip_id)
     and db.recovery_mail_of(member_id, tip_id).job is none
     and not (db.mailing_of(member_id, tip_id) is some(last)
       and db.save_of(member_id, tip_id) is some(save)
@@ -118,12 +121,12 @@ spec fn was_last_told_it_works(db: State, member_id: Str, tip_id: Str) -> Bool {
 
 // Rule 20. Whatever they've dismissed, and however lately they were mailed, the next death's mail
 // is owed as soon as no recovery's is on its way.
-pub proof fn good_news_is_taken_back(db: State, member_id: Str, tip_id: Str, now: Moment) {
-  require was_last_told_it_works(db, member_id, tip_id), wants_warning(db, member_id, tip_id)
+pub proof fn recovery_mail_is_taken_back(db: State, member_id: Str, tip_id: Str, now: Moment) {
+  require was_last_told_it_works(db, member_id, tip_id), wants_death_mail(db, member_id, tip_id)
   require db.recovery_mail_of(member_id, tip_id)
       is RecoveryMail { job: none, sent: some(good_news) }
     and good_news.death < db.death_count(tip_id)
-  claim is_owed_mail(db, member_id, tip_id, now)
+  claim is_owed_death_mail(db, member_id, tip_id, now)
 }
 
 // Runs until the server stops. account_mail logs what's wrong with the settings.
@@ -144,7 +147,7 @@ pub fn send_queued() {
 // Returns none if the member's page no longer warns of that death, or they no longer want mail.
 fn warning_to_send(db: State, notice: Notice) -> Warning? {
   claim (result is not none)
-    == (wants_warning(db, notice.member_id, notice.tip_id)
+    == (wants_death_mail(db, notice.member_id, notice.tip_id)
       and db.death_count(notice.tip_id) == notice.death)
   claim if result is some(warning) {
     warning.tip_id == notice.tip_id and warning.is_true_of(db, notice.member_id)
@@ -202,9 +205,9 @@ fn settle(edit db: State, edit tx: Tx, notice: Notice, delivery: Delivery) {
 // Call this when a job ends. The tip may have died again, or been put back, while that job's record
 // was holding back another mail.
 pub fn queue_held_back(edit db: State, edit tx: Tx, member_id: Str, tip_id: Str) {
-  claim db.has_only_mailed(old db, tip_id, old tx.now)
-  claim add_job.calls.size == Int(is_owed_mail(old db, member_id, tip_id, old tx.now))
-  claim not is_owed_mail(db, member_id, tip_id, old tx.now)
+  claim db.has_only_queued_death_mail(old db, tip_id, old tx.now)
+  claim add_job.calls.size == Int(is_owed_death_mail(old db, member_id, tip_id, old tx.now))
+  claim not is_owed_death_mail(db, member_id, tip_id, old tx.now)
 
   if recipients(db, [member_id], tip_id, tx.now).is_empty() { return }
   add_job(edit db, edit tx, Notice { member_id, tip_id, death: db.deaths_of(tip_id).count })

@@ -6,14 +6,14 @@ import ./mail_rounds
 import ./rows { Deaths, Save }
 import ./state { State }
 
-// Call this after any change to a tip's reports, to notice a death or a recovery. The rules refuse
+// Call this after any change to a tip's reports, to record a death or a recovery. The rules refuse
 // the change if it's forgotten.
 pub fn review(edit db: State, edit tx: Tx, tip_id: Str) {
   claim db.has_reviewed(old db, [tip_id])
   claim if (old db).knows_of(tip_id) { identical(db, old db) }
 
   // Its savers get a round of mail just when it has died or recovered.
-  claim mail_rounds.schedule.calls.size == Int(has_news(old db, tip_id))
+  claim mail_rounds.schedule.calls.size == Int(has_unrecorded_news(old db, tip_id))
   claim before mail_rounds.schedule(_, id) { id == tip_id }
 
   known = db.deaths_of(tip_id)
@@ -21,7 +21,7 @@ pub fn review(edit db: State, edit tx: Tx, tip_id: Str) {
   if is_dead and not known.is_dead {
     db.set_deaths(tip_id, Deaths { is_dead, count: known.count + 1, recovery: :not_yet })
     mail_rounds.schedule(edit tx, tip_id)
-  } else if known.awaits_recovery() and not is_dead and db.is_on_good_run(tip_id) {
+  } else if known.awaits_recovery() and not is_dead and db.finds_good_run(tip_id) {
     db.set_deaths(tip_id, Deaths { ..known, is_dead, recovery: :announced })
     mail_rounds.schedule(edit tx, tip_id)
   } else if is_dead != known.is_dead {
@@ -36,7 +36,8 @@ pub fn review_each(edit db: State, edit tx: Tx, tip_ids: [Text]) {
   spec is_no_news = every id in tip_ids { (old db).knows_of(id) }
   claim if is_no_news { identical(db, old db) }
   claim every id: Text {
-    mail_rounds.schedule(_, id).calls.size == Int(tip_ids.has(id) and has_news(old db, id))
+    mail_rounds.schedule(_, id).calls.size
+      == Int(tip_ids.has(id) and has_unrecorded_news(old db, id))
   }
 
   for done, tip_id in tip_ids {
@@ -44,7 +45,7 @@ pub fn review_each(edit db: State, edit tx: Tx, tip_ids: [Text]) {
     invariant if is_no_news { identical(db, old db) }
     invariant every id: Text {
       mail_rounds.schedule(_, id).calls.size
-        == Int(tip_ids[..done].has(id) and has_news(old db, id))
+        == Int(tip_ids[..done].has(id) and has_unrecorded_news(old db, id))
     }
 
     review(edit db, edit tx, tip_id)
@@ -52,7 +53,7 @@ pub fn review_each(edit db: State, edit tx: Tx, tip_ids: [Text]) {
 }
 
 // Whether the tip's reports show a death or a recovery that isn't on record yet.
-spec fn has_news(db: State, tip_id: Str) -> Bool {
+spec fn has_unrecorded_news(db: State, tip_id: Str) -> Bool {
   (db.is_dead(tip_id) and not db.deaths_of(tip_id).is_dead)
     or (db.awaits_recovery(tip_id) and db.has_good_run(tip_id))
 }
@@ -98,7 +99,7 @@ pub fn warning_for(db: State, tip_id: Str, save: Save) -> Warning? {
 }
 
 pub spec fn is_due(db: State, member_id: Str, tip_id: Str) -> Bool {
-  db.has_news_for(member_id, tip_id) and db.is_dead(tip_id) and db.is_on_board(tip_id)
+  db.has_unseen_death(member_id, tip_id) and db.is_dead(tip_id) and db.is_on_board(tip_id)
 }
 
 pub spec fn Warning.is_true_of(self, db: State, member_id: Str) -> Bool {
@@ -110,8 +111,8 @@ pub spec fn Warning.is_true_of(self, db: State, member_id: Str) -> Bool {
 // A screen that's out of date can't dismiss a later death than the one that it shows.
 export mutation dismiss(user: User, edit db: State, tip_id: Text, death: Int) {
   claim every id: Text {
-    db.has_news_for(user.id, id)
-      == ((old db).has_news_for(user.id, id) and (id != tip_id or death != db.death_count(id)))
+    db.has_unseen_death(user.id, id)
+      == ((old db).has_unseen_death(user.id, id) and (id != tip_id or death != db.death_count(id)))
   }
 
   claim every id: Text {

@@ -6,12 +6,12 @@ import ../../src/warnings { Warning }
 pub view WarningList(warnings: [Warning]) {
   if not warnings.is_empty() {
     <div class="band">
-      for warning in warnings { <Notice warning={warning}/> }
+      for warning in warnings { <WarningBanner warning={warning}/> }
     </div>
   }
 }
 
-view Notice(warning: Warning) {
+view WarningBanner(warning: Warning) {
   <div class="death-notice" role="status">
     <Icon name={icons.triangle_alert}/>
     <p>

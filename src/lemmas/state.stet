@@ -149,7 +149,7 @@ spec fn State.has_next_record(self, before: State, tip_id: Str) -> Bool {
 }
 
 // Whether this is `before`, but for new jobs to mail recoveries, each of which is allowed.
-pub spec fn State.has_only_queued(self, before: State, now: Moment) -> Bool {
+pub spec fn State.has_only_queued_recovery_mail(self, before: State, now: Moment) -> Bool {
   identical(self, State { ..before, recovery_mails: @recovery_mails })
     and @recovery_mails.has_same_origin(before.recovery_mails)
     and every key: (Text, Text) {
@@ -183,7 +183,12 @@ pub spec fn State.has_caught_up(self, before: State) -> Bool {
 }
 
 // Whether this is `before`, but for new mailings about that tip's latest death.
-pub spec fn State.has_only_mailed(self, before: State, tip_id: Str, now: Moment) -> Bool {
+pub spec fn State.has_only_queued_death_mail(
+  self,
+  before: State,
+  tip_id: Str,
+  now: Moment,
+) -> Bool {
   identical(self, State { ..before, mailings: @mailings })
     and @mailings.has_same_origin(before.mailings)
     and every key: (Text, Text) {
@@ -196,7 +201,7 @@ pub spec fn State.has_only_mailed(self, before: State, tip_id: Str, now: Moment)
 }
 
 // Striking reports can only kill their own tips, or bring those back, so reviewing those is enough.
-pub proof fn sweep_is_noticed(
+pub proof fn sweep_is_recorded(
   before: State,
   struck: State,
   after: State,
@@ -209,11 +214,11 @@ pub proof fn sweep_is_noticed(
     identical(before.reports.row(id), some(report)) and tip_ids.has(report.tip_id)
   }
 
-  claim notices_deaths(before, after)
+  claim records_all_news(before, after)
   claim if before.knows_every_death() {
     after.knows_every_death()
       and counts_every_death(before, after)
-      and notes_every_recovery(before, after)
+      and records_every_recovery(before, after)
   }
 
   prove every other: Text {

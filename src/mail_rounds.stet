@@ -2,9 +2,9 @@
 // strike can change thousands of tips, so each tip gets a round: a later change of its own.
 import server/backend { Tx }
 import server/jobs
+import ./death_mail
 import ./recovery_mail
 import ./state { database, State }
-import ./warning_mail
 
 // A job holds a tip's id.
 data Rounds {}
@@ -26,10 +26,10 @@ pub fn run() {
 // It goes by what each saver's page shows now, so news that's already out of date brings no mail.
 fn make_round(edit db: State, edit tx: Tx, tip_id: Text, _: ()) {
   claim every member_id: Text {
-    not warning_mail.is_owed_death_mail(db, member_id, tip_id, old tx.now)
+    not death_mail.is_owed_death_mail(db, member_id, tip_id, old tx.now)
       and not recovery_mail.is_owed_recovery_mail(db, member_id, tip_id, old tx.now)
   }
 
-  warning_mail.queue(edit db, edit tx, tip_id)
+  death_mail.queue(edit db, edit tx, tip_id)
   recovery_mail.queue(edit db, edit tx, tip_id)
 }

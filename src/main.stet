@@ -13,52 +13,52 @@ import server/http
 import server/private_rows
 import server/saved_state
 import ./access
+import ./death_mail
 import ./mail_rounds
 import ./people
 import ./recovery_mail
 import ./routes
 import ./state { database }
 import ./upgrade
-import ./warning_mail
 import ./warnings
 
 // A saved list is only opened for its owner, or to mail them a warning or a notice.
 claim never uses private_rows.read_as except [access.saved_list, access.save_to_mail_about]
 
 claim never uses access.save_to_mail_about except [
-  warning_mail.queue,
-  warning_mail.send_queued,
+  death_mail.queue,
+  death_mail.send_queued,
   recovery_mail.queue,
   recovery_mail.send_queued,
 ]
 
 claim never uses state.State.stored_list except [access.saved_list, access.save_to_mail_about]
-claim never uses state.State.members_with_lists except [warning_mail.queue, recovery_mail.queue]
+claim never uses state.State.members_with_lists except [death_mail.queue, recovery_mail.queue]
 
 // No request goes through every saved list, since it might do so for thousands of tips.
 claim never uses state.State.members_with_lists except [mail_rounds.run]
 
 claim never uses state.State.last_mailing except [
-  warning_mail.queue,
-  warning_mail.send_queued,
+  death_mail.queue,
+  death_mail.send_queued,
   recovery_mail.send_queued,
 ]
 
 claim never uses state.State.recovery_mail except [
-  warning_mail.queue,
-  warning_mail.send_queued,
+  death_mail.queue,
+  death_mail.send_queued,
   recovery_mail.queue,
   recovery_mail.send_queued,
 ]
 
 // Only the code that mails those can record a mail, or forget one.
 claim never uses state.State.put_mailing except [
-  warning_mail.queue,
-  warning_mail.send_queued,
+  death_mail.queue,
+  death_mail.send_queued,
   recovery_mail.send_queued,
 ]
 
-claim never uses state.State.forget_mailing except [warning_mail.send_queued]
+claim never uses state.State.forget_mailing except [death_mail.send_queued]
 
 claim never uses state.State.put_recovery_mail except [
   recovery_mail.queue,

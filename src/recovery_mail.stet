@@ -1,28 +1,25 @@
-// Mails the members who saved a tip when it's working again.
+// Mails the members who saved a tip when it's working again. saver_mail.stet has what this shares
+// with a death's mail, and says how they differ.
 //
-// That mail ends the quiet time after a death's, so the two mustn't cross. While a member has a job
+// This mail ends the quiet time after a death's, so the two mustn't cross. While a member has a job
 // here, their other mail about that tip waits, and `settle` then queues whatever they're owed.
-import json { Json }
 import system
 import server/backend { Tx }
 import server/jobs
+import server/mail
 import server/rules
 import ./access
-import ./mail_settings { Mailer }
+import ./death_mail
 import ./recoveries { Notice }
 import ./rows { Mailing, Progress, RecoveryMail }
+import ./saver_mail { Delivery, MailJob, Outbox }
 import ./state { database, State }
-import ./warning_mail { Delivery }
 
-// `death` is the one that the tip recovered from.
-data Errand { member_id: Text, tip_id: Text, death: Int }
-Errand is Json { is_saved = true }
+data RecoveryJobs {}
 
-data Errands {}
-
-Errands is jobs.Queue {
+RecoveryJobs is jobs.Queue {
   name = "recoveries"
-  Value = Errand
+  Value = MailJob
   max_backlog_from_jobs = system.no_limit  // A round adds a job for each of a tip's savers.
 }
 
@@ -107,97 +104,77 @@ fn queue_if_owed(edit db: State, edit tx: Tx, member_id: Str, tip_id: Str, death
   if record.job is not none { return }
   if record.sent is some(last) and (last.death == death or tx.now - last.at < least_gap) { return }
   db.put_recovery_mail(member_id, tip_id, RecoveryMail { ..record, job: :not_sent })
-  Errands {}.add(edit tx, tip_id, Errand { member_id, tip_id, death })
+  RecoveryJobs {}.add(edit tx, tip_id, MailJob { member_id, tip_id, death })
 }
 
 // Returns what it was before.
-fn set_progress(edit db: State, errand: Errand, job: Progress) -> Progress {
-  record = db.recovery_mail(errand.member_id, errand.tip_id)
+fn set_progress(edit db: State, job: MailJob, progress: Progress) -> Progress {
+  record = db.recovery_mail(job.member_id, job.tip_id)
   earlier = record.job else panic("a job is on record until it's settled")
-  db.put_recovery_mail(errand.member_id, errand.tip_id, RecoveryMail { ..record, job })
+  db.put_recovery_mail(job.member_id, job.tip_id, RecoveryMail { ..record, job: progress })
   earlier
 }
 
 // Returns none if the member's page no longer has that notice, or they no longer want mail.
-fn notice_to_send(db: State, errand: Errand) -> Notice? {
+fn notice_to_send(db: State, job: MailJob) -> Notice? {
   claim (result is not none)
-    == (wants_recovery_mail(db, errand.member_id, errand.tip_id)
-      and db.death_count(errand.tip_id) == errand.death)
+    == (wants_recovery_mail(db, job.member_id, job.tip_id)
+      and db.death_count(job.tip_id) == job.death)
   claim if result is some(notice) {
-    notice.tip_id == errand.tip_id and db.has_good_run(notice.tip_id)
+    notice.tip_id == job.tip_id and db.has_good_run(notice.tip_id)
   }
 
-  save = try access.save_to_mail_about(db, errand.member_id, errand.tip_id)
-  notice = try recoveries.notice_for(db, errand.tip_id, save)
-  if notice.death == errand.death { notice } else { none }
+  save = try access.save_to_mail_about(db, job.member_id, job.tip_id)
+  notice = try recoveries.notice_for(db, job.tip_id, save)
+  if notice.death == job.death { notice } else { none }
 }
 
-// Runs until the server stops. account_mail logs what's wrong with the settings.
-pub fn send_queued() {
-  (mailer, site_url) = (mail_settings.mailer(), mail_settings.site_url()) catch _ { return }
+// A job that was given up would hold back other mail for good, so `send` ends each one itself.
+pub fn send_queued() { saver_mail.run(RecoveryJobs {}, :not_ever, send, settle) }
 
-  // A job that was given up would hold back other mail for good, so `send` ends each one itself.
-  options = jobs.Options { give_up: :not_ever }
-  Errands {}.run(database, :one_peer, job => send(mailer, site_url, job), settle, options: options)
-}
+// The tip may have lost its good run since the last try.
+fn send(outbox: Outbox, queued: jobs.Job<MailJob>) -> Delivery {
+  claim before mail.try_send(_, _) { notice_to_send(_, queued.value) returned some(_) }
 
-// If this fails, it's called again later, by when the tip may have lost its good run.
-fn send(mailer: Mailer, site_url: Href, job: jobs.Job<Errand>) -> Delivery {
-  claim before warning_mail.try_send(_, _, _) { notice_to_send(_, _) returned some(_) }
-
-  errand = job.value
-  notice = notice_to_send(database.state(), errand) else return :outdated
-  if Clock.now() - job.added_at > longest_delay { return :undeliverable }
-  message = warning_mail.addressed(
-    mailer,
-    errand.member_id,
+  job = queued.value
+  notice = notice_to_send(database.state(), job) else return :outdated
+  if Clock.now() - queued.added_at > longest_delay { return :undeliverable }
+  letter = outbox.letter(
+    job,
     subject: "A tip that you saved is working again",
-    text: letter(site_url, notice),
+    title: notice.title,
+    news: "is working again",
   ) else return :undeliverable
 
   // This is saved first, or a crash could hide a mail that arrived, and silence the next death.
-  earlier =
-    database.change(rules.no_caller(), (db, _) => set_progress(edit db, errand, :maybe_sent))
-  verdict = warning_mail.try_send(mailer, job.idempotency_key, message)
-  if verdict is :retry(_) | :busy(_) {
-    _ = database.change(rules.no_caller(), (db, _) => set_progress(edit db, errand, earlier))
+  earlier = database.change(rules.no_caller(), (db, _) => set_progress(edit db, job, :maybe_sent))
+  answer = outbox.try_send(letter, key: queued.idempotency_key)
+  if answer is :retry(_) | :busy(_) {
+    _ = database.change(rules.no_caller(), (db, _) => set_progress(edit db, job, earlier))
   }
 
-  // One that the relay refuses outright counts as sent.
-  if verdict is not :give_up(_, _) { jobs.require_sent(verdict) }
+  // If the relay refuses it outright, it counts as sent.
+  if answer is not :give_up(_, _) { jobs.require_sent(answer) }
   :sent
 }
 
-fn settle(edit db: State, edit tx: Tx, errand: Errand, delivery: Delivery) {
-  spec was = (old db).recovery_mail_of(errand.member_id, errand.tip_id)
-  claim db.recovery_mail_of(errand.member_id, errand.tip_id).sent
+fn settle(edit db: State, edit tx: Tx, job: MailJob, delivery: Delivery) {
+  spec was = (old db).recovery_mail_of(job.member_id, job.tip_id)
+  claim db.recovery_mail_of(job.member_id, job.tip_id).sent
     == if was.job == :maybe_sent {
-      some(Mailing { death: errand.death, at: old tx.now })
+      some(Mailing { death: job.death, at: old tx.now })
     } else {
       was.sent
     }
 
   // A death's mail never waits for a job that has ended.
-  claim not warning_mail.is_owed_death_mail(db, errand.member_id, errand.tip_id, old tx.now)
+  claim not death_mail.is_owed_death_mail(db, job.member_id, job.tip_id, old tx.now)
 
-  Errand { member_id, tip_id, death } = errand
+  MailJob { member_id, tip_id, death } = job
   record = db.recovery_mail(member_id, tip_id)
   sent = if record.job == :maybe_sent { some(Mailing { death, at: tx.now }) } else { record.sent }
   db.put_recovery_mail(member_id, tip_id, RecoveryMail { job: none, sent })
 
-  warning_mail.queue_held_back(edit db, edit tx, member_id, tip_id)
+  death_mail.queue_held_back(edit db, edit tx, member_id, tip_id)
   if delivery is :outdated { queue_among(edit db, edit tx, [copy member_id], tip_id) }
-}
-
-fn letter(site_url: Href, notice: Notice) -> Text {
-  tip_link: Href = "{site_url}/tips/{notice.tip_id}"
-  settings_link: Href = "{site_url}/account"
-  """
-    {notice.title}
-
-    Members' reports say that this is working again. Before you count on it, see the latest at {tip_link}
-
-    You can turn these emails off at {settings_link}
-
-    """
 }

@@ -5,6 +5,7 @@ import ./account
 import ./account_mail
 import ./activity
 import ./board
+import ./death_mail
 import ./flags
 import ./mail_rounds
 import ./masthead
@@ -18,7 +19,6 @@ import ./state { database }
 import ./strikes
 import ./takedowns
 import ./tips
-import ./warning_mail
 import ./warnings
 
 pub fn config() -> http.Config {
@@ -47,7 +47,7 @@ pub fn add(edit router: backend.Router) {
   router.background(() => account_mail.send_codes(database))
   router.background(() => account_mail.send_links(database))
   router.background(() => mail_rounds.run())
-  router.background(() => warning_mail.send_queued())
+  router.background(() => death_mail.send_queued())
   router.background(() => recovery_mail.send_queued())
 }
 

@@ -1,30 +1,20 @@
 // Mails the members who saved a tip when it dies, since they may not visit before they next fly.
-import error
-import json { Json }
-import smtp
+// saver_mail.stet has what this shares with a recovery's mail, and says how they differ.
 import system
 import server/backend { Tx }
 import server/jobs
 import server/mail
 import ./access
-import ./mail_settings { Mailer }
 import ./rows { Mailing, RecoveryMail }
+import ./saver_mail { Delivery, MailJob, Outbox }
 import ./state { database, State }
 import ./warnings { Warning }
 
-// A job says which death it's about, and what to say of that is looked up when it's sent.
-data Notice { member_id: Text, tip_id: Text, death: Int = 0 }
+data DeathJobs {}
 
-Notice is Json {
-  is_saved = true
-  removed = ["since"]
-}
-
-data Notices {}
-
-Notices is jobs.Queue {
+DeathJobs is jobs.Queue {
   name = "warnings"
-  Value = Notice
+  Value = MailJob
   max_backlog_from_jobs = system.no_limit  // A round adds a job for each of a tip's savers.
 }
 
@@ -34,14 +24,14 @@ const quiet_time = 24h * 30
 // This reads every saved list, so it's only called in a tip's round.
 pub fn queue(edit db: State, edit tx: Tx, tip_id: Str) {
   spec latest = (old db).death_count(tip_id)
-  claim before add_job(_, _, notice) {
-    is_owed_death_mail(old db, notice.member_id, tip_id, old tx.now)
-      and notice.tip_id == tip_id
-      and notice.death == latest
+  claim before add_job(_, _, job) {
+    is_owed_death_mail(old db, job.member_id, tip_id, old tx.now)
+      and job.tip_id == tip_id
+      and job.death == latest
   }
 
   claim every member_id: Text {
-    add_job(_, _, Notice { member_id, tip_id, death: latest }).calls.size
+    add_job(_, _, MailJob { member_id, tip_id, death: latest }).calls.size
       == Int(is_owed_death_mail(old db, member_id, tip_id, old tx.now))
   }
 
@@ -56,20 +46,20 @@ pub fn queue(edit db: State, edit tx: Tx, tip_id: Str) {
   for done, member_id in owed {
     invariant db.has_only_queued_death_mail(old db, tip_id, old tx.now)
     invariant every id: Text {
-      add_job(_, _, Notice { member_id: id, tip_id, death: latest }).calls.size
+      add_job(_, _, MailJob { member_id: id, tip_id, death: latest }).calls.size
         == Int(owed[..done].has(id))
     }
 
-    add_job(edit db, edit tx, Notice { member_id, tip_id, death })
+    add_job(edit db, edit tx, MailJob { member_id, tip_id, death })
   }
 }
 
-fn add_job(edit db: State, edit tx: Tx, notice: Notice) {
+fn add_job(edit db: State, edit tx: Tx, job: MailJob) {
   claim jobs.Queue.add.calls.size == 1
-  claim db.mailing_of(notice.member_id, notice.tip_id)?.death == notice.death
+  claim db.mailing_of(job.member_id, job.tip_id)?.death == job.death
 
-  db.put_mailing(notice.member_id, notice.tip_id, Mailing { death: notice.death, at: tx.now })
-  Notices {}.add(edit tx, notice.tip_id, notice)
+  db.put_mailing(job.member_id, job.tip_id, Mailing { death: job.death, at: tx.now })
+  DeathJobs {}.add(edit tx, job.tip_id, job)
 }
 
 // Returns those of the members who are owed mail. It works out the verdict once for all of them.
@@ -129,75 +119,47 @@ pub proof fn recovery_mail_is_taken_back(db: State, member_id: Str, tip_id: Str,
   claim is_owed_death_mail(db, member_id, tip_id, now)
 }
 
-// Runs until the server stops. account_mail logs what's wrong with the settings.
+// A job's record holds back other mail for the quiet time, so the job is tried for as long.
 pub fn send_queued() {
-  (mailer, site_url) = (mail_settings.mailer(), mail_settings.site_url()) catch _ { return }
-
-  // A job's record holds back other mail for the quiet time, so the job is tried for as long.
-  options = jobs.Options { give_up: :after(quiet_time) }
-  Notices {}.run(
-    database,
-    :one_peer,
-    job => send(mailer, site_url, job.value),
-    settle,
-    options: options,
-  )
+  saver_mail.run(DeathJobs {}, :after(quiet_time), send, settle)
 }
 
 // Returns none if the member's page no longer warns of that death, or they no longer want mail.
-fn warning_to_send(db: State, notice: Notice) -> Warning? {
+fn warning_to_send(db: State, job: MailJob) -> Warning? {
   claim (result is not none)
-    == (wants_death_mail(db, notice.member_id, notice.tip_id)
-      and db.death_count(notice.tip_id) == notice.death)
+    == (wants_death_mail(db, job.member_id, job.tip_id) and db.death_count(job.tip_id) == job.death)
   claim if result is some(warning) {
-    warning.tip_id == notice.tip_id and warning.is_true_of(db, notice.member_id)
+    warning.tip_id == job.tip_id and warning.is_true_of(db, job.member_id)
   }
 
-  save = try access.save_to_mail_about(db, notice.member_id, notice.tip_id)
-  warning = try warnings.warning_for(db, notice.tip_id, save)
-  if warning.death == notice.death { warning } else { none }
+  save = try access.save_to_mail_about(db, job.member_id, job.tip_id)
+  warning = try warnings.warning_for(db, job.tip_id, save)
+  if warning.death == job.death { warning } else { none }
 }
 
-pub type Delivery = sent | outdated | undeliverable
-
-// If this fails, it's called again later, by when the tip may have come back.
-fn send(mailer: Mailer, site_url: Href, notice: Notice) -> Delivery {
-  claim before mail.try_send(_, _) { warning_to_send(_, notice) returned some(_) }
+// The tip may have come back since the last try, or have another date.
+fn send(outbox: Outbox, queued: jobs.Job<MailJob>) -> Delivery {
+  claim before mail.try_send(_, _) { warning_to_send(_, queued.value) returned some(_) }
   claim if succeeds and result is :sent { jobs.require_sent returned _ }
 
-  warning = warning_to_send(database.state(), notice) else return :outdated
-  message = addressed(
-    mailer,
-    notice.member_id,
+  job = queued.value
+  warning = warning_to_send(database.state(), job) else return :outdated
+  letter = outbox.letter(
+    job,
     subject: "A tip that you saved has stopped working",
-    text: letter(site_url, warning),
+    title: warning.title,
+    news: "stopped working on {warning.since}",
   ) else return :undeliverable
 
-  jobs.require_sent(try_send(mailer, "", message))
+  // If the relay refuses it outright, the job is given up and never settled, so it counts as sent.
+  jobs.require_sent(outbox.try_send(letter))
   :sent
 }
 
-// Returns none if the member has been disabled, or can't be mailed.
-pub fn addressed(mailer: Mailer, member_id: Str, subject: Str, text: Str) -> smtp.Mail? {
-  member = try database.members().get(member_id)
-  if member.disabled { return none }
-  address = try smtp.Address.parse_international(member.name)
-  smtp.Mail {
-    sender: smtp.Mailbox { name: "Does This Tip Still Work?", address: mailer.sender },
-    to: [smtp.Mailbox { name: "", address }],
-    subject,
-    text,
-  }
-}
-
-pub fn try_send(mailer: Mailer, key: Str, take message: smtp.Mail) -> error.Verdict<Text> {
-  with mail.Transport = mailer.relay { mail.try_send(key, message) }
-}
-
 // A mail that was never sent is no reason to keep quiet about the next death.
-fn settle(edit db: State, edit tx: Tx, notice: Notice, delivery: Delivery) {
+fn settle(edit db: State, edit tx: Tx, job: MailJob, delivery: Delivery) {
   if delivery is :sent { return }
-  Notice { member_id, tip_id, death } = notice
+  MailJob { member_id, tip_id, death } = job
   db.forget_mailing(member_id, tip_id, death)
   if delivery is :outdated { queue_held_back(edit db, edit tx, member_id, tip_id) }
 }
@@ -210,18 +172,5 @@ pub fn queue_held_back(edit db: State, edit tx: Tx, member_id: Str, tip_id: Str)
   claim not is_owed_death_mail(db, member_id, tip_id, old tx.now)
 
   if recipients(db, [member_id], tip_id, tx.now).is_empty() { return }
-  add_job(edit db, edit tx, Notice { member_id, tip_id, death: db.deaths_of(tip_id).count })
-}
-
-fn letter(site_url: Href, warning: Warning) -> Text {
-  tip_link: Href = "{site_url}/tips/{warning.tip_id}"
-  settings_link: Href = "{site_url}/account"
-  """
-    {warning.title}
-
-    Members' reports say that this stopped working on {warning.since}. Before you count on it, see the latest at {tip_link}
-
-    You can turn these emails off at {settings_link}
-
-    """
+  add_job(edit db, edit tx, MailJob { member_id, tip_id, death: db.deaths_of(tip_id).count })
 }

@@ -21,6 +21,43 @@ DeathJobs is jobs.Queue {
 // A tip that keeps dying and coming back mustn't fill anyone's inbox.
 const quiet_time = 24h * 30
 
+// ## Who is owed one
+
+spec fn wants_death_mail(db: State, member_id: Str, tip_id: Str) -> Bool {
+  db.list_of(member_id)?.wants_mail == true and warnings.is_due(db, member_id, tip_id)
+}
+
+// A saver who wants mail gets their warning, unless they've been mailed about this death, or in the
+// last 30 days about one that they still haven't dismissed, or been mailed that it's over. While a
+// recovery's mail is on its way, they aren't owed it yet.
+pub spec fn is_owed_death_mail(db: State, member_id: Str, tip_id: Str, now: Moment) -> Bool {
+  wants_death_mail(db, member_id, tip_id)
+    and db.recovery_mail_of(member_id, tip_id).job is none
+    and not (db.mailing_of(member_id, tip_id) is some(last)
+      and db.save_of(member_id, tip_id) is some(save)
+      and (last.death == db.death_count(tip_id)
+        or (save.deaths_seen < last.death
+          and now - last.at < 720h
+          and not was_last_told_it_works(db, member_id, tip_id))))
+}
+
+// A recovery's mail comes after that of its own death, and before that of any later one.
+spec fn was_last_told_it_works(db: State, member_id: Str, tip_id: Str) -> Bool {
+  db.recovery_mail_of(member_id, tip_id).sent is some(recovery)
+    and not (db.mailing_of(member_id, tip_id) is some(last) and last.death > recovery.death)
+}
+
+// Rule 20. Whatever they've dismissed, and however lately they were mailed, the next death's mail
+// is owed as soon as no recovery's is on its way.
+pub proof fn recovery_mail_is_taken_back(db: State, member_id: Str, tip_id: Str, now: Moment) {
+  require was_last_told_it_works(db, member_id, tip_id), wants_death_mail(db, member_id, tip_id)
+  require db.recovery_mail_of(member_id, tip_id) is RecoveryMail { job: none, sent: some(recovery) }
+    and recovery.death < db.death_count(tip_id)
+  claim is_owed_death_mail(db, member_id, tip_id, now)
+}
+
+// ## Queueing
+
 // This reads every saved list, so it's only called in a tip's round.
 pub fn queue(edit db: State, edit tx: Tx, tip_id: Str) {
   spec latest = (old db).death_count(tip_id)
@@ -54,12 +91,15 @@ pub fn queue(edit db: State, edit tx: Tx, tip_id: Str) {
   }
 }
 
-fn add_job(edit db: State, edit tx: Tx, job: MailJob) {
-  claim jobs.Queue.add.calls.size == 1
-  claim db.mailing_of(job.member_id, job.tip_id)?.death == job.death
+// Call this when a job ends. The tip may have died again, or been put back, while that job's record
+// was holding back another mail.
+pub fn queue_held_back(edit db: State, edit tx: Tx, member_id: Str, tip_id: Str) {
+  claim db.has_only_queued_death_mail(old db, tip_id, old tx.now)
+  claim add_job.calls.size == Int(is_owed_death_mail(old db, member_id, tip_id, old tx.now))
+  claim not is_owed_death_mail(db, member_id, tip_id, old tx.now)
 
-  db.put_mailing(job.member_id, job.tip_id, Mailing { death: job.death, at: tx.now })
-  DeathJobs {}.add(edit tx, job.tip_id, job)
+  if recipients(db, [member_id], tip_id, tx.now).is_empty() { return }
+  add_job(edit db, edit tx, MailJob { member_id, tip_id, death: db.deaths_of(tip_id).count })
 }
 
 // Returns those of the members who are owed mail. It works out the verdict once for all of them.
@@ -76,48 +116,24 @@ fn recipients(db: State, member_ids: [Text], tip_id: Str, now: Moment) -> List<T
   member_ids.filter(member_id => {
     save = access.save_to_mail_about(db, member_id, tip_id) else return false
     if save.deaths_seen == death { return false }
-    good_news = db.recovery_mail(member_id, tip_id)
-    if good_news.job is not none { return false }
+    recovery = db.recovery_mail(member_id, tip_id)
+    if recovery.job is not none { return false }
     last = db.last_mailing(member_id, tip_id) else return true
     is_over =
-      save.deaths_seen >= last.death or (good_news.sent is some(it) and it.death >= last.death)
+      save.deaths_seen >= last.death or (recovery.sent is some(it) and it.death >= last.death)
     last.death != death and (is_over or now - last.at >= quiet_time)
   })
 }
 
-spec fn wants_death_mail(db: State, member_id: Str, tip_id: Str) -> Bool {
-  db.list_of(member_id)?.wants_mail == true and warnings.is_due(db, member_id, tip_id)
+fn add_job(edit db: State, edit tx: Tx, job: MailJob) {
+  claim jobs.Queue.add.calls.size == 1
+  claim db.mailing_of(job.member_id, job.tip_id)?.death == job.death
+
+  db.put_mailing(job.member_id, job.tip_id, Mailing { death: job.death, at: tx.now })
+  DeathJobs {}.add(edit tx, job.tip_id, job)
 }
 
-// A saver who wants mail gets their warning, unless they've been mailed about this death, or in the
-// last 30 days about one that they still haven't dismissed, or been mailed that it's over. While a
-// recovery's mail is on its way, they aren't owed it yet.
-pub spec fn is_owed_death_mail(db: State, member_id: Str, tip_id: Str, now: Moment) -> Bool {
-  wants_death_mail(db, member_id, tip_id)
-    and db.recovery_mail_of(member_id, tip_id).job is none
-    and not (db.mailing_of(member_id, tip_id) is some(last)
-      and db.save_of(member_id, tip_id) is some(save)
-      and (last.death == db.death_count(tip_id)
-        or (save.deaths_seen < last.death
-          and now - last.at < 720h
-          and not was_last_told_it_works(db, member_id, tip_id))))
-}
-
-// A recovery's mail comes after that of its own death, and before that of any later one.
-spec fn was_last_told_it_works(db: State, member_id: Str, tip_id: Str) -> Bool {
-  db.recovery_mail_of(member_id, tip_id).sent is some(good_news)
-    and not (db.mailing_of(member_id, tip_id) is some(last) and last.death > good_news.death)
-}
-
-// Rule 20. Whatever they've dismissed, and however lately they were mailed, the next death's mail
-// is owed as soon as no recovery's is on its way.
-pub proof fn recovery_mail_is_taken_back(db: State, member_id: Str, tip_id: Str, now: Moment) {
-  require was_last_told_it_works(db, member_id, tip_id), wants_death_mail(db, member_id, tip_id)
-  require db.recovery_mail_of(member_id, tip_id)
-      is RecoveryMail { job: none, sent: some(good_news) }
-    and good_news.death < db.death_count(tip_id)
-  claim is_owed_death_mail(db, member_id, tip_id, now)
-}
+// ## Sending
 
 // A job's record holds back other mail for the quiet time, so the job is tried for as long.
 pub fn send_queued() {
@@ -162,15 +178,4 @@ fn settle(edit db: State, edit tx: Tx, job: MailJob, delivery: Delivery) {
   MailJob { member_id, tip_id, death } = job
   db.forget_mailing(member_id, tip_id, death)
   if delivery is :outdated { queue_held_back(edit db, edit tx, member_id, tip_id) }
-}
-
-// Call this when a job ends. The tip may have died again, or been put back, while that job's record
-// was holding back another mail.
-pub fn queue_held_back(edit db: State, edit tx: Tx, member_id: Str, tip_id: Str) {
-  claim db.has_only_queued_death_mail(old db, tip_id, old tx.now)
-  claim add_job.calls.size == Int(is_owed_death_mail(old db, member_id, tip_id, old tx.now))
-  claim not is_owed_death_mail(db, member_id, tip_id, old tx.now)
-
-  if recipients(db, [member_id], tip_id, tx.now).is_empty() { return }
-  add_job(edit db, edit tx, MailJob { member_id, tip_id, death: db.deaths_of(tip_id).count })
 }

@@ -31,5 +31,6 @@ fn make_round(edit db: State, edit tx: Tx, tip_id: Text, _: ()) {
   }
 
   death_mail.queue(edit db, edit tx, tip_id)
+  prove every id: Text { not death_mail.is_owed_death_mail(db, id, tip_id, tx.now) }
   recovery_mail.queue(edit db, edit tx, tip_id)
 }

@@ -26,46 +26,7 @@ RecoveryJobs is jobs.Queue {
 const least_gap = 24h * 30
 const longest_delay = 24h * 30
 
-// This reads every saved list, so it's only called in a tip's round.
-pub fn queue(edit db: State, edit tx: Tx, tip_id: Str) {
-  claim db.has_only_queued_recovery_mail(old db, old tx.now)
-  claim every member_id: Text {
-    every other: Text {
-      has_new_job(old db, db, member_id, other)
-        == (other == tip_id and is_owed_recovery_mail(old db, member_id, tip_id, old tx.now))
-    }
-  }
-
-  queue_among(edit db, edit tx, db.members_with_lists(), tip_id)
-}
-
-// It looks at the tip once for all of the members.
-fn queue_among(edit db: State, edit tx: Tx, member_ids: [Text], tip_id: Str) {
-  claim db.has_only_queued_recovery_mail(old db, old tx.now)
-  claim every id: Text {
-    every other: Text {
-      has_new_job(old db, db, id, other)
-        == (member_ids.has(id)
-          and other == tip_id
-          and is_owed_recovery_mail(old db, id, tip_id, old tx.now))
-    }
-  }
-
-  death = recoveries.notice_about(db, tip_id)?.death else return
-  for done, member_id in member_ids {
-    invariant db.has_only_queued_recovery_mail(old db, old tx.now)
-    invariant every id: Text {
-      every other: Text {
-        has_new_job(old db, db, id, other)
-          == (member_ids[..done].has(id)
-            and other == tip_id
-            and is_owed_recovery_mail(old db, id, tip_id, old tx.now))
-      }
-    }
-
-    queue_if_owed(edit db, edit tx, member_id, tip_id, death)
-  }
-}
+// ## Who is owed one
 
 spec fn wants_recovery_mail(db: State, member_id: Str, tip_id: Str) -> Bool {
   db.list_of(member_id)?.wants_mail == true and recoveries.is_due(db, member_id, tip_id)
@@ -87,33 +48,102 @@ spec fn has_new_job(before: State, after: State, member_id: Str, tip_id: Str) ->
     and after.recovery_mail_of(member_id, tip_id).job is not none
 }
 
-fn queue_if_owed(edit db: State, edit tx: Tx, member_id: Str, tip_id: Str, death: Int) {
-  proved require recoveries.has_notice(db, tip_id) and death == db.death_count(tip_id)
+// ## Queueing
+
+// This reads every saved list, so it's only called in a tip's round.
+pub fn queue(edit db: State, edit tx: Tx, tip_id: Str) {
+  spec latest = (old db).death_count(tip_id)
+  claim before add_job(_, _, job) {
+    is_owed_recovery_mail(old db, job.member_id, tip_id, old tx.now)
+      and job.tip_id == tip_id
+      and job.death == latest
+  }
+
+  claim every member_id: Text {
+    add_job(_, _, MailJob { member_id, tip_id, death: latest }).calls.size
+      == Int(is_owed_recovery_mail(old db, member_id, tip_id, old tx.now))
+  }
+
+  claim db.has_only_queued_recovery_mail(old db, old tx.now)
+  claim every member_id: Text {
+    every other: Text {
+      has_new_job(old db, db, member_id, other)
+        == (other == tip_id and is_owed_recovery_mail(old db, member_id, tip_id, old tx.now))
+    }
+  }
+
+  death = db.deaths_of(tip_id).count
+  owed = recipients(db, db.members_with_lists(), tip_id, tx.now)
+  prove every id: Text {
+    owed.has(id) == is_owed_recovery_mail(old db, id, tip_id, old tx.now)
+  }
+
+  for done, member_id in owed {
+    invariant db.has_only_queued_recovery_mail(old db, old tx.now)
+    invariant every id: Text {
+      add_job(_, _, MailJob { member_id: id, tip_id, death: latest }).calls.size
+        == Int(owed[..done].has(id))
+    }
+
+    invariant every id: Text {
+      every other: Text {
+        has_new_job(old db, db, id, other) == (other == tip_id and owed[..done].has(id))
+      }
+    }
+
+    add_job(edit db, edit tx, MailJob { member_id, tip_id, death })
+  }
+}
+
+// Call this when a job is outdated. The tip may have recovered again, or been put back, while that
+// job was holding back another mail.
+fn queue_held_back(edit db: State, edit tx: Tx, member_id: Str, tip_id: Str) {
   spec was_owed = is_owed_recovery_mail(old db, member_id, tip_id, old tx.now)
   claim db.has_only_queued_recovery_mail(old db, old tx.now)
-  claim jobs.Queue.add.calls.size == Int(was_owed)
+  claim add_job.calls.size == Int(was_owed)
   claim every id: Text {
     every other: Text {
       has_new_job(old db, db, id, other) == (id == member_id and other == tip_id and was_owed)
     }
   }
 
-  save = access.save_to_mail_about(db, member_id, tip_id) else return
-  if save.recovery_seen == death { return }
-  record = db.recovery_mail(member_id, tip_id)
-  if record.job is not none { return }
-  if record.sent is some(last) and (last.death == death or tx.now - last.at < least_gap) { return }
-  db.put_recovery_mail(member_id, tip_id, RecoveryMail { ..record, job: :not_sent })
-  RecoveryJobs {}.add(edit tx, tip_id, MailJob { member_id, tip_id, death })
+  if recipients(db, [member_id], tip_id, tx.now).is_empty() { return }
+  add_job(edit db, edit tx, MailJob { member_id, tip_id, death: db.deaths_of(tip_id).count })
 }
 
-// Returns what it was before.
-fn set_progress(edit db: State, job: MailJob, progress: Progress) -> Progress {
-  record = db.recovery_mail(job.member_id, job.tip_id)
-  earlier = record.job else panic("a job is on record until it's settled")
-  db.put_recovery_mail(job.member_id, job.tip_id, RecoveryMail { ..record, job: progress })
-  earlier
+// Returns those of the members who are owed mail. It looks at the tip once for all of them.
+fn recipients(db: State, member_ids: [Text], tip_id: Str, now: Moment) -> List<Text> {
+  claim every member_id: Text {
+    result.has(member_id)
+      == (member_ids.has(member_id) and is_owed_recovery_mail(db, member_id, tip_id, now))
+  }
+
+  claim if member_ids.all_distinct(id => id) { result.all_distinct(id => id) }
+
+  death = recoveries.notice_about(db, tip_id)?.death else return []
+  member_ids.filter(member_id => {
+    save = access.save_to_mail_about(db, member_id, tip_id) else return false
+    if save.recovery_seen == death { return false }
+    record = db.recovery_mail(member_id, tip_id)
+    if record.job is not none { return false }
+    last = record.sent else return true
+    last.death != death and now - last.at >= least_gap
+  })
 }
+
+fn add_job(edit db: State, edit tx: Tx, job: MailJob) {
+  claim jobs.Queue.add.calls.size == 1
+  claim db.recovery_mail_of(job.member_id, job.tip_id).job == :not_sent
+
+  record = db.recovery_mail(job.member_id, job.tip_id)
+  db.put_recovery_mail(job.member_id, job.tip_id, RecoveryMail { ..record, job: :not_sent })
+  RecoveryJobs {}.add(edit tx, job.tip_id, job)
+}
+
+// ## Sending
+
+// A job that was given up would hold back other mail for good, so `send` ends each one itself.
+pub fn send_queued() { saver_mail.run(RecoveryJobs {}, :not_ever, send, settle) }
 
 // Returns none if the member's page no longer has that notice, or they no longer want mail.
 fn notice_to_send(db: State, job: MailJob) -> Notice? {
@@ -128,9 +158,6 @@ fn notice_to_send(db: State, job: MailJob) -> Notice? {
   notice = try recoveries.notice_for(db, job.tip_id, save)
   if notice.death == job.death { notice } else { none }
 }
-
-// A job that was given up would hold back other mail for good, so `send` ends each one itself.
-pub fn send_queued() { saver_mail.run(RecoveryJobs {}, :not_ever, send, settle) }
 
 // The tip may have lost its good run since the last try.
 fn send(outbox: Outbox, queued: jobs.Job<MailJob>) -> Delivery {
@@ -158,6 +185,14 @@ fn send(outbox: Outbox, queued: jobs.Job<MailJob>) -> Delivery {
   :sent
 }
 
+// Returns what it was before.
+fn set_progress(edit db: State, job: MailJob, progress: Progress) -> Progress {
+  record = db.recovery_mail(job.member_id, job.tip_id)
+  earlier = record.job else panic("a job is on record until it's settled")
+  db.put_recovery_mail(job.member_id, job.tip_id, RecoveryMail { ..record, job: progress })
+  earlier
+}
+
 fn settle(edit db: State, edit tx: Tx, job: MailJob, delivery: Delivery) {
   spec was = (old db).recovery_mail_of(job.member_id, job.tip_id)
   claim db.recovery_mail_of(job.member_id, job.tip_id).sent
@@ -176,5 +211,5 @@ fn settle(edit db: State, edit tx: Tx, job: MailJob, delivery: Delivery) {
   db.put_recovery_mail(member_id, tip_id, RecoveryMail { job: none, sent })
 
   death_mail.queue_held_back(edit db, edit tx, member_id, tip_id)
-  if delivery is :outdated { queue_among(edit db, edit tx, [copy member_id], tip_id) }
+  if delivery is :outdated { queue_held_back(edit db, edit tx, member_id, tip_id) }
 }

@@ -5,7 +5,7 @@ import server/backend { Tx }
 import server/jobs
 import server/mail
 import ./access
-import ./rows { Mailing, RecoveryMail }
+import ./rows { DeathMail, RecoveryMail }
 import ./saver_mail { Delivery, MailJob, Outbox }
 import ./state { database, State }
 import ./warnings { Warning }
@@ -33,18 +33,18 @@ spec fn wants_death_mail(db: State, member_id: Str, tip_id: Str) -> Bool {
 pub spec fn is_owed_death_mail(db: State, member_id: Str, tip_id: Str, now: Moment) -> Bool {
   wants_death_mail(db, member_id, tip_id)
     and db.recovery_mail_of(member_id, tip_id).job is none
-    and not (db.mailing_of(member_id, tip_id) is some(last)
+    and not (db.death_mail_of(member_id, tip_id) is some(last)
       and db.save_of(member_id, tip_id) is some(save)
       and (last.death == db.death_count(tip_id)
         or (save.deaths_seen < last.death
-          and now - last.at < 720h
+          and now - last.queued_at < 720h
           and not was_last_told_it_works(db, member_id, tip_id))))
 }
 
 // A recovery's mail comes after that of its own death, and before that of any later one.
 spec fn was_last_told_it_works(db: State, member_id: Str, tip_id: Str) -> Bool {
   db.recovery_mail_of(member_id, tip_id).sent is some(recovery)
-    and not (db.mailing_of(member_id, tip_id) is some(last) and last.death > recovery.death)
+    and not (db.death_mail_of(member_id, tip_id) is some(last) and last.death > recovery.death)
 }
 
 // Rule 20. Whatever they've dismissed, and however lately they were mailed, the next death's mail
@@ -118,18 +118,18 @@ fn recipients(db: State, member_ids: [Text], tip_id: Str, now: Moment) -> List<T
     if save.deaths_seen == death { return false }
     recovery = db.recovery_mail(member_id, tip_id)
     if recovery.job is not none { return false }
-    last = db.last_mailing(member_id, tip_id) else return true
+    last = db.death_mail(member_id, tip_id) else return true
     is_over =
       save.deaths_seen >= last.death or (recovery.sent is some(it) and it.death >= last.death)
-    last.death != death and (is_over or now - last.at >= quiet_time)
+    last.death != death and (is_over or now - last.queued_at >= quiet_time)
   })
 }
 
 fn add_job(edit db: State, edit tx: Tx, job: MailJob) {
   claim jobs.Queue.add.calls.size == 1
-  claim db.mailing_of(job.member_id, job.tip_id)?.death == job.death
+  claim db.death_mail_of(job.member_id, job.tip_id)?.death == job.death
 
-  db.put_mailing(job.member_id, job.tip_id, Mailing { death: job.death, at: tx.now })
+  db.put_death_mail(job.member_id, job.tip_id, DeathMail { death: job.death, queued_at: tx.now })
   DeathJobs {}.add(edit tx, job.tip_id, job)
 }
 
@@ -176,6 +176,6 @@ fn send(outbox: Outbox, queued: jobs.Job<MailJob>) -> Delivery {
 fn settle(edit db: State, edit tx: Tx, job: MailJob, delivery: Delivery) {
   if delivery is :sent { return }
   MailJob { member_id, tip_id, death } = job
-  db.forget_mailing(member_id, tip_id, death)
+  db.forget_death_mail(member_id, tip_id, death)
   if delivery is :outdated { queue_held_back(edit db, edit tx, member_id, tip_id) }
 }

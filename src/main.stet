@@ -38,7 +38,7 @@ claim never uses state.State.members_with_lists except [death_mail.queue, recove
 // No request goes through every saved list, since it might do so for thousands of tips.
 claim never uses state.State.members_with_lists except [mail_rounds.run]
 
-claim never uses state.State.last_mailing except [
+claim never uses state.State.death_mail except [
   death_mail.queue,
   death_mail.send_queued,
   recovery_mail.send_queued,
@@ -52,13 +52,13 @@ claim never uses state.State.recovery_mail except [
 ]
 
 // Only the code that mails those can record a mail, or forget one.
-claim never uses state.State.put_mailing except [
+claim never uses state.State.put_death_mail except [
   death_mail.queue,
   death_mail.send_queued,
   recovery_mail.send_queued,
 ]
 
-claim never uses state.State.forget_mailing except [death_mail.send_queued]
+claim never uses state.State.forget_death_mail except [death_mail.send_queued]
 
 claim never uses state.State.put_recovery_mail except [
   recovery_mail.queue,

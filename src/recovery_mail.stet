@@ -11,7 +11,7 @@ import server/rules
 import ./access
 import ./death_mail
 import ./recoveries { Notice }
-import ./rows { Mailing, Progress, RecoveryMail }
+import ./rows { Progress, RecoveryMail, SentRecovery }
 import ./saver_mail { Delivery, MailJob, Outbox }
 import ./state { database, State }
 
@@ -39,7 +39,7 @@ pub spec fn is_owed_recovery_mail(db: State, member_id: Str, tip_id: Str, now: M
   wants_recovery_mail(db, member_id, tip_id)
     and record.job is none
     and if record.sent is some(last) {
-      last.death != db.death_count(tip_id) and now - last.at >= 720h
+      last.death != db.death_count(tip_id) and now - last.settled_at >= 720h
     }
 }
 
@@ -127,7 +127,7 @@ fn recipients(db: State, member_ids: [Text], tip_id: Str, now: Moment) -> List<T
     record = db.recovery_mail(member_id, tip_id)
     if record.job is not none { return false }
     last = record.sent else return true
-    last.death != death and now - last.at >= least_gap
+    last.death != death and now - last.settled_at >= least_gap
   })
 }
 
@@ -197,7 +197,7 @@ fn settle(edit db: State, edit tx: Tx, job: MailJob, delivery: Delivery) {
   spec was = (old db).recovery_mail_of(job.member_id, job.tip_id)
   claim db.recovery_mail_of(job.member_id, job.tip_id).sent
     == if was.job == :maybe_sent {
-      some(Mailing { death: job.death, at: old tx.now })
+      some(SentRecovery { death: job.death, settled_at: old tx.now })
     } else {
       was.sent
     }
@@ -207,7 +207,12 @@ fn settle(edit db: State, edit tx: Tx, job: MailJob, delivery: Delivery) {
 
   MailJob { member_id, tip_id, death } = job
   record = db.recovery_mail(member_id, tip_id)
-  sent = if record.job == :maybe_sent { some(Mailing { death, at: tx.now }) } else { record.sent }
+  sent = if record.job == :maybe_sent {
+    some(SentRecovery { death, settled_at: tx.now })
+  } else {
+    record.sent
+  }
+
   db.put_recovery_mail(member_id, tip_id, RecoveryMail { job: none, sent })
 
   death_mail.queue_held_back(edit db, edit tx, member_id, tip_id)

@@ -117,13 +117,18 @@ pub fn Deaths.awaits_recovery(self) -> Bool { @count > 0 and @recovery is :not_y
 
 // A saver's latest mail about a tip's death, which has been sent or is on its way. `death` is the
 // tip's count of deaths when it was queued.
-pub data Mailing { death: Int, at: Moment }
+pub data DeathMail { death: Int, queued_at: Moment }
+pub DeathMail is store.Row { queued_at as "at" }
+
+// A saver's mail about a tip's recoveries. `job` is the one that's on its way, and `sent` is the
+// last that may have reached them.
+pub data RecoveryMail { job: Progress? = none, sent: SentRecovery? = none }
 
 pub type Progress = not_sent | maybe_sent
 
-// A saver's mail about a tip's recoveries. `job` is the one that's on its way, and `sent` is the
-// last that may have reached them, dated when its job ended.
-pub data RecoveryMail { job: Progress? = none, sent: Mailing? = none }
+// `death` is the one that the tip recovered from, and `settled_at` is when the mail's job ended.
+pub data SentRecovery { death: Int, settled_at: Moment }
+pub SentRecovery is store.Row { settled_at as "at" }
 
 // `deaths_seen` is the tip's count of deaths when it was saved, or when its warning was dismissed.
 // `recovery_seen` is the number of the latest death whose recovery is no news to this member.

@@ -18,7 +18,7 @@ pub State is saved_state.Stored {
       flags: _,
       deaths: _,
       saved_lists: _,
-      mailings: _,
+      death_mails: _,
       recovery_mails: _,
     } = after
 
@@ -118,8 +118,8 @@ pub State is saved_state.Stored {
     )
 
     kept_mailings = tx.keeps_rule(
-      "a mail is recorded when it's queued, and is about the tip's latest death",
-      records_mail_truly(before, after, tx),
+      "a death's mail is recorded when it's queued, and is about the tip's latest death",
+      records_death_mail_truly(before, after, tx),
     )
     proved require kept_mailings
 
@@ -436,9 +436,10 @@ fn recovers_truly(before: State, after: State) -> Bool {
 }
 
 // A record that was dated ahead, or that named a death to come, would silence later mail.
-fn records_mail_truly(before: State, after: State, tx: saved_state.Tx) -> Bool {
-  after.mailings.all_changes(before.mailings, ((_, tip_id), _, mailing) => {
-    mailing is none or mailing == Mailing { death: after.deaths_of(tip_id).count, at: tx.now }
+fn records_death_mail_truly(before: State, after: State, tx: saved_state.Tx) -> Bool {
+  after.death_mails.all_changes(before.death_mails, ((_, tip_id), _, record) => {
+    record is none
+      or record == DeathMail { death: after.deaths_of(tip_id).count, queued_at: tx.now }
   })
 }
 
@@ -446,10 +447,10 @@ fn records_mail_truly(before: State, after: State, tx: saved_state.Tx) -> Bool {
 fn spaces_recovery_mail(before: State, after: State, tx: saved_state.Tx) -> Bool {
   after.recovery_mails.all_changes(before.recovery_mails, (_, old_record, new_record) => {
     (was, now) = (old_record else RecoveryMail {}, new_record else RecoveryMail {})
-    if was.job == :maybe_sent and now.job is none { return now.sent?.at == tx.now }
+    if was.job == :maybe_sent and now.job is none { return now.sent?.settled_at == tx.now }
     if now.sent != was.sent { return false }
     last = was.sent else return true
-    was.job is not none or now.job is none or tx.now - last.at >= 720h
+    was.job is not none or now.job is none or tx.now - last.settled_at >= 720h
   })
 }
 

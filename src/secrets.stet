@@ -1,4 +1,4 @@
-// The only ways to the tables of saved lists, mailings and flags. Even a count of their rows would
+// The only ways to the tables of saved lists, mail and flags. Even a count of their rows would
 // tell something, so main.stet limits each function that reads them to one or two callers.
 part of state
 
@@ -12,19 +12,21 @@ pub fn State.put_list(edit self, member_id: Str, take list: SavedList) {
   @saved_lists.put(member_id, Private(member_id, list))
 }
 
-pub fn State.last_mailing(self, member_id: Str, tip_id: Str) -> Mailing? {
-  claim result == @mailing_of(member_id, tip_id)
+pub fn State.death_mail(self, member_id: Str, tip_id: Str) -> DeathMail? {
+  claim result == @death_mail_of(member_id, tip_id)
 
-  @mailings.get((member_id, tip_id))
+  @death_mails.get((member_id, tip_id))
 }
 
-pub fn State.put_mailing(edit self, member_id: Str, tip_id: Str, mailing: Mailing) {
-  @mailings.put((member_id, tip_id), mailing)
+pub fn State.put_death_mail(edit self, member_id: Str, tip_id: Str, record: DeathMail) {
+  @death_mails.put((member_id, tip_id), record)
 }
 
-// This leaves alone a mailing about any other death.
-pub fn State.forget_mailing(edit self, member_id: Str, tip_id: Str, death: Int) {
-  if @mailings.get((member_id, tip_id))?.death == death { @mailings.remove((member_id, tip_id)) }
+// This leaves alone the record of a mail about any other death.
+pub fn State.forget_death_mail(edit self, member_id: Str, tip_id: Str, death: Int) {
+  if @death_mails.get((member_id, tip_id))?.death == death {
+    @death_mails.remove((member_id, tip_id))
+  }
 }
 
 pub fn State.recovery_mail(self, member_id: Str, tip_id: Str) -> RecoveryMail {

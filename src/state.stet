@@ -14,8 +14,8 @@ import ./inboxes
 import ./labels
 import ./roles { Role }
 import ./rows {
-  Deaths, Mailing, Reason, RecoveryMail, Report, ReportIndexes, Ruling, Save, SavedList, Story, Tip,
-  TipIndexes,
+  DeathMail, Deaths, Reason, RecoveryMail, Report, ReportIndexes, Ruling, Save, SavedList, Story,
+  Tip, TipIndexes,
 }
 import ./verdict { Verdict }
 
@@ -46,11 +46,11 @@ pub type State {
   saved_lists: store.Table<Text, Private<SavedList>> = store.Table(),  // by user id
 
   // By the ids of the saver and of the tip, so these are as secret as the saved lists.
-  mailings: store.Table<(Text, Text), Mailing> = store.Table(),
+  death_mails: store.Table<(Text, Text), DeathMail> = store.Table(),
   recovery_mails: store.Table<(Text, Text), RecoveryMail> = store.Table(),
 }
 
-pub State is store.Tables
+pub State is store.Tables { death_mails as "mailings" }
 
 // The reports that count toward a tip's verdict.
 pub fn State.trips(self, tip_id: Str) -> List<Trip> {
@@ -192,8 +192,8 @@ pub spec fn State.save_of(self, member_id: Str, tip_id: Str) -> Save? {
   try list.tips.get(tip_id)
 }
 
-pub spec fn State.mailing_of(self, member_id: Str, tip_id: Str) -> Mailing? {
-  @mailings.row((member_id, tip_id))
+pub spec fn State.death_mail_of(self, member_id: Str, tip_id: Str) -> DeathMail? {
+  @death_mails.row((member_id, tip_id))
 }
 
 pub spec fn State.recovery_mail_of(self, member_id: Str, tip_id: Str) -> RecoveryMail {

@@ -1,6 +1,6 @@
 // These tests break each rule in `State.rules` on purpose. The mutations never do, so nothing else
 // would notice if a rule were weakened or removed.
-import ./rows { Recovery, Story, Wording }
+import ./rows { Recovery, SentRecovery, Story, Wording }
 
 fn tip_by(author_id: Str) -> Tip {
   wording = Wording { title: "A tip", details: "", topic: :lounges, airline: none, airport: none }
@@ -377,10 +377,10 @@ test "a recovery stands until the next death, and no longer" {
   })
 }
 
-test "a mail is recorded when it's queued, and is about the tip's latest death" {
-  mailing = Mailing { death: each(0, 1, 2), at: each(now - 1h, now, now + 1h) }
-  expect is_allowed("cy", current => current.put_mailing("bo", "untried", mailing))
-    == (mailing.death == 1 and mailing.at == now)
+test "a death's mail is recorded when it's queued, and is about the tip's latest death" {
+  record = DeathMail { death: each(0, 1, 2), queued_at: each(now - 1h, now, now + 1h) }
+  expect is_allowed("cy", current => current.put_death_mail("bo", "untried", record))
+    == (record.death == 1 and record.queued_at == now)
 }
 
 fn with_recovery_mail(record: RecoveryMail) -> State {
@@ -391,7 +391,7 @@ fn with_recovery_mail(record: RecoveryMail) -> State {
 
 test "a recovery's mail is recorded if it may have gone, and the next waits 30 days" {
   age = each(0s, 720h - 1ms, 720h)
-  mailed = RecoveryMail { sent: Mailing { death: 1, at: now - age } }
+  mailed = RecoveryMail { sent: SentRecovery { death: 1, settled_at: now - age } }
   for (was, record, is_fair) in [
     (mailed, RecoveryMail { ..mailed, job: :not_sent }, age == 720h),
     (mailed, RecoveryMail {}, false),

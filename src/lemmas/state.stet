@@ -120,7 +120,7 @@ pub spec fn State.has_replaced(
 // Whether no death, recovery or mail has been recorded since `before`.
 pub spec fn State.has_same_news(self, before: State) -> Bool {
   every tip_id: Text { identical(@deaths.row(tip_id), before.deaths.row(tip_id)) }
-    and identical(@mailings, before.mailings)
+    and identical(@death_mails, before.death_mails)
     and identical(@recovery_mails, before.recovery_mails)
 }
 
@@ -157,7 +157,7 @@ pub spec fn State.has_only_queued_recovery_mail(self, before: State, now: Moment
       identical(@recovery_mails.row(key), before.recovery_mails.row(key))
         or (@recovery_mails.row(key) == RecoveryMail { job: :not_sent, sent: was.sent }
           and was.job is none
-          and if was.sent is some(last) { now - last.at >= 720h })
+          and if was.sent is some(last) { now - last.settled_at >= 720h })
     }
 }
 
@@ -182,21 +182,21 @@ pub spec fn State.has_caught_up(self, before: State) -> Bool {
     }
 }
 
-// Whether this is `before`, but for new mailings about that tip's latest death.
+// Whether this is `before`, but for new mail about that tip's latest death.
 pub spec fn State.has_only_queued_death_mail(
   self,
   before: State,
   tip_id: Str,
   now: Moment,
 ) -> Bool {
-  identical(self, State { ..before, mailings: @mailings })
-    and @mailings.has_same_origin(before.mailings)
+  identical(self, State { ..before, death_mails: @death_mails })
+    and @death_mails.has_same_origin(before.death_mails)
     and every key: (Text, Text) {
-      identical(@mailings.row(key), before.mailings.row(key))
+      identical(@death_mails.row(key), before.death_mails.row(key))
         or (key.1 == tip_id
-          and @mailings.row(key) is some(mailing)
-          and mailing.death == @death_count(tip_id)
-          and mailing.at == now)
+          and @death_mails.row(key) is some(record)
+          and record.death == @death_count(tip_id)
+          and record.queued_at == now)
     }
 }
 

@@ -39,7 +39,7 @@ The rules below share these limits:
 - Any change that kills a tip adds one to its count of deaths, and makes that news to everyone who had saved it. Nothing else changes the count.
 - A member's warnings are just their saved tips that are dead, on the board, and have died since they saved them or last dismissed a warning. Dismissing clears only the death that it names, and saving a tip again clears none.
 - A saved list has each of its tips that's on the board, marked as dead just while it is. Its order is only tested.
-- A death, a recovery or putting a tip back schedules one round of mail for that tip, which is a later change of its own. That the round is then made, for the right tip and even after a crash, is only tested.
+- A death, a recovery or putting a tip back schedules one round of mail, as a job that belongs to that tip. A claim can't read what a job holds. So that the round is then made for the same tip, and even after a crash, is only tested.
 - A round queues one mail about a death for each saver who then has its warning and wants mail, and none for anyone else. It leaves out those who were mailed about that death already. It also leaves out those who were mailed about an earlier one in the last 30 days, unless they've since dismissed it, saved the tip anew, or been mailed that it works again. If their mail about a recovery is still on its way, this one is queued once that has been sent or dropped.
 - A mail is only sent if, just before, its member still had that warning and wanted mail. The tip can still recover while the mail is on its way, and that news can arrive first.
 

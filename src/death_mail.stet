@@ -126,7 +126,7 @@ fn recipients(db: State, member_ids: [Text], tip_id: Str, now: Moment) -> List<T
 }
 
 fn add_job(edit db: State, edit tx: Tx, job: MailJob) {
-  claim jobs.Queue.add.calls.size == 1
+  claim jobs.Queue.add.calls.size == 1 and jobs.Queue.add<DeathJobs>(owner: job.tip_id) called
   claim db.death_mail_of(job.member_id, job.tip_id)?.death == job.death
 
   db.put_death_mail(job.member_id, job.tip_id, DeathMail { death: job.death, queued_at: tx.now })

@@ -12,7 +12,9 @@ Rounds is jobs.Queue { name = "rounds" }
 
 // Call this in the change that brings the news, so that a crash can't lose its mail.
 pub fn schedule(edit tx: Tx, tip_id: Str) {
-  claim jobs.Queue.add.calls.size == 1
+  // It adds one job, which is a round that this tip owns. A claim can't read what a job holds, so
+  // that's left to the tests in which one strike brings news of two tips.
+  claim jobs.Queue.add.calls.size == 1 and jobs.Queue.add<Rounds>(owner: tip_id) called
 
   Rounds {}.add(edit tx, tip_id, tip_id)
 }

@@ -132,7 +132,7 @@ fn recipients(db: State, member_ids: [Text], tip_id: Str, now: Moment) -> List<T
 }
 
 fn add_job(edit db: State, edit tx: Tx, job: MailJob) {
-  claim jobs.Queue.add.calls.size == 1
+  claim jobs.Queue.add.calls.size == 1 and jobs.Queue.add<RecoveryJobs>(owner: job.tip_id) called
   claim db.recovery_mail_of(job.member_id, job.tip_id).job == :not_sent
 
   record = db.recovery_mail(job.member_id, job.tip_id)

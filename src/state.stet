@@ -1,6 +1,13 @@
 // What the server saves. Rows are held in memory, and each change is synced to a log on disk before
 // the reply is sent.
 part rules
+part rules/accounts
+part rules/tips
+part rules/reports
+part rules/strikes
+part rules/saved_lists
+part rules/deaths
+part rules/mail
 part secrets
 part lemmas/state
 

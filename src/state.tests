@@ -305,7 +305,7 @@ test "members raise their own flags, and only another moderator dismisses them" 
   expect not is_allowed("bo", moderator, current => current.clear_flags("trip"))
 }
 
-test "no tip dies or comes back unnoticed" {
+test "no tip dies or comes back unrecorded" {
   (is_killed, is_recorded) = (each(false, true), each(false, true))
   is_accepted = is_allowed("cy", current => {
     if is_killed { current.reports.put("new", failure_by("cy")) }

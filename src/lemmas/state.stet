@@ -63,11 +63,6 @@ pub proof fn others_are_left_alone(before: State, after: State, id: Str) {
   }
 }
 
-// `State.rules` proves that every change then keeps these true.
-pub proof fn new_state_is_valid() {
-  claim State {}.knows_every_death() and State {}.has_no_early_dismissals()
-}
-
 // Whether this is `before` with those reports struck and their flags gone, and no other change.
 pub spec fn State.has_struck(
   self,

@@ -1,5 +1,6 @@
 // What the server saves. Rows are held in memory, and each change is synced to a log on disk before
 // the reply is sent.
+part definitions
 part rules
 part rules/accounts
 part rules/tips
@@ -80,43 +81,6 @@ pub fn State.trips(self, tip_id: Str) -> List<Trip> {
 
 pub type Reports = store.Table<Text, Report, store.InMemory, ReportIndexes>
 
-// What `trips` has to give, said with no index: one for each report on this tip that's still there
-// and isn't struck.
-pub spec fn counted_trips(reports: Reports, tip_id: Str) -> [Trip] {
-  reports.entries()
-    .filter(((_, report)) => report.tip_id == tip_id)
-    .filter(((_, report)) => report.strike is none)
-    .map(((_, report)) => Trip {
-      member_id: report.member_id,
-      day: report.story.traveled_on.day_number(),
-      worked: report.story.outcome == :worked,
-    })
-}
-
-// The verdict as the rules give it, which `verdict_on` is proved to match.
-pub spec fn State.is_dead(self, tip_id: Str) -> Bool {
-  verdict.is_dead(counted_trips(@reports, tip_id))
-}
-
-pub spec fn State.has_good_run(self, tip_id: Str) -> Bool {
-  verdict.has_good_run(counted_trips(@reports, tip_id))
-}
-
-// Whether each tip's record says that it's dead just if it is, and has missed no recovery.
-pub spec fn State.knows_every_death(self) -> Bool {
-  every tip_id: Text { @knows_of(tip_id) and @death_count(tip_id) >= 0 }
-}
-
-pub spec fn State.knows_of(self, tip_id: Str) -> Bool {
-  (@deaths.row(tip_id)?.is_dead else false) == @is_dead(tip_id)
-    and not (@awaits_recovery(tip_id) and @has_good_run(tip_id))
-}
-
-// Whether the tip has died, and no recovery is on record since.
-pub spec fn State.awaits_recovery(self, tip_id: Str) -> Bool {
-  @deaths.row(tip_id) is some(record) and record.count > 0 and record.recovery is :not_yet
-}
-
 pub fn State.is_author(self, tip_id: Str, member_id: Str) -> Bool {
   claim result == (@tips.row(tip_id)?.author_id == member_id)
 
@@ -170,7 +134,7 @@ pub fn State.verdict_on(self, tip_id: Str) -> Verdict {
   verdict.judge(@trips(tip_id))
 }
 
-// Works out `has_good_run`, which only a claim can call.
+// Works out `has_good_run`, which is only for claims.
 pub fn State.finds_good_run(self, tip_id: Str) -> Bool {
   claim result == @has_good_run(tip_id)
 
@@ -187,55 +151,6 @@ pub fn State.tips_that_have_died(self) -> List<Text> { @deaths.all().keys() }
 
 // main.stet limits who may call this, so that no death or recovery is recorded without its mail.
 pub fn State.set_deaths(edit self, tip_id: Str, record: Deaths) { @deaths.put(tip_id, record) }
-
-// What's in a member's saved list. Only proofs can call this, so it gives nothing away.
-pub spec fn State.list_of(self, member_id: Str) -> SavedList? {
-  stored = try @saved_lists.row(member_id)
-  try stored.read(private_rows.read_as(member_id))
-}
-
-pub spec fn State.save_of(self, member_id: Str, tip_id: Str) -> Save? {
-  list = try @list_of(member_id)
-  try list.tips.get(tip_id)
-}
-
-pub spec fn State.death_mail_of(self, member_id: Str, tip_id: Str) -> DeathMail? {
-  @death_mails.row((member_id, tip_id))
-}
-
-pub spec fn State.recovery_mail_of(self, member_id: Str, tip_id: Str) -> RecoveryMail {
-  @recovery_mails.row((member_id, tip_id)) else RecoveryMail { job: none, sent: none }
-}
-
-pub spec fn State.death_count(self, tip_id: Str) -> Int { @deaths.row(tip_id)?.count else 0 }
-
-// Whether the member has saved the tip, and it has died since they did or last dismissed a warning.
-pub spec fn State.has_unseen_death(self, member_id: Str, tip_id: Str) -> Bool {
-  @save_of(member_id, tip_id) is some(save) and save.deaths_seen != @death_count(tip_id)
-}
-
-// Whether the tip has recovered since the member saved it, and they haven't dismissed the notice.
-pub spec fn State.has_unseen_recovery(self, member_id: Str, tip_id: Str) -> Bool {
-  @deaths.row(tip_id)?.recovery == :announced
-    and @save_of(member_id, tip_id) is some(save)
-    and save.recovery_seen != @death_count(tip_id)
-}
-
-// Nobody has seen a death or a recovery that's still to come, so each one is news to every saver.
-pub spec fn State.has_no_early_dismissals(self) -> Bool {
-  every member_id: Text {
-    every tip_id: Text {
-      if @save_of(member_id, tip_id) is some(save) {
-        save.deaths_seen <= @death_count(tip_id)
-          and save.recovery_seen <= @death_count(tip_id) - Int(@awaits_recovery(tip_id))
-      }
-    }
-  }
-}
-
-pub spec fn State.is_on_board(self, tip_id: Str) -> Bool {
-  @tips.row(tip_id) is some(tip) and tip.takedown is none
-}
 
 pub const database = saved_state.Database<State>.new()
 

@@ -42,6 +42,24 @@ spec fn looks_dead(trips: [Trip]) -> Bool {
   }
 }
 
+spec fn two_have_failed(trips: [Trip], since: Int) -> Bool {
+  any first: Text {
+    any second: Text {
+      first != second
+        and failures_of(trips, first, since) > 0
+        and failures_of(trips, second, since) > 0
+    }
+  }
+}
+
+spec fn rests_on_nobody(trips: [Trip]) -> Bool {
+  every member: Text { has_turned(trips.filter(trip => trip.member_id != member)) }
+}
+
+spec fn failures_of(trips: [Trip], member: Str, since: Int) -> Int {
+  trips.count(trip => trip.member_id == member and not trip.worked and trip.day >= since)
+}
+
 pub spec fn is_dead(trips: [Trip]) -> Bool {
   opaque
   looks_dead(trips)
@@ -203,24 +221,6 @@ fn looks_dead_since(trips: [Trip], turn: DayNumber) -> Bool {
   not rests_on_one
 }
 
-spec fn two_have_failed(trips: [Trip], since: Int) -> Bool {
-  any first: Text {
-    any second: Text {
-      first != second
-        and failures_of(trips, first, since) > 0
-        and failures_of(trips, second, since) > 0
-    }
-  }
-}
-
-spec fn rests_on_nobody(trips: [Trip]) -> Bool {
-  every member: Text { has_turned(trips.filter(trip => trip.member_id != member)) }
-}
-
-spec fn failures_of(trips: [Trip], member: Str, since: Int) -> Int {
-  trips.count(trip => trip.member_id == member and not trip.worked and trip.day >= since)
-}
-
 // Has an entry for each member who has failed on or after that day.
 fn failures_by_member(trips: [Trip], since: Int) -> Map<Text, Int> {
   claim every member: Text {
@@ -239,14 +239,4 @@ fn failures_by_member(trips: [Trip], since: Int) -> Map<Text, Int> {
   }
 
   failures
-}
-
-proof fn others_still_lead(trips: [Trip], member: Str, day: Int) {
-  claim if failures_of(trips, member, day) < lead_since(trips, day) {
-    has_turned(trips.filter(trip => trip.member_id != member))
-  }
-
-  others = trips.filter(trip => trip.member_id != member)
-  prove lead_since(others, day) >= lead_since(trips, day) - failures_of(trips, member, day)
-  turning_point.lead_is_what_a_date_gains(others, day)
 }

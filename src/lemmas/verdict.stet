@@ -1,4 +1,4 @@
-// Steps in the proofs about a tip's latest flyers. None of this is compiled.
+// Steps in the proofs about a tip's verdict. None of this is compiled.
 part of verdict
 
 // The two members who have failed since the turning point have flown since, and so have the two
@@ -123,4 +123,14 @@ proof fn someone_else_flew(trips: [Trip], member: Str, since: Int) {
 
   prove any trip in trips { trip.member_id != member and trip.day >= since }
   prove any trip in trips.filter(it => it.member_id != member) { trip.day >= since }
+}
+
+proof fn others_still_lead(trips: [Trip], member: Str, day: Int) {
+  claim if failures_of(trips, member, day) < lead_since(trips, day) {
+    has_turned(trips.filter(trip => trip.member_id != member))
+  }
+
+  others = trips.filter(trip => trip.member_id != member)
+  prove lead_since(others, day) >= lead_since(trips, day) - failures_of(trips, member, day)
+  turning_point.lead_is_what_a_date_gains(others, day)
 }

@@ -128,10 +128,10 @@ test "a notice shows on the board and the saved list, until it's dismissed"
     tab = crew.member("sam").open_tab(each("/", "/saved"))
     crew.fly("gus+18")
     expect becomes_true(15s, () => tab.is_visible("A tip that you saved is working again: Gate"))
-    expect tab.count(css(".recovery-notice")) == 1 and tab.count(css(".death-notice")) == 0
+    expect tab.count(css(".notices .banner")) == 1 and tab.count(css(".warnings .banner")) == 0
     tab.click("Dismiss the notice about Gate")
     tab.reload()
-    expect tab.count(css(".recovery-notice")) == 0 and tab.texts(css(".tip .sign")) == ["Back"]
+    expect tab.count(css(".notices .banner")) == 0 and tab.texts(css(".tip .sign")) == ["Back"]
   })
 }
 
@@ -172,15 +172,15 @@ test "a notice goes once its tip has lost its good run, and no warning comes"
     var crew = nearly_back()
     success = crew.fly("gus+18")
     tab = crew.member("sam").open_tab(each("/", "/saved"))
-    expect tab.count(css(".recovery-notice")) == 1
+    expect tab.count(css(".notices .banner")) == 1
     failure = Story { traveled_on: days_ago(18), outcome: :failed, note: "" }
     _ = crew.member("gus").send(Server.reports.correct(success, failure))
-    expect becomes_true(15s, () => tab.count(css(".recovery-notice")) == 0)
+    expect becomes_true(15s, () => tab.count(css(".notices .banner")) == 0)
     for trips in ["", "hal-3 ivy-2"] {
       crew.fly(trips)
       wait(1m)
       expect crew.status() == "Hit or miss 2/5" and crew.news().is_empty()
-      expect tab.count(css(".recovery-notice")) == 0 and tab.count(css(".death-notice")) == 0
+      expect tab.count(css(".notices .banner")) == 0 and tab.count(css(".warnings .banner")) == 0
       expect crew.mail() == [stopped, working]
     }
   })

@@ -37,14 +37,16 @@ test "a moderator takes a tip down, its savers are told, and it's put back"
     sams = crew.member("sam").open_tab("/tips/{crew.tip}")
     expect sams.is_visible("This tip has been taken down.")
     sams.visit("/saved")
-    expect sams.texts(css(".gone p")) == ["Gate"] and sams.count(css(".tip, .death-notice")) == 0
+    expect sams.texts(css(".gone p")) == ["Gate"]
+      and sams.count(css(".tip, .warnings .banner")) == 0
 
     desk.visit("/moderation")
     desk.click("Tips taken down")
     desk.click("Gate")
     desk.click("Put it back")
     sams.reload()
-    expect sams.texts(css(".died .tip-title")) == ["Gate"] and sams.count(css(".death-notice")) == 1
+    expect sams.texts(css(".died .tip-title")) == ["Gate"]
+      and sams.count(css(".warnings .banner")) == 1
   })
 }
 

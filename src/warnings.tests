@@ -18,7 +18,7 @@ test "a member is warned when a saved tip dies, and it stays flagged once they'v
   play(() => {
     var crew = on_the_brink()
     tab = crew.member("sam").open_tab("/")
-    expect tab.count(css(".death-notice")) == 0
+    expect tab.count(css(".warnings .banner")) == 0
     crew.kill_tip()
     expect becomes_true(
       15s,
@@ -28,7 +28,7 @@ test "a member is warned when a saved tip dies, and it stays flagged once they'v
 
     tab.click("Saved 1")
     tab.click("Dismiss the warning about Gate")
-    expect tab.count(css(".death-notice, .count")) == 0
+    expect tab.count(css(".warnings .banner, .count")) == 0
     expect tab.texts(css(".died .tip-title")) == ["Gate"]
     crew.fly("ann-40")
     expect deaths_shown(crew.member("sam")).is_empty()

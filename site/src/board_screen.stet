@@ -5,29 +5,21 @@ import ../../share/statuses { Status, recent_days }
 import ../../share/topics { Topic }
 import ../../src/board { Filter, StatusCount }
 import ../../src/cards { Card }
-import ../../src/recoveries
-import ../../src/warnings
-import ./layout { Shell }
-import ./notice_list { NoticeList }
+import ./news { WithNews }
 import ./tip_card { TipCard }
-import ./warning_list { WarningList }
 
 view Board(
   edit search: Text = "",
   edit topic: Topic? = none,
   edit status: Status? = none,
   edit page: Int = 1,
-) at "/" in Shell {
+) at "/" in WithNews {
   live found = await Server.board.page(
     Filter { search: @search.first_bytes(200), topic: @topic, status: @status },
     @page,
   )
-  live warnings = await Server.warnings.list()
-  live notices = await Server.recoveries.list()
   live is_filtered = not @search.is_blank() or @topic is not none or @status is not none
 
-  <WarningList warnings={@warnings}/>
-  <NoticeList notices={@notices}/>
   <header>
     <hgroup>
       <h1>"What's working now"</h1>

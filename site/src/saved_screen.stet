@@ -2,23 +2,15 @@
 import icons { Icon }
 import ../../src/cards { Card }
 import ../../src/saved
-import ../../src/recoveries
-import ../../src/warnings
-import ./layout { Shell }
-import ./notice_list { NoticeList }
+import ./news { WithNews }
 import ./tip_card { TipCard }
-import ./warning_list { WarningList }
 
-view SavedScreen() at "/saved" in Shell {
+view SavedScreen() at "/saved" in WithNews {
   live listed = await Server.saved.list()
-  live warnings = await Server.warnings.list()
-  live notices = await Server.recoveries.list()
   live dead = @listed.cards.filter(card => card.summary.status is :dead)
   live living = @listed.cards.filter(card => card.summary.status is not :dead)
 
   <title>"Saved tips"</title>
-  <WarningList warnings={@warnings}/>
-  <NoticeList notices={@notices}/>
   <hgroup>
     <h1>"Saved tips"</h1>
     <p>"Check here before you fly. Nobody else can see this list."</p>

@@ -96,6 +96,10 @@ pub fn queue(edit db: State, edit tx: Tx, tip_id: Str) {
 pub fn queue_held_back(edit db: State, edit tx: Tx, member_id: Str, tip_id: Str) {
   claim db.has_only_queued_death_mail(old db, tip_id, old tx.now)
   claim add_job.calls.size == Int(is_owed_death_mail(old db, member_id, tip_id, old tx.now))
+  claim before add_job(_, _, job) {
+    job == MailJob { member_id, tip_id, death: (old db).death_count(tip_id) }
+  }
+
   claim not is_owed_death_mail(db, member_id, tip_id, old tx.now)
 
   if recipients(db, [member_id], tip_id, tx.now).is_empty() { return }

@@ -55,7 +55,7 @@ pub fn notice_about(db: State, tip_id: Str) -> Notice? {
   Notice { tip_id, title, death: record.count }
 }
 
-pub spec fn has_notice(db: State, tip_id: Str) -> Bool {
+spec fn has_notice(db: State, tip_id: Str) -> Bool {
   db.deaths_of(tip_id).recovery is :announced and db.has_good_run(tip_id) and db.is_on_board(tip_id)
 }
 

@@ -101,6 +101,10 @@ fn queue_held_back(edit db: State, edit tx: Tx, member_id: Str, tip_id: Str) {
   spec was_owed = is_owed_recovery_mail(old db, member_id, tip_id, old tx.now)
   claim db.has_only_queued_recovery_mail(old db, old tx.now)
   claim add_job.calls.size == Int(was_owed)
+  claim before add_job(_, _, job) {
+    job == MailJob { member_id, tip_id, death: (old db).death_count(tip_id) }
+  }
+
   claim every id: Text {
     every other: Text {
       has_new_job(old db, db, id, other) == (id == member_id and other == tip_id and was_owed)

@@ -10,7 +10,9 @@ import /test/large/serving { check }
 fn mail_in(log: Path, news: News) -> Map<Text, List<Text>> {
   var titles = Map<Text, List<Text>>()
   text = io.read_text(log)
-  lines = text.lines()
+
+  // Another core can log a request between those two.
+  lines = text.lines().filter(line => line.contains(" mail: "))
   for at, line in lines {
     (_, some(header)) = line.cut_text(` mail: not sent, to "`) else continue
     title = lines.get(at + 1)?.split('"').list().get(1) else break
